@@ -1,0 +1,30 @@
+# Notes
+
+## Open questions
+The brief doesn't settle these. Each has the answer that the app gives today.
+- **How long is the guarantee, and how large is the commission?** The owner sets both. They start at 7 days and 40%, and an artist can have a rate of their own.
+- **Where does a ticket's number come from?** The artist copies it from the customer's paper ticket. No number can be used twice, so pads that repeat their numbers need a prefix, as in B-0142.
+- **Who "last worked on" a finger if repairs are accepted out of order?** Whoever did the work on the latest day. Of two repairs on one day, the one that was first handed in later counts as the later.
+- **What about a repair after the guarantee?** It's refused. One that was done in time can still be handed in or accepted late.
+- **May the owner do nails too?** Yes, and then accepts their own entries.
+
+## Rules that always hold
+Money
+- The shares of a set add up to its original commission, in whole yen, however often a finger is redone.
+- Each finger's share belongs to the artist who last worked on it, counting only accepted repairs.
+- No money moves between artists until the owner accepts the repair, and a set earns nothing until it's accepted.
+- A repair never extends the guarantee, and none is accepted for a day outside it.
+- No ticket is paid twice.
+- An accepted entry never changes, and nor does a line of anyone's earnings.
+- Once the owner has closed a month, its figures never change.
+
+People
+- Only people whom an owner has invited can sign in. A visitor sees nothing.
+- An artist hands in work in their own name only, and never for a day that hasn't come. Only they can correct or withdraw it.
+- Only an owner accepts or returns entries, sets the terms, closes a month or manages people.
+- Every artist can look up any ticket: its customer, design and guarantee, and who worked on each finger.
+- An artist sees only their own prices, rate and earnings. An owner sees everyone's.
+
+## Other rules
+- Days are Tokyo's. A 7-day guarantee on a set from March 1 covers March 1 to March 8.
+- Commission is rounded down to the yen. Each finger gets a tenth, and the yen left over go one each to the fingers from the left little finger on.
