@@ -1,0 +1,59 @@
+// Handing in sets.
+import calls
+import time
+import unicode
+import server/backend { Now, Tx, User }
+import server/private_rows { Private }
+import ./access
+import ./state { State }
+import ./ticket_numbers
+import ./tokyo
+import ./work { CustomerName, Fee, NailSet, Note, Price, TicketNumber }
+
+// What an artist types about a set.
+pub data SetDetails {
+  ticket: TicketNumber,
+  customer: CustomerName,
+  design: Note,
+  price: Price,
+  done_on: time.Date,
+}
+
+export mutation hand_in(user: User, edit db: State, edit tx: Tx, details: SetDetails) -> Text {
+  id = tx.new_id()
+  db.sets.insert(id, checked_set(db, user, tx.now, id, details))
+  id
+}
+
+export query todays_tickets(user: User, db: State, now: Now) -> List<Text> {
+  access.own_sets_on(db, user, tokyo.date(now)).map(((_, set)) => Text(set.ticket))
+}
+
+// Returns the set to save under `id`, on today's terms.
+fn checked_set(db: State, user: User, now: Moment, id: Str, details: SetDetails) -> NailSet {
+  if details.done_on > tokyo.date(now) {
+    fail calls.invalid("That day hasn't come yet.", field: "done_on")
+  }
+
+  NailSet {
+    artist_id: user.id,
+    ticket: free_ticket(db, id, details.ticket),
+    customer: CustomerName.of(Text(unicode.trim(details.customer)))
+      else fail calls.invalid("Enter the customer's name.", field: "customer"),
+    design: details.design,
+    done_on: details.done_on,
+    guarantee_days: db.terms.guarantee_days,
+    fee: Private(user.id, Fee { price: details.price, rate: db.terms.rate }),
+    handed_in_at: now,
+  }
+}
+
+fn free_ticket(db: State, set_id: Str, typed: Str) -> TicketNumber {
+  number = TicketNumber.of(ticket_numbers.tidy(typed))
+    else fail calls.invalid("Enter the number that's on the ticket.", field: "ticket")
+  if db.sets.find(it => it.ticket, ticket_numbers.key(number)) is some((id, set)) and id != set_id {
+    fail calls.invalid("Ticket {set.ticket} has already been handed in.", field: "ticket")
+  }
+
+  number
+}

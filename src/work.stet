@@ -1,0 +1,38 @@
+// The work that artists hand in, as it's saved. A form shows the message that follows each `where`.
+import time
+import server/private_rows { Private }
+
+pub type TicketNumber = Text
+  where not it.is_blank() and it.char_count() <= 20,
+    "Enter the ticket's number, in up to 20 characters."
+
+pub type CustomerName = Text
+  where not it.is_blank() and it.char_count() <= 60,
+    "Enter the customer's name, in up to 60 characters."
+
+pub type Note = Text where it.char_count() <= 200, "Keep this to 200 characters."
+pub type Price = Int where 1 <= it <= 1_000_000, "Enter a price from ¥1 to ¥1,000,000."
+pub type Percent = Int where 0 <= it <= 100, "Enter a rate from 0 to 100."
+pub type GuaranteeDays = Int where 0 <= it <= 365, "Enter from 0 to 365 days."
+
+pub data Fee { price: Price, rate: Percent }
+
+pub fn Fee.commission(self) -> Size {
+  // It's the rate's part of the price, rounded down, and so never more than the customer paid.
+  claim result * 100 <= @price * @rate < (result + 1) * 100
+  claim result <= @price
+
+  @price * @rate / 100
+}
+
+// A full manicure. Any artist may have to repair it, so only its fee is private.
+pub data NailSet {
+  artist_id: Text,
+  ticket: TicketNumber,
+  customer: CustomerName,
+  design: Note,
+  done_on: time.Date,
+  guarantee_days: GuaranteeDays,
+  fee: Private<Fee>,
+  handed_in_at: Moment,
+}
