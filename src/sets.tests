@@ -1,5 +1,5 @@
 import server/scenarios { kill, start }
-import ./account { joined }
+import ./account { artist }
 import ./main { play }
 
 // A scene begins on March 1, 2027, at 18:00 in Tokyo.
@@ -11,7 +11,7 @@ pub fn set_details(ticket: TicketNumber, price: Price = 10_000, day: Int = 1) ->
 
 test "a set is handed in once, even if it's sent again after a restart" with scenarios {
   play(() => {
-    aoi = joined("aoi")
+    aoi = artist("aoi")
     same_call = aoi.with_header("idempotency-key", "k1")
     id = same_call.send(Server.sets.hand_in(set_details("101")))
     kill()
@@ -23,7 +23,7 @@ test "a set is handed in once, even if it's sent again after a restart" with sce
 
 test "a ticket can't be handed in twice, however it's typed" with scenarios {
   play(() => {
-    (aoi, mio) = (joined("aoi"), joined("mio"))
+    (aoi, mio) = (artist("aoi"), artist("mio"))
     _ = aoi.send(Server.sets.hand_in(set_details("0101")))
     spellings: List<TicketNumber> = ["0101", "101", "#１０１ "]
     for typed in spellings {
@@ -35,7 +35,7 @@ test "a ticket can't be handed in twice, however it's typed" with scenarios {
 
 test "a set can't be handed in before its day" with scenarios {
   play(() => {
-    expect joined("aoi").send(Server.sets.hand_in(set_details("101", day: 2))) fails e
+    expect artist("aoi").send(Server.sets.hand_in(set_details("101", day: 2))) fails e
       and e.message == "That day hasn't come yet."
   })
 }
