@@ -1,5 +1,5 @@
 // Scenes get their people from `artist` and `signed_in`, and from people.tests.
-import test_tabs { BrowserTab, open_tab }
+import test_tabs { BrowserTab, css, open_tab }
 import server/scenarios { Checkpoint, TestClient, anonymous, as_user, becomes_true, last_as_reply }
 import ./main { play }
 import ./people { invited }
@@ -45,5 +45,17 @@ test "someone who is invited can't sign in until they've used their link" with s
     signed_in("owner").send(Server.people.invite("Bo", "bo@example.com", :artist))
     expect anonymous().send(Server.account.sign_in("bo@example.com", "a-password")) fails e
       and e.message == "Those details don't match an account."
+  })
+}
+
+test "the first owner gives their own name, and signs out" with scenarios, test_tabs {
+  play(() => {
+    tab = signed_in("owner").open_tab("/account")
+    tab.type("The name that your colleagues see", "Reiko")
+    tab.click("Change name")
+    expect tab.is_visible("Reiko")
+    tab.click(css("header button"))
+    tab.click("Sign out")
+    expect tab.is_visible("Sign in") and not tab.is_visible("Reiko")
   })
 }

@@ -5,9 +5,9 @@ import extra/data_table
 import widgets/menus
 import widgets/toasts
 import ../../src/people { Person }
-import ./layout { Field, Layout }
+import ./layout { Field, Shell }
 
-view PeopleScreen() at "/salon" in Layout {
+view PeopleScreen() at "/salon" in Shell {
   live everyone = await Server.people.list()
 
   <title>"Salon"</title>
