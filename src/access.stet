@@ -1,17 +1,35 @@
 // Who may see and do what. Queries and mutations get their rows from these functions, and don't
 // test the user themselves.
+import calls
 import time
-import server/backend { User }
+import server/backend { Staff, User }
 import server/private_rows { Private }
+import ./roles
 import ./state { State }
-import ./work { NailSet }
+import ./work { Fee, NailSet }
 
 // Returns what's in a private row, or none if it's hidden from this user.
 pub fn visible<T>(user: User, stored: Private<T>) -> read T? {
   from stored
-  claim (result is not none) == (stored.owner == user.id)
+  claim (result is not none) == (stored.owner == user.id or user.role >= roles.Role.owner.rank)
 
-  stored.read(private_rows.read_as(user.id))
+  stored.read(private_rows.read_as(if roles.is_owner(user.role) { stored.owner } else { user.id }))
+}
+
+// ## Sets
+
+// Anyone at the salon may look up any set.
+pub fn set(db: State, _user: User, id: Str) -> NailSet {
+  db.sets.get(id) else fail calls.not_found("That ticket isn't here. It may have been withdrawn.")
+}
+
+pub fn fee(user: User, saved: NailSet) -> Fee {
+  visible(user, saved.fee) else fail calls.forbidden("That's another artist's set.")
+}
+
+// The oldest work comes first.
+pub fn waiting_sets(db: State, _owner: Staff) -> List<(Text, NailSet)> {
+  db.sets.all_by(it => it.waiting).to_list()
 }
 
 pub fn own_sets_on(db: State, user: User, day: time.Date) -> List<(Text, NailSet)> {

@@ -1,23 +1,14 @@
 // Handing in sets.
 import calls
-import time
 import unicode
 import server/backend { Now, Tx, User }
 import server/private_rows { Private }
 import ./access
+import ./entries { SetDetails }
 import ./state { State }
 import ./ticket_numbers
 import ./tokyo
-import ./work { CustomerName, Fee, NailSet, Note, Price, TicketNumber }
-
-// What an artist types about a set.
-pub data SetDetails {
-  ticket: TicketNumber,
-  customer: CustomerName,
-  design: Note,
-  price: Price,
-  done_on: time.Date,
-}
+import ./work { CustomerName, Fee, NailSet, TicketNumber }
 
 export mutation hand_in(user: User, edit db: State, edit tx: Tx, details: SetDetails) -> Text {
   id = tx.new_id()

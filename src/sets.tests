@@ -1,13 +1,7 @@
 import server/scenarios { kill, start }
 import ./account { artist }
+import ./helpers { set_details }
 import ./main { play }
-
-// A scene begins on March 1, 2027, at 18:00 in Tokyo.
-pub fn march(day: Int) -> time.Date { time.Date.of(2027, 3, day) else panic("no such day") }
-
-pub fn set_details(ticket: TicketNumber, price: Price = 10_000, day: Int = 1) -> SetDetails {
-  SetDetails { ticket, customer: "Sato Yui", design: "French", price, done_on: march(day) }
-}
 
 test "a set is handed in once, even if it's sent again after a restart" with scenarios {
   play(() => {

@@ -11,9 +11,15 @@ pub type CustomerName = Text
     "Enter the customer's name, in up to 60 characters."
 
 pub type Note = Text where it.char_count() <= 200, "Keep this to 200 characters."
+
+pub type Reason = Text
+  where not it.is_blank() and it.char_count() <= 200, "Say why, in up to 200 characters."
+
 pub type Price = Int where 1 <= it <= 1_000_000, "Enter a price from ¥1 to ¥1,000,000."
 pub type Percent = Int where 0 <= it <= 100, "Enter a rate from 0 to 100."
 pub type GuaranteeDays = Int where 0 <= it <= 365, "Enter from 0 to 365 days."
+
+pub type Status = waiting | returned(Reason) | accepted
 
 pub data Fee { price: Price, rate: Percent }
 
@@ -35,4 +41,5 @@ pub data NailSet {
   guarantee_days: GuaranteeDays,
   fee: Private<Fee>,
   handed_in_at: Moment,
+  status: Status = :waiting,
 }
