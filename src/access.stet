@@ -6,7 +6,7 @@ import server/backend { Staff, User }
 import server/private_rows { Private }
 import ./roles
 import ./state { State }
-import ./work { Fee, NailSet }
+import ./work { Fee, NailSet, Repair }
 
 // Returns what's in a private row, or none if it's hidden from this user.
 pub fn visible<T>(user: User, stored: Private<T>) -> read T? {
@@ -34,4 +34,17 @@ pub fn waiting_sets(db: State, _owner: Staff) -> List<(Text, NailSet)> {
 
 pub fn own_sets_on(db: State, user: User, day: time.Date) -> List<(Text, NailSet)> {
   db.sets.all_with_key(it => it.artist_day, (user.id, day)).to_list()
+}
+
+// ## Repairs
+
+// A repair has no amounts in it, so anyone at the salon may see one.
+pub fn repair(db: State, _user: User, id: Str) -> Repair {
+  db.repairs.get(id)
+    else fail calls.not_found("That repair isn't here. It may have been withdrawn.")
+}
+
+// The oldest work comes first.
+pub fn waiting_repairs(db: State, _owner: Staff) -> List<(Text, Repair)> {
+  db.repairs.all_by(it => it.waiting).to_list()
 }

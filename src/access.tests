@@ -1,15 +1,22 @@
 import server/access_test { Customer }
-import server/scenarios { anonymous }
+import server/scenarios { TestClient, anonymous }
 import server/two_worlds
 import ./account { artist, signed_in }
+import ./entries { SetDetails }
+import ./helpers { accept, redo, set_details }
 import ./main { play }
 import ./people { invited }
+import ./sets
+import ./work { TicketNumber }
 
 // This finds each export by itself, and fails if an artist can use one to see or change what's
 // another's, or can use one that's only for owners.
 test "each route keeps users apart" with scenarios {
   set_time_limit(5m)
-  access_test.run(play, set_up_users, [:shared("/_calls/reset/*")])
+  access_test.run(play, set_up_users, [
+    :shared("/_calls/reset/*"),
+    :shared_input("/_calls/repairs/hand_in", "set_id"),
+  ])
 }
 
 // This plays a scene twice, changing only a secret, and fails if any route then sends an outsider
@@ -32,6 +39,14 @@ fn set_up_users(name: Str) -> Customer {
   (user, signed_out, owner) = (artist(name), artist("old-{name}"), signed_in("owner"))
   expect signed_out.post("/_calls/sign_out", "").status() == 204
   (leaver, leaver_id) = invited("left-{name}", :owner)
+  paid_id = hand_in_as(user, name, 1)
+  accept(owner, paid_id)
+  accept(owner, redo(user, paid_id, [:left_ring]))
+  for number in 2..=4 {
+    _ = hand_in_as(user, name, number)
+    _ = redo(user, paid_id, [:left_thumb])
+  }
+
   Customer {
     people: [user],
     staff: [copy owner],
@@ -39,4 +54,10 @@ fn set_up_users(name: Str) -> Customer {
     refused: [(signed_out, "/_calls/account/me")],
     leavers: [(leaver, owner.new_call(Server.people.set_disabled(leaver_id, true)))],
   }
+}
+
+// The test knows a leak by the name in it.
+fn hand_in_as(user: TestClient, name: Str, number: Int) -> Text {
+  ticket = TicketNumber.of("{name}-{number}") else panic("the names are short")
+  user.send(Server.sets.hand_in(SetDetails { ..set_details(ticket), customer: ticket }))
 }

@@ -2,7 +2,9 @@
 import calls { Seen }
 import time
 import server/scenarios { TestClient }
-import ./entries { SetDetails }
+import ../share/fingers { Finger }
+import ./entries { RepairDetails, SetDetails }
+import ./repairs
 import ./review
 import ./sets
 import ./work { Price, TicketNumber }
@@ -24,7 +26,28 @@ pub fn hand_in(
   artist.send(Server.sets.hand_in(set_details(ticket, price, day)))
 }
 
+// Returns the repair's id.
+pub fn redo(artist: TestClient, set_id: Str, fingers: List<Finger>, day: Int = 1) -> Text {
+  artist.send(Server.repairs.hand_in(set_id, RepairDetails {
+    fingers,
+    done_on: march(day),
+    note: "",
+  }))
+}
+
+// Accepts the set or the repair that has this id.
+pub fn accept(owner: TestClient, id: Str) {
+  queue = owner.send(Server.review.queue())
+  if queue.sets.first_where(it => it.id == id) is some(entry) {
+    return owner.send(Server.review.accept_set(Seen.of(entry)))
+  }
+
+  repair = queue.repairs.first_where(it => it.id == id) else panic("it isn't waiting")
+  owner.send(Server.review.accept_repair(Seen.of(repair)))
+}
+
 pub fn accept_all(owner: TestClient) {
   queue = owner.send(Server.review.queue())
-  for entry in queue.sets { owner.send(Server.review.accept_set(Seen.of(entry))) }
+  for entry in queue.sets { accept(owner, entry.id) }
+  for entry in queue.repairs { accept(owner, entry.id) }
 }

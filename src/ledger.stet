@@ -1,17 +1,23 @@
-// The ledger has a line for each amount that an artist has gained or lost from a set. Earnings are
-// sums of its lines, and each line is private to its artist.
+// The ledger has one posting for each accepted set or repair, saved under that entry's id. Earnings
+// are sums of the postings' lines.
 import time
 import server/private_rows { Private }
 import server/store
+import ../share/fingers { Finger }
 
-pub data Line { set_id: Text, yen: Int, counts_on: time.Date }
+// What one artist gained or lost. After a repair, `other_artist_id` has the opposite line.
+pub data Line { yen: Int, fingers: List<Finger>, other_artist_id: Text? = none }
 
-pub data LineIndexes { set: store.Index<Text>, artist_month: store.Index<(Text, time.Date)> }
+pub type WorkKind = set | repair
 
-pub LineIndexes is store.Indexes<Text, Private<Line>> {
-  fn add_keys(edit self, _id: Text, stored: Private<Line>) {
-    line = stored.read_for_index(@set)
-    @set.add(line.set_id)
-    @artist_month.add((stored.owner, line.counts_on.with_day(1)))
+// Each line is private to its artist.
+pub data Posting { kind: WorkKind, set_id: Text, counts_on: time.Date, lines: List<Private<Line>> }
+
+pub data PostingIndexes { set: store.Index<Text>, month: store.Index<time.Date> }
+
+pub PostingIndexes is store.Indexes<Text, Posting> {
+  fn add_keys(edit self, _id: Text, posting: Posting) {
+    @set.add(posting.set_id)
+    @month.add(posting.counts_on.with_day(1))
   }
 }

@@ -4,6 +4,7 @@ import server/http
 import ./account
 import ./account_mail
 import ./people
+import ./repairs
 import ./reset
 import ./review
 import ./sets
@@ -20,6 +21,7 @@ pub fn config() -> http.Config {
 pub fn add(edit router: backend.Router) {
   account.add_routes(edit router)
   people.add_routes(edit router)
+  repairs.add_routes(edit router)
   reset.add_routes(edit router)
   review.add_routes(edit router)
   sets.add_routes(edit router)

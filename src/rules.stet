@@ -1,39 +1,101 @@
 // The tests behind `State.rules` and `State.invariants`. Each compares the State before a change
 // with the State after it. They may read everyone's private rows, so each returns only a Bool.
+import time
 import server/private_rows { read_as }
+import ./guarantee
+import ./shares
 import ./state { State }
-import ./work { NailSet }
+import ./work { NailSet, Repair }
 
 // All that anyone else may change is its status.
 pub fn only_own_work_is_written(before: State, after: State, user_id: Str) -> Bool {
-  after.sets.all_changes(before.sets, (_, was, now) => {
+  own_sets = after.sets.all_changes(before.sets, (_, was, now) => {
     (was is some(a) and now is some(b) and NailSet { ..a, status: b.status } == b)
       or ((was is none or was?.artist_id == user_id) and (now is none or now?.artist_id == user_id))
   })
+
+  own_repairs = after.repairs.all_changes(before.repairs, (_, was, now) => {
+    (was is some(a) and now is some(b) and Repair { ..a, status: b.status } == b)
+      or ((was is none or was?.artist_id == user_id) and (now is none or now?.artist_id == user_id))
+  })
+
+  own_sets and own_repairs
 }
 
 pub fn nothing_is_decided(before: State, after: State) -> Bool {
   after.sets.all_new_values(before.sets, set => set.status, status => status is :waiting)
+    and after.repairs.all_new_values(before.repairs, it => it.status, status => status is :waiting)
     and after.ledger.all_changes(before.ledger, (_, _, _) => false)
 }
 
 pub fn accepted_work_is_kept(before: State, after: State) -> Bool {
   after.sets.all_old_rows(before.sets, set => set.status is not :accepted)
+    and after.repairs.all_old_rows(before.repairs, repair => repair.status is not :accepted)
     and after.ledger.all_old_rows(before.ledger, _ => false)
 }
 
-// A set's lines come to its commission once it's accepted, and to nothing until then.
+pub fn work_is_done_by(before: State, after: State, today: time.Date) -> Bool {
+  after.sets.all_new_values(before.sets, set => set.done_on, day => day <= today)
+    and after.repairs.all_new_values(before.repairs, repair => repair.done_on, day => day <= today)
+}
+
+pub fn repairs_have_sets(before: State, after: State) -> Bool {
+  after.repairs.all_new_values(before.repairs, repair => repair.set_id, id => after.sets.has(id))
+    and after.sets.all_changes(before.sets, (id, _, set) => {
+      set is not none or after.repairs.count_by(it => it.set, id) == 0
+    })
+}
+
+pub fn repairs_are_covered(before: State, after: State) -> Bool {
+  after.repairs.all_changes(before.repairs, (_, _, saved) => {
+    repair = saved else return true
+    if repair.status is not :accepted { return true }
+    set = after.sets.get(repair.set_id) else return false
+    set.status is :accepted and guarantee.covers(set, repair.done_on)
+  })
+}
+
+// Each new posting is for a set or a repair that this very change accepts.
+pub fn moves_are_accepted(before: State, after: State) -> Bool {
+  after.ledger.all_changes(before.ledger, (id, _, _) => {
+    (before.sets.get(id)?.status == :waiting and after.sets.get(id)?.status == :accepted)
+      or (before.repairs.get(id)?.status == :waiting and after.repairs.get(id)?.status == :accepted)
+  })
+}
+
+// An accepted set's own posting comes to its commission, and each of its others comes to nothing.
 pub fn shares_add_up(before: State, after: State) -> Bool {
-  after.ledger.totals_match(
-    before.ledger,
-    key: line => line.read(read_as(line.owner))?.set_id else "",
-    amount: line => line.read(read_as(line.owner))?.yen else 0,
-    totals: after.sets,
-    totals_before: before.sets,
-    total: set => if set.status is :accepted and set.fee.read(read_as(set.fee.owner)) is some(fee) {
-      fee.commission()
-    } else {
-      0
-    },
-  )
+  sets_are_posted = after.sets.all_changes(before.sets, (id, _, set) => {
+    set?.status != :accepted or after.ledger.get(id)?.kind == :set
+  })
+
+  sets_are_posted and after.ledger.all_changes(before.ledger, (id, _, saved) => {
+    posting = saved else return false
+    total = posting.lines.sum(line => line.read(read_as(line.owner))?.yen else 0)
+    if posting.kind is :repair { return total == 0 }
+    set = after.sets.get(id) else return false
+    fee = set.fee.read(read_as(set.fee.owner)) else return false
+    posting.set_id == id and total == fee.commission()
+  })
+}
+
+// This works out who should have what from the start, and not a repair at a time as settling does.
+pub fn shares_follow_fingers(before: State, after: State) -> Bool {
+  after.repairs.all_changes(
+    before.repairs,
+    (_, _, repair) => is_settled(after, repair?.set_id else ""),
+  ) and after.ledger.all_new_values(before.ledger, it => it.set_id, id => is_settled(after, id))
+}
+
+fn is_settled(db: State, set_id: Str) -> Bool {
+  lines = db.ledger.all_with_key(it => it.set, set_id).values().flat_map(posting => posting.lines)
+  set = db.sets.get(set_id) else return lines.is_empty()
+  if set.status is not :accepted { return lines.is_empty() }
+
+  fee = set.fee.read(read_as(set.fee.owner)) else return false
+  history = db.history(set_id, set)
+  (history.holders() + lines.map(line => line.owner)).all(artist_id => {
+    balance = lines.sum(line => line.read(read_as(artist_id))?.yen else 0)
+    balance == shares.worth(fee.commission(), history.fingers_of(artist_id))
+  })
 }

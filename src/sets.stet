@@ -22,10 +22,7 @@ export query todays_tickets(user: User, db: State, now: Now) -> List<Text> {
 
 // Returns the set to save under `id`, on today's terms.
 fn checked_set(db: State, user: User, now: Moment, id: Str, details: SetDetails) -> NailSet {
-  if details.done_on > tokyo.date(now) {
-    fail calls.invalid("That day hasn't come yet.", field: "done_on")
-  }
-
+  tokyo.check_has_come(details.done_on, now)
   NailSet {
     artist_id: user.id,
     ticket: free_ticket(db, id, details.ticket),

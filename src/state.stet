@@ -2,14 +2,15 @@
 // synced to a log on disk before the reply is sent.
 import time
 import server/members
-import server/private_rows { Private }
 import server/saved_state
 import server/store
-import ./ledger { Line, LineIndexes }
+import ./ledger { Posting, PostingIndexes }
 import ./roles { Role }
 import ./rules
+import ./shares { History, Loss, Rework }
 import ./ticket_numbers
-import ./work { GuaranteeDays, NailSet, Percent }
+import ./tokyo
+import ./work { GuaranteeDays, NailSet, Percent, Repair }
 
 // A form shows the message that follows each `where`.
 pub type UserName = Text
@@ -31,17 +32,51 @@ pub SetIndexes is store.Indexes<Text, NailSet> {
   }
 }
 
+pub data RepairIndexes {
+  set: store.Index<Text>,
+  artist_day: store.Index<(Text, time.Date)>,
+  waiting: store.Index<time.Date>,
+}
+
+pub RepairIndexes is store.Indexes<Text, Repair> {
+  fn add_keys(edit self, _id: Text, repair: Repair) {
+    @set.add(repair.set_id)
+    @artist_day.add((repair.artist_id, repair.done_on))
+    if repair.status is :waiting { @waiting.add(repair.done_on) }
+  }
+}
+
 pub type State {
   // By user id. Show these to others, and not email addresses.
   pub names: store.Table<Text, UserName> = store.Table(),
   pub terms: Terms = Terms {},
   pub sets: store.Table<Text, NailSet, store.InMemory, SetIndexes> = store.Table(),
-  pub ledger: store.Table<Text, Private<Line>, store.InMemory, LineIndexes> = store.Table(),
+  pub repairs: store.Table<Text, Repair, store.InMemory, RepairIndexes> = store.Table(),
+  pub ledger: store.Table<Text, Posting, store.InMemory, PostingIndexes> = store.Table(),
 }
 
 pub State is store.Tables
 
 pub fn State.name_of(self, user_id: Str) -> Text { @names.get(user_id) else "" }
+
+// These are in the order of their ids, which is the order that they were first handed in.
+pub fn State.repairs_of(self, set_id: Str) -> List<(Text, Repair)> {
+  @repairs.all_with_key(it => it.set, set_id).to_list()
+}
+
+// The accepted work on a set. `also` is the id of a repair to count as if it were accepted.
+pub fn State.history(self, set_id: Str, set: NailSet, also: Str? = none) -> History {
+  reworks = @repairs_of(set_id)
+    .filter(((id, repair)) => repair.status is :accepted or also == id)
+    .map(((_, it)) => Rework { artist_id: it.artist_id, done_on: it.done_on, fingers: it.fingers })
+  History { first_artist_id: set.artist_id, reworks }
+}
+
+// What other artists would give up if this repair were accepted now.
+pub fn State.losses_from(self, repair_id: Str, repair: Repair) -> List<Loss> {
+  set = @sets.get(repair.set_id) else panic("a repair's set exists")
+  shares.losses(@history(repair.set_id, set), @history(repair.set_id, set, also: repair_id))
+}
 
 pub const database = saved_state.Database<State>.new()
 
@@ -63,7 +98,7 @@ pub State is saved_state.Stored {
   // shows that no mutation can break its rule.
   fn rules(before: State, after: State, edit tx: saved_state.Tx) {
     // A new table won't compile until it's listed here. Give it a rule in rules.stet.
-    State { names, terms: _, sets: _, ledger: _ } = after
+    State { names, terms: _, sets: _, repairs: _, ledger: _ } = after
     is_owner = roles.is_owner(tx.role)
 
     only_own_name = names.all_changes(before.names, (id, _, _) => id == tx.user_id)
@@ -86,6 +121,21 @@ pub State is saved_state.Stored {
       rules.accepted_work_is_kept(before, after),
     )
     proved require is_final
+
+    in_time = tx.keeps_rule(
+      "a repair is only accepted within an accepted set's guarantee",
+      rules.repairs_are_covered(before, after),
+    )
+    proved require in_time
+
+    only_accepted =
+      tx.keeps_rule("money only moves as work is accepted", rules.moves_are_accepted(before, after))
+    proved require only_accepted
+
+    tx.guard_rule(
+      "no work is dated in the future",
+      rules.work_is_done_by(before, after, tokyo.date(tx.now)),
+    )
   }
 
   // A release also tests these on all the rows that it starts with.
@@ -95,5 +145,11 @@ pub State is saved_state.Stored {
       rules.shares_add_up(before, after),
     )
     proved require adds_up
+
+    checks.guard_rule(
+      "each share is with whoever last worked on its finger",
+      rules.shares_follow_fingers(before, after),
+    )
+    checks.guard_rule("a repair's set exists", rules.repairs_have_sets(before, after))
   }
 }

@@ -1,6 +1,8 @@
 // These tests break each rule on purpose. The mutations never do, so nothing else would notice if a
 // rule were weakened or removed.
+import server/private_rows { Private }
 import ./helpers { march }
+import ./ledger { Line }
 import ./work { Fee, Status }
 
 fn aois_set(status: Status) -> NailSet {
@@ -17,16 +19,35 @@ fn aois_set(status: Status) -> NailSet {
   }
 }
 
-fn line(artist_id: Str, set_id: Str, yen: Int) -> Private<Line> {
-  Private(artist_id, Line { set_id, yen, counts_on: march(1) })
+fn mios_repair(set_id: Str, day: Int) -> Repair {
+  Repair {
+    set_id,
+    artist_id: "mio",
+    done_on: march(day),
+    fingers: [:left_ring],
+    note: "",
+    handed_in_at: Moment.epoch(),
+  }
 }
 
-// Aoi has been paid for one set, and has another that's waiting.
+fn posting(artist_id: Str, set_id: Str, yen: Int) -> Posting {
+  Posting {
+    kind: :set,
+    set_id,
+    counts_on: march(1),
+    lines: [Private(artist_id, Line { yen, fingers: [] })],
+  }
+}
+
+// Aoi has been paid for one set, and has another that's waiting. Mio's repairs are all waiting.
 fn sample() -> State {
   var db = State {}
   db.sets.insert("paid", aois_set(:accepted))
-  db.ledger.insert("first", line("aoi", "paid", 4_000))
+  db.ledger.insert("paid", posting("aoi", "paid", 4_000))
   db.sets.insert("new", aois_set(:waiting))
+  db.repairs.insert("in time", mios_repair("paid", 8))
+  db.repairs.insert("too late", mios_repair("paid", 9))
+  db.repairs.insert("too soon", mios_repair("new", 2))
   db
 }
 
@@ -58,7 +79,7 @@ test "only its artist can hand in, correct or withdraw a set" {
 
 fn accept_new_set(edit db: State, yen: Int) {
   db.sets.put("new", NailSet { ..aois_set(:waiting), status: :accepted })
-  db.ledger.insert("second", line("aoi", "new", yen))
+  db.ledger.insert("new", posting("aoi", "new", yen))
 }
 
 test "only an owner can accept or return a set" {
@@ -71,13 +92,67 @@ test "only an owner can accept or return a set" {
 test "accepted work and its earnings never change" {
   extended = NailSet { ..aois_set(:accepted), guarantee_days: 14 }
   expect broken_by("aoi", db => db.sets.put("paid", extended)).contains("never change")
-  expect broken_by("owner", db => db.ledger.put("first", line("mio", "paid", 4_000)))
+  expect broken_by("owner", db => db.ledger.put("paid", posting("mio", "paid", 4_000)))
     .contains("never change")
 }
 
 test "a set pays exactly its commission, and nothing while it waits" {
   wrong = each(3_999, 4_001)
   expect broken_by("owner", db => accept_new_set(edit db, wrong)).contains("add up")
-  expect broken_by("owner", db => db.ledger.put("early", line("aoi", "new", 4_000)))
-    .contains("add up")
+  expect broken_by("owner", db => db.ledger.put("new", posting("aoi", "new", 4_000)))
+    .contains("money only moves")
+}
+
+fn accept(edit db: State, repair_id: Str) {
+  _ = db.repairs.update(repair_id, repair => { repair.status = :accepted })
+}
+
+fn pay(edit db: State, repair_id: Str, to_id: Str = "mio", lost: Int = 400, gained: Int = 400) {
+  var moved = posting("aoi", "paid", -lost)
+  moved.kind = :repair
+  moved.lines.push(Private(to_id, Line { yen: gained, fingers: [] }))
+  db.ledger.insert(repair_id, moved)
+}
+
+test "money moves for a repair when an owner accepts it, and at no other time" {
+  expect broken_by("owner", db => {
+    accept(edit db, "in time")
+    pay(edit db, "in time")
+  }) == ""
+
+  expect broken_by("mio", db => accept(edit db, "in time")).contains("only an owner")
+  expect broken_by("owner", db => pay(edit db, "in time")).contains("money only moves")
+  expect broken_by("owner", db => accept(edit db, "in time")).contains("last worked")
+}
+
+test "a repair moves exactly its fingers' shares, to its own artist" {
+  (to_id, lost, gained, rule) = each(
+    ("mio", 400, 401, "add up"),
+    ("mio", 800, 800, "last worked"),
+    ("rin", 400, 400, "last worked"),
+  )
+  expect broken_by("owner", db => {
+    accept(edit db, "in time")
+    pay(edit db, "in time", to_id, lost, gained)
+  }).contains(rule)
+}
+
+test "a repair isn't accepted after the guarantee, or before its set" {
+  id = each("too late", "too soon")
+  expect broken_by("owner", db => accept(edit db, id)).contains("guarantee")
+}
+
+test "only its artist can hand in or withdraw a repair" {
+  other = each("aoi", "owner")
+  expect broken_by("mio", db => db.repairs.remove("in time")) == ""
+  expect broken_by(other, db => db.repairs.remove("in time")).contains("only its artist")
+  expect broken_by(other, db => db.repairs.put("more", mios_repair("paid", 2)))
+    .contains("only its artist")
+}
+
+test "a repair has a set, and a day that has come" {
+  expect broken_by("aoi", db => db.sets.remove("new")).contains("set exists")
+  expect broken_by("mio", db => db.repairs.put("more", mios_repair("gone", 2)))
+    .contains("set exists")
+  expect broken_by("mio", db => db.repairs.put("more", mios_repair("paid", 21))).contains("future")
 }

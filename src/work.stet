@@ -1,6 +1,7 @@
 // The work that artists hand in, as it's saved. A form shows the message that follows each `where`.
 import time
 import server/private_rows { Private }
+import ../share/fingers { Finger }
 
 pub type TicketNumber = Text
   where not it.is_blank() and it.char_count() <= 20,
@@ -40,6 +41,17 @@ pub data NailSet {
   done_on: time.Date,
   guarantee_days: GuaranteeDays,
   fee: Private<Fee>,
+  handed_in_at: Moment,
+  status: Status = :waiting,
+}
+
+// Some of a set's fingers, redone free of charge.
+pub data Repair {
+  set_id: Text,
+  artist_id: Text,
+  done_on: time.Date,
+  fingers: List<Finger>,
+  note: Note,
   handed_in_at: Moment,
   status: Status = :waiting,
 }

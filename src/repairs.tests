@@ -1,0 +1,56 @@
+import calls { Seen }
+import server/scenarios { move_clock, stored_rows }
+import ./account { artist, signed_in }
+import ./entries { Move }
+import ./helpers { accept_all, hand_in, redo }
+import ./main { play }
+import ./review
+
+test "a repair moves nothing until an owner accepts it, after its set" with scenarios {
+  play(() => {
+    (owner, mio) = (signed_in("owner"), artist("mio"))
+    set_id = hand_in(artist("aoi"), "101", price: 8_809)
+    _ = redo(mio, set_id, [:right_ring, :left_little, :right_ring])
+    waiting = owner.send(Server.review.queue()).repairs
+    expect waiting[0].moves
+      == [Move { from: "aoi", fingers: [:left_little, :right_ring], yen: 353 + 352 }]
+
+    accepting = Server.review.accept_repair(Seen.of(waiting[0]))
+    expect owner.send(accepting) fails e
+      and e.message == "Accept the set on ticket 101 before its repair."
+    owner.send(Server.review.accept_set(Seen.of(owner.send(Server.review.queue()).sets[0])))
+    expect mio.send(accepting) fails e and e.kind is :forbidden
+    expect stored_rows("ledger").size == 1
+
+    owner.send(accepting)
+    expect owner.send(accepting) fails e and e.message == "That has already been accepted."
+    expect stored_rows("ledger").size == 2
+  })
+}
+
+test "a repair on the guarantee's last day counts, and doesn't extend it" with scenarios {
+  play(() => {
+    (owner, mio) = (signed_in("owner"), artist("mio"))
+    set_id = hand_in(artist("aoi"), "101")
+    move_clock(24h * 8)
+    _ = redo(mio, set_id, [:left_ring], day: 8)
+    accept_all(owner)
+    expect stored_rows("ledger").size == 2
+    expect redo(mio, set_id, [:left_ring], day: 9) fails e
+      and e.message == "The guarantee on ticket 101 ended on March 8."
+  })
+}
+
+test "a repair needs a ticket, a finger and a possible day" with scenarios {
+  play(() => {
+    mio = artist("mio")
+    move_clock(24h)
+    set_id = hand_in(mio, "101", day: 2)
+    expect redo(mio, "unknown", [:left_ring]) fails e and e.kind is :not_found
+    expect redo(mio, set_id, [], day: 2) fails e and e.message == "Tick the fingers that you redid."
+    expect redo(mio, set_id, [:left_ring], day: 3) fails e
+      and e.message == "That day hasn't come yet."
+    expect redo(mio, set_id, [:left_ring], day: 1) fails e
+      and e.message == "A repair can't come before its set, which was done on March 2."
+  })
+}

@@ -1,0 +1,40 @@
+// What accepting work does to the ledger.
+import server/private_rows { Private, read_as }
+import ../share/fingers { Finger }
+import ./ledger { Line, Posting }
+import ./shares { Loss }
+import ./state { State }
+import ./work { NailSet, Repair }
+
+pub fn accept_set(edit db: State, id: Str, set: NailSet, commission: Size) {
+  line = Private(set.artist_id, Line { yen: commission, fingers: Finger.all })
+  db.ledger.insert(id, Posting { kind: :set, set_id: id, counts_on: set.done_on, lines: [line] })
+  db.sets.put(id, NailSet { ..set, status: :accepted })
+}
+
+pub fn accept_repair(edit db: State, id: Str, repair: Repair, commission: Size) {
+  lines = repair_lines(repair.artist_id, db.losses_from(id, repair), commission)
+  db.ledger.insert(id, Posting {
+    kind: :repair,
+    set_id: repair.set_id,
+    counts_on: repair.done_on,
+    lines,
+  })
+
+  db.repairs.put(id, Repair { ..repair, status: :accepted })
+}
+
+fn repair_lines(repairer_id: Str, losses: [Loss], commission: Size) -> List<Private<Line>> {
+  // The repairer gains just what the others lose.
+  claim result.sum(line => line.read(read_as(line.owner))?.yen else 0) == 0
+
+  var lines = List<Private<Line>>()
+  for loss in losses {
+    Loss { artist_id, fingers } = loss
+    yen = shares.worth(commission, fingers)
+    lines.push(Private(artist_id, Line { yen: -yen, fingers, other_artist_id: repairer_id }))
+    lines.push(Private(repairer_id, Line { yen, fingers, other_artist_id: artist_id }))
+  }
+
+  lines
+}
