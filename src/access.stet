@@ -6,7 +6,7 @@ import server/backend { Staff, User }
 import server/private_rows { Private }
 import ./roles
 import ./state { State }
-import ./work { Fee, NailSet, Repair }
+import ./work { Fee, NailSet, Repair, Status }
 
 // Returns what's in a private row, or none if it's hidden from this user.
 pub fn visible<T>(user: User, stored: Private<T>) -> read T? {
@@ -16,11 +16,29 @@ pub fn visible<T>(user: User, stored: Private<T>) -> read T? {
   stored.read(private_rows.read_as(if roles.is_owner(user.role) { stored.owner } else { user.id }))
 }
 
+fn check_may_change(user: User, artist_id: Str, status: Status) {
+  claim succeeds == (artist_id == user.id and status is not :accepted)
+
+  if artist_id != user.id {
+    fail calls.forbidden("Only its own artist can change that entry.")
+  }
+
+  if status is :accepted {
+    fail calls.invalid("That has been accepted, so it can't be changed.")
+  }
+}
+
 // ## Sets
 
 // Anyone at the salon may look up any set.
 pub fn set(db: State, _user: User, id: Str) -> NailSet {
   db.sets.get(id) else fail calls.not_found("That ticket isn't here. It may have been withdrawn.")
+}
+
+pub fn set_to_change(db: State, user: User, id: Str) -> NailSet {
+  saved = set(db, user, id)
+  check_may_change(user, saved.artist_id, saved.status)
+  saved
 }
 
 pub fn fee(user: User, saved: NailSet) -> Fee {
@@ -42,6 +60,12 @@ pub fn own_sets_on(db: State, user: User, day: time.Date) -> List<(Text, NailSet
 pub fn repair(db: State, _user: User, id: Str) -> Repair {
   db.repairs.get(id)
     else fail calls.not_found("That repair isn't here. It may have been withdrawn.")
+}
+
+pub fn repair_to_change(db: State, user: User, id: Str) -> Repair {
+  saved = repair(db, user, id)
+  check_may_change(user, saved.artist_id, saved.status)
+  saved
 }
 
 // The oldest work comes first.

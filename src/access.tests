@@ -42,7 +42,7 @@ fn set_up_users(name: Str) -> Customer {
   paid_id = hand_in_as(user, name, 1)
   accept(owner, paid_id)
   accept(owner, redo(user, paid_id, [:left_ring]))
-  for number in 2..=4 {
+  for number in 2..=5 {
     _ = hand_in_as(user, name, number)
     _ = redo(user, paid_id, [:left_thumb])
   }

@@ -1,9 +1,9 @@
-// Handing in repairs. No money moves until review.stet accepts one.
-import calls
-import server/backend { Tx, User }
+// Handing in, correcting and withdrawing repairs. No money moves until review.stet accepts one.
+import calls { Edit, Seen }
+import server/backend { Now, Tx, User }
 import ../share/fingers { Finger }
 import ./access
-import ./entries { RepairDetails }
+import ./entries { RepairDetails, RepairEntry, repair_entry }
 import ./guarantee
 import ./state { State }
 import ./tokyo
@@ -19,6 +19,27 @@ export mutation hand_in(
   id = tx.new_id()
   db.repairs.insert(id, checked_repair(db, user, tx.now, set_id, details))
   id
+}
+
+// This also hands a returned repair in again.
+export mutation correct(
+  user: User,
+  edit db: State,
+  now: Now,
+  id: Text,
+  change: Edit<RepairDetails>,
+) -> RepairDetails {
+  saved = access.repair_to_change(db, user, id)
+  details = change.over(repair_entry(db, user, id, saved).details)
+  repair = checked_repair(db, user, now, saved.set_id, details)
+  db.repairs.put(id, repair)
+  repair_entry(db, user, id, repair).details
+}
+
+export mutation withdraw(user: User, edit db: State, seen: Seen<RepairEntry>) {
+  id = seen.value.id
+  seen.check_unchanged(repair_entry(db, user, id, access.repair_to_change(db, user, id)))
+  db.repairs.remove(id)
 }
 
 fn checked_repair(

@@ -1,4 +1,3 @@
-import calls { Seen }
 import server/scenarios { move_clock, stored_rows }
 import ./account { artist, signed_in }
 import ./entries { Move }
@@ -52,5 +51,25 @@ test "a repair needs a ticket, a finger and a possible day" with scenarios {
       and e.message == "That day hasn't come yet."
     expect redo(mio, set_id, [:left_ring], day: 1) fails e
       and e.message == "A repair can't come before its set, which was done on March 2."
+  })
+}
+
+test "a repair can only be changed by its artist, within the guarantee, until it's accepted"
+    with scenarios {
+  play(() => {
+    (owner, aoi, mio) = (signed_in("owner"), artist("aoi"), artist("mio"))
+    id = redo(mio, helpers.hand_in(aoi, "101"), [:left_ring])
+    entry = copy owner.send(Server.review.queue()).repairs[0]
+    move_clock(24h * 8)
+    later = RepairDetails { ..entry.details, done_on: helpers.march(9) }
+    correcting = Server.repairs.correct(id, Edit.of(entry.details, later))
+    withdrawing = Server.repairs.withdraw(Seen.of(entry))
+    expect aoi.send(correcting) fails e and e.kind is :forbidden
+    expect aoi.send(withdrawing) fails e and e.kind is :forbidden
+    expect mio.send(correcting) fails e and e.message.contains("ended on March 8")
+
+    accept_all(owner)
+    expect mio.send(correcting) fails e and e.message.contains("has been accepted")
+    expect mio.send(withdrawing) fails e and e.message.contains("has been accepted")
   })
 }

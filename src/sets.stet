@@ -1,10 +1,10 @@
-// Handing in sets.
-import calls
+// Handing in sets, and correcting or withdrawing them until they're accepted.
+import calls { Edit, Seen }
 import unicode
 import server/backend { Now, Tx, User }
 import server/private_rows { Private }
 import ./access
-import ./entries { SetDetails }
+import ./entries { SetDetails, SetEntry, set_entry }
 import ./state { State }
 import ./ticket_numbers
 import ./tokyo
@@ -14,6 +14,34 @@ export mutation hand_in(user: User, edit db: State, edit tx: Tx, details: SetDet
   id = tx.new_id()
   db.sets.insert(id, checked_set(db, user, tx.now, id, details))
   id
+}
+
+// This also hands a returned set in again. It takes the artist's present rate, so that a wrong one
+// can be put right, but keeps the length of guarantee that the customer was promised.
+export mutation correct(
+  user: User,
+  edit db: State,
+  now: Now,
+  id: Text,
+  change: Edit<SetDetails>,
+) -> SetDetails {
+  saved = access.set_to_change(db, user, id)
+  details = change.over(set_entry(db, user, id, saved).details)
+  set = NailSet { ..checked_set(db, user, now, id, details), guarantee_days: saved.guarantee_days }
+  db.sets.put(id, set)
+  set_entry(db, user, id, set).details
+}
+
+export mutation withdraw(user: User, edit db: State, seen: Seen<SetEntry>) {
+  id = seen.value.id
+  seen.check_unchanged(set_entry(db, user, id, access.set_to_change(db, user, id)))
+  if not db.repairs_of(id).is_empty() {
+    fail calls.invalid(
+      "A repair has been entered on this ticket, so that has to be withdrawn first."
+    )
+  }
+
+  db.sets.remove(id)
 }
 
 export query todays_tickets(user: User, db: State, now: Now) -> List<Text> {

@@ -1,7 +1,9 @@
 import server/scenarios { kill, start }
-import ./account { artist }
-import ./helpers { set_details }
+import ./account { artist, signed_in }
+import ./helpers { accept, redo, set_details }
 import ./main { play }
+import ./repairs
+import ./review
 
 test "a set is handed in once, even if it's sent again after a restart" with scenarios {
   play(() => {
@@ -31,5 +33,51 @@ test "a set can't be handed in before its day" with scenarios {
   play(() => {
     expect artist("aoi").send(Server.sets.hand_in(set_details("101", day: 2))) fails e
       and e.message == "That day hasn't come yet."
+  })
+}
+
+test "an owner can't accept a price that they haven't seen" with scenarios {
+  play(() => {
+    (owner, aoi) = (signed_in("owner"), artist("aoi"))
+    id = helpers.hand_in(aoi, "101")
+    waiting = owner.send(Server.review.queue()).sets
+    _ = aoi.send(
+      Server.sets.correct(id, Edit.of(set_details("101"), set_details("101", price: 99_000)))
+    )
+    expect owner.send(Server.review.accept_set(Seen.of(waiting[0]))) fails e
+      and e.message.contains("changed since you saw it")
+  })
+}
+
+test "a set can only be changed by its artist, and until it's accepted" with scenarios {
+  play(() => {
+    (owner, aoi) = (signed_in("owner"), artist("aoi"))
+    id = helpers.hand_in(aoi, "101")
+    correcting = Server.sets.correct(id, Edit.of(set_details("101"), set_details("102")))
+    withdrawing = Server.sets.withdraw(Seen.of(owner.send(Server.review.queue()).sets[0]))
+    for other in [artist("mio"), copy owner] {
+      expect other.send(correcting) fails e and e.kind is :forbidden
+      expect other.send(withdrawing) fails e and e.kind is :forbidden
+    }
+
+    accept(owner, id)
+    expect aoi.send(correcting) fails e and e.message.contains("has been accepted")
+    expect aoi.send(withdrawing) fails e and e.message.contains("has been accepted")
+  })
+}
+
+test "a set can be withdrawn once it has no repairs, which frees its ticket" with scenarios {
+  play(() => {
+    (owner, aoi, mio) = (signed_in("owner"), artist("aoi"), artist("mio"))
+    _ = redo(mio, helpers.hand_in(aoi, "101"), [:left_ring])
+    queue = owner.send(Server.review.queue())
+    withdrawing = Server.sets.withdraw(Seen.of(queue.sets[0]))
+    expect aoi.send(withdrawing) fails e and e.message.contains("A repair has been entered")
+
+    var as_mio_sees_it = copy queue.repairs[0]
+    as_mio_sees_it.moves[0].yen = none
+    mio.send(Server.repairs.withdraw(Seen.of(as_mio_sees_it)))
+    aoi.send(withdrawing)
+    _ = helpers.hand_in(mio, "101")
   })
 }
