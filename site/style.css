@@ -16,6 +16,35 @@
 .brand-nails i:nth-child(3) { height: .9em; opacity: 1 }
 .person { display: inline-flex; align-items: center; gap: .5rem }
 
+/* Lists of sets and repairs */
+
+.entries { margin: 0; padding: 0; list-style: none }
+.entries > li {
+  display: grid; grid-template-columns: auto minmax(0, 1fr) auto 16.5rem; align-items: center;
+  gap: .5rem 1.25rem; padding-block: .85rem;
+}
+.entries > li + li { border-top: 1px solid var(--border) }
+.entries small { display: block; color: var(--muted-foreground) }
+.entries small.field-error { color: var(--destructive) }
+.entries .about { overflow-wrap: anywhere }
+.entries .figures { text-align: end; font-variant-numeric: tabular-nums }
+.entries .controls { justify-content: end; --gap: .5rem }
+.reason { margin: .25rem 0 0; color: var(--destructive); font-size: .9em }
+.ticket {
+  min-width: 3.75rem; max-width: 7rem; padding: .3rem .55rem; overflow-wrap: anywhere;
+  border: 1px dashed color-mix(in oklab, var(--primary) 55%, transparent); border-radius: 6px;
+  background: color-mix(in oklab, var(--primary) 8%, transparent); color: var(--primary-text);
+  font-weight: 600; font-variant-numeric: tabular-nums; text-align: center; text-decoration: none;
+}
+.stepper { flex-wrap: nowrap; --gap: .35rem }
+.set-fields { display: grid; grid-template-columns: 1fr 2fr 1fr 2fr; gap: .75rem }
+
+@media (max-width: 62rem) {
+  .entries > li { grid-template-columns: auto minmax(0, 1fr) auto; column-gap: .75rem }
+  .entries .controls { grid-column: 2 / -1; justify-content: start }
+  .set-fields { grid-template-columns: 1fr 2fr }
+}
+
 /* Signing in */
 
 .doorway {

@@ -72,3 +72,13 @@ pub fn repair_to_change(db: State, user: User, id: Str) -> Repair {
 pub fn waiting_repairs(db: State, _owner: Staff) -> List<(Text, Repair)> {
   db.repairs.all_by(it => it.waiting).to_list()
 }
+
+pub fn own_repairs_on(db: State, user: User, day: time.Date) -> List<(Text, Repair)> {
+  db.repairs.all_with_key(it => it.artist_day, (user.id, day)).to_list()
+}
+
+pub fn own_days_with_returns(db: State, user: User) -> List<time.Date> {
+  days = db.sets.all_with_key(it => it.returned_to, user.id).map(row => row.value().done_on)
+    + db.repairs.all_with_key(it => it.returned_to, user.id).map(row => row.value().done_on)
+  Set.of(days).into_list().sorted()
+}

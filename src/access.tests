@@ -1,13 +1,16 @@
+import calls { Edit, Seen }
 import server/access_test { Customer }
 import server/scenarios { TestClient, anonymous }
 import server/two_worlds
 import ./account { artist, signed_in }
+import ./days
 import ./entries { SetDetails }
 import ./helpers { accept, redo, set_details }
 import ./main { play }
 import ./people { invited }
+import ./repairs
 import ./sets
-import ./work { TicketNumber }
+import ./work { CustomerName, TicketNumber }
 
 // This finds each export by itself, and fails if an artist can use one to see or change what's
 // another's, or can use one that's only for owners.
@@ -47,6 +50,7 @@ fn set_up_users(name: Str) -> Customer {
     _ = redo(user, paid_id, [:left_thumb])
   }
 
+  change_own_work(user)
   Customer {
     people: [user],
     staff: [copy owner],
@@ -59,5 +63,20 @@ fn set_up_users(name: Str) -> Customer {
 // The test knows a leak by the name in it.
 fn hand_in_as(user: TestClient, name: Str, number: Int) -> Text {
   ticket = TicketNumber.of("{name}-{number}") else panic("the names are short")
-  user.send(Server.sets.hand_in(SetDetails { ..set_details(ticket), customer: ticket }))
+  customer = CustomerName.of("A guest of {name}") else panic("the names are short")
+  user.send(Server.sets.hand_in(SetDetails { ..set_details(ticket), customer }))
+}
+
+// The test can't work out by itself which entries may still be changed.
+fn change_own_work(user: TestClient) {
+  sheet = user.send(Server.days.sheet(none))
+  (set, repair) = (copy sheet.sets[1], copy sheet.repairs[1])
+  _ = user.send(Server.sets.correct(set.id, Edit.of(set.details, SetDetails {
+    ..set.details,
+    price: 9_000,
+  })))
+
+  _ = user.send(Server.repairs.correct(repair.id, Edit.of(repair.details, repair.details)))
+  user.send(Server.sets.withdraw(Seen.of(sheet.sets[2])))
+  user.send(Server.repairs.withdraw(Seen.of(sheet.repairs[2])))
 }

@@ -7,7 +7,7 @@ import ./entries { RepairDetails, SetDetails }
 import ./repairs
 import ./review
 import ./sets
-import ./work { Price, TicketNumber }
+import ./work { Price, Reason, TicketNumber }
 
 // A scene begins on March 1, 2027, at 18:00 in Tokyo.
 pub fn march(day: Int) -> time.Date { time.Date.of(2027, 3, day) else panic("no such day") }
@@ -44,6 +44,17 @@ pub fn accept(owner: TestClient, id: Str) {
 
   repair = queue.repairs.first_where(it => it.id == id) else panic("it isn't waiting")
   owner.send(Server.review.accept_repair(Seen.of(repair)))
+}
+
+// Returns the set or the repair that has this id to its artist.
+pub fn send_back(owner: TestClient, id: Str, reason: Reason = "Please check.") {
+  queue = owner.send(Server.review.queue())
+  if queue.sets.first_where(it => it.id == id) is some(entry) {
+    return owner.send(Server.review.return_set(Seen.of(entry), reason))
+  }
+
+  repair = queue.repairs.first_where(it => it.id == id) else panic("it isn't waiting")
+  owner.send(Server.review.return_repair(Seen.of(repair), reason))
 }
 
 pub fn accept_all(owner: TestClient) {

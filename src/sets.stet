@@ -44,10 +44,6 @@ export mutation withdraw(user: User, edit db: State, seen: Seen<SetEntry>) {
   db.sets.remove(id)
 }
 
-export query todays_tickets(user: User, db: State, now: Now) -> List<Text> {
-  access.own_sets_on(db, user, tokyo.date(now)).map(((_, set)) => Text(set.ticket))
-}
-
 // Returns the set to save under `id`, on today's terms.
 fn checked_set(db: State, user: User, now: Moment, id: Str, details: SetDetails) -> NailSet {
   tokyo.check_has_come(details.done_on, now)

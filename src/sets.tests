@@ -1,5 +1,6 @@
 import server/scenarios { kill, start }
 import ./account { artist, signed_in }
+import ./days
 import ./helpers { accept, redo, set_details }
 import ./main { play }
 import ./repairs
@@ -13,7 +14,7 @@ test "a set is handed in once, even if it's sent again after a restart" with sce
     kill()
     start([])
     expect same_call.send(Server.sets.hand_in(set_details("101"))) == id
-    expect aoi.send(Server.sets.todays_tickets()) == ["101"]
+    expect aoi.send(Server.days.sheet(none)).sets.map(it => it.id) == [id]
   })
 }
 

@@ -1,6 +1,5 @@
 // What the server saves, and the rules that it follows. Rows are held in memory, and each change is
 // synced to a log on disk before the reply is sent.
-import time
 import server/members
 import server/saved_state
 import server/store
@@ -8,43 +7,14 @@ import ./ledger { Posting, PostingIndexes }
 import ./roles { Role }
 import ./rules
 import ./shares { History, Loss, Rework }
-import ./ticket_numbers
 import ./tokyo
-import ./work { GuaranteeDays, NailSet, Percent, Repair }
+import ./work { GuaranteeDays, NailSet, Percent, Repair, RepairIndexes, SetIndexes }
 
 // A form shows the message that follows each `where`.
 pub type UserName = Text
   where not it.is_blank() and it.char_count() <= 100, "Enter a name of up to 100 characters."
 
 pub data Terms { rate: Percent = 40, guarantee_days: GuaranteeDays = 7 }
-
-pub data SetIndexes {
-  ticket: store.Index<Text>,
-  artist_day: store.Index<(Text, time.Date)>,
-  waiting: store.Index<time.Date>,
-}
-
-pub SetIndexes is store.Indexes<Text, NailSet> {
-  fn add_keys(edit self, _id: Text, set: NailSet) {
-    @ticket.add_unique(ticket_numbers.key(set.ticket))
-    @artist_day.add((set.artist_id, set.done_on))
-    if set.status is :waiting { @waiting.add(set.done_on) }
-  }
-}
-
-pub data RepairIndexes {
-  set: store.Index<Text>,
-  artist_day: store.Index<(Text, time.Date)>,
-  waiting: store.Index<time.Date>,
-}
-
-pub RepairIndexes is store.Indexes<Text, Repair> {
-  fn add_keys(edit self, _id: Text, repair: Repair) {
-    @set.add(repair.set_id)
-    @artist_day.add((repair.artist_id, repair.done_on))
-    if repair.status is :waiting { @waiting.add(repair.done_on) }
-  }
-}
 
 pub type State {
   // By user id. Show these to others, and not email addresses.

@@ -1,7 +1,9 @@
 // The work that artists hand in, as it's saved. A form shows the message that follows each `where`.
 import time
 import server/private_rows { Private }
+import server/store
 import ../share/fingers { Finger }
+import ./ticket_numbers
 
 pub type TicketNumber = Text
   where not it.is_blank() and it.char_count() <= 20,
@@ -54,4 +56,36 @@ pub data Repair {
   note: Note,
   handed_in_at: Moment,
   status: Status = :waiting,
+}
+
+pub data SetIndexes {
+  ticket: store.Index<Text>,
+  artist_day: store.Index<(Text, time.Date)>,
+  waiting: store.Index<time.Date>,
+  returned_to: store.Index<Text>,
+}
+
+pub SetIndexes is store.Indexes<Text, NailSet> {
+  fn add_keys(edit self, _id: Text, set: NailSet) {
+    @ticket.add_unique(ticket_numbers.key(set.ticket))
+    @artist_day.add((set.artist_id, set.done_on))
+    if set.status is :waiting { @waiting.add(set.done_on) }
+    if set.status is :returned(_) { @returned_to.add(set.artist_id) }
+  }
+}
+
+pub data RepairIndexes {
+  set: store.Index<Text>,
+  artist_day: store.Index<(Text, time.Date)>,
+  waiting: store.Index<time.Date>,
+  returned_to: store.Index<Text>,
+}
+
+pub RepairIndexes is store.Indexes<Text, Repair> {
+  fn add_keys(edit self, _id: Text, repair: Repair) {
+    @set.add(repair.set_id)
+    @artist_day.add((repair.artist_id, repair.done_on))
+    if repair.status is :waiting { @waiting.add(repair.done_on) }
+    if repair.status is :returned(_) { @returned_to.add(repair.artist_id) }
+  }
 }

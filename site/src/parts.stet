@@ -1,0 +1,50 @@
+// Small views that several screens draw.
+import icons { Icon }
+import ../../src/work { Status }
+
+pub view StatusBadge(status: Status) {
+  match status {
+    :waiting => <span class="badge warning">"Waiting"</span>
+    :returned(_) => <span class="badge danger">"Returned"</span>
+    :accepted => <span class="badge success">"Accepted"</span>
+  }
+}
+
+pub view ReturnReason(status: Status) {
+  if status is :returned(reason) { <p class="reason">"“{reason}”"</p> }
+}
+
+pub view TicketLink(set_id: Str, number: Str) {
+  <a class="ticket" href="/tickets/{set_id}" aria-label="Ticket {number}">{number}</a>
+}
+
+// One figure in a `<dl class="stats">`.
+pub view Stat(label: Str, children: view()) {
+  <div><dt>{label}</dt><dd>children()</dd></div>
+}
+
+// Links to the days or the months on either side.
+pub view Stepper(unit: Str, previous: Href, next: Href, has_next: Bool) {
+  <div class="row stepper">
+    <a class="button icon" href={previous} aria-label="Previous {unit}">
+      <Icon name={icons.chevron_left}/>
+    </a>
+    if has_next {
+      <a class="button icon" href={next} aria-label="Next {unit}">
+        <Icon name={icons.chevron_right}/>
+      </a>
+    } else {
+      <button class="icon" disabled aria-label="Next {unit}">
+        <Icon name={icons.chevron_right}/>
+      </button>
+    }
+  </div>
+}
+
+// What an artist can do to their own entry. `name` tells a screen reader which entry it is.
+pub view ChangeButtons(name: Str, on.correct, on.withdraw) {
+  <button class="small" aria-label="Correct {name}" on.click={on.correct()}>"Correct"</button>
+  <button class="small ghost" aria-label="Withdraw {name}" on.click={await on.withdraw()}>
+    "Withdraw"
+  </button>
+}
