@@ -16,8 +16,19 @@ pub fn visible<T>(user: User, stored: Private<T>) -> read T? {
   stored.read(private_rows.read_as(if roles.is_owner(user.role) { stored.owner } else { user.id }))
 }
 
+// Why work was returned is between its artist and the owners.
+pub fn return_reason(user: User, artist_id: Str, status: Status) -> Text? {
+  :returned(reason) = status else return none
+  if artist_id == user.id or roles.is_owner(user.role) { reason } else { none }
+}
+
+pub fn may_change(user: User, artist_id: Str, status: Status) -> Bool {
+  artist_id == user.id and status is not :accepted
+}
+
 fn check_may_change(user: User, artist_id: Str, status: Status) {
-  claim succeeds == (artist_id == user.id and status is not :accepted)
+  // The page offers just what the server allows.
+  claim succeeds == may_change(user, artist_id, status)
 
   if artist_id != user.id {
     fail calls.forbidden("Only its own artist can change that entry.")

@@ -18,6 +18,7 @@ test "each route keeps users apart" with scenarios {
   set_time_limit(5m)
   access_test.run(play, set_up_users, [
     :shared("/_calls/reset/*"),
+    :shared("/_calls/tickets/*"),
     :shared_input("/_calls/repairs/hand_in", "set_id"),
   ])
 }
@@ -34,6 +35,23 @@ test "only an owner can tell what someone's email address is" with scenarios {
       () => owner.post_call(Server.people.invite("Ann", "ann@example.com", :artist)),
       () => owner.post_call(Server.people.invite("Ann", "amy@example.com", :artist)),
     )
+  })
+}
+
+test "a colleague can't tell what a set cost, even by entering a repair on it" with scenarios {
+  set_time_limit(5m)
+  two_worlds.run(play, worlds => {
+    (owner, aoi, mio) = (signed_in("owner"), artist("aoi"), artist("mio"))
+    _ = worlds.secretly_either(
+      owner: aoi,
+      outsiders: [copy mio, anonymous()],
+      () => aoi.post_call(Server.sets.hand_in(set_details("101", price: 8_000))),
+      () => aoi.post_call(Server.sets.hand_in(set_details("101", price: 9_000))),
+    )
+
+    set_id = copy aoi.send(Server.days.sheet(none)).sets[0].id
+    accept(owner, set_id)
+    _ = redo(mio, set_id, [:left_ring])
   })
 }
 

@@ -9,6 +9,15 @@ import ./shares
 import ./state { State }
 import ./work { CustomerName, NailSet, Note, Price, Repair, Status, TicketNumber }
 
+// A status without the owner's reason, which not everyone may read.
+pub type Stage = waiting | returned | accepted
+
+pub table stage_of(status: Status) -> Stage {
+  :waiting     => :waiting
+  :returned(_) => :returned
+  :accepted    => :accepted
+}
+
 // What an artist types about a set.
 pub data SetDetails {
   ticket: TicketNumber,
@@ -24,7 +33,8 @@ pub data SetEntry {
   details: SetDetails,
   rate: Int,
   commission: Int,
-  status: Status,
+  stage: Stage,
+  reason: Text?,
   handed_in_at: Moment,
 }
 
@@ -37,7 +47,8 @@ pub fn set_entry(db: State, user: User, id: Str, set: NailSet) -> SetEntry {
     details: SetDetails { ticket, customer, design, price: fee.price, done_on },
     rate: fee.rate,
     commission: fee.commission(),
-    status,
+    stage: stage_of(status),
+    reason: access.return_reason(user, set.artist_id, status),
     handed_in_at,
   }
 }
@@ -45,9 +56,8 @@ pub fn set_entry(db: State, user: User, id: Str, set: NailSet) -> SetEntry {
 // What an artist enters about a repair.
 pub data RepairDetails { fingers: List<Finger>, done_on: time.Date, note: Note }
 
-// What accepting a repair would take from one artist. `yen` is none if it would give away the
-// commission on a colleague's set.
-pub data Move { from: Text, fingers: List<Finger>, yen: Int? }
+// What a repair takes from one artist. `yen` is none if it would give away a colleague's earnings.
+pub data Move { from: Text, yen: Int? }
 
 pub data RepairEntry {
   key id: Text,
@@ -58,19 +68,15 @@ pub data RepairEntry {
   artist: Text,
   details: RepairDetails,
   moves: List<Move>,
-  status: Status,
+  may_change: Bool,
+  stage: Stage,
+  reason: Text?,
   handed_in_at: Moment,
 }
 
 pub fn repair_entry(db: State, user: User, id: Str, repair: Repair) -> RepairEntry {
   Repair { set_id, fingers, done_on, note, status, handed_in_at, .. } = repair
   set = access.set(db, user, set_id)
-  moves = db.losses_from(id, repair).map(loss => Move {
-    from: db.name_of(loss.artist_id),
-    fingers: loss.fingers,
-    yen: access.visible(user, set.fee).map(fee => shares.worth(fee.commission(), loss.fingers)),
-  })
-
   RepairEntry {
     id,
     set_id,
@@ -79,8 +85,38 @@ pub fn repair_entry(db: State, user: User, id: Str, repair: Repair) -> RepairEnt
     guaranteed_through: guarantee.last_day(set),
     artist: db.name_of(repair.artist_id),
     details: RepairDetails { fingers, done_on, note },
-    moves,
-    status,
+    moves: if status is :accepted {
+      past_moves(db, user, id, repair)
+    } else {
+      coming_moves(db, user, id, repair)
+    },
+    may_change: access.may_change(user, repair.artist_id, status),
+    stage: stage_of(status),
+    reason: access.return_reason(user, repair.artist_id, status),
     handed_in_at,
   }
+}
+
+fn coming_moves(db: State, user: User, id: Str, repair: Repair) -> List<Move> {
+  set = access.set(db, user, repair.set_id)
+  db.losses_from(id, repair).map(loss => Move {
+    from: db.name_of(loss.artist_id),
+    yen: access.visible(user, set.fee).map(fee => shares.worth(fee.commission(), loss.fingers)),
+  })
+}
+
+// The artists on both sides of a move can see its amount, each in their own line.
+fn past_moves(db: State, user: User, id: Str, repair: Repair) -> List<Move> {
+  posting = db.ledger.get(id) else panic("an accepted repair has a posting")
+  readable = posting.lines.filter_map(line => copy access.visible(user, line))
+  posting.lines.filter(line => line.owner != repair.artist_id).map(loss => {
+    gain = readable.first_where(line => line.other_artist_id == loss.owner)
+    yen = if gain is some(line) {
+      some(line.yen)
+    } else {
+      access.visible(user, loss).map(line => -line.yen)
+    }
+
+    Move { from: db.name_of(loss.owner), yen }
+  })
 }

@@ -75,9 +75,7 @@ test "a set can be withdrawn once it has no repairs, which frees its ticket" wit
     withdrawing = Server.sets.withdraw(Seen.of(queue.sets[0]))
     expect aoi.send(withdrawing) fails e and e.message.contains("A repair has been entered")
 
-    var as_mio_sees_it = copy queue.repairs[0]
-    as_mio_sees_it.moves[0].yen = none
-    mio.send(Server.repairs.withdraw(Seen.of(as_mio_sees_it)))
+    mio.send(Server.repairs.withdraw(Seen.of(mio.send(Server.days.sheet(none)).repairs[0])))
     aoi.send(withdrawing)
     _ = helpers.hand_in(mio, "101")
   })

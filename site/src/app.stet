@@ -2,12 +2,13 @@
 // import that file here.
 import calls { CallError }
 import site
-import ./layout { Doorway }
 import ./account_screen
 import ./day_screen
+import ./layout { Doorway }
 import ./people_screen
 import ./reset_screens
 import ./sign_in { SignInForm }
+import ./ticket_screen
 
 // The page's settings, which an ordinary app leaves as they are.
 const config = site.Config {}

@@ -8,7 +8,8 @@ import ../../src/entries { SetEntry }
 import ../../src/sets
 import ./layout { Shell }
 import ./money { yen }
-import ./parts { ChangeButtons, ReturnReason, Stat, StatusBadge, Stepper, TicketLink }
+import ./parts { ChangeButtons, ReturnReason, Stat, StageBadge, Stepper, TicketLink }
+import ./repair_rows { RepairRow }
 import ./set_forms { NewSetForm, SetEditor }
 
 view DayScreen(day: time.Date? = none) at "/" in Shell {
@@ -47,17 +48,23 @@ view DayScreen(day: time.Date? = none) at "/" in Shell {
       for entry in @sheet.sets { <SetRow entry={entry}/> }
     </ul>
   </section>
+  if not @sheet.repairs.is_empty() {
+    <section>
+      <h2>"Repairs"</h2>
+      <ul class="entries">
+        for entry in @sheet.repairs { <RepairRow entry={entry}/> }
+      </ul>
+    </section>
+  }
 }
 
 // Returned entries don't count until they're handed in again.
 view DayTotals(sheet: DaySheet) {
-  counted = sheet.sets.filter(set => set.status is not :returned(_))
+  counted = sheet.sets.filter(set => set.stage is not :returned)
 
   <dl class="stats">
     <Stat label="Sets">"{counted.size}"</Stat>
-    <Stat label="Repairs">
-      "{sheet.repairs.count(repair => repair.status is not :returned(_))}"
-    </Stat>
+    <Stat label="Repairs">"{sheet.repairs.count(repair => repair.stage is not :returned)}"</Stat>
     <Stat label="Sales">{yen(counted.sum(set => set.details.price))}</Stat>
     <Stat label="Commission on sets">{yen(counted.sum(set => set.commission))}</Stat>
   </dl>
@@ -73,15 +80,15 @@ view SetRow(entry: SetEntry) {
     <div class="about">
       <strong>{@details.customer}</strong>
       <small>{@details.design}</small>
-      <ReturnReason status={entry.status}/>
+      <ReturnReason reason={entry.reason}/>
     </div>
     <div class="figures">
       <strong>{yen(entry.commission)}</strong>
       <small>"{entry.rate}% of {yen(@details.price)}"</small>
     </div>
     <div class="row controls">
-      <StatusBadge status={entry.status}/>
-      if entry.status is not :accepted {
+      <StageBadge stage={entry.stage}/>
+      if entry.stage is not :accepted {
         <ChangeButtons
           name="set {@details.ticket}"
           on.correct={@is_editing = true}

@@ -1,17 +1,30 @@
 // Small views that several screens draw.
 import icons { Icon }
-import ../../src/work { Status }
+import time
+import ../../src/entries { Stage }
 
-pub view StatusBadge(status: Status) {
-  match status {
+pub view StageBadge(stage: Stage) {
+  match stage {
     :waiting => <span class="badge warning">"Waiting"</span>
-    :returned(_) => <span class="badge danger">"Returned"</span>
+    :returned => <span class="badge danger">"Returned"</span>
     :accepted => <span class="badge success">"Accepted"</span>
   }
 }
 
-pub view ReturnReason(status: Status) {
-  if status is :returned(reason) { <p class="reason">"“{reason}”"</p> }
+pub view GuaranteeBadge(through: time.Date, today: time.Date) {
+  days_left = time.days_between(today, through)
+
+  if days_left < 0 {
+    <span class="badge">"Ended"</span>
+  } else if days_left == 0 {
+    <span class="badge warning">"Last day"</span>
+  } else {
+    <span class="badge success">"{days_left.with_noun("day", "days")} left"</span>
+  }
+}
+
+pub view ReturnReason(reason: Text?) {
+  if reason is some(words) { <p class="reason">"“{words}”"</p> }
 }
 
 pub view TicketLink(set_id: Str, number: Str) {

@@ -46,7 +46,7 @@ pub view SetEditor(entry: SetEntry, on.close) {
       }
     >
       <h2>"Correct a set"</h2>
-      <ReturnReason status={entry.status}/>
+      <ReturnReason reason={entry.reason}/>
       <Field label="Ticket" value={edit @draft.ticket} required/>
       <Field label="Customer" value={edit @draft.customer} required/>
       <Field label="Price (¥)" value={edit @draft.price} inputmode="numeric" required/>

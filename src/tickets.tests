@@ -1,0 +1,57 @@
+import test_tabs { css }
+import server/scenarios { move_clock }
+import ./account { artist, signed_in }
+import ./helpers { accept_all, hand_in, redo, send_back }
+import ./main { play }
+
+with scenarios, test_tabs
+
+test "a ticket shows who holds each finger, and amounts only to those they concern" {
+  play(() => {
+    (owner, aoi, mio, rin) = (signed_in("owner"), artist("aoi"), artist("mio"), artist("rin"))
+    id = hand_in(aoi, "101", price: 8_809)
+    _ = redo(mio, id, [:left_little, :left_ring, :right_thumb])
+    _ = redo(rin, id, [:left_ring, :right_little])
+    accept_all(owner)
+    _ = redo(rin, id, [:left_thumb])
+
+    tab = owner.open_tab("/tickets/{id}")
+    expect tab.texts(css(".nail")).join("").lower_ascii() == "mraaamaaar"
+    expect tab.count(css(".nail.polish-0")) == 6
+      and tab.count(css(".right .right_thumb .polish-1")) == 1
+    expect tab.texts(css(".shares div span")) == ["aoi, 6 of 10", "mio, 2 of 10", "rin, 2 of 10"]
+    expect tab.texts(css(".shares strong")) == ["¥2,113", "¥705", "¥705", "¥3,523"]
+    expect tab.texts(css(".move"))
+      == ["¥1,058 from aoi", "¥353 from mio", "¥352 from aoi", "¥352 from aoi"]
+
+    mios = mio.open_tab("/tickets/{id}")
+    expect mios.count(css(".shares strong")) == 0
+    expect mios.texts(css(".move"))
+      == ["¥1,058 from aoi", "¥353 from mio", "Shares from aoi", "Shares from aoi"]
+  })
+}
+
+test "the guarantee counts down by Tokyo's days" {
+  play(() => {
+    aoi = artist("aoi")
+    tab = aoi.open_tab("/tickets/{hand_in(aoi, "101")}")
+    expect tab.is_visible("7 days left")
+    expect tab.is_visible("Its last day is Mar 8, 2027. A repair doesn't extend it.")
+    move_clock(24h * 7 + 5h)
+    tab.reload()
+    expect tab.is_visible("Last day")
+    move_clock(1h)
+    tab.reload()
+    expect tab.is_visible("Ended")
+  })
+}
+
+test "colleagues can't read why a repair was returned" {
+  play(() => {
+    (owner, aoi, mio) = (signed_in("owner"), artist("aoi"), artist("mio"))
+    id = hand_in(aoi, "101")
+    send_back(owner, redo(mio, id, [:left_ring]), "Wrong hand.")
+    expect mio.send(Server.tickets.one(id)).repairs[0].reason == "Wrong hand."
+    expect not aoi.post_call(Server.tickets.one(id)).contains("Wrong hand.")
+  })
+}
