@@ -38,6 +38,8 @@
 }
 .stepper { flex-wrap: nowrap; --gap: .35rem }
 .set-fields { display: grid; grid-template-columns: 1fr 2fr 1fr 2fr; gap: .75rem }
+.repair-fields { display: grid; grid-template-columns: 10.5rem minmax(0, 1fr); gap: .75rem }
+.ticked { text-align: center }
 
 @media (max-width: 62rem) {
   .entries > li { grid-template-columns: auto minmax(0, 1fr) auto; column-gap: .75rem }

@@ -55,9 +55,7 @@ fn checked_repair(
 
   // This puts them in order, and counts a finger once however often it was sent.
   fingers = Finger.all.filter(finger => details.fingers.has(finger))
-  if fingers.is_empty() {
-    fail calls.invalid("Tick the fingers that you redid.", field: "fingers")
-  }
+  if fingers.is_empty() { fail calls.invalid("Tick the fingers that you redid.") }
 
   Repair {
     set_id,

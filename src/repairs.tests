@@ -1,7 +1,8 @@
+import test_tabs { css }
 import server/scenarios { move_clock, stored_rows }
 import ./account { artist, signed_in }
 import ./entries { Move }
-import ./helpers { accept_all, hand_in, redo }
+import ./helpers { accept_all, hand_in, redo, send_back }
 import ./main { play }
 import ./review
 
@@ -70,5 +71,49 @@ test "a repair can only be changed by its artist, within the guarantee, until it
     accept_all(owner)
     expect mio.send(correcting) fails e and e.message.contains("has been accepted")
     expect mio.send(withdrawing) fails e and e.message.contains("has been accepted")
+  })
+}
+
+// ## Through the page
+
+test "an artist ticks fingers, corrects them after a return, and withdraws"
+    with scenarios, test_tabs {
+  play(() => {
+    owner = signed_in("owner")
+    tab = artist("mio").open_tab("/tickets/{hand_in(artist("aoi"), "101")}")
+    tab.click("Hand in repair")
+    expect tab.is_visible("Tick the fingers that you redid.")
+    tab.click("Right ring")
+    tab.click("Left thumb")
+    tab.click("Hand in repair")
+    expect tab.has_text(css(".entries"), "Left thumb · Right ring")
+      and not tab.is_checked("Left thumb")
+
+    send_back(owner, owner.send(Server.review.queue()).repairs[0].id)
+    tab.click("Day sheet")
+    expect tab.is_visible("“Please check.”") and tab.texts(css(".stats dd"))[1] == "0"
+    tab.click("Correct repair on 101")
+    tab.click("Left thumb")
+    tab.click("Hand in again")
+    expect tab.is_visible("mio redid 1 finger") and tab.texts(css(".stats dd"))[1] == "1"
+
+    tab.click("Withdraw repair on 101")
+    tab.click("Withdraw it")
+    expect owner.send(Server.review.queue()).repairs.is_empty()
+  })
+}
+
+test "after the guarantee, only a repair that was done in time is taken" with scenarios, test_tabs {
+  play(() => {
+    (id, mio) = (hand_in(artist("aoi"), "101"), artist("mio"))
+    move_clock(24h * 8)
+    tab = mio.open_tab("/tickets/{id}")
+    tab.click("Enter a repair that was done in time")
+    tab.click("Left ring")
+    tab.click("Hand in repair")
+    expect tab.is_visible("The guarantee on ticket 101 ended on March 8.")
+    tab.type("Done on", "2027-03-08")
+    tab.click("Hand in repair")
+    expect tab.is_visible("mio redid 1 finger")
   })
 }

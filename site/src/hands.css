@@ -37,3 +37,15 @@
 .polish-3 { --polish: #a66a0c }
 .polish-4 { --polish: #2f69b3 }
 .polish-5 { --polish: #5c7a29 }
+
+/* A checkbox covers its finger unseen, and the finger shows its state. */
+.finger :global(input) { position: absolute; inset: 0; z-index: 1; width: 100%; height: 100%; margin: 0; opacity: 0; cursor: pointer }
+.tick {
+  position: absolute; top: 0; left: 50%; translate: -50% 0; margin-top: 118%;
+  display: none; place-items: center; width: 1.25rem; height: 1.25rem;
+  border: 1.5px solid #8a6552; border-radius: 50%; background: #fff7; color: transparent; font-size: .75rem; line-height: 1;
+}
+:global(input) ~ .tick { display: grid }
+:global(input:checked) ~ .tick { border-color: #2b1a21; background: #2b1a21; color: white }
+:global(input:checked) ~ .nail { scale: 1.1; box-shadow: 0 0 0 2px white, 0 0 0 4px #2b1a21 }
+:global(input:focus-visible) ~ .tick { outline: 2px solid #2b1a21; outline-offset: 2px }

@@ -15,6 +15,7 @@ pub view Hands(holders: List<Holder>, control: view(Finger)) {
           <label class="finger {finger.name}" data-tip="{finger.label}: {name}">
             control(finger)
             <span class="nail polish-{position % 6}" aria-hidden="true">{initial(name)}</span>
+            <span class="tick" aria-hidden="true">"✓"</span>
           </label>
         }
         <span class="palm">

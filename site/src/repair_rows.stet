@@ -1,14 +1,35 @@
 // A repair in a list.
+import calls
 import locale
+import widgets/dialog
 import ../../src/entries { Move, RepairEntry }
+import ../../src/repairs
 import ./hands { finger_names }
 import ./money { yen }
-import ./parts { ReturnReason, StageBadge, TicketLink }
+import ./parts { ChangeButtons, ReturnReason, StageBadge, TicketLink }
+import ./repair_forms { RepairEditor }
 
 pub view RepairRow(entry: RepairEntry) {
+  live decision = calls.deciding_on(entry)
+  var is_editing = false
+
   <li>
     <RepairSummary entry={entry}/>
-    <div class="row controls"><StageBadge stage={entry.stage}/></div>
+    <div class="row controls">
+      <StageBadge stage={entry.stage}/>
+      if entry.may_change {
+        <ChangeButtons
+          name="repair on {entry.ticket}"
+          on.correct={@is_editing = true}
+          on.withdraw={
+            if await dialog.confirm("Withdraw this repair?", accept: "Withdraw it", is_destructive: true) {
+              await Server.repairs.withdraw(@decision.seen)
+            }
+          }
+        />
+      }
+    </div>
+    if @is_editing { <RepairEditor entry={entry} on.close={@is_editing = false}/> }
   </li>
 }
 

@@ -5,6 +5,7 @@ import ./hands { Hands, Swatch, finger_names }
 import ./layout { Shell }
 import ./money { yen }
 import ./parts { GuaranteeBadge, StageBadge }
+import ./repair_forms { NewRepairForm }
 import ./repair_rows { RepairRow }
 
 view TicketScreen(id: Text) at "/tickets/{id}" in Shell {
@@ -21,7 +22,7 @@ view TicketScreen(id: Text) at "/tickets/{id}" in Shell {
     </hgroup>
   </header>
   <div class="columns">
-    <div class="card stack wide"><Hands holders={@ticket.holders}/></div>
+    <HandsCard set_id={id} ticket={@ticket}/>
     <div class="stack">
       <GuaranteeCard ticket={@ticket}/>
       <SharesCard ticket={@ticket}/>
@@ -34,6 +35,20 @@ view TicketScreen(id: Text) at "/tickets/{id}" in Shell {
       for entry in @ticket.repairs { <RepairRow entry={entry}/> }
     </ul>
   </section>
+}
+
+view HandsCard(set_id: Text, ticket: Ticket) {
+  var is_entering_late = false
+
+  <div class="card stack wide">
+    if ticket.today <= ticket.guaranteed_through or @is_entering_late {
+      <NewRepairForm set_id={set_id} ticket={ticket}/>
+    } else {
+      <h2>"The guarantee has ended"</h2>
+      <Hands holders={ticket.holders}/>
+      <button on.click={@is_entering_late = true}>"Enter a repair that was done in time"</button>
+    }
+  </div>
 }
 
 view GuaranteeCard(ticket: Ticket) {
