@@ -46,6 +46,8 @@ pub fn set(db: State, _user: User, id: Str) -> NailSet {
   db.sets.get(id) else fail calls.not_found("That ticket isn't here. It may have been withdrawn.")
 }
 
+pub fn all_sets(db: State, _user: User) -> List<(Text, NailSet)> { db.sets.all().to_list() }
+
 pub fn set_to_change(db: State, user: User, id: Str) -> NailSet {
   saved = set(db, user, id)
   check_may_change(user, saved.artist_id, saved.status)

@@ -18,6 +18,7 @@ test "each route keeps users apart" with scenarios {
   set_time_limit(5m)
   access_test.run(play, set_up_users, [
     :shared("/_calls/reset/*"),
+    :shared("/_calls/search/*"),
     :shared("/_calls/tickets/*"),
     :shared_input("/_calls/repairs/hand_in", "set_id"),
   ])

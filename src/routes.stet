@@ -8,6 +8,7 @@ import ./people
 import ./repairs
 import ./reset
 import ./review
+import ./search
 import ./sets
 import ./state { database }
 import ./tickets
@@ -27,6 +28,7 @@ pub fn add(edit router: backend.Router) {
   repairs.add_routes(edit router)
   reset.add_routes(edit router)
   review.add_routes(edit router)
+  search.add_routes(edit router)
   sets.add_routes(edit router)
   tickets.add_routes(edit router)
   backend.add_sign_out(edit router, database)

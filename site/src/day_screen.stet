@@ -1,5 +1,6 @@
 // An artist's sheet for one day.
 import calls
+import icons { Icon }
 import locale
 import time
 import widgets/dialog
@@ -23,6 +24,7 @@ view DayScreen(day: time.Date? = none) at "/" in Shell {
       </h1>
       <p>{locale.date(@sheet.day, :full)}</p>
     </hgroup>
+    <a class="button" href="/tickets"><Icon name={icons.hand}/>"Enter a repair"</a>
     <Stepper
       unit="day"
       previous="/?day={@sheet.day.plus_days(-1) else @sheet.day}"

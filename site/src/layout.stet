@@ -45,6 +45,7 @@ pub view Shell(children: view()) in Layout {
       <Brand/>
       <nav>
         <NavLink section="" href="/"><Icon name={icons.notebook_pen}/>"Day sheet"</NavLink>
+        <NavLink section="tickets" href="/tickets"><Icon name={icons.ticket}/>"Tickets"</NavLink>
         if @me.is_owner {
           <NavLink section="salon" href="/salon"><Icon name={icons.store}/>"Salon"</NavLink>
         }

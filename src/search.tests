@@ -1,0 +1,38 @@
+import test_tabs { css }
+import server/scenarios { move_clock, wait }
+import ./account { artist }
+import ./entries { SetDetails }
+import ./helpers { hand_in, set_details }
+import ./main { play }
+import ./sets
+
+test "a ticket is found by its number or its customer, however they're typed"
+    with scenarios, test_tabs {
+  play(() => {
+    (aoi, mio) = (artist("aoi"), artist("mio"))
+    tab = mio.open_tab("/tickets")
+    expect tab.is_visible("No sets have been handed in yet.")
+    move_clock(24h * 8)
+    _ = (hand_in(aoi, "112", day: 9), hand_in(aoi, "12"))
+    _ = aoi.send(Server.sets.hand_in(SetDetails {
+      ..set_details("77", day: 3),
+      customer: "田中　花",
+    }))
+
+    tab.reload()
+    expect tab.texts(css(".ticket")) == ["112", "77", "12"]
+    expect tab.texts(css("td .badge")) == ["7 days left", "1 day left", "Ended"]
+
+    searches: List<(Text, Text)> = [
+      ("１２", "12 112"), ("#0012", "12"), ("田中花", "77"), ("yui SATO", "112 12"),
+    ]
+    for (typed, numbers) in searches {
+      tab.type("Ticket number or name", typed)
+      wait(2s)
+      expect tab.texts(css(".ticket")).join(" ") == numbers
+    }
+
+    tab.click("112")
+    expect tab.is_visible("Which fingers did you redo?")
+  })
+}
