@@ -39,6 +39,11 @@ fn check_may_change(user: User, artist_id: Str, status: Status) {
   }
 }
 
+pub fn count_to_review(db: State, user: User) -> Int {
+  if not roles.is_owner(user.role) { return 0 }
+  db.sets.all_by(it => it.waiting).count() + db.repairs.all_by(it => it.waiting).count()
+}
+
 // ## Sets
 
 // Anyone at the salon may look up any set.

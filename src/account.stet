@@ -1,15 +1,20 @@
 // Signing in, and a user's own account.
 import calls { Edit }
 import server/backend { Password, Session, User }
+import ./access
 import ./roles
 import ./state { database, State }
 
 pub type UserName = state.UserName
 
-pub data Me { name: UserName, is_owner: Bool }
+pub data Me { name: UserName, is_owner: Bool, to_review: Int }
 
 export query me(user: User, db: State) -> Me {
-  Me { name: own_name(db, user), is_owner: roles.is_owner(user.role) }
+  Me {
+    name: own_name(db, user),
+    is_owner: roles.is_owner(user.role),
+    to_review: access.count_to_review(db, user),
+  }
 }
 
 fn own_name(db: State, user: User) -> UserName {

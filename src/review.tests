@@ -1,7 +1,10 @@
-import server/scenarios { stored_rows }
+import calls { Edit }
+import test_tabs { css }
+import server/scenarios { move_clock, stored_rows, wait }
 import ./account { artist, signed_in }
-import ./helpers { hand_in }
+import ./helpers { accept, hand_in, redo, set_details }
 import ./main { play }
+import ./sets
 
 test "a set is paid once, and only when an owner accepts it" with scenarios {
   play(() => {
@@ -29,5 +32,64 @@ test "a returned set leaves the queue, and can't be accepted" with scenarios {
     expect owner.send(Server.review.queue()).sets.is_empty()
     expect owner.send(Server.review.accept_set(Seen.of(waiting[0]))) fails e
       and e.message == "That has been returned, and is with its artist now."
+  })
+}
+
+test "a repair isn't accepted if a correction has put it outside the guarantee" with scenarios {
+  play(() => {
+    (owner, aoi) = (signed_in("owner"), artist("aoi"))
+    move_clock(24h * 8)
+    set_id = hand_in(aoi, "101", day: 5)
+    repair_id = redo(aoi, set_id, [:left_ring], day: 9)
+    _ = aoi.send(
+      Server.sets.correct(set_id, Edit.of(set_details("101", day: 5), set_details("101")))
+    )
+    accept(owner, set_id)
+    expect accept(owner, repair_id) fails e and e.message.contains("ended on March 8")
+  })
+}
+
+// ## Through the page
+
+test "the owner returns one set, accepts the rest, and then a repair" with scenarios, test_tabs {
+  play(() => {
+    (aoi, mio) = (artist("aoi"), artist("mio"))
+    set_id = hand_in(aoi, "101")
+    _ = (hand_in(aoi, "102", price: 7_000), hand_in(mio, "103", price: 5_500))
+    move_clock(48h)
+    _ = redo(mio, set_id, [:left_ring, :left_thumb], day: 2)
+    tab = signed_in("owner").open_tab("/review")
+    expect tab.texts(css("nav .count")) == ["4"]
+    expect tab.is_visible("¥22,500 in sales, ¥9,000 in commission")
+    expect tab.texts(css(".figures strong")) == ["¥4,000", "¥2,800", "¥2,200", "¥800"]
+    expect tab.texts(css(".about .badge")) == ["Handed in 1 day later"]
+
+    tab.click("Return set 102")
+    tab.type("What should be put right?", "Wrong price.")
+    tab.click("Return it")
+    tab.click("Accept all from Mar 1")
+    expect tab.is_visible("They come to ¥15,500 in sales, ¥6,200 in commission.")
+    tab.click("Accept them")
+    tab.click("Accept mio's repair on 101")
+    expect tab.is_visible("You're all caught up. Nothing is waiting.")
+    expect stored_rows("ledger").size == 3
+  })
+}
+
+test "Accept all leaves out what arrives or changes while it asks" with scenarios, test_tabs {
+  play(() => {
+    aoi = artist("aoi")
+    (_, id) = (hand_in(aoi, "101"), hand_in(aoi, "102"))
+    tab = signed_in("owner").open_tab("/review")
+    tab.click("Accept all from Mar 1")
+    _ = hand_in(aoi, "103")
+    _ = aoi.send(
+      Server.sets.correct(id, Edit.of(set_details("102"), set_details("102", price: 90_000)))
+    )
+    wait(2s)
+    tab.click("Accept them")
+    wait(2s)
+    expect tab.has_text(css("body"), "changed since you saw it")
+    expect tab.texts(css(".ticket")) == ["102", "103"]
   })
 }

@@ -7,6 +7,7 @@ import ./day_screen
 import ./layout { Doorway }
 import ./people_screen
 import ./reset_screens
+import ./review_screen
 import ./search_screen
 import ./sign_in { SignInForm }
 import ./ticket_screen

@@ -47,6 +47,10 @@ pub view Shell(children: view()) in Layout {
         <NavLink section="" href="/"><Icon name={icons.notebook_pen}/>"Day sheet"</NavLink>
         <NavLink section="tickets" href="/tickets"><Icon name={icons.ticket}/>"Tickets"</NavLink>
         if @me.is_owner {
+          <NavLink section="review" href="/review">
+            <Icon name={icons.stamp}/>"Review"
+            if @me.to_review > 0 { <span class="badge primary count">"{@me.to_review}"</span> }
+          </NavLink>
           <NavLink section="salon" href="/salon"><Icon name={icons.store}/>"Salon"</NavLink>
         }
       </nav>

@@ -46,7 +46,9 @@ pub view RepairEditor(entry: RepairEntry, on.close) {
     >
       <h2>"Correct a repair"</h2>
       <ReturnReason reason={entry.reason}/>
-      if @ticket is some(ticket) { <RepairFields repair={edit @draft} holders={ticket.holders}/> }
+      if @ticket is some(ticket) {
+        <RepairFields repair={edit @draft} holders={ticket.holders}/>
+      }
       <footer>
         <button type="button" on.click={on.close()}>"Cancel"</button>
         <button class="primary">"Hand in again"</button>
@@ -61,7 +63,12 @@ view RepairFields(edit repair: Draft<RepairDetails>, holders: List<Holder>) {
 
   <Hands holders={holders}>
     view control(finger) {
-      <input type="checkbox" aria-label={finger.label} value={finger} checked={edit @repair.fingers}/>
+      <input
+        type="checkbox"
+        aria-label={finger.label}
+        value={finger}
+        checked={edit @repair.fingers}
+      />
     }
   </Hands>
   <p class="ticked muted" role="status">

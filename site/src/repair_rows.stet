@@ -22,18 +22,24 @@ pub view RepairRow(entry: RepairEntry) {
           name="repair on {entry.ticket}"
           on.correct={@is_editing = true}
           on.withdraw={
-            if await dialog.confirm("Withdraw this repair?", accept: "Withdraw it", is_destructive: true) {
+            if await dialog.confirm(
+              "Withdraw this repair?",
+              accept: "Withdraw it",
+              is_destructive: true,
+            ) {
               await Server.repairs.withdraw(@decision.seen)
             }
           }
         />
       }
     </div>
-    if @is_editing { <RepairEditor entry={entry} on.close={@is_editing = false}/> }
+    if @is_editing {
+      <RepairEditor entry={entry} on.close={@is_editing = false}/>
+    }
   </li>
 }
 
-pub view RepairSummary(entry: RepairEntry) {
+pub view RepairSummary(entry: RepairEntry, children: view()) {
   details = entry.details
 
   <TicketLink set_id={entry.set_id} number={entry.ticket}/>
@@ -43,6 +49,7 @@ pub view RepairSummary(entry: RepairEntry) {
     <small>{finger_names(details.fingers)}</small>
     if not details.note.is_blank() { <small><i>{details.note}</i></small> }
     <ReturnReason reason={entry.reason}/>
+    children()
   </div>
   <div class="figures">
     for i, move in entry.moves key i { <MoveFigure move={move}/> }

@@ -10,7 +10,13 @@ view SearchScreen(
   edit page: Int = 1,
   edit page_size: Int = 25,
 ) at "/tickets" in Shell {
-  live found = await Server.search.tickets(Query { search: @search, sort: @sort, page: @page, page_size: @page_size })
+  live found = await Server.search.tickets(Query {
+    search: @search,
+    sort: @sort,
+    page: @page,
+    page_size: @page_size,
+  })
+
   live query = Query { search: @search, sort: @sort, page: @page, page_size: @page_size }
   live columns = [
     data_table.column("number", "Ticket", sortable: false),
@@ -28,7 +34,8 @@ view SearchScreen(
     default_sort: "-done_on",
     server_total: @found.page.total,
     is_loading: @found.page.query != @query,
-    on.query: (@search, @sort, @page, @page_size) = (value.search, value.sort, value.page, value.page_size),
+    on.query: (@search, @sort, @page, @page_size) =
+      (value.search, value.sort, value.page, value.page_size),
   )
 
   <title>"Tickets"</title>
@@ -44,7 +51,10 @@ view SearchScreen(
       view cell(ticket, field) {
         match field {
           "number" => <a class="row-link ticket" href="/tickets/{ticket.id}">{ticket.number}</a>
-          "guaranteed_through" => <GuaranteeBadge through={ticket.guaranteed_through} today={@found.today}/>
+          "guaranteed_through" => <GuaranteeBadge
+            through={ticket.guaranteed_through}
+            today={@found.today}
+          />
           else => "{@table.cell_text(ticket, field)}"
         }
       }

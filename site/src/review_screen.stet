@@ -1,0 +1,76 @@
+// What's waiting for the owner to accept or return.
+import calls { Seen }
+import locale
+import time
+import widgets/dialog
+import ../../src/entries { SetEntry }
+import ../../src/review
+import ./layout { Shell }
+import ./money { yen }
+import ./review_rows { WaitingRepair, WaitingSet }
+
+view ReviewScreen() at "/review" in Shell {
+  live queue = await Server.review.queue()
+  live days = Set.of(@queue.sets.map(set => set.details.done_on)).into_list()
+
+  <title>"Review"</title>
+  <header>
+    <hgroup>
+      <h1>"Review"</h1>
+      <p>"An entry counts once you accept it, and can't be changed after that."</p>
+    </hgroup>
+  </header>
+  if @queue.sets.is_empty() and @queue.repairs.is_empty() {
+    <p class="empty">"You're all caught up. Nothing is waiting."</p>
+  }
+  for day in @days key "{day}" {
+    <DaysSets day={day} sets={@queue.sets.filter(set => set.details.done_on == day)}/>
+  }
+  if not @queue.repairs.is_empty() {
+    <section>
+      <h2>"Repairs"</h2>
+      <ul class="entries">
+        for entry in @queue.repairs { <WaitingRepair entry={entry}/> }
+      </ul>
+    </section>
+  }
+}
+
+view DaysSets(day: time.Date, sets: List<SetEntry>) {
+  live date = locale.date(day, :month_and_day)
+
+  <section>
+    <header>
+      <hgroup>
+        <h2>"Sets from {@date}"</h2>
+        <p>{totals(sets)}</p>
+      </hgroup>
+      if sets.size > 1 {
+        <button aria-label="Accept all from {@date}" on.click={await accept_all(sets)}>
+          "Accept all {sets.size}"
+        </button>
+      }
+    </header>
+    <ul class="entries">
+      for entry in sets { <WaitingSet entry={entry}/> }
+    </ul>
+  </section>
+}
+
+fn totals(sets: [SetEntry]) -> Text {
+  "{yen(sets.sum(set => set.details.price))} in sales, {yen(sets.sum(set => set.commission))} in commission"
+}
+
+// This takes the sets as they were when the question was asked. One that arrives meanwhile goes on
+// waiting, and the server refuses one that has changed.
+fn accept_all(take sets: List<SetEntry>) {
+  if not await dialog.confirm(
+    "Accept {sets.size} sets?",
+    detail: "They come to {totals(sets)}.",
+    accept: "Accept them",
+  ) {
+    return
+  }
+
+  for entry in sets { await Server.review.accept_set(Seen.of(entry)) }
+}
