@@ -44,6 +44,17 @@ pub fn count_to_review(db: State, user: User) -> Int {
   db.sets.all_by(it => it.waiting).count() + db.repairs.all_by(it => it.waiting).count()
 }
 
+pub fn artist_to_report_on(db: State, user: User, id: Str) -> Text {
+  claim if succeeds { result == user.id or user.role >= roles.Role.owner.rank }
+
+  if id != user.id and not roles.is_owner(user.role) {
+    fail calls.forbidden("You can only see your own earnings.")
+  }
+
+  if not db.names.has(id) { fail calls.not_found("There's no such artist.") }
+  id
+}
+
 // ## Sets
 
 // Anyone at the salon may look up any set.

@@ -110,7 +110,7 @@ fn past_moves(db: State, user: User, id: Str, repair: Repair) -> List<Move> {
   posting = db.ledger.get(id) else panic("an accepted repair has a posting")
   readable = posting.lines.filter_map(line => copy access.visible(user, line))
   posting.lines.filter(line => line.owner != repair.artist_id).map(loss => {
-    gain = readable.first_where(line => line.other_artist_id == loss.owner)
+    gain = readable.first_where(line => line.cause == :gained_from(loss.owner))
     yen = if gain is some(line) {
       some(line.yen)
     } else {

@@ -3,6 +3,7 @@ import calls { Seen }
 import time
 import server/scenarios { TestClient }
 import ../share/fingers { Finger }
+import ./earnings
 import ./entries { RepairDetails, SetDetails }
 import ./repairs
 import ./review
@@ -61,4 +62,9 @@ pub fn accept_all(owner: TestClient) {
   queue = owner.send(Server.review.queue())
   for entry in queue.sets { accept(owner, entry.id) }
   for entry in queue.repairs { accept(owner, entry.id) }
+}
+
+// Each one's total for March.
+pub fn earned(artists: [TestClient]) -> List<Int> {
+  artists.map(it => it.send(Server.earnings.statement(none, march(1).year_month())).totals.total)
 }

@@ -5,8 +5,11 @@ import server/private_rows { Private }
 import server/store
 import ../share/fingers { Finger }
 
-// What one artist gained or lost. After a repair, `other_artist_id` has the opposite line.
-pub data Line { yen: Int, fingers: List<Finger>, other_artist_id: Text? = none }
+// After a repair, the artist whose id is here has the opposite line.
+pub type Cause = own_set | gained_from(Text) | lost_to(Text)
+
+// What one artist gained or lost.
+pub data Line { cause: Cause, yen: Int, fingers: List<Finger> }
 
 pub type WorkKind = set | repair
 

@@ -4,6 +4,7 @@ import server/http
 import ./account
 import ./account_mail
 import ./days
+import ./earnings
 import ./people
 import ./repairs
 import ./reset
@@ -24,6 +25,7 @@ pub fn config() -> http.Config {
 pub fn add(edit router: backend.Router) {
   account.add_routes(edit router)
   days.add_routes(edit router)
+  earnings.add_routes(edit router)
   people.add_routes(edit router)
   repairs.add_routes(edit router)
   reset.add_routes(edit router)

@@ -7,7 +7,7 @@ import ./state { State }
 import ./work { NailSet, Repair }
 
 pub fn accept_set(edit db: State, id: Str, set: NailSet, commission: Size) {
-  line = Private(set.artist_id, Line { yen: commission, fingers: Finger.all })
+  line = Private(set.artist_id, Line { cause: :own_set, yen: commission, fingers: Finger.all })
   db.ledger.insert(id, Posting { kind: :set, set_id: id, counts_on: set.done_on, lines: [line] })
   db.sets.put(id, NailSet { ..set, status: :accepted })
 }
@@ -32,8 +32,8 @@ fn repair_lines(repairer_id: Str, losses: [Loss], commission: Size) -> List<Priv
   for loss in losses {
     Loss { artist_id, fingers } = loss
     yen = shares.worth(commission, fingers)
-    lines.push(Private(artist_id, Line { yen: -yen, fingers, other_artist_id: repairer_id }))
-    lines.push(Private(repairer_id, Line { yen, fingers, other_artist_id: artist_id }))
+    lines.push(Private(artist_id, Line { cause: :lost_to(repairer_id), yen: -yen, fingers }))
+    lines.push(Private(repairer_id, Line { cause: :gained_from(artist_id), yen, fingers }))
   }
 
   lines

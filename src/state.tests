@@ -35,7 +35,7 @@ fn posting(artist_id: Str, set_id: Str, yen: Int) -> Posting {
     kind: :set,
     set_id,
     counts_on: march(1),
-    lines: [Private(artist_id, Line { yen, fingers: [] })],
+    lines: [Private(artist_id, Line { cause: :own_set, yen, fingers: [] })],
   }
 }
 
@@ -110,7 +110,7 @@ fn accept(edit db: State, repair_id: Str) {
 fn pay(edit db: State, repair_id: Str, to_id: Str = "mio", lost: Int = 400, gained: Int = 400) {
   var moved = posting("aoi", "paid", -lost)
   moved.kind = :repair
-  moved.lines.push(Private(to_id, Line { yen: gained, fingers: [] }))
+  moved.lines.push(Private(to_id, Line { cause: :gained_from("aoi"), yen: gained, fingers: [] }))
   db.ledger.insert(repair_id, moved)
 }
 

@@ -1,0 +1,131 @@
+// What one artist gained and lost in a month.
+import fields
+import time
+import server/backend { Now, User }
+import ./access
+import ./ledger { Line, Posting }
+import ./state { State }
+import ./tokyo
+
+pub type Source = set | gained | lost
+
+pub data StatementLine {
+  id: Text,
+  day: time.Date,
+  source: Source,
+  set_id: Text,
+  ticket: Text,
+  customer: Text,
+  description: Text,
+  yen: Int,
+}
+
+pub StatementLine is fields.Fields
+
+// `lost` is negative.
+pub data Totals { set_count: Int, sets: Int, gained: Int, lost: Int, total: Int }
+
+// What isn't in the totals, since the owner has yet to decide on it.
+pub data Waiting { sets: Int, commission: Int, repairs_by_them: Int, repairs_to_their_work: Int }
+
+pub data Statement {
+  artist: Text,
+  month: time.YearMonth,
+  has_ended: Bool,
+  lines: List<StatementLine>,
+  totals: Totals,
+  waiting: Waiting,
+}
+
+// It's the user's own, for this month, unless they choose another.
+export query statement(
+  user: User,
+  db: State,
+  now: Now,
+  artist_id: Text?,
+  chosen: time.YearMonth?,
+) -> Statement {
+  id = access.artist_to_report_on(db, user, artist_id else user.id)
+  this_month = tokyo.date(now).year_month()
+  month = chosen else this_month
+  lines = lines_of(db, user, id, month)
+  Statement {
+    artist: db.name_of(id),
+    month,
+    has_ended: month < this_month,
+    totals: add_up(lines),
+    lines,
+    waiting: waiting_for(db, user, id, month),
+  }
+}
+
+pub fn add_up(lines: [StatementLine]) -> Totals {
+  // The parts that are shown come to the total.
+  claim result.total == result.sets + result.gained + result.lost
+
+  Totals {
+    set_count: lines.count(line => line.source is :set),
+    sets: lines.sum(line => if line.source is :set { line.yen } else { 0 }),
+    gained: lines.sum(line => if line.source is :gained { line.yen } else { 0 }),
+    lost: lines.sum(line => if line.source is :lost { line.yen } else { 0 }),
+    total: lines.sum(line => line.yen),
+  }
+}
+
+pub fn lines_of(
+  db: State,
+  user: User,
+  artist_id: Str,
+  month: time.YearMonth,
+) -> List<StatementLine> {
+  var lines = List<StatementLine>()
+  for row in db.ledger.all_with_key(it => it.month, month.first_day()) {
+    posting = row.value()
+    for position, stored in posting.lines {
+      if stored.owner != artist_id { continue }
+      line = access.visible(user, stored) else continue
+      lines.push(describe(db, user, "{row.key()}/{position}", posting, line))
+    }
+  }
+
+  lines
+}
+
+fn describe(db: State, user: User, id: Str, posting: Posting, line: Line) -> StatementLine {
+  set = access.set(db, user, posting.set_id)
+  fingers = line.fingers.size.with_noun("finger", "fingers")
+  (source, description) = match line.cause {
+    :own_set => (Source.set, Text("Full set"))
+    :gained_from(other) => (Source.gained, "Redid {fingers} for {db.name_of(other)}")
+    :lost_to(other) => (Source.lost, "{fingers} redone by {db.name_of(other)}")
+  }
+
+  StatementLine {
+    id,
+    day: posting.counts_on,
+    source,
+    set_id: posting.set_id,
+    ticket: set.ticket,
+    customer: set.customer,
+    description,
+    yen: line.yen,
+  }
+}
+
+fn waiting_for(db: State, user: User, artist_id: Str, month: time.YearMonth) -> Waiting {
+  last_day = month.last_day()
+  sets = db.sets
+    .all_by(it => it.waiting)
+    .through(last_day)
+    .values()
+    .filter(set => set.artist_id == artist_id)
+  repairs = db.repairs.all_by(it => it.waiting).through(last_day).to_list()
+  Waiting {
+    sets: sets.size,
+    commission: sets.sum(set => access.fee(user, set).commission()),
+    repairs_by_them: repairs.count(((_, repair)) => repair.artist_id == artist_id),
+    repairs_to_their_work: repairs.count(((id, repair)) => {
+      db.losses_from(id, repair).any(loss => loss.artist_id == artist_id)
+    }),
+  }
+}
