@@ -1,4 +1,5 @@
-import server/scenarios { TestClient, move_clock }
+import test_tabs { css }
+import server/scenarios { move_clock }
 import ./account { artist, signed_in }
 import ./helpers { accept, accept_all, earned, hand_in, redo, send_back }
 import ./main { play }
@@ -42,5 +43,38 @@ test "only an owner can read someone else's statement" with scenarios {
     reading = Server.earnings.statement(aoi_id, none)
     expect signed_in("owner").send(reading).artist == "aoi"
     expect artist("mio").send(reading) fails e and e.kind is :forbidden
+  })
+}
+
+test "an artist sees what they gained and lost, and what's still waiting"
+    with scenarios, test_tabs {
+  play(() => {
+    (owner, aoi, mio) = (signed_in("owner"), artist("aoi"), artist("mio"))
+    (aois, mios) = (hand_in(aoi, "101", price: 10_000), hand_in(mio, "102", price: 5_000))
+    move_clock(48h)
+    _ = redo(mio, aois, [:left_ring, :left_index, :left_thumb, :right_thumb], day: 2)
+    _ = redo(aoi, mios, [:left_ring], day: 3)
+    accept_all(owner)
+    _ = (hand_in(aoi, "103", price: 7_000), hand_in(mio, "104"), redo(mio, aois, [:right_ring]))
+
+    tab = aoi.open_tab("/earnings")
+    expect tab.texts(css(".stats dd")) == ["¥2,600", "¥4,000", "+¥200", "−¥1,600"]
+    expect tab.texts(css("tbody td:first-child"))
+      == ["Redid 1 finger for mio", "4 fingers redone by mio", "Full set"]
+    expect tab.texts(css("tbody .card-top")) == ["+¥200", "−¥1,600", "¥4,000"]
+    expect tab.has_text(
+      css(".alert"),
+      "1 set worth ¥2,800 and 1 repair that would take shares away.",
+    )
+
+    // The chart's 140 pixels span ¥5,600.
+    expect tab.attribute(css(".day:nth-child(1) .sets"), "style") == "height: 100px;"
+    expect tab.attribute(css(".day:nth-child(2) .lost"), "style") == "height: 40px;"
+    expect tab.attribute(css(".day:nth-child(3) .gained"), "style") == "height: 5px;"
+
+    tab.click("Previous month")
+    expect tab.is_visible("February 2027")
+      and tab.is_visible("Nothing has been accepted for this month.")
+    expect tab.count(css(".alert")) == 0
   })
 }

@@ -4,6 +4,7 @@ import calls { CallError }
 import site
 import ./account_screen
 import ./day_screen
+import ./earnings_screen
 import ./layout { Doorway }
 import ./people_screen
 import ./reset_screens

@@ -46,6 +46,7 @@ pub view Shell(children: view()) in Layout {
       <nav>
         <NavLink section="" href="/"><Icon name={icons.notebook_pen}/>"Day sheet"</NavLink>
         <NavLink section="tickets" href="/tickets"><Icon name={icons.ticket}/>"Tickets"</NavLink>
+        <NavLink section="earnings" href="/earnings"><Icon name={icons.japanese_yen}/>"Earnings"</NavLink>
         if @me.is_owner {
           <NavLink section="review" href="/review">
             <Icon name={icons.stamp}/>"Review"

@@ -4,10 +4,11 @@ pub fn yen(amount: Int) -> Text {
   if amount < 0 { "−¥{amount.abs().with_commas()}" } else { "¥{amount.with_commas()}" }
 }
 
-// For a gain or a loss.
-pub fn signed_yen(amount: Int) -> Text {
-  if amount > 0 { "+{yen(amount)}" } else { yen(amount) }
+// A gain or a loss.
+pub view Change(amount: Int) {
+  <span class.success={amount > 0} class.danger={amount < 0}>
+    if amount > 0 { "+{yen(amount)}" } else { {yen(amount)} }
+  </span>
 }
 
-expect yen(12_800) == "¥12,800"
-expect [signed_yen(400), signed_yen(0), signed_yen(-1_200)] == ["+¥400", "¥0", "−¥1,200"]
+expect [yen(12_800), yen(0), yen(-1_200)] == ["¥12,800", "¥0", "−¥1,200"]

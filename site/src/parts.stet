@@ -54,6 +54,15 @@ pub view Stepper(unit: Str, previous: Href, next: Href, has_next: Bool) {
   </div>
 }
 
+pub view MonthStepper(month: time.YearMonth, has_next: Bool) {
+  <Stepper
+    unit="month"
+    previous="?month={month.plus_months(-1) else month}"
+    next="?month={month.plus_months(1) else month}"
+    has_next={has_next}
+  />
+}
+
 // What an artist can do to their own entry. `name` tells a screen reader which entry it is.
 pub view ChangeButtons(name: Str, on.correct, on.withdraw) {
   <button class="small" aria-label="Correct {name}" on.click={on.correct()}>"Correct"</button>

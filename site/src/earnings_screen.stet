@@ -1,0 +1,84 @@
+// An artist's earnings for a month: their own, or anyone's for an owner.
+import locale
+import time
+import extra/data_table
+import ../../src/earnings { Statement, StatementLine, Waiting }
+import ./daily_chart { DailyChart }
+import ./layout { Shell }
+import ./money { Change, yen }
+import ./parts { MonthStepper, Stat, TicketLink }
+
+view EarningsScreen(month: time.YearMonth? = none) at "/earnings" in Shell {
+  live statement = await Server.earnings.statement(none, month)
+
+  <StatementPage title="Your earnings" statement={@statement}/>
+}
+
+view ArtistScreen(artist_id: Text, month: time.YearMonth? = none) at "/payroll/{artist_id}" in Shell {
+  live statement = await Server.earnings.statement(artist_id, month)
+
+  <StatementPage title="{@statement.artist}'s earnings" statement={@statement}/>
+}
+
+view StatementPage(title: Str, statement: Statement) {
+  totals = statement.totals
+
+  <title>{title}</title>
+  <header>
+    <hgroup>
+      <h1>{title}</h1>
+      <p>{locale.date(statement.month.first_day(), :month_and_year)}</p>
+    </hgroup>
+    <MonthStepper month={statement.month} has_next={statement.has_ended}/>
+  </header>
+  <dl class="stats">
+    <Stat label="Total">{yen(totals.total)}</Stat>
+    <Stat label="From {totals.set_count.with_noun("set", "sets")}">{yen(totals.sets)}</Stat>
+    <Stat label="Gained by repairs"><Change amount={totals.gained}/></Stat>
+    <Stat label="Lost to repairs"><Change amount={totals.lost}/></Stat>
+  </dl>
+  <WaitingNote waiting={statement.waiting}/>
+  if not statement.lines.is_empty() { <DailyChart month={statement.month} lines={statement.lines}/> }
+  <LinesTable lines={statement.lines}/>
+}
+
+view WaitingNote(waiting: Waiting) {
+  parts = waiting_parts(waiting)
+
+  if not parts.is_empty() {
+    <p class="alert">"Waiting to be accepted, and not counted yet: {locale.list(parts)}."</p>
+  }
+}
+
+fn waiting_parts(waiting: Waiting) -> List<Text> {
+  Waiting { sets, commission, repairs_by_them: gains, repairs_to_their_work: losses } = waiting
+  var parts = List<Text>()
+  if sets > 0 { parts.push("{sets.with_noun("set", "sets")} worth {yen(commission)}") }
+  if gains > 0 { parts.push("{gains.with_noun("repair", "repairs")} handed in") }
+  if losses > 0 { parts.push("{losses.with_noun("repair", "repairs")} that would take shares away") }
+  parts
+}
+
+view LinesTable(lines: List<StatementLine>) {
+  live columns = [
+    data_table.column("description", "Work"),
+    data_table.column("day", "Day"),
+    data_table.column("ticket", "Ticket"),
+    data_table.column("customer", "Customer"),
+    data_table.column("yen", "Amount", cell_class: "card-top"),
+  ]
+  live table = data_table.table(lines, line => line.id, @columns, default_sort: "-day")
+
+  <div class="stack">
+    <data_table.Table table={@table} label="Earnings" empty="Nothing has been accepted for this month.">
+      view cell(line, field) {
+        match field {
+          "ticket" => <TicketLink set_id={line.set_id} number={line.ticket}/>
+          "yen" => if line.source is :set { {yen(line.yen)} } else { <Change amount={line.yen}/> }
+          else => "{@table.cell_text(line, field)}"
+        }
+      }
+    </data_table.Table>
+    if lines.size > 25 { <data_table.Footer table={@table}/> }
+  </div>
+}
