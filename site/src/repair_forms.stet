@@ -11,7 +11,7 @@ import ./layout { Field }
 import ./parts { ReturnReason }
 
 pub view NewRepairForm(set_id: Text, ticket: Ticket) {
-  var draft = Draft.of(RepairDetails { fingers: [], done_on: ticket.today, note: "" })
+  var draft = Draft<RepairDetails>.blank().preset((edit new) => new.done_on.set(ticket.today))
 
   <form
     edits={edit @draft}

@@ -72,5 +72,6 @@ fn accept_all(take sets: List<SetEntry>) {
     return
   }
 
+  // allow(unchecked-edit): these are the sets that the question was about.
   for entry in sets { await Server.review.accept_set(Seen.of(entry)) }
 }

@@ -12,6 +12,7 @@ pub view NewSetForm(day: time.Date, rate: Int, guarantee_days: Int) {
   <form
     class="card"
     on.submit={
+      // allow(unchecked-edit): this only adds a set, and the day is the sheet's own.
       _ = await Server.sets.hand_in(form)
       form.reset()
       toasts.show("The set has been handed in.", kind: :success)
