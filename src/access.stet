@@ -6,7 +6,7 @@ import server/backend { Staff, User }
 import server/private_rows { Private }
 import ./roles
 import ./state { State }
-import ./work { Fee, NailSet, Repair, Status }
+import ./work { Fee, NailSet, Percent, Repair, Status }
 
 // Returns what's in a private row, or none if it's hidden from this user.
 pub fn visible<T>(user: User, stored: Private<T>) -> read T? {
@@ -54,6 +54,14 @@ pub fn artist_to_report_on(db: State, user: User, id: Str) -> Text {
   if not db.names.has(id) { fail calls.not_found("There's no such artist.") }
   id
 }
+
+// Returns none if they're on the usual rate, or if their own is hidden from this user.
+pub fn own_rate(db: State, user: User, artist_id: Str) -> Percent? {
+  stored = try db.rates.get(artist_id)
+  visible(user, stored)
+}
+
+pub fn rate(db: State, user: User) -> Percent { own_rate(db, user, user.id) else db.terms.rate }
 
 // ## Sets
 

@@ -25,7 +25,7 @@ export query sheet(user: User, db: State, now: Now, chosen: time.Date?) -> DaySh
     sets: access.own_sets_on(db, user, day).map(((id, set)) => set_entry(db, user, id, set)),
     repairs: access.own_repairs_on(db, user, day).map(((id, it)) => repair_entry(db, user, id, it)),
     days_with_returns: access.own_days_with_returns(db, user),
-    rate: db.terms.rate,
+    rate: access.rate(db, user),
     guarantee_days: db.terms.guarantee_days,
   }
 }

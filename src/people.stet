@@ -4,14 +4,15 @@
 // Nothing here sets a password or an address, since whoever can do that can sign in as anyone, and
 // read what's private to them. People choose their own passwords, by a link that's mailed to them.
 import fields
-import server/backend { After, Staff, Tx }
+import server/backend { After, Staff, Tx, User }
 import server/members
 import server/password_reset
+import ./access
 import ./account { UserName }
 import ./account_mail
-import ./roles
 import ./roles { Role }
 import ./state { database, State }
+import ./work { Percent }
 
 // If the role went to whoever joined first, a stranger could take over a new server. If no owner
 // can sign in, a new ADMIN_EMAIL adds another, who can then disable the old ones.
@@ -30,6 +31,7 @@ pub data Person {
   name: Text,
   email: Text,
   role: Role,
+  own_rate: Percent?,
   is_invited: Bool,
   is_disabled: Bool,
   may_change: Bool,
@@ -43,6 +45,7 @@ export query list(staff: Staff) -> List<Person> {
     name: database.state().name_of(member.id),
     email: member.name,
     role: roles.with_rank(member.role),
+    own_rate: access.own_rate(database.state(), User.of_staff(staff), member.id),
     is_invited: member.invited,
     is_disabled: member.disabled,
     may_change: member.id != staff.id,
@@ -71,6 +74,7 @@ Invitation is backend.Change {
 export mutation withdraw(staff: Staff, edit db: State, edit tx: Tx, id: Text) {
   members.withdraw_invitation(edit tx, id, members.as_staff(staff), database)
   db.names.remove(id)
+  db.rates.remove(id)
 }
 
 export mutation set_role(staff: Staff, edit _db: State, edit tx: Tx, id: Text, role: Role) {

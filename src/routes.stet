@@ -12,6 +12,7 @@ import ./review
 import ./search
 import ./sets
 import ./state { database }
+import ./terms
 import ./tickets
 
 // To keep one user from filling the server, add `calls_per_tenant` (`stet doc OVERLOAD`).
@@ -32,6 +33,7 @@ pub fn add(edit router: backend.Router) {
   review.add_routes(edit router)
   search.add_routes(edit router)
   sets.add_routes(edit router)
+  terms.add_routes(edit router)
   tickets.add_routes(edit router)
   backend.add_sign_out(edit router, database)
   router.background(() => account_mail.send_links(database))

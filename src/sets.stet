@@ -55,7 +55,7 @@ fn checked_set(db: State, user: User, now: Moment, id: Str, details: SetDetails)
     design: details.design,
     done_on: details.done_on,
     guarantee_days: db.terms.guarantee_days,
-    fee: Private(user.id, Fee { price: details.price, rate: db.terms.rate }),
+    fee: Private(user.id, Fee { price: details.price, rate: access.rate(db, user) }),
     handed_in_at: now,
   }
 }

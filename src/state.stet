@@ -1,6 +1,7 @@
 // What the server saves, and the rules that it follows. Rows are held in memory, and each change is
 // synced to a log on disk before the reply is sent.
 import server/members
+import server/private_rows { Private }
 import server/saved_state
 import server/store
 import ./ledger { Posting, PostingIndexes }
@@ -20,6 +21,7 @@ pub type State {
   // By user id. Show these to others, and not email addresses.
   pub names: store.Table<Text, UserName> = store.Table(),
   pub terms: Terms = Terms {},
+  pub rates: store.Table<Text, Private<Percent>> = store.Table(),  // for those with their own
   pub sets: store.Table<Text, NailSet, store.InMemory, SetIndexes> = store.Table(),
   pub repairs: store.Table<Text, Repair, store.InMemory, RepairIndexes> = store.Table(),
   pub ledger: store.Table<Text, Posting, store.InMemory, PostingIndexes> = store.Table(),
@@ -68,11 +70,15 @@ pub State is saved_state.Stored {
   // shows that no mutation can break its rule.
   fn rules(before: State, after: State, edit tx: saved_state.Tx) {
     // A new table won't compile until it's listed here. Give it a rule in rules.stet.
-    State { names, terms: _, sets: _, repairs: _, ledger: _ } = after
+    State { names, terms, rates, sets: _, repairs: _, ledger: _ } = after
     is_owner = roles.is_owner(tx.role)
 
     only_own_name = names.all_changes(before.names, (id, _, _) => id == tx.user_id)
     tx.guard_rule("only an owner can set someone else's name", only_own_name or is_owner)
+
+    same_terms = terms == before.terms and rates.all_changes(before.rates, (_, _, _) => false)
+    owners_terms = tx.keeps_rule("only an owner can set the terms", same_terms or is_owner)
+    proved require owners_terms
 
     own_work = tx.keeps_rule(
       "only its artist can hand in, correct or withdraw work",

@@ -156,3 +156,9 @@ test "a repair has a set, and a day that has come" {
     .contains("set exists")
   expect broken_by("mio", db => db.repairs.put("more", mios_repair("paid", 21))).contains("future")
 }
+
+test "only an owner can set the terms" {
+  expect broken_by("owner", db => { db.terms.rate = 50 }) == ""
+  expect broken_by("aoi", db => { db.terms.guarantee_days = 0 }).contains("set the terms")
+  expect broken_by("aoi", db => db.rates.put("aoi", Private("aoi", 90))).contains("set the terms")
+}

@@ -1,28 +1,34 @@
-// The owner's list of accounts. For anyone else the query is refused, and they get the error page.
+// The salon's people and terms. For anyone but an owner the queries are refused.
 import avatar { Avatar }
 import icons { Icon }
 import extra/data_table
 import widgets/menus
 import widgets/toasts
 import ../../src/people { Person }
+import ../../src/terms
 import ./layout { Field, Shell }
+import ./terms_forms { RateEditor, TermsForm }
 
 view PeopleScreen() at "/salon" in Shell {
   live everyone = await Server.people.list()
+  live current = await Server.terms.current()
 
   <title>"Salon"</title>
   <header><h1>"Salon"</h1></header>
-  <PeopleTable everyone={@everyone}/>
+  <PeopleTable everyone={@everyone} usual_rate={@current.rate}/>
   <div class="columns">
+    <TermsForm current={@current}/>
     <InviteForm/>
   </div>
 }
 
-view PeopleTable(everyone: List<Person>) {
+view PeopleTable(everyone: List<Person>, usual_rate: Int) {
+  var rating_id: Text? = none
   live columns = [
     data_table.column("name", "Name"),
     data_table.column("email", "Email"),
     data_table.column("role", "Role"),
+    data_table.column("own_rate", "Commission"),
     data_table.actions_column("Manage"),
   ]
   live table =
@@ -37,16 +43,21 @@ view PeopleTable(everyone: List<Person>) {
           if person.is_invited { <span class="badge">"Invited"</span> }
           if person.is_disabled { <span class="badge danger">"Disabled"</span> }
         }
-        "actions" => if person.may_change { <PersonMenu person={person}/> }
+        "own_rate" => if person.own_rate is some(rate) { "{rate}%" } else { <span class="muted">"{usual_rate}% (usual)"</span> }
+        "actions" => if person.may_change { <PersonMenu person={person} on.set_rate={@rating_id = person.id}/> }
         else => "{@table.cell_text(person, field)}"
       }
     }
   </data_table.Table>
+  if everyone.first_where(person => @rating_id == person.id) is some(person) {
+    <RateEditor person={person} on.close={@rating_id = none}/>
+  }
 }
 
-view PersonMenu(person: Person) {
+view PersonMenu(person: Person, on.set_rate) {
   <menus.Menu class="ghost icon" aria-label="Manage {person.name}">
     view label() { <Icon name={icons.ellipsis}/> }
+    <menus.MenuItem on.click={on.set_rate()}>"Set their rate"</menus.MenuItem>
     if person.role is :owner {
       <menus.MenuItem on.click={await Server.people.set_role(person.id, :artist)}>
         "Make an artist"
