@@ -25,6 +25,8 @@ pub StatementLine is fields.Fields
 // `lost` is negative.
 pub data Totals { set_count: Int, sets: Int, gained: Int, lost: Int, total: Int }
 
+pub Totals is fields.Fields
+
 // What isn't in the totals, since the owner has yet to decide on it.
 pub data Waiting { sets: Int, commission: Int, repairs_by_them: Int, repairs_to_their_work: Int }
 
@@ -32,6 +34,7 @@ pub data Statement {
   artist: Text,
   month: time.YearMonth,
   has_ended: Bool,
+  is_closed: Bool,
   lines: List<StatementLine>,
   totals: Totals,
   waiting: Waiting,
@@ -53,6 +56,7 @@ export query statement(
     artist: db.name_of(id),
     month,
     has_ended: month < this_month,
+    is_closed: db.is_closed(month),
     totals: add_up(lines),
     lines,
     waiting: waiting_for(db, user, id, month),
@@ -100,6 +104,7 @@ fn describe(db: State, user: User, id: Str, posting: Posting, line: Line) -> Sta
     :lost_to(other) => (Source.lost, "{fingers} redone by {db.name_of(other)}")
   }
 
+  is_carried_over = posting.counts_on != posting.done_on
   StatementLine {
     id,
     day: posting.counts_on,
@@ -107,19 +112,18 @@ fn describe(db: State, user: User, id: Str, posting: Posting, line: Line) -> Sta
     set_id: posting.set_id,
     ticket: set.ticket,
     customer: set.customer,
-    description,
+    description: if is_carried_over {
+      "{description} (done on {tokyo.in_words(posting.done_on)})"
+    } else {
+      description
+    },
     yen: line.yen,
   }
 }
 
 fn waiting_for(db: State, user: User, artist_id: Str, month: time.YearMonth) -> Waiting {
-  last_day = month.last_day()
-  sets = db.sets
-    .all_by(it => it.waiting)
-    .through(last_day)
-    .values()
-    .filter(set => set.artist_id == artist_id)
-  repairs = db.repairs.all_by(it => it.waiting).through(last_day).to_list()
+  sets = db.sets_waiting_for(month).filter(set => set.artist_id == artist_id)
+  repairs = db.repairs_waiting_for(month)
   Waiting {
     sets: sets.size,
     commission: sets.sum(set => access.fee(user, set).commission()),

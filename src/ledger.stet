@@ -14,7 +14,13 @@ pub data Line { cause: Cause, yen: Int, fingers: List<Finger> }
 pub type WorkKind = set | repair
 
 // Each line is private to its artist.
-pub data Posting { kind: WorkKind, set_id: Text, counts_on: time.Date, lines: List<Private<Line>> }
+pub data Posting {
+  kind: WorkKind,
+  set_id: Text,
+  done_on: time.Date,
+  counts_on: time.Date,
+  lines: List<Private<Line>>,
+}
 
 pub data PostingIndexes { set: store.Index<Text>, month: store.Index<time.Date> }
 

@@ -5,6 +5,7 @@ import ./account
 import ./account_mail
 import ./days
 import ./earnings
+import ./payroll
 import ./people
 import ./repairs
 import ./reset
@@ -27,6 +28,7 @@ pub fn add(edit router: backend.Router) {
   account.add_routes(edit router)
   days.add_routes(edit router)
   earnings.add_routes(edit router)
+  payroll.add_routes(edit router)
   people.add_routes(edit router)
   repairs.add_routes(edit router)
   reset.add_routes(edit router)

@@ -34,6 +34,16 @@ pub fn accepted_work_is_kept(before: State, after: State) -> Bool {
     and after.ledger.all_old_rows(before.ledger, _ => false)
 }
 
+// `accepted_work_is_kept` covers the postings that are already there.
+pub fn closed_months_are_kept(before: State, after: State) -> Bool {
+  after.open_from >= before.open_from
+    and after.ledger.all_new_values(
+      before.ledger,
+      it => it.counts_on,
+      day => day >= before.open_from,
+    )
+}
+
 pub fn work_is_done_by(before: State, after: State, today: time.Date) -> Bool {
   after.sets.all_new_values(before.sets, set => set.done_on, day => day <= today)
     and after.repairs.all_new_values(before.repairs, repair => repair.done_on, day => day <= today)

@@ -8,19 +8,28 @@ import ./work { NailSet, Repair }
 
 pub fn accept_set(edit db: State, id: Str, set: NailSet, commission: Size) {
   line = Private(set.artist_id, Line { cause: :own_set, yen: commission, fingers: Finger.all })
-  db.ledger.insert(id, Posting { kind: :set, set_id: id, counts_on: set.done_on, lines: [line] })
+  posting = Posting {
+    kind: :set,
+    set_id: id,
+    done_on: set.done_on,
+    counts_on: db.day_to_count(set.done_on),
+    lines: [line],
+  }
+
+  db.ledger.insert(id, posting)
   db.sets.put(id, NailSet { ..set, status: :accepted })
 }
 
 pub fn accept_repair(edit db: State, id: Str, repair: Repair, commission: Size) {
-  lines = repair_lines(repair.artist_id, db.losses_from(id, repair), commission)
-  db.ledger.insert(id, Posting {
+  posting = Posting {
     kind: :repair,
     set_id: repair.set_id,
-    counts_on: repair.done_on,
-    lines,
-  })
+    done_on: repair.done_on,
+    counts_on: db.day_to_count(repair.done_on),
+    lines: repair_lines(repair.artist_id, db.losses_from(id, repair), commission),
+  }
 
+  db.ledger.insert(id, posting)
   db.repairs.put(id, Repair { ..repair, status: :accepted })
 }
 

@@ -1,5 +1,6 @@
 // What the server saves, and the rules that it follows. Rows are held in memory, and each change is
 // synced to a log on disk before the reply is sent.
+import time
 import server/members
 import server/private_rows { Private }
 import server/saved_state
@@ -21,7 +22,8 @@ pub type State {
   // By user id. Show these to others, and not email addresses.
   pub names: store.Table<Text, UserName> = store.Table(),
   pub terms: Terms = Terms {},
-  pub rates: store.Table<Text, Private<Percent>> = store.Table(),  // for those with their own
+  pub rates: store.Table<Text, Private<Percent>> = store.Table(),      // for those with their own
+  pub open_from: time.Date = time.Date { year: 0, month: 1, day: 1 },  // Earlier days are closed.
   pub sets: store.Table<Text, NailSet, store.InMemory, SetIndexes> = store.Table(),
   pub repairs: store.Table<Text, Repair, store.InMemory, RepairIndexes> = store.Table(),
   pub ledger: store.Table<Text, Posting, store.InMemory, PostingIndexes> = store.Table(),
@@ -50,6 +52,28 @@ pub fn State.losses_from(self, repair_id: Str, repair: Repair) -> List<Loss> {
   shares.losses(@history(repair.set_id, set), @history(repair.set_id, set, also: repair_id))
 }
 
+pub fn State.is_closed(self, month: time.YearMonth) -> Bool { month.last_day() < @open_from }
+
+// Work counts on the day that it was done, unless that month has been closed.
+pub fn State.day_to_count(self, done_on: time.Date) -> time.Date {
+  if done_on < @open_from { @open_from } else { done_on }
+}
+
+// The sets that would count in this month if they were accepted now.
+pub fn State.sets_waiting_for(self, month: time.YearMonth) -> List<NailSet> {
+  @sets
+    .all_by(it => it.waiting)
+    .values()
+    .filter(set => @day_to_count(set.done_on).year_month() == month)
+}
+
+pub fn State.repairs_waiting_for(self, month: time.YearMonth) -> List<(Text, Repair)> {
+  @repairs
+    .all_by(it => it.waiting)
+    .to_list()
+    .filter(((_, repair)) => @day_to_count(repair.done_on).year_month() == month)
+}
+
 pub const database = saved_state.Database<State>.new()
 
 // Users sign in with an email address that they've shown is theirs. Their session is in a cookie.
@@ -70,7 +94,7 @@ pub State is saved_state.Stored {
   // shows that no mutation can break its rule.
   fn rules(before: State, after: State, edit tx: saved_state.Tx) {
     // A new table won't compile until it's listed here. Give it a rule in rules.stet.
-    State { names, terms, rates, sets: _, repairs: _, ledger: _ } = after
+    State { names, terms, rates, open_from, sets: _, repairs: _, ledger: _ } = after
     is_owner = roles.is_owner(tx.role)
 
     only_own_name = names.all_changes(before.names, (id, _, _) => id == tx.user_id)
@@ -79,6 +103,12 @@ pub State is saved_state.Stored {
     same_terms = terms == before.terms and rates.all_changes(before.rates, (_, _, _) => false)
     owners_terms = tx.keeps_rule("only an owner can set the terms", same_terms or is_owner)
     proved require owners_terms
+
+    stays_closed = tx.keeps_rule(
+      "only an owner closes a month, and its figures then never change",
+      (is_owner or open_from == before.open_from) and rules.closed_months_are_kept(before, after),
+    )
+    proved require stays_closed
 
     own_work = tx.keeps_rule(
       "only its artist can hand in, correct or withdraw work",

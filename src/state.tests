@@ -34,6 +34,7 @@ fn posting(artist_id: Str, set_id: Str, yen: Int) -> Posting {
   Posting {
     kind: :set,
     set_id,
+    done_on: march(1),
     counts_on: march(1),
     lines: [Private(artist_id, Line { cause: :own_set, yen, fingers: [] })],
   }
@@ -41,7 +42,7 @@ fn posting(artist_id: Str, set_id: Str, yen: Int) -> Posting {
 
 // Aoi has been paid for one set, and has another that's waiting. Mio's repairs are all waiting.
 fn sample() -> State {
-  var db = State {}
+  var db = State { open_from: march(1) }
   db.sets.insert("paid", aois_set(:accepted))
   db.ledger.insert("paid", posting("aoi", "paid", 4_000))
   db.sets.insert("new", aois_set(:waiting))
@@ -161,4 +162,14 @@ test "only an owner can set the terms" {
   expect broken_by("owner", db => { db.terms.rate = 50 }) == ""
   expect broken_by("aoi", db => { db.terms.guarantee_days = 0 }).contains("set the terms")
   expect broken_by("aoi", db => db.rates.put("aoi", Private("aoi", 90))).contains("set the terms")
+}
+
+test "only an owner closes a month, and nobody reopens it or adds to it" {
+  february = time.Date { year: 2027, month: 2, day: 28 }
+  expect broken_by("owner", db => { db.open_from = march(2) }) == ""
+  expect broken_by("aoi", db => { db.open_from = march(2) }).contains("closes a month")
+  expect broken_by("owner", db => { db.open_from = february }).contains("closes a month")
+
+  late = Posting { ..posting("aoi", "new", 4_000), counts_on: february }
+  expect broken_by("owner", db => db.ledger.put("new", late)).contains("closes a month")
 }

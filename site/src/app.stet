@@ -6,6 +6,7 @@ import ./account_screen
 import ./day_screen
 import ./earnings_screen
 import ./layout { Doorway }
+import ./payroll_screen
 import ./people_screen
 import ./reset_screens
 import ./review_screen

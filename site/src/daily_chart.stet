@@ -16,7 +16,11 @@ pub view DailyChart(month: time.YearMonth, lines: List<StatementLine>) {
   live range = max(1, @highest + @deepest)
 
   <figure>
-    <div class="chart" role="img" aria-label="Earnings by day. The table below has the same amounts.">
+    <div
+      class="chart"
+      role="img"
+      aria-label="Earnings by day. The table below has the same amounts."
+    >
       for bar in @bars key bar.day.day {
         <div class="day" data-tip={describe(bar)}>
           <div class="above" style.height="{pixels(@highest, @range)}px">
@@ -43,7 +47,12 @@ fn pixels(amount: Int, range: Int) -> Int { (amount * chart_height).ceil_div(ran
 
 fn bar_for(day: time.Date, lines: [StatementLine]) -> Bar {
   that_day = lines.filter(line => line.day == day)
-  Bar { day, sets: sum_of(that_day, :set), gained: sum_of(that_day, :gained), lost: -sum_of(that_day, :lost) }
+  Bar {
+    day,
+    sets: sum_of(that_day, :set),
+    gained: sum_of(that_day, :gained),
+    lost: -sum_of(that_day, :lost),
+  }
 }
 
 fn sum_of(lines: [StatementLine], source: Source) -> Int {

@@ -6,7 +6,7 @@ import ../../src/earnings { Statement, StatementLine, Waiting }
 import ./daily_chart { DailyChart }
 import ./layout { Shell }
 import ./money { Change, yen }
-import ./parts { MonthStepper, Stat, TicketLink }
+import ./parts { MonthName, MonthStepper, Stat, TicketLink }
 
 view EarningsScreen(month: time.YearMonth? = none) at "/earnings" in Shell {
   live statement = await Server.earnings.statement(none, month)
@@ -14,7 +14,10 @@ view EarningsScreen(month: time.YearMonth? = none) at "/earnings" in Shell {
   <StatementPage title="Your earnings" statement={@statement}/>
 }
 
-view ArtistScreen(artist_id: Text, month: time.YearMonth? = none) at "/payroll/{artist_id}" in Shell {
+view ArtistScreen(
+  artist_id: Text,
+  month: time.YearMonth? = none,
+) at "/payroll/{artist_id}" in Shell {
   live statement = await Server.earnings.statement(artist_id, month)
 
   <StatementPage title="{@statement.artist}'s earnings" statement={@statement}/>
@@ -27,7 +30,7 @@ view StatementPage(title: Str, statement: Statement) {
   <header>
     <hgroup>
       <h1>{title}</h1>
-      <p>{locale.date(statement.month.first_day(), :month_and_year)}</p>
+      <MonthName month={statement.month} is_closed={statement.is_closed}/>
     </hgroup>
     <MonthStepper month={statement.month} has_next={statement.has_ended}/>
   </header>
@@ -38,7 +41,9 @@ view StatementPage(title: Str, statement: Statement) {
     <Stat label="Lost to repairs"><Change amount={totals.lost}/></Stat>
   </dl>
   <WaitingNote waiting={statement.waiting}/>
-  if not statement.lines.is_empty() { <DailyChart month={statement.month} lines={statement.lines}/> }
+  if not statement.lines.is_empty() {
+    <DailyChart month={statement.month} lines={statement.lines}/>
+  }
   <LinesTable lines={statement.lines}/>
 }
 
@@ -53,9 +58,18 @@ view WaitingNote(waiting: Waiting) {
 fn waiting_parts(waiting: Waiting) -> List<Text> {
   Waiting { sets, commission, repairs_by_them: gains, repairs_to_their_work: losses } = waiting
   var parts = List<Text>()
-  if sets > 0 { parts.push("{sets.with_noun("set", "sets")} worth {yen(commission)}") }
-  if gains > 0 { parts.push("{gains.with_noun("repair", "repairs")} handed in") }
-  if losses > 0 { parts.push("{losses.with_noun("repair", "repairs")} that would take shares away") }
+  if sets > 0 {
+    parts.push("{sets.with_noun("set", "sets")} worth {yen(commission)}")
+  }
+
+  if gains > 0 {
+    parts.push("{gains.with_noun("repair", "repairs")} handed in")
+  }
+
+  if losses > 0 {
+    parts.push("{losses.with_noun("repair", "repairs")} that would take shares away")
+  }
+
   parts
 }
 
@@ -70,7 +84,11 @@ view LinesTable(lines: List<StatementLine>) {
   live table = data_table.table(lines, line => line.id, @columns, default_sort: "-day")
 
   <div class="stack">
-    <data_table.Table table={@table} label="Earnings" empty="Nothing has been accepted for this month.">
+    <data_table.Table
+      table={@table}
+      label="Earnings"
+      empty="Nothing has been accepted for this month."
+    >
       view cell(line, field) {
         match field {
           "ticket" => <TicketLink set_id={line.set_id} number={line.ticket}/>

@@ -46,12 +46,15 @@ pub view Shell(children: view()) in Layout {
       <nav>
         <NavLink section="" href="/"><Icon name={icons.notebook_pen}/>"Day sheet"</NavLink>
         <NavLink section="tickets" href="/tickets"><Icon name={icons.ticket}/>"Tickets"</NavLink>
-        <NavLink section="earnings" href="/earnings"><Icon name={icons.japanese_yen}/>"Earnings"</NavLink>
+        <NavLink section="earnings" href="/earnings">
+          <Icon name={icons.japanese_yen}/>"Earnings"
+        </NavLink>
         if @me.is_owner {
           <NavLink section="review" href="/review">
             <Icon name={icons.stamp}/>"Review"
             if @me.to_review > 0 { <span class="badge primary count">"{@me.to_review}"</span> }
           </NavLink>
+          <NavLink section="payroll" href="/payroll"><Icon name={icons.wallet}/>"Payroll"</NavLink>
           <NavLink section="salon" href="/salon"><Icon name={icons.store}/>"Salon"</NavLink>
         }
       </nav>

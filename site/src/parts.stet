@@ -1,5 +1,6 @@
 // Small views that several screens draw.
 import icons { Icon }
+import locale
 import time
 import ../../src/entries { Stage }
 
@@ -52,6 +53,15 @@ pub view Stepper(unit: Str, previous: Href, next: Href, has_next: Bool) {
       </button>
     }
   </div>
+}
+
+pub view MonthName(month: time.YearMonth, is_closed: Bool) {
+  <p>
+    {locale.date(month.first_day(), :month_and_year)}
+    if is_closed {
+      " " <span class="badge"><Icon name={icons.lock}/>"Closed"</span>
+    }
+  </p>
 }
 
 pub view MonthStepper(month: time.YearMonth, has_next: Bool) {

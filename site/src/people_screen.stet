@@ -43,8 +43,14 @@ view PeopleTable(everyone: List<Person>, usual_rate: Int) {
           if person.is_invited { <span class="badge">"Invited"</span> }
           if person.is_disabled { <span class="badge danger">"Disabled"</span> }
         }
-        "own_rate" => if person.own_rate is some(rate) { "{rate}%" } else { <span class="muted">"{usual_rate}% (usual)"</span> }
-        "actions" => if person.may_change { <PersonMenu person={person} on.set_rate={@rating_id = person.id}/> }
+        "own_rate" => if person.own_rate is some(rate) {
+          "{rate}%"
+        } else {
+          <span class="muted">"{usual_rate}% (usual)"</span>
+        }
+        "actions" => if person.may_change {
+          <PersonMenu person={person} on.set_rate={@rating_id = person.id}/>
+        }
         else => "{@table.cell_text(person, field)}"
       }
     }

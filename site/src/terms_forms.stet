@@ -20,7 +20,12 @@ pub view TermsForm(current: UsualTerms) {
   >
     <h2>"Terms"</h2>
     <Field label="Usual commission (%)" value={edit @draft.rate} inputmode="numeric" required/>
-    <Field label="Guarantee (days)" value={edit @draft.guarantee_days} inputmode="numeric" required/>
+    <Field
+      label="Guarantee (days)"
+      value={edit @draft.guarantee_days}
+      inputmode="numeric"
+      required
+    />
     <p class="muted">
       "These apply to sets that are handed in from now on. To change the rate on one that's waiting, return it to be handed in again."
     </p>

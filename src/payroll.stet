@@ -1,0 +1,55 @@
+// Everyone's totals for a month, which the owner closes when it's time to pay.
+import calls { Seen }
+import fields
+import time
+import server/backend { Now, Staff, User }
+import ./earnings { Totals }
+import ./state { State }
+import ./tokyo
+
+pub data PayRow { id: Text, artist: Text, totals: Totals }
+
+pub PayRow is fields.Fields
+
+pub data Payroll {
+  month: time.YearMonth,
+  has_ended: Bool,
+  is_closed: Bool,
+  waiting_count: Int,
+  rows: List<PayRow>,
+}
+
+export query for_month(staff: Staff, db: State, now: Now, chosen: time.YearMonth?) -> Payroll {
+  payroll(db, staff, now, chosen else tokyo.date(now).year_month())
+}
+
+// This closes any earlier months too.
+export mutation close(staff: Staff, edit db: State, now: Now, seen: Seen<Payroll>) {
+  current = payroll(db, staff, now, seen.value.month)
+  if not current.has_ended {
+    fail calls.invalid("A month can't be closed until it has ended.")
+  }
+
+  next_day =
+    current.month.last_day().plus_days(1) else panic("a month that has ended isn't the last")
+  if next_day <= db.open_from { fail calls.invalid("That month has already been closed.") }
+  seen.check_unchanged(current)
+  db.open_from = next_day
+}
+
+fn payroll(db: State, staff: Staff, now: Moment, month: time.YearMonth) -> Payroll {
+  var rows = List<PayRow>()
+  for id in db.names.all().keys() {
+    lines = earnings.lines_of(db, User.of_staff(staff), id, month)
+    if lines.is_empty() { continue }
+    rows.push(PayRow { id, artist: db.name_of(id), totals: earnings.add_up(lines) })
+  }
+
+  Payroll {
+    month,
+    has_ended: month.last_day() < tokyo.date(now),
+    is_closed: db.is_closed(month),
+    waiting_count: db.sets_waiting_for(month).size + db.repairs_waiting_for(month).size,
+    rows,
+  }
+}
