@@ -1,6 +1,6 @@
 @import "stet/look";
 
-@palette { color: #a8325e; gray: warm }
+@palette { color: #a8325e }
 
 :root {
   --radius: 12px;
@@ -14,6 +14,12 @@
 .brand-nails i { width: .28em; height: .55em; border-radius: 50% 50% 35% 35% / 60% 60% 20% 20%; background: var(--primary); opacity: .55 }
 .brand-nails i:nth-child(even) { height: .75em; opacity: .8 }
 .brand-nails i:nth-child(3) { height: .9em; opacity: 1 }
+.shell.side > header { background: color-mix(in oklab, var(--primary) 6%, var(--background)) }
+main > :is(form, .alert) { max-width: none }
+main > section { border-top: 1px solid var(--border) }
+main > .stats { margin-block-end: 1.75rem }
+form { align-content: start }
+.person small { display: block; color: var(--muted-foreground); font-weight: normal }
 .person { display: inline-flex; align-items: center; gap: .5rem }
 
 /* Lists of sets and repairs */
@@ -39,22 +45,27 @@
 .stepper { flex-wrap: nowrap; --gap: .35rem }
 .set-fields { display: grid; grid-template-columns: 1fr 2fr 1fr 2fr; gap: .75rem }
 .repair-fields { display: grid; grid-template-columns: 10.5rem minmax(0, 1fr); gap: .75rem }
-.ticked { text-align: center }
+.ticked { max-width: none; text-align: center }
+.repair-editor { width: 40rem; max-width: calc(100vw - 2rem) }
+.ticket-cards { display: grid; grid-template-columns: minmax(0, 1fr) 19rem; align-items: start; gap: 1.25rem }
+.shares small { white-space: normal }
 
 @media (max-width: 62rem) {
   .entries > li { grid-template-columns: auto minmax(0, 1fr) auto; column-gap: .75rem }
   .entries .controls { grid-column: 2 / -1; justify-content: start }
   .set-fields { grid-template-columns: 1fr 2fr }
+  .ticket-cards { grid-template-columns: minmax(0, 1fr) }
+  main > header:has(hgroup + .stepper) { flex-wrap: nowrap }
 }
 
 /* Signing in */
 
-.doorway {
+.entrance {
   display: grid; place-items: center; min-height: 100dvh; padding: 1rem;
   background: radial-gradient(60rem 30rem at top, color-mix(in oklab, var(--primary) 16%, transparent), transparent);
 }
-.doorway > .stack { width: 100%; max-width: 24rem }
-.doorway .brand { display: flex; align-items: center; justify-content: center; gap: .4em; font-size: 2.2rem; color: inherit; text-decoration: none }
+.entrance > .stack { width: 100%; max-width: 24rem }
+.entrance .brand { display: flex; align-items: center; justify-content: center; gap: .4em; font-size: 2.2rem; color: inherit; text-decoration: none }
 .signed-out { visibility: hidden }
 .sign-in-again { width: 26rem; border: 0; background: none; box-shadow: none }
 .sign-in-again[open] { display: grid; gap: 1rem }

@@ -5,7 +5,7 @@ import site
 import ./account_screen
 import ./day_screen
 import ./earnings_screen
-import ./layout { Doorway }
+import ./layout { Entrance, Layout }
 import ./payroll_screen
 import ./people_screen
 import ./reset_screens
@@ -19,12 +19,14 @@ const config = site.Config {}
 
 // This takes a screen's place if there's no such address, or if a query that the screen awaits is
 // refused.
-view ErrorPage(error: CallError) at else in Doorway {
+view ErrorPage(error: CallError) at else in Layout {
   // If a session has just ended, the layout is already offering a sign-in.
   if error.kind is :signed_out and not Server.session_ended {
-    <SignInForm/>
+    <Entrance><SignInForm/></Entrance>
   } else {
-    <h1>{error.message}</h1>
-    <a href="/">"Go to your day sheet"</a>
+    <div class="empty">
+      <h1>{error.message}</h1>
+      <a href="/">"Go to your day sheet"</a>
+    </div>
   }
 }

@@ -91,6 +91,7 @@ view LinesTable(lines: List<StatementLine>) {
     >
       view cell(line, field) {
         match field {
+          "day" => "{locale.date(line.day, :month_and_day)}"
           "ticket" => <TicketLink set_id={line.set_id} number={line.ticket}/>
           "yen" => if line.source is :set { {yen(line.yen)} } else { <Change amount={line.yen}/> }
           else => "{@table.cell_text(line, field)}"

@@ -25,8 +25,12 @@ pub view Layout(children: view()) {
 }
 
 // Goes around the screens that a visitor can reach.
-pub view Doorway(children: view()) in Layout {
-  <main class="doorway">
+pub view VisitorLayout(children: view()) in Layout {
+  <Entrance>children()</Entrance>
+}
+
+pub view Entrance(children: view()) {
+  <main class="entrance">
     <div class="stack">
       <Brand/>
       children()

@@ -26,7 +26,6 @@ view PeopleTable(everyone: List<Person>, usual_rate: Int) {
   var rating_id: Text? = none
   live columns = [
     data_table.column("name", "Name"),
-    data_table.column("email", "Email"),
     data_table.column("role", "Role"),
     data_table.column("own_rate", "Commission"),
     data_table.actions_column("Manage"),
@@ -37,7 +36,7 @@ view PeopleTable(everyone: List<Person>, usual_rate: Int) {
   <data_table.Table table={@table} label="People">
     view cell(person, field) {
       match field {
-        "name" => <span class="person"><Avatar name={person.name}/>{person.name}</span>
+        "name" => <span class="person"><Avatar name={person.name}/><span>{person.name}<small>{person.email}</small></span></span>
         "role" => {
           if person.role is :owner { "Owner " } else { "Artist " }
           if person.is_invited { <span class="badge">"Invited"</span> }

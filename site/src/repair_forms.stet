@@ -35,7 +35,7 @@ pub view RepairEditor(entry: RepairEntry, on.close) {
   live ticket = Server.tickets.one(entry.set_id)
   var draft = Draft.of(entry.details)
 
-  <dialog.Dialog aria-label="Correct a repair" on.close={on.close()}>
+  <dialog.Dialog class="repair-editor" aria-label="Correct a repair" on.close={on.close()}>
     <form
       edits={edit @draft}
       key={entry.id}

@@ -1,4 +1,5 @@
 // Every ticket, to find the one that a returning customer's set was on.
+import locale
 import extra/data_table { Query }
 import ../../src/search
 import ./layout { Shell }
@@ -21,7 +22,7 @@ view SearchScreen(
   live columns = [
     data_table.column("number", "Ticket", sortable: false),
     data_table.column("customer", "Customer", sortable: false, cell_class: "card-top"),
-    data_table.column("design", "Design", sortable: false, cell_class: "wrap"),
+    data_table.column("design", "Design", sortable: false, cell_class: "wrap wide-only"),
     data_table.column("artist", "Artist", sortable: false),
     data_table.column("done_on", "Done on"),
     data_table.column("guaranteed_through", "Guarantee", sortable: false),
@@ -51,6 +52,7 @@ view SearchScreen(
       view cell(ticket, field) {
         match field {
           "number" => <a class="row-link ticket" href="/tickets/{ticket.id}">{ticket.number}</a>
+          "done_on" => "{locale.date(ticket.done_on)}"
           "guaranteed_through" => <GuaranteeBadge
             through={ticket.guaranteed_through}
             today={@found.today}

@@ -21,7 +21,7 @@ view TicketScreen(id: Text) at "/tickets/{id}" in Shell {
       </p>
     </hgroup>
   </header>
-  <div class="columns">
+  <div class="ticket-cards">
     <HandsCard set_id={id} ticket={@ticket}/>
     <div class="stack">
       <GuaranteeCard ticket={@ticket}/>
@@ -40,7 +40,7 @@ view TicketScreen(id: Text) at "/tickets/{id}" in Shell {
 view HandsCard(set_id: Text, ticket: Ticket) {
   var is_entering_late = false
 
-  <div class="card stack wide">
+  <div class="card stack">
     if ticket.today <= ticket.guaranteed_through or @is_entering_late {
       <NewRepairForm set_id={set_id} ticket={ticket}/>
     } else {
