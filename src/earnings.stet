@@ -3,19 +3,20 @@ import fields
 import time
 import server/backend { Now, User }
 import ./access
-import ./ledger { Line, Posting }
+import ./ledger { Adjustment, Line, Posting }
 import ./state { State }
 import ./tokyo
 
-pub type Source = set | gained | lost
+pub type Source = set | gained | lost | adjusted
 
+// An adjustment has no set, ticket or customer.
 pub data StatementLine {
   id: Text,
   day: time.Date,
   source: Source,
-  set_id: Text,
-  ticket: Text,
-  customer: Text,
+  set_id: Text? = none,
+  ticket: Text = "",
+  customer: Text = "",
   description: Text,
   yen: Int,
 }
@@ -23,7 +24,7 @@ pub data StatementLine {
 pub StatementLine is fields.Fields
 
 // `lost` is negative.
-pub data Totals { set_count: Int, sets: Int, gained: Int, lost: Int, total: Int }
+pub data Totals { set_count: Int, sets: Int, gained: Int, lost: Int, adjusted: Int, total: Int }
 
 pub Totals is fields.Fields
 
@@ -65,13 +66,14 @@ export query statement(
 
 pub fn add_up(lines: [StatementLine]) -> Totals {
   // The parts that are shown come to the total.
-  claim result.total == result.sets + result.gained + result.lost
+  claim result.total == result.sets + result.gained + result.lost + result.adjusted
 
   Totals {
     set_count: lines.count(line => line.source is :set),
     sets: lines.sum(line => if line.source is :set { line.yen } else { 0 }),
     gained: lines.sum(line => if line.source is :gained { line.yen } else { 0 }),
     lost: lines.sum(line => if line.source is :lost { line.yen } else { 0 }),
+    adjusted: lines.sum(line => if line.source is :adjusted { line.yen } else { 0 }),
     total: lines.sum(line => line.yen),
   }
 }
@@ -92,7 +94,20 @@ pub fn lines_of(
     }
   }
 
-  lines
+  lines + adjustments_of(db, user, artist_id, month)
+}
+
+fn adjustments_of(
+  db: State,
+  user: User,
+  artist_id: Str,
+  month: time.YearMonth,
+) -> List<StatementLine> {
+  db.adjustments.all().under(artist_id).to_list().filter_map((((_, day, id), stored)) => {
+    if day.year_month() != month { return none }
+    Adjustment { yen, reason } = try access.visible(user, stored)
+    some(StatementLine { id, day, source: :adjusted, description: "Adjustment: {reason}", yen })
+  })
 }
 
 fn describe(db: State, user: User, id: Str, posting: Posting, line: Line) -> StatementLine {

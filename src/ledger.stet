@@ -1,9 +1,10 @@
 // The ledger has one posting for each accepted set or repair, saved under that entry's id. Earnings
-// are sums of the postings' lines.
+// are sums of the postings' lines, and of any adjustments.
 import time
 import server/private_rows { Private }
 import server/store
 import ../share/fingers { Finger }
+import ./work { Reason }
 
 // After a repair, the artist whose id is here has the opposite line.
 pub type Cause = own_set | gained_from(Text) | lost_to(Text)
@@ -30,3 +31,9 @@ pub PostingIndexes is store.Indexes<Text, Posting> {
     @month.add(posting.counts_on.with_day(1))
   }
 }
+
+pub type AdjustmentAmount = Int
+  where -1_000_000 <= it <= 1_000_000 and it != 0, "Enter an amount of up to ¥1,000,000 either way."
+
+// An amount that an owner adds to someone's pay or takes from it. It's no part of any set.
+pub data Adjustment { yen: AdjustmentAmount, reason: Reason }

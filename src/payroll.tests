@@ -20,7 +20,7 @@ test "the owner reads the payroll, closes it, and opens an artist's statement"
     tab.click("Previous month")
     expect tab.texts(css(".stats dd")) == ["¥9,000", "3", "¥800", "1"]
     expect tab.texts(css("tbody td:not(:first-child)")).join(" ")
-      == "2 ¥6,800 ¥0 −¥800 ¥6,000 1 ¥2,200 +¥800 ¥0 ¥3,000"
+      == "2 ¥6,800 ¥0 −¥800 ¥0 ¥6,000 1 ¥2,200 +¥800 ¥0 ¥0 ¥3,000"
 
     tab.click("Close March")
     tab.click("Close it")

@@ -3,6 +3,7 @@ import server/backend
 import server/http
 import ./account
 import ./account_mail
+import ./adjustments
 import ./days
 import ./earnings
 import ./payroll
@@ -26,6 +27,7 @@ pub fn config() -> http.Config {
 // A file's add_routes serves its queries and mutations.
 pub fn add(edit router: backend.Router) {
   account.add_routes(edit router)
+  adjustments.add_routes(edit router)
   days.add_routes(edit router)
   earnings.add_routes(edit router)
   payroll.add_routes(edit router)

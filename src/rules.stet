@@ -26,17 +26,20 @@ pub fn nothing_is_decided(before: State, after: State) -> Bool {
   after.sets.all_new_values(before.sets, set => set.status, status => status is :waiting)
     and after.repairs.all_new_values(before.repairs, it => it.status, status => status is :waiting)
     and after.ledger.all_changes(before.ledger, (_, _, _) => false)
+    and after.adjustments.all_changes(before.adjustments, (_, _, _) => false)
 }
 
 pub fn accepted_work_is_kept(before: State, after: State) -> Bool {
   after.sets.all_old_rows(before.sets, set => set.status is not :accepted)
     and after.repairs.all_old_rows(before.repairs, repair => repair.status is not :accepted)
     and after.ledger.all_old_rows(before.ledger, _ => false)
+    and after.adjustments.all_old_rows(before.adjustments, _ => false)
 }
 
-// `accepted_work_is_kept` covers the postings that are already there.
+// `accepted_work_is_kept` covers the rows that are already there.
 pub fn closed_months_are_kept(before: State, after: State) -> Bool {
   after.open_from >= before.open_from
+    and after.adjustments.all_changes(before.adjustments, (key, _, _) => key.1 >= before.open_from)
     and after.ledger.all_new_values(
       before.ledger,
       it => it.counts_on,

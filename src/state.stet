@@ -5,7 +5,7 @@ import server/members
 import server/private_rows { Private }
 import server/saved_state
 import server/store
-import ./ledger { Posting, PostingIndexes }
+import ./ledger { Adjustment, Posting, PostingIndexes }
 import ./roles { Role }
 import ./rules
 import ./shares { History, Loss, Rework }
@@ -27,6 +27,9 @@ pub type State {
   pub sets: store.Table<Text, NailSet, store.InMemory, SetIndexes> = store.Table(),
   pub repairs: store.Table<Text, Repair, store.InMemory, RepairIndexes> = store.Table(),
   pub ledger: store.Table<Text, Posting, store.InMemory, PostingIndexes> = store.Table(),
+
+  // By artist, the day that it counts on, and id.
+  pub adjustments: store.Table<(Text, time.Date, Text), Private<Adjustment>> = store.Table(),
 }
 
 pub State is store.Tables
@@ -94,7 +97,7 @@ pub State is saved_state.Stored {
   // shows that no mutation can break its rule.
   fn rules(before: State, after: State, edit tx: saved_state.Tx) {
     // A new table won't compile until it's listed here. Give it a rule in rules.stet.
-    State { names, terms, rates, open_from, sets: _, repairs: _, ledger: _ } = after
+    State { names, terms, rates, open_from, sets: _, repairs: _, ledger: _, adjustments: _ } = after
     is_owner = roles.is_owner(tx.role)
 
     only_own_name = names.all_changes(before.names, (id, _, _) => id == tx.user_id)

@@ -40,6 +40,8 @@ fn posting(artist_id: Str, set_id: Str, yen: Int) -> Posting {
   }
 }
 
+fn bonus() -> Private<Adjustment> { Private("aoi", Adjustment { yen: 500, reason: "Thanks" }) }
+
 // Aoi has been paid for one set, and has another that's waiting. Mio's repairs are all waiting.
 fn sample() -> State {
   var db = State { open_from: march(1) }
@@ -49,6 +51,7 @@ fn sample() -> State {
   db.repairs.insert("in time", mios_repair("paid", 8))
   db.repairs.insert("too late", mios_repair("paid", 9))
   db.repairs.insert("too soon", mios_repair("new", 2))
+  db.adjustments.insert(("aoi", march(1), "old"), bonus())
   db
 }
 
@@ -170,6 +173,16 @@ test "only an owner closes a month, and nobody reopens it or adds to it" {
   expect broken_by("aoi", db => { db.open_from = march(2) }).contains("closes a month")
   expect broken_by("owner", db => { db.open_from = february }).contains("closes a month")
 
+  expect broken_by("owner", db => db.adjustments.put(("aoi", february, "new"), bonus()))
+    .contains("closes a month")
   late = Posting { ..posting("aoi", "new", 4_000), counts_on: february }
   expect broken_by("owner", db => db.ledger.put("new", late)).contains("closes a month")
+}
+
+test "only an owner adds an adjustment, and nobody removes one" {
+  expect broken_by("owner", db => db.adjustments.put(("aoi", march(2), "new"), bonus())) == ""
+  expect broken_by("aoi", db => db.adjustments.put(("aoi", march(2), "new"), bonus()))
+    .contains("move money")
+  expect broken_by("owner", db => db.adjustments.remove(("aoi", march(1), "old")))
+    .contains("never change")
 }

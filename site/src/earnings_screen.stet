@@ -3,6 +3,7 @@ import locale
 import time
 import extra/data_table
 import ../../src/earnings { Statement, StatementLine, Waiting }
+import ./adjustment_form { AdjustButton }
 import ./daily_chart { DailyChart }
 import ./layout { Shell }
 import ./money { Change, yen }
@@ -20,10 +21,13 @@ view ArtistScreen(
 ) at "/payroll/{artist_id}" in Shell {
   live statement = await Server.earnings.statement(artist_id, month)
 
-  <StatementPage title="{@statement.artist}'s earnings" statement={@statement}/>
+  <StatementPage title="{@statement.artist}'s earnings" statement={@statement}>
+    if not @statement.is_closed { <AdjustButton artist_id={artist_id} month={@statement.month}/> }
+  </StatementPage>
 }
 
-view StatementPage(title: Str, statement: Statement) {
+// `children` are more buttons for the header.
+view StatementPage(title: Str, statement: Statement, children: view()) {
   totals = statement.totals
 
   <title>{title}</title>
@@ -32,6 +36,7 @@ view StatementPage(title: Str, statement: Statement) {
       <h1>{title}</h1>
       <MonthName month={statement.month} is_closed={statement.is_closed}/>
     </hgroup>
+    children()
     <MonthStepper month={statement.month} has_next={statement.has_ended}/>
   </header>
   <dl class="stats">
@@ -39,6 +44,7 @@ view StatementPage(title: Str, statement: Statement) {
     <Stat label="From {totals.set_count.with_noun("set", "sets")}">{yen(totals.sets)}</Stat>
     <Stat label="Gained by repairs"><Change amount={totals.gained}/></Stat>
     <Stat label="Lost to repairs"><Change amount={totals.lost}/></Stat>
+    if totals.adjusted != 0 { <Stat label="Adjustments"><Change amount={totals.adjusted}/></Stat> }
   </dl>
   <WaitingNote waiting={statement.waiting}/>
   if not statement.lines.is_empty() {
@@ -75,7 +81,7 @@ fn waiting_parts(waiting: Waiting) -> List<Text> {
 
 view LinesTable(lines: List<StatementLine>) {
   live columns = [
-    data_table.column("description", "Work"),
+    data_table.column("description", "Work", cell_class: "wrap"),
     data_table.column("day", "Day"),
     data_table.column("ticket", "Ticket"),
     data_table.column("customer", "Customer"),
@@ -92,7 +98,7 @@ view LinesTable(lines: List<StatementLine>) {
       view cell(line, field) {
         match field {
           "day" => "{locale.date(line.day, :month_and_day)}"
-          "ticket" => <TicketLink set_id={line.set_id} number={line.ticket}/>
+          "ticket" => if line.set_id is some(id) { <TicketLink set_id={id} number={line.ticket}/> }
           "yen" => if line.source is :set { {yen(line.yen)} } else { <Change amount={line.yen}/> }
           else => "{@table.cell_text(line, field)}"
         }

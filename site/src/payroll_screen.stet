@@ -43,6 +43,7 @@ view PayTable(rows: List<PayRow>, month: time.YearMonth) {
     data_table.column("totals.sets", "From sets"),
     data_table.column("totals.gained", "Gained"),
     data_table.column("totals.lost", "Lost"),
+    data_table.column("totals.adjusted", "Adjusted"),
     data_table.column("totals.total", "To pay", cell_class: "card-top"),
   ]
   live table =
@@ -65,6 +66,7 @@ view PayTable(rows: List<PayRow>, month: time.YearMonth) {
         "totals.sets" => "{yen(row.totals.sets)}"
         "totals.gained" => <Change amount={row.totals.gained}/>
         "totals.lost" => <Change amount={row.totals.lost}/>
+        "totals.adjusted" => <Change amount={row.totals.adjusted}/>
         "totals.total" => <strong>{yen(row.totals.total)}</strong>
         else => "{@table.cell_text(row, field)}"
       }

@@ -1,0 +1,47 @@
+import calls { Seen }
+import test_tabs { css }
+import server/scenarios { move_clock }
+import ./account { signed_in }
+import ./helpers { accept_all, earned, hand_in, march }
+import ./main { play }
+import ./payroll
+import ./people { invited }
+
+test "an adjustment changes an artist's pay, and leaves the set's shares alone"
+    with scenarios, test_tabs {
+  play(() => {
+    (owner, (aoi, aoi_id), (mio, _)) = (signed_in("owner"), invited("aoi"), invited("mio"))
+    _ = hand_in(aoi, "101")
+    accept_all(owner)
+    tab = owner.open_tab("/payroll/{aoi_id}")
+    tab.click("Adjust pay")
+    tab.type("Amount (¥)", "-400")
+    tab.type("Reason, which the artist will see", "Ticket 101 was ¥9,000.")
+    tab.click("Add it")
+    expect tab.texts(css(".stats dd")) == ["¥3,600", "¥4,000", "¥0", "¥0", "−¥400"]
+    expect tab.is_visible("Adjustment: Ticket 101 was ¥9,000.")
+    expect earned([aoi, mio]) == [3_600, 0]
+
+    tab.click("Payroll")
+    expect tab.texts(css("tbody td:not(:first-child)"))
+      == ["1", "¥4,000", "¥0", "¥0", "−¥400", "¥3,600"]
+  })
+}
+
+test "only an owner adjusts pay, and only in a month that's open" with scenarios {
+  play(() => {
+    ((aoi, aoi_id), month) = (invited("aoi"), march(1).year_month())
+    adjusting = Server.adjustments.add(aoi_id, month, 500, "Thanks")
+    expect aoi.send(adjusting) fails e and e.kind is :forbidden
+    too_soon =
+      Server.adjustments.add(aoi_id, time.YearMonth { year: 2027, month: 4 }, 500, "Thanks")
+    expect signed_in("owner").send(too_soon) fails e and e.message == "That month hasn't come yet."
+
+    move_clock(24h * 31)
+    owner = signed_in("owner")
+    owner.send(adjusting)
+    owner.send(Server.payroll.close(Seen.of(owner.send(Server.payroll.for_month(month)))))
+    expect owner.send(adjusting) fails e and e.message.contains("has been closed")
+    expect earned([signed_in("aoi")]) == [500]
+  })
+}
