@@ -73,7 +73,7 @@ fn set_up_users(name: Str) -> Customer {
   Customer {
     people: [user],
     staff: [copy owner],
-    staff_only: ["/_calls/adjustments/*", "/_calls/payroll/*", "/_calls/people/*", "/_calls/review/*", "/_calls/terms/*"],
+    staff_only: ["/_calls/adjustments/*", "/_calls/payroll/*", "/_calls/people/*", "/_calls/review/*", "/_calls/terms/*", "/downloads/*"],
     refused: [(signed_out, "/_calls/account/me")],
     leavers: [(leaver, owner.new_call(Server.people.set_disabled(leaver_id, true)))],
   }

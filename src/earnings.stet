@@ -90,7 +90,7 @@ pub fn lines_of(
     for position, stored in posting.lines {
       if stored.owner != artist_id { continue }
       line = access.visible(user, stored) else continue
-      lines.push(describe(db, user, "{row.key()}/{position}", posting, line))
+      lines.push(describe(db, "{row.key()}/{position}", posting, line))
     }
   }
 
@@ -110,8 +110,8 @@ fn adjustments_of(
   })
 }
 
-fn describe(db: State, user: User, id: Str, posting: Posting, line: Line) -> StatementLine {
-  set = access.set(db, user, posting.set_id)
+fn describe(db: State, id: Str, posting: Posting, line: Line) -> StatementLine {
+  set = db.sets.get(posting.set_id) else panic("an accepted set is never removed")
   fingers = line.fingers.size.with_noun("finger", "fingers")
   (source, description) = match line.cause {
     :own_set => (Source.set, Text("Full set"))

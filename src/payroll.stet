@@ -38,6 +38,16 @@ export mutation close(staff: Staff, edit db: State, now: Now, seen: Seen<Payroll
 }
 
 fn payroll(db: State, staff: Staff, now: Moment, month: time.YearMonth) -> Payroll {
+  Payroll {
+    month,
+    has_ended: month.last_day() < tokyo.date(now),
+    is_closed: db.is_closed(month),
+    waiting_count: db.sets_waiting_for(month).size + db.repairs_waiting_for(month).size,
+    rows: rows_for(db, staff, month),
+  }
+}
+
+pub fn rows_for(db: State, staff: Staff, month: time.YearMonth) -> List<PayRow> {
   var rows = List<PayRow>()
   for id in db.names.all().keys() {
     lines = earnings.lines_of(db, User.of_staff(staff), id, month)
@@ -45,11 +55,5 @@ fn payroll(db: State, staff: Staff, now: Moment, month: time.YearMonth) -> Payro
     rows.push(PayRow { id, artist: db.name_of(id), totals: earnings.add_up(lines) })
   }
 
-  Payroll {
-    month,
-    has_ended: month.last_day() < tokyo.date(now),
-    is_closed: db.is_closed(month),
-    waiting_count: db.sets_waiting_for(month).size + db.repairs_waiting_for(month).size,
-    rows,
-  }
+  rows
 }

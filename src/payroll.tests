@@ -72,3 +72,17 @@ test "a month is only closed by an owner, once, when it has ended, and as they s
     expect owner.send(closing) fails e and e.message.contains("already been closed")
   })
 }
+
+test "only an owner can download the payroll" with scenarios, test_tabs {
+  play(() => {
+    (owner, aoi) = (signed_in("owner"), artist("aoi"))
+    _ = redo(artist("mio"), hand_in(aoi, "101"), [:left_ring])
+    accept_all(owner)
+    link = owner.open_tab("/payroll").attribute("Download CSV", "href") else panic("it's a link")
+
+    // The writer quotes any row that has a minus sign.
+    expect owner.get(link).body.lines()[1..]
+      == [`"aoi","1","4000","0","-400","0","3600"`, "mio,0,0,400,0,0,400"]
+    expect aoi.get(link).status() == 403
+  })
+}

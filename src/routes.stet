@@ -1,12 +1,14 @@
 // The server's routes.
 import server/backend
 import server/http
+import server/verbs { Verbs }
 import ./account
 import ./account_mail
 import ./adjustments
 import ./days
 import ./earnings
 import ./payroll
+import ./payroll_file
 import ./people
 import ./repairs
 import ./reset
@@ -39,6 +41,7 @@ pub fn add(edit router: backend.Router) {
   sets.add_routes(edit router)
   terms.add_routes(edit router)
   tickets.add_routes(edit router)
+  router.read("GET /downloads/payroll/:month", payroll_file.download)
   backend.add_sign_out(edit router, database)
   router.background(() => account_mail.send_links(database))
 }
