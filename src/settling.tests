@@ -1,0 +1,120 @@
+// Whether the money comes out right when people act in any order, at once, or through a crash.
+import calls { Seen }
+import tasks
+import server/scenarios { move_clock }
+import ./account { artist, signed_in }
+import ./days
+import ./helpers { accept, accept_all, earned, hand_in, redo, send_back, set_details }
+import ./main { play }
+import ./repairs
+import ./review
+import ./sets
+import ./work { Price }
+
+with scenarios
+
+type Who = Int where 0 <= it <= 2
+type Day = Int where 1 <= it <= 9
+type Step = redo(Who, Day, Finger, List<Finger>) | accept(u8) | send_back(u8)
+
+data Job { id: Text, who: Who, day: Int, step: Int, fingers: List<Finger> }
+
+// This deals the commission out a yen at a time, and shares no code with the server.
+fn expected(commission: Int, accepted: [Job]) -> List<Int> {
+  var holders = List.filled(10, 0), totals = List.filled(3, 0)
+  for job in accepted.sorted_by(it => (it.day, it.step)) {
+    for finger in job.fingers { holders[Int(finger)] = job.who }
+  }
+
+  for coin in 0..commission { totals[holders[coin % 10]] += 1 }
+  totals
+}
+
+test "earnings match a plain model, whatever order repairs are decided in" (
+  price: Price,
+  steps: [Step; 16],
+) {
+  set_time_limit(5m)
+  play(() => {
+    move_clock(24h * 8)
+    (owner, team) = (signed_in("owner"), [artist("aoi"), artist("mio"), artist("rin")])
+    set_id = hand_in(team[0], "101", price)
+    accept(owner, set_id)
+
+    var waiting = List<Job>(), accepted = List<Job>()
+    for number, step in steps {
+      match step {
+        :redo(who, 9, finger, _) => {
+          expect redo(team[who], set_id, [finger], day: 9) fails e and e.kind is :invalid
+        }
+        :redo(who, day, finger, more) => {
+          fingers = more + [finger]
+          waiting.push(Job {
+            id: redo(team[who], set_id, fingers, day),
+            who,
+            day,
+            step: number,
+            fingers,
+          })
+        }
+        :accept(_) | :send_back(_) if waiting.is_empty() => continue
+        :accept(pick) => {
+          job = waiting.remove(Int(pick) % waiting.size)
+          accept(owner, job.id)
+          accepted.push(job)
+        }
+        :send_back(pick) => send_back(owner, waiting.remove(Int(pick) % waiting.size).id)
+      }
+
+      expect earned(team) == expected(price * 2 / 5, accepted)
+    }
+  })
+}
+
+test "of two artists who hand in one ticket at once, one succeeds" {
+  play(() => {
+    team = [artist("aoi"), artist("mio")]
+    simulate(only: [], () => {
+      replies = tasks.map_index(2, i => team[i].post_call(Server.sets.hand_in(set_details("101"))))
+      expect replies.map(reply => reply.status()).sorted() == [200, 400]
+    })
+  })
+}
+
+test "a repair that's accepted twice and withdrawn, all at once, is either paid once or gone" {
+  play(() => {
+    (owner, aoi, mio) = (signed_in("owner"), artist("aoi"), artist("mio"))
+    set_id = hand_in(aoi, "101")
+    accept(owner, set_id)
+    _ = redo(mio, set_id, [:left_ring])
+    accepting = Server.review.accept_repair(Seen.of(owner.send(Server.review.queue()).repairs[0]))
+    withdrawing = Server.repairs.withdraw(Seen.of(mio.send(Server.days.sheet(none)).repairs[0]))
+    simulate(only: [], () => {
+      statuses = tasks.map_index(3, i => {
+        reply = if i == 0 { mio.post_call(withdrawing) } else { owner.post_call(accepting) }
+        reply.status()
+      })
+
+      (refusal, moved) = if statuses[0] == 200 { (404, 0) } else { (400, 400) }
+      expect statuses.sorted() == [200, refusal, refusal]
+      expect earned([aoi, mio]) == [4_000 - moved, moved]
+    })
+  })
+}
+
+test "whatever fails while a repair is accepted, its share moves whole and once" {
+  set_time_limit(5m)
+  play(() => {
+    (owner, aoi, mio) = (signed_in("owner"), artist("aoi"), artist("mio"))
+    set_id = hand_in(aoi, "101")
+    accept(owner, set_id)
+    _ = redo(mio, set_id, [:left_ring])
+    accepting = Server.review.accept_repair(Seen.of(owner.send(Server.review.queue()).repairs[0]))
+    simulate(() => { _ = owner.post_call(accepting) })
+
+    is_accepted = owner.send(Server.review.queue()).repairs.is_empty()
+    expect earned([aoi, mio]) == if is_accepted { [3_600, 400] } else { [4_000, 0] }
+    accept_all(owner)
+    expect earned([aoi, mio]) == [3_600, 400]
+  })
+}
