@@ -1,5 +1,6 @@
 // Signing in, and a user's own account.
 import calls { Edit }
+import unicode
 import server/backend { Password, Session, User }
 import ./access
 import ./roles
@@ -23,8 +24,19 @@ fn own_name(db: State, user: User) -> UserName {
 
 export mutation rename(user: User, edit db: State, name: Edit<UserName>) -> UserName {
   new_name = name.over(own_name(db, user))
-  db.names.put(user.id, new_name)
+  set_name(edit db, user.id, new_name)
   new_name
+}
+
+// The owner reviews and pays people by name, so no two may share one.
+pub fn set_name(edit db: State, id: Str, name: UserName) {
+  for row in db.names.all() {
+    if row.key() != id and unicode.name_key(row.value()) == unicode.name_key(name) {
+      fail calls.invalid("Someone here already has that name. Add an initial or a family name.")
+    }
+  }
+
+  db.names.put(id, name)
 }
 
 export mutation sign_in(edit session: Session, email: Text, password: Password) by anyone {

@@ -59,3 +59,13 @@ test "the first owner gives their own name, and signs out" with scenarios, test_
     expect tab.is_visible("Sign in") and not tab.is_visible("Reiko")
   })
 }
+
+test "nobody can take a colleague's name" with scenarios {
+  play(() => {
+    (_, mio) = (artist("aoi"), artist("mio"))
+    expect mio.send(Server.account.rename(Edit<UserName>.of("mio", "Aoi"))) fails e
+      and e.message.contains("already has that name")
+    expect signed_in("owner").send(Server.people.invite("AOI", "new@example.com", :artist)) fails e
+      and e.message.contains("already has that name")
+  })
+}

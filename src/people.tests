@@ -57,3 +57,18 @@ test "an owner can disable another, even the first, but not themselves" with sce
     expect ann.send(Server.people.set_disabled(ann_id, true)) fails e and e.kind is :forbidden
   })
 }
+
+test "an owner reaches anyone's earnings from the list, and an artist is turned away"
+    with scenarios, test_tabs {
+  play(() => {
+    (ann, _) = invited("ann")
+    office = signed_in("owner").open_tab("/salon")
+    office.click("Manage ann")
+    office.click("See their earnings")
+    expect office.is_visible("ann's earnings")
+
+    for path in ["/salon", "/review", "/payroll"] {
+      expect ann.open_tab(path).is_visible("Go to your day sheet")
+    }
+  })
+}

@@ -47,9 +47,7 @@ view PeopleTable(everyone: List<Person>, usual_rate: Int) {
         } else {
           <span class="muted">"{usual_rate}% (usual)"</span>
         }
-        "actions" => if person.may_change {
-          <PersonMenu person={person} on.set_rate={@rating_id = person.id}/>
-        }
+        "actions" => <PersonMenu person={person} on.set_rate={@rating_id = person.id}/>
         else => "{@table.cell_text(person, field)}"
       }
     }
@@ -63,24 +61,29 @@ view PersonMenu(person: Person, on.set_rate) {
   <menus.Menu class="ghost icon" aria-label="Manage {person.name}">
     view label() { <Icon name={icons.ellipsis}/> }
     <menus.MenuItem on.click={on.set_rate()}>"Set their rate"</menus.MenuItem>
-    if person.role is :owner {
-      <menus.MenuItem on.click={await Server.people.set_role(person.id, :artist)}>
-        "Make an artist"
-      </menus.MenuItem>
-    } else {
-      <menus.MenuItem on.click={await Server.people.set_role(person.id, :owner)}>
-        "Make an owner"
-      </menus.MenuItem>
-    }
-    <menus.MenuItem on.click={await Server.people.set_disabled(person.id, not person.is_disabled)}>
-      if person.is_disabled { "Enable account" } else { "Disable account" }
-    </menus.MenuItem>
-    if person.is_invited {
-      <menus.MenuItem on.click={await Server.people.withdraw(person.id)}>
-        "Withdraw invitation"
-      </menus.MenuItem>
-    }
+    <menus.MenuLink href="/payroll/{person.id}">"See their earnings"</menus.MenuLink>
+    if person.may_change { <AccountItems person={person}/> }
   </menus.Menu>
+}
+
+view AccountItems(person: Person) {
+  if person.role is :owner {
+    <menus.MenuItem on.click={await Server.people.set_role(person.id, :artist)}>
+      "Make an artist"
+    </menus.MenuItem>
+  } else {
+    <menus.MenuItem on.click={await Server.people.set_role(person.id, :owner)}>
+      "Make an owner"
+    </menus.MenuItem>
+  }
+  <menus.MenuItem on.click={await Server.people.set_disabled(person.id, not person.is_disabled)}>
+    if person.is_disabled { "Enable account" } else { "Disable account" }
+  </menus.MenuItem>
+  if person.is_invited {
+    <menus.MenuItem on.click={await Server.people.withdraw(person.id)}>
+      "Withdraw invitation"
+    </menus.MenuItem>
+  }
 }
 
 view InviteForm() {
