@@ -2,11 +2,14 @@ import calls { Edit, Seen }
 import server/access_test { Customer }
 import server/scenarios { TestClient, anonymous }
 import server/two_worlds
+import ../share/fingers { Finger }
 import ./account { artist, signed_in }
 import ./days
-import ./entries { SetDetails }
-import ./helpers { accept, redo, set_details }
+import ./earnings
+import ./entries { RepairDetails, SetDetails }
+import ./helpers { accept, march, redo, set_details }
 import ./main { play }
+import ./payroll
 import ./people { invited }
 import ./repairs
 import ./sets
@@ -32,10 +35,12 @@ test "only an owner can tell what someone's email address is" with scenarios {
     (owner, (bo, _)) = (signed_in("owner"), invited("bo"))
     _ = worlds.secretly_either(
       owner: owner,
-      outsiders: [bo, anonymous()],
+      outsiders: [copy bo, anonymous()],
       () => owner.post_call(Server.people.invite("Ann", "ann@example.com", :artist)),
       () => owner.post_call(Server.people.invite("Ann", "amy@example.com", :artist)),
     )
+
+    _ = bo.post_call(Server.payroll.close(Seen.of(owner.send(Server.payroll.for_month(none)))))
   })
 }
 
@@ -50,15 +55,20 @@ test "a colleague can't tell what a set cost, even by entering a repair on it" w
       () => aoi.post_call(Server.sets.hand_in(set_details("101", price: 9_000))),
     )
 
-    set_id = copy aoi.send(Server.days.sheet(none)).sets[0].id
-    accept(owner, set_id)
-    _ = redo(mio, set_id, [:left_ring])
+    var guess = copy aoi.send(Server.days.sheet(none)).sets[0]
+    accept(owner, guess.id)
+    _ = redo(mio, guess.id, [:left_ring])
+
+    // A right guess at the price gets the same refusal as a wrong one.
+    (guess.details.price, guess.commission) = (8_000, 3_200)
+    _ = mio.post_call(Server.sets.correct(guess.id, Edit.of(guess.details, guess.details)))
+    _ = mio.post_call(Server.sets.withdraw(Seen.of(guess)))
   })
 }
 
 // This is called for each of two artists, on one server.
 fn set_up_users(name: Str) -> Customer {
-  (user, signed_out, owner) = (artist(name), artist("old-{name}"), signed_in("owner"))
+  ((user, user_id), signed_out, owner) = (invited(name), artist("old-{name}"), signed_in("owner"))
   expect signed_out.post("/_calls/sign_out", "").status() == 204
   (leaver, leaver_id) = invited("left-{name}", :owner)
   paid_id = hand_in_as(user, name, 1)
@@ -70,10 +80,15 @@ fn set_up_users(name: Str) -> Customer {
   }
 
   change_own_work(user)
+  _ = user.send(Server.earnings.statement(user_id, march(1).year_month()))
+  _ = owner.send(Server.payroll.for_month(march(1).year_month()))
   Customer {
     people: [user],
     staff: [copy owner],
-    staff_only: ["/_calls/adjustments/*", "/_calls/payroll/*", "/_calls/people/*", "/_calls/review/*", "/_calls/terms/*", "/downloads/*"],
+    staff_only: [
+      "/_calls/adjustments/*", "/_calls/payroll/*", "/_calls/people/*", "/_calls/review/*",
+      "/_calls/terms/*", "/downloads/*",
+    ],
     refused: [(signed_out, "/_calls/account/me")],
     leavers: [(leaver, owner.new_call(Server.people.set_disabled(leaver_id, true)))],
   }
@@ -95,7 +110,11 @@ fn change_own_work(user: TestClient) {
     price: 9_000,
   })))
 
-  _ = user.send(Server.repairs.correct(repair.id, Edit.of(repair.details, repair.details)))
+  _ = user.send(Server.repairs.correct(repair.id, Edit.of(repair.details, RepairDetails {
+    ..repair.details,
+    fingers: Finger.all,
+  })))
+
   user.send(Server.sets.withdraw(Seen.of(sheet.sets[2])))
   user.send(Server.repairs.withdraw(Seen.of(sheet.repairs[2])))
 }

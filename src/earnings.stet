@@ -90,7 +90,7 @@ pub fn lines_of(
     for position, stored in posting.lines {
       if stored.owner != artist_id { continue }
       line = access.visible(user, stored) else continue
-      lines.push(describe(db, "{row.key()}/{position}", posting, line))
+      lines.push(describe(db, "{row.key()}-{position}", posting, line))
     }
   }
 

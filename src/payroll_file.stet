@@ -14,7 +14,15 @@ pub fn download(staff: Staff, request: http.Request, month: time.YearMonth) -> h
     sheet.write_row(["Artist", "Sets", "From sets", "Gained", "Lost", "Adjusted", "To pay"])
     for row in payroll.rows_for(db, staff, month) {
       earnings.Totals { set_count, sets, gained, lost, adjusted, total } = row.totals
-      sheet.write_row([row.artist, "{set_count}", "{sets}", "{gained}", "{lost}", "{adjusted}", "{total}"])
+      sheet.write_row([
+        row.artist,
+        "{set_count}",
+        "{sets}",
+        "{gained}",
+        "{lost}",
+        "{adjusted}",
+        "{total}",
+      ])
     }
 
     sheets.download("payroll-{month}.csv", sheet)

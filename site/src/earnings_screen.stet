@@ -22,7 +22,9 @@ view ArtistScreen(
   live statement = await Server.earnings.statement(artist_id, month)
 
   <StatementPage title="{@statement.artist}'s earnings" statement={@statement}>
-    if not @statement.is_closed { <AdjustButton artist_id={artist_id} month={@statement.month}/> }
+    if not @statement.is_closed {
+      <AdjustButton artist_id={artist_id} month={@statement.month}/>
+    }
   </StatementPage>
 }
 
@@ -44,7 +46,9 @@ view StatementPage(title: Str, statement: Statement, children: view()) {
     <Stat label="From {totals.set_count.with_noun("set", "sets")}">{yen(totals.sets)}</Stat>
     <Stat label="Gained by repairs"><Change amount={totals.gained}/></Stat>
     <Stat label="Lost to repairs"><Change amount={totals.lost}/></Stat>
-    if totals.adjusted != 0 { <Stat label="Adjustments"><Change amount={totals.adjusted}/></Stat> }
+    if totals.adjusted != 0 {
+      <Stat label="Adjustments"><Change amount={totals.adjusted}/></Stat>
+    }
   </dl>
   <WaitingNote waiting={statement.waiting}/>
   if not statement.lines.is_empty() {

@@ -30,7 +30,9 @@ view PayrollScreen(month: time.YearMonth? = none) at "/payroll" in Shell {
   </dl>
   <PayTable rows={@sheet.rows} month={@sheet.month}/>
   <div class="row">
-    <a class="button" href="/downloads/payroll/{@sheet.month}" download><Icon name={icons.download}/>"Download CSV"</a>
+    <a class="button" href="/downloads/payroll/{@sheet.month}" download>
+      <Icon name={icons.download}/>"Download CSV"
+    </a>
     if @sheet.has_ended and not @sheet.is_closed {
       <CloseButton sheet={@sheet} key={"{@sheet.month}"}/>
     }

@@ -36,7 +36,9 @@ view PeopleTable(everyone: List<Person>, usual_rate: Int) {
   <data_table.Table table={@table} label="People">
     view cell(person, field) {
       match field {
-        "name" => <span class="person"><Avatar name={person.name}/><span>{person.name}<small>{person.email}</small></span></span>
+        "name" => <span class="person">
+          <Avatar name={person.name}/><span>{person.name}<small>{person.email}</small></span>
+        </span>
         "role" => {
           if person.role is :owner { "Owner " } else { "Artist " }
           if person.is_invited { <span class="badge">"Invited"</span> }
