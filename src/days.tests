@@ -76,3 +76,15 @@ test "an artist withdraws a set" {
     expect tab.count(css(".entries li")) == 0
   })
 }
+
+test "a sheet that's left open overnight moves on to the new day" {
+  play(() => {
+    aoi = artist("aoi")
+    tab = aoi.open_tab("/")
+    move_clock(15h)
+    wait(5s)
+    enter_set(tab, "101", "８８００")
+    expect tab.is_visible("Tuesday, March 2, 2027")
+    expect aoi.send(Server.days.sheet(march(2))).sets.map(set => set.commission) == [3_520]
+  })
+}
