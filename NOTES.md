@@ -6,6 +6,8 @@ The brief doesn't settle these. Each has the answer that the app gives today.
 - **Where does a ticket's number come from?** The artist copies it from the customer's paper ticket. No number can be used twice, so pads that repeat their numbers need a prefix, as in B-0142.
 - **Who "last worked on" a finger if repairs are accepted out of order?** Whoever did the work on the latest day. Of two repairs on one day, the one that was first handed in later counts as the later.
 - **What about a repair after the guarantee?** It's refused. One that was done in time can still be handed in or accepted late.
+- **What if the owner accepts something by mistake?** It stands, and they add an adjustment to the artist's pay, with a reason. That leaves the set's shares as they were.
+- **Is the price with or without tax?** Commission is on whatever is typed.
 - **May the owner do nails too?** Yes, and then accepts their own entries.
 
 ## Rules that always hold
@@ -21,10 +23,19 @@ Money
 People
 - Only people whom an owner has invited can sign in. A visitor sees nothing.
 - An artist hands in work in their own name only, and never for a day that hasn't come. Only they can correct or withdraw it.
-- Only an owner accepts or returns entries, sets the terms, closes a month or manages people.
+- Only an owner accepts or returns entries, sets the terms, adjusts pay, closes a month or manages people.
 - Every artist can look up any ticket: its customer, design and guarantee, and who worked on each finger.
-- An artist sees only their own prices, rate and earnings. An owner sees everyone's.
+- An artist sees only their own prices, rate and earnings, and how their own sets are shared out. An owner sees everyone's.
+- Why an entry was returned is shown only to its artist and the owners.
 
 ## Other rules
 - Days are Tokyo's. A 7-day guarantee on a set from March 1 covers March 1 to March 8.
 - Commission is rounded down to the yen. Each finger gets a tenth, and the yen left over go one each to the fingers from the left little finger on.
+- A set keeps the length of guarantee that it was first handed in with. It takes the artist's rate each time that it's handed in.
+- Ticket numbers that differ only in case, width, spaces, a # or leading zeros are the same.
+- A price is from ¥1 to ¥1,000,000.
+- A repair can be handed in before its set is accepted, but not accepted. A set that has a repair can't be withdrawn.
+- Redoing a finger that you already hold moves no money.
+- Work counts in the month that it was done. If that's closed, it counts on the first day of the next open month.
+- A month can be closed once it has ended. That closes the earlier ones too, and can't be undone.
+- Nobody can be invited under, or change to, a name that someone else has.
