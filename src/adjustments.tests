@@ -25,6 +25,9 @@ test "an adjustment changes an artist's pay, and leaves the set's shares alone"
     tab.click("Payroll")
     expect tab.texts(css("tbody td:not(:first-child)"))
       == ["1", "¥4,000", "¥0", "¥0", "−¥400", "¥3,600"]
+    expect tab.texts(css(".stats dd")) == ["¥3,600", "1", "¥0", "0"]
+    tab.click("Previous month")
+    expect tab.is_visible("Nothing has been accepted for this month.")
   })
 }
 

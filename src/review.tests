@@ -93,3 +93,14 @@ test "Accept all leaves out what arrives or changes while it asks" with scenario
     expect tab.texts(css(".ticket")) == ["102", "103"]
   })
 }
+
+test "sets are listed under their own day, oldest first" with scenarios, test_tabs {
+  play(() => {
+    aoi = artist("aoi")
+    move_clock(24h)
+    _ = (hand_in(aoi, "102", price: 5_000, day: 2), hand_in(aoi, "101"))
+    tab = signed_in("owner").open_tab("/review")
+    expect tab.texts(css("section h2")) == ["Sets from Mar 1", "Sets from Mar 2"]
+    expect tab.texts(css(".ticket")) == ["101", "102"]
+  })
+}
