@@ -39,3 +39,4 @@ People
 - Work counts in the month that it was done. If that's closed, it counts on the first day of the next open month.
 - A month can be closed once it has ended. That closes the earlier ones too, and can't be undone.
 - Nobody can be invited under, or change to, a name that someone else has.
+- An invitation can't be withdrawn once that person's pay has been adjusted. Their account can be disabled.

@@ -5,7 +5,7 @@ import ./account { signed_in }
 import ./helpers { accept_all, earned, hand_in, march }
 import ./main { play }
 import ./payroll
-import ./people { invited }
+import ./people { id_of, invited }
 
 test "an adjustment changes an artist's pay, and leaves the set's shares alone"
     with scenarios, test_tabs {
@@ -46,5 +46,26 @@ test "only an owner adjusts pay, and only in a month that's open" with scenarios
     owner.send(Server.payroll.close(Seen.of(owner.send(Server.payroll.for_month(month)))))
     expect owner.send(adjusting) fails e and e.message.contains("has been closed")
     expect earned([signed_in("aoi")]) == [500]
+  })
+}
+
+test "withdrawing an invitation can't take someone's pay out of a closed month" with scenarios {
+  play(() => {
+    move_clock(24h * 31)
+    (owner, month) = (signed_in("owner"), march(1).year_month())
+    owner.send(Server.people.invite("Bo", "bo@example.com", :artist))
+    owner.send(Server.people.invite("Cy", "cy@example.com", :artist))
+    (bo_id, reading) = (id_of(owner, "bo"), Server.payroll.for_month(month))
+    owner.send(Server.adjustments.add(bo_id, month, 5_000, "Trial day"))
+    owner.send(Server.payroll.close(Seen.of(owner.send(reading))))
+
+    refusal = owner.post_call(Server.people.withdraw(bo_id))
+    expect owner.send(reading).rows.map(row => row.totals.total) == [5_000]
+    expect refusal.status() == 400 and refusal.contains("on the payroll")
+    owner.send(Server.people.set_disabled(bo_id, true))
+    expect owner.send(reading).rows.map(row => row.totals.total) == [5_000]
+
+    owner.send(Server.people.withdraw(id_of(owner, "cy")))
+    expect owner.send(Server.people.list()).map(person => person.name).sorted() == ["Bo", "Owner"]
   })
 }

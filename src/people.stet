@@ -3,6 +3,7 @@
 //
 // Nothing here sets a password or an address, since whoever can do that can sign in as anyone, and
 // read what's private to them. People choose their own passwords, by a link that's mailed to them.
+import calls
 import fields
 import server/backend { After, Staff, Tx, User }
 import server/members
@@ -73,6 +74,12 @@ Invitation is backend.Change {
 // Removes someone who hasn't accepted, which ends their link and frees their address.
 export mutation withdraw(staff: Staff, edit db: State, edit tx: Tx, id: Text) {
   members.withdraw_invitation(edit tx, id, members.as_staff(staff), database)
+
+  // They can't have handed in any work, but an owner may have adjusted their pay.
+  if db.adjustments.count_under(id) > 0 {
+    fail calls.invalid("They're already on the payroll, so disable their account instead.")
+  }
+
   db.names.remove(id)
   db.rates.remove(id)
 }

@@ -47,6 +47,16 @@ pub fn closed_months_are_kept(before: State, after: State) -> Bool {
     )
 }
 
+// The payroll has a row for each name, so removing one would change months that have been closed.
+pub fn paid_people_are_kept(before: State, after: State) -> Bool {
+  after.names.all_changes(before.names, (id, _, name) => name is not none or not has_pay(after, id))
+}
+
+fn has_pay(db: State, id: Str) -> Bool {
+  db.adjustments.count_under(id) > 0
+    or db.ledger.all().values().any(posting => posting.lines.any(line => line.owner == id))
+}
+
 pub fn work_is_done_by(before: State, after: State, today: time.Date) -> Bool {
   after.sets.all_new_values(before.sets, set => set.done_on, day => day <= today)
     and after.repairs.all_new_values(before.repairs, repair => repair.done_on, day => day <= today)

@@ -113,6 +113,8 @@ pub State is saved_state.Stored {
     )
     proved require stays_closed
 
+    tx.guard_rule("whoever has pay stays on the payroll", rules.paid_people_are_kept(before, after))
+
     own_work = tx.keeps_rule(
       "only its artist can hand in, correct or withdraw work",
       rules.only_own_work_is_written(before, after, tx.user_id),

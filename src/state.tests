@@ -45,6 +45,7 @@ fn bonus() -> Private<Adjustment> { Private("aoi", Adjustment { yen: 500, reason
 // Aoi has been paid for one set, and has another that's waiting. Mio's repairs are all waiting.
 fn sample() -> State {
   var db = State { open_from: march(1) }
+  for id in ["aoi", "mio"] { db.names.insert(id, "Someone") }
   db.sets.insert("paid", aois_set(:accepted))
   db.ledger.insert("paid", posting("aoi", "paid", 4_000))
   db.sets.insert("new", aois_set(:waiting))
@@ -57,7 +58,10 @@ fn sample() -> State {
 
 // Returns the name of the rule that stops this edit, or "" if none does.
 fn broken_by(user_id: Str, make_edit: fn(edit State)) -> Text {
-  before = sample()
+  broken_from(sample(), user_id, make_edit)
+}
+
+fn broken_from(before: State, user_id: Str, make_edit: fn(edit State)) -> Text {
   role = if user_id == "owner" { Role.owner } else { Role.artist }
   var after = copy before, tx = saved_state.fake_tx(user_id, march(20).start_of_day(), role.rank)
   make_edit(edit after)
@@ -185,4 +189,11 @@ test "only an owner adds an adjustment, and nobody removes one" {
     .contains("move money")
   expect broken_by("owner", db => db.adjustments.remove(("aoi", march(1), "old")))
     .contains("never change")
+}
+
+test "nobody who has earnings or an adjustment is removed" {
+  var db = sample()
+  if each(true, false) { db.ledger.clear() } else { db.adjustments.clear() }
+  expect broken_from(db, "owner", after => after.names.remove("aoi")).contains("on the payroll")
+  expect broken_by("owner", after => after.names.remove("mio")) == ""
 }
