@@ -12,6 +12,7 @@ import ./work { Price, Reason, TicketNumber }
 
 // A scene begins on March 1, 2027, at 18:00 in Tokyo.
 pub fn march(day: Int) -> time.Date { time.Date.of(2027, 3, day) else panic("no such day") }
+pub fn april(day: Int) -> time.Date { time.Date.of(2027, 4, day) else panic("no such day") }
 
 pub fn set_details(ticket: TicketNumber, price: Price = 10_000, day: Int = 1) -> SetDetails {
   SetDetails { ticket, customer: "Sato Yui", design: "French", price, done_on: march(day) }

@@ -47,6 +47,19 @@ pub fn closed_months_are_kept(before: State, after: State) -> Bool {
     )
 }
 
+pub fn only_past_months_are_closed(before: State, after: State, today: time.Date) -> Bool {
+  after.open_from == before.open_from or (after.open_from.day == 1 and after.open_from <= today)
+}
+
+// `work_is_booked` ties a posting's `done_on` to its entry's.
+pub fn money_counts_when_done(before: State, after: State) -> Bool {
+  after.ledger.all_changes(before.ledger, (_, _, saved) => {
+    posting = saved else return false
+    is_open = posting.done_on >= before.open_from
+    posting.counts_on == if is_open { posting.done_on } else { before.open_from }
+  })
+}
+
 // The payroll has a row for each name, so removing one would change months that have been closed.
 pub fn paid_people_are_kept(before: State, after: State) -> Bool {
   after.names.all_changes(before.names, (id, _, name) => name is not none or not has_pay(after, id))
@@ -83,6 +96,23 @@ pub fn moves_are_accepted(before: State, after: State) -> Bool {
   after.ledger.all_changes(before.ledger, (id, _, _) => {
     (before.sets.get(id)?.status == :waiting and after.sets.get(id)?.status == :accepted)
       or (before.repairs.get(id)?.status == :waiting and after.repairs.get(id)?.status == :accepted)
+  })
+}
+
+// Each accepted repair has a posting, and each posting has its entry's kind, set and day.
+pub fn work_is_booked(before: State, after: State) -> Bool {
+  repairs_are_posted = after.repairs.all_changes(before.repairs, (id, _, repair) => {
+    repair?.status != :accepted or after.ledger.get(id)?.kind == :repair
+  })
+
+  repairs_are_posted and after.ledger.all_changes(before.ledger, (id, _, saved) => {
+    posting = saved else return false
+    if posting.kind is :set {
+      return posting.set_id == id and after.sets.get(id)?.done_on == posting.done_on
+    }
+
+    repair = after.repairs.get(id) else return false
+    posting.set_id == repair.set_id and posting.done_on == repair.done_on
   })
 }
 

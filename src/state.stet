@@ -143,10 +143,22 @@ pub State is saved_state.Stored {
       tx.keeps_rule("money only moves as work is accepted", rules.moves_are_accepted(before, after))
     proved require only_accepted
 
-    tx.guard_rule(
-      "no work is dated in the future",
-      rules.work_is_done_by(before, after, tokyo.date(tx.now)),
+    right_day = tx.keeps_rule(
+      "money counts on the day of its work, or else on the first open day",
+      rules.money_counts_when_done(before, after),
     )
+    proved require right_day
+
+    today = tokyo.date(tx.now)
+    has_come =
+      tx.keeps_rule("no work is dated in the future", rules.work_is_done_by(before, after, today))
+    proved require has_come
+
+    has_ended = tx.keeps_rule(
+      "a month is closed whole, once it has ended",
+      rules.only_past_months_are_closed(before, after, today),
+    )
+    proved require has_ended
   }
 
   // A release also tests these on all the rows that it starts with.
@@ -161,6 +173,14 @@ pub State is saved_state.Stored {
       "each share is with whoever last worked on its finger",
       rules.shares_follow_fingers(before, after),
     )
-    checks.guard_rule("a repair's set exists", rules.repairs_have_sets(before, after))
+
+    is_booked = checks.keeps_rule(
+      "accepted work is booked against its own set and day",
+      rules.work_is_booked(before, after),
+    )
+    proved require is_booked
+
+    has_set = checks.keeps_rule("a repair's set exists", rules.repairs_have_sets(before, after))
+    proved require has_set
   }
 }

@@ -1,7 +1,7 @@
 // These tests break each rule on purpose. The mutations never do, so nothing else would notice if a
 // rule were weakened or removed.
 import server/private_rows { Private }
-import ./helpers { march }
+import ./helpers { april, march }
 import ./ledger { Line }
 import ./work { Fee, Status }
 
@@ -117,7 +117,7 @@ fn accept(edit db: State, repair_id: Str) {
 
 fn pay(edit db: State, repair_id: Str, to_id: Str = "mio", lost: Int = 400, gained: Int = 400) {
   var moved = posting("aoi", "paid", -lost)
-  moved.kind = :repair
+  (moved.kind, moved.done_on, moved.counts_on) = (:repair, march(8), march(8))
   moved.lines.push(Private(to_id, Line { cause: :gained_from("aoi"), yen: gained, fingers: [] }))
   db.ledger.insert(repair_id, moved)
 }
@@ -173,8 +173,9 @@ test "only an owner can set the terms" {
 
 test "only an owner closes a month, and nobody reopens it or adds to it" {
   february = time.Date { year: 2027, month: 2, day: 28 }
-  expect broken_by("owner", db => { db.open_from = march(2) }) == ""
-  expect broken_by("aoi", db => { db.open_from = march(2) }).contains("closes a month")
+  all_open = State { ..sample(), open_from: february.with_day(1) }
+  expect broken_from(all_open, "owner", db => { db.open_from = march(1) }) == ""
+  expect broken_from(all_open, "aoi", db => { db.open_from = march(1) }).contains("closes a month")
   expect broken_by("owner", db => { db.open_from = february }).contains("closes a month")
 
   expect broken_by("owner", db => db.adjustments.put(("aoi", february, "new"), bonus()))
@@ -196,4 +197,53 @@ test "nobody who has earnings or an adjustment is removed" {
   if each(true, false) { db.ledger.clear() } else { db.adjustments.clear() }
   expect broken_from(db, "owner", after => after.names.remove("aoi")).contains("on the payroll")
   expect broken_by("owner", after => after.names.remove("mio")) == ""
+}
+
+test "a month isn't closed in part, or before it has ended" {
+  day = each(march(2), april(1))
+  expect broken_by("owner", db => { db.open_from = day }).contains("closed whole")
+}
+
+// Accepts the set or the repair that has this id, and spoils its posting.
+fn accept_with(edit db: State, id: Str, spoil: fn(edit Posting)) {
+  if db.sets.has(id) {
+    accept_new_set(edit db, 4_000)
+  } else {
+    accept(edit db, id)
+    pay(edit db, id)
+  }
+
+  _ = db.ledger.update(id, spoil)
+}
+
+test "money counts on the day of its work, unless that month has been closed" {
+  (id, done_on) = each(("new", march(1)), ("in time", march(8)))
+  (open_from, right_day) = each((march(1), done_on), (april(1), april(1)))
+  before = State { ..sample(), open_from }
+  for day in [right_day, right_day.with_day(9), april(30)] {
+    rule =
+      broken_from(before, "owner", db => accept_with(edit db, id, it => { it.counts_on = day }))
+    expect if day == right_day { rule == "" } else { rule.contains("counts on the day") }
+  }
+}
+
+test "a posting has the day of its own entry" {
+  id = each("new", "in time")
+  expect broken_by("owner", db => {
+    accept_with(edit db, id, it => { (it.done_on, it.counts_on) = (april(2), april(2)) })
+  }).contains("its own set and day")
+}
+
+test "even a repair that moves no money is booked, against its own set" {
+  var before = sample()
+  before.repairs.put("own", Repair { ..mios_repair("paid", 1), artist_id: "aoi" })
+  expect broken_from(before, "owner", db => accept(edit db, "own")).contains("its own set")
+
+  set_id = each("paid", "new")
+  rule = broken_from(before, "owner", db => {
+    accept(edit db, "own")
+    db.ledger.insert("own", Posting { ..posting("aoi", set_id, 0), kind: :repair, lines: [] })
+  })
+
+  expect if set_id == "paid" { rule == "" } else { rule.contains("its own set") }
 }
