@@ -7,19 +7,50 @@ import ./shares
 import ./state { State }
 import ./work { NailSet, Repair }
 
-// All that anyone else may change is its status.
+// All that anyone else may change is the status of work that's waiting.
 pub fn only_own_work_is_written(before: State, after: State, user_id: Str) -> Bool {
   own_sets = after.sets.all_changes(before.sets, (_, was, now) => {
-    (was is some(a) and now is some(b) and NailSet { ..a, status: b.status } == b)
+    (now is some(decided) and was == NailSet { ..decided, status: :waiting })
       or ((was is none or was?.artist_id == user_id) and (now is none or now?.artist_id == user_id))
   })
 
   own_repairs = after.repairs.all_changes(before.repairs, (_, was, now) => {
-    (was is some(a) and now is some(b) and Repair { ..a, status: b.status } == b)
+    (now is some(decided) and was == Repair { ..decided, status: :waiting })
       or ((was is none or was?.artist_id == user_id) and (now is none or now?.artist_id == user_id))
   })
 
   own_sets and own_repairs
+}
+
+pub fn guarantees_are_kept(before: State, after: State) -> Bool {
+  after.sets.all_changes(before.sets, (_, was, saved) => {
+    set = saved else return true
+    set.guarantee_days == (was?.guarantee_days else before.terms.guarantee_days)
+  })
+}
+
+// A set that changes and is then waiting has just been handed in.
+pub fn sets_take_their_rates(before: State, after: State) -> Bool {
+  after.sets.all_changes(before.sets, (_, _, saved) => {
+    set = saved else return true
+    set.status is not :waiting or has_its_artists_rate(before, set)
+  })
+}
+
+fn has_its_artists_rate(db: State, set: NailSet) -> Bool {
+  fee = set.fee.read(read_as(set.artist_id)) else return false
+  stored = db.rates.get(set.artist_id) else return fee.rate == db.terms.rate
+
+  // `secrets_are_their_artists` sees to it that this can be read.
+  own_rate = stored.read(read_as(set.artist_id)) else return true
+  fee.rate == own_rate
+}
+
+// A private row can be read by whoever it's marked for, so that has to be the right person.
+pub fn secrets_are_their_artists(before: State, after: State) -> Bool {
+  after.sets.all_new_values(before.sets, set => set.fee.owner == set.artist_id, is_own => is_own)
+    and after.rates.all_changes(before.rates, (id, _, rate) => rate is none or rate?.owner == id)
+    and after.adjustments.all_changes(before.adjustments, (key, _, row) => row?.owner == key.0)
 }
 
 pub fn nothing_is_decided(before: State, after: State) -> Bool {

@@ -133,6 +133,18 @@ pub State is saved_state.Stored {
     )
     proved require is_final
 
+    same_guarantee = tx.keeps_rule(
+      "a set keeps the guarantee that the salon gave when it was first handed in",
+      rules.guarantees_are_kept(before, after),
+    )
+    proved require same_guarantee
+
+    right_rate = tx.keeps_rule(
+      "a set is handed in at its artist's rate",
+      rules.sets_take_their_rates(before, after),
+    )
+    proved require right_rate
+
     in_time = tx.keeps_rule(
       "a repair is only accepted within an accepted set's guarantee",
       rules.repairs_are_covered(before, after),
@@ -182,5 +194,11 @@ pub State is saved_state.Stored {
 
     has_set = checks.keeps_rule("a repair's set exists", rules.repairs_have_sets(before, after))
     proved require has_set
+
+    is_theirs = checks.keeps_rule(
+      "a price, a rate or an adjustment is private to its own artist",
+      rules.secrets_are_their_artists(before, after),
+    )
+    proved require is_theirs
   }
 }

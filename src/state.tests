@@ -247,3 +247,45 @@ test "even a repair that moves no money is booked, against its own set" {
 
   expect if set_id == "paid" { rule == "" } else { rule.contains("its own set") }
 }
+
+test "nobody else can hand returned work in again" {
+  var before = sample()
+  before.sets.put("new", aois_set(:returned("No.")))
+  before.repairs.put("in time", Repair { ..mios_repair("paid", 8), status: :returned("No.") })
+  for user_id in ["aoi", "mio", "owner"] {
+    for_set = broken_from(before, user_id, db => db.sets.put("new", aois_set(:waiting)))
+    expect if user_id == "aoi" { for_set == "" } else { for_set.contains("only its artist") }
+    for_repair =
+      broken_from(before, user_id, db => db.repairs.put("in time", mios_repair("paid", 8)))
+    expect if user_id == "mio" { for_repair == "" } else { for_repair.contains("only its artist") }
+  }
+}
+
+test "an artist can't choose a set's rate or guarantee" {
+  (id, usual) = (each("new", "another"), NailSet { ..aois_set(:waiting), ticket: "3" })
+  longer = NailSet { ..usual, guarantee_days: 8 }
+  dearer = NailSet { ..usual, fee: Private("aoi", Fee { price: 10_000, rate: 50 }) }
+  expect broken_by("aoi", db => db.sets.put(id, longer)).contains("keeps the guarantee")
+  expect broken_by("aoi", db => db.sets.put(id, dearer)).contains("its artist's rate")
+
+  var raised = sample()
+  raised.rates.put("aoi", Private("aoi", 50))
+  expect broken_from(raised, "aoi", db => db.sets.put(id, dearer)) == ""
+  expect broken_from(raised, "aoi", db => db.sets.put(id, usual)).contains("its artist's rate")
+}
+
+test "a price, a rate or an adjustment isn't saved for a colleague to read" {
+  open_to_mio = NailSet {
+    ..aois_set(:returned("No.")),
+    fee: Private("mio", Fee { price: 1, rate: 40 }),
+  }
+
+  before = sample()
+  var after = copy before
+  after.sets.put("new", open_to_mio)
+  expect not rules.secrets_are_their_artists(before, after)
+
+  expect broken_by("owner", db => db.rates.put("aoi", Private("mio", 50))).contains("is private")
+  expect broken_by("owner", db => db.adjustments.put(("mio", march(2), "new"), bonus()))
+    .contains("is private")
+}
