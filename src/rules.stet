@@ -2,8 +2,8 @@
 // with the State after it. They may read everyone's private rows, so each returns only a Bool.
 import time
 import server/private_rows { read_as }
+import ../share/fingers { Finger }
 import ./guarantee
-import ./shares
 import ./state { State }
 import ./work { NailSet, Repair }
 
@@ -164,6 +164,7 @@ pub fn shares_add_up(before: State, after: State) -> Bool {
 }
 
 // This works out who should have what from the start, and not a repair at a time as settling does.
+// It mustn't use `State.history` or shares.stet, or one slip there would fool both.
 pub fn shares_follow_fingers(before: State, after: State) -> Bool {
   after.repairs.all_changes(
     before.repairs,
@@ -177,9 +178,18 @@ fn is_settled(db: State, set_id: Str) -> Bool {
   if set.status is not :accepted { return lines.is_empty() }
 
   fee = set.fee.read(read_as(set.fee.owner)) else return false
-  history = db.history(set_id, set)
-  (history.holders() + lines.map(line => line.owner)).all(artist_id => {
-    balance = lines.sum(line => line.read(read_as(artist_id))?.yen else 0)
-    balance == shares.worth(fee.commission(), history.fingers_of(artist_id))
-  })
+  repairs = db.repairs.all_with_key(it => it.set, set_id).to_list()
+  var holders = List.filled(Finger.all.size, set.artist_id)
+  for (_, repair) in repairs.sorted_by(((id, it)) => (it.done_on, id)) {
+    if repair.status is not :accepted { continue }
+    for finger in repair.fingers { holders[Int(finger)] = repair.artist_id }
+  }
+
+  var owed = Map<Text, Int>()
+  for position, holder in holders {
+    owed.get_or_insert(holder, 0) += (fee.commission() + 9 - position) / 10
+  }
+
+  for line in lines { owed.get_or_insert(line.owner, 0) -= line.read(read_as(line.owner))?.yen else 0 }
+  owed.all((_, yen) => yen == 0)
 }

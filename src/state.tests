@@ -289,3 +289,23 @@ test "a price, a rate or an adjustment isn't saved for a colleague to read" {
   expect broken_by("owner", db => db.adjustments.put(("mio", march(2), "new"), bonus()))
     .contains("is private")
 }
+
+test "a share goes by the day of the work, and within a day by the order of handing in" {
+  (id, day, is_last) = each(("z", 7, false), ("a", 8, false), ("z", 8, true))
+  var before = sample()
+  accept(edit before, "in time")
+  pay(edit before, "in time")
+  before.repairs.insert(id, Repair { ..mios_repair("paid", day), artist_id: "rin" })
+
+  for (from_id, yen) in [("mio", 0), ("mio", 400), ("aoi", 400), ("mio", 800)] {
+    rule = broken_from(before, "owner", db => {
+      accept_with(edit db, id, it => {
+        (it.done_on, it.counts_on) = (march(day), march(day))
+        it.lines = posting(from_id, "paid", -yen).lines + posting("rin", "paid", yen).lines
+      })
+    })
+
+    is_right = from_id == "mio" and yen == if is_last { 400 } else { 0 }
+    expect if is_right { rule == "" } else { rule.contains("last worked") }
+  }
+}
