@@ -1,7 +1,7 @@
 // The ledger has one posting for each accepted set or repair, saved under that entry's id. Earnings
 // are sums of the postings' lines, and of any adjustments.
 import time
-import server/private_rows { Private }
+import server/private_rows { Private, read_as }
 import server/store
 import ../share/fingers { Finger }
 import ./work { Reason }
@@ -21,6 +21,11 @@ pub data Posting {
   done_on: time.Date,
   counts_on: time.Date,
   lines: List<Private<Line>>,
+}
+
+// What these lines come to for one artist.
+pub spec fn paid_to(artist_id: Text, lines: [Private<Line>]) -> Int {
+  lines.sum(line => line.read(read_as(artist_id))?.yen else 0)
 }
 
 pub data PostingIndexes { set: store.Index<Text>, month: store.Index<time.Date> }

@@ -46,7 +46,7 @@ export mutation accept_repair(staff: Staff, edit db: State, seen: Seen<RepairEnt
 
   // The set's day may have been corrected since the repair was handed in.
   guarantee.check_covers(set, repair.done_on)
-  settling.accept_repair(edit db, seen.value.id, repair, access.fee(owner, set).commission())
+  settling.accept_repair(edit db, seen.value.id, repair, set, access.fee(owner, set).commission())
 }
 
 export mutation return_repair(

@@ -190,6 +190,9 @@ fn is_settled(db: State, set_id: Str) -> Bool {
     owed.get_or_insert(holder, 0) += (fee.commission() + 9 - position) / 10
   }
 
-  for line in lines { owed.get_or_insert(line.owner, 0) -= line.read(read_as(line.owner))?.yen else 0 }
+  for line in lines {
+    owed.get_or_insert(line.owner, 0) -= line.read(read_as(line.owner))?.yen else 0
+  }
+
   owed.all((_, yen) => yen == 0)
 }

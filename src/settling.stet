@@ -1,8 +1,8 @@
 // What accepting work does to the ledger.
 import server/private_rows { Private, read_as }
 import ../share/fingers { Finger }
-import ./ledger { Line, Posting }
-import ./shares { Loss }
+import ./ledger { Line, Posting, paid_to }
+import ./shares { Handover, History, Loss }
 import ./state { State }
 import ./work { NailSet, Repair }
 
@@ -20,29 +20,57 @@ pub fn accept_set(edit db: State, id: Str, set: NailSet, commission: Size) {
   db.sets.put(id, NailSet { ..set, status: :accepted })
 }
 
-pub fn accept_repair(edit db: State, id: Str, repair: Repair, commission: Size) {
+pub fn accept_repair(edit db: State, id: Str, repair: Repair, set: NailSet, commission: Size) {
+  before = db.history(repair.set_id, set)
+  db.repairs.put(id, Repair { ..repair, status: :accepted })
+  after = db.history(repair.set_id, set)
   posting = Posting {
     kind: :repair,
     set_id: repair.set_id,
     done_on: repair.done_on,
     counts_on: db.day_to_count(repair.done_on),
-    lines: repair_lines(repair.artist_id, db.losses_from(id, repair), commission),
+    lines: repair_lines(repair.artist_id, before, after, commission),
   }
 
   db.ledger.insert(id, posting)
-  db.repairs.put(id, Repair { ..repair, status: :accepted })
 }
 
-fn repair_lines(repairer_id: Str, losses: [Loss], commission: Size) -> List<Private<Line>> {
+fn repair_lines(
+  repairer_id: Text,
+  before: History,
+  after: History,
+  commission: Size,
+) -> List<Private<Line>> {
   // The repairer gains just what the others lose.
   claim result.sum(line => line.read(read_as(line.owner))?.yen else 0) == 0
 
+  // Each artist's pay changes by just as much as the shares that they hold.
+  claim if shares.only_gains(repairer_id, before, after) {
+    every id: Text {
+      paid_to(id, result) == after.due(commission, id) - before.due(commission, id)
+    }
+  }
+
+  spec handover = Handover { before, after, repairer_id, commission }
+  losses = shares.losses(before, after)
   var lines = List<Private<Line>>()
-  for loss in losses {
+  for at, loss in losses {
+    invariant every id: Text {
+      paid_to(id, lines) == losses[..at].sum(it => handover.pays(id, it))
+    }
+
     Loss { artist_id, fingers } = loss
     yen = shares.worth(commission, fingers)
     lines.push(Private(artist_id, Line { cause: :lost_to(repairer_id), yen: -yen, fingers }))
     lines.push(Private(repairer_id, Line { cause: :gained_from(artist_id), yen, fingers }))
+  }
+
+  prove every id: Text {
+    if shares.only_gains(repairer_id, before, after) {
+      paid_to(id, lines) == after.due(commission, id) - before.due(commission, id)
+    }
+  } by {
+    shares.paying_losses_settles(handover, losses, id)
   }
 
   lines
