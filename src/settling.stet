@@ -1,12 +1,17 @@
 // What accepting work does to the ledger.
 import server/private_rows { Private, read_as }
 import ../share/fingers { Finger }
+import ./dues
 import ./ledger { Line, Posting, paid_to }
 import ./shares { Handover, History, Loss }
 import ./state { State }
 import ./work { NailSet, Repair }
 
 pub fn accept_set(edit db: State, id: Str, set: NailSet, commission: Size) {
+  proved require identical(db.sets.row(id), some(set)) and set.status is :waiting
+  proved require commission == dues.commission(set)
+  claim if dues.are_paid(old db) { dues.are_paid(db) }
+
   line = Private(set.artist_id, Line { cause: :own_set, yen: commission, fingers: Finger.all })
   posting = Posting {
     kind: :set,
@@ -16,11 +21,18 @@ pub fn accept_set(edit db: State, id: Str, set: NailSet, commission: Size) {
     lines: [line],
   }
 
+  spec posted = posting
   db.ledger.insert(id, posting)
   db.sets.put(id, NailSet { ..set, status: :accepted })
+  proof dues.kept_by_accepting_a_set(old db, db, id, NailSet { ..set, status: :accepted }, posted)
 }
 
 pub fn accept_repair(edit db: State, id: Str, repair: Repair, set: NailSet, commission: Size) {
+  proved require db.repairs.row(id)?.status == :waiting
+  proved require identical(db.sets.row(repair.set_id), some(set)) and set.status is :accepted
+  proved require commission == dues.commission(set)
+  claim if dues.are_paid(old db) { dues.are_paid(db) }
+
   before = db.history(repair.set_id, set)
   db.repairs.put(id, Repair { ..repair, status: :accepted })
   after = db.history(repair.set_id, set)
@@ -32,7 +44,10 @@ pub fn accept_repair(edit db: State, id: Str, repair: Repair, set: NailSet, comm
     lines: repair_lines(repair.artist_id, before, after, commission),
   }
 
+  spec posted = posting
+  spec accepted = Repair { ..repair, status: :accepted }
   db.ledger.insert(id, posting)
+  proof dues.kept_by_accepting_a_repair(old db, db, id, accepted, set, before, after, posted)
 }
 
 fn repair_lines(

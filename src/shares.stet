@@ -21,7 +21,7 @@ pub data Rework { artist_id: Text, done_on: time.Date, fingers: List<Finger> }
 
 // Returns the position of the last rework of this finger. Of two on one day, that's the later one
 // in the list.
-fn last_rework(reworks: [Rework], finger: Finger) -> Size? {
+pub fn last_rework(reworks: [Rework], finger: Finger) -> Size? {
   claim (result is none) == every rework in reworks { not rework.fingers.has(finger) }
   claim if result is some(last) { is_last_rework(reworks, finger, last) }
 

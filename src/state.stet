@@ -5,6 +5,7 @@ import server/members
 import server/private_rows { Private }
 import server/saved_state
 import server/store
+import ./dues
 import ./ledger { Adjustment, Posting, PostingIndexes }
 import ./roles { Role }
 import ./rules
@@ -38,15 +39,40 @@ pub fn State.name_of(self, user_id: Str) -> Text { @names.get(user_id) else "" }
 
 // These are in the order of their ids, which is the order that they were first handed in.
 pub fn State.repairs_of(self, set_id: Str) -> List<(Text, Repair)> {
+  claim every (id, repair) in result {
+    identical(@repairs.row(id), some(repair)) and repair.set_id == set_id
+  }
+
+  claim every id: Text {
+    if @repairs.row(id)?.set_id == set_id {
+      any found in result { found.0 == id }
+    }
+  }
+
+  claim every j in 0..result.size {
+    every i in 0..j { result[i].0 < result[j].0 }
+  }
+
   @repairs.all_with_key(it => it.set, set_id).to_list()
 }
 
 // The accepted work on a set. `also` is the id of a repair to count as if it were accepted.
 pub fn State.history(self, set_id: Str, set: NailSet, also: Str? = none) -> History {
-  reworks = @repairs_of(set_id)
-    .filter(((id, repair)) => repair.status is :accepted or also == id)
-    .map(((_, it)) => Rework { artist_id: it.artist_id, done_on: it.done_on, fingers: it.fingers })
-  History { first_artist_id: set.artist_id, reworks }
+  claim if also is none { dues.agrees(result, @repairs, set_id, set) }
+
+  found = @repairs_of(set_id).filter(((id, repair)) => repair.status is :accepted or also == id)
+  reworks = found.map(((_, it)) => Rework {
+    artist_id: it.artist_id,
+    done_on: it.done_on,
+    fingers: it.fingers,
+  })
+
+  history = History { first_artist_id: set.artist_id, reworks }
+  proof {
+    if also is none { dues.history_agrees(history, found, @repairs, set_id, set) }
+  }
+
+  history
 }
 
 // What other artists would give up if this repair were accepted now.
@@ -171,6 +197,12 @@ pub State is saved_state.Stored {
       rules.only_past_months_are_closed(before, after, today),
     )
     proved require has_ended
+
+    // Each share stays with whoever last worked on its finger. `invariants` also checks that.
+    if not tx.skips_proof {
+      proof dues.kept_if_nothing_is_accepted(before, after)
+      proved require if dues.are_paid(before) { dues.are_paid(after) }
+    }
   }
 
   // A release also tests these on all the rows that it starts with.

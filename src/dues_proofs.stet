@@ -1,0 +1,330 @@
+// Why each kind of change keeps `are_paid` true.
+part of dues
+
+// ## Finding a set's repairs
+
+// The history gives each finger the holder that the rows do.
+pub spec fn agrees(history: History, repairs: Repairs, set_id: Text, set: NailSet) -> Bool {
+  opaque
+
+  every finger: Finger {
+    every id: Text {
+      worked_last(repairs, set_id, set, id, finger) == (history.last_artist(finger) == id)
+    }
+  }
+}
+
+// These are all of the set's accepted repairs, in the order of their ids.
+pub spec fn are_accepted_repairs(found: [(Text, Repair)], repairs: Repairs, set_id: Text) -> Bool {
+  (every (id, repair) in found {
+    identical(accepted_repair(repairs, id), some(repair)) and repair.set_id == set_id
+  })
+    and (every j in 0..found.size {
+      every i in 0..j { found[i].0 < found[j].0 }
+    })
+    and every id: Text {
+      if accepted_repair(repairs, id)?.set_id == set_id {
+        any row in found { row.0 == id }
+      }
+    }
+}
+
+pub proof fn history_agrees(
+  history: History,
+  found: [(Text, Repair)],
+  repairs: Repairs,
+  set_id: Text,
+  set: NailSet,
+) {
+  require are_accepted_repairs(found, repairs, set_id)
+  require history.first_artist_id == set.artist_id and are_reworks(history.reworks, found)
+  claim agrees(history, repairs, set_id, set)
+
+  prove every finger: Finger {
+    every id: Text {
+      worked_last(repairs, set_id, set, id, finger) == (history.last_artist(finger) == id)
+    }
+  } by {
+    finger_agrees(history, found, repairs, set_id, set, finger)
+  }
+}
+
+pub spec fn are_reworks(reworks: [Rework], found: [(Text, Repair)]) -> Bool {
+  reworks.size == found.size and every at in 0..found.size {
+    reworks[at].artist_id == found[at].1.artist_id
+      and reworks[at].done_on == found[at].1.done_on
+      and reworks[at].fingers == found[at].1.fingers
+  }
+}
+
+proof fn finger_agrees(
+  history: History,
+  found: [(Text, Repair)],
+  repairs: Repairs,
+  set_id: Text,
+  set: NailSet,
+  finger: Finger,
+) {
+  require are_accepted_repairs(found, repairs, set_id)
+  require history.first_artist_id == set.artist_id and are_reworks(history.reworks, found)
+  claim every id: Text {
+    worked_last(repairs, set_id, set, id, finger) == (history.last_artist(finger) == id)
+  }
+
+  if shares.last_rework(history.reworks, finger) is some(at) {
+    prove history.last_artist(finger) == found[at].1.artist_id
+    prove is_last_repair(repairs, found[at].0, set_id, finger)
+    prove every id: Text {
+      if is_last_repair(repairs, id, set_id, finger) { id == found[at].0 }
+    }
+  } else {
+    prove history.last_artist(finger) == set.artist_id
+    prove every id: Text { not redid(repairs, id, set_id, finger) }
+  }
+}
+
+proof fn due_by_history(db: State, history: History, set_id: Text, set: NailSet, id: Text) {
+  require identical(accepted_set(db, set_id), some(set))
+    and agrees(history, db.repairs, set_id, set)
+  claim due(db, set_id, id) == history.due(commission(set), id)
+
+  sum_same(
+    Finger.all,
+    finger => due_for(db.repairs, set_id, set, id, finger),
+    finger => history.due_for(commission(set), id, finger),
+  )
+}
+
+// ## Changes that accept nothing
+
+spec fn has_same_work(before: State, after: State, set_id: Text) -> Bool {
+  identical(accepted_set(before, set_id), accepted_set(after, set_id)) and every id: Text {
+    identical(accepted_repair(before.repairs, id), accepted_repair(after.repairs, id))
+      or (accepted_repair(before.repairs, id)?.set_id != set_id
+        and accepted_repair(after.repairs, id)?.set_id != set_id)
+  }
+}
+
+proof fn holder_is_kept(
+  before: State,
+  after: State,
+  set_id: Text,
+  set: NailSet,
+  artist_id: Text,
+  finger: Finger,
+) {
+  require has_same_work(before, after, set_id)
+  claim worked_last(before.repairs, set_id, set, artist_id, finger)
+    == worked_last(after.repairs, set_id, set, artist_id, finger)
+
+  prove every id: Text {
+    redid(before.repairs, id, set_id, finger) == redid(after.repairs, id, set_id, finger)
+  }
+
+  prove every id: Text {
+    if redid(before.repairs, id, set_id, finger) {
+      identical(before.repairs.row(id), after.repairs.row(id))
+    }
+  }
+
+  prove every id: Text {
+    is_last_repair(before.repairs, id, set_id, finger)
+      == is_last_repair(after.repairs, id, set_id, finger)
+  }
+}
+
+proof fn due_is_kept(before: State, after: State, set_id: Text, id: Text) {
+  require has_same_work(before, after, set_id)
+  claim due(before, set_id, id) == due(after, set_id, id)
+
+  if accepted_set(before, set_id) is some(set) {
+    prove every finger in Finger.all {
+      due_for(before.repairs, set_id, set, id, finger)
+        == due_for(after.repairs, set_id, set, id, finger)
+    } by {
+      holder_is_kept(before, after, set_id, set, id, finger)
+    }
+
+    sum_same(
+      Finger.all,
+      finger => due_for(before.repairs, set_id, set, id, finger),
+      finger => due_for(after.repairs, set_id, set, id, finger),
+    )
+  }
+}
+
+pub spec fn accepts_nothing(before: State, after: State) -> Bool {
+  identical(before.ledger, after.ledger)
+    and (every id: Text { identical(accepted_set(before, id), accepted_set(after, id)) })
+    and every id: Text {
+      identical(accepted_repair(before.repairs, id), accepted_repair(after.repairs, id))
+    }
+}
+
+pub proof fn kept_if_nothing_is_accepted(before: State, after: State) {
+  claim if are_paid(before) and accepts_nothing(before, after) { are_paid(after) }
+
+  if are_paid(before) and accepts_nothing(before, after) {
+    prove every set_id: Text { is_paid(after, set_id) } by {
+      other_set_is_paid(before, after, set_id)
+    }
+  }
+}
+
+proof fn other_set_is_paid(before: State, after: State, set_id: Text) {
+  require is_paid(before, set_id) and has_same_work(before, after, set_id)
+  require every id: Text { balance(after, set_id, id) == balance(before, set_id, id) }
+  claim is_paid(after, set_id)
+
+  prove every id: Text { balance(after, set_id, id) == due(after, set_id, id) } by {
+    due_is_kept(before, after, set_id, id)
+  }
+}
+
+// ## Accepting a set
+
+pub spec fn books(before: State, after: State, id: Text, posting: Posting) -> Bool {
+  after.ledger.differs_only_at(before.ledger, id)
+    and before.ledger.row(id) is none
+    and identical(after.ledger.row(id), some(posting))
+}
+
+proof fn posting_is_added(
+  before: State,
+  after: State,
+  entry_id: Text,
+  posting: Posting,
+  set_id: Text,
+) {
+  require books(before, after, entry_id, posting)
+  claim every id: Text {
+    balance(after, set_id, id)
+      == balance(before, set_id, id)
+        + if posting.set_id == set_id { paid_to(id, posting.lines) } else { 0 }
+  }
+}
+
+proof fn all_is_due_to_its_artist(db: State, set_id: Text, set: NailSet, artist_id: Text) {
+  require identical(accepted_set(db, set_id), some(set))
+  require every id: Text { accepted_repair(db.repairs, id)?.set_id != set_id }
+  claim due(db, set_id, artist_id) == if artist_id == set.artist_id { commission(set) } else { 0 }
+
+  prove every finger: Finger {
+    worked_last(db.repairs, set_id, set, artist_id, finger) == (artist_id == set.artist_id)
+  }
+
+  shares.no_yen_is_lost_to_rounding(commission(set))
+}
+
+pub proof fn kept_by_accepting_a_set(
+  before: State,
+  after: State,
+  set_id: Text,
+  set: NailSet,
+  posting: Posting,
+) {
+  require identical(before.repairs, after.repairs)
+  require after.sets.differs_only_at(before.sets, set_id)
+  require accepted_set(before, set_id) is none and identical(accepted_set(after, set_id), some(set))
+  require books(before, after, set_id, posting) and posting.set_id == set_id
+  require every id: Text {
+    paid_to(id, posting.lines) == if id == set.artist_id { commission(set) } else { 0 }
+  }
+
+  claim if are_paid(before) { are_paid(after) }
+
+  if not are_paid(before) { return }
+  posting_is_added(before, after, set_id, posting, set_id)
+  prove is_paid(before, set_id)
+  prove every id: Text { balance(after, set_id, id) == due(after, set_id, id) } by {
+    all_is_due_to_its_artist(after, set_id, set, id)
+  }
+
+  prove every other_id: Text {
+    if other_id != set_id { is_paid(after, other_id) }
+  } by {
+    posting_is_added(before, after, set_id, posting, other_id)
+    other_set_is_paid(before, after, other_id)
+  }
+}
+
+// ## Accepting a repair
+
+pub spec fn accepts_repair(before: State, after: State, id: Text, repair: Repair) -> Bool {
+  identical(before.sets, after.sets)
+    and after.repairs.differs_only_at(before.repairs, id)
+    and accepted_repair(before.repairs, id) is none
+    and identical(accepted_repair(after.repairs, id), some(repair))
+}
+
+proof fn holder_was_there_before(
+  before: State,
+  after: State,
+  repair_id: Text,
+  repair: Repair,
+  set: NailSet,
+  artist_id: Text,
+  finger: Finger,
+) {
+  require accepts_repair(before, after, repair_id, repair)
+  require worked_last(after.repairs, repair.set_id, set, artist_id, finger)
+  claim artist_id == repair.artist_id
+    or worked_last(before.repairs, repair.set_id, set, artist_id, finger)
+
+  prove every id: Text {
+    if id != repair_id { identical(before.repairs.row(id), after.repairs.row(id)) }
+  }
+
+  prove every id: Text {
+    if id != repair_id and is_last_repair(after.repairs, id, repair.set_id, finger) {
+      is_last_repair(before.repairs, id, repair.set_id, finger)
+    }
+  }
+}
+
+pub proof fn kept_by_accepting_a_repair(
+  before: State,
+  after: State,
+  repair_id: Text,
+  repair: Repair,
+  set: NailSet,
+  was: History,
+  now: History,
+  posting: Posting,
+) {
+  require accepts_repair(before, after, repair_id, repair)
+  require identical(accepted_set(before, repair.set_id), some(set))
+  require agrees(was, before.repairs, repair.set_id, set)
+    and agrees(now, after.repairs, repair.set_id, set)
+  require books(before, after, repair_id, posting) and posting.set_id == repair.set_id
+  require if shares.only_gains(repair.artist_id, was, now) {
+    every id: Text {
+      paid_to(id, posting.lines) == now.due(commission(set), id) - was.due(commission(set), id)
+    }
+  }
+
+  claim if are_paid(before) { are_paid(after) }
+
+  if not are_paid(before) { return }
+  set_id = repair.set_id
+  prove every finger: Finger {
+    now.last_artist(finger) == was.last_artist(finger)
+      or now.last_artist(finger) == repair.artist_id
+  } by {
+    holder_was_there_before(before, after, repair_id, repair, set, now.last_artist(finger), finger)
+  }
+
+  posting_is_added(before, after, repair_id, posting, set_id)
+  prove is_paid(before, set_id)
+  prove every id: Text { balance(after, set_id, id) == due(after, set_id, id) } by {
+    due_by_history(before, was, set_id, set, id)
+    due_by_history(after, now, set_id, set, id)
+  }
+
+  prove every other_id: Text {
+    if other_id != set_id { is_paid(after, other_id) }
+  } by {
+    posting_is_added(before, after, repair_id, posting, other_id)
+    other_set_is_paid(before, after, other_id)
+  }
+}
