@@ -1,9 +1,10 @@
 // The tests behind `State.rules` and `State.invariants`. Each compares the State before a change
 // with the State after it. They may read everyone's private rows, so each returns only a Bool.
 import time
-import server/private_rows { read_as }
+import server/private_rows { Private, read_as }
 import ../share/fingers { Finger }
 import ./guarantee
+import ./ledger { Line }
 import ./state { State }
 import ./work { NailSet, Repair }
 
@@ -195,4 +196,27 @@ fn is_settled(db: State, set_id: Str) -> Bool {
   }
 
   owed.all((_, yen) => yen == 0)
+}
+
+// A statement sorts its lines into sets, gains and losses by their causes.
+pub fn lines_say_what_happened(before: State, after: State) -> Bool {
+  after.ledger.all_changes(before.ledger, (id, _, saved) => {
+    posting = saved else return false
+    if posting.kind is :set {
+      return posting.lines.all(line => line.read(read_as(line.owner))?.cause == :own_set)
+    }
+
+    repair = after.repairs.get(id) else return false
+    posting.lines.all(line => is_gain_or_loss(line, repair.artist_id))
+  })
+}
+
+// Only the repairer gains, and everyone else loses to them.
+pub fn is_gain_or_loss(stored: Private<Line>, repairer_id: Text) -> Bool {
+  line = stored.read(read_as(stored.owner)) else return false
+  match line.cause {
+    :own_set => false
+    :gained_from(_) => line.yen >= 0 and stored.owner == repairer_id
+    :lost_to(other_id) => line.yen <= 0 and other_id == repairer_id
+  }
 }

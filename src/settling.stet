@@ -3,6 +3,7 @@ import server/private_rows { Private, read_as }
 import ../share/fingers { Finger }
 import ./dues
 import ./ledger { Line, Posting, paid_to }
+import ./rules
 import ./shares { Handover, History, Loss }
 import ./state { State }
 import ./work { NailSet, Repair }
@@ -58,6 +59,7 @@ fn repair_lines(
 ) -> List<Private<Line>> {
   // The repairer gains just what the others lose.
   claim result.sum(line => line.read(read_as(line.owner))?.yen else 0) == 0
+  claim every line in result { rules.is_gain_or_loss(line, repairer_id) }
 
   // Each artist's pay changes by just as much as the shares that they hold.
   claim if shares.only_gains(repairer_id, before, after) {

@@ -224,6 +224,12 @@ pub State is saved_state.Stored {
     )
     proved require is_booked
 
+    says_why = checks.keeps_rule(
+      "a repair's gains are its own artist's, and its losses are to them",
+      rules.lines_say_what_happened(before, after),
+    )
+    proved require says_why
+
     has_set = checks.keeps_rule("a repair's set exists", rules.repairs_have_sets(before, after))
     proved require has_set
 

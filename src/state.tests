@@ -2,7 +2,7 @@
 // rule were weakened or removed.
 import server/private_rows { Private }
 import ./helpers { april, march }
-import ./ledger { Line }
+import ./ledger { Cause, Line }
 import ./work { Fee, Status }
 
 fn aois_set(status: Status) -> NailSet {
@@ -30,13 +30,17 @@ fn mios_repair(set_id: Str, day: Int) -> Repair {
   }
 }
 
+fn line(artist_id: Str, cause: Cause, yen: Int) -> Private<Line> {
+  Private(artist_id, Line { cause, yen, fingers: [] })
+}
+
 fn posting(artist_id: Str, set_id: Str, yen: Int) -> Posting {
   Posting {
     kind: :set,
     set_id,
     done_on: march(1),
     counts_on: march(1),
-    lines: [Private(artist_id, Line { cause: :own_set, yen, fingers: [] })],
+    lines: [line(artist_id, :own_set, yen)],
   }
 }
 
@@ -116,9 +120,9 @@ fn accept(edit db: State, repair_id: Str) {
 }
 
 fn pay(edit db: State, repair_id: Str, to_id: Str = "mio", lost: Int = 400, gained: Int = 400) {
-  var moved = posting("aoi", "paid", -lost)
+  var moved = posting("aoi", "paid", 0)
   (moved.kind, moved.done_on, moved.counts_on) = (:repair, march(8), march(8))
-  moved.lines.push(Private(to_id, Line { cause: :gained_from("aoi"), yen: gained, fingers: [] }))
+  moved.lines = [line("aoi", :lost_to(to_id), -lost), line(to_id, :gained_from("aoi"), gained)]
   db.ledger.insert(repair_id, moved)
 }
 
@@ -301,11 +305,23 @@ test "a share goes by the day of the work, and within a day by the order of hand
     rule = broken_from(before, "owner", db => {
       accept_with(edit db, id, it => {
         (it.done_on, it.counts_on) = (march(day), march(day))
-        it.lines = posting(from_id, "paid", -yen).lines + posting("rin", "paid", yen).lines
+        it.lines = [line(from_id, :lost_to("rin"), -yen), line("rin", :gained_from(from_id), yen)]
       })
     })
 
     is_right = from_id == "mio" and yen == if is_last { 400 } else { 0 }
     expect if is_right { rule == "" } else { rule.contains("last worked") }
   }
+}
+
+test "a set, a gain and a loss can't be passed off as one another" {
+  (id, at, wrong) = each(
+    ("new", 0, line("aoi", :gained_from("mio"), 4_000)),
+    ("in time", 0, line("aoi", :gained_from("mio"), -400)),
+    ("in time", 0, line("aoi", :lost_to("rin"), -400)),
+    ("in time", 1, line("mio", :lost_to("mio"), 400)),
+    ("in time", 1, line("mio", :own_set, 400)),
+  )
+  expect broken_by("owner", db => accept_with(edit db, id, it => { it.lines[at] = wrong }))
+    .contains("a repair's gains")
 }
