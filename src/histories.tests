@@ -1,0 +1,289 @@
+// Random histories of a whole salon, played on the server and on a plain model. Both have to take
+// or refuse each step, and then give the same figures.
+import calls { Edit, Seen }
+import json
+import random { Rng }
+import time { Date, YearMonth }
+import server/scenarios { Reply, TestClient, kill, move_clock, start }
+import ../share/fingers { Finger }
+import ./account { signed_in }
+import ./adjustments
+import ./days
+import ./entries { RepairDetails, RepairEntry, SetDetails, SetEntry }
+import ./figures { Twins }
+import ./helpers { march, set_details }
+import ./main { play }
+import ./payroll
+import ./people { id_of, invited }
+import ./plain_salon { Entry, PlainRepair, PlainSet, Salon, later, names, owner }
+import ./repairs
+import ./review
+import ./sets
+import ./terms { OwnRate, UsualTerms }
+import ./tickets
+import ./work { TicketNumber }
+
+with scenarios
+
+table Step       | weight: F64 | may_be_refused: Bool {
+  hand_in_set    | 3.0         | true
+  hand_in_repair | 8.0         | true
+  correct        | 4.0         | true
+  withdraw       | 1.5         | true
+  accept         | 8.0         | true
+  send_back      | 2.5         | true
+  change_terms   | 1.0         | false
+  set_own_rate   | 1.0         | false
+  adjust         | 2.0         | true
+  close          | 1.5         | true
+  wait           | 1.5         | false
+  restart        | 1.0         | false
+}
+
+test "the whole salon matches a plain model" (seed: u32) {
+  set_time_limit(5m)
+  play(() => { _ = play_history(seed, 40) })
+}
+
+test "a long history matches the model, with each kind of step both taken and refused" {
+  set_time_limit(10m)
+  play(() => {
+    (model, outcomes) = play_history(seed: 1, length: 300)
+    expect Step.all.filter(step => not outcomes.has((step, true))) == []
+    expect Step.all.filter(step => outcomes.has((step, false)) != step.may_be_refused) == []
+
+    // A share has passed on from one repairer to the next, and one has been lost in a later month.
+    losses = model.pay
+      .filter(it => it.source is :lost)
+      .filter_map(it => some((it, model.entries[try it.entry])))
+    expect losses.any(((loss, repair)) => loss.artist != model.original(repair).artist)
+    expect losses.any(((loss, repair)) => loss.day != repair.day)
+  })
+}
+
+// Returns the model as it ends up, and which kinds of step were taken or refused.
+fn play_history(seed: u32, length: Int) -> (Salon, Set<(Step, Bool)>) {
+  for name in names[..owner] { _ = invited(name) }
+  var rng = random.new(seed), outcomes = Set<(Step, Bool)>()
+  var twins = Twins {
+    model: Salon { today: march(1) },
+    users: sign_in_all(),
+    user_ids: names.map(name => id_of(signed_in("owner"), name.lower_ascii())),
+  }
+
+  for _ in 0..length {
+    step = Step.all[rng.weighted(Step.all.map(it => it.weight)) else panic("there are steps")]
+    (reply, is_allowed) = take_step(edit twins, edit rng, step) else continue
+    expect if is_allowed { reply.status() == 200 } else { reply.status() is 400 | 403 }
+    outcomes.add((step, is_allowed))
+    twins.compare()
+  }
+
+  (twins.model, outcomes)
+}
+
+fn sign_in_all() -> List<TestClient> { names.map(name => signed_in(name.lower_ascii())) }
+
+// The server's reply, and whether the model took the step.
+type Outcome = (Reply, Bool)
+
+// Returns none if there's no entry for the step to be about.
+fn take_step(edit twins: Twins, edit rng: Rng, step: Step) -> Outcome? {
+  (office, anyone) = (copy twins.users[owner], rng.below(names.size))
+  number = twins.model.entries.size
+  match step {
+    :hand_in_set => hand_in(edit twins, some_set(twins.model, edit rng, number, anyone))
+    :hand_in_repair => {
+      set = try recent(edit rng, twins.model.live().filter(it => it.work is :set(_)))
+      hand_in(edit twins, some_repair(twins.model, edit rng, number, anyone, set))
+    }
+    :correct | :withdraw | :accept | :send_back => {
+      is_decision = step is :accept | :send_back
+      ready = if is_decision {
+        twins.model.waiting()
+      } else {
+        twins.model.live().filter(it => it.stage is not :accepted)
+      }
+
+      entry = try recent(edit rng, if rng.chance(0.25) { twins.model.live() } else { ready })
+      artist = if rng.chance(0.15) { anyone } else { entry.artist }
+      if is_decision { return decide(edit twins, entry, step is :accept) }
+      if step is :withdraw { return withdraw(edit twins, artist, entry) }
+      correct(edit twins, entry, match entry.work {
+        :set(_) => some_set(twins.model, edit rng, entry.number, artist)
+        :repair(_) =>
+          some_repair(twins.model, edit rng, entry.number, artist, twins.model.original(entry))
+      })
+    }
+    :change_terms => {
+      chosen = UsualTerms {
+        rate: some_rate(edit rng),
+        guarantee_days: one_of(edit rng, [0, 3, 7, 40, 365]),
+      }
+
+      (twins.model.usual_rate, twins.model.guarantee_days) = (chosen.rate, chosen.guarantee_days)
+      change = Edit.of(office.send(Server.terms.current()), chosen)
+      (office.post_call(Server.terms.change(change)), true)
+    }
+    :set_own_rate => {
+      was = OwnRate { rate: twins.model.own_rates[anyone] }
+      twins.model.own_rates[anyone] = if was.rate is none or rng.chance(0.5) {
+        some_rate(edit rng)
+      } else {
+        none
+      }
+
+      change = Edit.of(was, OwnRate { rate: twins.model.own_rates[anyone] })
+      (office.post_call(Server.terms.set_own_rate(twins.user_ids[anyone], change)), true)
+    }
+    :adjust => {
+      (month, yen) =
+        (some_month(twins.model, edit rng), one_of(edit rng, [-1_000_000, -70, 1, 500]))
+      reply = office.post_call(Server.adjustments.add(twins.user_ids[anyone], month, yen, "Agreed"))
+      (reply, twins.model.adjust(anyone, month, yen))
+    }
+    :close => {
+      month = some_month(twins.model, edit rng)
+      seen = Seen.of(office.send(Server.payroll.for_month(month)))
+      (office.post_call(Server.payroll.close(seen)), twins.model.close(month))
+    }
+    :wait | :restart => {
+      if step is :wait {
+        pass_days(edit twins, one_of(edit rng, [1, 2, 5, 27]))
+      } else {
+        kill()
+        start([])
+      }
+
+      (twins.users[anyone].post_call(Server.account.me()), true)
+    }
+  }
+}
+
+fn pass_days(edit twins: Twins, days: Int) {
+  move_clock(24h * days)
+  twins.model.today = later(twins.model.today, days)
+  twins.users = sign_in_all()
+}
+
+// ## Steps that are about an entry
+
+fn hand_in(edit twins: Twins, entry: Entry) -> Outcome {
+  user = copy twins.users[entry.artist]
+  reply = match entry.work {
+    :set(set) => user.post_call(Server.sets.hand_in(typed_set(set, entry.day)))
+    :repair(repair) => user.post_call(
+      Server.repairs.hand_in(twins.entry_ids[repair.set], typed_repair(repair, entry.day))
+    )
+  }
+
+  if reply.status() == 200 { twins.entry_ids.push(json.decode<Text>(reply.body)) }
+  (reply, twins.model.hand_in(entry))
+}
+
+fn correct(edit twins: Twins, was: Entry, entry: Entry) -> Outcome {
+  (user, id) = (copy twins.users[entry.artist], copy twins.entry_ids[entry.number])
+  reply = match entry.work {
+    :set(set) => {
+      change = Edit.of(shown_set(twins, was).details, typed_set(set, entry.day))
+      user.post_call(Server.sets.correct(id, change))
+    }
+    :repair(repair) => {
+      change = Edit.of(shown_repair(twins, user, was).details, typed_repair(repair, entry.day))
+      user.post_call(Server.repairs.correct(id, change))
+    }
+  }
+
+  (reply, twins.model.hand_in(entry))
+}
+
+fn withdraw(edit twins: Twins, artist: Int, entry: Entry) -> Outcome {
+  user = copy twins.users[artist]
+  call = match entry.work {
+    :set(_) => Server.sets.withdraw(Seen.of(shown_set(twins, entry)))
+    :repair(_) => Server.repairs.withdraw(Seen.of(shown_repair(twins, user, entry)))
+  }
+
+  (user.post_call(call), twins.model.withdraw(artist, entry.number))
+}
+
+fn decide(edit twins: Twins, entry: Entry, accepts: Bool) -> Outcome {
+  office = copy twins.users[owner]
+  call = if entry.work is :set(_) {
+    seen = Seen.of(shown_set(twins, entry))
+    if accepts { Server.review.accept_set(seen) } else { Server.review.return_set(seen, "No.") }
+  } else {
+    seen = Seen.of(shown_repair(twins, office, entry))
+    if accepts {
+      Server.review.accept_repair(seen)
+    } else {
+      Server.review.return_repair(seen, "No.")
+    }
+  }
+
+  is_allowed = if accepts {
+    twins.model.accept(entry.number)
+  } else {
+    twins.model.send_back(entry.number)
+  }
+
+  (office.post_call(call), is_allowed)
+}
+
+fn shown_set(twins: Twins, entry: Entry) -> SetEntry {
+  sheet = twins.users[entry.artist].send(Server.days.sheet(entry.day))
+  sheet.sets.first_where(it => it.id == twins.entry_ids[entry.number]) else panic("it isn't listed")
+}
+
+fn shown_repair(twins: Twins, user: TestClient, entry: Entry) -> RepairEntry {
+  ticket = user.send(Server.tickets.one(twins.entry_ids[twins.model.original(entry).number]))
+  ticket.repairs.first_where(it => it.id == twins.entry_ids[entry.number])
+    else panic("it isn't listed")
+}
+
+fn typed_set(set: PlainSet, done_on: Date) -> SetDetails {
+  ticket = TicketNumber.of("{set.ticket}") else panic("the numbers are short")
+  SetDetails { ..set_details(ticket, set.price), done_on }
+}
+
+fn typed_repair(repair: PlainRepair, done_on: Date) -> RepairDetails {
+  RepairDetails { fingers: repair.fingers.map(it => Finger.all[it]), done_on, note: "" }
+}
+
+// ## Choices. These lean toward steps that succeed, and toward the edges of each rule.
+
+fn some_set(model: Salon, edit rng: Rng, number: Int, artist: Int) -> Entry {
+  price = if rng.chance(0.2) {
+    one_of(edit rng, [1, 13, 1_000_000])
+  } else {
+    rng.between(3_000, 20_000)
+  }
+
+  day = later(model.today, one_of(edit rng, [-35, -model.today.day, -8, -7, -2, -1, 0, 0, 1]))
+  Entry { number, artist, day, work: :set(PlainSet { ticket: rng.between(1, 6 + number), price }) }
+}
+
+fn some_repair(model: Salon, edit rng: Rng, number: Int, artist: Int, set: Entry) -> Entry {
+  last_day = model.guaranteed_through(set)
+  edges = [later(set.day, -1), last_day, later(last_day, 1), later(model.today, 1)]
+  in_time = set.day.through(last_day).filter(it => it <= model.today)
+  day = if rng.chance(0.2) { one_of(edit rng, edges) } else { one_of(edit rng, in_time) }
+  count = rng.below(12)
+  fingers = List.filled_by(count, _ => rng.below(10))
+  Entry { number, artist, day, work: :repair(PlainRepair { set: set.number, fingers }) }
+}
+
+fn some_rate(edit rng: Rng) -> Int { one_of(edit rng, [0, 33, 45, 52, 67, 100]) }
+
+fn some_month(model: Salon, edit rng: Rng) -> YearMonth {
+  model.today.year_month().plus_months(one_of(edit rng, [-2, -1, -1, -1, 0, 0, 1]))
+    else panic("it's near 2027")
+}
+
+fn recent(edit rng: Rng, entries: [Entry]) -> Entry? {
+  rng.choice(entries[max(0, entries.size - 5)..])
+}
+
+fn one_of<T: Copy>(edit rng: Rng, choices: [T]) -> T {
+  rng.choice(choices) else panic("there's a choice")
+}

@@ -1,0 +1,189 @@
+// A plain model of the salon, written from SPEC.md and NOTES.md. histories.tests compares the
+// server with it, so it mustn't use any of the server's code. People and fingers are just numbers
+// here.
+import time { Date, YearMonth }
+
+pub const names: List<Text> = ["aoi", "mio", "rin", "Owner"]
+pub const owner = 3
+
+pub type Stage = waiting | returned | accepted | withdrawn
+pub data PlainSet { ticket: Int, price: Int, rate: Int = 0, guarantee_days: Int = 0 }
+pub data PlainRepair { set: Int, fingers: List<Int> }
+pub type Work = set(PlainSet) | repair(PlainRepair)
+
+// Entries are numbered in the order that they were first handed in.
+pub data Entry { number: Int, artist: Int, day: Date, work: Work, stage: Stage = :waiting }
+
+// `other` is the artist on the other side of a gain or a loss.
+pub type Source = set | gained | lost | adjusted
+
+pub data Pay {
+  artist: Int,
+  day: Date,
+  source: Source,
+  yen: Int,
+  entry: Int? = none,
+  other: Int? = none,
+}
+
+pub data Salon {
+  today: Date,
+  entries: List<Entry> = [],
+  pay: List<Pay> = [],
+  usual_rate: Int = 40,
+  own_rates: List<Int?> = [none, none, none, none],
+  guarantee_days: Int = 7,
+  last_closed: YearMonth? = none,
+}
+
+// ## Changes. Each one that may be refused returns whether it was made.
+
+// An entry that has the number of an earlier one is a correction.
+pub fn Salon.hand_in(edit self, take entry: Entry) -> Bool {
+  earlier = copy @entries.get(entry.number)
+  if earlier is not none and not @may_change(entry.artist, entry.number) { return false }
+  if entry.day > @today { return false }
+
+  match copy entry.work {
+    :set(set) => {
+      others = @live().filter(it => it.number != entry.number)
+      if others.any(it => it.work is :set(other) and other.ticket == set.ticket) { return false }
+      guarantee_days = if earlier is some(was) {
+        @set_of(was).guarantee_days
+      } else {
+        @guarantee_days
+      }
+
+      entry.work = :set(PlainSet { ..set, rate: @rate_of(entry.artist), guarantee_days })
+    }
+    :repair(repair) => if repair.fingers.is_empty() or not @is_in_time(entry) { return false }
+  }
+
+  if earlier is none { @entries.push(entry) } else { @entries[entry.number] = copy entry }
+  true
+}
+
+pub fn Salon.withdraw(edit self, artist: Int, number: Int) -> Bool {
+  if not @may_change(artist, number) or not @repairs_of(number).is_empty() { return false }
+  @entries[number].stage = :withdrawn
+  true
+}
+
+pub fn Salon.send_back(edit self, number: Int) -> Bool {
+  if @entries[number].stage is not :waiting { return false }
+  @entries[number].stage = :returned
+  true
+}
+
+pub fn Salon.accept(edit self, number: Int) -> Bool {
+  entry = copy @entries[number]
+  (artist, day) = (entry.artist, @counts_on(entry))
+  if entry.stage is not :waiting { return false }
+
+  if entry.work is :set(set) {
+    @pay.push(Pay { artist, day, source: :set, yen: commission(set), entry: number })
+  } else {
+    if @original(entry).stage is not :accepted or not @is_in_time(entry) { return false }
+    for (other, yen) in @would_take(entry) {
+      @pay.push(Pay { artist: other, day, source: :lost, yen: -yen, entry: number, other: artist })
+      @pay.push(Pay { artist, day, source: :gained, yen, entry: number, other })
+    }
+  }
+
+  @entries[number].stage = :accepted
+  true
+}
+
+pub fn Salon.adjust(edit self, artist: Int, month: YearMonth, yen: Int) -> Bool {
+  if month > @today.year_month() or @is_closed(month) { return false }
+  day = if @has_ended(month) { month.last_day() } else { @today }
+  @pay.push(Pay { artist, day, source: :adjusted, yen })
+  true
+}
+
+pub fn Salon.close(edit self, month: YearMonth) -> Bool {
+  if not @has_ended(month) or @is_closed(month) { return false }
+  @last_closed = month
+  true
+}
+
+// ## Questions
+
+pub fn Salon.live(self) -> List<Entry> { @entries.filter(entry => entry.stage is not :withdrawn) }
+pub fn Salon.waiting(self) -> List<Entry> { @entries.filter(entry => entry.stage is :waiting) }
+pub fn Salon.rate_of(self, artist: Int) -> Int { @own_rates[artist] else @usual_rate }
+pub fn Salon.has_ended(self, month: YearMonth) -> Bool { month < @today.year_month() }
+
+pub fn Salon.is_closed(self, month: YearMonth) -> Bool {
+  @last_closed is some(last) and month <= last
+}
+
+pub fn Salon.may_change(self, artist: Int, number: Int) -> Bool {
+  @entries[number].artist == artist and @entries[number].stage is :waiting | :returned
+}
+
+pub fn Salon.counts_on(self, entry: Entry) -> Date {
+  var day = entry.day
+  while @is_closed(day.year_month()) { day = later(day, 1) }
+  day
+}
+
+// A set's own entry, given that entry or one of its repairs.
+pub fn Salon.original(self, entry: Entry) -> Entry {
+  if entry.work is :repair(repair) { @entries[repair.set] } else { entry }
+}
+
+pub fn Salon.set_of(self, entry: Entry) -> PlainSet {
+  :set(set) = @original(entry).work else panic("only a set is repaired")
+  set
+}
+
+pub fn Salon.repairs_of(self, set: Int) -> List<Entry> {
+  @live().filter(entry => entry.work is :repair(repair) and repair.set == set)
+}
+
+pub fn Salon.guaranteed_through(self, entry: Entry) -> Date {
+  later(@original(entry).day, @set_of(entry).guarantee_days)
+}
+
+fn Salon.is_in_time(self, repair: Entry) -> Bool {
+  @original(repair).day <= repair.day <= @guaranteed_through(repair)
+}
+
+// Who holds each finger, supposing that the repair numbered `also` were accepted too.
+pub fn Salon.holders(self, set: Int, also: Int? = none) -> List<Int> {
+  var holders = List.filled(10, @entries[set].artist)
+  for entry in @repairs_of(set).sorted_by(it => (it.day, it.number)) {
+    if entry.work is :repair(repair) and (entry.stage is :accepted or also == entry.number) {
+      for finger in repair.fingers { holders[finger] = entry.artist }
+    }
+  }
+
+  holders
+}
+
+// Each artist who would lose a finger if this repair were accepted now, and how many yen.
+pub fn Salon.would_take(self, repair: Entry) -> List<(Int, Int)> {
+  set = @original(repair).number
+  (before, after) = (@holders(set), @holders(set, also: repair.number))
+  var taken = Map<Int, Int>()
+  for finger, yen in shares(@set_of(repair)) {
+    if before[finger] != after[finger] { taken.get_or_insert(before[finger], 0) += yen }
+  }
+
+  taken.keys().map(artist => (artist, taken[artist]))
+}
+
+pub fn commission(set: PlainSet) -> Int { set.price * set.rate / 100 }
+
+// Each finger in turn takes its part of what's left, rounded up.
+pub fn shares(set: PlainSet) -> List<Int> {
+  var dealt = List<Int>()
+  for finger in 0..10 {
+    dealt.push((commission(set) - dealt.sum()).ceil_div(10 - finger))
+  }
+
+  dealt
+}
+
+pub fn later(day: Date, days: Int) -> Date { day.plus_days(days) else panic("it's near 2027") }
