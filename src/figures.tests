@@ -1,9 +1,14 @@
 // Reads back the server's figures, and compares them with the plain model's.
 import time { YearMonth }
 import server/scenarios { TestClient }
+import ./account
+import ./days
 import ./earnings { Totals, Waiting }
+import ./entries { RepairEntry, SetEntry }
 import ./payroll
 import ./plain_salon { Entry, Pay, Salon, Source, commission, later, names, owner }
+import ./review
+import ./tickets
 
 // The model, and the server's people and ids in the same order as the model has them.
 pub data Twins {
@@ -19,7 +24,11 @@ pub fn Twins.compare(self) {
     for artist in 0..names.size { @compare_statement(artist, month) }
     @compare_payroll(month)
   }
+
+  @compare_queue()
 }
+
+// ## Pay
 
 fn Twins.compare_statement(self, artist: Int, month: YearMonth) {
   shown = @users[artist].send(Server.earnings.statement(none, month))
@@ -93,4 +102,107 @@ fn Twins.totals(self, artist: Int, month: YearMonth) -> Totals {
 
 fn total_from(source: Source, pay: [Pay]) -> Int {
   pay.filter(it => it.source == source).sum(it => it.yen)
+}
+
+// ## Entries
+
+fn Twins.compare_queue(self) {
+  shown = @users[owner].send(Server.review.queue())
+  waiting = @model.waiting().sorted_by(entry => entry.day)
+  @compare_entries(owner, shown.sets, shown.repairs, waiting)
+  expect @users.map(user => user.send(Server.account.me()).to_review) == [0, 0, 0, waiting.size]
+}
+
+// What each person sees of this entry's ticket, and on their own sheet for its day.
+pub fn Twins.compare_around(self, entry: Entry) {
+  for viewer in 0..names.size {
+    @compare_sheet(viewer, entry.day)
+    if entry.stage is not :withdrawn { @compare_ticket(viewer, @model.original(entry)) }
+  }
+}
+
+fn Twins.compare_sheet(self, artist: Int, day: time.Date) {
+  shown = @users[artist].send(Server.days.sheet(day))
+  own = @model.live().filter(it => it.artist == artist)
+  @compare_entries(artist, shown.sets, shown.repairs, own.filter(it => it.day == day))
+  expect (shown.rate, shown.guarantee_days) == (@model.rate_of(artist), @model.guarantee_days)
+
+  returned_on = Set.of(own.filter(it => it.stage is :returned).map(it => it.day))
+  expect shown.days_with_returns == returned_on.into_list().sorted()
+}
+
+fn Twins.compare_ticket(self, viewer: Int, entry: Entry) {
+  shown = @users[viewer].send(Server.tickets.one(@entry_ids[entry.number]))
+  (set, holders) = (@model.set_of(entry), @model.holders(entry.number))
+  expect (shown.artist, shown.stage.name) == (names[entry.artist], entry.stage.name)
+  expect (shown.done_on, shown.guaranteed_through) == (entry.day, @model.guaranteed_through(entry))
+  expect shown.price == seen_by(viewer, [entry.artist], set.price)
+  expect shown.commission == seen_by(viewer, [entry.artist], commission(set))
+  @compare_entries(
+    viewer,
+    [],
+    shown.repairs,
+    @model.repairs_of(entry.number).sorted_by(it => it.day),
+  )
+
+  listed = shown.holders.map(it => (it.name, it.fingers.map(finger => Int(finger)), it.yen))
+  expect listed == Set.of([entry.artist] + holders).into_list().map(artist => {
+    fingers = List.filled_by(10, it => it).filter(finger => holders[finger] == artist)
+    yen = fingers.sum(finger => plain_salon.shares(set)[finger])
+    (names[artist], fingers, seen_by(viewer, [entry.artist], yen))
+  })
+}
+
+fn Twins.compare_entries(
+  self,
+  viewer: Int,
+  sets: [SetEntry],
+  repairs: [RepairEntry],
+  all: [Entry],
+) {
+  (plain_sets, plain_repairs) =
+    (all.filter(it => it.work is :set(_)), all.filter(it => it.work is :repair(_)))
+  expect sets.map(it => it.id) == plain_sets.map(it => @entry_ids[it.number])
+  expect repairs.map(it => it.id) == plain_repairs.map(it => @entry_ids[it.number])
+  for at, entry in plain_sets { @compare_set(sets[at], entry) }
+  for at, entry in plain_repairs { @compare_repair(viewer, repairs[at], entry) }
+}
+
+fn Twins.compare_set(self, shown: SetEntry, entry: Entry) {
+  set = @model.set_of(entry)
+  expect (shown.artist, shown.stage.name) == (names[entry.artist], entry.stage.name)
+  expect (shown.details.ticket, shown.details.done_on) == ("{set.ticket}", entry.day)
+  expect (shown.details.price, shown.rate, shown.commission)
+    == (set.price, set.rate, commission(set))
+  expect (shown.reason is not none) == (entry.stage is :returned)
+}
+
+fn Twins.compare_repair(self, viewer: Int, shown: RepairEntry, entry: Entry) {
+  :repair(repair) = entry.work else panic("it's a repair")
+  expect (shown.artist, shown.stage.name) == (names[entry.artist], entry.stage.name)
+  expect (shown.ticket, shown.details.done_on) == ("{@model.set_of(entry).ticket}", entry.day)
+  expect shown.details.fingers.map(it => Int(it)) == Set.of(repair.fingers).into_list().sorted()
+  expect shown.guaranteed_through == @model.guaranteed_through(entry)
+  expect shown.may_change == @model.may_change(viewer, entry.number)
+  expect (shown.reason is not none)
+    == (entry.stage is :returned and [entry.artist, owner].has(viewer))
+  expect shown.moves.map(it => (it.from, it.yen)).sorted_by(it => it.0)
+    == @moves(viewer, entry).sorted_by(it => it.0)
+}
+
+// What would move is shown to the set's artist, and what has moved to the artists on both sides.
+fn Twins.moves(self, viewer: Int, repair: Entry) -> List<(Text, Int?)> {
+  if repair.stage is not :accepted {
+    first_artist = @model.original(repair).artist
+    return @model.would_take(repair)
+      .map(((from, yen)) => (names[from], seen_by(viewer, [first_artist], yen)))
+  }
+
+  @model.pay
+    .filter(it => it.entry == repair.number and it.source is :lost)
+    .map(it => (names[it.artist], seen_by(viewer, [it.artist, repair.artist], -it.yen)))
+}
+
+fn seen_by(viewer: Int, artists: [Int], yen: Int) -> Int? {
+  if viewer == owner or artists.has(viewer) { yen } else { none }
 }

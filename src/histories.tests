@@ -73,11 +73,17 @@ fn play_history(seed: u32, length: Int) -> (Salon, Set<(Step, Bool)>) {
 
   for _ in 0..length {
     step = Step.all[rng.weighted(Step.all.map(it => it.weight)) else panic("there are steps")]
+    earlier = copy twins.model.entries
     (reply, is_allowed) = take_step(edit twins, edit rng, step) else continue
     expect if is_allowed { reply.status() == 200 } else { reply.status() is 400 | 403 }
     outcomes.add((step, is_allowed))
     twins.compare()
+    for entry in twins.model.entries.filter(it => not earlier.has(it)) {
+      twins.compare_around(entry)
+    }
   }
+
+  for entry in twins.model.entries { twins.compare_around(entry) }
 
   (twins.model, outcomes)
 }
