@@ -1,0 +1,142 @@
+// Each test plays a scene twice, changing only a secret, and fails if any route then sends an
+// outsider something different. access.tests does the same for a price and an email address.
+import calls { Edit, Seen }
+import server/scenarios { TestClient, anonymous }
+import server/two_worlds
+import ./account { artist, signed_in }
+import ./adjustments
+import ./days
+import ./earnings
+import ./entries { Move, SetEntry }
+import ./helpers { accept, accept_all, hand_in, march, redo, set_details }
+import ./main { play }
+import ./people { invited }
+import ./repairs
+import ./review
+import ./sets
+import ./terms { OwnRate }
+import ./tickets
+
+with scenarios
+
+// A right guess at what's in a set has to get the same refusal as a wrong one.
+fn try_changing(outsider: TestClient, guess: SetEntry) {
+  _ = outsider.post_call(Server.sets.correct(guess.id, Edit.of(guess.details, guess.details)))
+  _ = outsider.post_call(Server.sets.withdraw(Seen.of(guess)))
+}
+
+test "a colleague can't tell that an artist has a rate of their own" {
+  set_time_limit(5m)
+  two_worlds.run(play, worlds => {
+    (owner, (aoi, aoi_id), mio) = (signed_in("owner"), invited("aoi"), artist("mio"))
+    raising =
+      Server.terms.set_own_rate(aoi_id, Edit.of(OwnRate { rate: none }, OwnRate { rate: 55 }))
+    _ = worlds.secretly(
+      owner: aoi,
+      outsiders: [copy mio, anonymous()],
+      () => owner.post_call(raising),
+    )
+
+    (paid_id, _) = (hand_in(aoi, "101"), hand_in(mio, "102"))
+    accept_all(owner)
+    _ = (redo(mio, paid_id, [:left_ring]), redo(mio, hand_in(aoi, "103"), [:left_ring]))
+
+    // Each of these is up to date in only one of the worlds.
+    _ = mio.post_call(raising)
+    try_changing(mio, SetEntry {
+      ..aoi.send(Server.days.sheet(none)).sets[1],
+      rate: 55,
+      commission: 5_500,
+    })
+  })
+}
+
+test "a colleague can't tell that an artist's pay was adjusted" {
+  set_time_limit(5m)
+  two_worlds.run(play, worlds => {
+    (owner, (aoi, aoi_id), (mio, mio_id)) = (signed_in("owner"), invited("aoi"), invited("mio"))
+    month = march(1).year_month()
+    _ = redo(mio, hand_in(aoi, "101"), [:left_ring])
+    accept_all(owner)
+    owner.send(Server.adjustments.add(mio_id, month, 300, "Thanks"))
+    _ = worlds.secretly(
+      owner: aoi,
+      outsiders: [copy mio, anonymous()],
+      () => owner.post_call(Server.adjustments.add(aoi_id, month, -700, "Late twice")),
+    )
+
+    _ = mio.post_call(Server.earnings.statement(aoi_id, month))
+    _ = redo(mio, hand_in(mio, "102"), [:left_ring])
+    mio.send(Server.repairs.withdraw(Seen.of(mio.send(Server.days.sheet(none)).repairs[1])))
+  })
+}
+
+test "a colleague can't tell why a set was returned" {
+  set_time_limit(5m)
+  two_worlds.run(play, worlds => {
+    (owner, aoi, mio) = (signed_in("owner"), artist("aoi"), artist("mio"))
+    _ = redo(mio, hand_in(aoi, "101"), [:left_ring])
+    entry = copy owner.send(Server.review.queue()).sets[0]
+    _ = worlds.secretly_either(
+      owner: aoi,
+      outsiders: [copy mio, anonymous()],
+      () => owner.post_call(Server.review.return_set(Seen.of(entry), "Overcharged")),
+      () => owner.post_call(Server.review.return_set(Seen.of(entry), "Not in the till")),
+    )
+
+    try_changing(mio, SetEntry { ..entry, stage: :returned, reason: "Overcharged" })
+  })
+}
+
+test "not even the set's artist can tell why a repair was returned" {
+  set_time_limit(5m)
+  two_worlds.run(play, worlds => {
+    (owner, aoi, mio) = (signed_in("owner"), artist("aoi"), artist("mio"))
+    set_id = hand_in(aoi, "101")
+    accept(owner, set_id)
+    _ = redo(mio, set_id, [:left_ring])
+    seen = Seen.of(owner.send(Server.review.queue()).repairs[0])
+    _ = worlds.secretly_either(
+      owner: mio,
+      outsiders: [copy aoi, anonymous()],
+      () => owner.post_call(Server.review.return_repair(seen, "Smudged")),
+      () => owner.post_call(Server.review.return_repair(seen, "The other hand")),
+    )
+
+    var guess = copy aoi.send(Server.tickets.one(set_id)).repairs[0]
+    guess.reason = "Smudged"
+    _ = aoi.post_call(Server.repairs.withdraw(Seen.of(guess)))
+    try_changing(aoi, aoi.send(Server.days.sheet(none)).sets[0])
+  })
+}
+
+// The commission is ¥4,000 or ¥4,001, so only the left little finger's share differs. That goes
+// from Aoi to Rin to Emi. Mio loses another finger in the same repair, and Yui has no part in any
+// of it.
+test "an artist can't tell what moved between two others, even in a repair that cost them too" {
+  set_time_limit(5m)
+  two_worlds.run(play, worlds => {
+    (owner, aoi, mio) = (signed_in("owner"), artist("aoi"), artist("mio"))
+    (rin, emi, yui) = (artist("rin"), artist("emi"), artist("yui"))
+    _ = worlds.secretly_either(
+      owner: rin,
+      outsiders: [copy mio, copy yui],
+      () => aoi.post_call(Server.sets.hand_in(set_details("101", price: 10_000))),
+      () => aoi.post_call(Server.sets.hand_in(set_details("101", price: 10_003))),
+    )
+
+    set_id = copy aoi.send(Server.days.sheet(none)).sets[0].id
+    _ = redo(mio, set_id, [:right_ring])
+    _ = redo(rin, set_id, [:left_little, :right_ring])
+    _ = redo(emi, set_id, [:left_little])
+    accept_all(owner)
+
+    // Nor does it help to hand in a repair of that finger, and guess what it would move.
+    _ = redo(mio, set_id, [:left_little])
+    var guess = copy mio.send(Server.days.sheet(none)).repairs[1]
+    guess.moves = [Move { from: "emi", yen: 400 }]
+    for outsider in [mio, yui] {
+      _ = outsider.post_call(Server.repairs.withdraw(Seen.of(guess)))
+    }
+  })
+}
