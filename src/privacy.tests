@@ -25,6 +25,19 @@ fn try_changing(outsider: TestClient, guess: SetEntry) {
   _ = outsider.post_call(Server.sets.withdraw(Seen.of(guess)))
 }
 
+// The test can't make up a withdrawal that works by itself.
+fn hand_in_and_withdraw(outsider: TestClient) {
+  _ = hand_in(outsider, "999")
+  newest = outsider.send(Server.days.sheet(none)).sets.last() else panic("it was just handed in")
+  outsider.send(Server.sets.withdraw(Seen.of(newest)))
+}
+
+fn redo_and_withdraw(outsider: TestClient, set_id: Str) {
+  _ = redo(outsider, set_id, [:left_little])
+  newest = outsider.send(Server.days.sheet(none)).repairs.last() else panic("it was just handed in")
+  outsider.send(Server.repairs.withdraw(Seen.of(newest)))
+}
+
 test "a colleague can't tell that an artist has a rate of their own" {
   set_time_limit(5m)
   two_worlds.run(play, worlds => {
@@ -66,8 +79,8 @@ test "a colleague can't tell that an artist's pay was adjusted" {
     )
 
     _ = mio.post_call(Server.earnings.statement(aoi_id, month))
-    _ = redo(mio, hand_in(mio, "102"), [:left_ring])
-    mio.send(Server.repairs.withdraw(Seen.of(mio.send(Server.days.sheet(none)).repairs[1])))
+    redo_and_withdraw(mio, hand_in(mio, "102"))
+    hand_in_and_withdraw(mio)
   })
 }
 
@@ -106,7 +119,9 @@ test "not even the set's artist can tell why a repair was returned" {
     var guess = copy aoi.send(Server.tickets.one(set_id)).repairs[0]
     guess.reason = "Smudged"
     _ = aoi.post_call(Server.repairs.withdraw(Seen.of(guess)))
-    try_changing(aoi, aoi.send(Server.days.sheet(none)).sets[0])
+    _ = hand_in(aoi, "102")
+    try_changing(aoi, aoi.send(Server.days.sheet(none)).sets[1])
+    hand_in_and_withdraw(aoi)
   })
 }
 
@@ -135,8 +150,7 @@ test "an artist can't tell what moved between two others, even in a repair that 
     _ = redo(mio, set_id, [:left_little])
     var guess = copy mio.send(Server.days.sheet(none)).repairs[1]
     guess.moves = [Move { from: "emi", yen: 400 }]
-    for outsider in [mio, yui] {
-      _ = outsider.post_call(Server.repairs.withdraw(Seen.of(guess)))
-    }
+    _ = mio.post_call(Server.repairs.withdraw(Seen.of(guess)))
+    for outsider in [mio, yui] { redo_and_withdraw(outsider, set_id) }
   })
 }
