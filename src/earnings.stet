@@ -2,8 +2,10 @@
 import fields
 import time
 import server/backend { Now, User }
+import server/private_rows { Private }
 import ./access
-import ./ledger { Adjustment, Line, Posting }
+import ./ledger { Adjustment, Line, Posting, paid_to }
+import ./roles
 import ./state { State }
 import ./tokyo
 
@@ -49,6 +51,10 @@ export query statement(
   artist_id: Text?,
   chosen: time.YearMonth?,
 ) -> Statement {
+  claim if succeeds {
+    result.totals.total == pay(db, user, artist_id else user.id, result.month)
+  }
+
   id = access.artist_to_report_on(db, user, artist_id else user.id)
   this_month = tokyo.date(now).year_month()
   month = chosen else this_month
@@ -67,6 +73,7 @@ export query statement(
 pub fn add_up(lines: [StatementLine]) -> Totals {
   // The parts that are shown come to the total.
   claim result.total == result.sets + result.gained + result.lost + result.adjusted
+  claim result.total == lines.sum(line => line.yen)
 
   Totals {
     set_count: lines.count(line => line.source is :set),
@@ -84,26 +91,67 @@ pub fn lines_of(
   artist_id: Str,
   month: time.YearMonth,
 ) -> List<StatementLine> {
-  var lines = List<StatementLine>()
-  for row in db.ledger.all_with_key(it => it.month, month.first_day()) {
-    posting = row.value()
-    for position, stored in posting.lines {
-      if stored.owner != artist_id { continue }
-      line = access.visible(user, stored) else continue
-      lines.push(describe(db, "{row.key()}-{position}", posting, line))
-    }
-  }
-
-  lines + adjustments_of(db, user, artist_id, month)
+  posted_lines(db, user, artist_id, month)
+    + adjustment_lines(adjustments_of(db, artist_id), user, month)
 }
 
-fn adjustments_of(
+fn posted_lines(
   db: State,
   user: User,
   artist_id: Str,
   month: time.YearMonth,
 ) -> List<StatementLine> {
-  db.adjustments.all().under(artist_id).to_list().filter_map((((_, day, id), stored)) => {
+  spec may_see = artist_id == user.id or roles.is_owner(user.role)
+  claim if may_see { result.sum(line => line.yen) == posted(db, artist_id, month) }
+
+  var lines = List<StatementLine>()
+  postings = postings_in(db, month)
+  for done, (id, posting) in postings {
+    invariant if may_see {
+      lines.sum(it => it.yen) == postings[..done].sum(row => paid_to(artist_id, row.1.lines))
+    }
+
+    spec earlier = lines.sum(it => it.yen)
+    for position, stored in posting.lines {
+      invariant if may_see {
+        lines.sum(it => it.yen) == earlier + paid_to(artist_id, posting.lines[..position])
+      }
+
+      if stored.owner != artist_id { continue }
+      line = access.visible(user, stored) else continue
+      lines.push(describe(db, "{id}-{position}", posting, line))
+    }
+  }
+
+  lines
+}
+
+fn postings_in(db: State, month: time.YearMonth) -> List<(Text, Posting)> {
+  claim identical(result, counted_in(db, month))
+
+  rows = db.ledger.all_with_key(it => it.month, month.first_day()).to_list()
+  proof same_members_sorted(rows, counted_in(db, month), (a, b) => a.0 < b.0)
+  rows
+}
+
+pub type AdjustmentRow = ((Text, time.Date, Text), Private<Adjustment>)
+
+fn adjustments_of(db: State, artist_id: Str) -> List<AdjustmentRow> {
+  claim identical(result, made_for(db, artist_id))
+
+  rows = db.adjustments.all().under(artist_id).to_list()
+  proof same_members_sorted(rows, made_for(db, artist_id), (a, b) => a.0 < b.0)
+  rows
+}
+
+fn adjustment_lines(
+  rows: [AdjustmentRow],
+  user: User,
+  month: time.YearMonth,
+) -> List<StatementLine> {
+  claim result.sum(line => line.yen) == adjusted(rows, user, month)
+
+  rows.filter_map((((_, day, id), stored)) => {
     if day.year_month() != month { return none }
     Adjustment { yen, reason } = try access.visible(user, stored)
     some(StatementLine { id, day, source: :adjusted, description: "Adjustment: {reason}", yen })
@@ -147,4 +195,39 @@ fn waiting_for(db: State, user: User, artist_id: Str, month: time.YearMonth) -> 
       db.losses_from(id, repair).any(loss => loss.artist_id == artist_id)
     }),
   }
+}
+
+// ## What a month's pay is, for claims. These read every saved row, and use no index.
+
+pub spec fn pay(db: State, user: User, artist_id: Str, month: time.YearMonth) -> Int {
+  opaque
+
+  posted(db, artist_id, month) + adjusted(made_for(db, artist_id), user, month)
+}
+
+spec fn posted(db: State, artist_id: Str, month: time.YearMonth) -> Int {
+  opaque
+
+  counted_in(db, month).sum(row => paid_to(artist_id, row.1.lines))
+}
+
+spec fn counted_in(db: State, month: time.YearMonth) -> [(Text, Posting)] {
+  db.ledger.entries().filter(row => row.1.counts_on.year_month() == month)
+}
+
+// An invariant says that an artist's adjustments are visible to them.
+spec fn adjusted(rows: [AdjustmentRow], user: User, month: time.YearMonth) -> Int {
+  opaque
+
+  rows.sum(row => if row.0.1.year_month() == month {
+    access.visible(user, row.1)?.yen else 0
+  } else {
+    0
+  })
+}
+
+pub spec fn made_for(db: State, artist_id: Str) -> [AdjustmentRow] {
+  opaque
+
+  db.adjustments.entries().filter(row => row.0.0 == artist_id)
 }

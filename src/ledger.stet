@@ -24,7 +24,7 @@ pub data Posting {
 }
 
 // What these lines come to for one artist.
-pub spec fn paid_to(artist_id: Text, lines: [Private<Line>]) -> Int {
+pub spec fn paid_to(artist_id: Str, lines: [Private<Line>]) -> Int {
   lines.sum(line => line.read(read_as(artist_id))?.yen else 0)
 }
 

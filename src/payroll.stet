@@ -4,6 +4,7 @@ import fields
 import time
 import server/backend { Now, Staff, User }
 import ./earnings { Totals }
+import ./roles
 import ./state { State }
 import ./tokyo
 
@@ -48,9 +49,37 @@ fn payroll(db: State, staff: Staff, now: Moment, month: time.YearMonth) -> Payro
 }
 
 pub fn rows_for(db: State, staff: Staff, month: time.YearMonth) -> List<PayRow> {
+  // Everyone who has pay has just one row, which shows all of it.
+  spec owner = User.of_staff(staff)
+  spec is_owner = roles.is_owner(owner.role)
+  claim if is_owner {
+    (every row in result { row.totals.total == earnings.pay(db, owner, row.id, month) })
+      and every id: Text {
+        if db.names.row(id) is not none and earnings.pay(db, owner, id, month) != 0 {
+          any row in result { row.id == id }
+        }
+      }
+  }
+
+  claim every j in 0..result.size {
+    every i in 0..j { result[i].id != result[j].id }
+  }
+
   var rows = List<PayRow>()
-  for id in db.names.all().keys() {
+  ids = db.names.all().keys()
+  for done, id in ids {
+    invariant every row in rows { ids[..done].has(row.id) }
+    invariant every earlier in ids[..done] {
+      if is_owner and earnings.pay(db, owner, earlier, month) != 0 {
+        any row in rows { row.id == earlier }
+      }
+    }
+
     lines = earnings.lines_of(db, User.of_staff(staff), id, month)
+    prove if is_owner {
+      lines.sum(it => it.yen) == earnings.pay(db, owner, id, month)
+    }
+
     if lines.is_empty() { continue }
     rows.push(PayRow { id, artist: db.name_of(id), totals: earnings.add_up(lines) })
   }
