@@ -11,7 +11,7 @@ import ./adjustments
 import ./days
 import ./entries { RepairDetails, RepairEntry, SetDetails, SetEntry }
 import ./figures { Twins }
-import ./helpers { march, set_details }
+import ./helpers { april, set_details }
 import ./main { play }
 import ./payroll
 import ./people { id_of, invited }
@@ -64,9 +64,12 @@ test "a long history matches the model, with each kind of step both taken and re
 // Returns the model as it ends up, and which kinds of step were taken or refused.
 fn play_history(seed: u32, length: Int) -> (Salon, Set<(Step, Bool)>) {
   for name in names[..owner] { _ = invited(name) }
+
+  // It's then 01:00 in Tokyo, and still the day before in UTC.
+  move_clock(24h * 30 + 7h)
   var rng = random.new(seed), outcomes = Set<(Step, Bool)>()
   var twins = Twins {
-    model: Salon { today: march(1) },
+    model: Salon { today: april(1) },
     users: sign_in_all(),
     user_ids: names.map(name => id_of(signed_in("owner"), name.lower_ascii())),
   }

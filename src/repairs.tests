@@ -5,6 +5,7 @@ import ./entries { Move }
 import ./helpers { accept_all, hand_in, redo, send_back }
 import ./main { play }
 import ./review
+import ./tickets
 
 test "a repair moves nothing until an owner accepts it, after its set" with scenarios {
   play(() => {
@@ -71,6 +72,34 @@ test "a repair can only be changed by its artist, within the guarantee, until it
     accept_all(owner)
     expect mio.send(correcting) fails e and e.message.contains("has been accepted")
     expect mio.send(withdrawing) fails e and e.message.contains("has been accepted")
+  })
+}
+
+test "nobody decides on a repair that has changed since they saw it" with scenarios {
+  is_corrected = each(true, false)
+  play(() => {
+    (owner, mio, rin) = (signed_in("owner"), artist("mio"), artist("rin"))
+    set_id = helpers.hand_in(artist("aoi"), "101")
+    accept_all(owner)
+    (earlier_id, id) = (redo(rin, set_id, [:left_ring]), redo(mio, set_id, [:left_ring]))
+    entry = copy mio.send(Server.tickets.one(set_id)).repairs[1]
+    seen = Seen.of(owner.send(Server.review.queue()).repairs[1])
+
+    // It would now take either more, or from someone else.
+    if is_corrected {
+      more = RepairDetails { ..entry.details, fingers: Finger.all }
+      _ = mio.send(Server.repairs.correct(id, Edit.of(entry.details, more)))
+    } else {
+      helpers.accept(owner, earlier_id)
+    }
+
+    replies = [
+      owner.post_call(Server.review.accept_repair(seen)),
+      owner.post_call(Server.review.return_repair(seen, "No.")),
+      mio.post_call(Server.repairs.withdraw(Seen.of(entry))),
+    ]
+    expect replies.all(reply => reply.contains("changed since you saw it"))
+    expect mio.send(Server.tickets.one(set_id)).repairs[1].stage is :waiting
   })
 }
 

@@ -14,9 +14,10 @@ test "a ticket is found by its number or its customer, however they're typed"
     expect tab.is_visible("No sets have been handed in yet.")
     move_clock(24h * 8)
     _ = (hand_in(aoi, "112", day: 9), hand_in(aoi, "12"))
-    _ = aoi.send(Server.sets.hand_in(SetDetails {
+    _ = mio.send(Server.sets.hand_in(SetDetails {
       ..set_details("77", day: 3),
       customer: "田中　花",
+      design: "Sakura",
     }))
 
     tab.reload()
@@ -25,6 +26,7 @@ test "a ticket is found by its number or its customer, however they're typed"
 
     searches: List<(Text, Text)> = [
       ("１２", "12 112"), ("#0012", "12"), ("田中花", "77"), ("yui SATO", "112 12"),
+      ("sakura", "77"), ("aoi", "112 12"),
     ]
     for (typed, numbers) in searches {
       tab.type("Ticket number or name", typed)

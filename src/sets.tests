@@ -47,6 +47,12 @@ test "an owner can't accept a price that they haven't seen" with scenarios {
     )
     expect owner.send(Server.review.accept_set(Seen.of(waiting[0]))) fails e
       and e.message.contains("changed since you saw it")
+
+    // Nor is it returned or withdrawn from a screen that's out of date.
+    expect owner.send(Server.review.return_set(Seen.of(waiting[0]), "No.")) fails e
+      and e.message.contains("changed since you saw it")
+    expect aoi.send(Server.sets.withdraw(Seen.of(waiting[0]))) fails e
+      and e.message.contains("changed since you saw it")
   })
 }
 

@@ -4,8 +4,9 @@ import tasks
 import server/scenarios { move_clock }
 import ./account { artist, signed_in }
 import ./days
-import ./helpers { accept, accept_all, earned, hand_in, redo, send_back, set_details }
+import ./helpers { accept, accept_all, earned, hand_in, march, redo, send_back, set_details }
 import ./main { play }
+import ./payroll
 import ./repairs
 import ./review
 import ./sets
@@ -116,5 +117,43 @@ test "whatever fails while a repair is accepted, its share moves whole and once"
     expect earned([aoi, mio]) == if is_accepted { [3_600, 400] } else { [4_000, 0] }
     accept_all(owner)
     expect earned([aoi, mio]) == [3_600, 400]
+  })
+}
+
+test "of two repairs of one finger that are accepted at once, only what the owner saw is paid" {
+  play(() => {
+    (owner, team) = (signed_in("owner"), [artist("aoi"), artist("mio"), artist("rin")])
+    set_id = hand_in(team[0], "101")
+    accept(owner, set_id)
+    _ = (redo(team[1], set_id, [:left_ring]), redo(team[2], set_id, [:left_ring]))
+    requests =
+      owner.send(Server.review.queue()).repairs.map(it => Server.review.accept_repair(Seen.of(it)))
+    simulate(only: [], () => {
+      statuses = tasks.map_index(2, i => owner.post_call(requests[i]).status())
+      expect statuses.sorted() == [200, 400]
+      expect earned(team) == if statuses[0] == 200 { [3_600, 400, 0] } else { [3_600, 0, 400] }
+    })
+
+    accept_all(owner)
+    expect earned(team) == [3_600, 0, 400]
+  })
+}
+
+test "a set that's accepted while its month is being closed never changes a closed month" {
+  play(() => {
+    _ = hand_in(artist("aoi"), "101")
+    move_clock(24h * 31)
+    (owner, reading) = (signed_in("owner"), Server.payroll.for_month(march(1).year_month()))
+    requests = [
+      Server.payroll.close(Seen.of(owner.send(reading))),
+      Server.review.accept_set(Seen.of(owner.send(Server.review.queue()).sets[0])),
+    ]
+    simulate(only: [], () => {
+      statuses = tasks.map_index(2, i => owner.post_call(requests[i]).status())
+      (in_march, in_april) = (owner.send(reading), owner.send(Server.payroll.for_month(none)))
+      expect statuses == [if in_march.is_closed { 200 } else { 400 }, 200]
+      expect (in_march.rows.size, in_april.rows.size)
+        == if in_march.is_closed { (0, 1) } else { (1, 0) }
+    })
   })
 }
