@@ -109,14 +109,7 @@ pub proof fn balances_are_within_the_commission(db: State, set_id: Text, artist_
   claim 0 <= balance(db, set_id, artist_id) <= most
 
   prove balance(db, set_id, artist_id) == due(db, set_id, artist_id)
-  if accepted_set(db, set_id) is some(set) {
-    shares.no_yen_is_lost_to_rounding(commission(set))
-    sum_le(
-      Finger.all,
-      finger => due_for(db.repairs, set_id, set, artist_id, finger),
-      finger => shares.share(commission(set), finger),
-    )
-  }
+  if accepted_set(db, set_id) is some(set) { shares.no_yen_is_lost_to_rounding(commission(set)) }
 }
 
 // An artist keeps all of a set's commission until a repair of it is accepted.

@@ -72,14 +72,7 @@ proof fn finger_agrees(
   }
 
   if shares.last_rework(history.reworks, finger) is some(at) {
-    prove history.last_artist(finger) == found[at].1.artist_id
     prove is_last_repair(repairs, found[at].0, set_id, finger)
-    prove every id: Text {
-      if is_last_repair(repairs, id, set_id, finger) { id == found[at].0 }
-    }
-  } else {
-    prove history.last_artist(finger) == set.artist_id
-    prove every id: Text { not redid(repairs, id, set_id, finger) }
   }
 }
 
@@ -105,46 +98,11 @@ spec fn has_same_work(before: State, after: State, set_id: Text) -> Bool {
   }
 }
 
-proof fn holder_is_kept(
-  before: State,
-  after: State,
-  set_id: Text,
-  set: NailSet,
-  artist_id: Text,
-  finger: Finger,
-) {
-  require has_same_work(before, after, set_id)
-  claim worked_last(before.repairs, set_id, set, artist_id, finger)
-    == worked_last(after.repairs, set_id, set, artist_id, finger)
-
-  prove every id: Text {
-    redid(before.repairs, id, set_id, finger) == redid(after.repairs, id, set_id, finger)
-  }
-
-  prove every id: Text {
-    if redid(before.repairs, id, set_id, finger) {
-      identical(before.repairs.row(id), after.repairs.row(id))
-    }
-  }
-
-  prove every id: Text {
-    is_last_repair(before.repairs, id, set_id, finger)
-      == is_last_repair(after.repairs, id, set_id, finger)
-  }
-}
-
 proof fn due_is_kept(before: State, after: State, set_id: Text, id: Text) {
   require has_same_work(before, after, set_id)
   claim due(before, set_id, id) == due(after, set_id, id)
 
   if accepted_set(before, set_id) is some(set) {
-    prove every finger in Finger.all {
-      due_for(before.repairs, set_id, set, id, finger)
-        == due_for(after.repairs, set_id, set, id, finger)
-    } by {
-      holder_is_kept(before, after, set_id, set, id, finger)
-    }
-
     sum_same(
       Finger.all,
       finger => due_for(before.repairs, set_id, set, id, finger),
@@ -189,21 +147,6 @@ pub spec fn books(before: State, after: State, id: Text, posting: Posting) -> Bo
     and identical(after.ledger.row(id), some(posting))
 }
 
-proof fn posting_is_added(
-  before: State,
-  after: State,
-  entry_id: Text,
-  posting: Posting,
-  set_id: Text,
-) {
-  require books(before, after, entry_id, posting)
-  claim every id: Text {
-    balance(after, set_id, id)
-      == balance(before, set_id, id)
-        + if posting.set_id == set_id { paid_to(id, posting.lines) } else { 0 }
-  }
-}
-
 proof fn all_is_due_to_its_artist(db: State, set_id: Text, set: NailSet, artist_id: Text) {
   require identical(accepted_set(db, set_id), some(set))
   require every id: Text { accepted_repair(db.repairs, id)?.set_id != set_id }
@@ -234,7 +177,6 @@ pub proof fn kept_by_accepting_a_set(
   claim if are_paid(before) { are_paid(after) }
 
   if not are_paid(before) { return }
-  posting_is_added(before, after, set_id, posting, set_id)
   prove is_paid(before, set_id)
   prove every id: Text { balance(after, set_id, id) == due(after, set_id, id) } by {
     all_is_due_to_its_artist(after, set_id, set, id)
@@ -243,7 +185,6 @@ pub proof fn kept_by_accepting_a_set(
   prove every other_id: Text {
     if other_id != set_id { is_paid(after, other_id) }
   } by {
-    posting_is_added(before, after, set_id, posting, other_id)
     other_set_is_paid(before, after, other_id)
   }
 }
@@ -273,12 +214,6 @@ proof fn holder_was_there_before(
 
   prove every id: Text {
     if id != repair_id { identical(before.repairs.row(id), after.repairs.row(id)) }
-  }
-
-  prove every id: Text {
-    if id != repair_id and is_last_repair(after.repairs, id, repair.set_id, finger) {
-      is_last_repair(before.repairs, id, repair.set_id, finger)
-    }
   }
 }
 
@@ -314,7 +249,7 @@ pub proof fn kept_by_accepting_a_repair(
     holder_was_there_before(before, after, repair_id, repair, set, now.last_artist(finger), finger)
   }
 
-  posting_is_added(before, after, repair_id, posting, set_id)
+  // Each had what the old history gave them, and is paid the difference that the new one makes.
   prove is_paid(before, set_id)
   prove every id: Text { balance(after, set_id, id) == due(after, set_id, id) } by {
     due_by_history(before, was, set_id, set, id)
@@ -324,7 +259,6 @@ pub proof fn kept_by_accepting_a_repair(
   prove every other_id: Text {
     if other_id != set_id { is_paid(after, other_id) }
   } by {
-    posting_is_added(before, after, repair_id, posting, other_id)
     other_set_is_paid(before, after, other_id)
   }
 }

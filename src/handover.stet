@@ -45,8 +45,6 @@ pub proof fn paying_losses_settles(handover: Handover, all: [Loss], id: Text) {
 
   prove every finger in Finger.all {
     handover.change(id, finger) == all.sum(loss => handover.cell(id, loss, finger))
-  } by {
-    column_adds_up(handover, all, id, finger)
   }
 
   sum_by_rows_or_columns(
@@ -75,14 +73,4 @@ proof fn row_adds_up(handover: Handover, id: Text, loss: Loss) {
     it => if loses(loss.artist_id, it, before, after) { share(commission, it) } else { 0 },
     it => handover.cell(id, loss, it),
   )
-}
-
-proof fn column_adds_up(handover: Handover, all: [Loss], id: Text, finger: Finger) {
-  require have_distinct_artists(all)
-
-  spec is_listed = any loss in all { loss.artist_id == handover.before.last_artist(finger) }
-  claim all.sum(loss => handover.cell(id, loss, finger))
-    == if is_listed { handover.change(id, finger) } else { 0 }
-
-  if all.size > 0 { column_adds_up(handover, all[..all.size - 1], id, finger) }
 }

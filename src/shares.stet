@@ -135,8 +135,6 @@ pub fn losses(before: History, after: History) -> List<Loss> {
       is_loss(loss, before, after) and ids[..at].has(loss.artist_id)
     }
 
-    invariant have_distinct_artists(found)
-
     invariant every finger: Finger {
       if ids[..at].has(before.last_artist(finger)) {
         is_kept_or_listed(finger, found, before, after)
