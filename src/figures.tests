@@ -35,6 +35,7 @@ fn Twins.compare_statement(self, artist: Int, month: YearMonth) {
   expect @users[owner].send(Server.earnings.statement(@user_ids[artist], month)) == shown
   expect (shown.has_ended, shown.is_closed) == (@model.has_ended(month), @model.is_closed(month))
   expect shown.totals == @totals(artist, month)
+  expect Set.of(shown.lines.map(line => line.id)).size == shown.lines.size
 
   lines = shown.lines.map(line => {
     other = names.find_where(name => line.description.contains(name))

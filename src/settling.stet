@@ -12,6 +12,7 @@ pub fn accept_set(edit db: State, id: Str, set: NailSet, commission: Size) {
   proved require identical(db.sets.row(id), some(set)) and set.status is :waiting
   proved require commission == dues.commission(set)
   claim if dues.are_paid(old db) { dues.are_paid(db) }
+  claim db.sets.row(id)?.status == :accepted
 
   line = Private(set.artist_id, Line { cause: :own_set, yen: commission, fingers: Finger.all })
   posting = Posting {
@@ -33,6 +34,7 @@ pub fn accept_repair(edit db: State, id: Str, repair: Repair, set: NailSet, comm
   proved require identical(db.sets.row(repair.set_id), some(set)) and set.status is :accepted
   proved require commission == dues.commission(set)
   claim if dues.are_paid(old db) { dues.are_paid(db) }
+  claim db.repairs.row(id)?.status == :accepted
 
   before = db.history(repair.set_id, set)
   db.repairs.put(id, Repair { ..repair, status: :accepted })
