@@ -26,6 +26,7 @@ People
 - Only an owner accepts or returns entries, sets the terms, adjusts pay, closes a month or manages people.
 - Every artist can look up any ticket: its customer, design and guarantee, and who worked on each finger.
 - An artist sees only their own prices, rate and earnings, and how their own sets are shared out. An owner sees everyone's.
+- The amount that a repair moved is shown only to the two artists that it moved between, and the owners. The set's artist can work it out from how the set is shared out.
 - Why an entry was returned is shown only to its artist and the owners.
 
 ## Other rules
