@@ -30,6 +30,15 @@ test "a ticket can't be handed in twice, however it's typed" with scenarios {
   })
 }
 
+test "nor can one that has a prefix, with fewer zeros or another dash" with scenarios {
+  typed: TicketNumber = each("B-142", "B―0142", "B—0142")
+  play(() => {
+    _ = helpers.hand_in(artist("aoi"), "B-0142")
+    expect helpers.hand_in(artist("mio"), typed) fails e
+      and e.message == "Ticket B-0142 has already been handed in."
+  })
+}
+
 test "a set can't be handed in before its day" with scenarios {
   play(() => {
     expect artist("aoi").send(Server.sets.hand_in(set_details("101", day: 2))) fails e
