@@ -23,6 +23,14 @@ pub fn only_own_work_is_written(before: State, after: State, user_id: Str) -> Bo
   own_sets and own_repairs
 }
 
+// A set that shares its number can only be returned, withdrawn or given another.
+pub fn tickets_are_used_once(before: State, after: State) -> Bool {
+  after.sets.all_changes(before.sets, (_, _, saved) => {
+    set = saved else return true
+    set.status is :returned(_) or after.sets_on_ticket(set.ticket).size == 1
+  })
+}
+
 pub fn guarantees_are_kept(before: State, after: State) -> Bool {
   after.sets.all_changes(before.sets, (_, was, saved) => {
     set = saved else return true

@@ -8,7 +8,6 @@ import server/backend { Now, User }
 import ./access
 import ./guarantee
 import ./state { State }
-import ./ticket_numbers
 import ./tokyo
 import ./work { NailSet }
 
@@ -28,17 +27,17 @@ pub data Found { page: ServerPage<FoundTicket>, today: time.Date }
 
 export query tickets(user: User, db: State, now: Now, query: Query) -> Found {
   words = words_in(query.search)
-  exact_id = db.sets.find(it => it.ticket, ticket_numbers.key(query.search)).map(((id, _)) => id)
+  exact_ids = db.sets_on_ticket(query.search).map(((id, _)) => id)
   var found = access.all_sets(db, user).map(((id, set)) => listed(db, id, set))
   if not words.is_empty() {
-    found.retain(ticket => matches(ticket, words) or exact_id == ticket.id)
+    found.retain(ticket => matches(ticket, words) or exact_ids.has(ticket.id))
   }
 
   found.sort_by(ticket => ticket.done_on)
   if query.order("-done_on").is_descending { found.reverse() }
 
   // Ticket 12 comes before the newer 112 and 120.
-  if not words.is_empty() { found.sort_by(ticket => exact_id != ticket.id) }
+  if not words.is_empty() { found.sort_by(ticket => not exact_ids.has(ticket.id)) }
   Found { page: query.page_of(found), today: tokyo.date(now) }
 }
 

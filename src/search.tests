@@ -15,18 +15,18 @@ test "a ticket is found by its number or its customer, however they're typed"
     move_clock(24h * 8)
     _ = (hand_in(aoi, "112", day: 9), hand_in(aoi, "12"))
     _ = mio.send(Server.sets.hand_in(SetDetails {
-      ..set_details("77", day: 3),
+      ..set_details("B-007", day: 3),
       customer: "田中　花",
       design: "Sakura",
     }))
 
     tab.reload()
-    expect tab.texts(css(".ticket")) == ["112", "77", "12"]
+    expect tab.texts(css(".ticket")) == ["112", "B-007", "12"]
     expect tab.texts(css("td .badge")) == ["7 days left", "1 day left", "Ended"]
 
     searches: List<(Text, Text)> = [
-      ("１２", "12 112"), ("#0012", "12"), ("田中花", "77"), ("yui SATO", "112 12"),
-      ("sakura", "77"), ("aoi", "112 12"),
+      ("１２", "12 112"), ("b-7", "B-007"), ("#0012", "12"), ("田中花", "B-007"),
+      ("yui SATO", "112 12"), ("sakura", "B-007"), ("aoi", "112 12"),
     ]
     for (typed, numbers) in searches {
       tab.type("Ticket number or name", typed)

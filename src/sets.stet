@@ -63,7 +63,7 @@ fn checked_set(db: State, user: User, now: Moment, id: Str, details: SetDetails)
 fn free_ticket(db: State, set_id: Str, typed: Str) -> TicketNumber {
   number = TicketNumber.of(ticket_numbers.tidy(typed))
     else fail calls.invalid("Enter the number that's on the ticket.", field: "ticket")
-  if db.sets.find(it => it.ticket, ticket_numbers.key(number)) is some((id, set)) and id != set_id {
+  if db.sets_on_ticket(number).first_where(((id, _)) => id != set_id) is some((_, set)) {
     fail calls.invalid("Ticket {set.ticket} has already been handed in.", field: "ticket")
   }
 

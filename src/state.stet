@@ -10,6 +10,7 @@ import ./ledger { Adjustment, Posting, PostingIndexes }
 import ./roles { Role }
 import ./rules
 import ./shares { History, Loss, Rework }
+import ./ticket_numbers
 import ./tokyo
 import ./work { GuaranteeDays, NailSet, Percent, Repair, RepairIndexes, SetIndexes }
 
@@ -36,6 +37,11 @@ pub type State {
 pub State is store.Tables
 
 pub fn State.name_of(self, user_id: Str) -> Text { @names.get(user_id) else "" }
+
+// There's at most one, unless they were saved by a release that told these numbers apart.
+pub fn State.sets_on_ticket(self, number: Str) -> List<(Text, NailSet)> {
+  @sets.all_with_key(it => it.ticket, ticket_numbers.key(number)).to_list()
+}
 
 // These are in the order of their ids, which is the order that they were first handed in.
 pub fn State.repairs_of(self, set_id: Str) -> List<(Text, Repair)> {
@@ -140,6 +146,12 @@ pub State is saved_state.Stored {
     proved require stays_closed
 
     tx.guard_rule("whoever has pay stays on the payroll", rules.paid_people_are_kept(before, after))
+
+    tx.guard_rule(
+      "no ticket is paid twice",
+      rules.tickets_are_used_once(before, after),
+      message: "Another set has the same ticket number, so one of them has to be corrected first.",
+    )
 
     own_work = tx.keeps_rule(
       "only its artist can hand in, correct or withdraw work",

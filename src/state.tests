@@ -101,6 +101,22 @@ test "only an owner can accept or return a set" {
     .contains("only an owner")
 }
 
+test "no ticket is handed in twice, and an older duplicate can be put right but not paid" {
+  duplicate = NailSet { ..aois_set(:waiting), ticket: "01" }
+  expect broken_by("aoi", db => db.sets.put("another", duplicate)).contains("same ticket")
+
+  var before = sample()
+  before.sets.put("new", duplicate)
+  expect broken_from(before, "owner", db => {
+    db.sets.put("new", NailSet { ..duplicate, status: :accepted })
+    db.ledger.insert("new", posting("aoi", "new", 4_000))
+  }).contains("same ticket")
+
+  returned = NailSet { ..duplicate, status: :returned("No.") }
+  expect broken_from(before, "owner", db => db.sets.put("new", returned)) == ""
+  expect broken_from(before, "aoi", db => db.sets.put("new", aois_set(:waiting))) == ""
+}
+
 test "accepted work and its earnings never change" {
   extended = NailSet { ..aois_set(:accepted), guarantee_days: 14 }
   expect broken_by("aoi", db => db.sets.put("paid", extended)).contains("never change")

@@ -1,22 +1,36 @@
-// One ticket's number can be typed in several ways, above all on a Japanese keyboard.
+// One ticket's number can be typed in several ways.
 import unicode
+import ./spelling
 
 // Returns the number as it's saved and shown.
 pub fn tidy(typed: Str) -> Text {
   var number = ""
-  plain = unicode.upper(unicode.nfkc(typed))
+  plain = unicode.upper(spelling.plain(typed))
   for letter in plain.chars {
-    if letter.is_space() or letter == '#' or unicode.is_default_ignorable(letter) { continue }
-    number.push_char(if letter is 'ー' | '−' | '‐' | '–' { '-' } else { letter })
+    if letter != '#' {
+      number.push_char(if is_dash(letter) { '-' } else { letter })
+    }
   }
 
   number
 }
 
-// Two numbers are the same ticket if they have the same key. People often skip leading zeros.
+fn is_dash(letter: Char) -> Bool {
+  letter is 'ー' | '−' or unicode.category(letter) is :dash_punctuation
+}
+
+// Two numbers are the same ticket if they have the same key. People often skip leading zeros, even
+// after a prefix.
 pub fn key(number: Str) -> Text {
+  var kept = "", is_in_number = false
   tidied = tidy(number)
-  Text(unicode.split_prefix_where(tidied, letter => letter == '0').1)
+  for letter in tidied.chars {
+    if letter == '0' and not is_in_number { continue }
+    is_in_number = letter.is_digit()
+    kept.push_char(letter)
+  }
+
+  kept
 }
 
 expect tidy(" #b-0142 ") == "B-0142"

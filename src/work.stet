@@ -67,7 +67,9 @@ pub data SetIndexes {
 
 pub SetIndexes is store.Indexes<Text, NailSet> {
   fn add_keys(edit self, _id: Text, set: NailSet) {
-    @ticket.add_unique(ticket_numbers.key(set.ticket))
+    // `rules.tickets_are_used_once` keeps these distinct. Older rows may share one, and a unique
+    // index would then stop the server from starting.
+    @ticket.add(ticket_numbers.key(set.ticket))
     @artist_day.add((set.artist_id, set.done_on))
     if set.status is :waiting { @waiting.add(set.done_on) }
     if set.status is :returned(_) { @returned_to.add(set.artist_id) }

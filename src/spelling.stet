@@ -1,0 +1,18 @@
+// Text that looks the same can be typed in several ways, above all on a Japanese keyboard.
+import unicode
+
+// Makes full-width and half-width letters alike, and leaves out spaces and whatever can't be seen.
+pub fn plain(typed: Str) -> Text {
+  var seen = ""
+  narrowed = unicode.nfkc(typed)
+  for letter in narrowed.chars {
+    if not is_unseen(letter) { seen.push_char(letter) }
+  }
+
+  seen
+}
+
+fn is_unseen(letter: Char) -> Bool {
+  unicode.is_default_ignorable(letter)
+    or unicode.category(letter) is :control | :space_separator | :line_separator | :paragraph_separator
+}
