@@ -1,7 +1,7 @@
 import server/scenarios { kill, start }
 import ./account { artist, signed_in }
 import ./days
-import ./helpers { accept, redo, set_details }
+import ./helpers { accept, accept_all, earned, redo, set_details }
 import ./main { play }
 import ./repairs
 import ./review
@@ -93,5 +93,21 @@ test "a set can be withdrawn once it has no repairs, which frees its ticket" wit
     mio.send(Server.repairs.withdraw(Seen.of(mio.send(Server.days.sheet(none)).repairs[0])))
     aoi.send(withdrawing)
     _ = helpers.hand_in(mio, "101")
+  })
+}
+
+test "a correction can't move a colleague's repair to another ticket" with scenarios {
+  play(() => {
+    (aoi, mio) = (artist("aoi"), artist("mio"))
+    id = helpers.hand_in(aoi, "101", price: 20_000)
+    _ = redo(mio, id, [:left_ring, :left_thumb])
+    (dear, cheap) = (set_details("101", price: 20_000), set_details("102", price: 2_000))
+    expect aoi.send(Server.sets.correct(id, Edit.of(dear, cheap))) fails e
+      and e.message.contains("A repair has been entered")
+
+    // The rest can still be corrected, and so can the way that the number is written.
+    _ = aoi.send(Server.sets.correct(id, Edit.of(dear, set_details("0101", price: 18_000))))
+    accept_all(signed_in("owner"))
+    expect earned([aoi, mio]) == [5_760, 1_440]
   })
 }
