@@ -6,6 +6,7 @@ import ../share/fingers { Finger }
 import ./guarantee
 import ./ledger { Line }
 import ./state { State }
+import ./ticket_numbers
 import ./work { NailSet, Repair }
 
 // All that anyone else may change is the status of work that's waiting.
@@ -120,6 +121,19 @@ pub fn repairs_have_sets(before: State, after: State) -> Bool {
     and after.sets.all_changes(before.sets, (id, _, set) => {
       set is not none or after.repairs.count_by(it => it.set, id) == 0
     })
+}
+
+// A repair can't be given another set, nor its set another ticket.
+pub fn repairs_keep_their_tickets(before: State, after: State) -> Bool {
+  same_sets = after.repairs.all_changes(before.repairs, (_, was, now) => {
+    was is none or now is none or was?.set_id == now?.set_id
+  })
+
+  same_sets and after.sets.all_changes(before.sets, (id, was, now) => {
+    (some(earlier), some(set)) = (was, now) else return true
+    ticket_numbers.key(set.ticket) == ticket_numbers.key(earlier.ticket)
+      or after.repairs.count_by(it => it.set, id) == 0
+  })
 }
 
 pub fn repairs_are_covered(before: State, after: State) -> Bool {

@@ -183,6 +183,12 @@ pub State is saved_state.Stored {
     )
     proved require right_rate
 
+    same_ticket = tx.keeps_rule(
+      "a repair stays on the ticket that it was entered on",
+      rules.repairs_keep_their_tickets(before, after),
+    )
+    proved require same_ticket
+
     in_time = tx.keeps_rule(
       "a repair is only accepted within an accepted set's guarantee",
       rules.repairs_are_covered(before, after),

@@ -3,7 +3,7 @@
 import server/private_rows { Private }
 import ./helpers { april, march }
 import ./ledger { Cause, Line }
-import ./work { Fee, Status }
+import ./work { Fee, Status, TicketNumber }
 
 fn aois_set(status: Status) -> NailSet {
   NailSet {
@@ -60,6 +60,11 @@ fn sample() -> State {
   db
 }
 
+// The sample's waiting set has a repair, so a correction of it has to keep its number.
+fn ticket_for(set_id: Str) -> TicketNumber {
+  if set_id == "new" { "2" } else { "3" }
+}
+
 // Returns the name of the rule that stops this edit, or "" if none does.
 fn broken_by(user_id: Str, make_edit: fn(edit State)) -> Text {
   broken_from(sample(), user_id, make_edit)
@@ -80,7 +85,7 @@ test "only an owner can set someone else's name" {
 
 test "only its artist can hand in, correct or withdraw a set" {
   (other, id) = (each("mio", "owner"), each("new", "another"))
-  corrected = NailSet { ..aois_set(:waiting), ticket: "3" }
+  corrected = NailSet { ..aois_set(:waiting), ticket: ticket_for(id), design: "French" }
   expect broken_by("aoi", db => db.sets.put(id, corrected)) == ""
   expect broken_by(other, db => db.sets.put(id, corrected)).contains("only its artist")
   expect broken_by(other, db => db.sets.remove("new")).contains("only its artist")
@@ -107,6 +112,7 @@ test "no ticket is handed in twice, and an older duplicate can be put right but 
 
   var before = sample()
   before.sets.put("new", duplicate)
+  before.repairs.remove("too soon")
   expect broken_from(before, "owner", db => {
     db.sets.put("new", NailSet { ..duplicate, status: :accepted })
     db.ledger.insert("new", posting("aoi", "new", 4_000))
@@ -183,6 +189,17 @@ test "a repair has a set, and a day that has come" {
   expect broken_by("mio", db => db.repairs.put("more", mios_repair("gone", 2)))
     .contains("set exists")
   expect broken_by("mio", db => db.repairs.put("more", mios_repair("paid", 21))).contains("future")
+}
+
+test "a repair stays on the ticket that it was entered on" {
+  renumbered = NailSet { ..aois_set(:waiting), ticket: "3" }
+  expect broken_by("aoi", db => db.sets.put("new", renumbered)).contains("stays on the ticket")
+  expect broken_by("mio", db => db.repairs.put("too soon", mios_repair("paid", 2)))
+    .contains("stays on the ticket")
+
+  var unrepaired = sample()
+  unrepaired.repairs.remove("too soon")
+  expect broken_from(unrepaired, "aoi", db => db.sets.put("new", renumbered)) == ""
 }
 
 test "only an owner can set the terms" {
@@ -282,7 +299,8 @@ test "nobody else can hand returned work in again" {
 }
 
 test "an artist can't choose a set's rate or guarantee" {
-  (id, usual) = (each("new", "another"), NailSet { ..aois_set(:waiting), ticket: "3" })
+  id = each("new", "another")
+  usual = NailSet { ..aois_set(:waiting), ticket: ticket_for(id), design: "French" }
   longer = NailSet { ..usual, guarantee_days: 8 }
   dearer = NailSet { ..usual, fee: Private("aoi", Fee { price: 10_000, rate: 50 }) }
   expect broken_by("aoi", db => db.sets.put(id, longer)).contains("keeps the guarantee")
