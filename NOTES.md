@@ -16,7 +16,7 @@ Money
 - Each finger's share belongs to the artist who last worked on it, counting only accepted repairs.
 - No money moves between artists until the owner accepts the repair, and a set earns nothing until it's accepted.
 - A repair never extends the guarantee, and none is accepted for a day outside it.
-- No ticket is paid twice.
+- No ticket is paid twice, and a repair stays on the ticket that it was entered on.
 - An accepted entry never changes, and nor does a line of anyone's earnings.
 - Once the owner has closed a month, its figures never change.
 
@@ -35,7 +35,7 @@ People
 - A set keeps the length of guarantee that it was first handed in with. It takes the artist's rate each time that it's handed in.
 - Ticket numbers that differ only in case, width, spaces, a #, the kind of dash or leading zeros are the same, so B-0142 is b-142. If two saved sets do share a number, neither can be accepted until one is corrected or withdrawn.
 - A price is from ¥1 to ¥1,000,000.
-- A repair can be handed in before its set is accepted, but not accepted. A set that has a repair can't be withdrawn.
+- A repair can be handed in before its set is accepted, but not accepted. A set that has a repair can't be withdrawn or given another ticket number.
 - Redoing a finger that you already hold moves no money.
 - Work counts in the month that it was done. If that's closed, it counts on the first day of the next open month.
 - A month can be closed once it has ended. That closes the earlier ones too, and can't be undone.

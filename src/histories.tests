@@ -269,7 +269,13 @@ fn some_set(model: Salon, edit rng: Rng, number: Int, artist: Int) -> Entry {
   }
 
   day = later(model.today, one_of(edit rng, [-35, -model.today.day, -8, -7, -2, -1, 0, 0, 1]))
-  Entry { number, artist, day, work: :set(PlainSet { ticket: rng.between(1, 6 + number), price }) }
+  ticket = if model.entries.get(number) is some(was) and rng.chance(0.5) {
+    model.set_of(was).ticket
+  } else {
+    rng.between(1, 6 + number)
+  }
+
+  Entry { number, artist, day, work: :set(PlainSet { ticket, price }) }
 }
 
 fn some_repair(model: Salon, edit rng: Rng, number: Int, artist: Int, set: Entry) -> Entry {

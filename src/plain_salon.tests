@@ -48,6 +48,9 @@ pub fn Salon.hand_in(edit self, take entry: Entry) -> Bool {
     :set(set) => {
       others = @live().filter(it => it.number != entry.number)
       if others.any(it => it.work is :set(other) and other.ticket == set.ticket) { return false }
+      is_renumbered = earlier is some(was) and @set_of(was).ticket != set.ticket
+      if is_renumbered and not @repairs_of(entry.number).is_empty() { return false }
+
       guarantee_days = if earlier is some(was) {
         @set_of(was).guarantee_days
       } else {

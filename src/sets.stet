@@ -28,6 +28,7 @@ export mutation correct(
   saved = access.set_to_change(db, user, id)
   details = change.over(set_entry(db, user, id, saved).details)
   set = NailSet { ..checked_set(db, user, now, id, details), guarantee_days: saved.guarantee_days }
+  if ticket_numbers.key(set.ticket) != ticket_numbers.key(saved.ticket) { check_unrepaired(db, id) }
   db.sets.put(id, set)
   set_entry(db, user, id, set).details
 }
@@ -35,13 +36,17 @@ export mutation correct(
 export mutation withdraw(user: User, edit db: State, seen: Seen<SetEntry>) {
   id = seen.value.id
   seen.check_unchanged(set_entry(db, user, id, access.set_to_change(db, user, id)))
+  check_unrepaired(db, id)
+  db.sets.remove(id)
+}
+
+// A set can't give up its ticket while someone's repair is on it.
+fn check_unrepaired(db: State, id: Str) {
   if not db.repairs_of(id).is_empty() {
     fail calls.invalid(
       "A repair has been entered on this ticket, so that has to be withdrawn first."
     )
   }
-
-  db.sets.remove(id)
 }
 
 // Returns the set to save under `id`, on today's terms.
