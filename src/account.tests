@@ -1,6 +1,8 @@
 // Scenes get their people from `artist` and `signed_in`, and from people.tests.
 import test_tabs { BrowserTab, css, open_tab }
-import server/scenarios { Checkpoint, TestClient, anonymous, as_user, becomes_true, last_as_reply }
+import server/scenarios {
+  Checkpoint, TestClient, anonymous, as_user, becomes_true, last_as_reply, start,
+}
 import ./main { play }
 import ./people { invited }
 
@@ -67,5 +69,25 @@ test "nobody can take a colleague's name" with scenarios {
       and e.message.contains("already has that name")
     expect signed_in("owner").send(Server.people.invite("AOI", "new@example.com", :artist)) fails e
       and e.message.contains("already has that name")
+  })
+}
+
+test "nor a name that only looks like a colleague's, or like none" with scenarios {
+  play(() => {
+    (_, mio) = (artist("aoi"), artist("mio"))
+    lookalikes: List<UserName> = ["ａｏｉ", "a\u{200b}oi", "aoi\u{ad}", "a\u{3000}oi", "\u{3164}"]
+    for name in lookalikes {
+      expect mio.send(Server.account.rename(Edit<UserName>.of("mio", name))) fails e
+        and e.kind is :invalid
+    }
+  })
+}
+
+test "each owner whom the settings add has a name of their own" with scenarios {
+  play(() => {
+    start(["ADMIN_EMAIL=second@example.com"])
+    start(["ADMIN_EMAIL=third@example.com"])
+    expect signed_in("third").send(Server.people.list()).map(person => person.name)
+      == ["Owner", "Owner 2", "Owner 3"]
   })
 }
