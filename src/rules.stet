@@ -5,9 +5,18 @@ import server/private_rows { Private, read_as }
 import ../share/fingers { Finger }
 import ./guarantee
 import ./ledger { Line }
+import ./spelling
 import ./state { State }
 import ./ticket_numbers
 import ./work { NailSet, Repair }
+
+// The owner reviews and pays people by name.
+pub fn names_tell_people_apart(before: State, after: State) -> Bool {
+  after.names.all_changes(before.names, (_, _, saved) => {
+    key = spelling.name_key(saved else return true)
+    not key.is_empty() and after.names.all().values().count(it => spelling.name_key(it) == key) == 1
+  })
+}
 
 // All that anyone else may change is the status of work that's waiting.
 pub fn only_own_work_is_written(before: State, after: State, user_id: Str) -> Bool {

@@ -12,6 +12,9 @@ pub fn plain(typed: Str) -> Text {
   seen
 }
 
+// Two names with the same key would be taken for one person's.
+pub fn name_key(name: Str) -> Text { unicode.name_key(plain(name)) }
+
 fn is_unseen(letter: Char) -> Bool {
   unicode.is_default_ignorable(letter)
     or unicode.category(letter) is :control | :space_separator | :line_separator | :paragraph_separator

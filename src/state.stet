@@ -135,6 +135,8 @@ pub State is saved_state.Stored {
     only_own_name = names.all_changes(before.names, (id, _, _) => id == tx.user_id)
     tx.guard_rule("only an owner can set someone else's name", only_own_name or is_owner)
 
+    tx.guard_rule("everyone has a name of their own", rules.names_tell_people_apart(before, after))
+
     same_terms = terms == before.terms and rates.all_changes(before.rates, (_, _, _) => false)
     owners_terms = tx.keeps_rule("only an owner can set the terms", same_terms or is_owner)
     proved require owners_terms

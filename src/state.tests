@@ -83,6 +83,17 @@ test "only an owner can set someone else's name" {
   expect broken_by("mio", db => db.names.put("aoi", "Aoi")).contains("someone else's name")
 }
 
+test "nobody is added or renamed so that they can't be told from a colleague" {
+  var before = sample()
+  before.names.put("aoi", "田中 アオイ")
+  id = each("mio", "newcomer")
+  expect broken_from(before, "owner", db => db.names.put(id, "田中 アオ")) == ""
+
+  name: UserName =
+    each("田中 アオイ", "田中アオイ", "田中\u{3000}ｱｵｲ", "田中 アオイ\u{ad}", "\u{200e}")
+  expect broken_from(before, "owner", db => db.names.put(id, name)).contains("name of their own")
+}
+
 test "only its artist can hand in, correct or withdraw a set" {
   (other, id) = (each("mio", "owner"), each("new", "another"))
   corrected = NailSet { ..aois_set(:waiting), ticket: ticket_for(id), design: "French" }
