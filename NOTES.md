@@ -39,5 +39,5 @@ People
 - Redoing a finger that you already hold moves no money.
 - Work counts in the month that it was done. If that's closed, it counts on the first day of the next open month.
 - A month can be closed once it has ended. That closes the earlier ones too, and can't be undone.
-- Nobody can be invited under, or change to, a name that someone else has.
+- Nobody can be invited under, or change to, a name that someone else has. Case, width, spaces and unseen characters don't make a name different. An owner whom the settings add is called Owner, or Owner 2 and so on if that's taken.
 - An invitation can't be withdrawn once that person's pay has been adjusted. Their account can be disabled.

@@ -1,9 +1,9 @@
 // Signing in, and a user's own account.
 import calls { Edit }
-import unicode
 import server/backend { Password, Session, User }
 import ./access
 import ./roles
+import ./spelling
 import ./state { database, State }
 
 pub type UserName = state.UserName
@@ -30,13 +30,17 @@ export mutation rename(user: User, edit db: State, name: Edit<UserName>) -> User
 
 // The owner reviews and pays people by name, so no two may share one.
 pub fn set_name(edit db: State, id: Str, name: UserName) {
-  for row in db.names.all() {
-    if row.key() != id and unicode.name_key(row.value()) == unicode.name_key(name) {
-      fail calls.invalid("Someone here already has that name. Add an initial or a family name.")
-    }
+  if spelling.name_key(name).is_empty() { fail calls.invalid("Enter a name that can be read.") }
+  if is_anothers_name(db, id, name) {
+    fail calls.invalid("Someone here already has that name. Add an initial or a family name.")
   }
 
   db.names.put(id, name)
+}
+
+pub fn is_anothers_name(db: State, id: Str, name: Str) -> Bool {
+  key = spelling.name_key(name)
+  db.names.all().to_list().any(((other_id, it)) => other_id != id and spelling.name_key(it) == key)
 }
 
 export mutation sign_in(edit session: Session, email: Text, password: Password) by anyone {

@@ -23,8 +23,20 @@ pub fn add_first_owner() {
     "ADMIN_PASSWORD",
     database,
     Role.owner.rank,
-    (draft, owner) => { draft.state.names.insert(owner.id, "Owner") },
+    (draft, owner) => {
+      draft.state.names.insert(owner.id, free_name(draft.state, owner.id))
+    },
   )
+}
+
+fn free_name(db: State, id: Str) -> UserName {
+  var name = "Owner", number = 1
+  while account.is_anothers_name(db, id, name) {
+    number += 1
+    name = "Owner {number}"
+  }
+
+  UserName.of(name) else panic("a word and a number are a short name")
 }
 
 pub data Person {
