@@ -1,0 +1,45 @@
+"""Runs the built server on an empty salon, and calls it as its owner."""
+import contextlib
+import http.cookiejar
+import json
+import os
+import subprocess
+import tempfile
+import urllib.request
+import uuid
+
+PASSWORD = "a-long-password"
+browser = urllib.request.build_opener(
+    urllib.request.ProxyHandler({}),
+    urllib.request.HTTPCookieProcessor(
+        # As a browser does, this sends a Secure cookie to its own machine.
+        http.cookiejar.CookieJar(http.cookiejar.DefaultCookiePolicy(secure_protocols=["http"]))
+    ),
+)
+
+
+def call(name, **arguments):
+    url = os.environ["URL"].rstrip("/")
+    headers = {"content-type": "application/json", "origin": url, "idempotency-key": uuid.uuid4().hex}
+    request = urllib.request.Request(f"{url}/_calls/{name}", json.dumps(arguments).encode(), headers)
+    with browser.open(request, timeout=60) as reply:
+        return json.load(reply)
+
+
+@contextlib.contextmanager
+def signed_in():
+    with tempfile.TemporaryDirectory() as folder:
+        settings = {"DATA": f"{folder}/data", "ADMIN_EMAIL": "owner@example.com", "ADMIN_PASSWORD": PASSWORD}
+        server = subprocess.Popen(
+            [os.environ["PROGRAM"]],
+            env=os.environ | settings,
+            stdout=subprocess.PIPE,
+            stderr=subprocess.DEVNULL,
+        )
+        try:
+            assert server.stdout.readline().startswith(b"ready"), "the server didn't start"
+            call("account/sign_in", email="owner@example.com", password=PASSWORD)
+            yield
+        finally:
+            server.terminate()
+            server.wait()
