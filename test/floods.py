@@ -5,7 +5,9 @@ import time
 from support.built_server import call, signed_in
 
 COUNT = 4000
-DAY = "2023-03-01"
+MONTH = "2023-03"
+DAY = f"{MONTH}-01"
+SEARCH = {"search": "", "filter": "", "sort": "", "page": 1, "page_size": 25}
 
 
 def seconds(name, **arguments):
@@ -24,9 +26,36 @@ def hand_in_repair(set_id):
     call("repairs/hand_in", set_id=set_id, details=details)
 
 
+def time_screens(set_id):
+    queries = {
+        "account/me": {},
+        "days/sheet": {"chosen": DAY},
+        "earnings/statement": {"artist_id": None, "chosen": MONTH},
+        "payroll/for_month": {"chosen": MONTH},
+        "review/queue": {},
+        "search/tickets": {"query": SEARCH},
+        "tickets/one": {"id": set_id},
+    }
+    return {name: seconds(name, **arguments) for name, arguments in queries.items()}
+
+
+def check_no_slower(flooded, usual):
+    # The margin is for a busy machine. Work that grows by the square is a hundred times slower.
+    slow = {name: round(taken, 1) for name, taken in flooded.items() if taken > 10 * usual[name] + 2}
+    assert not slow, f"these took too many seconds: {slow}"
+
+
+with signed_in():
+    for number in range(COUNT):
+        set_id = hand_in_set(number)
+        hand_in_repair(set_id)
+    spread_out = time_screens(set_id)
+
+# The same repairs cost no more when they're all on one ticket.
 with signed_in():
     set_id = hand_in_set(1)
     for _ in range(COUNT):
         hand_in_repair(set_id)
-    taken = seconds("review/queue")
-    assert taken < 3, f"the review queue took {taken:.1f} s"
+    on_one_ticket = time_screens(set_id)
+    check_no_slower(on_one_ticket, spread_out)
+    assert on_one_ticket["review/queue"] < 3, on_one_ticket
