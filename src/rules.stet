@@ -198,10 +198,15 @@ pub fn shares_add_up(before: State, after: State) -> Bool {
 // This works out who should have what from the start, and not a repair at a time as settling does.
 // It mustn't use `State.history` or shares.stet, or one slip there would fool both.
 pub fn shares_follow_fingers(before: State, after: State) -> Bool {
-  after.repairs.all_changes(
-    before.repairs,
-    (_, _, repair) => is_settled(after, repair?.set_id else ""),
-  ) and after.ledger.all_new_values(before.ledger, it => it.set_id, id => is_settled(after, id))
+  after.repairs.all_changes(before.repairs, (_, was, now) => {
+    leaves_settled(after, was) and leaves_settled(after, now)
+  }) and after.ledger.all_new_values(before.ledger, it => it.set_id, id => is_settled(after, id))
+}
+
+// Only an accepted repair bears on a set's shares.
+fn leaves_settled(db: State, changed: Repair?) -> Bool {
+  repair = changed else return true
+  repair.status is not :accepted or is_settled(db, repair.set_id)
 }
 
 fn is_settled(db: State, set_id: Str) -> Bool {

@@ -17,5 +17,6 @@ pub fn name_key(name: Str) -> Text { unicode.name_key(plain(name)) }
 
 fn is_unseen(letter: Char) -> Bool {
   unicode.is_default_ignorable(letter)
-    or unicode.category(letter) is :control | :space_separator | :line_separator | :paragraph_separator
+    or unicode.category(letter) is :control | :space_separator | :line_separator
+      | :paragraph_separator
 }

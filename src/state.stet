@@ -62,29 +62,41 @@ pub fn State.repairs_of(self, set_id: Str) -> List<(Text, Repair)> {
   @repairs.all_with_key(it => it.set, set_id).to_list()
 }
 
-// The accepted work on a set. `also` is the id of a repair to count as if it were accepted.
-pub fn State.history(self, set_id: Str, set: NailSet, also: Str? = none) -> History {
-  claim if also is none { dues.agrees(result, @repairs, set_id, set) }
+// This has its own index, since any artist can add any number of repairs that aren't accepted.
+fn State.accepted_repairs_of(self, set_id: Str) -> List<(Text, Repair)> {
+  claim dues.are_accepted_repairs(result, @repairs, set_id)
 
-  found = @repairs_of(set_id).filter(((id, repair)) => repair.status is :accepted or also == id)
-  reworks = found.map(((_, it)) => Rework {
+  @repairs.all_with_key(it => it.accepted_on_set, set_id).to_list()
+}
+
+// The accepted work on a set.
+pub fn State.history(self, set_id: Str, set: NailSet) -> History {
+  claim dues.agrees(result, @repairs, set_id, set)
+
+  found = @accepted_repairs_of(set_id)
+  history = history_of(set, found)
+  proof dues.history_agrees(history, found, @repairs, set_id, set)
+  history
+}
+
+fn history_of(set: NailSet, repairs: [(Text, Repair)]) -> History {
+  claim result.first_artist_id == set.artist_id and dues.are_reworks(result.reworks, repairs)
+
+  reworks = repairs.map(((_, it)) => Rework {
     artist_id: it.artist_id,
     done_on: it.done_on,
     fingers: it.fingers,
   })
 
-  history = History { first_artist_id: set.artist_id, reworks }
-  proof {
-    if also is none { dues.history_agrees(history, found, @repairs, set_id, set) }
-  }
-
-  history
+  History { first_artist_id: set.artist_id, reworks }
 }
 
 // What other artists would give up if this repair were accepted now.
 pub fn State.losses_from(self, repair_id: Str, repair: Repair) -> List<Loss> {
   set = @sets.get(repair.set_id) else panic("a repair's set exists")
-  shares.losses(@history(repair.set_id, set), @history(repair.set_id, set, also: repair_id))
+  accepted = @accepted_repairs_of(repair.set_id)
+  with_this_one = (accepted + [(Text(repair_id), repair)]).sorted_by(((id, _)) => id)
+  shares.losses(history_of(set, accepted), history_of(set, with_this_one))
 }
 
 pub fn State.is_closed(self, month: time.YearMonth) -> Bool { month.last_day() < @open_from }

@@ -78,6 +78,7 @@ pub SetIndexes is store.Indexes<Text, NailSet> {
 
 pub data RepairIndexes {
   set: store.Index<Text>,
+  accepted_on_set: store.Index<Text>,
   artist_day: store.Index<(Text, time.Date)>,
   waiting: store.Index<time.Date>,
   returned_to: store.Index<Text>,
@@ -86,6 +87,7 @@ pub data RepairIndexes {
 pub RepairIndexes is store.Indexes<Text, Repair> {
   fn add_keys(edit self, _id: Text, repair: Repair) {
     @set.add(repair.set_id)
+    if repair.status is :accepted { @accepted_on_set.add(repair.set_id) }
     @artist_day.add((repair.artist_id, repair.done_on))
     if repair.status is :waiting { @waiting.add(repair.done_on) }
     if repair.status is :returned(_) { @returned_to.add(repair.artist_id) }
