@@ -1,6 +1,7 @@
 #!/usr/bin/env python3
 """Checks that one person's cheap requests can't make the built server's answers slow."""
 import time
+import urllib.error
 
 from support.built_server import call, signed_in
 
@@ -39,6 +40,15 @@ def time_screens(set_id):
     return {name: seconds(name, **arguments) for name, arguments in queries.items()}
 
 
+def seconds_to_answer_or_refuse(name, **arguments):
+    began = time.monotonic()
+    try:
+        call(name, **arguments)
+    except urllib.error.HTTPError as refusal:
+        assert refusal.code == 400, refusal
+    return time.monotonic() - began
+
+
 def check_no_slower(flooded, usual):
     # The margin is for a busy machine. Work that grows by the square is a hundred times slower.
     slow = {name: round(taken, 1) for name, taken in flooded.items() if taken > 10 * usual[name] + 2}
@@ -50,6 +60,9 @@ with signed_in():
         set_id = hand_in_set(number)
         hand_in_repair(set_id)
     spread_out = time_screens(set_id)
+
+    taken = seconds_to_answer_or_refuse("search/tickets", query=SEARCH | {"search": "yui " * 400_000})
+    assert taken < 3, f"a search took {taken:.1f} s"
 
 # The same repairs cost no more when they're all on one ticket.
 with signed_in():
