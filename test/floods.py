@@ -40,13 +40,21 @@ def time_screens(set_id):
     return {name: seconds(name, **arguments) for name, arguments in queries.items()}
 
 
-def seconds_to_answer_or_refuse(name, **arguments):
-    began = time.monotonic()
-    try:
-        call(name, **arguments)
-    except urllib.error.HTTPError as refusal:
-        assert refusal.code == 400, refusal
-    return time.monotonic() - began
+def check_long_text(text):
+    """Gives the text to each query, in each place that takes any."""
+    queries = [
+        ("earnings/statement", {"artist_id": text, "chosen": MONTH}),
+        ("tickets/one", {"id": text}),
+        *[("search/tickets", {"query": SEARCH | {part: text}}) for part in ("search", "filter", "sort")],
+    ]
+    for name, arguments in queries:
+        began = time.monotonic()
+        try:
+            call(name, **arguments)
+        except urllib.error.HTTPError as refusal:
+            assert refusal.code == (400 if name == "search/tickets" else 404), (name, refusal)
+        taken = time.monotonic() - began
+        assert taken < 3, f"{name} took {taken:.1f} s on {text[:12]!r}…"
 
 
 def check_no_slower(flooded, usual):
@@ -61,8 +69,9 @@ with signed_in():
         hand_in_repair(set_id)
     spread_out = time_screens(set_id)
 
-    taken = seconds_to_answer_or_refuse("search/tickets", query=SEARCH | {"search": "yui " * 400_000})
-    assert taken < 3, f"a search took {taken:.1f} s"
+    # Each is nearly as long as a request may be.
+    for text in ["yui " * 400_000, "y" * 1_600_000, " ".join(map(str, range(200_000))), "\ufdfa" * 250_000]:
+        check_long_text(text)
 
 # The same repairs cost no more when they're all on one ticket.
 with signed_in():
