@@ -34,6 +34,7 @@ People
 - Commission is rounded down to the yen. Each finger gets a tenth, and the yen left over go one each to the fingers from the left little finger on.
 - A set keeps the length of guarantee that it was first handed in with. It takes the artist's rate each time that it's handed in.
 - Ticket numbers that differ only in case, width, spaces, a #, the kind of dash or leading zeros are the same, so B-0142 is b-142. If two saved sets do share a number, neither can be accepted until one is corrected or withdrawn.
+- A search can have up to 200 characters.
 - A price is from ¥1 to ¥1,000,000.
 - A repair can be handed in before its set is accepted, but not accepted. A set that has a repair can't be withdrawn or given another ticket number.
 - Redoing a finger that you already hold moves no money.

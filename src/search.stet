@@ -1,10 +1,12 @@
 // Finding a ticket by its number or, if the customer has lost it, by a name or a design.
+import calls
 import fields
 import text_search
 import time
 import unicode
 import extra/data_table { Query, ServerPage }
 import server/backend { Now, User }
+import ../share/searching { longest_search }
 import ./access
 import ./guarantee
 import ./state { State }
@@ -26,6 +28,10 @@ pub FoundTicket is fields.Fields
 pub data Found { page: ServerPage<FoundTicket>, today: time.Date }
 
 export query tickets(user: User, db: State, now: Now, query: Query) -> Found {
+  if query.search.char_count() > longest_search {
+    fail calls.invalid("Search for up to {longest_search} characters.")
+  }
+
   words = words_in(query.search)
   exact_ids = db.sets_on_ticket(query.search).map(((id, _)) => id)
   var found = access.all_sets(db, user).map(((id, set)) => listed(db, id, set))

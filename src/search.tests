@@ -5,6 +5,7 @@ import ./entries { SetDetails }
 import ./helpers { hand_in, set_details }
 import ./main { play }
 import ./sets
+import ./work { Note }
 
 test "a ticket is found by its number or its customer, however they're typed"
     with scenarios, test_tabs {
@@ -36,5 +37,16 @@ test "a ticket is found by its number or its customer, however they're typed"
 
     tab.click("112")
     expect tab.is_visible("Which fingers did you redo?")
+  })
+}
+
+test "a search can be as long as the longest design, and no longer" with scenarios {
+  play(() => {
+    aoi = artist("aoi")
+    design = Note.of("桜".repeat(200)) else panic("that's the longest")
+    _ = aoi.send(Server.sets.hand_in(SetDetails { ..set_details("101"), design }))
+    expect aoi.send(Server.search.tickets(Query { search: design })).page.total == 1
+    expect aoi.send(Server.search.tickets(Query { search: "{design}桜" })) fails e
+      and e.message == "Search for up to 200 characters."
   })
 }

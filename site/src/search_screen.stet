@@ -1,6 +1,7 @@
 // Every ticket, to find the one that a returning customer's set was on.
 import locale
 import extra/data_table { Query }
+import ../../share/searching { longest_search }
 import ../../src/search
 import ./layout { Shell }
 import ./parts { GuaranteeBadge }
@@ -47,7 +48,7 @@ view SearchScreen(
     </hgroup>
   </header>
   <div class="stack">
-    <data_table.Search table={@table} label="Ticket number or name" class="ticket-search"/>
+    <data_table.Search table={@table} label="Ticket number or name" class="ticket-search" maxlength={longest_search}/>
     <data_table.Table table={@table} label="Tickets" empty="No sets have been handed in yet.">
       view cell(ticket, field) {
         match field {
