@@ -72,8 +72,7 @@ fn set_up_users(name: Str) -> Customer {
   expect signed_out.post("/_calls/sign_out", "").status() == 204
   (leaver, leaver_id) = invited("left-{name}", :owner)
   paid_id = hand_in_as(user, name, 1)
-  accept(owner, paid_id)
-  accept(owner, redo(user, paid_id, [:left_ring]))
+  paid_repair_id = redo(user, paid_id, [:left_ring])
   for number in 2..=5 {
     _ = hand_in_as(user, name, number)
     _ = redo(user, paid_id, [:left_thumb])
@@ -82,6 +81,10 @@ fn set_up_users(name: Str) -> Customer {
   change_own_work(user)
   _ = user.send(Server.earnings.statement(user_id, march(1).year_month()))
   _ = owner.send(Server.payroll.for_month(march(1).year_month()))
+
+  // Each of these works only once, so it comes last, when everyone is there to try it first.
+  accept(owner, paid_id)
+  accept(owner, paid_repair_id)
   Customer {
     people: [user],
     staff: [copy owner],
@@ -110,10 +113,13 @@ fn change_own_work(user: TestClient) {
     price: 9_000,
   })))
 
-  _ = user.send(Server.repairs.correct(repair.id, Edit.of(repair.details, RepairDetails {
-    ..repair.details,
-    fingers: Finger.all,
-  })))
+  var details = copy repair.details
+  var choices = Finger.all.map(finger => List.filled(1, finger))
+  choices.push(Finger.all)
+  for fingers in choices {
+    change = Edit.of(details, RepairDetails { ..details, fingers })
+    details = user.send(Server.repairs.correct(repair.id, change))
+  }
 
   user.send(Server.sets.withdraw(Seen.of(sheet.sets[2])))
   user.send(Server.repairs.withdraw(Seen.of(sheet.repairs[2])))
