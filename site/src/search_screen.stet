@@ -48,7 +48,12 @@ view SearchScreen(
     </hgroup>
   </header>
   <div class="stack">
-    <data_table.Search table={@table} label="Ticket number or name" class="ticket-search" maxlength={longest_search}/>
+    <data_table.Search
+      table={@table}
+      label="Ticket number or name"
+      class="ticket-search"
+      maxlength={longest_search}
+    />
     <data_table.Table table={@table} label="Tickets" empty="No sets have been handed in yet.">
       view cell(ticket, field) {
         match field {
