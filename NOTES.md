@@ -9,6 +9,14 @@ The brief doesn't settle these. Each has the answer that the app gives today.
 - **What if the owner accepts something by mistake?** It stands, and they add an adjustment to the artist's pay, with a reason. That leaves the set's shares as they were.
 - **Is the price with or without tax?** Commission is on whatever is typed.
 - **May the owner do nails too?** Yes, and then accepts their own entries.
+- **Are B0142 and B-0142 one ticket?** No, so both could be handed in and paid. They could be made the same, if no pad tells them apart.
+- **What becomes of a leaver's returned entries?** They stay, since only their artist can withdraw them. A returned set keeps its number from being used, and a returned repair keeps its set from being withdrawn or renumbered. An owner could be allowed to withdraw them.
+- **Does a leaver still lose shares?** Yes, so a month's pay can be below zero, and that isn't carried forward.
+- **How far back may work be dated?** Any distance. The owner is told how late it was handed in, but a set with the wrong year counts in that year's month if that's still open. There could be a limit.
+- **Should months be closed one at a time?** Closing one closes the earlier ones without showing them, even if their figures have just changed.
+- **May people change their names freely?** Yes, to any that's free, and closed months then show the new name. So one artist could take a name that another was paid under. Renaming could be left to owners.
+- **Is there a limit on what one artist can have waiting?** No, and the owner returns entries one at a time.
+- **Is it all right that amounts give others away?** A repairer's gain shows them the set's commission, and so its artist's rate if they know the price. A set's artist can tell what moved between two colleagues on it. Hiding these would mean hiding people's own earnings or shares.
 
 ## Rules that always hold
 Money
@@ -26,14 +34,14 @@ People
 - Only an owner accepts or returns entries, sets the terms, adjusts pay, closes a month or manages people.
 - Every artist can look up any ticket: its customer, design and guarantee, and who worked on each finger.
 - An artist sees only their own prices, rate and earnings, and how their own sets are shared out. An owner sees everyone's.
-- The amount that a repair moved is shown only to the two artists that it moved between, and the owners. The set's artist can work it out from how the set is shared out.
+- The amount that a repair moved is shown only to the two artists that it moved between, and the owners. The set's artist sees it until the repair is accepted, and can then work it out from how the set is shared out.
 - Why an entry was returned is shown only to its artist and the owners.
 
 ## Other rules
 - Days are Tokyo's. A 7-day guarantee on a set from March 1 covers March 1 to March 8.
 - Commission is rounded down to the yen. Each finger gets a tenth, and the yen left over go one each to the fingers from the left little finger on.
 - A set keeps the length of guarantee that it was first handed in with. It takes the artist's rate each time that it's handed in.
-- Ticket numbers that differ only in case, width, spaces, a #, the kind of dash or leading zeros are the same, so B-0142 is b-142. If two saved sets do share a number, neither can be accepted until one is corrected or withdrawn.
+- Ticket numbers that differ only in case, width, spaces, a #, the kind of dash or leading zeros are the same, so B-0142 is b-142. A set that was saved with another's number can't be accepted until one of them is corrected or withdrawn.
 - A search can have up to 200 characters.
 - A price is from ¥1 to ¥1,000,000.
 - A repair can be handed in before its set is accepted, but not accepted. A set that has a repair can't be withdrawn or given another ticket number.
