@@ -1,7 +1,7 @@
 // Steps that many scenes take.
 import calls { Seen }
 import time
-import server/scenarios { TestClient }
+import server/scenarios { TestClient, move_clock }
 import ../share/fingers { Finger }
 import ./earnings
 import ./entries { RepairDetails, SetDetails }
@@ -13,6 +13,11 @@ import ./work { Price, Reason, TicketNumber }
 // A scene begins on March 1, 2027, at 18:00 in Tokyo.
 pub fn march(day: Int) -> time.Date { time.Date.of(2027, 3, day) else panic("no such day") }
 pub fn april(day: Int) -> time.Date { time.Date.of(2027, 4, day) else panic("no such day") }
+
+pub fn on(day: Str) -> time.Date { time.Date.parse(day) else panic("no such day") }
+
+// For a scene that has just begun.
+pub fn go_back_to_january_8() { move_clock(24h * time.days_between(march(1), on("2027-01-08"))) }
 
 pub fn set_details(ticket: TicketNumber, price: Price = 10_000, day: Int = 1) -> SetDetails {
   SetDetails { ticket, customer: "Sato Yui", design: "French", price, done_on: march(day) }
@@ -26,6 +31,19 @@ pub fn hand_in(
   day: Int = 1,
 ) -> Text {
   artist.send(Server.sets.hand_in(set_details(ticket, price, day)))
+}
+
+pub fn dated_set(ticket: TicketNumber, day: Str, price: Price = 10_000) -> SetDetails {
+  SetDetails { ..set_details(ticket, price), done_on: on(day) }
+}
+
+pub fn hand_in_on(artist: TestClient, ticket: TicketNumber, day: Str) -> Text {
+  artist.send(Server.sets.hand_in(dated_set(ticket, day)))
+}
+
+pub fn redo_on(artist: TestClient, set_id: Str, fingers: List<Finger>, day: Str) -> Text {
+  details = RepairDetails { fingers, done_on: on(day), note: "" }
+  artist.send(Server.repairs.hand_in(set_id, details))
 }
 
 // Returns the repair's id.
@@ -65,7 +83,9 @@ pub fn accept_all(owner: TestClient) {
   for entry in queue.repairs { accept(owner, entry.id) }
 }
 
-// Each one's total for March.
-pub fn earned(artists: [TestClient]) -> List<Int> {
-  artists.map(it => it.send(Server.earnings.statement(none, march(1).year_month())).totals.total)
+pub fn month_of(month: Str) -> time.YearMonth { on("{month}-01").year_month() }
+
+// Each one's total for the month.
+pub fn earned(artists: [TestClient], month: Str = "2027-03") -> List<Int> {
+  artists.map(it => it.send(Server.earnings.statement(none, month_of(month))).totals.total)
 }

@@ -1,7 +1,10 @@
-import server/scenarios { kill, start }
+import server/scenarios { kill, move_clock, start }
 import ./account { artist, signed_in }
 import ./days
-import ./helpers { accept, accept_all, earned, redo, set_details }
+import ./helpers {
+  accept, accept_all, dated_set, earned, go_back_to_january_8, hand_in_on, redo, redo_on, send_back,
+  set_details,
+}
 import ./main { play }
 import ./repairs
 import ./review
@@ -43,6 +46,43 @@ test "a set can't be handed in before its day" with scenarios {
   play(() => {
     expect artist("aoi").send(Server.sets.hand_in(set_details("101", day: 2))) fails e
       and e.message == "That day hasn't come yet."
+  })
+}
+
+test "a set can be dated 90 days back, and no further" with scenarios {
+  play(() => {
+    go_back_to_january_8()
+    mio = artist("mio")
+    _ = hand_in_on(mio, "1", "2026-10-10")
+    for day in ["2026-10-09", "2026-01-08", "0001-01-01"] {
+      expect hand_in_on(mio, "2", day) fails e
+        and e.message == "A set can't be dated before October 10, 2026."
+    }
+
+    // It's then January 9 in Tokyo, and still the 8th in UTC.
+    move_clock(6h)
+    expect hand_in_on(mio, "2", "2026-10-10") fails e and e.message.contains("October 11, 2026")
+  })
+}
+
+test "an old set can keep its day, and is still accepted and repaired" with scenarios {
+  play(() => {
+    go_back_to_january_8()
+    _ = artist("aoi")
+    id = hand_in_on(artist("mio"), "1", "2026-10-10")
+    send_back(signed_in("owner"), id)
+    move_clock(24h * 12)
+
+    (owner, aoi, mio) = (signed_in("owner"), signed_in("aoi"), signed_in("mio"))
+    saved = dated_set("1", "2026-10-10")
+    expect mio.send(Server.sets.correct(id, Edit.of(saved, dated_set("1", "2026-10-21")))) fails e
+      and e.message == "A set can't be dated before October 22, 2026."
+    _ = mio.send(Server.sets.correct(id, Edit.of(saved, dated_set("1", "2026-10-10", 9_000))))
+    accept(owner, id)
+    expect earned([mio, aoi], "2026-10") == [3_600, 0]
+
+    accept(owner, redo_on(aoi, id, [:left_ring], "2026-10-12"))
+    expect earned([mio, aoi], "2026-10") == [3_240, 360]
   })
 }
 
