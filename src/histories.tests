@@ -268,7 +268,12 @@ fn some_set(model: Salon, edit rng: Rng, number: Int, artist: Int) -> Entry {
     rng.between(3_000, 20_000)
   }
 
-  day = later(model.today, one_of(edit rng, [-35, -model.today.day, -8, -7, -2, -1, 0, 0, 1]))
+  day = if model.entries.get(number) is some(was) and rng.chance(0.3) {
+    was.day
+  } else {
+    later(model.today, one_of(edit rng, [-91, -90, -35, -model.today.day, -8, -7, -2, -1, 0, 0, 1]))
+  }
+
   ticket = if model.entries.get(number) is some(was) and rng.chance(0.5) {
     model.set_of(was).ticket
   } else {

@@ -46,6 +46,7 @@ pub fn Salon.hand_in(edit self, take entry: Entry) -> Bool {
 
   match copy entry.work {
     :set(set) => {
+      if entry.day < later(@today, -90) and earlier?.day != entry.day { return false }
       others = @live().filter(it => it.number != entry.number)
       if others.any(it => it.work is :set(other) and other.ticket == set.ticket) { return false }
       is_renumbered = earlier is some(was) and @set_of(was).ticket != set.ticket

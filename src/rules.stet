@@ -125,6 +125,11 @@ pub fn work_is_done_by(before: State, after: State, today: time.Date) -> Bool {
     and after.repairs.all_new_values(before.repairs, repair => repair.done_on, day => day <= today)
 }
 
+// A set that keeps its day may be any age.
+pub fn sets_are_dated_lately(before: State, after: State, today: time.Date) -> Bool {
+  after.sets.all_new_values(before.sets, set => set.done_on, day => time.days_between(day, today) <= 90)
+}
+
 pub fn repairs_have_sets(before: State, after: State) -> Bool {
   after.repairs.all_new_values(before.repairs, repair => repair.set_id, id => after.sets.has(id))
     and after.sets.all_changes(before.sets, (id, _, set) => {

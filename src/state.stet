@@ -224,6 +224,12 @@ pub State is saved_state.Stored {
       tx.keeps_rule("no work is dated in the future", rules.work_is_done_by(before, after, today))
     proved require has_come
 
+    is_recent = tx.keeps_rule(
+      "no set is given a day more than 90 days ago",
+      rules.sets_are_dated_lately(before, after, today),
+    )
+    proved require is_recent
+
     has_ended = tx.keeps_rule(
       "a month is closed whole, once it has ended",
       rules.only_past_months_are_closed(before, after, today),

@@ -1,7 +1,7 @@
 // These tests break each rule on purpose. The mutations never do, so nothing else would notice if a
 // rule were weakened or removed.
 import server/private_rows { Private }
-import ./helpers { april, march }
+import ./helpers { april, march, on }
 import ./ledger { Cause, Line }
 import ./work { Fee, Status, TicketNumber }
 
@@ -200,6 +200,19 @@ test "a repair has a set, and a day that has come" {
   expect broken_by("mio", db => db.repairs.put("more", mios_repair("gone", 2)))
     .contains("set exists")
   expect broken_by("mio", db => db.repairs.put("more", mios_repair("paid", 21))).contains("future")
+}
+
+test "a set isn't given a day more than 90 days ago, but may keep one" {
+  id = each("new", "another")
+  oldest = NailSet { ..aois_set(:waiting), ticket: ticket_for(id), done_on: on("2026-12-20") }
+  too_old = NailSet { ..oldest, done_on: on("2026-12-19") }
+  expect broken_by("aoi", db => db.sets.put(id, oldest)) == ""
+  expect broken_by("aoi", db => db.sets.put(id, too_old)).contains("90 days ago")
+
+  var before = sample()
+  before.sets.put(id, too_old)
+  expect broken_from(before, "aoi", db => db.sets.put(id, NailSet { ..too_old, design: "Gel" }))
+    == ""
 }
 
 test "a repair stays on the ticket that it was entered on" {
