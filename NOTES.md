@@ -12,7 +12,6 @@ The brief doesn't settle these. Each has the answer that the app gives today.
 - **Are B0142 and B-0142 one ticket?** No, so both could be handed in and paid. They could be made the same, if no pad tells them apart.
 - **What becomes of a leaver's returned entries?** They stay, since only their artist can withdraw them. A returned set keeps its number from being used, and a returned repair keeps its set from being withdrawn or renumbered. An owner could be allowed to withdraw them.
 - **Does a leaver still lose shares?** Yes, so a month's pay can be below zero, and that isn't carried forward.
-- **How far back may work be dated?** Any distance. The owner is told how late it was handed in, but a set with the wrong year counts in that year's month if that's still open. There could be a limit.
 - **Should months be closed one at a time?** Closing one closes the earlier ones without showing them, even if their figures have just changed.
 - **May people change their names freely?** Yes, to any that's free, and closed months then show the new name. So one artist could take a name that another was paid under. Renaming could be left to owners.
 - **Is there a limit on what one artist can have waiting?** No, and the owner returns entries one at a time.
@@ -43,6 +42,7 @@ People
 - A set keeps the length of guarantee that it was first handed in with. It takes the artist's rate each time that it's handed in.
 - Ticket numbers that differ only in case, width, spaces, a #, the kind of dash or leading zeros are the same, so B-0142 is b-142. A set that was saved with another's number can't be accepted until one of them is corrected or withdrawn.
 - A search can have up to 200 characters.
+- A set can't be handed in for, or corrected to, a day more than 90 days before today. One that keeps its day can be corrected and accepted at any age. A repair's day only has to be within its guarantee.
 - A price is from ¥1 to ¥1,000,000.
 - A repair can be handed in before its set is accepted, but not accepted. A set that has a repair can't be withdrawn or given another ticket number.
 - Redoing a finger that you already hold moves no money.

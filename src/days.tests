@@ -1,7 +1,7 @@
 import test_tabs { BrowserTab, css }
 import server/scenarios { move_clock, wait }
 import ./account { artist, signed_in }
-import ./helpers { accept, hand_in, march, send_back }
+import ./helpers { accept, go_back_to_january_8, hand_in, march, send_back }
 import ./main { play }
 
 with scenarios, test_tabs
@@ -86,5 +86,22 @@ test "a sheet that's left open overnight moves on to the new day" {
     enter_set(tab, "101", "８８００")
     expect tab.is_visible("Tuesday, March 2, 2027")
     expect aoi.send(Server.days.sheet(march(2))).sets.map(set => set.commission) == [3_520]
+  })
+}
+
+test "a day that's too long ago is refused at its field, with the earliest that's allowed" {
+  play(() => {
+    go_back_to_january_8()
+    tab = artist("mio").open_tab("/?day=2026-01-08")
+    enter_set(tab, "101", "10000")
+    expect tab.texts(css(".field-error")) == ["A set can't be dated before October 10, 2026."]
+
+    tab.visit("/")
+    enter_set(tab, "101", "10000")
+    tab.click("Correct set 101")
+    tab.type("Done on", "2026-01-08")
+    tab.click("Hand in again")
+    expect tab.texts(css("dialog div:has(> label > [type=date]) > .field-error"))
+      == ["A set can't be dated before October 10, 2026."]
   })
 }

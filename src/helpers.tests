@@ -17,7 +17,9 @@ pub fn april(day: Int) -> time.Date { time.Date.of(2027, 4, day) else panic("no 
 pub fn on(day: Str) -> time.Date { time.Date.parse(day) else panic("no such day") }
 
 // For a scene that has just begun.
-pub fn go_back_to_january_8() { move_clock(24h * time.days_between(march(1), on("2027-01-08"))) }
+pub fn go_back_to_january_8() {
+  move_clock(24h * time.days_between(march(1), on("2027-01-08")))
+}
 
 pub fn set_details(ticket: TicketNumber, price: Price = 10_000, day: Int = 1) -> SetDetails {
   SetDetails { ticket, customer: "Sato Yui", design: "French", price, done_on: march(day) }

@@ -127,7 +127,11 @@ pub fn work_is_done_by(before: State, after: State, today: time.Date) -> Bool {
 
 // A set that keeps its day may be any age.
 pub fn sets_are_dated_lately(before: State, after: State, today: time.Date) -> Bool {
-  after.sets.all_new_values(before.sets, set => set.done_on, day => time.days_between(day, today) <= 90)
+  after.sets.all_new_values(
+    before.sets,
+    set => set.done_on,
+    day => time.days_between(day, today) <= 90,
+  )
 }
 
 pub fn repairs_have_sets(before: State, after: State) -> Bool {

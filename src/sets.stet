@@ -1,5 +1,6 @@
 // Handing in sets, and correcting or withdrawing them until they're accepted.
 import calls { Edit, Seen }
+import time
 import unicode
 import server/backend { Now, Tx, User }
 import server/private_rows { Private }
@@ -10,7 +11,10 @@ import ./ticket_numbers
 import ./tokyo
 import ./work { CustomerName, Fee, NailSet, TicketNumber }
 
+const most_days_back = 90
+
 export mutation hand_in(user: User, edit db: State, edit tx: Tx, details: SetDetails) -> Text {
+  check_recent(details.done_on, tx.now)
   id = tx.new_id()
   db.sets.insert(id, checked_set(db, user, tx.now, id, details))
   id
@@ -27,6 +31,7 @@ export mutation correct(
 ) -> SetDetails {
   saved = access.set_to_change(db, user, id)
   details = change.over(set_entry(db, user, id, saved).details)
+  if details.done_on != saved.done_on { check_recent(details.done_on, now) }
   set = NailSet { ..checked_set(db, user, now, id, details), guarantee_days: saved.guarantee_days }
   if ticket_numbers.key(set.ticket) != ticket_numbers.key(saved.ticket) { check_unrepaired(db, id) }
   db.sets.put(id, set)
@@ -38,6 +43,18 @@ export mutation withdraw(user: User, edit db: State, seen: Seen<SetEntry>) {
   seen.check_unchanged(set_entry(db, user, id, access.set_to_change(db, user, id)))
   check_unrepaired(db, id)
   db.sets.remove(id)
+}
+
+// A slip in the year would put the set's pay in a month that nobody opens.
+fn check_recent(done_on: time.Date, now: Moment) {
+  today = tokyo.date(now)
+  if time.days_between(done_on, today) <= most_days_back { return }
+
+  earliest = today.plus_days(-most_days_back) else panic("`done_on` is earlier still")
+  fail calls.invalid(
+    "A set can't be dated before {tokyo.in_words(earliest)}, {earliest.year}.",
+    field: "done_on",
+  )
 }
 
 // A set can't give up its ticket while someone's repair is on it.

@@ -1,16 +1,20 @@
 #!/usr/bin/env python3
-"""Puts a busy year through the built server, at the highest price, and reads it back."""
+"""Puts a busy year's sets through the built server, at the highest price, and reads them back."""
+import collections
 import datetime
 
-from support.built_server import call, signed_in
+from support.built_server import TODAY, call, signed_in
 
-SETS_A_DAY = 20
+SETS_A_PAD = 20
+
+# A set can't be dated more than 90 days back, so five days' pads of tickets are used each day.
+DAYS = [TODAY - datetime.timedelta(pad // 5) for pad in reversed(range(365))]
 
 
-def work_one_day(day):
-    for number in range(SETS_A_DAY):
+def use_one_pad(pad, day):
+    for number in range(SETS_A_PAD):
         details = {
-            "ticket": f"{day:%b%d}-{number}",
+            "ticket": f"P{pad:03}-{number}",
             "customer": "佐" * 60,
             "design": "桜" * 200,
             "price": 1_000_000,
@@ -22,15 +26,16 @@ def work_one_day(day):
 
 
 def check_a_year():
-    for days in range(365):
-        work_one_day(datetime.date(2023, 1, 1) + datetime.timedelta(days))
+    for pad, day in enumerate(DAYS):
+        use_one_pad(pad, day)
 
-    [row] = call("payroll/for_month", chosen="2023-03")["rows"]
-    assert row["totals"]["total"] == 31 * SETS_A_DAY * 400_000, row
+    for month, pads in collections.Counter(f"{day:%Y-%m}" for day in DAYS).items():
+        [row] = call("payroll/for_month", chosen=month)["rows"]
+        assert row["totals"]["total"] == pads * SETS_A_PAD * 400_000, row
 
-    query = {"search": "mar09-1", "filter": "", "sort": "", "page": 1, "page_size": 25}
+    query = {"search": "p067-1", "filter": "", "sort": "", "page": 1, "page_size": 25}
     page = call("search/tickets", query=query)["page"]
-    assert (page["total"], page["rows"][0]["number"]) == (11, "MAR09-1"), page
+    assert (page["total"], page["rows"][0]["number"]) == (11, "P067-1"), page
 
 
 with signed_in():

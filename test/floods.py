@@ -3,11 +3,11 @@
 import time
 import urllib.error
 
-from support.built_server import call, signed_in
+from support.built_server import TODAY, call, signed_in
 
 COUNT = 4000
-MONTH = "2023-03"
-DAY = f"{MONTH}-01"
+MONTH = f"{TODAY:%Y-%m}"
+DAY = str(TODAY)
 SEARCH = {"search": "", "filter": "", "sort": "", "page": 1, "page_size": 25}
 
 

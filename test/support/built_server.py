@@ -1,5 +1,6 @@
 """Runs the built server on an empty salon, and calls it as its owner."""
 import contextlib
+import datetime
 import http.cookiejar
 import json
 import os
@@ -9,6 +10,7 @@ import urllib.request
 import uuid
 
 PASSWORD = "a-long-password"
+TODAY = datetime.datetime.now(datetime.timezone(datetime.timedelta(hours=9))).date()  # in Tokyo
 browser = urllib.request.build_opener(
     urllib.request.ProxyHandler({}),
     urllib.request.HTTPCookieProcessor(
