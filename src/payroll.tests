@@ -1,8 +1,12 @@
 import test_tabs { css }
-import server/scenarios { move_clock }
+import server/scenarios { TestClient, move_clock }
 import ./account { artist, signed_in }
-import ./helpers { accept_all, earned, hand_in, march, redo }
+import ./adjustments
+import ./helpers {
+  accept, accept_all, earned, go_back_to_january_8, hand_in, hand_in_on, march, month_of, on, redo,
+}
 import ./main { play }
+import ./people { invited }
 
 test "the owner reads the payroll, closes it, and opens an artist's statement"
     with scenarios, test_tabs {
@@ -70,6 +74,49 @@ test "a month is only closed by an owner, once, when it has ended, and as they s
     expect signed_in("aoi").send(closing) fails e and e.kind is :forbidden
     owner.send(closing)
     expect owner.send(closing) fails e and e.message.contains("already been closed")
+  })
+}
+
+fn close_month(owner: TestClient, month: Str) {
+  owner.send(Server.payroll.close(Seen.of(owner.send(Server.payroll.for_month(month_of(month))))))
+}
+
+fn are_closed(owner: TestClient, months: [Str]) -> List<Bool> {
+  months.map(month => owner.send(Server.payroll.for_month(month_of(month))).is_closed)
+}
+
+test "a month isn't closed while an earlier open one has a row, even of ¥0"
+    with scenarios, test_tabs {
+  play(() => {
+    go_back_to_january_8()
+    (owner, (aoi, aoi_id), mio) = (signed_in("owner"), invited("aoi"), artist("mio"))
+    owner.send(Server.adjustments.add(aoi_id, month_of("2026-10"), 500, "Thanks"))
+    owner.send(Server.adjustments.add(aoi_id, month_of("2026-10"), -500, "A mistake"))
+    waiting_id = hand_in_on(aoi, "1", "2026-11-15")
+    accept(owner, hand_in_on(mio, "2", "2026-12-15"))
+
+    expect close_month(owner, "2026-12") fails e and e.message.contains("October 2026")
+    expect are_closed(owner, ["2026-09", "2026-10", "2026-11", "2026-12"]) == [false; 4]
+
+    tab = owner.open_tab("/payroll?month=2026-12")
+    expect tab.texts(css(".alert"))
+      == ["October 2026 has pay in it, and has to be closed before this month."]
+    expect not tab.is_visible("Close December")
+    tab.click("October 2026")
+    expect tab.address() == "/payroll?month=2026-10"
+    tab.click("Close October")
+    tab.click("Close it")
+    expect are_closed(owner, ["2026-09", "2026-10", "2026-11"]) == [true, true, false]
+
+    tab.visit("/payroll?month=2026-12")
+    expect tab.count(css(".alert")) == 0
+    tab.click("Close December")
+    tab.click("Close it")
+    expect are_closed(owner, ["2026-11", "2026-12"]) == [true, true]
+
+    accept(owner, waiting_id)
+    expect aoi.send(Server.earnings.statement(none, none)).lines.map(it => (it.day, it.yen))
+      == [(on("2027-01-01"), 4_000)]
   })
 }
 
