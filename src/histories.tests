@@ -152,7 +152,8 @@ fn take_step(edit twins: Twins, edit rng: Rng, step: Step) -> Outcome? {
       (reply, twins.model.adjust(anyone, month, yen))
     }
     :close => {
-      month = some_month(twins.model, edit rng)
+      chosen = some_month(twins.model, edit rng)
+      month = if rng.chance(0.6) { twins.model.to_close_before(chosen) else chosen } else { chosen }
       seen = Seen.of(office.send(Server.payroll.for_month(month)))
       (office.post_call(Server.payroll.close(seen)), twins.model.close(month))
     }

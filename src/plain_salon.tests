@@ -107,6 +107,7 @@ pub fn Salon.adjust(edit self, artist: Int, month: YearMonth, yen: Int) -> Bool 
 
 pub fn Salon.close(edit self, month: YearMonth) -> Bool {
   if not @has_ended(month) or @is_closed(month) { return false }
+  if @to_close_before(month) is not none { return false }
   @last_closed = month
   true
 }
@@ -120,6 +121,10 @@ pub fn Salon.has_ended(self, month: YearMonth) -> Bool { month < @today.year_mon
 
 pub fn Salon.is_closed(self, month: YearMonth) -> Bool {
   @last_closed is some(last) and month <= last
+}
+
+pub fn Salon.to_close_before(self, month: YearMonth) -> YearMonth? {
+  @pay.map(it => it.day.year_month()).filter(it => it < month and not @is_closed(it)).min()
 }
 
 pub fn Salon.may_change(self, artist: Int, number: Int) -> Bool {

@@ -101,6 +101,20 @@ pub fn only_past_months_are_closed(before: State, after: State, today: time.Date
   after.open_from == before.open_from or (after.open_from.day == 1 and after.open_from <= today)
 }
 
+// Of the months that a change closes, only the last may have anything on its payroll.
+pub fn no_pay_is_closed_unseen(before: State, after: State) -> Bool {
+  if after.open_from == before.open_from { return true }
+  after.ledger.all().values().all(posting => {
+    posting.lines.is_empty() or not is_closed_in_passing(before, after, posting.counts_on)
+  }) and after.adjustments.all().keys().all(((id, day, _)) => {
+    not after.names.has(id) or not is_closed_in_passing(before, after, day)
+  })
+}
+
+fn is_closed_in_passing(before: State, after: State, day: time.Date) -> Bool {
+  day >= before.open_from and day.year_month().months_until(after.open_from.year_month()) > 1
+}
+
 // `work_is_booked` ties a posting's `done_on` to its entry's.
 pub fn money_counts_when_done(before: State, after: State) -> Bool {
   after.ledger.all_changes(before.ledger, (_, _, saved) => {

@@ -236,6 +236,12 @@ pub State is saved_state.Stored {
     )
     proved require has_ended
 
+    was_seen = tx.keeps_rule(
+      "no month that has pay is closed along with a later one",
+      rules.no_pay_is_closed_unseen(before, after),
+    )
+    proved require was_seen
+
     // Each share stays with whoever last worked on its finger. `invariants` also checks that.
     if not tx.skips_proof {
       proof dues.kept_if_nothing_is_accepted(before, after)

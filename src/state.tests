@@ -265,6 +265,24 @@ test "a month isn't closed in part, or before it has ended" {
   expect broken_by("owner", db => { db.open_from = day }).contains("closed whole")
 }
 
+test "no month that has pay is closed along with a later one" {
+  (day, is_unseen) = each(
+    (on("2026-11-30"), false),
+    (on("2026-12-01"), true),
+    (on("2027-01-31"), true),
+    (on("2027-02-01"), false),
+  )
+  var before = State { ..sample(), open_from: on("2026-12-01") }
+  if each(true, false) {
+    before.adjustments.insert(("aoi", day, "early"), bonus())
+  } else {
+    _ = before.ledger.update("paid", it => { it.counts_on = day })
+  }
+
+  rule = broken_from(before, "owner", db => { db.open_from = march(1) })
+  expect if is_unseen { rule.contains("along with a later one") } else { rule == "" }
+}
+
 // Accepts the set or the repair that has this id, and spoils its posting.
 fn accept_with(edit db: State, id: Str, spoil: fn(edit Posting)) {
   if db.sets.has(id) {
