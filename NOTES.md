@@ -12,7 +12,6 @@ The brief doesn't settle these. Each has the answer that the app gives today.
 - **Are B0142 and B-0142 one ticket?** No, so both could be handed in and paid. They could be made the same, if no pad tells them apart.
 - **What becomes of a leaver's returned entries?** They stay, since only their artist can withdraw them. A returned set keeps its number from being used, and a returned repair keeps its set from being withdrawn or renumbered. An owner could be allowed to withdraw them.
 - **Does a leaver still lose shares?** Yes, so a month's pay can be below zero, and that isn't carried forward.
-- **Should months be closed one at a time?** Closing one closes the earlier ones without showing them, even if their figures have just changed.
 - **May people change their names freely?** Yes, to any that's free, and closed months then show the new name. So one artist could take a name that another was paid under. Renaming could be left to owners.
 - **Is there a limit on what one artist can have waiting?** No, and the owner returns entries one at a time.
 - **Is it all right that amounts give others away?** A repairer's gain shows them the set's commission, and so its artist's rate if they know the price. A set's artist can tell what moved between two colleagues on it. Hiding these would mean hiding people's own earnings or shares.
@@ -26,6 +25,7 @@ Money
 - No ticket is paid twice, and a repair stays on the ticket that it was entered on.
 - An accepted entry never changes, and nor does a line of anyone's earnings.
 - Once the owner has closed a month, its figures never change.
+- No month that has pay in it is closed except by closing that very month.
 
 People
 - Only people whom an owner has invited can sign in. A visitor sees nothing.
@@ -47,6 +47,6 @@ People
 - A repair can be handed in before its set is accepted, but not accepted. A set that has a repair can't be withdrawn or given another ticket number.
 - Redoing a finger that you already hold moves no money.
 - Work counts in the month that it was done. If that's closed, it counts on the first day of the next open month.
-- A month can be closed once it has ended. That closes the earlier ones too, and can't be undone.
+- A month can be closed once it has ended. That can't be undone. It's refused while an earlier open month has a row on its payroll, even one of ¥0, and the payroll then links to the earliest such month in place of offering to close. Earlier months with no rows close along with it, whatever is waiting in them.
 - Nobody can be invited under, or change to, a name that someone else has. Case, width, spaces and unseen characters don't make a name different. An owner whom the settings add is called Owner, or Owner 2 and so on if that's taken.
 - An invitation can't be withdrawn once that person's pay has been adjusted. Their account can be disabled.

@@ -74,6 +74,7 @@ fn Twins.compare_payroll(self, month: YearMonth) {
   expect shown.rows.map(it => (it.artist, it.id, it.totals)).sorted_by(it => it.0)
     == rows.sorted_by(it => it.0)
   expect (shown.has_ended, shown.is_closed) == (@model.has_ended(month), @model.is_closed(month))
+  expect shown.to_close_first == @model.to_close_before(month)
   expect shown.waiting_count == @waiting_in(month).size
 
   download = @users[owner].get("/downloads/payroll/{month}").body.replace(`"`, "")

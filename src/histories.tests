@@ -29,7 +29,7 @@ table Step       | weight: F64 | may_be_refused: Bool {
   hand_in_set    | 3.0         | true
   hand_in_repair | 8.0         | true
   correct        | 4.0         | true
-  withdraw       | 1.5         | true
+  withdraw       | 2.5         | true
   accept         | 8.0         | true
   send_back      | 2.5         | true
   change_terms   | 1.0         | false

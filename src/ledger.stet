@@ -28,12 +28,20 @@ pub spec fn paid_to(artist_id: Str, lines: [Private<Line>]) -> Int {
   lines.sum(line => line.read(read_as(artist_id))?.yen else 0)
 }
 
-pub data PostingIndexes { set: store.Index<Text>, month: store.Index<time.Date> }
+pub data PostingIndexes {
+  set: store.Index<Text>,
+  month: store.Index<time.Date>,
+  paid_on: store.Index<Int>,
+}
 
 pub PostingIndexes is store.Indexes<Text, Posting> {
   fn add_keys(edit self, _id: Text, posting: Posting) {
     @set.add(posting.set_id)
     @month.add(posting.counts_on.with_day(1))
+
+    // A repair that moves no money has no lines, and so puts nobody on the payroll. The key is a
+    // number, since a proof can't follow a range of dates.
+    if not posting.lines.is_empty() { @paid_on.add(posting.counts_on.day_number()) }
   }
 }
 

@@ -16,6 +16,7 @@ pub data Payroll {
   month: time.YearMonth,
   has_ended: Bool,
   is_closed: Bool,
+  to_close_first: time.YearMonth?,
   waiting_count: Int,
   rows: List<PayRow>,
 }
@@ -24,16 +25,21 @@ export query for_month(staff: Staff, db: State, now: Now, chosen: time.YearMonth
   payroll(db, staff, now, chosen else tokyo.date(now).year_month())
 }
 
-// This closes any earlier months too.
+// This closes any earlier months too, so long as their payrolls are empty.
 export mutation close(staff: Staff, edit db: State, now: Now, seen: Seen<Payroll>) {
   current = payroll(db, staff, now, seen.value.month)
   if not current.has_ended {
     fail calls.invalid("A month can't be closed until it has ended.")
   }
 
-  next_day =
-    current.month.last_day().plus_days(1) else panic("a month that has ended isn't the last")
+  next_month = current.month.plus_months(1) else panic("a month that has ended isn't the last")
+  next_day = next_month.first_day()
   if next_day <= db.open_from { fail calls.invalid("That month has already been closed.") }
+  if current.to_close_first is some(earlier) {
+    name = "{time.month_names[earlier.month - 1]} {earlier.year}"
+    fail calls.invalid("{name} has pay in it, so close that month first.")
+  }
+
   seen.check_unchanged(current)
   db.open_from = next_day
 }
@@ -43,6 +49,7 @@ fn payroll(db: State, staff: Staff, now: Moment, month: time.YearMonth) -> Payro
     month,
     has_ended: month.last_day() < tokyo.date(now),
     is_closed: db.is_closed(month),
+    to_close_first: db.to_close_before(month),
     waiting_count: db.sets_waiting_for(month).size + db.repairs_waiting_for(month).size,
     rows: rows_for(db, staff, month),
   }

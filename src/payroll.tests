@@ -3,10 +3,12 @@ import server/scenarios { TestClient, move_clock }
 import ./account { artist, signed_in }
 import ./adjustments
 import ./helpers {
-  accept, accept_all, earned, go_back_to_january_8, hand_in, hand_in_on, march, month_of, on, redo,
+  accept, accept_all, dated_set, redo_on, earned, go_back_to_january_8, hand_in, hand_in_on, march,
+  month_of, on, redo,
 }
 import ./main { play }
 import ./people { invited }
+import ./sets
 
 test "the owner reads the payroll, closes it, and opens an artist's statement"
     with scenarios, test_tabs {
@@ -117,6 +119,20 @@ test "a month isn't closed while an earlier open one has a row, even of ¥0"
     accept(owner, waiting_id)
     expect aoi.send(Server.earnings.statement(none, none)).lines.map(it => (it.day, it.yen))
       == [(on("2027-01-01"), 4_000)]
+  })
+}
+
+test "a set that earns ¥0 has a row, and a repair that moves no money has none" with scenarios {
+  play(() => {
+    (owner, aoi) = (signed_in("owner"), artist("aoi"))
+    set_id = hand_in_on(aoi, "1", "2026-12-31")
+    _ = redo_on(aoi, set_id, [:left_ring], "2027-01-01")
+    accept_all(owner)
+    close_month(owner, "2026-12")
+    expect owner.send(Server.payroll.for_month(none)).to_close_first is none
+
+    accept(owner, aoi.send(Server.sets.hand_in(dated_set("2", "2027-01-31", price: 1))))
+    expect close_month(owner, "2027-02") fails e and e.message.contains("January 2027")
   })
 }
 

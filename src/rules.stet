@@ -106,9 +106,10 @@ pub fn no_pay_is_closed_unseen(before: State, after: State) -> Bool {
   if after.open_from == before.open_from { return true }
   after.ledger.all().values().all(posting => {
     posting.lines.is_empty() or not is_closed_in_passing(before, after, posting.counts_on)
-  }) and after.adjustments.all().keys().all(((id, day, _)) => {
-    not after.names.has(id) or not is_closed_in_passing(before, after, day)
   })
+    and after.adjustments.all().keys().all(((id, day, _)) => {
+      not after.names.has(id) or not is_closed_in_passing(before, after, day)
+    })
 }
 
 fn is_closed_in_passing(before: State, after: State, day: time.Date) -> Bool {

@@ -4,7 +4,9 @@ import tasks
 import server/scenarios { move_clock }
 import ./account { artist, signed_in }
 import ./days
-import ./helpers { accept, accept_all, earned, hand_in, march, redo, send_back, set_details }
+import ./helpers {
+  accept, accept_all, earned, hand_in, hand_in_on, march, month_of, redo, send_back, set_details,
+}
 import ./main { play }
 import ./payroll
 import ./repairs
@@ -154,6 +156,23 @@ test "a set that's accepted while its month is being closed never changes a clos
       expect statuses == [if in_march.is_closed { 200 } else { 400 }, 200]
       expect (in_march.rows.size, in_april.rows.size)
         == if in_march.is_closed { (0, 1) } else { (1, 0) }
+    })
+  })
+}
+
+test "a set that's accepted while a later month is being closed is never closed unseen" {
+  play(() => {
+    _ = hand_in_on(artist("aoi"), "101", "2027-01-15")
+    (owner, reading) = (signed_in("owner"), Server.payroll.for_month(month_of("2027-02")))
+    requests = [
+      Server.payroll.close(Seen.of(owner.send(reading))),
+      Server.review.accept_set(Seen.of(owner.send(Server.review.queue()).sets[0])),
+    ]
+    simulate(only: [], () => {
+      statuses = tasks.map_index(2, i => owner.post_call(requests[i]).status())
+      january = owner.send(Server.payroll.for_month(month_of("2027-01")))
+      expect (statuses, january.rows.size)
+        == if january.is_closed { ([200, 200], 0) } else { ([400, 200], 1) }
     })
   })
 }

@@ -101,6 +101,40 @@ pub fn State.losses_from(self, repair_id: Str, repair: Repair) -> List<Loss> {
 
 pub fn State.is_closed(self, month: time.YearMonth) -> Bool { month.last_day() < @open_from }
 
+// The earliest open month before this one that has a row on its payroll.
+pub fn State.to_close_before(self, month: time.YearMonth) -> time.YearMonth? {
+  days = [
+    @first_posted(@open_from, month.first_day()),
+    @first_adjusted(@open_from, month.first_day()),
+  ]
+  days.filter_map(day => day).min().map(day => day.year_month())
+}
+
+fn State.first_posted(self, start: time.Date, end: time.Date) -> time.Date? {
+  claim if result is none {
+    every id: Text {
+      if @ledger.row(id) is some(posting) and start <= posting.counts_on < end {
+        posting.lines.is_empty()
+      }
+    }
+  }
+
+  postings = @ledger.all_by(it => it.paid_on).from(start.day_number()).before(end.day_number())
+  postings.limit(1).values().first()?.counts_on
+}
+
+// The payroll only has rows for people who have a name.
+fn State.first_adjusted(self, start: time.Date, end: time.Date) -> time.Date? {
+  claim if result is none {
+    every key: (Text, time.Date, Text) {
+      if @adjustments.row(key) is not none and start <= key.1 < end { @names.row(key.0) is none }
+    }
+  }
+
+  keys = @adjustments.all().keys().filter(((id, day, _)) => start <= day < end and @names.has(id))
+  keys.map(((_, day, _)) => day).min()
+}
+
 // Work counts on the day that it was done, unless that month has been closed.
 pub fn State.day_to_count(self, done_on: time.Date) -> time.Date {
   if done_on < @open_from { @open_from } else { done_on }

@@ -22,6 +22,14 @@ view PayrollScreen(month: time.YearMonth? = none) at "/payroll" in Shell {
     </hgroup>
     <MonthStepper month={@sheet.month} has_next={@sheet.has_ended}/>
   </header>
+  if @sheet.to_close_first is some(earlier) {
+    <p class="alert">
+      <span>
+        <a href="/payroll?month={earlier}">{locale.date(earlier.first_day(), :month_and_year)}</a>
+        " has pay in it, and has to be closed before this month."
+      </span>
+    </p>
+  }
   <dl class="stats">
     <Stat label="Total to pay">{yen(@sheet.rows.sum(row => row.totals.total))}</Stat>
     <Stat label="Sets accepted">"{@sheet.rows.sum(row => row.totals.set_count)}"</Stat>
@@ -33,7 +41,7 @@ view PayrollScreen(month: time.YearMonth? = none) at "/payroll" in Shell {
     <a class="button" href="/downloads/payroll/{@sheet.month}" download>
       <Icon name={icons.download}/>"Download CSV"
     </a>
-    if @sheet.has_ended and not @sheet.is_closed {
+    if @sheet.has_ended and not @sheet.is_closed and @sheet.to_close_first is none {
       <CloseButton sheet={@sheet} key={"{@sheet.month}"}/>
     }
   </div>
