@@ -42,6 +42,25 @@ test "nor can one that has a prefix, with fewer zeros or another dash" with scen
   })
 }
 
+test "a dash only tells tickets apart when it's between digits" with scenarios {
+  play(() => {
+    go_back_to_january_8()
+    aoi = artist("aoi")
+    taken: List<TicketNumber> = ["B-0142", "7-A", "1-42", "C0142", "142"]
+    for number in taken { _ = hand_in_on(aoi, number, "2027-01-08") }
+
+    repeats: List<(TicketNumber, Text)> = [
+      ("B0142", "B-0142"), ("b 142", "B-0142"), ("Ｂー１４２", "B-0142"), ("7A", "7-A"),
+    ]
+    for (typed, first) in repeats {
+      expect hand_in_on(aoi, typed, "2027-01-08") fails e
+        and e.message == "Ticket {first} has already been handed in."
+    }
+
+    expect aoi.send(Server.days.sheet(none)).sets.map(it => it.details.ticket) == taken
+  })
+}
+
 test "a set can't be handed in before its day" with scenarios {
   play(() => {
     expect artist("aoi").send(Server.sets.hand_in(set_details("101", day: 2))) fails e
