@@ -9,7 +9,6 @@ The brief doesn't settle these. Each has the answer that the app gives today.
 - **What if the owner accepts something by mistake?** It stands, and they add an adjustment to the artist's pay, with a reason. That leaves the set's shares as they were.
 - **Is the price with or without tax?** Commission is on whatever is typed.
 - **May the owner do nails too?** Yes, and then accepts their own entries.
-- **Are B0142 and B-0142 one ticket?** No, so both could be handed in and paid. They could be made the same, if no pad tells them apart.
 - **What becomes of a leaver's returned entries?** They stay, since only their artist can withdraw them. A returned set keeps its number from being used, and a returned repair keeps its set from being withdrawn or renumbered. An owner could be allowed to withdraw them.
 - **Does a leaver still lose shares?** Yes, so a month's pay can be below zero, and that isn't carried forward.
 - **May people change their names freely?** Yes, to any that's free, and closed months then show the new name. So one artist could take a name that another was paid under. Renaming could be left to owners.
@@ -40,7 +39,7 @@ People
 - Days are Tokyo's. A 7-day guarantee on a set from March 1 covers March 1 to March 8.
 - Commission is rounded down to the yen. Each finger gets a tenth, and the yen left over go one each to the fingers from the left little finger on.
 - A set keeps the length of guarantee that it was first handed in with. It takes the artist's rate each time that it's handed in.
-- Ticket numbers that differ only in case, width, spaces, a #, the kind of dash or leading zeros are the same, so B-0142 is b-142. A set that was saved with another's number can't be accepted until one of them is corrected or withdrawn.
+- Ticket numbers that differ only in case, width, spaces, a #, the kind of dash, a dash next to a letter or leading zeros are the same, so B-0142 is b142. A dash between digits counts, so 1-42 isn't 142. A set that was saved with another's number can't be accepted until one of them is corrected or withdrawn. If both have been paid, they stay paid.
 - A search can have up to 200 characters.
 - A set can't be handed in for, or corrected to, a day more than 90 days before today. One that keeps its day can be corrected and accepted at any age. A repair's day only has to be within its guarantee.
 - A price is from ¥1 to ¥1,000,000.

@@ -26,7 +26,7 @@ test "a ticket is found by its number or its customer, however they're typed"
     expect tab.texts(css("td .badge")) == ["7 days left", "1 day left", "Ended"]
 
     searches: List<(Text, Text)> = [
-      ("１２", "12 112"), ("b-7", "B-007"), ("#0012", "12"), ("田中花", "B-007"),
+      ("１２", "12 112"), ("b-7", "B-007"), ("B7", "B-007"), ("#0012", "12"), ("田中花", "B-007"),
       ("yui SATO", "112 12"), ("sakura", "B-007"), ("aoi", "112 12"),
     ]
     for (typed, numbers) in searches {

@@ -23,14 +23,32 @@ fn is_dash(letter: Char) -> Bool {
 // after a prefix.
 pub fn key(number: Str) -> Text {
   var kept = "", is_in_number = false
-  tidied = tidy(number)
-  for letter in tidied.chars {
+  joined = without_dashes_by_letters(tidy(number))
+  for letter in joined.chars {
     if letter == '0' and not is_in_number { continue }
     is_in_number = letter.is_digit()
     kept.push_char(letter)
   }
 
   kept
+}
+
+// Several dashes in a row all go, if there's a letter at either end of them.
+fn without_dashes_by_letters(number: Str) -> Text {
+  var kept = "", dashes = "", is_after_letter = false
+  for character in number.chars {
+    if character == '-' {
+      if not is_after_letter { dashes.push('-') }
+      continue
+    }
+
+    is_after_letter = unicode.is_letter(character)
+    if not is_after_letter { kept.add(dashes) }
+    dashes.clear()
+    kept.push_char(character)
+  }
+
+  kept + dashes
 }
 
 expect tidy(" #b-0142 ") == "B-0142"
