@@ -2,7 +2,7 @@ import calls { Seen }
 import test_tabs { css }
 import server/scenarios { move_clock }
 import ./account { signed_in }
-import ./helpers { accept_all, earned, hand_in, march }
+import ./helpers { accept_all, earned, go_back_to_january_8, hand_in, march }
 import ./main { play }
 import ./payroll
 import ./people { id_of, invited }
@@ -28,6 +28,17 @@ test "an adjustment changes an artist's pay, and leaves the set's shares alone"
     expect tab.texts(css(".stats dd")) == ["¥3,600", "1", "¥0", "0"]
     tab.click("Previous month")
     expect tab.is_visible("Nothing has been accepted for this month.")
+  })
+}
+
+test "only an owner is offered Adjust pay" with scenarios, test_tabs {
+  play(() => {
+    go_back_to_january_8()
+    (aoi, aoi_id) = invited("aoi")
+    expect signed_in("owner").open_tab("/payroll/{aoi_id}").is_visible("Adjust pay")
+
+    tab = aoi.open_tab("/payroll/{aoi_id}")
+    expect tab.is_visible("aoi's earnings") and not tab.is_visible("Adjust pay")
   })
 }
 
