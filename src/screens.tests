@@ -9,9 +9,10 @@ import ./entries { RepairDetails }
 import ./helpers { accept_all, hand_in, march, redo, send_back }
 import ./main { play }
 import ./payroll
-import ./people { invited }
+import ./people { id_of, invited }
 import ./repairs
 import ./terms { OwnRate }
+import ./review
 
 with scenarios, test_tabs
 
@@ -218,5 +219,44 @@ test "a ticket on the last day of its guarantee" {
     expect tab.texts(css(".shares div span")) == ["aoi, 5 of 10", "rin, 2 of 10", "mio, 3 of 10"]
     expect tab.texts(css(".shares strong")) == ["¥2,005", "¥803", "¥1,204", "¥4,012"]
     expect tab.is_visible("Commission on ¥10,030")
+  })
+}
+
+test "whatever address an artist types, they're only offered what an artist may do" {
+  set_time_limit(2m)
+  play(() => {
+    work_through_march()
+    (owner, mio) = (signed_in("owner"), signed_in("mio"))
+    set_id = copy owner.send(Server.review.queue()).repairs[0].set_id
+    var addresses: List<Text> = [
+      "/",
+      "/?day=2027-03-31",
+      "/tickets",
+      "/tickets/{set_id}",
+      "/account",
+      "/review",
+      "/salon",
+    ]
+    for path in [
+      "/earnings",
+      "/payroll",
+      "/payroll/{id_of(owner, "mio")}",
+      "/payroll/{id_of(owner, "aoi")}",
+    ] {
+      addresses += [path, "{path}?month=2027-03"]
+    }
+
+    tab = mio.open_tab("/")
+    var offered = Set<Text>()
+    for address in addresses {
+      tab.visit(address)
+
+      // Those in a table's heading only sort it.
+      for label in tab.texts(css("main button:not(thead *)")) { offered.add(label) }
+    }
+
+    // The 1 is a table's page.
+    expect offered.into_list().filter(label => not label.is_blank()).sorted()
+      == ["1", "Change name", "Change password", "Correct", "Hand in", "Hand in repair", "Withdraw"]
   })
 }
