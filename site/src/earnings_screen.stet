@@ -2,6 +2,7 @@
 import locale
 import time
 import extra/data_table
+import ../../src/account
 import ../../src/earnings { Statement, StatementLine, Waiting }
 import ./adjustment_form { AdjustButton }
 import ./daily_chart { DailyChart }
@@ -20,9 +21,10 @@ view ArtistScreen(
   month: time.YearMonth? = none,
 ) at "/payroll/{artist_id}" in Shell {
   live statement = await Server.earnings.statement(artist_id, month)
+  live me = await Server.account.me()
 
   <StatementPage title="{@statement.artist}'s earnings" statement={@statement}>
-    if not @statement.is_closed {
+    if @me.is_owner and not @statement.is_closed {
       <AdjustButton artist_id={artist_id} month={@statement.month}/>
     }
   </StatementPage>
