@@ -1,5 +1,5 @@
 // Steps that many scenes take.
-import calls { Seen }
+import calls { Edit, Seen }
 import time
 import server/scenarios { TestClient, move_clock }
 import ../share/fingers { Finger }
@@ -8,7 +8,8 @@ import ./entries { RepairDetails, SetDetails }
 import ./repairs
 import ./review
 import ./sets
-import ./work { Price, Reason, TicketNumber }
+import ./terms { UsualTerms }
+import ./work { Percent, Price, Reason, TicketNumber }
 
 // A scene begins on March 1, 2027, at 18:00 in Tokyo.
 pub fn march(day: Int) -> time.Date { time.Date.of(2027, 3, day) else panic("no such day") }
@@ -83,6 +84,11 @@ pub fn accept_all(owner: TestClient) {
   queue = owner.send(Server.review.queue())
   for entry in queue.sets { accept(owner, entry.id) }
   for entry in queue.repairs { accept(owner, entry.id) }
+}
+
+pub fn set_usual_rate(owner: TestClient, rate: Percent) {
+  current = owner.send(Server.terms.current())
+  _ = owner.send(Server.terms.change(Edit.of(current, UsualTerms { ..current, rate })))
 }
 
 pub fn month_of(month: Str) -> time.YearMonth { on("{month}-01").year_month() }

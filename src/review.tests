@@ -2,7 +2,9 @@ import calls { Edit }
 import test_tabs { css }
 import server/scenarios { move_clock, stored_rows, wait }
 import ./account { artist, signed_in }
-import ./helpers { accept, hand_in, redo, set_details }
+import ./helpers {
+  accept, earned, go_back_to_january_8, hand_in, hand_in_on, redo, set_details, set_usual_rate,
+}
 import ./main { play }
 import ./sets
 
@@ -20,6 +22,17 @@ test "a set is paid once, and only when an owner accepts it" with scenarios {
     owner.send(accepting)
     expect owner.send(accepting) fails e and e.message == "That has already been accepted."
     expect stored_rows("ledger").size == 1
+  })
+}
+
+test "an owner's own set is paid at the rate that it was handed in with" with scenarios {
+  play(() => {
+    go_back_to_january_8()
+    owner = signed_in("owner")
+    id = hand_in_on(owner, "1", "2027-01-08")
+    set_usual_rate(owner, 100)
+    accept(owner, id)
+    expect earned([owner], "2027-01") == [4_000]
   })
 }
 

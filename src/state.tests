@@ -354,6 +354,26 @@ test "an artist can't choose a set's rate or guarantee" {
   expect broken_from(raised, "aoi", db => db.sets.put(id, usual)).contains("its artist's rate")
 }
 
+test "an owner's own set can't be given another rate as it's accepted" {
+  own = NailSet {
+    ..aois_set(:waiting),
+    artist_id: "owner",
+    fee: Private("owner", Fee { price: 10_000, rate: 40 }),
+  }
+
+  var before = State { ..sample(), terms: Terms { rate: 100 } }
+  before.sets.put("new", own)
+  for rate in [40, 100] {
+    rule = broken_from(before, "owner", db => {
+      fee = Private("owner", Fee { price: 10_000, rate })
+      db.sets.put("new", NailSet { ..own, fee, status: :accepted })
+      db.ledger.insert("new", posting("owner", "new", 100 * rate))
+    })
+
+    expect if rate == 40 { rule == "" } else { rule.contains("changes nothing that was handed in") }
+  }
+}
+
 test "a price, a rate or an adjustment isn't saved for a colleague to read" {
   open_to_mio = NailSet {
     ..aois_set(:returned("No.")),
