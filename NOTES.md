@@ -22,6 +22,7 @@ Money
 - No money moves between artists until the owner accepts the repair, and a set earns nothing until it's accepted.
 - A repair never extends the guarantee, and none is accepted for a day outside it.
 - No ticket is paid twice, and a repair stays on the ticket that it was entered on.
+- Accepting or returning an entry changes nothing that was handed in.
 - An accepted entry never changes, and nor does a line of anyone's earnings.
 - Once the owner has closed a month, its figures never change.
 - No month that has pay in it is closed except by closing that very month.

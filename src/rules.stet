@@ -33,6 +33,19 @@ pub fn only_own_work_is_written(before: State, after: State, user_id: Str) -> Bo
   own_sets and own_repairs
 }
 
+// An entry that changes and isn't then waiting has just been accepted or returned.
+pub fn decisions_only_change_status(before: State, after: State) -> Bool {
+  same_sets = after.sets.all_changes(before.sets, (_, was, now) => {
+    set = now else return true
+    set.status is :waiting or (was is some(earlier) and set == NailSet { ..earlier, status: set.status })
+  })
+
+  same_sets and after.repairs.all_changes(before.repairs, (_, was, now) => {
+    repair = now else return true
+    repair.status is :waiting or (was is some(earlier) and repair == Repair { ..earlier, status: repair.status })
+  })
+}
+
 // A set that shares its number can only be returned, withdrawn or given another.
 pub fn tickets_are_used_once(before: State, after: State) -> Bool {
   after.sets.all_changes(before.sets, (_, _, saved) => {
@@ -48,7 +61,8 @@ pub fn guarantees_are_kept(before: State, after: State) -> Bool {
   })
 }
 
-// A set that changes and is then waiting has just been handed in.
+// A set that changes and is then waiting has just been handed in. `decisions_only_change_status`
+// keeps that rate from then on.
 pub fn sets_take_their_rates(before: State, after: State) -> Bool {
   after.sets.all_changes(before.sets, (_, _, saved) => {
     set = saved else return true

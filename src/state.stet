@@ -219,6 +219,12 @@ pub State is saved_state.Stored {
     )
     proved require is_final
 
+    as_handed_in = tx.keeps_rule(
+      "accepting or returning an entry changes nothing that was handed in",
+      rules.decisions_only_change_status(before, after),
+    )
+    proved require as_handed_in
+
     same_guarantee = tx.keeps_rule(
       "a set keeps the guarantee that the salon gave when it was first handed in",
       rules.guarantees_are_kept(before, after),

@@ -374,6 +374,56 @@ test "an owner's own set can't be given another rate as it's accepted" {
   }
 }
 
+test "no part of an entry changes as it's accepted or returned, whoever's it is" {
+  (artist_id, status) = (each("aoi", "owner"), each(Status.accepted, Status.returned("No.")))
+  set = NailSet {
+    ..aois_set(:waiting),
+    artist_id,
+    fee: Private(artist_id, Fee { price: 10_000, rate: 40 }),
+  }
+
+  repair = Repair { ..mios_repair("paid", 8), artist_id }
+  var before = sample()
+  before.sets.put("new", set)
+  before.repairs.put("in time", repair)
+  rule: Text = if artist_id == "owner" {
+    "changes nothing that was handed in"
+  } else {
+    "only its artist"
+  }
+
+  for altered in [
+    NailSet { ..set, ticket: "02" },
+    NailSet { ..set, customer: "Emi" },
+    NailSet { ..set, design: "French" },
+    NailSet { ..set, done_on: march(2) },
+    NailSet { ..set, guarantee_days: 8 },
+    NailSet { ..set, fee: Private(artist_id, Fee { price: 20_000, rate: 40 }) },
+    NailSet { ..set, fee: Private(artist_id, Fee { price: 10_000, rate: 100 }) },
+    NailSet { ..set, handed_in_at: march(1).start_of_day() },
+  ] {
+    expect broken_from(before, "owner", db => db.sets.put("new", NailSet { ..altered, status }))
+      .contains(rule)
+  }
+
+  for altered in [
+    Repair { ..repair, set_id: "new" },
+    Repair { ..repair, done_on: march(7) },
+    Repair { ..repair, fingers: [:left_ring, :left_thumb] },
+    Repair { ..repair, note: "Lifting" },
+    Repair { ..repair, handed_in_at: march(1).start_of_day() },
+  ] {
+    expect broken_from(before, "owner", db => db.repairs.put("in time", Repair {
+      ..altered,
+      status,
+    })).contains(rule)
+  }
+
+  // Nor does an entry skip being handed in.
+  expect broken_from(before, "owner", db => db.repairs.put("more", Repair { ..repair, status }))
+    .contains(rule)
+}
+
 test "a price, a rate or an adjustment isn't saved for a colleague to read" {
   open_to_mio = NailSet {
     ..aois_set(:returned("No.")),
