@@ -1,0 +1,130 @@
+// What an owner can do with the returned entries of someone whose account is disabled.
+import calls { Edit, Seen }
+import server/scenarios { TestClient }
+import ./account { artist, signed_in }
+import ./days
+import ./entries { RepairEntry, SetEntry }
+import ./helpers {
+  accept, dated_set, earned, go_back_to_january_8, hand_in_on, month_of, on, redo_on, send_back,
+  set_usual_rate,
+}
+import ./main { play }
+import ./payroll
+import ./people { invited }
+import ./repairs
+import ./review
+import ./sets
+import ./tickets
+
+with scenarios
+
+fn set_on(user: TestClient, day: Str) -> Seen<SetEntry> {
+  Seen.of(user.send(Server.days.sheet(on(day))).sets[0])
+}
+
+fn repair_of(viewer: TestClient, set_id: Str) -> Seen<RepairEntry> {
+  Seen.of(viewer.send(Server.tickets.one(set_id)).repairs[0])
+}
+
+fn january_pay(owner: TestClient) -> List<(Text, Int)> {
+  rows = owner.send(Server.payroll.for_month(month_of("2027-01"))).rows
+  rows.map(row => (row.artist, row.totals.total)).sorted()
+}
+
+test "a leaver's returned set is accepted at its own rate, and then a colleague's repair" {
+  play(() => {
+    go_back_to_january_8()
+    (owner, (rin, rin_id), mio) = (signed_in("owner"), invited("rin"), artist("mio"))
+    set_id = hand_in_on(rin, "5", "2027-01-05")
+    send_back(owner, set_id)
+    repair_id = redo_on(mio, set_id, [:left_ring, :left_thumb, :right_ring], "2027-01-07")
+    seen = set_on(rin, "2027-01-05")
+    owner.send(Server.people.set_disabled(rin_id, true))
+    set_usual_rate(owner, 50)
+
+    expect owner.send(Server.sets.withdraw(seen)) fails e
+      and e.message.contains("A repair has been entered")
+    owner.send(Server.review.accept_set(seen))
+    accept(owner, repair_id)
+    expect january_pay(owner) == [("mio", 1_200), ("rin", 2_800)]
+  })
+}
+
+test "only an owner withdraws a leaver's returned entries, which frees their tickets" {
+  play(() => {
+    go_back_to_january_8()
+    (owner, (rin, rin_id), aoi, mio) =
+      (signed_in("owner"), invited("rin"), artist("aoi"), artist("mio"))
+    accept(owner, hand_in_on(rin, "1", "2027-01-04"))
+    send_back(owner, hand_in_on(rin, "6", "2027-01-08"))
+    aois_id = hand_in_on(aoi, "7", "2027-01-08")
+    send_back(owner, redo_on(rin, aois_id, [:left_ring], "2027-01-08"))
+    (set, repair) = (set_on(rin, "2027-01-08"), repair_of(owner, aois_id))
+    owner.send(Server.people.set_disabled(rin_id, true))
+
+    withdrawals = [Server.sets.withdraw(set), Server.repairs.withdraw(repair)]
+    for call in withdrawals[..]
+        + [Server.review.accept_set(set), Server.review.accept_repair(repair)] {
+      expect mio.send(call) fails e and e.kind is :forbidden
+    }
+
+    for call in withdrawals { owner.send(call) }
+    expect january_pay(owner) == [("rin", 4_000)]
+    renumbering = Edit.of(dated_set("7", "2027-01-08"), dated_set("6", "2027-01-08"))
+    expect aoi.send(Server.sets.correct(aois_id, renumbering)).ticket == "6"
+  })
+}
+
+test "once their account is enabled again, a returned set is its artist's alone" {
+  play(() => {
+    go_back_to_january_8()
+    (owner, (rin, rin_id), (other_owner, _)) =
+      (signed_in("owner"), invited("rin"), invited("ann", :owner))
+    id = hand_in_on(rin, "5", "2027-01-08")
+    send_back(owner, id)
+    seen = set_on(rin, "2027-01-08")
+    owner.send(Server.people.set_disabled(rin_id, true))
+    other_owner.send(Server.people.set_disabled(rin_id, false))
+
+    expect owner.send(Server.review.accept_set(seen)) fails e
+      and e.message.contains("with its artist")
+    expect owner.send(Server.sets.withdraw(seen)) fails e and e.kind is :forbidden
+    change = Edit.of(seen.value.details, dated_set("5", "2027-01-08", 9_000))
+    expect signed_in("rin").send(Server.sets.correct(id, change)).price == 9_000
+  })
+}
+
+test "an owner still can't edit a leaver's entry, return it again, or withdraw one that's waiting" {
+  play(() => {
+    (owner, (rin, rin_id)) = (signed_in("owner"), invited("rin"))
+    id = hand_in_on(rin, "5", "2027-03-01")
+    repair_id = redo_on(rin, id, [:left_ring], "2027-03-01")
+    is_returned = each(true, false)
+    if is_returned {
+      send_back(owner, id)
+      send_back(owner, repair_id)
+    }
+
+    (set, repair) = (set_on(rin, "2027-03-01"), repair_of(owner, id))
+    owner.send(Server.people.set_disabled(rin_id, true))
+    expect owner.send(
+      Server.sets.correct(id, Edit.of(set.value.details, set.value.details))
+    ) fails e and e.kind is :forbidden
+    expect owner.send(
+      Server.repairs.correct(repair_id, Edit.of(repair.value.details, repair.value.details))
+    ) fails e and e.kind is :forbidden
+
+    if is_returned {
+      for call in [
+        Server.review.return_set(set, "No."),
+        Server.review.return_repair(repair, "No."),
+      ] {
+        expect owner.send(call) fails e and e.message.contains("has been returned")
+      }
+    } else {
+      for call in [Server.sets.withdraw(set), Server.repairs.withdraw(repair)] {
+        expect owner.send(call) fails e and e.kind is :forbidden
+      }
+    }
+  })
+}
