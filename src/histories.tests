@@ -4,7 +4,7 @@ import calls { Edit, Seen }
 import json
 import random { Rng }
 import time { Date, YearMonth }
-import server/scenarios { Reply, TestClient, kill, move_clock, start }
+import server/scenarios { Call, Reply, TestClient, kill, move_clock, start }
 import ../share/fingers { Finger }
 import ./account { signed_in }
 import ./adjustments
@@ -25,19 +25,21 @@ import ./work { TicketNumber }
 
 with scenarios
 
-table Step       | weight: F64 | may_be_refused: Bool {
-  hand_in_set    | 3.0         | true
-  hand_in_repair | 8.0         | true
-  correct        | 4.0         | true
-  withdraw       | 2.5         | true
-  accept         | 8.0         | true
-  send_back      | 2.5         | true
-  change_terms   | 1.0         | false
-  set_own_rate   | 1.0         | false
-  adjust         | 2.0         | true
-  close          | 1.5         | true
-  wait           | 1.5         | false
-  restart        | 1.0         | false
+table Step         | weight: F64 | may_be_refused: Bool {
+  hand_in_set      | 3.0         | true
+  hand_in_repair   | 8.0         | true
+  correct          | 4.0         | true
+  withdraw         | 2.5         | true
+  accept           | 8.0         | true
+  send_back        | 4.0         | true
+  accept_leavers   | 2.0         | true
+  withdraw_leavers | 2.0         | true
+  change_terms     | 1.0         | false
+  set_own_rate     | 1.0         | false
+  adjust           | 2.0         | true
+  close            | 1.5         | true
+  wait             | 1.5         | false
+  restart          | 1.0         | false
 }
 
 test "the whole salon matches a plain model" (seed: u32) {
@@ -124,6 +126,17 @@ fn take_step(edit twins: Twins, edit rng: Rng, step: Step) -> Outcome? {
           some_repair(twins.model, edit rng, entry.number, artist, twins.model.original(entry))
       })
     }
+    :accept_leavers | :withdraw_leavers => {
+      returned = twins.model.live().filter(it => it.stage is :returned)
+      entry = try recent(edit rng, if rng.chance(0.25) { twins.model.live() } else { returned })
+      leaver = if entry.artist == owner or rng.chance(0.15) {
+        rng.below(owner)
+      } else {
+        entry.artist
+      }
+
+      act_while_disabled(edit twins, leaver, entry, step is :accept_leavers)
+    }
     :change_terms => {
       chosen = UsualTerms {
         rate: some_rate(edit rng),
@@ -208,36 +221,63 @@ fn correct(edit twins: Twins, was: Entry, entry: Entry) -> Outcome {
 }
 
 fn withdraw(edit twins: Twins, artist: Int, entry: Entry) -> Outcome {
-  user = copy twins.users[artist]
-  call = match entry.work {
+  (withdrawal(twins, artist, entry).send(), twins.model.withdraw(artist, entry.number))
+}
+
+fn withdrawal(twins: Twins, artist: Int, entry: Entry) -> Call {
+  user = twins.users[artist]
+  user.new_call(match entry.work {
     :set(_) => Server.sets.withdraw(Seen.of(shown_set(twins, entry)))
     :repair(_) => Server.repairs.withdraw(Seen.of(shown_repair(twins, user, entry)))
-  }
-
-  (user.post_call(call), twins.model.withdraw(artist, entry.number))
+  })
 }
 
 fn decide(edit twins: Twins, entry: Entry, accepts: Bool) -> Outcome {
-  office = copy twins.users[owner]
-  call = if entry.work is :set(_) {
-    seen = Seen.of(shown_set(twins, entry))
-    if accepts { Server.review.accept_set(seen) } else { Server.review.return_set(seen, "No.") }
-  } else {
-    seen = Seen.of(shown_repair(twins, office, entry))
-    if accepts {
-      Server.review.accept_repair(seen)
-    } else {
-      Server.review.return_repair(seen, "No.")
-    }
-  }
-
   is_allowed = if accepts {
     twins.model.accept(entry.number)
   } else {
     twins.model.send_back(entry.number)
   }
 
-  (office.post_call(call), is_allowed)
+  (decision(twins, entry, accepts).send(), is_allowed)
+}
+
+fn decision(twins: Twins, entry: Entry, accepts: Bool) -> Call {
+  office = twins.users[owner]
+  office.new_call(
+    if entry.work is :set(_) {
+      seen = Seen.of(shown_set(twins, entry))
+      if accepts { Server.review.accept_set(seen) } else { Server.review.return_set(seen, "No.") }
+    } else {
+      seen = Seen.of(shown_repair(twins, office, entry))
+      if accepts {
+        Server.review.accept_repair(seen)
+      } else {
+        Server.review.return_repair(seen, "No.")
+      }
+    }
+  )
+}
+
+// The account is enabled again afterward, so that its artist's screens can still be compared.
+fn act_while_disabled(edit twins: Twins, leaver: Int, entry: Entry, accepts: Bool) -> Outcome {
+  office = copy twins.users[owner]
+  call = if accepts { decision(twins, entry, accepts) } else { withdrawal(twins, owner, entry) }
+  office.send(Server.people.set_disabled(twins.user_ids[leaver], true))
+  twins.model.disabled = leaver
+
+  is_allowed = if accepts {
+    twins.model.accept(entry.number)
+  } else {
+    twins.model.withdraw(owner, entry.number)
+  }
+
+  reply = call.send()
+
+  office.send(Server.people.set_disabled(twins.user_ids[leaver], false))
+  twins.model.disabled = none
+  twins.users[leaver] = signed_in(names[leaver])
+  (reply, is_allowed)
 }
 
 fn shown_set(twins: Twins, entry: Entry) -> SetEntry {

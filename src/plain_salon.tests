@@ -34,6 +34,7 @@ pub data Salon {
   own_rates: List<Int?> = [none, none, none, none],
   guarantee_days: Int = 7,
   last_closed: YearMonth? = none,
+  disabled: Int? = none,  // the artist whose account is disabled
 }
 
 // ## Changes. Each one that may be refused returns whether it was made.
@@ -68,7 +69,8 @@ pub fn Salon.hand_in(edit self, take entry: Entry) -> Bool {
 }
 
 pub fn Salon.withdraw(edit self, artist: Int, number: Int) -> Bool {
-  if not @may_change(artist, number) or not @repairs_of(number).is_empty() { return false }
+  may_withdraw = @may_change(artist, number) or (artist == owner and @left_behind().has(@entries[number]))
+  if not may_withdraw or not @repairs_of(number).is_empty() { return false }
   @entries[number].stage = :withdrawn
   true
 }
@@ -82,7 +84,7 @@ pub fn Salon.send_back(edit self, number: Int) -> Bool {
 pub fn Salon.accept(edit self, number: Int) -> Bool {
   entry = copy @entries[number]
   (artist, day) = (entry.artist, @counts_on(entry))
-  if entry.stage is not :waiting { return false }
+  if entry.stage is not :waiting and not @left_behind().has(entry) { return false }
 
   if entry.work is :set(set) {
     @pay.push(Pay { artist, day, source: :set, yen: commission(set), entry: number })
@@ -118,6 +120,10 @@ pub fn Salon.live(self) -> List<Entry> { @entries.filter(entry => entry.stage is
 pub fn Salon.waiting(self) -> List<Entry> { @entries.filter(entry => entry.stage is :waiting) }
 pub fn Salon.rate_of(self, artist: Int) -> Int { @own_rates[artist] else @usual_rate }
 pub fn Salon.has_ended(self, month: YearMonth) -> Bool { month < @today.year_month() }
+
+pub fn Salon.left_behind(self) -> List<Entry> {
+  @entries.filter(entry => entry.stage is :returned and @disabled == entry.artist)
+}
 
 pub fn Salon.is_closed(self, month: YearMonth) -> Bool {
   @last_closed is some(last) and month <= last
