@@ -9,7 +9,6 @@ The brief doesn't settle these. Each has the answer that the app gives today.
 - **What if the owner accepts something by mistake?** It stands, and they add an adjustment to the artist's pay, with a reason. That leaves the set's shares as they were.
 - **Is the price with or without tax?** Commission is on whatever is typed.
 - **May the owner do nails too?** Yes, and then accepts their own entries.
-- **What becomes of a leaver's returned entries?** They stay, since only their artist can withdraw them. A returned set keeps its number from being used, and a returned repair keeps its set from being withdrawn or renumbered. An owner could be allowed to withdraw them.
 - **Does a leaver still lose shares?** Yes, so a month's pay can be below zero, and that isn't carried forward.
 - **May people change their names freely?** Yes, to any that's free, and closed months then show the new name. So one artist could take a name that another was paid under. Renaming could be left to owners.
 - **Is there a limit on what one artist can have waiting?** No, and the owner returns entries one at a time.
@@ -29,7 +28,8 @@ Money
 
 People
 - Only people whom an owner has invited can sign in. A visitor sees nothing.
-- An artist hands in work in their own name only, and never for a day that hasn't come. Only they can correct or withdraw it.
+- An artist hands in work in their own name only, and never for a day that hasn't come. Only they can correct it.
+- Only its artist can withdraw an entry, except that an owner can withdraw a returned one while its artist's account is disabled.
 - Only an owner accepts or returns entries, sets the terms, adjusts pay, closes a month or manages people.
 - Every artist can look up any ticket: its customer, design and guarantee, and who worked on each finger.
 - An artist sees only their own prices, rate and earnings, and how their own sets are shared out. An owner sees everyone's.
@@ -45,6 +45,7 @@ People
 - A set can't be handed in for, or corrected to, a day more than 90 days before today. One that keeps its day can be corrected and accepted at any age. A repair's day only has to be within its guarantee.
 - A price is from ¥1 to ¥1,000,000.
 - A repair can be handed in before its set is accepted, but not accepted. A set that has a repair can't be withdrawn or given another ticket number.
+- While someone's account is disabled, an owner can accept their returned entries as they stand, or withdraw them, under the usual rules for each. That goes by the account when the owner acts.
 - Redoing a finger that you already hold moves no money.
 - Work counts in the month that it was done. If that's closed, it counts on the first day of the next open month.
 - A month can be closed once it has ended. That can't be undone. It's refused while an earlier open month has a row on its payroll, even one of ¥0, and the payroll then links to the earliest such month in place of offering to close. Earlier months with no rows close along with it, whatever is waiting in them.

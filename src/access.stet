@@ -3,6 +3,7 @@
 import calls
 import time
 import server/backend { Staff, User }
+import server/members { Members }
 import server/private_rows { Private }
 import ./roles
 import ./state { State }
@@ -37,6 +38,16 @@ fn check_may_change(user: User, artist_id: Str, status: Status) {
   if status is :accepted {
     fail calls.invalid("That has been accepted, so it can't be changed.")
   }
+}
+
+// A leaver can't sign in to deal with what has been returned to them, so an owner may.
+pub fn is_left_behind(accounts: Members, artist_id: Str, status: Status) -> Bool {
+  status is :returned(_) and accounts.get(artist_id)?.disabled == true
+}
+
+fn check_may_withdraw(accounts: Members, user: User, artist_id: Str, status: Status) {
+  if roles.is_owner(user.role) and is_left_behind(accounts, artist_id, status) { return }
+  check_may_change(user, artist_id, status)
 }
 
 pub fn count_to_review(db: State, user: User) -> Int {
@@ -78,6 +89,12 @@ pub fn set_to_change(db: State, user: User, id: Str) -> NailSet {
   saved
 }
 
+pub fn set_to_withdraw(db: State, accounts: Members, user: User, id: Str) -> NailSet {
+  saved = set(db, user, id)
+  check_may_withdraw(accounts, user, saved.artist_id, saved.status)
+  saved
+}
+
 pub fn fee(user: User, saved: NailSet) -> Fee {
   visible(user, saved.fee) else fail calls.forbidden("That's another artist's set.")
 }
@@ -102,6 +119,12 @@ pub fn repair(db: State, _user: User, id: Str) -> Repair {
 pub fn repair_to_change(db: State, user: User, id: Str) -> Repair {
   saved = repair(db, user, id)
   check_may_change(user, saved.artist_id, saved.status)
+  saved
+}
+
+pub fn repair_to_withdraw(db: State, accounts: Members, user: User, id: Str) -> Repair {
+  saved = repair(db, user, id)
+  check_may_withdraw(accounts, user, saved.artist_id, saved.status)
   saved
 }
 

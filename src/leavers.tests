@@ -1,5 +1,6 @@
 // What an owner can do with the returned entries of someone whose account is disabled.
 import calls { Edit, Seen }
+import tasks
 import server/scenarios { TestClient }
 import ./account { artist, signed_in }
 import ./days
@@ -126,5 +127,30 @@ test "an owner still can't edit a leaver's entry, return it again, or withdraw o
         expect owner.send(call) fails e and e.kind is :forbidden
       }
     }
+  })
+}
+
+test "a leaver's set that's accepted, withdrawn and given back at once goes just one way" {
+  play(() => {
+    (owner, (rin, rin_id)) = (signed_in("owner"), invited("rin"))
+    send_back(owner, hand_in_on(rin, "5", "2027-01-05"))
+    seen = set_on(rin, "2027-01-05")
+    owner.send(Server.people.set_disabled(rin_id, true))
+    requests = [
+      Server.review.accept_set(seen),
+      Server.sets.withdraw(seen),
+      Server.people.set_disabled(rin_id, false),
+    ]
+    simulate(only: [], () => {
+      statuses = tasks.map_index(3, i => owner.post_call(requests[i]).status())
+      stages = signed_in("rin").send(Server.days.sheet(on("2027-01-05"))).sets.map(it => it.stage)
+      match stages {
+        [] => expect statuses == [404, 200, 200]
+        [:accepted] => expect statuses == [200, 403, 200]
+        else => expect stages == [:returned] and statuses == [400, 403, 200]
+      }
+
+      expect january_pay(owner) == if statuses[0] == 200 { [("rin", 4_000)] } else { [] }
+    })
   })
 }

@@ -69,7 +69,8 @@ pub fn Salon.hand_in(edit self, take entry: Entry) -> Bool {
 }
 
 pub fn Salon.withdraw(edit self, artist: Int, number: Int) -> Bool {
-  may_withdraw = @may_change(artist, number) or (artist == owner and @left_behind().has(@entries[number]))
+  may_withdraw =
+    @may_change(artist, number) or (artist == owner and @left_behind().has(@entries[number]))
   if not may_withdraw or not @repairs_of(number).is_empty() { return false }
   @entries[number].stage = :withdrawn
   true

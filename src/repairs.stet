@@ -36,9 +36,10 @@ export mutation correct(
   repair_entry(db, user, id, repair).details
 }
 
-export mutation withdraw(user: User, edit db: State, seen: Seen<RepairEntry>) {
+export mutation withdraw(user: User, edit db: State, edit tx: Tx, seen: Seen<RepairEntry>) {
   id = seen.value.id
-  seen.check_unchanged(repair_entry(db, user, id, access.repair_to_change(db, user, id)))
+  saved = access.repair_to_withdraw(db, tx.members, user, id)
+  seen.check_unchanged(repair_entry(db, user, id, saved))
   db.repairs.remove(id)
 }
 

@@ -1,6 +1,7 @@
 // The owner accepts or returns what has been handed in. Only accepting writes to the ledger.
 import calls { Seen }
-import server/backend { Staff, User }
+import server/backend { Staff, Tx, User }
+import server/members { Members }
 import ./access
 import ./entries { RepairEntry, SetEntry, repair_entry, set_entry }
 import ./guarantee
@@ -17,28 +18,27 @@ export query queue(staff: Staff, db: State) -> Queue {
   Queue { sets, repairs }
 }
 
-export mutation accept_set(staff: Staff, edit db: State, seen: Seen<SetEntry>) {
-  (id, set) = (seen.value.id, set_to_decide(db, staff, seen))
-  commission = access.fee(User.of_staff(staff), set).commission()
-  settling.accept_set(edit db, id, set, commission)
+export mutation accept_set(staff: Staff, edit db: State, edit tx: Tx, seen: Seen<SetEntry>) {
+  (owner, id) = (User.of_staff(staff), seen.value.id)
+  set = access.set(db, owner, id)
+  check_may_accept(tx.members, set.artist_id, set.status)
+  seen.check_unchanged(set_entry(db, owner, id, set))
+  settling.accept_set(edit db, id, set, access.fee(owner, set).commission())
 }
 
 export mutation return_set(staff: Staff, edit db: State, seen: Seen<SetEntry>, reason: Reason) {
-  set = set_to_decide(db, staff, seen)
-  db.sets.put(seen.value.id, NailSet { ..set, status: :returned(reason) })
-}
-
-fn set_to_decide(db: State, staff: Staff, seen: Seen<SetEntry>) -> NailSet {
-  owner = User.of_staff(staff)
-  set = access.set(db, owner, seen.value.id)
+  (owner, id) = (User.of_staff(staff), seen.value.id)
+  set = access.set(db, owner, id)
   check_waiting(set.status)
-  seen.check_unchanged(set_entry(db, owner, seen.value.id, set))
-  set
+  seen.check_unchanged(set_entry(db, owner, id, set))
+  db.sets.put(id, NailSet { ..set, status: :returned(reason) })
 }
 
-export mutation accept_repair(staff: Staff, edit db: State, seen: Seen<RepairEntry>) {
-  owner = User.of_staff(staff)
-  repair = repair_to_decide(db, staff, seen)
+export mutation accept_repair(staff: Staff, edit db: State, edit tx: Tx, seen: Seen<RepairEntry>) {
+  (owner, id) = (User.of_staff(staff), seen.value.id)
+  repair = access.repair(db, owner, id)
+  check_may_accept(tx.members, repair.artist_id, repair.status)
+  seen.check_unchanged(repair_entry(db, owner, id, repair))
   set = access.set(db, owner, repair.set_id)
   if set.status is not :accepted {
     fail calls.invalid("Accept the set on ticket {set.ticket} before its repair.")
@@ -46,7 +46,7 @@ export mutation accept_repair(staff: Staff, edit db: State, seen: Seen<RepairEnt
 
   // The set's day may have been corrected since the repair was handed in.
   guarantee.check_covers(set, repair.done_on)
-  settling.accept_repair(edit db, seen.value.id, repair, set, access.fee(owner, set).commission())
+  settling.accept_repair(edit db, id, repair, set, access.fee(owner, set).commission())
 }
 
 export mutation return_repair(
@@ -55,16 +55,15 @@ export mutation return_repair(
   seen: Seen<RepairEntry>,
   reason: Reason,
 ) {
-  repair = repair_to_decide(db, staff, seen)
-  db.repairs.put(seen.value.id, Repair { ..repair, status: :returned(reason) })
+  (owner, id) = (User.of_staff(staff), seen.value.id)
+  repair = access.repair(db, owner, id)
+  check_waiting(repair.status)
+  seen.check_unchanged(repair_entry(db, owner, id, repair))
+  db.repairs.put(id, Repair { ..repair, status: :returned(reason) })
 }
 
-fn repair_to_decide(db: State, staff: Staff, seen: Seen<RepairEntry>) -> Repair {
-  owner = User.of_staff(staff)
-  repair = access.repair(db, owner, seen.value.id)
-  check_waiting(repair.status)
-  seen.check_unchanged(repair_entry(db, owner, seen.value.id, repair))
-  repair
+fn check_may_accept(accounts: Members, artist_id: Str, status: Status) {
+  if not access.is_left_behind(accounts, artist_id, status) { check_waiting(status) }
 }
 
 fn check_waiting(status: Status) {

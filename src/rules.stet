@@ -1,6 +1,7 @@
 // The tests behind `State.rules` and `State.invariants`. Each compares the State before a change
 // with the State after it. They may read everyone's private rows, so each returns only a Bool.
 import time
+import server/members { Members }
 import server/private_rows { Private, read_as }
 import ../share/fingers { Finger }
 import ./guarantee
@@ -8,7 +9,7 @@ import ./ledger { Line }
 import ./spelling
 import ./state { State }
 import ./ticket_numbers
-import ./work { NailSet, Repair }
+import ./work { NailSet, Repair, Status }
 
 // The owner reviews and pays people by name.
 pub fn names_tell_people_apart(before: State, after: State) -> Bool {
@@ -18,31 +19,52 @@ pub fn names_tell_people_apart(before: State, after: State) -> Bool {
   })
 }
 
-// All that anyone else may change is the status of work that's waiting.
-pub fn only_own_work_is_written(before: State, after: State, user_id: Str) -> Bool {
+// All that anyone else may change is the status of work that's waiting. An owner may also accept or
+// withdraw what has been returned to a leaver.
+pub fn only_own_work_is_written(
+  before: State,
+  after: State,
+  user_id: Str,
+  is_owner: Bool,
+  accounts: Members,
+) -> Bool {
   own_sets = after.sets.all_changes(before.sets, (_, was, now) => {
     (now is some(decided) and was == NailSet { ..decided, status: :waiting })
       or ((was is none or was?.artist_id == user_id) and (now is none or now?.artist_id == user_id))
+      or (is_owner
+        and was is some(set)
+        and is_returned_to_a_leaver(accounts, set.artist_id, set.status)
+        and (now is none or now == NailSet { ..set, status: :accepted }))
   })
 
   own_repairs = after.repairs.all_changes(before.repairs, (_, was, now) => {
     (now is some(decided) and was == Repair { ..decided, status: :waiting })
       or ((was is none or was?.artist_id == user_id) and (now is none or now?.artist_id == user_id))
+      or (is_owner
+        and was is some(repair)
+        and is_returned_to_a_leaver(accounts, repair.artist_id, repair.status)
+        and (now is none or now == Repair { ..repair, status: :accepted }))
   })
 
   own_sets and own_repairs
+}
+
+fn is_returned_to_a_leaver(accounts: Members, artist_id: Str, status: Status) -> Bool {
+  status is :returned(_) and accounts.get(artist_id) is some(artist) and artist.disabled
 }
 
 // An entry that changes and isn't then waiting has just been accepted or returned.
 pub fn decisions_only_change_status(before: State, after: State) -> Bool {
   same_sets = after.sets.all_changes(before.sets, (_, was, now) => {
     set = now else return true
-    set.status is :waiting or (was is some(earlier) and set == NailSet { ..earlier, status: set.status })
+    set.status is :waiting
+      or (was is some(earlier) and set == NailSet { ..earlier, status: set.status })
   })
 
   same_sets and after.repairs.all_changes(before.repairs, (_, was, now) => {
     repair = now else return true
-    repair.status is :waiting or (was is some(earlier) and repair == Repair { ..earlier, status: repair.status })
+    repair.status is :waiting
+      or (was is some(earlier) and repair == Repair { ..earlier, status: repair.status })
   })
 }
 
@@ -193,11 +215,19 @@ pub fn repairs_are_covered(before: State, after: State) -> Bool {
 }
 
 // Each new posting is for a set or a repair that this very change accepts.
-pub fn moves_are_accepted(before: State, after: State) -> Bool {
+pub fn moves_are_accepted(before: State, after: State, accounts: Members) -> Bool {
   after.ledger.all_changes(before.ledger, (id, _, _) => {
-    (before.sets.get(id)?.status == :waiting and after.sets.get(id)?.status == :accepted)
-      or (before.repairs.get(id)?.status == :waiting and after.repairs.get(id)?.status == :accepted)
+    (before.sets.get(id) is some(set)
+        and is_with_the_owner(accounts, set.artist_id, set.status)
+        and after.sets.get(id)?.status == :accepted)
+      or (before.repairs.get(id) is some(repair)
+        and is_with_the_owner(accounts, repair.artist_id, repair.status)
+        and after.repairs.get(id)?.status == :accepted)
   })
+}
+
+fn is_with_the_owner(accounts: Members, artist_id: Str, status: Status) -> Bool {
+  status is :waiting or is_returned_to_a_leaver(accounts, artist_id, status)
 }
 
 // Each accepted repair has a posting, and each posting has its entry's kind, set and day.

@@ -38,9 +38,9 @@ export mutation correct(
   set_entry(db, user, id, set).details
 }
 
-export mutation withdraw(user: User, edit db: State, seen: Seen<SetEntry>) {
+export mutation withdraw(user: User, edit db: State, edit tx: Tx, seen: Seen<SetEntry>) {
   id = seen.value.id
-  seen.check_unchanged(set_entry(db, user, id, access.set_to_change(db, user, id)))
+  seen.check_unchanged(set_entry(db, user, id, access.set_to_withdraw(db, tx.members, user, id)))
   check_unrepaired(db, id)
   db.sets.remove(id)
 }

@@ -9,7 +9,7 @@ import ./state { State }
 import ./work { NailSet, Repair }
 
 pub fn accept_set(edit db: State, id: Str, set: NailSet, commission: Size) {
-  proved require identical(db.sets.row(id), some(set)) and set.status is :waiting
+  proved require identical(db.sets.row(id), some(set)) and set.status is not :accepted
   proved require commission == dues.commission(set)
   claim if dues.are_paid(old db) { dues.are_paid(db) }
   claim db.sets.row(id)?.status == :accepted
@@ -30,7 +30,7 @@ pub fn accept_set(edit db: State, id: Str, set: NailSet, commission: Size) {
 }
 
 pub fn accept_repair(edit db: State, id: Str, repair: Repair, set: NailSet, commission: Size) {
-  proved require db.repairs.row(id)?.status == :waiting
+  proved require db.repairs.row(id) is some(saved) and saved.status is not :accepted
   proved require identical(db.sets.row(repair.set_id), some(set)) and set.status is :accepted
   proved require commission == dues.commission(set)
   claim if dues.are_paid(old db) { dues.are_paid(db) }

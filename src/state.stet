@@ -202,8 +202,8 @@ pub State is saved_state.Stored {
     )
 
     own_work = tx.keeps_rule(
-      "only its artist can hand in, correct or withdraw work",
-      rules.only_own_work_is_written(before, after, tx.user_id),
+      "only its artist can hand in, correct or withdraw work, unless it's returned and they've left",
+      rules.only_own_work_is_written(before, after, tx.user_id, is_owner, tx.members),
     )
     proved require own_work
 
@@ -249,8 +249,10 @@ pub State is saved_state.Stored {
     )
     proved require in_time
 
-    only_accepted =
-      tx.keeps_rule("money only moves as work is accepted", rules.moves_are_accepted(before, after))
+    only_accepted = tx.keeps_rule(
+      "money only moves as work is accepted",
+      rules.moves_are_accepted(before, after, tx.members),
+    )
     proved require only_accepted
 
     right_day = tx.keeps_rule(

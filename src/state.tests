@@ -71,8 +71,16 @@ fn broken_by(user_id: Str, make_edit: fn(edit State)) -> Text {
 }
 
 fn broken_from(before: State, user_id: Str, make_edit: fn(edit State)) -> Text {
+  broken_in(change_by(user_id), before, make_edit)
+}
+
+fn change_by(user_id: Str) -> saved_state.Tx {
   role = if user_id == "owner" { Role.owner } else { Role.artist }
-  var after = copy before, tx = saved_state.fake_tx(user_id, march(20).start_of_day(), role.rank)
+  saved_state.fake_tx(user_id, march(20).start_of_day(), role.rank)
+}
+
+fn broken_in(take tx: saved_state.Tx, before: State, make_edit: fn(edit State)) -> Text {
+  var after = copy before
   make_edit(edit after)
   saved_state.run_rules(before, after, edit tx)
   if tx.broken_rule is some(rule) { "{rule.text()}" } else { "" }
@@ -337,6 +345,55 @@ test "nobody else can hand returned work in again" {
     for_repair =
       broken_from(before, user_id, db => db.repairs.put("in time", mios_repair("paid", 8)))
     expect if user_id == "mio" { for_repair == "" } else { for_repair.contains("only its artist") }
+  }
+}
+
+// Returns the id of a new account.
+fn add_account(edit tx: saved_state.Tx, is_disabled: Bool) -> Text {
+  id = copy members.add_account(edit tx, "rin", members.no_password(), database).id
+  if is_disabled {
+    members.disable(edit tx, id, members.allowed_by_app(), database)
+  }
+
+  id
+}
+
+type Act = withdraw | accept | correct
+
+test "another's entry is only withdrawn by an owner, if it's returned and its artist is disabled" {
+  (user_id, is_disabled, is_set) = (each("owner", "mio"), each(true, false), each(true, false))
+  (status, act) =
+    (each(Status.waiting, Status.returned("No.")), each(Act.withdraw, Act.accept, Act.correct))
+  var before = sample(), tx = change_by(user_id)
+  artist_id = add_account(edit tx, is_disabled)
+  fee = Private(artist_id, Fee { price: 10_000, rate: 40 })
+  set = NailSet { ..aois_set(status), artist_id, ticket: "3", fee }
+  repair = Repair { ..mios_repair("paid", 8), artist_id, status }
+  before.sets.insert("left", set)
+  before.repairs.insert("redone", repair)
+
+  rule = broken_in(tx, before, db => match (act, is_set) {
+    (:withdraw, true) => db.sets.remove("left")
+    (:withdraw, false) => db.repairs.remove("redone")
+    (:correct, true) => db.sets.put("left", NailSet { ..set, design: "Gel", status: :waiting })
+    (:correct, false) =>
+      db.repairs.put("redone", Repair { ..repair, note: "Gel", status: :waiting })
+    (:accept, true) => {
+      db.sets.put("left", NailSet { ..set, status: :accepted })
+      db.ledger.insert("left", posting(artist_id, "left", 4_000))
+    }
+    (:accept, false) => {
+      accept(edit db, "redone")
+      pay(edit db, "redone", to_id: artist_id)
+    }
+  })
+
+  if act is :accept and status is :waiting {
+    expect if user_id == "owner" { rule == "" } else { rule.contains("only an owner") }
+  } else {
+    is_allowed =
+      user_id == "owner" and is_disabled and status is :returned(_) and act is not :correct
+    expect if is_allowed { rule == "" } else { rule.contains("only its artist") }
   }
 }
 
