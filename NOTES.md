@@ -45,7 +45,7 @@ People
 - A set can't be handed in for, or corrected to, a day more than 90 days before today. One that keeps its day can be corrected and accepted at any age. A repair's day only has to be within its guarantee.
 - A price is from ¥1 to ¥1,000,000.
 - A repair can be handed in before its set is accepted, but not accepted. A set that has a repair can't be withdrawn or given another ticket number.
-- While someone's account is disabled, an owner can accept their returned entries as they stand, or withdraw them, under the usual rules for each. That goes by the account when the owner acts.
+- While someone's account is disabled, Review lists their returned entries with the reasons. An owner can accept each as it stands, or withdraw it after confirming, under the usual rules. That goes by the account when the owner acts. These entries don't count as waiting, and "Accept all" leaves them out.
 - Redoing a finger that you already hold moves no money.
 - Work counts in the month that it was done. If that's closed, it counts on the first day of the next open month.
 - A month can be closed once it has ended. That can't be undone. It's refused while an earlier open month has a row on its payroll, even one of ¥0, and the payroll then links to the earliest such month in place of offering to close. Earlier months with no rows close along with it, whatever is waiting in them.

@@ -45,6 +45,10 @@ pub fn is_left_behind(accounts: Members, artist_id: Str, status: Status) -> Bool
   status is :returned(_) and accounts.get(artist_id)?.disabled == true
 }
 
+fn leaver_ids(accounts: Members) -> List<Text> {
+  accounts.list().items.filter(member => member.disabled).map(member => member.id)
+}
+
 fn check_may_withdraw(accounts: Members, user: User, artist_id: Str, status: Status) {
   if roles.is_owner(user.role) and is_left_behind(accounts, artist_id, status) { return }
   check_may_change(user, artist_id, status)
@@ -104,6 +108,12 @@ pub fn waiting_sets(db: State, _owner: Staff) -> List<(Text, NailSet)> {
   db.sets.all_by(it => it.waiting).to_list()
 }
 
+pub fn sets_left_behind(db: State, accounts: Members, _owner: Staff) -> List<(Text, NailSet)> {
+  leaver_ids(accounts)
+    .flat_map(id => db.sets.all_with_key(it => it.returned_to, id).to_list())
+    .sorted_by(((id, set)) => (set.done_on, id))
+}
+
 pub fn own_sets_on(db: State, user: User, day: time.Date) -> List<(Text, NailSet)> {
   db.sets.all_with_key(it => it.artist_day, (user.id, day)).to_list()
 }
@@ -131,6 +141,12 @@ pub fn repair_to_withdraw(db: State, accounts: Members, user: User, id: Str) -> 
 // The oldest work comes first.
 pub fn waiting_repairs(db: State, _owner: Staff) -> List<(Text, Repair)> {
   db.repairs.all_by(it => it.waiting).to_list()
+}
+
+pub fn repairs_left_behind(db: State, accounts: Members, _owner: Staff) -> List<(Text, Repair)> {
+  leaver_ids(accounts)
+    .flat_map(id => db.repairs.all_with_key(it => it.returned_to, id).to_list())
+    .sorted_by(((id, repair)) => (repair.done_on, id))
 }
 
 pub fn own_repairs_on(db: State, user: User, day: time.Date) -> List<(Text, Repair)> {

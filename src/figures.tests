@@ -108,11 +108,17 @@ fn total_from(source: Source, pay: [Pay]) -> Int {
 
 // ## Entries
 
-fn Twins.compare_queue(self) {
+pub fn Twins.compare_queue(self) {
   shown = @users[owner].send(Server.review.queue())
   waiting = @model.waiting().sorted_by(entry => entry.day)
   @compare_entries(owner, shown.sets, shown.repairs, waiting)
-  expect @users.map(user => user.send(Server.account.me()).to_review) == [0, 0, 0, waiting.size]
+  for at, user in @users {
+    if @model.disabled == at { continue }
+    expect user.send(Server.account.me()).to_review == if at == owner { waiting.size } else { 0 }
+  }
+
+  left = @users[owner].send(Server.review.left_behind())
+  @compare_entries(owner, left.sets, left.repairs, @model.left_behind().sorted_by(it => it.day))
 }
 
 // What each person sees of this entry's ticket, and on their own sheet for its day.

@@ -265,6 +265,7 @@ fn act_while_disabled(edit twins: Twins, leaver: Int, entry: Entry, accepts: Boo
   call = if accepts { decision(twins, entry, accepts) } else { withdrawal(twins, owner, entry) }
   office.send(Server.people.set_disabled(twins.user_ids[leaver], true))
   twins.model.disabled = leaver
+  twins.compare_queue()
 
   is_allowed = if accepts {
     twins.model.accept(entry.number)

@@ -1,7 +1,8 @@
 // What an owner can do with the returned entries of someone whose account is disabled.
 import calls { Edit, Seen }
 import tasks
-import server/scenarios { TestClient }
+import test_tabs { css }
+import server/scenarios { TestClient, wait }
 import ./account { artist, signed_in }
 import ./days
 import ./entries { RepairEntry, SetEntry }
@@ -152,5 +153,78 @@ test "a leaver's set that's accepted, withdrawn and given back at once goes just
 
       expect january_pay(owner) == if statuses[0] == 200 { [("rin", 4_000)] } else { [] }
     })
+  })
+}
+
+// ## Through the page
+
+test "Review lists a leaver's returned entries apart from what's waiting" with test_tabs {
+  play(() => {
+    go_back_to_january_8()
+    (owner, (rin, rin_id), mio) = (signed_in("owner"), invited("rin"), artist("mio"))
+    set_id = hand_in_on(rin, "5", "2027-01-05")
+    send_back(owner, set_id, "Not in the till.")
+    send_back(owner, hand_in_on(rin, "6", "2027-01-04"), "A repeat.")
+    send_back(owner, hand_in_on(mio, "9", "2027-01-05"), "Mio is still here.")
+    mios_id = hand_in_on(mio, "7", "2027-01-05")
+    send_back(owner, redo_on(rin, mios_id, [:left_ring], "2027-01-06"), "Which hand?")
+    _ = hand_in_on(rin, "8", "2027-01-05")
+    _ = redo_on(mio, set_id, [:left_ring, :left_thumb, :right_ring], "2027-01-07")
+    tab = owner.open_tab("/review")
+    expect tab.texts(css("section h2")) == ["Sets from Jan 5", "Repairs"]
+
+    owner.send(Server.people.set_disabled(rin_id, true))
+    set_usual_rate(owner, 50)
+    wait(2s)
+    expect tab.texts(css("section h2"))
+      == ["Sets from Jan 5", "Repairs", "Returned to people who have left"]
+    expect tab.texts(css("section:last-of-type .ticket")) == ["6", "5", "7"]
+    expect tab.texts(css(".reason")) == ["“A repeat.”", "“Not in the till.”", "“Which hand?”"]
+    expect tab.texts(css("section:last-of-type .figures strong")) == ["¥4,000", "¥4,000", "¥400"]
+    expect tab.is_visible("Done on Jan 4, 2027") and tab.texts(css("nav .count")) == ["3"]
+
+    tab.click("Accept all from Jan 5")
+    tab.click("Accept them")
+    expect january_pay(owner) == [("mio", 4_000), ("rin", 4_000)]
+
+    tab.click("Withdraw set 5")
+    tab.click("Withdraw it")
+    expect tab.has_text(css("body"), "A repair has been entered on this ticket")
+    tab.click("Withdraw set 6")
+    tab.click("Cancel")
+    expect tab.texts(css("section:last-of-type .ticket")) == ["6", "5", "7"]
+    tab.click("Withdraw set 6")
+    tab.click("Withdraw it")
+    tab.click("Accept set 5")
+    tab.click("Accept mio's repair on 5")
+    expect january_pay(owner) == [("mio", 5_200), ("rin", 6_800)]
+    expect tab.is_visible("You're all caught up. Nothing is waiting.")
+
+    if each(true, false) {
+      tab.click("Accept rin's repair on 7")
+      expect january_pay(owner) == [("mio", 4_800), ("rin", 7_200)]
+    } else {
+      tab.click("Withdraw rin's repair on 7")
+      tab.click("Withdraw it")
+      expect january_pay(owner) == [("mio", 5_200), ("rin", 6_800)]
+    }
+
+    expect tab.count(css("section")) == 0
+  })
+}
+
+test "Review stops listing an entry once its artist's account is enabled" with test_tabs {
+  play(() => {
+    go_back_to_january_8()
+    (owner, (rin, rin_id), (other_owner, _)) =
+      (signed_in("owner"), invited("rin"), invited("ann", :owner))
+    send_back(owner, hand_in_on(rin, "5", "2027-01-08"))
+    owner.send(Server.people.set_disabled(rin_id, true))
+    tab = owner.open_tab("/review")
+    tab.click("Withdraw set 5")
+    other_owner.send(Server.people.set_disabled(rin_id, false))
+    wait(2s)
+    expect tab.count(css(".ticket")) == 0 and not tab.is_visible("Withdraw it")
+    expect set_on(signed_in("rin"), "2027-01-08").value.stage is :returned
   })
 }

@@ -6,7 +6,7 @@ import ./access
 import ./entries { RepairEntry, SetEntry, repair_entry, set_entry }
 import ./guarantee
 import ./settling
-import ./state { State }
+import ./state { State, database }
 import ./work { NailSet, Reason, Repair, Status }
 
 pub data Queue { sets: List<SetEntry>, repairs: List<RepairEntry> }
@@ -15,6 +15,16 @@ export query queue(staff: Staff, db: State) -> Queue {
   owner = User.of_staff(staff)
   sets = access.waiting_sets(db, staff).map(((id, set)) => set_entry(db, owner, id, set))
   repairs = access.waiting_repairs(db, staff).map(((id, it)) => repair_entry(db, owner, id, it))
+  Queue { sets, repairs }
+}
+
+// What was returned to people whose accounts are disabled. None of it counts as waiting.
+export query left_behind(staff: Staff) -> Queue {
+  (db, accounts, owner) = (database.state(), database.members(), User.of_staff(staff))
+  sets =
+    access.sets_left_behind(db, accounts, staff).map(((id, set)) => set_entry(db, owner, id, set))
+  repairs = access.repairs_left_behind(db, accounts, staff)
+    .map(((id, it)) => repair_entry(db, owner, id, it))
   Queue { sets, repairs }
 }
 

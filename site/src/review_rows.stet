@@ -1,35 +1,25 @@
-// One entry that's waiting, and the owner's buttons for it.
+// One entry that's waiting or that a leaver has left behind, and the owner's buttons for it.
 import calls
 import locale
 import time
 import widgets/dialog
 import ../../src/entries { RepairEntry, SetEntry }
+import ../../src/repairs
 import ../../src/review
+import ../../src/sets
 import ../../src/work { Reason }
 import ./layout { Field }
 import ./money { yen }
-import ./parts { TicketLink }
+import ./parts { ReturnReason, TicketLink }
 import ./repair_rows { RepairSummary }
 
 pub view WaitingSet(entry: SetEntry) {
-  live details = entry.details
   live decision = calls.deciding_on(entry)
 
   <li>
-    <TicketLink set_id={entry.id} number={@details.ticket}/>
-    <div class="about">
-      <strong>{entry.artist}</strong>
-      <small>
-        {@details.customer} if not @details.design.is_blank() { " · {@details.design}" }
-      </small>
-      <LateNote done_on={@details.done_on} handed_in_at={entry.handed_in_at}/>
-    </div>
-    <div class="figures">
-      <strong>{yen(entry.commission)}</strong>
-      <small>"{entry.rate}% of {yen(@details.price)}"</small>
-    </div>
+    <SetSummary entry={entry}/>
     <Decision
-      name="set {@details.ticket}"
+      name="set {entry.details.ticket}"
       on.accept={await Server.review.accept_set(@decision.seen)}
       on.send_back={await Server.review.return_set(@decision.seen, value)}
     />
@@ -40,16 +30,82 @@ pub view WaitingRepair(entry: RepairEntry) {
   live decision = calls.deciding_on(entry)
 
   <li>
-    <RepairSummary entry={entry}>
-      <small>"Guaranteed through {locale.date(entry.guaranteed_through, :month_and_day)}"</small>
-      <LateNote done_on={entry.details.done_on} handed_in_at={entry.handed_in_at}/>
-    </RepairSummary>
+    <RepairWithDates entry={entry}/>
     <Decision
       name="{entry.artist}'s repair on {entry.ticket}"
       on.accept={await Server.review.accept_repair(@decision.seen)}
       on.send_back={await Server.review.return_repair(@decision.seen, value)}
     />
   </li>
+}
+
+pub view LeaversSet(entry: SetEntry) {
+  live decision = calls.deciding_on(entry)
+  live name = "set {entry.details.ticket}"
+
+  <li>
+    <SetSummary entry={entry}>
+      <small>"Done on {locale.date(entry.details.done_on)}"</small>
+    </SetSummary>
+    <LeaversButtons
+      name={@name}
+      on.accept={await Server.review.accept_set(@decision.seen)}
+      on.withdraw={
+        if await confirm_withdrawal(@name) { await Server.sets.withdraw(@decision.seen) }
+      }
+    />
+  </li>
+}
+
+pub view LeaversRepair(entry: RepairEntry) {
+  live decision = calls.deciding_on(entry)
+  live name = "{entry.artist}'s repair on {entry.ticket}"
+
+  <li>
+    <RepairWithDates entry={entry}/>
+    <LeaversButtons
+      name={@name}
+      on.accept={await Server.review.accept_repair(@decision.seen)}
+      on.withdraw={
+        if await confirm_withdrawal(@name) { await Server.repairs.withdraw(@decision.seen) }
+      }
+    />
+  </li>
+}
+
+fn confirm_withdrawal(take name: Text) -> Bool {
+  await dialog.confirm(
+    "Withdraw {name}?",
+    detail: "It won't be paid, and can't be brought back.",
+    accept: "Withdraw it",
+    is_destructive: true,
+  )
+}
+
+view SetSummary(entry: SetEntry, children: view()) {
+  details = entry.details
+
+  <TicketLink set_id={entry.id} number={details.ticket}/>
+  <div class="about">
+    <strong>{entry.artist}</strong>
+    <small>
+      {details.customer} if not details.design.is_blank() { " · {details.design}" }
+    </small>
+    children()
+    <ReturnReason reason={entry.reason}/>
+    <LateNote done_on={details.done_on} handed_in_at={entry.handed_in_at}/>
+  </div>
+  <div class="figures">
+    <strong>{yen(entry.commission)}</strong>
+    <small>"{entry.rate}% of {yen(details.price)}"</small>
+  </div>
+}
+
+view RepairWithDates(entry: RepairEntry) {
+  <RepairSummary entry={entry}>
+    <small>"Guaranteed through {locale.date(entry.guaranteed_through, :month_and_day)}"</small>
+    <LateNote done_on={entry.details.done_on} handed_in_at={entry.handed_in_at}/>
+  </RepairSummary>
 }
 
 // An artist chooses the day of their work, so the owner should know when that's in the past.
@@ -93,4 +149,13 @@ view Decision(name: Str, on.accept, on.send_back: Reason) {
       </form>
     </dialog.Dialog>
   }
+}
+
+view LeaversButtons(name: Str, on.accept, on.withdraw) {
+  <div class="row controls">
+    <button class="small ghost" aria-label="Withdraw {name}" on.click={await on.withdraw()}>
+      "Withdraw"
+    </button>
+    <button class="small" aria-label="Accept {name}" on.click={await on.accept()}>"Accept"</button>
+  </div>
 }

@@ -1,4 +1,4 @@
-// What's waiting for the owner to accept or return.
+// What's waiting for the owner to accept or return, and what leavers have left behind.
 import calls { Seen }
 import locale
 import time
@@ -7,10 +7,11 @@ import ../../src/entries { SetEntry }
 import ../../src/review
 import ./layout { Shell }
 import ./money { yen }
-import ./review_rows { WaitingRepair, WaitingSet }
+import ./review_rows { LeaversRepair, LeaversSet, WaitingRepair, WaitingSet }
 
 view ReviewScreen() at "/review" in Shell {
   live queue = await Server.review.queue()
+  live left_behind = await Server.review.left_behind()
   live days = Set.of(@queue.sets.map(set => set.details.done_on)).into_list()
 
   <title>"Review"</title>
@@ -31,6 +32,20 @@ view ReviewScreen() at "/review" in Shell {
       <h2>"Repairs"</h2>
       <ul class="entries">
         for entry in @queue.repairs { <WaitingRepair entry={entry}/> }
+      </ul>
+    </section>
+  }
+  if not @left_behind.sets.is_empty() or not @left_behind.repairs.is_empty() {
+    <section>
+      <header>
+        <hgroup>
+          <h2>"Returned to people who have left"</h2>
+          <p>"Their accounts are disabled, so accept each entry as it stands, or withdraw it."</p>
+        </hgroup>
+      </header>
+      <ul class="entries">
+        for entry in @left_behind.sets { <LeaversSet entry={entry}/> }
+        for entry in @left_behind.repairs { <LeaversRepair entry={entry}/> }
       </ul>
     </section>
   }
