@@ -47,14 +47,16 @@ form { align-content: start }
 .repair-fields { display: grid; grid-template-columns: 10.5rem minmax(0, 1fr); gap: .75rem }
 .ticked { max-width: none; text-align: center }
 .repair-editor { width: 40rem; max-width: calc(100vw - 2rem) }
-.ticket-cards { display: grid; grid-template-columns: minmax(0, 1fr) 19rem; align-items: start; gap: 1.25rem }
+.ticket-cards { display: grid; grid-template-columns: minmax(0, 1fr) 19rem; grid-template-rows: auto 1fr; align-items: start; gap: 1rem 1.25rem }
+.hands-card { grid-area: 1 / 1 / span 2 }
 .shares small { white-space: normal }
 
 @media (max-width: 62rem) {
   .entries > li { grid-template-columns: auto minmax(0, 1fr) auto; column-gap: .75rem }
   .entries .controls { grid-column: 2 / -1; justify-content: start }
   .set-fields { grid-template-columns: 1fr 2fr }
-  .ticket-cards { grid-template-columns: minmax(0, 1fr) }
+  .ticket-cards { grid-template: none / minmax(0, 1fr) }
+  .hands-card { grid-area: auto }
   main > header:has(hgroup + .stepper) { flex-wrap: nowrap }
 }
 

@@ -46,6 +46,22 @@ test "the guarantee counts down by Tokyo's days" {
   })
 }
 
+test "the guarantee is above the hands on a phone, and beside them on a wide screen" {
+  play(() => {
+    aoi = artist("aoi")
+    tab = aoi.open_tab("/tickets/{hand_in(aoi, "101")}")
+    cards = [css(".card:has(.badge.success)"), css(".card:has(.hands)"), css(".card:has(.shares)")]
+    tab.resize(390, 800)
+    tops = cards.map(card => tab.bounding_box(card).y)
+    expect tops[0] < tops[1] < tops[2]
+
+    tab.resize(1280, 800)
+    [guarantee, hands, shares] = cards.map(card => tab.bounding_box(card)) else panic("there are 3")
+    expect guarantee.y == hands.y and guarantee.x > hands.x + hands.width
+    expect shares.x == guarantee.x and shares.y > guarantee.y
+  })
+}
+
 test "colleagues can't read why a repair was returned" {
   play(() => {
     (owner, aoi, mio) = (signed_in("owner"), artist("aoi"), artist("mio"))

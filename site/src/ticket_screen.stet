@@ -22,11 +22,9 @@ view TicketScreen(id: Text) at "/tickets/{id}" in Shell {
     </hgroup>
   </header>
   <div class="ticket-cards">
+    <GuaranteeCard ticket={@ticket}/>
     <HandsCard set_id={id} ticket={@ticket}/>
-    <div class="stack">
-      <GuaranteeCard ticket={@ticket}/>
-      <SharesCard ticket={@ticket}/>
-    </div>
+    <SharesCard ticket={@ticket}/>
   </div>
   <section>
     <h2>"Repairs"</h2>
@@ -40,7 +38,7 @@ view TicketScreen(id: Text) at "/tickets/{id}" in Shell {
 view HandsCard(set_id: Text, ticket: Ticket) {
   var is_entering_late = false
 
-  <div class="card stack">
+  <div class="card stack hands-card">
     if ticket.today <= ticket.guaranteed_through or @is_entering_late {
       <NewRepairForm set_id={set_id} ticket={ticket}/>
     } else {
