@@ -1,31 +1,33 @@
 // The owner accepts or returns what has been handed in. Only accepting writes to the ledger.
 import calls { Seen }
-import server/backend { Staff, Tx, User }
+import time
+import server/backend { Now, Staff, Tx, User }
 import server/members { Members }
 import ./access
 import ./entries { RepairEntry, SetEntry, repair_entry, set_entry }
 import ./guarantee
 import ./settling
 import ./state { State, database }
+import ./tokyo
 import ./work { NailSet, Reason, Repair, Status }
 
-pub data Queue { sets: List<SetEntry>, repairs: List<RepairEntry> }
+pub data Queue { sets: List<SetEntry>, repairs: List<RepairEntry>, today: time.Date }
 
-export query queue(staff: Staff, db: State) -> Queue {
+export query queue(staff: Staff, db: State, now: Now) -> Queue {
   owner = User.of_staff(staff)
   sets = access.waiting_sets(db, staff).map(((id, set)) => set_entry(db, owner, id, set))
   repairs = access.waiting_repairs(db, staff).map(((id, it)) => repair_entry(db, owner, id, it))
-  Queue { sets, repairs }
+  Queue { sets, repairs, today: tokyo.date(now) }
 }
 
 // What was returned to people whose accounts are disabled. None of it counts as waiting.
-export query left_behind(staff: Staff) -> Queue {
+export query left_behind(staff: Staff, now: Now) -> Queue {
   (db, accounts, owner) = (database.state(), database.members(), User.of_staff(staff))
   sets =
     access.sets_left_behind(db, accounts, staff).map(((id, set)) => set_entry(db, owner, id, set))
   repairs = access.repairs_left_behind(db, accounts, staff)
     .map(((id, it)) => repair_entry(db, owner, id, it))
-  Queue { sets, repairs }
+  Queue { sets, repairs, today: tokyo.date(now) }
 }
 
 export mutation accept_set(staff: Staff, edit db: State, edit tx: Tx, seen: Seen<SetEntry>) {

@@ -117,3 +117,18 @@ test "sets are listed under their own day, oldest first" with scenarios, test_ta
     expect tab.texts(css(".ticket")) == ["101", "102"]
   })
 }
+
+test "a heading gives the year of a day that isn't in this year" with scenarios, test_tabs {
+  play(() => {
+    go_back_to_january_8()
+    aoi = artist("aoi")
+    _ = (hand_in_on(aoi, "1", "2027-01-01"), hand_in_on(aoi, "2", "2026-12-31"))
+    tab = signed_in("owner").open_tab("/review")
+    expect tab.texts(css("section h2")) == ["Sets from Dec 31, 2026", "Sets from Jan 1"]
+
+    // It's then 2028 in Tokyo, and still 2027 in UTC.
+    move_clock(24h * 357 + 7h)
+    expect signed_in("owner").open_tab("/review").texts(css("section h2"))
+      == ["Sets from Dec 31, 2026", "Sets from Jan 1, 2027"]
+  })
+}

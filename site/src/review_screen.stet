@@ -25,7 +25,7 @@ view ReviewScreen() at "/review" in Shell {
     <p class="empty">"You're all caught up. Nothing is waiting."</p>
   }
   for day in @days key "{day}" {
-    <DaysSets day={day} sets={@queue.sets.filter(set => set.details.done_on == day)}/>
+    <DaysSets day={day} today={@queue.today} sets={@queue.sets.filter(set => set.details.done_on == day)}/>
   }
   if not @queue.repairs.is_empty() {
     <section>
@@ -51,8 +51,8 @@ view ReviewScreen() at "/review" in Shell {
   }
 }
 
-view DaysSets(day: time.Date, sets: List<SetEntry>) {
-  live date = locale.date(day, :month_and_day)
+view DaysSets(day: time.Date, today: time.Date, sets: List<SetEntry>) {
+  live date = locale.date(day, if day.year == today.year { :month_and_day } else { :medium })
 
   <section>
     <header>
