@@ -7,7 +7,7 @@ import ./account { artist, signed_in }
 import ./days
 import ./earnings
 import ./entries { RepairDetails, SetDetails }
-import ./helpers { accept, march, redo, set_details }
+import ./helpers { accept, march, redo, set_details, take_back }
 import ./main { play }
 import ./payroll
 import ./people { invited }
@@ -85,12 +85,13 @@ fn set_up_users(name: Str) -> Customer {
   // Each of these works only once, so it comes last, when everyone is there to try it first.
   accept(owner, paid_id)
   accept(owner, paid_repair_id)
+  take_back(owner, paid_repair_id)
   Customer {
     people: [user],
     staff: [copy owner],
     staff_only: [
       "/_calls/adjustments/*", "/_calls/payroll/*", "/_calls/people/*", "/_calls/review/*",
-      "/_calls/terms/*", "/downloads/*",
+      "/_calls/take_backs/*", "/_calls/terms/*", "/downloads/*",
     ],
     refused: [(signed_out, "/_calls/account/me")],
     leavers: [(leaver, owner.new_call(Server.people.set_disabled(leaver_id, true)))],

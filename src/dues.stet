@@ -32,11 +32,7 @@ spec fn is_paid(db: State, set_id: Text) -> Bool {
 
 // All that an artist has gained and lost on one set.
 pub spec fn balance(db: State, set_id: Text, artist_id: Text) -> Int {
-  db.ledger.sum(posting => if posting.set_id == set_id {
-    paid_to(artist_id, posting.lines)
-  } else {
-    0
-  })
+  db.ledger.sum(posting => if posting.set_id == set_id { posting.pays(artist_id) } else { 0 })
 }
 
 spec fn due(db: State, set_id: Text, artist_id: Text) -> Int {

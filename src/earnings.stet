@@ -108,13 +108,15 @@ fn posted_lines(
   postings = postings_in(db, month)
   for done, (id, posting) in postings {
     invariant if may_see {
-      lines.sum(it => it.yen) == postings[..done].sum(row => paid_to(artist_id, row.1.lines))
+      lines.sum(it => it.yen) == postings[..done].sum(row => row.1.pays(artist_id))
     }
 
     spec earlier = lines.sum(it => it.yen)
     for position, stored in posting.lines {
       invariant if may_see {
-        lines.sum(it => it.yen) == earlier + paid_to(artist_id, posting.lines[..position])
+        so_far = paid_to(artist_id, posting.lines[..position])
+        lines.sum(it => it.yen)
+          == if posting.is_reversed { earlier - so_far } else { earlier + so_far }
       }
 
       if stored.owner != artist_id { continue }
@@ -161,12 +163,17 @@ fn adjustment_lines(
 fn describe(db: State, id: Str, posting: Posting, line: Line) -> StatementLine {
   set = db.sets.get(posting.set_id) else panic("an accepted set is never removed")
   fingers = line.fingers.size.with_noun("finger", "fingers")
-  (source, description) = match line.cause {
+  gives_back = posting.is_reversed
+  (source, work) = match line.cause {
     :own_set => (Source.set, Text("Full set"))
+    :gained_from(other) if gives_back =>
+      (Source.gained, "{fingers} returned to {db.name_of(other)}")
     :gained_from(other) => (Source.gained, "Redid {fingers} for {db.name_of(other)}")
+    :lost_to(other) if gives_back => (Source.lost, "{fingers} returned by {db.name_of(other)}")
     :lost_to(other) => (Source.lost, "{fingers} redone by {db.name_of(other)}")
   }
 
+  description = if posting.is_reversed { "Taken back: {work}" } else { work }
   is_carried_over = posting.counts_on != posting.done_on
   StatementLine {
     id,
@@ -180,7 +187,7 @@ fn describe(db: State, id: Str, posting: Posting, line: Line) -> StatementLine {
     } else {
       description
     },
-    yen: line.yen,
+    yen: posting.signed(line.yen),
   }
 }
 
@@ -208,7 +215,7 @@ pub spec fn pay(db: State, user: User, artist_id: Str, month: time.YearMonth) ->
 spec fn posted(db: State, artist_id: Str, month: time.YearMonth) -> Int {
   opaque
 
-  counted_in(db, month).sum(row => paid_to(artist_id, row.1.lines))
+  counted_in(db, month).sum(row => row.1.pays(artist_id))
 }
 
 spec fn counted_in(db: State, month: time.YearMonth) -> [(Text, Posting)] {

@@ -5,6 +5,7 @@ import server/backend { User }
 import ../share/fingers { Finger }
 import ./access
 import ./guarantee
+import ./ledger { acceptance_id }
 import ./shares
 import ./state { State }
 import ./work { CustomerName, NailSet, Note, Price, Repair, Status, TicketNumber }
@@ -107,7 +108,8 @@ fn coming_moves(db: State, user: User, id: Str, repair: Repair) -> List<Move> {
 
 // The artists on both sides of a move can see its amount, each in their own line.
 fn past_moves(db: State, user: User, id: Str, repair: Repair) -> List<Move> {
-  posting = db.ledger.get(id) else panic("an accepted repair has a posting")
+  posting =
+    db.ledger.get(acceptance_id(db.repair_turn(id))) else panic("an accepted repair has a posting")
   readable = posting.lines.filter_map(line => copy access.visible(user, line))
   posting.lines.filter(line => line.owner != repair.artist_id).map(loss => {
     gain = readable.first_where(line => line.cause == :gained_from(loss.owner))

@@ -5,9 +5,11 @@ import server/scenarios { TestClient, move_clock }
 import ../share/fingers { Finger }
 import ./earnings
 import ./entries { RepairDetails, SetDetails }
+import ./payroll
 import ./repairs
 import ./review
 import ./sets
+import ./take_backs { TakeBack }
 import ./terms { UsualTerms }
 import ./work { Percent, Price, Reason, TicketNumber }
 
@@ -84,6 +86,19 @@ pub fn accept_all(owner: TestClient) {
   queue = owner.send(Server.review.queue())
   for entry in queue.sets { accept(owner, entry.id) }
   for entry in queue.repairs { accept(owner, entry.id) }
+}
+
+// What the owner is asked to confirm.
+pub fn asked(owner: TestClient, id: Str) -> TakeBack {
+  owner.send(Server.take_backs.preview(id)) else panic("it isn't accepted")
+}
+
+pub fn take_back(owner: TestClient, id: Str, reason: Reason = "My mistake.") {
+  owner.send(Server.take_backs.confirm(Seen.of(asked(owner, id)), reason))
+}
+
+pub fn close_month(owner: TestClient, month: Str) {
+  owner.send(Server.payroll.close(Seen.of(owner.send(Server.payroll.for_month(month_of(month))))))
 }
 
 pub fn set_usual_rate(owner: TestClient, rate: Percent) {

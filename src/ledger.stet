@@ -1,4 +1,4 @@
-// The ledger has one posting for each accepted set or repair, saved under that entry's id. Earnings
+// The ledger gains postings each time that a set or a repair is accepted or taken back. Earnings
 // are sums of the postings' lines, and of any adjustments.
 import time
 import server/private_rows { Private, read_as }
@@ -14,6 +14,14 @@ pub data Line { cause: Cause, yen: Int, fingers: List<Finger> }
 
 pub type WorkKind = set | repair
 
+// One of the times that an entry is accepted: its id, and how often it had been taken back before.
+pub type Turn = (Text, Int)
+
+// The id of the posting that accepts an entry.
+pub fn acceptance_id(turn: Turn) -> Text {
+  if turn.1 == 0 { turn.0 } else { "{turn.0}/{turn.1.zero_pad(6)}" }
+}
+
 // Each line is private to its artist.
 pub data Posting {
   kind: WorkKind,
@@ -21,6 +29,17 @@ pub data Posting {
   done_on: time.Date,
   counts_on: time.Date,
   lines: List<Private<Line>>,
+  repair_turn: Turn? = none,  // A repair's first posting needs none, since it has the repair's id.
+  is_reversed: Bool = false,  // Each line then comes off the column that it would have gone into.
+}
+
+// What one of its lines adds to an artist's pay.
+pub fn Posting.signed(self, yen: Int) -> Int {
+  if @is_reversed { -yen } else { yen }
+}
+
+pub spec fn Posting.pays(self, artist_id: Str) -> Int {
+  if @is_reversed { -paid_to(artist_id, @lines) } else { paid_to(artist_id, @lines) }
 }
 
 // What these lines come to for one artist.

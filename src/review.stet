@@ -1,4 +1,4 @@
-// The owner accepts or returns what has been handed in. Only accepting writes to the ledger.
+// The owner accepts or returns what has been handed in. Returning moves no money.
 import calls { Seen }
 import time
 import server/backend { Now, Staff, Tx, User }

@@ -16,6 +16,7 @@ import ./review
 import ./search
 import ./sets
 import ./state { database }
+import ./take_backs
 import ./terms
 import ./tickets
 
@@ -39,6 +40,7 @@ pub fn add(edit router: backend.Router) {
   review.add_routes(edit router)
   search.add_routes(edit router)
   sets.add_routes(edit router)
+  take_backs.add_routes(edit router)
   terms.add_routes(edit router)
   tickets.add_routes(edit router)
   router.read("GET /downloads/payroll/:month", payroll_file.download)

@@ -5,7 +5,7 @@ import server/members { Members }
 import server/private_rows { Private, read_as }
 import ../share/fingers { Finger }
 import ./guarantee
-import ./ledger { Line }
+import ./ledger { Line, Posting, Turn, acceptance_id }
 import ./spelling
 import ./state { State }
 import ./ticket_numbers
@@ -19,8 +19,8 @@ pub fn names_tell_people_apart(before: State, after: State) -> Bool {
   })
 }
 
-// All that anyone else may change is the status of work that's waiting. An owner may also accept or
-// withdraw what has been returned to a leaver.
+// All that anyone else may change is the status of work that's waiting. An owner may also take back
+// what's accepted, and accept or withdraw what has been returned to a leaver.
 pub fn only_own_work_is_written(
   before: State,
   after: State,
@@ -40,6 +40,7 @@ pub fn only_own_work_is_written(
   own_repairs = after.repairs.all_changes(before.repairs, (_, was, now) => {
     (now is some(decided) and was == Repair { ..decided, status: :waiting })
       or ((was is none or was?.artist_id == user_id) and (now is none or now?.artist_id == user_id))
+      or (is_owner and now is some(undone) and was == Repair { ..undone, status: :accepted })
       or (is_owner
         and was is some(repair)
         and is_returned_to_a_leaver(accounts, repair.artist_id, repair.status)
@@ -53,7 +54,7 @@ fn is_returned_to_a_leaver(accounts: Members, artist_id: Str, status: Status) ->
   status is :returned(_) and accounts.get(artist_id) is some(artist) and artist.disabled
 }
 
-// An entry that changes and isn't then waiting has just been accepted or returned.
+// An entry that changes has just been handed in if it's then waiting, unless it had been accepted.
 pub fn decisions_only_change_status(before: State, after: State) -> Bool {
   same_sets = after.sets.all_changes(before.sets, (_, was, now) => {
     set = now else return true
@@ -63,7 +64,7 @@ pub fn decisions_only_change_status(before: State, after: State) -> Bool {
 
   same_sets and after.repairs.all_changes(before.repairs, (_, was, now) => {
     repair = now else return true
-    repair.status is :waiting
+    (repair.status is :waiting and was?.status != :accepted)
       or (was is some(earlier) and repair == Repair { ..earlier, status: repair.status })
   })
 }
@@ -113,13 +114,33 @@ pub fn nothing_is_decided(before: State, after: State) -> Bool {
     and after.repairs.all_new_values(before.repairs, it => it.status, status => status is :waiting)
     and after.ledger.all_changes(before.ledger, (_, _, _) => false)
     and after.adjustments.all_changes(before.adjustments, (_, _, _) => false)
+    and after.former_repairs.all_changes(before.former_repairs, (_, _, _) => false)
 }
 
 pub fn accepted_work_is_kept(before: State, after: State) -> Bool {
   after.sets.all_old_rows(before.sets, set => set.status is not :accepted)
-    and after.repairs.all_old_rows(before.repairs, repair => repair.status is not :accepted)
+    and accepted_repairs_are_kept(before, after)
     and after.ledger.all_old_rows(before.ledger, _ => false)
     and after.adjustments.all_old_rows(before.adjustments, _ => false)
+}
+
+// A repair joins the former ones just when it's taken back, and stays there.
+fn accepted_repairs_are_kept(before: State, after: State) -> Bool {
+  are_recorded = after.repairs.all_changes(before.repairs, (id, was, _) => {
+    was?.status != :accepted or after.former_repairs.get(before.repair_turn(id)) == was
+  })
+
+  are_recorded and after.former_repairs.all_changes(before.former_repairs, (turn, was, kept) => {
+    was is none
+      and turn == before.repair_turn(turn.0)
+      and kept == before.repairs.get(turn.0)
+      and takes_back_repair(before, after, turn.0)
+  })
+}
+
+fn takes_back_repair(before: State, after: State, id: Str) -> Bool {
+  before.repairs.get(id)?.status == :accepted
+    and after.repairs.get(id)?.status is some(:returned(_))
 }
 
 // `accepted_work_is_kept` covers the rows that are already there.
@@ -214,17 +235,26 @@ pub fn repairs_are_covered(before: State, after: State) -> Bool {
   })
 }
 
-// Each new posting is for a set or a repair that this very change accepts.
-pub fn moves_are_accepted(before: State, after: State, accounts: Members) -> Bool {
-  after.ledger.all_changes(before.ledger, (id, _, _) => {
-    (before.sets.get(id) is some(set)
+// Each new posting is for a set or a repair that this very change accepts or takes back.
+pub fn moves_are_decided(before: State, after: State, accounts: Members) -> Bool {
+  after.ledger.all_changes(before.ledger, (id, _, saved) => {
+    posting = saved else return false
+    if posting.kind is :set {
+      return before.sets.get(id) is some(set)
         and is_with_the_owner(accounts, set.artist_id, set.status)
-        and after.sets.get(id)?.status == :accepted)
-      or (before.repairs.get(id) is some(repair)
-        and is_with_the_owner(accounts, repair.artist_id, repair.status)
-        and after.repairs.get(id)?.status == :accepted)
+        and after.sets.get(id)?.status == :accepted
+    }
+
+    turn = repair_turn_of(id, posting)
+    if turn != before.repair_turn(turn.0) { return false }
+    if posting.is_reversed { return takes_back_repair(before, after, turn.0) }
+    before.repairs.get(turn.0) is some(repair)
+      and is_with_the_owner(accounts, repair.artist_id, repair.status)
+      and after.repairs.get(turn.0)?.status == :accepted
   })
 }
+
+fn repair_turn_of(id: Str, posting: Posting) -> Turn { posting.repair_turn else (Text(id), 0) }
 
 fn is_with_the_owner(accounts: Members, artist_id: Str, status: Status) -> Bool {
   status is :waiting or is_returned_to_a_leaver(accounts, artist_id, status)
@@ -233,7 +263,8 @@ fn is_with_the_owner(accounts: Members, artist_id: Str, status: Status) -> Bool 
 // Each accepted repair has a posting, and each posting has its entry's kind, set and day.
 pub fn work_is_booked(before: State, after: State) -> Bool {
   repairs_are_posted = after.repairs.all_changes(before.repairs, (id, _, repair) => {
-    repair?.status != :accepted or after.ledger.get(id)?.kind == :repair
+    repair?.status != :accepted
+      or after.ledger.get(acceptance_id(after.repair_turn(id)))?.kind == :repair
   })
 
   repairs_are_posted and after.ledger.all_changes(before.ledger, (id, _, saved) => {
@@ -242,8 +273,11 @@ pub fn work_is_booked(before: State, after: State) -> Bool {
       return posting.set_id == id and after.sets.get(id)?.done_on == posting.done_on
     }
 
-    repair = after.repairs.get(id) else return false
-    posting.set_id == repair.set_id and posting.done_on == repair.done_on
+    turn = repair_turn_of(id, posting)
+    repair = after.repair_in(turn) else return false
+    (posting.is_reversed or id == acceptance_id(turn))
+      and posting.set_id == repair.set_id
+      and posting.done_on == repair.done_on
   })
 }
 
@@ -259,7 +293,7 @@ pub fn shares_add_up(before: State, after: State) -> Bool {
     if posting.kind is :repair { return total == 0 }
     set = after.sets.get(id) else return false
     fee = set.fee.read(read_as(set.fee.owner)) else return false
-    posting.set_id == id and total == fee.commission()
+    posting.set_id == id and not posting.is_reversed and total == fee.commission()
   })
 }
 
@@ -278,9 +312,9 @@ fn leaves_settled(db: State, changed: Repair?) -> Bool {
 }
 
 fn is_settled(db: State, set_id: Str) -> Bool {
-  lines = db.ledger.all_with_key(it => it.set, set_id).values().flat_map(posting => posting.lines)
-  set = db.sets.get(set_id) else return lines.is_empty()
-  if set.status is not :accepted { return lines.is_empty() }
+  postings = db.ledger.all_with_key(it => it.set, set_id).values()
+  set = db.sets.get(set_id) else return postings.all(it => it.lines.is_empty())
+  if set.status is not :accepted { return postings.all(it => it.lines.is_empty()) }
 
   fee = set.fee.read(read_as(set.fee.owner)) else return false
   repairs = db.repairs.all_with_key(it => it.set, set_id).to_list()
@@ -295,8 +329,11 @@ fn is_settled(db: State, set_id: Str) -> Bool {
     owed.get_or_insert(holder, 0) += (fee.commission() + 9 - position) / 10
   }
 
-  for line in lines {
-    owed.get_or_insert(line.owner, 0) -= line.read(read_as(line.owner))?.yen else 0
+  for posting in postings {
+    for line in posting.lines {
+      yen = line.read(read_as(line.owner))?.yen else 0
+      owed.get_or_insert(line.owner, 0) += if posting.is_reversed { yen } else { -yen }
+    }
   }
 
   owed.all((_, yen) => yen == 0)
@@ -310,7 +347,7 @@ pub fn lines_say_what_happened(before: State, after: State) -> Bool {
       return posting.lines.all(line => line.read(read_as(line.owner))?.cause == :own_set)
     }
 
-    repair = after.repairs.get(id) else return false
+    repair = after.repair_in(repair_turn_of(id, posting)) else return false
     posting.lines.all(line => is_gain_or_loss(line, repair.artist_id))
   })
 }

@@ -1,12 +1,12 @@
-// What accepting work does to the ledger.
+// What accepting work, or taking it back, does to the ledger.
 import server/private_rows { Private, read_as }
 import ../share/fingers { Finger }
 import ./dues
-import ./ledger { Line, Posting, paid_to }
+import ./ledger { Line, Posting, acceptance_id, paid_to }
 import ./rules
 import ./shares { Handover, History, Loss }
 import ./state { State }
-import ./work { NailSet, Repair }
+import ./work { NailSet, Reason, Repair }
 
 pub fn accept_set(edit db: State, id: Str, set: NailSet, commission: Size) {
   proved require identical(db.sets.row(id), some(set)) and set.status is not :accepted
@@ -36,6 +36,7 @@ pub fn accept_repair(edit db: State, id: Str, repair: Repair, set: NailSet, comm
   claim if dues.are_paid(old db) { dues.are_paid(db) }
   claim db.repairs.row(id)?.status == :accepted
 
+  turn = db.repair_turn(id)
   before = db.history(repair.set_id, set)
   db.repairs.put(id, Repair { ..repair, status: :accepted })
   after = db.history(repair.set_id, set)
@@ -45,12 +46,42 @@ pub fn accept_repair(edit db: State, id: Str, repair: Repair, set: NailSet, comm
     done_on: repair.done_on,
     counts_on: db.day_to_count(repair.done_on),
     lines: repair_lines(repair.artist_id, before, after, commission),
+    repair_turn: if turn.1 > 0 { turn } else { none },
   }
 
   spec posted = posting
   spec accepted = Repair { ..repair, status: :accepted }
-  db.ledger.insert(id, posting)
+  db.ledger.insert(acceptance_id(turn), posting)
   proof dues.kept_by_accepting_a_repair(old db, db, id, accepted, set, before, after, posted)
+}
+
+pub fn take_back_repair(
+  edit db: State,
+  id: Str,
+  repair: Repair,
+  set: NailSet,
+  commission: Size,
+  reason: Reason,
+) {
+  turn = db.repair_turn(id)
+  db.ledger.insert("{acceptance_id(turn)}-back", reversal(db, id, repair, set, commission))
+  db.former_repairs.insert(turn, repair)
+  db.repairs.put(id, Repair { ..repair, status: :returned(reason) })
+}
+
+// A repair gives up just what it would gain if it were the last of the set's to be accepted. That
+// may not be what it did gain, since others may have been accepted or taken back since.
+pub fn reversal(db: State, id: Str, repair: Repair, set: NailSet, commission: Size) -> Posting {
+  without = db.history_without(id, repair.set_id, set)
+  Posting {
+    kind: :repair,
+    set_id: repair.set_id,
+    done_on: repair.done_on,
+    counts_on: db.day_to_count(repair.done_on),
+    lines: repair_lines(repair.artist_id, without, db.history(repair.set_id, set), commission),
+    repair_turn: db.repair_turn(id),
+    is_reversed: true,
+  }
 }
 
 fn repair_lines(

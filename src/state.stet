@@ -6,7 +6,7 @@ import server/private_rows { Private }
 import server/saved_state
 import server/store
 import ./dues
-import ./ledger { Adjustment, Posting, PostingIndexes }
+import ./ledger { Adjustment, Posting, PostingIndexes, Turn }
 import ./roles { Role }
 import ./rules
 import ./shares { History, Loss, Rework }
@@ -32,11 +32,22 @@ pub type State {
 
   // By artist, the day that it counts on, and id.
   pub adjustments: store.Table<(Text, time.Date, Text), Private<Adjustment>> = store.Table(),
+
+  // Entries as they were when they were taken back. They may since have been corrected or
+  // withdrawn.
+  pub former_repairs: store.Table<Turn, Repair> = store.Table(),
 }
 
 pub State is store.Tables
 
 pub fn State.name_of(self, user_id: Str) -> Text { @names.get(user_id) else "" }
+
+// The turn that it's accepted in now, or will be next.
+pub fn State.repair_turn(self, id: Str) -> Turn { (Text(id), @former_repairs.count_under(id)) }
+
+pub fn State.repair_in(self, turn: Turn) -> Repair? {
+  if turn.1 < @repair_turn(turn.0).1 { @former_repairs.get(turn) } else { @repairs.get(turn.0) }
+}
 
 // There's at most one, unless they were saved by a release that told these numbers apart.
 pub fn State.sets_on_ticket(self, number: Str) -> List<(Text, NailSet)> {
@@ -77,6 +88,11 @@ pub fn State.history(self, set_id: Str, set: NailSet) -> History {
   history = history_of(set, found)
   proof dues.history_agrees(history, found, @repairs, set_id, set)
   history
+}
+
+// What a set's history would be if this repair were taken back.
+pub fn State.history_without(self, repair_id: Str, set_id: Str, set: NailSet) -> History {
+  history_of(set, @accepted_repairs_of(set_id).filter(((id, _)) => id != repair_id))
 }
 
 fn history_of(set: NailSet, repairs: [(Text, Repair)]) -> History {
@@ -175,7 +191,18 @@ pub State is saved_state.Stored {
   // shows that no mutation can break its rule.
   fn rules(before: State, after: State, edit tx: saved_state.Tx) {
     // A new table won't compile until it's listed here. Give it a rule in rules.stet.
-    State { names, terms, rates, open_from, sets: _, repairs: _, ledger: _, adjustments: _ } = after
+    State {
+      names,
+      terms,
+      rates,
+      open_from,
+      sets: _,
+      repairs: _,
+      ledger: _,
+      adjustments: _,
+      former_repairs: _,
+    } = after
+
     is_owner = roles.is_owner(tx.role)
 
     only_own_name = names.all_changes(before.names, (id, _, _) => id == tx.user_id)
@@ -208,19 +235,19 @@ pub State is saved_state.Stored {
     proved require own_work
 
     owner_decides = tx.keeps_rule(
-      "only an owner can accept or return work, or move money",
+      "only an owner can accept, return or take back work, or move money",
       is_owner or rules.nothing_is_decided(before, after),
     )
     proved require owner_decides
 
     is_final = tx.keeps_rule(
-      "accepted work and its earnings never change",
+      "accepted work can only be taken back, and its earnings never change",
       rules.accepted_work_is_kept(before, after),
     )
     proved require is_final
 
     as_handed_in = tx.keeps_rule(
-      "accepting or returning an entry changes nothing that was handed in",
+      "accepting, returning or taking back an entry changes nothing that was handed in",
       rules.decisions_only_change_status(before, after),
     )
     proved require as_handed_in
@@ -249,11 +276,11 @@ pub State is saved_state.Stored {
     )
     proved require in_time
 
-    only_accepted = tx.keeps_rule(
-      "money only moves as work is accepted",
-      rules.moves_are_accepted(before, after, tx.members),
+    only_decided = tx.keeps_rule(
+      "money only moves as work is accepted or taken back",
+      rules.moves_are_decided(before, after, tx.members),
     )
-    proved require only_accepted
+    proved require only_decided
 
     right_day = tx.keeps_rule(
       "money counts on the day of its work, or else on the first open day",

@@ -517,6 +517,59 @@ test "a share goes by the day of the work, and within a day by the order of hand
   }
 }
 
+fn paid_repair() -> State {
+  var db = sample()
+  accept(edit db, "in time")
+  pay(edit db, "in time")
+  db
+}
+
+// Takes back the repair of `paid_repair`, as settling would.
+fn undo_repair(edit db: State) {
+  repair = db.repairs.get("in time") else panic("it's in the sample")
+  paid = db.ledger.get("in time") else panic("it has been paid")
+  db.former_repairs.insert(("in time", 0), repair)
+  db.repairs.put("in time", Repair { ..repair, status: :returned("No.") })
+  db.ledger.insert("back", Posting { ..paid, repair_turn: ("in time", 0), is_reversed: true })
+}
+
+test "only an owner takes back a repair" {
+  expect broken_from(paid_repair(), "owner", db => undo_repair(edit db)) == ""
+  expect broken_from(paid_repair(), "mio", db => undo_repair(edit db)).contains("only an owner")
+  expect broken_from(paid_repair(), "aoi", db => undo_repair(edit db)).contains("only its artist")
+}
+
+fn broken_by_undoing_repair(spoil: fn(edit State)) -> Text {
+  broken_from(paid_repair(), "owner", db => {
+    undo_repair(edit db)
+    spoil(edit db)
+  })
+}
+
+test "a repair that's taken back is returned, is kept as it was, and gives up its shares" {
+  expect broken_by_undoing_repair(db => db.ledger.remove("back")).contains("last worked")
+  expect broken_by_undoing_repair(db => db.ledger.remove("in time")).contains("never change")
+  expect broken_by_undoing_repair(db => db.former_repairs.remove(("in time", 0)))
+    .contains("only be taken back")
+  expect broken_by_undoing_repair(db => db.repairs.put("in time", mios_repair("paid", 8)))
+    .contains("only be taken back")
+  expect broken_by_undoing_repair(db => {
+    _ = db.former_repairs.update(("in time", 0), it => { it.note = "Lifting" })
+  }).contains("only be taken back")
+
+  expect broken_by_undoing_repair(db => {
+    _ = db.ledger.update("back", it => { (it.done_on, it.counts_on) = (march(9), march(9)) })
+  }).contains("its own set and day")
+}
+
+test "nothing is given back without a repair being taken back" {
+  expect broken_from(paid_repair(), "owner", db => {
+    undo_repair(edit db)
+    db.former_repairs.remove(("in time", 0))
+    accept(edit db, "in time")
+  }).contains("money only moves")
+}
+
 test "a set, a gain and a loss can't be passed off as one another" {
   (id, at, wrong) = each(
     ("new", 0, line("aoi", :gained_from("mio"), 4_000)),

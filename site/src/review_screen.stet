@@ -25,7 +25,11 @@ view ReviewScreen() at "/review" in Shell {
     <p class="empty">"You're all caught up. Nothing is waiting."</p>
   }
   for day in @days key "{day}" {
-    <DaysSets day={day} today={@queue.today} sets={@queue.sets.filter(set => set.details.done_on == day)}/>
+    <DaysSets
+      day={day}
+      today={@queue.today}
+      sets={@queue.sets.filter(set => set.details.done_on == day)}
+    />
   }
   if not @queue.repairs.is_empty() {
     <section>
