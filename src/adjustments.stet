@@ -1,4 +1,4 @@
-// An accepted entry is final, so the owner puts a mistake right with an amount of its own.
+// The owner adds to someone's pay, or takes from it, by an amount that's no part of any ticket.
 import calls
 import time
 import server/backend { Staff, Tx, User }

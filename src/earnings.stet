@@ -21,11 +21,12 @@ pub data StatementLine {
   customer: Text = "",
   description: Text,
   yen: Int,
+  is_taken_back: Bool = false,
 }
 
 pub StatementLine is fields.Fields
 
-// `lost` is negative.
+// `lost` is usually negative. What's taken back comes off its own column, so any may change sign.
 pub data Totals { set_count: Int, sets: Int, gained: Int, lost: Int, adjusted: Int, total: Int }
 
 pub Totals is fields.Fields
@@ -76,7 +77,9 @@ pub fn add_up(lines: [StatementLine]) -> Totals {
   claim result.total == lines.sum(line => line.yen)
 
   Totals {
-    set_count: lines.count(line => line.source is :set),
+    set_count: lines
+      .filter(line => line.source is :set)
+      .sum(it => if it.is_taken_back { -1 } else { 1 }),
     sets: lines.sum(line => if line.source is :set { line.yen } else { 0 }),
     gained: lines.sum(line => if line.source is :gained { line.yen } else { 0 }),
     lost: lines.sum(line => if line.source is :lost { line.yen } else { 0 }),
@@ -161,9 +164,9 @@ fn adjustment_lines(
 }
 
 fn describe(db: State, id: Str, posting: Posting, line: Line) -> StatementLine {
-  set = db.sets.get(posting.set_id) else panic("an accepted set is never removed")
+  set = db.set_in((posting.set_id, posting.set_turn)) else panic("a set is kept as it was accepted")
   fingers = line.fingers.size.with_noun("finger", "fingers")
-  gives_back = posting.is_reversed
+  gives_back = posting.is_reversed != (posting.cancels is not none)
   (source, work) = match line.cause {
     :own_set => (Source.set, Text("Full set"))
     :gained_from(other) if gives_back =>
@@ -173,7 +176,14 @@ fn describe(db: State, id: Str, posting: Posting, line: Line) -> StatementLine {
     :lost_to(other) => (Source.lost, "{fingers} redone by {db.name_of(other)}")
   }
 
-  description = if posting.is_reversed { "Taken back: {work}" } else { work }
+  description = if posting.kind is :repair and posting.cancels is not none {
+    "Taken back with the set: {work}"
+  } else if posting.is_taking_back() {
+    "Taken back: {work}"
+  } else {
+    work
+  }
+
   is_carried_over = posting.counts_on != posting.done_on
   StatementLine {
     id,
@@ -188,6 +198,7 @@ fn describe(db: State, id: Str, posting: Posting, line: Line) -> StatementLine {
       description
     },
     yen: posting.signed(line.yen),
+    is_taken_back: posting.is_taking_back(),
   }
 }
 

@@ -29,9 +29,13 @@ pub data Posting {
   done_on: time.Date,
   counts_on: time.Date,
   lines: List<Private<Line>>,
+  set_turn: Int = 0,
   repair_turn: Turn? = none,  // A repair's first posting needs none, since it has the repair's id.
   is_reversed: Bool = false,  // Each line then comes off the column that it would have gone into.
+  cancels: Text? = none,  // Taking back a set adds a reversed copy of each of its turn's postings.
 }
+
+pub fn Posting.is_taking_back(self) -> Bool { @is_reversed or @cancels is not none }
 
 // What one of its lines adds to an artist's pay.
 pub fn Posting.signed(self, yen: Int) -> Int {

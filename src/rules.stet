@@ -31,6 +31,7 @@ pub fn only_own_work_is_written(
   own_sets = after.sets.all_changes(before.sets, (_, was, now) => {
     (now is some(decided) and was == NailSet { ..decided, status: :waiting })
       or ((was is none or was?.artist_id == user_id) and (now is none or now?.artist_id == user_id))
+      or (is_owner and now is some(undone) and was == NailSet { ..undone, status: :accepted })
       or (is_owner
         and was is some(set)
         and is_returned_to_a_leaver(accounts, set.artist_id, set.status)
@@ -58,7 +59,7 @@ fn is_returned_to_a_leaver(accounts: Members, artist_id: Str, status: Status) ->
 pub fn decisions_only_change_status(before: State, after: State) -> Bool {
   same_sets = after.sets.all_changes(before.sets, (_, was, now) => {
     set = now else return true
-    set.status is :waiting
+    (set.status is :waiting and was?.status != :accepted)
       or (was is some(earlier) and set == NailSet { ..earlier, status: set.status })
   })
 
@@ -87,10 +88,16 @@ pub fn guarantees_are_kept(before: State, after: State) -> Bool {
 // A set that changes and is then waiting has just been handed in. `decisions_only_change_status`
 // keeps that rate from then on.
 pub fn sets_take_their_rates(before: State, after: State) -> Bool {
-  after.sets.all_changes(before.sets, (_, _, saved) => {
+  after.sets.all_changes(before.sets, (id, _, saved) => {
     set = saved else return true
-    set.status is not :waiting or has_its_artists_rate(before, set)
+    if set.status is not :waiting { return true }
+    former = before.former_set(id) else return has_its_artists_rate(before, set)
+    rate_of(set) == rate_of(former)
   })
+}
+
+fn rate_of(set: NailSet) -> Int? {
+  set.fee.read(read_as(set.fee.owner)).map(fee => Int(fee.rate))
 }
 
 fn has_its_artists_rate(db: State, set: NailSet) -> Bool {
@@ -114,17 +121,37 @@ pub fn nothing_is_decided(before: State, after: State) -> Bool {
     and after.repairs.all_new_values(before.repairs, it => it.status, status => status is :waiting)
     and after.ledger.all_changes(before.ledger, (_, _, _) => false)
     and after.adjustments.all_changes(before.adjustments, (_, _, _) => false)
+    and after.former_sets.all_changes(before.former_sets, (_, _, _) => false)
     and after.former_repairs.all_changes(before.former_repairs, (_, _, _) => false)
 }
 
 pub fn accepted_work_is_kept(before: State, after: State) -> Bool {
-  after.sets.all_old_rows(before.sets, set => set.status is not :accepted)
+  accepted_sets_are_kept(before, after)
     and accepted_repairs_are_kept(before, after)
     and after.ledger.all_old_rows(before.ledger, _ => false)
     and after.adjustments.all_old_rows(before.adjustments, _ => false)
 }
 
-// A repair joins the former ones just when it's taken back, and stays there.
+// A set joins the former ones just when it's taken back, and stays there. Its lines have their
+// ticket and customer from there.
+fn accepted_sets_are_kept(before: State, after: State) -> Bool {
+  are_recorded = after.sets.all_changes(before.sets, (id, was, _) => {
+    was?.status != :accepted or after.former_sets.get(before.set_turn(id)) == was
+  })
+
+  are_recorded and after.former_sets.all_changes(before.former_sets, (turn, was, kept) => {
+    was is none
+      and turn == before.set_turn(turn.0)
+      and kept == before.sets.get(turn.0)
+      and takes_back_set(before, after, turn.0)
+  })
+}
+
+fn takes_back_set(before: State, after: State, id: Str) -> Bool {
+  before.sets.get(id)?.status == :accepted and after.sets.get(id)?.status is some(:returned(_))
+}
+
+// So does a repair, and also when its set is taken back.
 fn accepted_repairs_are_kept(before: State, after: State) -> Bool {
   are_recorded = after.repairs.all_changes(before.repairs, (id, was, _) => {
     was?.status != :accepted or after.former_repairs.get(before.repair_turn(id)) == was
@@ -134,8 +161,15 @@ fn accepted_repairs_are_kept(before: State, after: State) -> Bool {
     was is none
       and turn == before.repair_turn(turn.0)
       and kept == before.repairs.get(turn.0)
-      and takes_back_repair(before, after, turn.0)
+      and (takes_back_repair(before, after, turn.0) or reopens_repair(before, after, turn.0))
   })
+}
+
+fn reopens_repair(before: State, after: State, id: Str) -> Bool {
+  repair = before.repairs.get(id) else return false
+  repair.status is :accepted
+    and after.repairs.get(id)?.status == :waiting
+    and takes_back_set(before, after, repair.set_id)
 }
 
 fn takes_back_repair(before: State, after: State, id: Str) -> Bool {
@@ -173,7 +207,8 @@ fn is_closed_in_passing(before: State, after: State, day: time.Date) -> Bool {
   day >= before.open_from and day.year_month().months_until(after.open_from.year_month()) > 1
 }
 
-// `work_is_booked` ties a posting's `done_on` to its entry's.
+// `work_is_booked` ties a posting's `done_on` to its entry's. Months never reopen, so a
+// cancellation thus counts on the same day as what it cancels, unless that has been closed.
 pub fn money_counts_when_done(before: State, after: State) -> Bool {
   after.ledger.all_changes(before.ledger, (_, _, saved) => {
     posting = saved else return false
@@ -239,10 +274,12 @@ pub fn repairs_are_covered(before: State, after: State) -> Bool {
 pub fn moves_are_decided(before: State, after: State, accounts: Members) -> Bool {
   after.ledger.all_changes(before.ledger, (id, _, saved) => {
     posting = saved else return false
+    if posting.set_turn != before.set_turn(posting.set_id).1 { return false }
+    if posting.cancels is not none { return takes_back_set(before, after, posting.set_id) }
     if posting.kind is :set {
-      return before.sets.get(id) is some(set)
+      return before.sets.get(posting.set_id) is some(set)
         and is_with_the_owner(accounts, set.artist_id, set.status)
-        and after.sets.get(id)?.status == :accepted
+        and after.sets.get(posting.set_id)?.status == :accepted
     }
 
     turn = repair_turn_of(id, posting)
@@ -260,7 +297,8 @@ fn is_with_the_owner(accounts: Members, artist_id: Str, status: Status) -> Bool 
   status is :waiting or is_returned_to_a_leaver(accounts, artist_id, status)
 }
 
-// Each accepted repair has a posting, and each posting has its entry's kind, set and day.
+// Each accepted repair has a posting, and each posting has its entry's kind, set and day. A
+// cancellation has all of that from its original, so the rules that follow skip it.
 pub fn work_is_booked(before: State, after: State) -> Bool {
   repairs_are_posted = after.repairs.all_changes(before.repairs, (id, _, repair) => {
     repair?.status != :accepted
@@ -269,8 +307,20 @@ pub fn work_is_booked(before: State, after: State) -> Bool {
 
   repairs_are_posted and after.ledger.all_changes(before.ledger, (id, _, saved) => {
     posting = saved else return false
+    if posting.cancels is some(original_id) {
+      original = after.ledger.get(original_id) else return false
+      return id == "{original_id}-cancelled"
+        and posting == Posting {
+          ..original,
+          counts_on: posting.counts_on,
+          is_reversed: not original.is_reversed,
+          cancels: original_id,
+        }
+    }
+
     if posting.kind is :set {
-      return posting.set_id == id and after.sets.get(id)?.done_on == posting.done_on
+      set_turn = (posting.set_id, posting.set_turn)
+      return id == acceptance_id(set_turn) and after.set_in(set_turn)?.done_on == posting.done_on
     }
 
     turn = repair_turn_of(id, posting)
@@ -284,51 +334,63 @@ pub fn work_is_booked(before: State, after: State) -> Bool {
 // An accepted set's own posting comes to its commission, and each of its others comes to nothing.
 pub fn shares_add_up(before: State, after: State) -> Bool {
   sets_are_posted = after.sets.all_changes(before.sets, (id, _, set) => {
-    set?.status != :accepted or after.ledger.get(id)?.kind == :set
+    set?.status != :accepted or after.ledger.get(acceptance_id(after.set_turn(id)))?.kind == :set
   })
 
-  sets_are_posted and after.ledger.all_changes(before.ledger, (id, _, saved) => {
+  sets_are_posted and after.ledger.all_changes(before.ledger, (_, _, saved) => {
     posting = saved else return false
+    if posting.cancels is not none { return true }
     total = posting.lines.sum(line => line.read(read_as(line.owner))?.yen else 0)
     if posting.kind is :repair { return total == 0 }
-    set = after.sets.get(id) else return false
+    set = after.set_in((posting.set_id, posting.set_turn)) else return false
     fee = set.fee.read(read_as(set.fee.owner)) else return false
-    posting.set_id == id and not posting.is_reversed and total == fee.commission()
+    not posting.is_reversed and total == fee.commission()
   })
 }
 
 // This works out who should have what from the start, and not a repair at a time as settling does.
 // It mustn't use `State.history` or shares.stet, or one slip there would fool both.
 pub fn shares_follow_fingers(before: State, after: State) -> Bool {
-  after.repairs.all_changes(before.repairs, (_, was, now) => {
-    leaves_settled(after, was) and leaves_settled(after, now)
-  }) and after.ledger.all_new_values(before.ledger, it => it.set_id, id => is_settled(after, id))
-}
+  // Taking back a set may change many of its rows, so each set is noted and then checked once.
+  var set_ids = Set<Text>()
+  _ = after.sets.all_changes(before.sets, (id, was, _) => {
+    if was?.status == :accepted { set_ids.add(id) }
+    true
+  })
 
-// Only an accepted repair bears on a set's shares.
-fn leaves_settled(db: State, changed: Repair?) -> Bool {
-  repair = changed else return true
-  repair.status is not :accepted or is_settled(db, repair.set_id)
+  _ = after.repairs.all_changes(before.repairs, (_, was, now) => {
+    if was is some(repair) and repair.status is :accepted { set_ids.add(repair.set_id) }
+    if now is some(repair) and repair.status is :accepted { set_ids.add(repair.set_id) }
+    true
+  })
+
+  _ = after.ledger.all_changes(before.ledger, (_, _, saved) => {
+    if saved is some(posting) { set_ids.add(posting.set_id) }
+    true
+  })
+
+  set_ids.into_list().all(id => is_settled(after, id))
 }
 
 fn is_settled(db: State, set_id: Str) -> Bool {
-  postings = db.ledger.all_with_key(it => it.set, set_id).values()
-  set = db.sets.get(set_id) else return postings.all(it => it.lines.is_empty())
-  if set.status is not :accepted { return postings.all(it => it.lines.is_empty()) }
-
-  fee = set.fee.read(read_as(set.fee.owner)) else return false
   repairs = db.repairs.all_with_key(it => it.set, set_id).to_list()
-  var holders = List.filled(Finger.all.size, set.artist_id)
-  for (_, repair) in repairs.sorted_by(((id, it)) => (it.done_on, id)) {
-    if repair.status is not :accepted { continue }
-    for finger in repair.fingers { holders[Int(finger)] = repair.artist_id }
-  }
-
   var owed = Map<Text, Int>()
-  for position, holder in holders {
-    owed.get_or_insert(holder, 0) += (fee.commission() + 9 - position) / 10
+  if db.sets.get(set_id) is some(set) and set.status is :accepted {
+    fee = set.fee.read(read_as(set.fee.owner)) else return false
+    var holders = List.filled(Finger.all.size, set.artist_id)
+    for (_, repair) in repairs.sorted_by(((id, it)) => (it.done_on, id)) {
+      if repair.status is not :accepted { continue }
+      for finger in repair.fingers { holders[Int(finger)] = repair.artist_id }
+    }
+
+    for position, holder in holders {
+      owed.get_or_insert(holder, 0) += (fee.commission() + 9 - position) / 10
+    }
+  } else if repairs.any(((_, repair)) => repair.status is :accepted) {
+    return false
   }
 
+  postings = db.ledger.all_with_key(it => it.set, set_id).values()
   for posting in postings {
     for line in posting.lines {
       yen = line.read(read_as(line.owner))?.yen else 0
@@ -343,6 +405,7 @@ fn is_settled(db: State, set_id: Str) -> Bool {
 pub fn lines_say_what_happened(before: State, after: State) -> Bool {
   after.ledger.all_changes(before.ledger, (id, _, saved) => {
     posting = saved else return false
+    if posting.cancels is not none { return true }
     if posting.kind is :set {
       return posting.lines.all(line => line.read(read_as(line.owner))?.cause == :own_set)
     }

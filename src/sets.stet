@@ -1,4 +1,4 @@
-// Handing in sets, and correcting or withdrawing them until they're accepted.
+// Handing in sets, and correcting or withdrawing them while they aren't accepted.
 import calls { Edit, Seen }
 import time
 import unicode
@@ -20,8 +20,9 @@ export mutation hand_in(user: User, edit db: State, edit tx: Tx, details: SetDet
   id
 }
 
-// This also hands a returned set in again. It takes the artist's present rate, so that a wrong one
-// can be put right, but keeps the length of guarantee that the customer was promised.
+// This also hands a returned set in again. Unless it has been accepted before, it takes the
+// artist's present rate, so that a wrong one can be put right. It keeps the length of guarantee
+// that the customer was promised.
 export mutation correct(
   user: User,
   edit db: State,
@@ -66,9 +67,15 @@ fn check_unrepaired(db: State, id: Str) {
   }
 }
 
-// Returns the set to save under `id`, on today's terms.
+// Returns the set to save under `id`, on today's terms unless it has been accepted at a rate.
 fn checked_set(db: State, user: User, now: Moment, id: Str, details: SetDetails) -> NailSet {
   tokyo.check_has_come(details.done_on, now)
+  rate = if db.former_set(id) is some(former) {
+    access.fee(user, former).rate
+  } else {
+    access.rate(db, user)
+  }
+
   NailSet {
     artist_id: user.id,
     ticket: free_ticket(db, id, details.ticket),
@@ -77,7 +84,7 @@ fn checked_set(db: State, user: User, now: Moment, id: Str, details: SetDetails)
     design: details.design,
     done_on: details.done_on,
     guarantee_days: db.terms.guarantee_days,
-    fee: Private(user.id, Fee { price: details.price, rate: access.rate(db, user) }),
+    fee: Private(user.id, Fee { price: details.price, rate }),
     handed_in_at: now,
   }
 }

@@ -14,6 +14,7 @@ pub fn accept_set(edit db: State, id: Str, set: NailSet, commission: Size) {
   claim if dues.are_paid(old db) { dues.are_paid(db) }
   claim db.sets.row(id)?.status == :accepted
 
+  turn = db.set_turn(id)
   line = Private(set.artist_id, Line { cause: :own_set, yen: commission, fingers: Finger.all })
   posting = Posting {
     kind: :set,
@@ -21,10 +22,11 @@ pub fn accept_set(edit db: State, id: Str, set: NailSet, commission: Size) {
     done_on: set.done_on,
     counts_on: db.day_to_count(set.done_on),
     lines: [line],
+    set_turn: turn.1,
   }
 
   spec posted = posting
-  db.ledger.insert(id, posting)
+  db.ledger.insert(acceptance_id(turn), posting)
   db.sets.put(id, NailSet { ..set, status: :accepted })
   proof dues.kept_by_accepting_a_set(old db, db, id, NailSet { ..set, status: :accepted }, posted)
 }
@@ -46,6 +48,7 @@ pub fn accept_repair(edit db: State, id: Str, repair: Repair, set: NailSet, comm
     done_on: repair.done_on,
     counts_on: db.day_to_count(repair.done_on),
     lines: repair_lines(repair.artist_id, before, after, commission),
+    set_turn: db.set_turn(repair.set_id).1,
     repair_turn: if turn.1 > 0 { turn } else { none },
   }
 
@@ -53,6 +56,37 @@ pub fn accept_repair(edit db: State, id: Str, repair: Repair, set: NailSet, comm
   spec accepted = Repair { ..repair, status: :accepted }
   db.ledger.insert(acceptance_id(turn), posting)
   proof dues.kept_by_accepting_a_repair(old db, db, id, accepted, set, before, after, posted)
+}
+
+pub fn take_back_set(edit db: State, id: Str, set: NailSet, reason: Reason) {
+  for (posting_id, posting) in cancellations(db, id) { db.ledger.insert(posting_id, posting) }
+  for (repair_id, repair) in db.accepted_repairs_of(id) {
+    db.former_repairs.insert(db.repair_turn(repair_id), repair)
+    db.repairs.put(repair_id, Repair { ..repair, status: :waiting })
+  }
+
+  db.former_sets.insert(db.set_turn(id), set)
+  db.sets.put(id, NailSet { ..set, status: :returned(reason) })
+}
+
+// The postings of a set's earlier turns have been cancelled already.
+pub fn cancellations(db: State, set_id: Str) -> List<(Text, Posting)> {
+  (_, turn) = db.set_turn(set_id)
+  db.ledger
+    .all_with_key(it => it.set, set_id)
+    .to_list()
+    .filter(((_, posting)) => posting.set_turn == turn)
+    .map(
+      ((id, posting)) => (
+        "{id}-cancelled",
+        Posting {
+          ..posting,
+          counts_on: db.day_to_count(posting.done_on),
+          is_reversed: not posting.is_reversed,
+          cancels: id,
+        },
+      )
+    )
 }
 
 pub fn take_back_repair(
@@ -79,6 +113,7 @@ pub fn reversal(db: State, id: Str, repair: Repair, set: NailSet, commission: Si
     done_on: repair.done_on,
     counts_on: db.day_to_count(repair.done_on),
     lines: repair_lines(repair.artist_id, without, db.history(repair.set_id, set), commission),
+    set_turn: db.set_turn(repair.set_id).1,
     repair_turn: db.repair_turn(id),
     is_reversed: true,
   }

@@ -35,6 +35,7 @@ pub type State {
 
   // Entries as they were when they were taken back. They may since have been corrected or
   // withdrawn.
+  pub former_sets: store.Table<Turn, NailSet> = store.Table(),
   pub former_repairs: store.Table<Turn, Repair> = store.Table(),
 }
 
@@ -43,10 +44,20 @@ pub State is store.Tables
 pub fn State.name_of(self, user_id: Str) -> Text { @names.get(user_id) else "" }
 
 // The turn that it's accepted in now, or will be next.
+pub fn State.set_turn(self, id: Str) -> Turn { (Text(id), @former_sets.count_under(id)) }
 pub fn State.repair_turn(self, id: Str) -> Turn { (Text(id), @former_repairs.count_under(id)) }
+
+pub fn State.set_in(self, turn: Turn) -> NailSet? {
+  if turn.1 < @set_turn(turn.0).1 { @former_sets.get(turn) } else { @sets.get(turn.0) }
+}
 
 pub fn State.repair_in(self, turn: Turn) -> Repair? {
   if turn.1 < @repair_turn(turn.0).1 { @former_repairs.get(turn) } else { @repairs.get(turn.0) }
+}
+
+// Each returns none if the entry has never been taken back.
+pub fn State.former_set(self, id: Str) -> NailSet? {
+  @former_sets.get((Text(id), @set_turn(id).1 - 1))
 }
 
 // There's at most one, unless they were saved by a release that told these numbers apart.
@@ -74,7 +85,7 @@ pub fn State.repairs_of(self, set_id: Str) -> List<(Text, Repair)> {
 }
 
 // This has its own index, since any artist can add any number of repairs that aren't accepted.
-fn State.accepted_repairs_of(self, set_id: Str) -> List<(Text, Repair)> {
+pub fn State.accepted_repairs_of(self, set_id: Str) -> List<(Text, Repair)> {
   claim dues.are_accepted_repairs(result, @repairs, set_id)
 
   @repairs.all_with_key(it => it.accepted_on_set, set_id).to_list()
@@ -200,6 +211,7 @@ pub State is saved_state.Stored {
       repairs: _,
       ledger: _,
       adjustments: _,
+      former_sets: _,
       former_repairs: _,
     } = after
 
@@ -259,7 +271,7 @@ pub State is saved_state.Stored {
     proved require same_guarantee
 
     right_rate = tx.keeps_rule(
-      "a set is handed in at its artist's rate",
+      "a set is handed in at its artist's rate, or else the one that it was accepted at",
       rules.sets_take_their_rates(before, after),
     )
     proved require right_rate

@@ -570,6 +570,90 @@ test "nothing is given back without a repair being taken back" {
   }).contains("money only moves")
 }
 
+// Takes back the set of `paid_repair`, as settling would.
+fn undo_set(edit db: State) {
+  for (id, paid) in db.ledger.all().to_list() {
+    db.ledger.insert("{id}-cancelled", Posting { ..paid, is_reversed: true, cancels: id })
+  }
+
+  repair = db.repairs.get("in time") else panic("it's in the sample")
+  db.former_repairs.insert(("in time", 0), repair)
+  db.repairs.put("in time", Repair { ..repair, status: :waiting })
+  db.former_sets.insert(("paid", 0), aois_set(:accepted))
+  db.sets.put("paid", NailSet { ..aois_set(:accepted), status: :returned("No.") })
+}
+
+fn broken_by_undoing_set(spoil: fn(edit State)) -> Text {
+  broken_from(paid_repair(), "owner", db => {
+    undo_set(edit db)
+    spoil(edit db)
+  })
+}
+
+test "only an owner takes back a set" {
+  expect broken_by_undoing_set(_ => {}) == ""
+  expect broken_from(paid_repair(), each("aoi", "mio"), db => undo_set(edit db))
+    .contains("only its artist")
+}
+
+test "taking back a set cancels each of its postings exactly, and its repairs wait again" {
+  id = each("paid-cancelled", "in time-cancelled")
+  expect broken_by_undoing_set(db => db.ledger.remove(id)).contains("last worked")
+  expect broken_by_undoing_set(db => {
+    _ = db.ledger.update(id, it => { (it.done_on, it.counts_on) = (march(9), march(9)) })
+  }).contains("its own set and day")
+
+  expect broken_by_undoing_set(db => {
+    _ = db.ledger.update(id, it => { it.set_turn = 1 })
+  }).contains("money only moves")
+
+  expect broken_by_undoing_set(db => {
+    db.former_repairs.remove(("in time", 0))
+    accept(edit db, "in time")
+  }).contains("last worked")
+}
+
+test "a set that's taken back is kept as it was, for good" {
+  expect broken_by_undoing_set(db => db.former_sets.remove(("paid", 0)))
+    .contains("only be taken back")
+  expect broken_by_undoing_set(db => {
+    _ = db.former_sets.update(("paid", 0), it => { it.customer = "Kato" })
+  }).contains("only be taken back")
+
+  var before = paid_repair()
+  undo_set(edit before)
+  expect broken_from(before, "owner", db => db.former_sets.remove(("paid", 0)))
+    .contains("never change")
+}
+
+test "an owner's own entries don't change as they're taken back" {
+  var before = paid_repair()
+  _ = before.sets.update("paid", it => { it.artist_id = "owner" })
+  _ = before.repairs.update("in time", it => { it.artist_id = "owner" })
+  expect broken_from(before, "owner", db => {
+    set = before.sets.get("paid") else panic("it's in the sample")
+    undo_set(edit db)
+    db.former_sets.put(("paid", 0), set)
+    db.sets.put("paid", NailSet { ..set, status: :returned("No.") })
+    if each(true, false) {
+      _ = db.sets.update("paid", it => { it.design = "Gel" })
+    } else {
+      _ = db.repairs.update("in time", it => { it.note = "Lifting" })
+    }
+  }).contains("changes nothing that was handed in")
+}
+
+test "a set that has been taken back is handed in at the rate that it was accepted at" {
+  var before = State { ..paid_repair(), terms: Terms { rate: 50 } }
+  undo_set(edit before)
+  for rate in [40, 50] {
+    fee = Private("aoi", Fee { price: 9_000, rate })
+    again = NailSet { ..aois_set(:accepted), fee, status: :waiting }
+    rule = broken_from(before, "aoi", db => db.sets.put("paid", again))
+    expect if rate == 40 { rule == "" } else { rule.contains("it was accepted at") }
+  }
+}
+
 test "a set, a gain and a loss can't be passed off as one another" {
   (id, at, wrong) = each(
     ("new", 0, line("aoi", :gained_from("mio"), 4_000)),

@@ -11,9 +11,9 @@ import ./work { Reason }
 pub data PayChange { artist: Text, month: time.YearMonth, yen: Int }
 
 // An accepted entry can't change within a turn, so that stands for all that's in it.
-pub data TakeBack { turn: Turn, changes: List<PayChange> }
+pub data TakeBack { turn: Turn, changes: List<PayChange>, repairs_to_wait: Int = 0 }
 
-// Returns none unless this is the id of a repair that's accepted.
+// Returns none unless this is the id of a set or a repair that's accepted.
 export query preview(staff: Staff, db: State, id: Text) -> TakeBack? {
   take_back_of(db, User.of_staff(staff), id)
 }
@@ -24,12 +24,22 @@ export mutation confirm(staff: Staff, edit db: State, seen: Seen<TakeBack>, reas
     else fail calls.invalid("That isn't accepted, so there's nothing to take back.")
   seen.check_unchanged(current)
 
+  if db.sets.get(id) is some(set) { return settling.take_back_set(edit db, id, set, reason) }
   repair = access.repair(db, owner, id)
   set = access.set(db, owner, repair.set_id)
   settling.take_back_repair(edit db, id, repair, set, access.fee(owner, set).commission(), reason)
 }
 
 fn take_back_of(db: State, owner: User, id: Str) -> TakeBack? {
+  if db.sets.get(id) is some(set) {
+    if set.status is not :accepted { return none }
+    return TakeBack {
+      turn: db.set_turn(id),
+      changes: changes_from(db, owner, settling.cancellations(db, id).map(((_, it)) => it)),
+      repairs_to_wait: db.accepted_repairs_of(id).size,
+    }
+  }
+
   repair = try db.repairs.get(id)
   if repair.status is not :accepted { return none }
   set = access.set(db, owner, repair.set_id)

@@ -5,15 +5,18 @@ import ../share/fingers { Finger }
 import ./account { artist, signed_in }
 import ./days
 import ./earnings
-import ./entries { RepairDetails }
+import ./entries { RepairDetails, SetDetails, SetEntry }
 import ./helpers {
   accept, accept_all, asked, close_month, dated_set, earned, go_back_to_january_8, hand_in_on,
-  month_of, on, redo_on, take_back,
+  month_of, on, redo_on, send_back, set_usual_rate, take_back,
 }
 import ./main { play }
 import ./payroll
 import ./repairs
+import ./people { invited }
+import ./review
 import ./sets
+import ./terms { UsualTerms }
 import ./tickets
 
 with scenarios
@@ -112,5 +115,165 @@ test "a repair can be corrected, accepted and taken back again and again" {
       // A confirmation that arrives late doesn't undo a newer acceptance, even of the same work.
       expect owner.send(first) fails e and e.message.contains("changed since")
     }
+  })
+}
+
+// ## Sets
+
+fn set_on(user: TestClient, day: Str) -> SetEntry { user.send(Server.days.sheet(on(day))).sets[0] }
+
+// Corrects the artist's set that's on this day now.
+fn correct(user: TestClient, day: Str, details: SetDetails) {
+  entry = set_on(user, day)
+  _ = user.send(Server.sets.correct(entry.id, Edit.of(entry.details, details)))
+}
+
+test "case 1: a set that was accepted at the wrong price is paid again at its own rate" {
+  play(() => {
+    (owner, aoi, mio) = new_salon()
+    set_id = aoi.send(Server.sets.hand_in(dated_set("1", "2027-01-05", 88_000)))
+    repair_id = redo_on(mio, set_id, [:left_ring, :left_thumb], "2027-01-07")
+    handed_in = copy mio.send(Server.tickets.one(set_id)).repairs[0]
+    accept_all(owner)
+    expect changes(owner, set_id) == ["2027-01 aoi -28160", "2027-01 mio -7040"]
+
+    take_back(owner, set_id)
+    expect payroll_rows(owner, january) == ["aoi 0 0 0 0 0", "mio 0 0 0 0 0"]
+    [waiting] = owner.send(Server.review.queue()).repairs else panic("the repair is waiting")
+    expect (waiting.details, waiting.handed_in_at) == (handed_in.details, handed_in.handed_in_at)
+    expect accept(owner, repair_id) fails e and e.message.contains("Accept the set")
+
+    set_usual_rate(owner, 50)
+    correct(aoi, "2027-01-05", dated_set("1", "2027-01-05", 8_800))
+    accept_all(owner)
+    expect payroll_rows(owner, january) == ["aoi 1 3520 0 -704 2816", "mio 0 0 704 0 704"]
+  })
+}
+
+test "case 3: a set from a closed month is cancelled in the open one, as often as need be" {
+  play(() => {
+    (owner, aoi, mio) = new_salon()
+    set_id = hand_in_on(aoi, "1", "2026-12-30")
+    _ = redo_on(mio, set_id, [:left_ring, :left_thumb, :right_ring], "2027-01-02")
+    accept_all(owner)
+    close_month(owner, december)
+    closed = decembers(owner, aoi)
+
+    take_back(owner, set_id)
+    expect lines(aoi, january) + lines(mio, january) == [
+      "2027-01-01 | 1 | Sato Yui | Taken back: Full set (done on December 30) | -4000",
+      "2027-01-02 | 1 | Sato Yui | 3 fingers redone by mio | -1200",
+      "2027-01-02 | 1 | Sato Yui | Taken back with the set: 3 fingers redone by mio | 1200",
+      "2027-01-02 | 1 | Sato Yui | Redid 3 fingers for aoi | 1200",
+      "2027-01-02 | 1 | Sato Yui | Taken back with the set: Redid 3 fingers for aoi | -1200",
+    ]
+    cancelled = payroll_rows(owner, january)
+    expect cancelled == ["aoi -1 -4000 0 0 -4000", "mio 0 0 0 0 0"]
+    expect decembers(owner, aoi) == closed
+
+    correct(aoi, "2026-12-30", dated_set("1", "2026-12-30", 12_000))
+    accept_all(owner)
+    expect payroll_rows(owner, january) == ["aoi 0 800 0 -1440 -640", "mio 0 0 1440 0 1440"]
+    expect decembers(owner, aoi) == closed
+
+    take_back(owner, set_id)
+    expect payroll_rows(owner, january) == cancelled and decembers(owner, aoi) == closed
+  })
+}
+
+// An artist's statement, and the payroll's download.
+fn decembers(owner: TestClient, user: TestClient) -> (earnings.Statement, Text) {
+  statement = user.send(Server.earnings.statement(none, month_of(december)))
+  (statement, owner.get("/downloads/payroll/{december}").body)
+}
+
+test "case 5: lines keep their ticket and customer once the set is corrected or withdrawn" {
+  play(() => {
+    (owner, aoi, mio) = new_salon()
+    id = hand_in_on(aoi, "5", "2026-12-20")
+    accept(owner, id)
+    close_month(owner, december)
+    take_back(owner, id)
+    expected: List<Text> = [
+      "2026-12-20 | 5 | Sato Yui | Full set | 4000",
+      "2027-01-01 | 5 | Sato Yui | Taken back: Full set (done on December 20) | -4000",
+    ]
+    expect hand_in_on(mio, "5", "2027-01-08") fails e and e.message.contains("already been handed")
+    expect lines(aoi, december) + lines(aoi, january) == expected
+
+    correct(aoi, "2026-12-20", SetDetails { ..dated_set("55", "2026-12-20"), customer: "Kato" })
+    expect lines(aoi, december) + lines(aoi, january) == expected
+    aoi.send(Server.sets.withdraw(Seen.of(set_on(aoi, "2026-12-20"))))
+    expect lines(aoi, december) + lines(aoi, january) == expected
+    accept(owner, hand_in_on(mio, "5", "2027-01-08"))
+    expect lines(aoi, december) + lines(aoi, january) == expected
+  })
+}
+
+test "case 6: a set that's corrected to another day takes its pay and its guarantee with it" {
+  play(() => {
+    (owner, aoi, mio) = new_salon()
+    set_id = hand_in_on(aoi, "1", "2027-01-02")
+    repair_id = redo_on(mio, set_id, [:left_ring], "2027-01-07")
+    accept_all(owner)
+    take_back(owner, set_id)
+    correct(aoi, "2027-01-02", dated_set("1", "2026-12-28"))
+    accept(owner, set_id)
+    expect earned([aoi, mio], december) == [4_000, 0] and earned([aoi, mio], january) == [0, 0]
+    expect accept(owner, repair_id) fails e and e.message.contains("ended on January 4")
+  })
+}
+
+test "case 8: a leaver's set is taken back, and accepted again as it stands" {
+  play(() => {
+    ((owner, _, _), (rin, rin_id)) = (new_salon(), invited("rin"))
+    id = hand_in_on(rin, "1", "2027-01-05")
+    accept(owner, id)
+    owner.send(Server.people.set_disabled(rin_id, true))
+    confirming = Server.take_backs.confirm(Seen.of(asked(owner, id)), "Not in the till.")
+    owner.send(confirming)
+    [left] = owner.send(Server.review.left_behind()).sets else panic("it's listed")
+    owner.send(Server.review.accept_set(Seen.of(left)))
+
+    expect owner.send(confirming) fails e and e.message.contains("changed since")
+    expect payroll_rows(owner, january) == ["rin 1 4000 0 0 4000"]
+    statement = owner.send(Server.earnings.statement(rin_id, none))
+    expect statement.lines.map(line => line.yen) == [4_000, -4_000, 4_000]
+  })
+}
+
+test "a set keeps its rate and its guarantee however often it's handed in again" {
+  play(() => {
+    (owner, aoi, _) = new_salon()
+    id = hand_in_on(aoi, "1", "2027-01-05")
+    accept(owner, id)
+    take_back(owner, id)
+    terms = owner.send(Server.terms.current())
+    _ = owner.send(Server.terms.change(Edit.of(terms, UsualTerms { rate: 50, guarantee_days: 1 })))
+    for _ in 0..2 {
+      correct(aoi, "2027-01-05", dated_set("1", "2027-01-05"))
+      expect set_on(aoi, "2027-01-05").rate == 40
+      expect aoi.send(Server.tickets.one(id)).guaranteed_through == on("2027-01-12")
+      send_back(owner, id)
+    }
+  })
+}
+
+test "taking back a set also cancels what taking back its repairs moved" {
+  play(() => {
+    ((owner, aoi, mio), rin) = (new_salon(), artist("rin"))
+    set_id = hand_in_on(aoi, "1", "2026-12-30")
+    mios = redo_on(mio, set_id, [:left_little, :right_thumb], "2026-12-31")
+    _ = redo_on(rin, set_id, [:left_little], "2027-01-04")
+    accept_all(owner)
+    take_back(owner, mios)
+    expect changes(owner, set_id)
+      == ["2026-12 aoi -3600", "2026-12 mio -400", "2027-01 mio 400", "2027-01 rin -400"]
+
+    take_back(owner, set_id)
+    expect payroll_rows(owner, december) + payroll_rows(owner, january)
+      == ["aoi 0 0 0 0 0", "mio 0 0 0 0 0", "mio 0 0 0 0 0", "rin 0 0 0 0 0"]
+    expect owner.send(Server.tickets.one(set_id)).repairs.map(it => it.stage)
+      == [:returned, :waiting]
   })
 }
