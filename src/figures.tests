@@ -36,17 +36,18 @@ fn Twins.compare_statement(self, artist: Int, month: YearMonth) {
   expect (shown.has_ended, shown.is_closed) == (@model.has_ended(month), @model.is_closed(month))
   expect shown.totals == @totals(artist, month)
   expect Set.of(shown.lines.map(line => line.id)).size == shown.lines.size
+  expect shown.lines.all(line => line.is_taken_back == line.description.starts_with("Taken back"))
 
   lines = shown.lines.map(line => {
     other = names.find_where(name => line.description.contains(name))
-    (line.day, Text(line.source.name), line.ticket, other else -1, line.yen)
+    (line.day, Text(line.source.name), line.ticket, other else -1, line.yen, line.is_taken_back)
   })
 
   expect lines.sorted()
     == @pay_in(artist, month)
       .map(pay => {
-        ticket = pay.entry.map(number => "{@model.set_of(@model.entries[number]).ticket}")
-        (pay.day, Text(pay.source.name), ticket else "", pay.other else -1, pay.yen)
+        ticket = pay.ticket.map(number => "{number}")
+        (pay.day, Text(pay.source.name), ticket else "", pay.other else -1, pay.yen, pay.is_taken_back)
       })
       .sorted()
 
@@ -93,7 +94,7 @@ fn Twins.waiting_in(self, month: YearMonth) -> List<Entry> {
 fn Twins.totals(self, artist: Int, month: YearMonth) -> Totals {
   pay = @pay_in(artist, month)
   Totals {
-    set_count: pay.count(it => it.source is :set),
+    set_count: pay.count(it => it.source is :set and not it.is_taken_back) - pay.count(it => it.source is :set and it.is_taken_back),
     sets: total_from(:set, pay),
     gained: total_from(:gained, pay),
     lost: total_from(:lost, pay),
@@ -206,9 +207,8 @@ fn Twins.moves(self, viewer: Int, repair: Entry) -> List<(Text, Int?)> {
       .map(((from, yen)) => (names[from], seen_by(viewer, [first_artist], yen)))
   }
 
-  @model.pay
-    .filter(it => it.entry == repair.number and it.source is :lost)
-    .map(it => (names[it.artist], seen_by(viewer, [it.artist, repair.artist], -it.yen)))
+  @model.last_took[repair.number]
+    .map(((from, yen)) => (names[from], seen_by(viewer, [from, repair.artist], yen)))
 }
 
 fn seen_by(viewer: Int, artists: [Int], yen: Int) -> Int? {

@@ -15,10 +15,11 @@ import ./helpers { april, set_details }
 import ./main { play }
 import ./payroll
 import ./people { id_of, invited }
-import ./plain_salon { Entry, PlainRepair, PlainSet, Salon, later, names, owner }
+import ./plain_salon { Entry, Pay, PlainRepair, PlainSet, Salon, later, names, owner }
 import ./repairs
 import ./review
 import ./sets
+import ./take_backs { PayChange, TakeBack }
 import ./terms { OwnRate, UsualTerms }
 import ./tickets
 import ./work { TicketNumber }
@@ -26,12 +27,15 @@ import ./work { TicketNumber }
 with scenarios
 
 table Step         | weight: F64 | may_be_refused: Bool {
-  hand_in_set      | 3.0         | true
-  hand_in_repair   | 8.0         | true
+  hand_in_set      | 2.5         | true
+  hand_in_repair   | 10.0        | true
   correct          | 4.0         | true
   withdraw         | 2.5         | true
-  accept           | 8.0         | true
+  accept           | 12.0        | true
   send_back        | 4.0         | true
+  hand_in_again    | 3.0         | true
+  take_back_set    | 1.5         | true
+  take_back_repair | 2.5         | true
   accept_leavers   | 2.0         | true
   withdraw_leavers | 2.0         | true
   change_terms     | 1.0         | false
@@ -50,16 +54,24 @@ test "the whole salon matches a plain model" (seed: u32) {
 test "a long history matches the model, with each kind of step both taken and refused" {
   set_time_limit(10m)
   play(() => {
-    (model, outcomes) = play_history(seed: 1, length: 300)
+    (model, outcomes) = play_history(seed: 1, length: 400)
     expect Step.all.filter(step => not outcomes.has((step, true))) == []
     expect Step.all.filter(step => outcomes.has((step, false)) != step.may_be_refused) == []
 
     // A share has passed on from one repairer to the next, and one has been lost in a later month.
     losses = model.pay
-      .filter(it => it.source is :lost)
+      .filter(it => it.source is :lost and not it.is_taken_back)
       .filter_map(it => some((it, model.entries[try it.entry])))
     expect losses.any(((loss, repair)) => loss.artist != model.original(repair).artist)
     expect losses.any(((loss, repair)) => loss.day != repair.day)
+
+    // A repair has given up a share, that has been cancelled with a set, and a set has been taken
+    // back twice.
+    undone = model.pay.filter(it => it.is_taken_back)
+    expect undone.any(it => it.source is :lost and it.yen > 0 and not it.is_spent)
+    expect undone.any(it => it.source is :lost and it.yen < 0)
+    sets = undone.filter(it => it.source is :set).map(it => it.entry)
+    expect sets.any(set => sets.count(it => it == set) > 1)
   })
 }
 
@@ -105,7 +117,12 @@ fn take_step(edit twins: Twins, edit rng: Rng, step: Step) -> Outcome? {
   match step {
     :hand_in_set => hand_in(edit twins, some_set(twins.model, edit rng, number, anyone))
     :hand_in_repair => {
-      set = try recent(edit rng, twins.model.live().filter(it => it.work is :set(_)))
+      all = twins.model.live().filter(it => it.work is :set(_))
+      accepted = all.filter(it => it.stage is :accepted)
+      set = try recent(
+        edit rng,
+        if accepted.is_empty() or rng.chance(0.3) { all } else { accepted },
+      )
       hand_in(edit twins, some_repair(twins.model, edit rng, number, anyone, set))
     }
     :correct | :withdraw | :accept | :send_back => {
@@ -125,6 +142,15 @@ fn take_step(edit twins: Twins, edit rng: Rng, step: Step) -> Outcome? {
         :repair(_) =>
           some_repair(twins.model, edit rng, entry.number, artist, twins.model.original(entry))
       })
+    }
+    :hand_in_again => {
+      entry = try recent(edit rng, twins.model.live().filter(it => it.stage is :returned))
+      correct(edit twins, entry, Entry { ..entry, stage: :waiting })
+    }
+    :take_back_set | :take_back_repair => {
+      of_kind = twins.model.live().filter(it => (it.work is :set(_)) == (step is :take_back_set))
+      accepted = of_kind.filter(it => it.stage is :accepted)
+      take_back(edit twins, try recent(edit rng, if rng.chance(0.3) { of_kind } else { accepted }))
     }
     :accept_leavers | :withdraw_leavers => {
       returned = twins.model.live().filter(it => it.stage is :returned)
@@ -257,6 +283,32 @@ fn decision(twins: Twins, entry: Entry, accepts: Bool) -> Call {
       }
     }
   )
+}
+
+// What the owner is shown has to be just what then happens.
+fn take_back(edit twins: Twins, entry: Entry) -> Outcome {
+  (office, id) = (copy twins.users[owner], copy twins.entry_ids[entry.number])
+  shown = office.send(Server.take_backs.preview(id))
+  (pay_count, waiting_count) = (twins.model.pay.size, twins.model.waiting().size)
+  is_allowed = twins.model.take_back(entry.number)
+  expect shown?.changes
+    == if is_allowed { some(changes_in(twins.model.pay[pay_count..])) } else { none }
+  expect (shown?.repairs_to_wait else 0) == twins.model.waiting().size - waiting_count
+
+  seen = Seen.of(shown else TakeBack { turn: (id, 0), changes: [] })
+  (office.post_call(Server.take_backs.confirm(seen, "No.")), is_allowed)
+}
+
+fn changes_in(pay: [Pay]) -> List<PayChange> {
+  var changes = List<PayChange>()
+  for month in Set.of(pay.map(it => it.day).sorted().map(day => day.year_month())) {
+    for artist in names.sorted() {
+      lines = pay.filter(it => names[it.artist] == artist and it.day.year_month() == month)
+      changes.push(PayChange { artist, month, yen: lines.sum(it => it.yen) })
+    }
+  }
+
+  changes.filter(change => change.yen != 0)
 }
 
 // The account is enabled again afterward, so that its artist's screens can still be compared.

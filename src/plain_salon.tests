@@ -24,12 +24,17 @@ pub data Pay {
   yen: Int,
   entry: Int? = none,
   other: Int? = none,
+  ticket: Int? = none,
+  is_taken_back: Bool = false,
+  is_spent: Bool = false,  // It has been cancelled along with its set, or is such a cancellation.
 }
 
 pub data Salon {
   today: Date,
   entries: List<Entry> = [],
   pay: List<Pay> = [],
+  last_accepted: Map<Int, Entry> = Map(),  // by number
+  last_took: Map<Int, List<(Int, Int)>> = Map(),  // what each repair took when it was last accepted
   usual_rate: Int = 40,
   own_rates: List<Int?> = [none, none, none, none],
   guarantee_days: Int = 7,
@@ -59,7 +64,13 @@ pub fn Salon.hand_in(edit self, take entry: Entry) -> Bool {
         @guarantee_days
       }
 
-      entry.work = :set(PlainSet { ..set, rate: @rate_of(entry.artist), guarantee_days })
+      rate = if @last_accepted.get(entry.number)?.work is some(:set(accepted)) {
+        accepted.rate
+      } else {
+        @rate_of(entry.artist)
+      }
+
+      entry.work = :set(PlainSet { ..set, rate, guarantee_days })
     }
     :repair(repair) => if repair.fingers.is_empty() or not @is_in_time(entry) { return false }
   }
@@ -84,21 +95,73 @@ pub fn Salon.send_back(edit self, number: Int) -> Bool {
 
 pub fn Salon.accept(edit self, number: Int) -> Bool {
   entry = copy @entries[number]
-  (artist, day) = (entry.artist, @counts_on(entry))
+  (artist, day, ticket) = (entry.artist, @counts_on(entry), @set_of(entry).ticket)
   if entry.stage is not :waiting and not @left_behind().has(entry) { return false }
 
   if entry.work is :set(set) {
-    @pay.push(Pay { artist, day, source: :set, yen: commission(set), entry: number })
+    @pay.push(Pay { artist, day, source: :set, yen: commission(set), entry: number, ticket })
   } else {
     if @original(entry).stage is not :accepted or not @is_in_time(entry) { return false }
+    @last_took[number] = @would_take(entry)
     for (other, yen) in @would_take(entry) {
-      @pay.push(Pay { artist: other, day, source: :lost, yen: -yen, entry: number, other: artist })
-      @pay.push(Pay { artist, day, source: :gained, yen, entry: number, other })
+      @pay.push(Pay { artist: other, day, source: :lost, yen: -yen, entry: number, other: artist, ticket })
+      @pay.push(Pay { artist, day, source: :gained, yen, entry: number, other, ticket })
     }
   }
 
   @entries[number].stage = :accepted
+  @last_accepted[number] = copy entry
   true
+}
+
+pub fn Salon.take_back(edit self, number: Int) -> Bool {
+  entry = copy @entries[number]
+  if entry.stage is not :accepted { return false }
+  if entry.work is :set(_) { @cancel_ticket(number) } else { @give_up_fingers(entry) }
+  @entries[number].stage = :returned
+  true
+}
+
+fn Salon.cancel_ticket(edit self, set: Int) {
+  for at, pay in copy @pay {
+    number = pay.entry else continue
+    if pay.is_spent or @original(@entries[number]).number != set { continue }
+    @pay[at].is_spent = true
+    day = @first_open_from(pay.day)
+    @pay.push(Pay { ..pay, day, yen: -pay.yen, is_taken_back: true, is_spent: true })
+  }
+
+  for repair in @repairs_of(set) {
+    if repair.stage is :accepted { @entries[repair.number].stage = :waiting }
+  }
+}
+
+fn Salon.give_up_fingers(edit self, repair: Entry) {
+  set = @original(repair).number
+  before = @holders(set)
+  @entries[repair.number].stage = :returned
+  after = @holders(set)
+
+  var given = Map<Int, Int>()
+  for finger, yen in shares(@set_of(repair)) {
+    if before[finger] != after[finger] { given.get_or_insert(after[finger], 0) += yen }
+  }
+
+  for receiver, yen in given {
+    given_up = Pay {
+      artist: repair.artist,
+      day: @counts_on(repair),
+      source: :gained,
+      yen: -yen,
+      entry: repair.number,
+      other: receiver,
+      ticket: @set_of(repair).ticket,
+      is_taken_back: true,
+    }
+
+    @pay.push(given_up)
+    @pay.push(Pay { ..given_up, artist: receiver, source: :lost, yen, other: repair.artist })
+  }
 }
 
 pub fn Salon.adjust(edit self, artist: Int, month: YearMonth, yen: Int) -> Bool {
@@ -138,8 +201,10 @@ pub fn Salon.may_change(self, artist: Int, number: Int) -> Bool {
   @entries[number].artist == artist and @entries[number].stage is :waiting | :returned
 }
 
-pub fn Salon.counts_on(self, entry: Entry) -> Date {
-  var day = entry.day
+pub fn Salon.counts_on(self, entry: Entry) -> Date { @first_open_from(entry.day) }
+
+fn Salon.first_open_from(self, earliest: Date) -> Date {
+  var day = earliest
   while @is_closed(day.year_month()) { day = later(day, 1) }
   day
 }

@@ -1,24 +1,32 @@
 // Whether the money comes out right when people act in any order, at once, or through a crash.
-import calls { Seen }
+import calls { Edit, Seen }
 import tasks
 import server/scenarios { move_clock }
 import ./account { artist, signed_in }
 import ./days
 import ./helpers {
-  accept, accept_all, earned, hand_in, hand_in_on, march, month_of, redo, send_back, set_details,
+  accept, accept_all, asked, earned, hand_in, hand_in_on, march, month_of, redo, send_back,
+  set_details, take_back,
 }
 import ./main { play }
 import ./payroll
 import ./repairs
 import ./review
 import ./sets
+import ./take_backs
 import ./work { Price }
 
 with scenarios
 
 type Who = Int where 0 <= it <= 2
 type Day = Int where 1 <= it <= 9
-type Step = redo(Who, Day, Finger, List<Finger>) | accept(u8) | send_back(u8)
+
+type Step =
+  | redo(Who, Day, Finger, List<Finger>)
+  | accept(u8)
+  | send_back(u8)
+  | take_back(u8)
+  | take_back_set
 
 data Job { id: Text, who: Who, day: Int, step: Int, fingers: List<Finger> }
 
@@ -35,7 +43,7 @@ fn expected(commission: Int, accepted: [Job]) -> List<Int> {
 
 test "earnings match a plain model, whatever order repairs are decided in" (
   price: Price,
-  steps: [Step; 16],
+  steps: [Step; 24],
 ) {
   set_time_limit(5m)
   play(() => {
@@ -67,6 +75,16 @@ test "earnings match a plain model, whatever order repairs are decided in" (
           accepted.push(job)
         }
         :send_back(pick) => send_back(owner, waiting.remove(Int(pick) % waiting.size).id)
+        :take_back(_) if accepted.is_empty() => continue
+        :take_back(pick) => take_back(owner, accepted.remove(Int(pick) % accepted.size).id)
+        :take_back_set => {
+          take_back(owner, set_id)
+          expect earned(team) == [0, 0, 0]
+          details = set_details("101", price)
+          _ = team[0].send(Server.sets.correct(set_id, Edit.of(details, details)))
+          accept(owner, set_id)
+          waiting.append(replace(edit accepted, []))
+        }
       }
 
       expect earned(team) == expected(price * 2 / 5, accepted)
@@ -174,5 +192,57 @@ test "a set that's accepted while a later month is being closed is never closed 
       expect (statuses, january.rows.size)
         == if january.is_closed { ([200, 200], 0) } else { ([400, 200], 1) }
     })
+  })
+}
+
+test "a set that's taken back twice while its repair is accepted moves only what the owner saw" {
+  play(() => {
+    (owner, aoi, mio) = (signed_in("owner"), artist("aoi"), artist("mio"))
+    set_id = hand_in(aoi, "101")
+    accept(owner, set_id)
+    _ = redo(mio, set_id, [:left_ring])
+    confirming = Server.take_backs.confirm(Seen.of(asked(owner, set_id)), "No.")
+    accepting = Server.review.accept_repair(Seen.of(owner.send(Server.review.queue()).repairs[0]))
+    requests = [accepting, confirming, confirming]
+    simulate(only: [], () => {
+      statuses = tasks.map_index(3, i => owner.post_call(requests[i]).status())
+      expect statuses.sorted() == [200, 400, 400]
+      expect earned([aoi, mio]) == if statuses[0] == 200 { [3_600, 400] } else { [0, 0] }
+    })
+  })
+}
+
+test "a set that's taken back while its month is being closed never changes a closed month" {
+  play(() => {
+    set_id = hand_in_on(artist("aoi"), "101", "2027-02-15")
+    (owner, aoi) = (signed_in("owner"), signed_in("aoi"))
+    accept(owner, set_id)
+    requests = [
+      Server.payroll.close(Seen.of(owner.send(Server.payroll.for_month(month_of("2027-02"))))),
+      Server.take_backs.confirm(Seen.of(asked(owner, set_id)), "No."),
+    ]
+    simulate(only: [], () => {
+      statuses = tasks.map_index(2, i => owner.post_call(requests[i]).status())
+      expect statuses.sorted() == [200, 400]
+      expect earned([aoi], "2027-02") + earned([aoi])
+        == [if statuses[0] == 200 { 4_000 } else { 0 }, 0]
+    })
+  })
+}
+
+test "whatever fails while a set is taken back, its ticket is cancelled whole and once" {
+  set_time_limit(5m)
+  play(() => {
+    (owner, aoi, mio) = (signed_in("owner"), artist("aoi"), artist("mio"))
+    set_id = hand_in(aoi, "101")
+    _ = redo(mio, set_id, [:left_ring])
+    accept_all(owner)
+    confirming = Server.take_backs.confirm(Seen.of(asked(owner, set_id)), "No.")
+    simulate(() => { _ = owner.post_call(confirming) })
+
+    is_accepted = owner.send(Server.review.queue()).repairs.is_empty()
+    expect earned([aoi, mio]) == if is_accepted { [3_600, 400] } else { [0, 0] }
+    expect owner.post_call(confirming).status() == if is_accepted { 200 } else { 400 }
+    expect earned([aoi, mio]) == [0, 0]
   })
 }
