@@ -36,6 +36,8 @@ form { align-content: start }
 .entries .figures { text-align: end; font-variant-numeric: tabular-nums }
 .entries .controls { justify-content: end; --gap: .5rem }
 .reason { margin: .25rem 0 0; color: var(--destructive); font-size: .9em }
+.corrections { margin-top: .35rem }
+.corrections ins { color: var(--foreground); font-weight: 600; text-decoration: none }
 .ticket {
   min-width: 3.75rem; max-width: 7rem; padding: .3rem .55rem; overflow-wrap: anywhere;
   border: 1px dashed color-mix(in oklab, var(--primary) 55%, transparent); border-radius: 6px;

@@ -32,6 +32,7 @@ pub data SetEntry {
   key id: Text,
   artist: Text,
   details: SetDetails,
+  accepted_as: SetDetails?,  // what it was when it was last taken back
   rate: Int,
   commission: Int,
   stage: Stage,
@@ -40,18 +41,24 @@ pub data SetEntry {
 }
 
 pub fn set_entry(db: State, user: User, id: Str, set: NailSet) -> SetEntry {
-  NailSet { ticket, customer, design, done_on, status, handed_in_at, .. } = set
+  NailSet { status, handed_in_at, .. } = set
   fee = access.fee(user, set)
   SetEntry {
     id,
     artist: db.name_of(set.artist_id),
-    details: SetDetails { ticket, customer, design, price: fee.price, done_on },
+    details: set_details(user, set),
+    accepted_as: db.former_set(id).map(former => set_details(user, former)),
     rate: fee.rate,
     commission: fee.commission(),
     stage: stage_of(status),
     reason: access.return_reason(user, set.artist_id, status),
     handed_in_at,
   }
+}
+
+fn set_details(user: User, set: NailSet) -> SetDetails {
+  NailSet { ticket, customer, design, done_on, .. } = set
+  SetDetails { ticket, customer, design, price: access.fee(user, set).price, done_on }
 }
 
 // What an artist enters about a repair.
@@ -68,6 +75,7 @@ pub data RepairEntry {
   guaranteed_through: time.Date,
   artist: Text,
   details: RepairDetails,
+  accepted_as: RepairDetails?,  // what it was when it, or its set, was last taken back
   moves: List<Move>,
   may_change: Bool,
   stage: Stage,
@@ -76,7 +84,7 @@ pub data RepairEntry {
 }
 
 pub fn repair_entry(db: State, user: User, id: Str, repair: Repair) -> RepairEntry {
-  Repair { set_id, fingers, done_on, note, status, handed_in_at, .. } = repair
+  Repair { set_id, status, handed_in_at, .. } = repair
   set = access.set(db, user, set_id)
   RepairEntry {
     id,
@@ -85,7 +93,8 @@ pub fn repair_entry(db: State, user: User, id: Str, repair: Repair) -> RepairEnt
     customer: set.customer,
     guaranteed_through: guarantee.last_day(set),
     artist: db.name_of(repair.artist_id),
-    details: RepairDetails { fingers, done_on, note },
+    details: repair_details(repair),
+    accepted_as: db.former_repair(id).map(former => repair_details(former)),
     moves: if status is :accepted {
       past_moves(db, user, id, repair)
     } else {
@@ -96,6 +105,10 @@ pub fn repair_entry(db: State, user: User, id: Str, repair: Repair) -> RepairEnt
     reason: access.return_reason(user, repair.artist_id, status),
     handed_in_at,
   }
+}
+
+fn repair_details(repair: Repair) -> RepairDetails {
+  RepairDetails { fingers: repair.fingers, done_on: repair.done_on, note: repair.note }
 }
 
 fn coming_moves(db: State, user: User, id: Str, repair: Repair) -> List<Move> {

@@ -47,7 +47,14 @@ fn Twins.compare_statement(self, artist: Int, month: YearMonth) {
     == @pay_in(artist, month)
       .map(pay => {
         ticket = pay.ticket.map(number => "{number}")
-        (pay.day, Text(pay.source.name), ticket else "", pay.other else -1, pay.yen, pay.is_taken_back)
+        (
+          pay.day,
+          Text(pay.source.name),
+          ticket else "",
+          pay.other else -1,
+          pay.yen,
+          pay.is_taken_back,
+        )
       })
       .sorted()
 
@@ -94,7 +101,8 @@ fn Twins.waiting_in(self, month: YearMonth) -> List<Entry> {
 fn Twins.totals(self, artist: Int, month: YearMonth) -> Totals {
   pay = @pay_in(artist, month)
   Totals {
-    set_count: pay.count(it => it.source is :set and not it.is_taken_back) - pay.count(it => it.source is :set and it.is_taken_back),
+    set_count: pay.count(it => it.source is :set and not it.is_taken_back)
+      - pay.count(it => it.source is :set and it.is_taken_back),
     sets: total_from(:set, pay),
     gained: total_from(:gained, pay),
     lost: total_from(:lost, pay),
@@ -184,6 +192,13 @@ fn Twins.compare_set(self, shown: SetEntry, entry: Entry) {
   expect (shown.details.price, shown.rate, shown.commission)
     == (set.price, set.rate, commission(set))
   expect (shown.reason is not none) == (entry.stage is :returned)
+  if entry.stage is :accepted { return }
+  was = @model.last_accepted.get(entry.number)
+  expect (shown.accepted_as is none) == (was is none)
+  if was is some(Entry { day, work: :set(old_set), .. }) {
+    expect shown.accepted_as.map(it => (it.done_on, Text(it.ticket), Int(it.price)))
+      == (day, "{old_set.ticket}", old_set.price)
+  }
 }
 
 fn Twins.compare_repair(self, viewer: Int, shown: RepairEntry, entry: Entry) {
@@ -197,6 +212,13 @@ fn Twins.compare_repair(self, viewer: Int, shown: RepairEntry, entry: Entry) {
     == (entry.stage is :returned and [entry.artist, owner].has(viewer))
   expect shown.moves.map(it => (it.from, it.yen)).sorted_by(it => it.0)
     == @moves(viewer, entry).sorted_by(it => it.0)
+  if entry.stage is :accepted { return }
+  was = @model.last_accepted.get(entry.number)
+  expect (shown.accepted_as is none) == (was is none)
+  if was is some(Entry { day, work: :repair(old_repair), .. }) {
+    expect shown.accepted_as.map(it => (it.done_on, it.fingers.map(finger => Int(finger))))
+      == (day, Set.of(old_repair.fingers).into_list().sorted())
+  }
 }
 
 // What would move is shown to the set's artist, and what has moved to the artists on both sides.
@@ -207,8 +229,9 @@ fn Twins.moves(self, viewer: Int, repair: Entry) -> List<(Text, Int?)> {
       .map(((from, yen)) => (names[from], seen_by(viewer, [first_artist], yen)))
   }
 
-  @model.last_took[repair.number]
-    .map(((from, yen)) => (names[from], seen_by(viewer, [from, repair.artist], yen)))
+  @model.last_took[repair.number].map(
+    ((from, yen)) => (names[from], seen_by(viewer, [from, repair.artist], yen))
+  )
 }
 
 fn seen_by(viewer: Int, artists: [Int], yen: Int) -> Int? {

@@ -33,7 +33,7 @@ pub data Salon {
   today: Date,
   entries: List<Entry> = [],
   pay: List<Pay> = [],
-  last_accepted: Map<Int, Entry> = Map(),  // by number
+  last_accepted: Map<Int, Entry> = Map(),         // by number
   last_took: Map<Int, List<(Int, Int)>> = Map(),  // what each repair took when it was last accepted
   usual_rate: Int = 40,
   own_rates: List<Int?> = [none, none, none, none],
@@ -104,7 +104,16 @@ pub fn Salon.accept(edit self, number: Int) -> Bool {
     if @original(entry).stage is not :accepted or not @is_in_time(entry) { return false }
     @last_took[number] = @would_take(entry)
     for (other, yen) in @would_take(entry) {
-      @pay.push(Pay { artist: other, day, source: :lost, yen: -yen, entry: number, other: artist, ticket })
+      @pay.push(Pay {
+        artist: other,
+        day,
+        source: :lost,
+        yen: -yen,
+        entry: number,
+        other: artist,
+        ticket,
+      })
+
       @pay.push(Pay { artist, day, source: :gained, yen, entry: number, other, ticket })
     }
   }

@@ -60,6 +60,10 @@ pub fn State.former_set(self, id: Str) -> NailSet? {
   @former_sets.get((Text(id), @set_turn(id).1 - 1))
 }
 
+pub fn State.former_repair(self, id: Str) -> Repair? {
+  @former_repairs.get((Text(id), @repair_turn(id).1 - 1))
+}
+
 // There's at most one, unless they were saved by a release that told these numbers apart.
 pub fn State.sets_on_ticket(self, number: Str) -> List<(Text, NailSet)> {
   @sets.all_with_key(it => it.ticket, ticket_numbers.key(number)).to_list()

@@ -1,5 +1,6 @@
 // Each scene starts from a new salon on January 8, 2027. The numbered cases are the owner's own.
 import calls { Edit }
+import test_tabs { css }
 import server/scenarios { TestClient }
 import ../share/fingers { Finger }
 import ./account { artist, signed_in }
@@ -275,5 +276,49 @@ test "taking back a set also cancels what taking back its repairs moved" {
       == ["aoi 0 0 0 0 0", "mio 0 0 0 0 0", "mio 0 0 0 0 0", "rin 0 0 0 0 0"]
     expect owner.send(Server.tickets.one(set_id)).repairs.map(it => it.stage)
       == [:returned, :waiting]
+  })
+}
+
+// ## Through the page
+
+test "Review says what was accepted before, and what has been corrected since" with test_tabs {
+  play(() => {
+    (owner, aoi, mio) = new_salon()
+    set_id = aoi.send(Server.sets.hand_in(dated_set("5", "2027-01-05", 88_000)))
+    repair_id = redo_on(mio, set_id, [:left_ring], "2027-01-07")
+    accept_all(owner)
+    take_back(owner, set_id)
+    correct(aoi, "2027-01-05", dated_set("5", "2027-01-05", 8_800))
+    _ = hand_in_on(mio, "6", "2027-01-08")
+    tab = owner.open_tab("/review")
+    expect tab.texts(css(".corrections .badge")) == ["Accepted before", "Accepted before"]
+    expect tab.texts(css(".corrections small"))
+      == ["Price: ¥88,000 → ¥8,800", "Nothing has been corrected since."]
+
+    // The old values are those of the latest acceptance, however many corrections there have been.
+    accept(owner, set_id)
+    take_back(owner, set_id)
+    was = copy mio.send(Server.tickets.one(set_id)).repairs[0].details
+    now = RepairDetails { fingers: [:right_ring], done_on: on("2027-01-06"), note: "Lifting" }
+    _ = mio.send(Server.repairs.correct(repair_id, Edit.of(was, now)))
+    correct(aoi, "2027-01-05", dated_set("5", "2027-01-05", 1))
+    correct(aoi, "2027-01-05", SetDetails {
+      ..dated_set("05", "2026-12-31", 8_000),
+      customer: "Kato",
+      design: "",
+    })
+
+    tab.reload()
+    expect tab.texts(css("section h2"))[0] == "Sets from Dec 31, 2026"
+    expect tab.texts(css(".corrections small")) == [
+      "Ticket: 5 → 05",
+      "Customer: Sato Yui → Kato",
+      "Design: French → (none)",
+      "Price: ¥8,800 → ¥8,000",
+      "Day: Jan 5, 2027 → Dec 31, 2026",
+      "Fingers: Left ring → Right ring",
+      "Day: Jan 7, 2027 → Jan 6, 2027",
+      "Note: (none) → Lifting",
+    ]
   })
 }

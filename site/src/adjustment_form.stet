@@ -18,7 +18,7 @@ pub view AdjustButton(artist_id: Text, month: time.YearMonth) {
       >
         <h2>"Add an adjustment"</h2>
         <p class="muted">
-          "This puts right something that you've accepted by mistake. To take an amount off, begin it with a minus sign."
+          "This changes only this artist's pay. If you accepted an entry by mistake, take it back on its ticket's page instead. To take an amount off, begin it with a minus sign."
         </p>
         <Field label="Amount (¥)" name="yen" type="number" required autofocus/>
         <Field label="Reason, which the artist will see" name="reason" required autocomplete="off"/>

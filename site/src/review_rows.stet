@@ -8,6 +8,7 @@ import ../../src/repairs
 import ../../src/review
 import ../../src/sets
 import ../../src/work { Reason }
+import ./corrections { RepairCorrections, SetCorrections }
 import ./layout { Field }
 import ./money { yen }
 import ./parts { ReturnReason, TicketLink }
@@ -94,6 +95,7 @@ view SetSummary(entry: SetEntry, children: view()) {
     children()
     <ReturnReason reason={entry.reason}/>
     <LateNote done_on={details.done_on} handed_in_at={entry.handed_in_at}/>
+    if entry.accepted_as is some(was) { <SetCorrections was={was} now={details}/> }
   </div>
   <div class="figures">
     <strong>{yen(entry.commission)}</strong>
@@ -105,6 +107,7 @@ view RepairWithDates(entry: RepairEntry) {
   <RepairSummary entry={entry}>
     <small>"Guaranteed through {locale.date(entry.guaranteed_through, :month_and_day)}"</small>
     <LateNote done_on={entry.details.done_on} handed_in_at={entry.handed_in_at}/>
+    if entry.accepted_as is some(was) { <RepairCorrections was={was} now={entry.details}/> }
   </RepairSummary>
 }
 

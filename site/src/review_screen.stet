@@ -18,7 +18,7 @@ view ReviewScreen() at "/review" in Shell {
   <header>
     <hgroup>
       <h1>"Review"</h1>
-      <p>"An entry counts once you accept it, and can't be changed after that."</p>
+      <p>"An entry counts once you accept it. You can take it back on its ticket's page."</p>
     </hgroup>
   </header>
   if @queue.sets.is_empty() and @queue.repairs.is_empty() {
