@@ -17,7 +17,7 @@ pub fn visible<T>(user: User, stored: Private<T>) -> read T? {
   stored.read(private_rows.read_as(if roles.is_owner(user.role) { stored.owner } else { user.id }))
 }
 
-// Why work was returned is between its artist and the owners.
+// Why work was returned or taken back is between its artist and the owners.
 pub fn return_reason(user: User, artist_id: Str, status: Status) -> Text? {
   :returned(reason) = status else return none
   if artist_id == user.id or roles.is_owner(user.role) { reason } else { none }
@@ -39,6 +39,9 @@ fn check_may_change(user: User, artist_id: Str, status: Status) {
     fail calls.invalid("That has been accepted, so it can't be changed.")
   }
 }
+
+// The mutation that does so takes `Staff`.
+pub fn may_take_back(user: User) -> Bool { roles.is_owner(user.role) }
 
 // A leaver can't sign in to deal with what has been returned to them, so an owner may.
 pub fn is_left_behind(accounts: Members, artist_id: Str, status: Status) -> Bool {

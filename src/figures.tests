@@ -153,6 +153,9 @@ fn Twins.compare_ticket(self, viewer: Int, entry: Entry) {
   (set, holders) = (@model.set_of(entry), @model.holders(entry.number))
   expect (shown.artist, shown.stage.name) == (names[entry.artist], entry.stage.name)
   expect (shown.done_on, shown.guaranteed_through) == (entry.day, @model.guaranteed_through(entry))
+  expect shown.may_take_back == (viewer == owner)
+  expect (shown.reason is not none)
+    == (entry.stage is :returned and [entry.artist, owner].has(viewer))
   expect shown.price == seen_by(viewer, [entry.artist], set.price)
   expect shown.commission == seen_by(viewer, [entry.artist], commission(set))
   @compare_entries(

@@ -1,7 +1,7 @@
 // Each scene starts from a new salon on January 8, 2027. The numbered cases are the owner's own.
 import calls { Edit }
-import test_tabs { css }
-import server/scenarios { TestClient }
+import test_tabs { BrowserTab, css }
+import server/scenarios { TestClient, stored_rows, wait }
 import ../share/fingers { Finger }
 import ./account { artist, signed_in }
 import ./days
@@ -320,5 +320,96 @@ test "Review says what was accepted before, and what has been corrected since" w
       "Day: Jan 7, 2027 → Jan 6, 2027",
       "Note: (none) → Lifting",
     ]
+  })
+}
+
+fn changes_on(tab: BrowserTab) -> List<Text> {
+  tab.texts(css(".pay-changes :is(span, small):not(strong *), .pay-changes strong"))
+    .chunks(3)
+    .map(it => it.join(", "))
+}
+
+test "case 7: only an owner takes back, with a reason, what they've seen the figures for"
+    with test_tabs {
+  set_time_limit(2m)
+  play(() => {
+    ((owner, aoi, mio), (other_owner, _)) = (new_salon(), invited("ann", :owner))
+    set_id = hand_in_on(aoi, "5", "2027-01-05")
+    accept(owner, set_id)
+    repair_id = redo_on(mio, set_id, [:left_ring], "2027-01-07")
+    stale = Server.take_backs.confirm(Seen.of(asked(owner, set_id)), "Overcharged.")
+    for user in [aoi, mio] {
+      expect not user.open_tab("/tickets/{set_id}").screen().contains("Take back")
+      expect user.send(stale) fails e and e.kind is :forbidden
+      expect user.send(Server.take_backs.preview(set_id)) fails e and e.kind is :forbidden
+    }
+
+    waiting = Seen.of(TakeBack { turn: (repair_id, 0), changes: [] })
+    expect owner.send(Server.take_backs.confirm(waiting, "No.")) fails e
+      and e.message.contains("isn't accepted")
+
+    tab = owner.open_tab("/tickets/{set_id}")
+    expect tab.count(css("button", text: "Take back")) == 1
+    tab.click("Take back set 5")
+    expect changes_on(tab) == ["aoi, January 2027, −¥4,000"]
+    tab.type("What should be put right?", "  ")
+    tab.click("Take it back")
+    expect tab.is_visible("Say why, in up to 200 characters.")
+
+    accept(other_owner, repair_id)
+    if each(true, false) { wait(2s) }
+    tab.type("What should be put right?", "Overcharged.")
+    tab.click("Take it back")
+    expect tab.has_text(css("dialog"), "changed")
+    expect owner.send(stale) fails e and e.message.contains("changed since")
+    expect stored_rows("ledger").size == 2 and earned([aoi, mio], january) == [3_600, 400]
+
+    tab.click("Cancel")
+    tab.click("Take back set 5")
+    expect changes_on(tab) == ["aoi, January 2027, −¥3,600", "mio, January 2027, −¥400"]
+    expect tab.has_text(
+      css("dialog"),
+      "returned to aoi. 1 accepted repair will go back to waiting.",
+    )
+    again = Server.take_backs.confirm(Seen.of(asked(owner, set_id)), "Overcharged.")
+    tab.type("What should be put right?", "Overcharged.")
+    tab.click("Take it back")
+    expect tab.texts(css(".reason")) == ["“Overcharged.”"]
+      and not tab.screen().contains("Take back")
+    expect owner.send(again) fails e and e.message.contains("isn't accepted")
+    expect stored_rows("ledger").size == 4 and earned([aoi, mio], january) == [0, 0]
+
+    aois = aoi.open_tab("/")
+    aois.click("Work from Jan 5 has been returned to you")
+    expect aois.is_visible("“Overcharged.”") and aois.is_visible("Returned")
+    expect aois.is_visible("Correct set 5") and aois.is_visible("Withdraw set 5")
+
+    mios = mio.open_tab("/tickets/{set_id}")
+    mios.visit("/earnings")
+    expect mios.is_visible("Taken back with the set: Redid 1 finger for aoi")
+    expect not mios.received_text().contains("Overcharged")
+    expect mio.send(Server.tickets.one(set_id)).price is none
+  })
+}
+
+test "the owner takes back one repair and then another, on their ticket's page" with test_tabs {
+  play(() => {
+    (owner, aoi, mio) = new_salon()
+    set_id = hand_in_on(aoi, "5", "2026-12-30")
+    _ = redo_on(mio, set_id, [:left_ring], "2026-12-31")
+    _ = redo_on(mio, set_id, [:left_ring], "2027-01-02")
+    accept_all(owner)
+    tab = owner.open_tab("/tickets/{set_id}")
+    tab.click("Take back mio's repair of Dec 31")
+    expect tab.has_text(css("dialog"), "It will be returned to mio. Nobody's pay will change.")
+    tab.type("What should be put right?", "A repeat.")
+    tab.click("Take it back")
+
+    tab.click("Take back mio's repair of Jan 2")
+    expect changes_on(tab) == ["aoi, January 2027, +¥400", "mio, January 2027, −¥400"]
+    tab.type("What should be put right?", "Wrong ticket.")
+    tab.click("Take it back")
+    expect tab.texts(css(".reason")) == ["“A repeat.”", "“Wrong ticket.”"]
+    expect tab.texts(css(".shares div span")) == ["aoi, 10 of 10"]
   })
 }

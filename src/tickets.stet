@@ -23,6 +23,8 @@ pub data Ticket {
   guaranteed_through: time.Date,
   today: time.Date,
   stage: Stage,
+  reason: Text?,
+  may_take_back: Bool,
   price: Int?,
   commission: Int?,
   holders: List<Holder>,
@@ -41,6 +43,8 @@ export query one(user: User, db: State, now: Now, id: Text) -> Ticket {
     guaranteed_through: guarantee.last_day(set),
     today: tokyo.date(now),
     stage: stage_of(set.status),
+    reason: access.return_reason(user, set.artist_id, set.status),
+    may_take_back: access.may_take_back(user),
     price: fee.map(it => Int(it.price)),
     commission: fee.map(it => Int(it.commission())),
     holders: holders_of(db, user, id, set),

@@ -9,7 +9,8 @@ import ./money { yen }
 import ./parts { ChangeButtons, ReturnReason, StageBadge, TicketLink }
 import ./repair_forms { RepairEditor }
 
-pub view RepairRow(entry: RepairEntry) {
+// `children` are more buttons.
+pub view RepairRow(entry: RepairEntry, children: view()) {
   live decision = calls.deciding_on(entry)
   var is_editing = false
 
@@ -17,6 +18,7 @@ pub view RepairRow(entry: RepairEntry) {
     <RepairSummary entry={entry}/>
     <div class="row controls">
       <StageBadge stage={entry.stage}/>
+      children()
       if entry.may_change {
         <ChangeButtons
           name="repair on {entry.ticket}"

@@ -4,9 +4,10 @@ import ../../src/tickets { Ticket }
 import ./hands { Hands, Swatch, finger_names }
 import ./layout { Shell }
 import ./money { yen }
-import ./parts { GuaranteeBadge, StageBadge }
+import ./parts { GuaranteeBadge, ReturnReason, StageBadge }
 import ./repair_forms { NewRepairForm }
 import ./repair_rows { RepairRow }
+import ./take_back_form { TakeBackButton }
 
 view TicketScreen(id: Text) at "/tickets/{id}" in Shell {
   live ticket = await Server.tickets.one(id)
@@ -24,13 +25,25 @@ view TicketScreen(id: Text) at "/tickets/{id}" in Shell {
   <div class="ticket-cards">
     <GuaranteeCard ticket={@ticket}/>
     <HandsCard set_id={id} ticket={@ticket}/>
-    <SharesCard ticket={@ticket}/>
+    <SharesCard set_id={id} ticket={@ticket}/>
   </div>
   <section>
     <h2>"Repairs"</h2>
     if @ticket.repairs.is_empty() { <p class="empty">"This set hasn't needed a repair."</p> }
     <ul class="entries">
-      for entry in @ticket.repairs { <RepairRow entry={entry}/> }
+      for entry in @ticket.repairs {
+        <RepairRow entry={entry}>
+          if @ticket.may_take_back and entry.stage is :accepted {
+            day = locale.date(entry.details.done_on, :month_and_day)
+
+            <TakeBackButton
+              id={entry.id}
+              name="{entry.artist}'s repair of {day}"
+              artist={entry.artist}
+            />
+          }
+        </RepairRow>
+      }
     </ul>
   </section>
 }
@@ -63,7 +76,7 @@ view GuaranteeCard(ticket: Ticket) {
   </div>
 }
 
-view SharesCard(ticket: Ticket) {
+view SharesCard(set_id: Text, ticket: Ticket) {
   <div class="card stack">
     <div class="row">
       <h2>"Shares"</h2>
@@ -84,5 +97,9 @@ view SharesCard(ticket: Ticket) {
         <li><div>"Commission on {yen(price)}"</div><strong>{yen(commission)}</strong></li>
       }
     </ul>
+    <ReturnReason reason={ticket.reason}/>
+    if ticket.may_take_back and ticket.stage is :accepted {
+      <TakeBackButton id={set_id} name="set {ticket.number}" artist={ticket.artist}/>
+    }
   </div>
 }
