@@ -6,7 +6,7 @@ import ../share/fingers { Finger }
 import ./account { artist, signed_in }
 import ./adjustments
 import ./entries { RepairDetails }
-import ./helpers { accept_all, hand_in, march, redo, send_back }
+import ./helpers { accept_all, close_month, hand_in, march, redo, send_back, take_back }
 import ./main { play }
 import ./payroll
 import ./people { id_of, invited }
@@ -169,6 +169,63 @@ test "the payroll, which can be adjusted until it's closed" {
     )
     tab.reload()
     expect stats(tab)[0] == "Total: −¥1,197" and not tab.is_visible("Adjust pay")
+  })
+}
+
+test "figures that taking back has given the opposite sign" {
+  set_time_limit(2m)
+  play(() => {
+    (aoi, mio) = (artist("aoi"), artist("mio"))
+    (aois, mios) = (hand_in(aoi, "101"), hand_in(mio, "102", price: 5_000))
+    _ = redo(mio, aois, [:left_ring, :left_thumb, :right_ring])
+    aois_repair = redo(aoi, mios, [:left_ring, :left_thumb])
+    accept_all(signed_in("owner"))
+    move_clock(24h * 31)
+    owner = signed_in("owner")
+    close_month(owner, "2027-03")
+    take_back(owner, aois)
+    take_back(owner, aois_repair)
+
+    tab = signed_in("aoi").open_tab("/earnings")
+    expect stats(tab) == [
+      "Total: −¥3,200",
+      "From 0 sets, less 1 taken back: −¥4,000",
+      "Gained by repairs: −¥400",
+      "Lost to repairs: +¥1,200",
+    ]
+    expect rows(tab)[1..] == [
+      "Taken back: Full set (done on March 1) | Apr 1 | 101 | Sato Yui | −¥4,000",
+      "Taken back with the set: 3 fingers redone by mio (done on March 1) | Apr 1 | 101 | Sato Yui | +¥1,200",
+      "Taken back: 2 fingers returned to mio (done on March 1) | Apr 1 | 102 | Sato Yui | −¥400",
+    ]
+    expect tab.count(css(".reversal-note")) == 1
+
+    // The chart's 140 pixels span ¥5,600, of which ¥1,200 is above the line.
+    expect tab.attribute(css(".day:first-child"), "data-tip")
+      == "Apr 1: −¥4,000 from sets, −¥400 gained, ¥1,200 of losses given back"
+    expect tab.count(css(".day i")) == 3
+    for (part, pixels) in [
+      (".above .lost", 30),
+      (".above + div .sets", 100),
+      (".above + div .gained", 10),
+    ] {
+      expect tab.attribute(css("{part}.reversed"), "style") == "height: {pixels}px;"
+    }
+
+    expect tab.texts(css("figcaption span"))[3..]
+      == ["Sets taken back", "Gains taken back", "Losses given back"]
+    tab.click("Previous month")
+    expect tab.count(css(".reversed, .reversal-note")) == 0
+
+    owners = owner.open_tab("/payroll")
+    expect stats(owners)[..3]
+      == ["Total to pay: −¥4,000", "Sets accepted: −1", "Moved by repairs: −¥1,600"]
+    expect rows(owners) == [
+      "Artist | Sets | From sets | Gained | Lost | Adjusted | To pay",
+      "a aoi | −1 | −¥4,000 | −¥400 | +¥1,200 | ¥0 | −¥3,200",
+      "m mio | 0 | ¥0 | −¥1,200 | +¥400 | ¥0 | −¥800",
+    ]
+    expect owners.count(css(".reversal-note")) == 1
   })
 }
 

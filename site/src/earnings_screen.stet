@@ -7,8 +7,8 @@ import ../../src/earnings { Statement, StatementLine, Waiting }
 import ./adjustment_form { AdjustButton }
 import ./daily_chart { DailyChart }
 import ./layout { Shell }
-import ./money { Change, yen }
-import ./parts { MonthName, MonthStepper, Stat, TicketLink }
+import ./money { Change, Earned, yen }
+import ./parts { MonthName, MonthStepper, ReversalNote, Stat, TicketLink }
 
 view EarningsScreen(month: time.YearMonth? = none) at "/earnings" in Shell {
   live statement = await Server.earnings.statement(none, month)
@@ -45,18 +45,25 @@ view StatementPage(title: Str, statement: Statement, children: view()) {
   </header>
   <dl class="stats">
     <Stat label="Total">{yen(totals.total)}</Stat>
-    <Stat label="From {totals.set_count.with_noun("set", "sets")}">{yen(totals.sets)}</Stat>
+    <Stat label={sets_label(statement)}><Earned amount={totals.sets}/></Stat>
     <Stat label="Gained by repairs"><Change amount={totals.gained}/></Stat>
     <Stat label="Lost to repairs"><Change amount={totals.lost}/></Stat>
     if totals.adjusted != 0 {
       <Stat label="Adjustments"><Change amount={totals.adjusted}/></Stat>
     }
   </dl>
+  <ReversalNote totals={[totals]}/>
   <WaitingNote waiting={statement.waiting}/>
   if not statement.lines.is_empty() {
     <DailyChart month={statement.month} lines={statement.lines}/>
   }
   <LinesTable lines={statement.lines}/>
+}
+
+fn sets_label(statement: Statement) -> Text {
+  taken_back = statement.lines.count(line => line.source is :set and line.is_taken_back)
+  accepted = (statement.totals.set_count + taken_back).with_noun("set", "sets")
+  if taken_back == 0 { "From {accepted}" } else { "From {accepted}, less {taken_back} taken back" }
 }
 
 view WaitingNote(waiting: Waiting) {
@@ -105,7 +112,11 @@ view LinesTable(lines: List<StatementLine>) {
         match field {
           "day" => "{locale.date(line.day, :month_and_day)}"
           "ticket" => if line.set_id is some(id) { <TicketLink set_id={id} number={line.ticket}/> }
-          "yen" => if line.source is :set { {yen(line.yen)} } else { <Change amount={line.yen}/> }
+          "yen" => if line.source is :set {
+            <Earned amount={line.yen}/>
+          } else {
+            <Change amount={line.yen}/>
+          }
           else => "{@table.cell_text(line, field)}"
         }
       }

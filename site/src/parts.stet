@@ -2,6 +2,7 @@
 import icons { Icon }
 import locale
 import time
+import ../../src/earnings { Totals }
 import ../../src/entries { Stage }
 
 pub view StageBadge(stage: Stage) {
@@ -35,6 +36,15 @@ pub view TicketLink(set_id: Str, number: Str) {
 // One figure in a `<dl class="stats">`.
 pub view Stat(label: Str, children: view()) {
   <div><dt>{label}</dt><dd>children()</dd></div>
+}
+
+// Says why a figure has the opposite sign from usual, if any does.
+pub view ReversalNote(totals: [Totals]) {
+  if totals.any(it => it.set_count < 0 or it.sets < 0 or it.gained < 0 or it.lost > 0) {
+    <p class="muted reversal-note">
+      "Work that's taken back comes off the figure that it went into. So a minus on sets or gains is pay taken back, and a plus on losses is pay given back."
+    </p>
+  }
 }
 
 // Links to the days or the months on either side.

@@ -8,8 +8,8 @@ import extra/data_table
 import widgets/dialog
 import ../../src/payroll { PayRow, Payroll }
 import ./layout { Shell }
-import ./money { Change, yen }
-import ./parts { MonthName, MonthStepper, Stat }
+import ./money { Change, Earned, SetCount, yen }
+import ./parts { MonthName, MonthStepper, ReversalNote, Stat }
 
 view PayrollScreen(month: time.YearMonth? = none) at "/payroll" in Shell {
   live sheet = await Server.payroll.for_month(month)
@@ -32,11 +32,16 @@ view PayrollScreen(month: time.YearMonth? = none) at "/payroll" in Shell {
   }
   <dl class="stats">
     <Stat label="Total to pay">{yen(@sheet.rows.sum(row => row.totals.total))}</Stat>
-    <Stat label="Sets accepted">"{@sheet.rows.sum(row => row.totals.set_count)}"</Stat>
-    <Stat label="Moved by repairs">{yen(@sheet.rows.sum(row => row.totals.gained))}</Stat>
+    <Stat label="Sets accepted">
+      <SetCount count={@sheet.rows.sum(row => row.totals.set_count)}/>
+    </Stat>
+    <Stat label="Moved by repairs">
+      <Earned amount={@sheet.rows.sum(row => row.totals.gained)}/>
+    </Stat>
     <Stat label="Still to review">"{@sheet.waiting_count}"</Stat>
   </dl>
   <PayTable rows={@sheet.rows} month={@sheet.month}/>
+  <ReversalNote totals={@sheet.rows.map(row => row.totals)}/>
   <div class="row">
     <a class="button" href="/downloads/payroll/{@sheet.month}" download>
       <Icon name={icons.download}/>"Download CSV"
@@ -74,7 +79,8 @@ view PayTable(rows: List<PayRow>, month: time.YearMonth) {
         >
           <Avatar name={row.artist}/>{row.artist}
         </a>
-        "totals.sets" => "{yen(row.totals.sets)}"
+        "totals.set_count" => <SetCount count={row.totals.set_count}/>
+        "totals.sets" => <Earned amount={row.totals.sets}/>
         "totals.gained" => <Change amount={row.totals.gained}/>
         "totals.lost" => <Change amount={row.totals.lost}/>
         "totals.adjusted" => <Change amount={row.totals.adjusted}/>
