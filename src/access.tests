@@ -13,6 +13,7 @@ import ./payroll
 import ./people { invited }
 import ./repairs
 import ./sets
+import ./take_backs { TakeBack }
 import ./work { CustomerName, TicketNumber }
 
 // This finds each export by itself, and fails if an artist can use one to see or change what's
@@ -41,6 +42,9 @@ test "only an owner can tell what someone's email address is" with scenarios {
     )
 
     _ = bo.post_call(Server.payroll.close(Seen.of(owner.send(Server.payroll.for_month(none)))))
+    _ = bo.post_call(
+      Server.take_backs.confirm(Seen.of(TakeBack { turn: ("1", 0), changes: [] }), "No.")
+    )
   })
 }
 

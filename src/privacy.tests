@@ -8,12 +8,13 @@ import ./adjustments
 import ./days
 import ./earnings
 import ./entries { Move, SetEntry }
-import ./helpers { accept, accept_all, hand_in, march, redo, set_details }
+import ./helpers { accept, accept_all, asked, hand_in, march, redo, set_details, take_back }
 import ./main { play }
 import ./people { invited }
 import ./repairs
 import ./review
 import ./sets
+import ./take_backs
 import ./terms { OwnRate }
 import ./tickets
 
@@ -122,6 +123,63 @@ test "not even the set's artist can tell why a repair was returned" {
     _ = hand_in(aoi, "102")
     try_changing(aoi, aoi.send(Server.days.sheet(none)).sets[1])
     hand_in_and_withdraw(aoi)
+  })
+}
+
+test "someone whose pay changes can't tell why a colleague's entry was taken back" {
+  set_time_limit(5m)
+  is_set = each(true, false)
+  two_worlds.run(play, worlds => {
+    (owner, aoi, mio) = (signed_in("owner"), artist("aoi"), artist("mio"))
+    set_id = hand_in(aoi, "101")
+    repair_id = redo(mio, set_id, [:left_ring])
+    accept_all(owner)
+    (id, its_artist, other) = if is_set { (set_id, aoi, mio) } else { (repair_id, mio, aoi) }
+    seen = Seen.of(asked(owner, id))
+    _ = worlds.secretly_either(
+      owner: its_artist,
+      outsiders: [copy other, anonymous()],
+      () => owner.post_call(Server.take_backs.confirm(seen, "Overcharged")),
+      () => owner.post_call(Server.take_backs.confirm(seen, "Not in the till")),
+    )
+
+    _ = other.post_call(Server.take_backs.confirm(seen, "Overcharged"))
+    _ = hand_in(other, "102")
+    try_changing(
+      other,
+      other.send(Server.days.sheet(none)).sets.last() else panic("it was just handed in"),
+    )
+    hand_in_and_withdraw(other)
+    redo_and_withdraw(other, set_id)
+  })
+}
+
+// Mio's finger is worth ¥400 at either price.
+test "a repairer can't tell what a set cost before it was taken back and corrected" {
+  set_time_limit(5m)
+  two_worlds.run(play, worlds => {
+    (owner, aoi, mio) = (signed_in("owner"), artist("aoi"), artist("mio"))
+    _ = worlds.secretly_either(
+      owner: aoi,
+      outsiders: [copy mio, anonymous()],
+      () => aoi.post_call(Server.sets.hand_in(set_details("101", price: 10_000))),
+      () => aoi.post_call(Server.sets.hand_in(set_details("101", price: 10_003))),
+    )
+
+    set = copy aoi.send(Server.days.sheet(none)).sets[0]
+    _ = redo(mio, set.id, [:right_ring])
+    accept_all(owner)
+    _ = mio.post_call(Server.take_backs.confirm(Seen.of(asked(owner, set.id)), "No."))
+    take_back(owner, set.id)
+    _ = aoi.send(
+      Server.sets.correct(set.id, Edit.of(set.details, set_details("101", price: 9_000)))
+    )
+    try_changing(mio, SetEntry {
+      ..aoi.send(Server.days.sheet(none)).sets[0],
+      accepted_as: set_details("101"),
+    })
+
+    hand_in_and_withdraw(mio)
   })
 }
 
