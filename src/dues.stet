@@ -6,33 +6,58 @@ part dues_proofs
 import server/private_rows { read_as }
 import server/store
 import ../share/fingers { Finger }
-import ./ledger { Posting, paid_to }
+import ./ledger { Ledger, Posting, paid_to }
 import ./shares { History, Rework }
 import ./state { State }
 import ./work { NailSet, Repair, RepairIndexes }
 
-type Repairs = store.Table<Text, Repair, store.InMemory, RepairIndexes>
+pub type Repairs = store.Table<Text, Repair, store.InMemory, RepairIndexes>
 
 // `State.rules` proves that every change keeps this true.
 pub spec fn are_paid(db: State) -> Bool {
   opaque
 
-  (every set_id: Text { is_paid(db, set_id) }) and every id: Text {
-    if accepted_repair(db.repairs, id) is some(repair) {
-      accepted_set(db, repair.set_id) is not none
+  (every set_id: Text { is_paid(db, set_id) and is_all_in_this_turn(db, set_id) })
+    and every id: Text {
+      if accepted_repair(db.repairs, id) is some(repair) {
+        accepted_set(db, repair.set_id) is not none
+      }
     }
-  }
 }
 
 spec fn is_paid(db: State, set_id: Text) -> Bool {
   opaque
 
-  every artist_id: Text { balance(db, set_id, artist_id) == due(db, set_id, artist_id) }
+  every artist_id: Text {
+    balance(db.ledger, set_id, artist_id) == due(db, set_id, artist_id)
+  }
 }
 
 // All that an artist has gained and lost on one set.
-pub spec fn balance(db: State, set_id: Text, artist_id: Text) -> Int {
-  db.ledger.sum(posting => if posting.set_id == set_id { posting.pays(artist_id) } else { 0 })
+pub spec fn balance(ledger: Ledger, set_id: Text, artist_id: Text) -> Int {
+  ledger.entries().sum(row => if row.1.set_id == set_id { row.1.pays(artist_id) } else { 0 })
+}
+
+// Taking back a set only cancels its latest turn, so that has to be where all of its money is.
+spec fn is_all_in_this_turn(db: State, set_id: Text) -> Bool {
+  opaque
+
+  turn = turn_of(db, set_id)
+  every id: Text {
+    balance_in(db.ledger, set_id, turn, id) == balance(db.ledger, set_id, id) and every later: Int {
+      if later > turn { balance_in(db.ledger, set_id, later, id) == 0 }
+    }
+  }
+}
+
+pub spec fn turn_of(db: State, set_id: Text) -> Int { db.former_sets.count_in(:under(set_id)) }
+
+pub spec fn balance_in(ledger: Ledger, set_id: Text, turn: Int, artist_id: Text) -> Int {
+  ledger.entries().sum(row => if row.1.set_id == set_id and row.1.set_turn == turn {
+    row.1.pays(artist_id)
+  } else {
+    0
+  })
 }
 
 spec fn due(db: State, set_id: Text, artist_id: Text) -> Int {
@@ -102,9 +127,9 @@ pub proof fn balances_are_within_the_commission(db: State, set_id: Text, artist_
   require are_paid(db)
 
   spec most = if accepted_set(db, set_id) is some(set) { commission(set) } else { 0 }
-  claim 0 <= balance(db, set_id, artist_id) <= most
+  claim 0 <= balance(db.ledger, set_id, artist_id) <= most
 
-  prove balance(db, set_id, artist_id) == due(db, set_id, artist_id)
+  prove balance(db.ledger, set_id, artist_id) == due(db, set_id, artist_id)
   if accepted_set(db, set_id) is some(set) { shares.no_yen_is_lost_to_rounding(commission(set)) }
 }
 
@@ -113,7 +138,7 @@ pub proof fn nothing_moves_without_a_repair(db: State, set_id: Text, set: NailSe
   require are_paid(db) and identical(accepted_set(db, set_id), some(set))
   require every id: Text { accepted_repair(db.repairs, id)?.set_id != set_id }
   claim every id: Text {
-    balance(db, set_id, id) == if id == set.artist_id { commission(set) } else { 0 }
+    balance(db.ledger, set_id, id) == if id == set.artist_id { commission(set) } else { 0 }
   }
 
   prove every id: Text {
@@ -121,4 +146,12 @@ pub proof fn nothing_moves_without_a_repair(db: State, set_id: Text, set: NailSe
   } by {
     all_is_due_to_its_artist(db, set_id, set, id)
   }
+}
+
+// However often a set has been taken back, nobody is left up or down on it until it's accepted.
+pub proof fn an_unaccepted_set_pays_nothing(db: State, set_id: Text, artist_id: Text) {
+  require are_paid(db) and db.sets.row(set_id)?.status != :accepted
+  claim balance(db.ledger, set_id, artist_id) == 0
+
+  balances_are_within_the_commission(db, set_id, artist_id)
 }

@@ -51,6 +51,8 @@ pub spec fn paid_to(artist_id: Str, lines: [Private<Line>]) -> Int {
   lines.sum(line => line.read(read_as(artist_id))?.yen else 0)
 }
 
+pub type Ledger = store.Table<Text, Posting, store.InMemory, PostingIndexes>
+
 pub data PostingIndexes {
   set: store.Index<Text>,
   month: store.Index<time.Date>,

@@ -307,17 +307,7 @@ pub fn work_is_booked(before: State, after: State) -> Bool {
 
   repairs_are_posted and after.ledger.all_changes(before.ledger, (id, _, saved) => {
     posting = saved else return false
-    if posting.cancels is some(original_id) {
-      original = after.ledger.get(original_id) else return false
-      return id == "{original_id}-cancelled"
-        and posting == Posting {
-          ..original,
-          counts_on: posting.counts_on,
-          is_reversed: not original.is_reversed,
-          cancels: original_id,
-        }
-    }
-
+    if posting.cancels is not none { return is_a_cancellation(after, id, posting) }
     if posting.kind is :set {
       set_turn = (posting.set_id, posting.set_turn)
       return id == acceptance_id(set_turn) and after.set_in(set_turn)?.done_on == posting.done_on
@@ -329,6 +319,19 @@ pub fn work_is_booked(before: State, after: State) -> Bool {
       and posting.set_id == repair.set_id
       and posting.done_on == repair.done_on
   })
+}
+
+// Its id is made from its original's, so nothing is cancelled twice.
+pub fn is_a_cancellation(db: State, id: Str, posting: Posting) -> Bool {
+  original_id = posting.cancels else return false
+  original = db.ledger.get(original_id) else return false
+  id == "{original_id}-cancelled"
+    and posting == Posting {
+      ..original,
+      counts_on: posting.counts_on,
+      is_reversed: not original.is_reversed,
+      cancels: original_id,
+    }
 }
 
 // An accepted set's own posting comes to its commission, and each of its others comes to nothing.

@@ -2,7 +2,7 @@
 import server/private_rows { Private, read_as }
 import ../share/fingers { Finger }
 import ./dues
-import ./ledger { Line, Posting, acceptance_id, paid_to }
+import ./ledger { Ledger, Line, Posting, Turn, acceptance_id, paid_to }
 import ./rules
 import ./shares { Handover, History, Loss }
 import ./state { State }
@@ -28,7 +28,14 @@ pub fn accept_set(edit db: State, id: Str, set: NailSet, commission: Size) {
   spec posted = posting
   db.ledger.insert(acceptance_id(turn), posting)
   db.sets.put(id, NailSet { ..set, status: :accepted })
-  proof dues.kept_by_accepting_a_set(old db, db, id, NailSet { ..set, status: :accepted }, posted)
+  proof dues.kept_by_accepting_a_set(
+    old db,
+    db,
+    id,
+    NailSet { ..set, status: :accepted },
+    acceptance_id(turn),
+    posted,
+  )
 }
 
 pub fn accept_repair(edit db: State, id: Str, repair: Repair, set: NailSet, commission: Size) {
@@ -55,38 +62,149 @@ pub fn accept_repair(edit db: State, id: Str, repair: Repair, set: NailSet, comm
   spec posted = posting
   spec accepted = Repair { ..repair, status: :accepted }
   db.ledger.insert(acceptance_id(turn), posting)
-  proof dues.kept_by_accepting_a_repair(old db, db, id, accepted, set, before, after, posted)
+  proof dues.kept_by_accepting_a_repair(
+    old db,
+    db,
+    id,
+    accepted,
+    set,
+    before,
+    after,
+    acceptance_id(turn),
+    posted,
+  )
 }
 
 pub fn take_back_set(edit db: State, id: Str, set: NailSet, reason: Reason) {
-  for (posting_id, posting) in cancellations(db, id) { db.ledger.insert(posting_id, posting) }
-  for (repair_id, repair) in db.accepted_repairs_of(id) {
-    db.former_repairs.insert(db.repair_turn(repair_id), repair)
-    db.repairs.put(repair_id, Repair { ..repair, status: :waiting })
-  }
+  proved require identical(db.sets.row(id), some(set)) and set.status is :accepted
+  claim if dues.are_paid(old db) { dues.are_paid(db) }
 
-  db.former_sets.insert(db.set_turn(id), set)
+  turn = db.set_turn(id)
+  rows = cancellations(db, id)
+  add_all(edit db.ledger, id, turn.1, rows)
+  reopen_repairs(edit db, id)
+  db.former_sets.insert(turn, set)
   db.sets.put(id, NailSet { ..set, status: :returned(reason) })
+  proof dues.kept_by_taking_back_a_set(old db, db, id, turn.1, rows)
 }
 
 // The postings of a set's earlier turns have been cancelled already.
 pub fn cancellations(db: State, set_id: Str) -> List<(Text, Posting)> {
+  spec this_turn = dues.turn_of(db, set_id)
+  claim every id: Text {
+    dues.total(result, id) == -dues.balance_in(db.ledger, set_id, this_turn, id)
+  }
+
+  claim every (id, posting) in result {
+    posting.set_id == set_id
+      and posting.set_turn == this_turn
+      and posting.counts_on == db.day_to_count(posting.done_on)
+      and rules.is_a_cancellation(db, id, posting)
+  }
+
   (_, turn) = db.set_turn(set_id)
-  db.ledger
-    .all_with_key(it => it.set, set_id)
-    .to_list()
-    .filter(((_, posting)) => posting.set_turn == turn)
-    .map(
-      ((id, posting)) => (
-        "{id}-cancelled",
-        Posting {
-          ..posting,
-          counts_on: db.day_to_count(posting.done_on),
-          is_reversed: not posting.is_reversed,
-          cancels: id,
-        },
-      )
+  on_set = db.ledger.all_with_key(it => it.set, set_id).to_list()
+  var rows = List<(Text, Posting)>()
+  for done, (id, posting) in on_set {
+    invariant every artist_id: Text {
+      dues.total(rows, artist_id) == -on_set[..done].sum(row => if row.1.set_turn == turn {
+        row.1.pays(artist_id)
+      } else {
+        0
+      })
+    }
+
+    if posting.set_turn != turn { continue }
+    cancellation = Posting {
+      ..posting,
+      counts_on: db.day_to_count(posting.done_on),
+      is_reversed: not posting.is_reversed,
+      cancels: id,
+    }
+
+    rows.push(("{id}-cancelled", cancellation))
+  }
+
+  proof same_members_sorted(
+    on_set,
+    db.ledger.entries().filter(row => row.1.set_id == set_id),
+    (a, b) => a.0 < b.0,
+  )
+  prove every id: Text {
+    dues.total(rows, id) == -dues.balance_in(db.ledger, set_id, turn, id)
+  } by {
+    filter_sum(
+      db.ledger.entries(),
+      row => row.1.set_id == set_id,
+      row => if row.1.set_turn == turn { row.1.pays(id) } else { 0 },
     )
+  }
+
+  rows
+}
+
+fn add_all(edit ledger: Ledger, set_id: Str, turn: Int, rows: [(Text, Posting)]) {
+  proved require every row in rows { row.1.set_id == set_id and row.1.set_turn == turn }
+  claim dues.adds(old ledger, ledger, set_id, turn, rows)
+  claim has_only_gained(old ledger, ledger, rows)
+
+  for done, (id, posting) in rows {
+    invariant dues.adds(old ledger, ledger, set_id, turn, rows[..done])
+    invariant has_only_gained(old ledger, ledger, rows)
+
+    ledger.insert(id, posting)
+  }
+}
+
+spec fn has_only_gained(was: Ledger, now: Ledger, rows: [(Text, Posting)]) -> Bool {
+  every id: Text {
+    identical(now.row(id), was.row(id))
+      or (was.row(id) is none
+        and any row in rows { row.0 == id and identical(now.row(id), some(row.1)) })
+  }
+}
+
+fn reopen_repairs(edit db: State, set_id: Str) {
+  claim identical(db, State { ..old db, repairs: db.repairs, former_repairs: db.former_repairs })
+  claim dues.reopens((old db).repairs, db.repairs, set_id)
+  claim keeps_reopened(old db, db)
+
+  found = db.accepted_repairs_of(set_id)
+  turns = found.map(((id, _)) => db.repair_turn(id))
+  for done, (id, repair) in found {
+    invariant identical(db, State {
+      ..old db,
+      repairs: db.repairs,
+      former_repairs: db.former_repairs,
+    })
+
+    invariant every at in 0..done {
+      identical(db.repairs.row(found[at].0), some(Repair { ..found[at].1, status: :waiting }))
+    }
+
+    invariant every other: Text {
+      identical(db.repairs.row(other), (old db).repairs.row(other))
+        or any at in 0..done { found[at].0 == other }
+    }
+
+    invariant keeps_reopened(old db, db)
+
+    db.former_repairs.insert(turns[done], repair)
+    db.repairs.put(id, Repair { ..repair, status: :waiting })
+  }
+}
+
+// Just the repairs that have changed are newly among the former ones.
+spec fn keeps_reopened(was: State, now: State) -> Bool {
+  every turn: Turn {
+    if turn.1 == was.former_repairs.count_in(:under(turn.0))
+        and now.repairs.row(turn.0)?.status != was.repairs.row(turn.0)?.status {
+      was.former_repairs.row(turn) is none
+        and identical(now.former_repairs.row(turn), was.repairs.row(turn.0))
+    } else {
+      identical(now.former_repairs.row(turn), was.former_repairs.row(turn))
+    }
+  }
 }
 
 pub fn take_back_repair(
@@ -97,10 +215,20 @@ pub fn take_back_repair(
   commission: Size,
   reason: Reason,
 ) {
+  proved require identical(db.repairs.row(id), some(repair)) and repair.status is :accepted
+  proved require identical(db.sets.row(repair.set_id), some(set))
+  proved require commission == dues.commission(set)
+  claim if dues.are_paid(old db) { dues.are_paid(db) }
+
+  spec was = db.history(repair.set_id, set)
+  spec now = db.history_without(id, repair.set_id, set)
   turn = db.repair_turn(id)
-  db.ledger.insert("{acceptance_id(turn)}-back", reversal(db, id, repair, set, commission))
+  (posting_id, posting) = ("{acceptance_id(turn)}-back", reversal(db, id, repair, set, commission))
+  spec posted = posting
+  db.ledger.insert(posting_id, posting)
   db.former_repairs.insert(turn, repair)
   db.repairs.put(id, Repair { ..repair, status: :returned(reason) })
+  proof dues.kept_by_taking_back_a_repair(old db, db, id, repair, set, was, now, posting_id, posted)
 }
 
 // A repair gives up just what it would gain if it were the last of the set's to be accepted. That

@@ -107,7 +107,21 @@ pub fn State.history(self, set_id: Str, set: NailSet) -> History {
 
 // What a set's history would be if this repair were taken back.
 pub fn State.history_without(self, repair_id: Str, set_id: Str, set: NailSet) -> History {
-  history_of(set, @accepted_repairs_of(set_id).filter(((id, _)) => id != repair_id))
+  claim every rest: dues.Repairs {
+    if dues.lacks_only(rest, @repairs, repair_id) { dues.agrees(result, rest, set_id, set) }
+  }
+
+  found = @accepted_repairs_of(set_id)
+  others = found.filter(row => row.0 != repair_id)
+  history = history_of(set, others)
+  prove every rest: dues.Repairs {
+    if dues.lacks_only(rest, @repairs, repair_id) { dues.agrees(history, rest, set_id, set) }
+  } by {
+    dues.others_are_still_accepted(rest, @repairs, repair_id, set_id, found)
+    dues.history_agrees(history, others, rest, set_id, set)
+  }
+
+  history
 }
 
 fn history_of(set: NailSet, repairs: [(Text, Repair)]) -> History {
