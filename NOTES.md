@@ -54,7 +54,7 @@ People
 - Review's headings give the year of a day that isn't in this year. On a phone, a ticket's guarantee is above the hands.
 
 Taking back
-- On a ticket's page, an owner can take back its accepted set or any accepted repair, with a reason, at any age and any number of times. It's then a returned entry like any other.
+- On a ticket's page, an owner can take back its accepted set or any accepted repair, with a reason, at any age and any number of times. It's then a returned entry like any other. A ticket's page shows why its set was returned or taken back, until that's handed in again.
 - The owner first sees what each artist will gain or lose in each month, leaving out any that comes to ¥0, and how many repairs will wait again. Confirming is refused if any of that has changed, or if the entry has been taken back since, even if it has been accepted again.
 - Each finger that a taken-back repair holds goes to whoever last worked on it among the repairs that are still accepted, or else to the set's artist. That counts on the repair's day, comes off the repairer's Gained, and is credited in the receiver's Lost. A repair that stays accepted goes on showing what it moved when it was accepted.
 - Taking back a set cancels each amount on its ticket since it was last accepted, including what taking back a repair moved. Each comes off the day and the column that it went into, and the set comes off the count of sets. Its accepted repairs go back to waiting.
