@@ -291,6 +291,14 @@ test "no month that has pay is closed along with a later one" {
   expect if is_unseen { rule.contains("along with a later one") } else { rule == "" }
 }
 
+test "an adjustment that's on no payroll doesn't stop a close" {
+  var before = State { ..sample(), open_from: on("2026-12-01") }
+  left_over = Private("withdrawn", Adjustment { yen: 500, reason: "Welcome" })
+  before.adjustments.insert(("withdrawn", on("2026-12-15"), "early"), left_over)
+  expect before.to_close_before(on("2027-02-01").year_month()) is none
+  expect broken_from(before, "owner", db => { db.open_from = march(1) }) == ""
+}
+
 // Accepts the set or the repair that has this id, and spoils its posting.
 fn accept_with(edit db: State, id: Str, spoil: fn(edit Posting)) {
   if db.sets.has(id) {
@@ -594,6 +602,16 @@ test "only an owner takes back a set" {
   expect broken_by_undoing_set(_ => {}) == ""
   expect broken_from(paid_repair(), each("aoi", "mio"), db => undo_set(edit db))
     .contains("only its artist")
+}
+
+test "a set that an older release paid on another's ticket can be taken back" {
+  var before = paid_repair()
+  before.sets.insert("twice", NailSet { ..aois_set(:accepted), ticket: "01" })
+  before.ledger.insert("twice", posting("aoi", "twice", 4_000))
+  expect broken_from(before, "owner", db => {
+    undo_set(edit db)
+    db.ledger.remove("twice-cancelled")
+  }) == ""
 }
 
 test "taking back a set cancels each of its postings exactly, and its repairs wait again" {
