@@ -1,7 +1,7 @@
 # Notes
 
 ## Open questions
-None.
+- **Should an artist see why a colleague's entry was taken back, when that changes their own pay?** The ticket asks for the reason on "Taken back" lines, but a reason is only for the entry's artist and the owners, and it may give away a price, as "The price was ¥8,800" does. That rule is kept. So when Aoi's set is taken back, Mio's "Taken back with the set" lines show Mio no reason, and when Mio's repair is, Aoi's line shows Aoi none. An owner sees every reason on anyone's statement.
 
 ## Rules that always hold
 Money
@@ -13,6 +13,7 @@ Money
 - Accepting, returning or taking back an entry changes nothing that was handed in.
 - An accepted entry can't be corrected or withdrawn until it has been taken back.
 - No line of anyone's earnings ever changes. It keeps its ticket number and customer, even once its entry is corrected or withdrawn.
+- The reason on a "Taken back" line is exactly what was typed for the taking back that added it, whatever happens to the entry afterwards.
 - Once the owner has closed a month, its figures never change.
 - No month that has pay in it is closed except by closing that very month.
 
@@ -24,7 +25,7 @@ People
 - Every artist can look up any ticket: its customer, design and guarantee, and who worked on each finger.
 - An artist sees only their own prices, rate and earnings, and how their own sets are shared out. An owner sees everyone's.
 - The amount that a repair moved is shown only to the two artists that it moved between, and the owners. The set's artist sees it until the repair is accepted, and can then work it out from how the set is shared out.
-- Why an entry was returned or taken back is shown only to its artist and the owners.
+- Why an entry was returned or taken back is shown only to its artist and the owners, on a statement too.
 
 ## Other rules
 - The owner sets the guarantee and the commission. They start at 7 days and 40%, and an artist can have a rate of their own. Commission is on the price as it's typed, with or without tax.
@@ -36,7 +37,7 @@ People
 - A search can have up to 200 characters.
 - A set can't be handed in for, or corrected to, a day more than 90 days before today. One that keeps its day can be corrected and accepted at any age. A repair's day only has to be within its guarantee.
 - A price is from ¥1 to ¥1,000,000.
-- A repair can be handed in before its set is accepted, but not accepted. A set that has a repair can't be withdrawn or given another ticket number.
+- A repair can be handed in before its set is accepted, but not accepted. Until then, Review says so in place of Accept, for a leaver's repair too. A set that has a repair can't be withdrawn or given another ticket number.
 - A repair after the guarantee is refused. One that was done in time can still be handed in or accepted late.
 - A finger was last worked on by whoever did the work on the latest day. Of two repairs on one day, the one that was first handed in later counts as the later.
 - The owner can add an adjustment to an artist's pay, with a reason. It's no part of any ticket, so taking back leaves it alone.
@@ -45,6 +46,7 @@ People
 - A leaver still loses shares, so a month's pay can be below zero. That isn't carried forward.
 - While someone's account is disabled, Review lists their returned entries with the reasons. An owner can accept each as it stands, or withdraw it after confirming, under the usual rules. That goes by the account when the owner acts. These entries don't count as waiting, and "Accept all" leaves them out.
 - Redoing a finger that you already hold moves no money.
+- Whoever may not see what a repair moves is shown how many fingers it takes from each artist, as in "2 fingers from Aoi". For an accepted repair, that's what it took when it was accepted.
 - Work counts in the month that it was done. If that's closed, it counts on the first day of the next open month.
 - A month can be closed once it has ended. That can't be undone. It's refused while an earlier open month has a row on its payroll, even one of ¥0, and the payroll then links to the earliest such month in place of offering to close. Earlier months with no rows close along with it, whatever is waiting in them. An adjustment that's on no payroll doesn't stop a close.
 - Nobody can be invited under, or change to, a name that someone else has. Case, width, spaces and unseen characters don't make a name different. An owner whom the settings add is called Owner, or Owner 2 and so on if that's taken.
@@ -60,4 +62,5 @@ Taking back
 - Taking back a set cancels each amount on its ticket since it was last accepted, including what taking back a repair moved. Each comes off the day and the column that it went into, and the set comes off the count of sets. Its accepted repairs go back to waiting.
 - Whatever would count in a closed month counts on the first open day.
 - Taking back only adds lines, which begin "Taken back". So a column can change sign, and the chart then draws it striped, on the other side of its line.
+- A "Taken back" line gives its reason whole, in quotation marks under its description. Lines that say "Taken back with the set" have the set's reason. The reason for an ordinary return goes on no line, and lines from before reasons were kept have none.
 - Review marks an entry that has been accepted before, and shows the old and new value of whatever has been corrected since it was last accepted.
