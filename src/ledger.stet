@@ -33,6 +33,10 @@ pub data Posting {
   repair_turn: Turn? = none,  // A repair's first posting needs none, since it has the repair's id.
   is_reversed: Bool = false,  // Each line then comes off the column that it would have gone into.
   cancels: Text? = none,  // Taking back a set adds a reversed copy of each of its turn's postings.
+
+  // Why the entry was taken back. It's private to that entry's artist, who may not be a line's.
+  // Postings from before reasons were kept have none.
+  reason: Private<Reason>? = none,
 }
 
 pub fn Posting.is_taking_back(self) -> Bool { @is_reversed or @cancels is not none }

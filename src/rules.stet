@@ -321,7 +321,7 @@ pub fn work_is_booked(before: State, after: State) -> Bool {
   })
 }
 
-// Its id is made from its original's, so nothing is cancelled twice.
+// Its id is made from its original's, so nothing is cancelled twice. Its reason is the set's.
 pub fn is_a_cancellation(db: State, id: Str, posting: Posting) -> Bool {
   original_id = posting.cancels else return false
   original = db.ledger.get(original_id) else return false
@@ -331,7 +331,30 @@ pub fn is_a_cancellation(db: State, id: Str, posting: Posting) -> Bool {
       counts_on: posting.counts_on,
       is_reversed: not original.is_reversed,
       cancels: original_id,
+      reason: posting.reason,
     }
+}
+
+// Whatever taking back adds has the reason that its entry is returned with, and nothing else has
+// one. Older postings may lack theirs, so this can't be an invariant.
+pub fn reasons_are_recorded(before: State, after: State) -> Bool {
+  after.ledger.all_changes(before.ledger, (id, _, saved) => {
+    posting = saved else return false
+    if posting.cancels is not none {
+      set = after.sets.get(posting.set_id) else return false
+      return has_reason_of(posting, set.artist_id, set.status)
+    }
+
+    if not posting.is_reversed { return posting.reason is none }
+    repair = after.repairs.get(repair_turn_of(id, posting).0) else return false
+    has_reason_of(posting, repair.artist_id, repair.status)
+  })
+}
+
+fn has_reason_of(posting: Posting, artist_id: Str, status: Status) -> Bool {
+  :returned(reason) = status else return false
+  stored = posting.reason else return false
+  stored.read(read_as(artist_id)) == reason
 }
 
 // An accepted set's own posting comes to its commission, and each of its others comes to nothing.

@@ -80,7 +80,7 @@ pub fn take_back_set(edit db: State, id: Str, set: NailSet, reason: Reason) {
   claim if dues.are_paid(old db) { dues.are_paid(db) }
 
   turn = db.set_turn(id)
-  rows = cancellations(db, id)
+  rows = cancellations(db, id, Private(set.artist_id, reason))
   add_all(edit db.ledger, id, turn.1, rows)
   reopen_repairs(edit db, id)
   db.former_sets.insert(turn, set)
@@ -88,8 +88,8 @@ pub fn take_back_set(edit db: State, id: Str, set: NailSet, reason: Reason) {
   proof dues.kept_by_taking_back_a_set(old db, db, id, turn.1, rows)
 }
 
-// The postings of a set's earlier turns have been cancelled already.
-pub fn cancellations(db: State, set_id: Str) -> List<(Text, Posting)> {
+// The postings of a set's earlier turns have been cancelled already. A preview has no reason yet.
+pub fn cancellations(db: State, set_id: Str, reason: Private<Reason>?) -> List<(Text, Posting)> {
   spec this_turn = dues.turn_of(db, set_id)
   claim every id: Text {
     dues.total(result, id) == -dues.balance_in(db.ledger, set_id, this_turn, id)
@@ -99,6 +99,7 @@ pub fn cancellations(db: State, set_id: Str) -> List<(Text, Posting)> {
     posting.set_id == set_id
       and posting.set_turn == this_turn
       and posting.counts_on == db.day_to_count(posting.done_on)
+      and identical(posting.reason, reason)
       and rules.is_a_cancellation(db, id, posting)
   }
 
@@ -120,6 +121,7 @@ pub fn cancellations(db: State, set_id: Str) -> List<(Text, Posting)> {
       counts_on: db.day_to_count(posting.done_on),
       is_reversed: not posting.is_reversed,
       cancels: id,
+      reason,
     }
 
     rows.push(("{id}-cancelled", cancellation))
@@ -223,7 +225,12 @@ pub fn take_back_repair(
   spec was = db.history(repair.set_id, set)
   spec now = db.history_without(id, repair.set_id, set)
   turn = db.repair_turn(id)
-  (posting_id, posting) = ("{acceptance_id(turn)}-back", reversal(db, id, repair, set, commission))
+  posting_id = "{acceptance_id(turn)}-back"
+  posting = Posting {
+    ..reversal(db, id, repair, set, commission),
+    reason: Private(repair.artist_id, reason),
+  }
+
   spec posted = posting
   db.ledger.insert(posting_id, posting)
   db.former_repairs.insert(turn, repair)

@@ -312,6 +312,12 @@ pub State is saved_state.Stored {
     )
     proved require only_decided
 
+    has_reason = tx.keeps_rule(
+      "what taking back adds keeps its reason, for the entry's artist",
+      rules.reasons_are_recorded(before, after),
+    )
+    proved require has_reason
+
     right_day = tx.keeps_rule(
       "money counts on the day of its work, or else on the first open day",
       rules.money_counts_when_done(before, after),

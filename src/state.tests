@@ -3,7 +3,7 @@
 import server/private_rows { Private }
 import ./helpers { april, march, on }
 import ./ledger { Cause, Line }
-import ./work { Fee, Status, TicketNumber }
+import ./work { Fee, Reason, Status, TicketNumber }
 
 fn aois_set(status: Status) -> NailSet {
   NailSet {
@@ -532,13 +532,22 @@ fn paid_repair() -> State {
   db
 }
 
+fn reason_for(artist_id: Str, words: Reason = "No.") -> Private<Reason> {
+  Private(artist_id, words)
+}
+
 // Takes back the repair of `paid_repair`, as settling would.
 fn undo_repair(edit db: State) {
   repair = db.repairs.get("in time") else panic("it's in the sample")
   paid = db.ledger.get("in time") else panic("it has been paid")
   db.former_repairs.insert(("in time", 0), repair)
   db.repairs.put("in time", Repair { ..repair, status: :returned("No.") })
-  db.ledger.insert("back", Posting { ..paid, repair_turn: ("in time", 0), is_reversed: true })
+  db.ledger.insert("back", Posting {
+    ..paid,
+    repair_turn: ("in time", 0),
+    is_reversed: true,
+    reason: reason_for(repair.artist_id),
+  })
 }
 
 test "only an owner takes back a repair" {
@@ -581,7 +590,12 @@ test "nothing is given back without a repair being taken back" {
 // Takes back the set of `paid_repair`, as settling would.
 fn undo_set(edit db: State) {
   for (id, paid) in db.ledger.all().to_list() {
-    db.ledger.insert("{id}-cancelled", Posting { ..paid, is_reversed: true, cancels: id })
+    db.ledger.insert("{id}-cancelled", Posting {
+      ..paid,
+      is_reversed: true,
+      cancels: id,
+      reason: reason_for("aoi"),
+    })
   }
 
   repair = db.repairs.get("in time") else panic("it's in the sample")
@@ -629,6 +643,33 @@ test "taking back a set cancels each of its postings exactly, and its repairs wa
     db.former_repairs.remove(("in time", 0))
     accept(edit db, "in time")
   }).contains("last worked")
+}
+
+test "what taking back adds has that entry's reason, which is private to its artist" {
+  wrong: Private<Reason>? = each(none, reason_for("mio", "Yes."), reason_for("aoi"))
+  expect broken_by_undoing_repair(db => {
+    _ = db.ledger.update("back", it => { it.reason = wrong })
+  }).contains("keeps its reason")
+}
+
+test "all that's cancelled with a set has the set's reason, which a repairer can't read" {
+  id = each("paid-cancelled", "in time-cancelled")
+  wrong: Private<Reason>? = each(none, reason_for("aoi", "Yes."), reason_for("mio"))
+  expect broken_by_undoing_set(db => {
+    _ = db.ledger.update(id, it => { it.reason = wrong })
+  }).contains("keeps its reason")
+}
+
+test "an acceptance has no reason, and a saved reason never changes" {
+  id = each("new", "in time")
+  expect broken_by("owner", db => accept_with(edit db, id, it => { it.reason = reason_for("aoi") }))
+    .contains("keeps its reason")
+
+  var before = paid_repair()
+  undo_repair(edit before)
+  expect broken_from(before, "owner", db => {
+    _ = db.ledger.update("back", it => { it.reason = reason_for("mio", "Yes.") })
+  }).contains("never change")
 }
 
 test "a set that's taken back is kept as it was, for good" {

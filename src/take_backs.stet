@@ -35,7 +35,7 @@ fn take_back_of(db: State, owner: User, id: Str) -> TakeBack? {
     if set.status is not :accepted { return none }
     return TakeBack {
       turn: db.set_turn(id),
-      changes: changes_from(db, owner, settling.cancellations(db, id).map(((_, it)) => it)),
+      changes: changes_from(db, owner, settling.cancellations(db, id, none).map(((_, it)) => it)),
       repairs_to_wait: db.accepted_repairs_of(id).size,
     }
   }
