@@ -36,6 +36,7 @@ form { align-content: start }
 .entries .figures { text-align: end; font-variant-numeric: tabular-nums }
 .entries .controls { justify-content: end; --gap: .5rem }
 .reason { margin: .25rem 0 0; color: var(--destructive); font-size: .9em }
+td .reason { white-space: pre-wrap; overflow-wrap: anywhere; font-weight: normal }
 .corrections { margin-top: .35rem }
 .corrections ins { color: var(--foreground); font-weight: 600; text-decoration: none }
 .ticket {

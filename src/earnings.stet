@@ -22,6 +22,7 @@ pub data StatementLine {
   description: Text,
   yen: Int,
   is_taken_back: Bool = false,
+  reason: Text? = none,  // why it was taken back, if the user may know that
 }
 
 pub StatementLine is fields.Fields
@@ -124,7 +125,7 @@ fn posted_lines(
 
       if stored.owner != artist_id { continue }
       line = access.visible(user, stored) else continue
-      lines.push(describe(db, "{id}-{position}", posting, line))
+      lines.push(describe(db, user, "{id}-{position}", posting, line))
     }
   }
 
@@ -163,7 +164,7 @@ fn adjustment_lines(
   })
 }
 
-fn describe(db: State, id: Str, posting: Posting, line: Line) -> StatementLine {
+fn describe(db: State, user: User, id: Str, posting: Posting, line: Line) -> StatementLine {
   set = db.set_in((posting.set_id, posting.set_turn)) else panic("a set is kept as it was accepted")
   fingers = line.fingers.size.with_noun("finger", "fingers")
   gives_back = posting.is_reversed != (posting.cancels is not none)
@@ -199,6 +200,11 @@ fn describe(db: State, id: Str, posting: Posting, line: Line) -> StatementLine {
     },
     yen: posting.signed(line.yen),
     is_taken_back: posting.is_taking_back(),
+    reason: if posting.reason is some(stored) {
+      access.visible(user, stored).map(it => Text(it))
+    } else {
+      none
+    },
   }
 }
 

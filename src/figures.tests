@@ -3,7 +3,7 @@ import time { YearMonth }
 import server/scenarios { TestClient }
 import ./account
 import ./days
-import ./earnings { Totals, Waiting }
+import ./earnings { Statement, StatementLine, Totals, Waiting }
 import ./entries { RepairEntry, SetEntry }
 import ./payroll
 import ./plain_salon { Entry, Pay, Salon, Source, commission, later, names, owner }
@@ -32,31 +32,14 @@ pub fn Twins.compare(self) {
 
 fn Twins.compare_statement(self, artist: Int, month: YearMonth) {
   shown = @users[artist].send(Server.earnings.statement(none, month))
-  expect @users[owner].send(Server.earnings.statement(@user_ids[artist], month)) == shown
+  owners = @users[owner].send(Server.earnings.statement(@user_ids[artist], month))
+  expect without_reasons(owners) == without_reasons(shown)
+  compare_lines(artist, shown.lines, @pay_in(artist, month))
+  compare_lines(owner, owners.lines, @pay_in(artist, month))
   expect (shown.has_ended, shown.is_closed) == (@model.has_ended(month), @model.is_closed(month))
   expect shown.totals == @totals(artist, month)
   expect Set.of(shown.lines.map(line => line.id)).size == shown.lines.size
   expect shown.lines.all(line => line.is_taken_back == line.description.starts_with("Taken back"))
-
-  lines = shown.lines.map(line => {
-    other = names.find_where(name => line.description.contains(name))
-    (line.day, Text(line.source.name), line.ticket, other else -1, line.yen, line.is_taken_back)
-  })
-
-  expect lines.sorted()
-    == @pay_in(artist, month)
-      .map(pay => {
-        ticket = pay.ticket.map(number => "{number}")
-        (
-          pay.day,
-          Text(pay.source.name),
-          ticket else "",
-          pay.other else -1,
-          pay.yen,
-          pay.is_taken_back,
-        )
-      })
-      .sorted()
 
   waiting = @waiting_in(month)
   sets = waiting.filter(it => it.work is :set(_) and it.artist == artist)
@@ -67,6 +50,25 @@ fn Twins.compare_statement(self, artist: Int, month: YearMonth) {
     repairs_by_them: repairs.count(it => it.artist == artist),
     repairs_to_their_work: repairs.count(it => @model.would_take(it).any(loss => loss.0 == artist)),
   }
+}
+
+fn without_reasons(statement: Statement) -> Statement {
+  Statement { ..statement, lines: statement.lines.map(it => StatementLine { ..it, reason: none }) }
+}
+
+fn compare_lines(viewer: Int, shown: [StatementLine], all: [Pay]) {
+  lines = shown.map(line => {
+    other = names.find_where(name => line.description.contains(name))
+    (line.day, Text(line.source.name), line.ticket, other else -1, line.yen, line.is_taken_back, Text(line.reason else ""))
+  })
+
+  expected = all.map(pay => {
+    ticket = pay.ticket.map(number => "{number}")
+    reason: Text = if pay.why is some(why) and [why.artist, owner].has(viewer) { why.words } else { "" }
+    (pay.day, Text(pay.source.name), ticket else "", pay.other else -1, pay.yen, pay.is_taken_back, reason)
+  })
+
+  expect lines.sorted() == expected.sorted()
 }
 
 fn Twins.compare_payroll(self, month: YearMonth) {

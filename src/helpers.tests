@@ -3,8 +3,10 @@ import calls { Edit, Seen }
 import time
 import server/scenarios { TestClient, move_clock }
 import ../share/fingers { Finger }
+import ./account { signed_in }
+import ./days
 import ./earnings
-import ./entries { RepairDetails, SetDetails }
+import ./entries { RepairDetails, SetDetails, SetEntry }
 import ./payroll
 import ./repairs
 import ./review
@@ -22,6 +24,12 @@ pub fn on(day: Str) -> time.Date { time.Date.parse(day) else panic("no such day"
 // For a scene that has just begun.
 pub fn go_back_to_january_8() {
   move_clock(24h * time.days_between(march(1), on("2027-01-08")))
+}
+
+// Returns the owner, Aoi and Mio, on January 8.
+pub fn new_salon() -> (TestClient, TestClient, TestClient) {
+  go_back_to_january_8()
+  (signed_in("owner"), account.artist("aoi"), account.artist("mio"))
 }
 
 pub fn set_details(ticket: TicketNumber, price: Price = 10_000, day: Int = 1) -> SetDetails {
@@ -44,6 +52,14 @@ pub fn dated_set(ticket: TicketNumber, day: Str, price: Price = 10_000) -> SetDe
 
 pub fn hand_in_on(artist: TestClient, ticket: TicketNumber, day: Str) -> Text {
   artist.send(Server.sets.hand_in(dated_set(ticket, day)))
+}
+
+pub fn set_on(artist: TestClient, day: Str) -> SetEntry { artist.send(Server.days.sheet(on(day))).sets[0] }
+
+// Corrects the artist's set that's on this day now.
+pub fn correct(artist: TestClient, day: Str, details: SetDetails) {
+  entry = set_on(artist, day)
+  _ = artist.send(Server.sets.correct(entry.id, Edit.of(entry.details, details)))
 }
 
 pub fn redo_on(artist: TestClient, set_id: Str, fingers: List<Finger>, day: Str) -> Text {

@@ -22,7 +22,7 @@ import ./sets
 import ./take_backs { PayChange, TakeBack }
 import ./terms { OwnRate, UsualTerms }
 import ./tickets
-import ./work { TicketNumber }
+import ./work { Reason, TicketNumber }
 
 with scenarios
 
@@ -290,13 +290,14 @@ fn take_back(edit twins: Twins, entry: Entry) -> Outcome {
   (office, id) = (copy twins.users[owner], copy twins.entry_ids[entry.number])
   shown = office.send(Server.take_backs.preview(id))
   (pay_count, waiting_count) = (twins.model.pay.size, twins.model.waiting().size)
-  is_allowed = twins.model.take_back(entry.number)
+  reason = Reason.of("Mistake {pay_count}") else panic("it's short")
+  is_allowed = twins.model.take_back(entry.number, reason)
   expect shown?.changes
     == if is_allowed { some(changes_in(twins.model.pay[pay_count..])) } else { none }
   expect (shown?.repairs_to_wait else 0) == twins.model.waiting().size - waiting_count
 
   seen = Seen.of(shown else TakeBack { turn: (id, 0), changes: [] })
-  (office.post_call(Server.take_backs.confirm(seen, "No.")), is_allowed)
+  (office.post_call(Server.take_backs.confirm(seen, reason)), is_allowed)
 }
 
 fn changes_in(pay: [Pay]) -> List<PayChange> {

@@ -17,6 +17,9 @@ pub data Entry { number: Int, artist: Int, day: Date, work: Work, stage: Stage =
 // `other` is the artist on the other side of a gain or a loss.
 pub type Source = set | gained | lost | adjusted
 
+// Why an entry was taken back, and whose entry it was.
+pub data Why { words: Text, artist: Int }
+
 pub data Pay {
   artist: Int,
   day: Date,
@@ -26,6 +29,7 @@ pub data Pay {
   other: Int? = none,
   ticket: Int? = none,
   is_taken_back: Bool = false,
+  why: Why? = none,
   is_spent: Bool = false,  // It has been cancelled along with its set, or is such a cancellation.
 }
 
@@ -123,10 +127,12 @@ pub fn Salon.accept(edit self, number: Int) -> Bool {
   true
 }
 
-pub fn Salon.take_back(edit self, number: Int) -> Bool {
+pub fn Salon.take_back(edit self, number: Int, words: Str) -> Bool {
   entry = copy @entries[number]
   if entry.stage is not :accepted { return false }
+  earlier = @pay.size
   if entry.work is :set(_) { @cancel_ticket(number) } else { @give_up_fingers(entry) }
+  for at in earlier..@pay.size { @pay[at].why = Why { words, artist: entry.artist } }
   @entries[number].stage = :returned
   true
 }

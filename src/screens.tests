@@ -194,9 +194,9 @@ test "figures that taking back has given the opposite sign" {
       "Lost to repairs: +¥1,200",
     ]
     expect rows(tab)[1..] == [
-      "Taken back: Full set (done on March 1) | Apr 1 | 101 | Sato Yui | −¥4,000",
-      "Taken back with the set: 3 fingers redone by mio (done on March 1) | Apr 1 | 101 | Sato Yui | +¥1,200",
-      "Taken back: 2 fingers returned to mio (done on March 1) | Apr 1 | 102 | Sato Yui | −¥400",
+      "Taken back: Full set (done on March 1) “My mistake.” | Apr 1 | 101 | Sato Yui | −¥4,000",
+      "Taken back with the set: 3 fingers redone by mio (done on March 1) “My mistake.” | Apr 1 | 101 | Sato Yui | +¥1,200",
+      "Taken back: 2 fingers returned to mio (done on March 1) “My mistake.” | Apr 1 | 102 | Sato Yui | −¥400",
     ]
     expect tab.count(css(".reversal-note")) == 1
 

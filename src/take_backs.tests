@@ -3,13 +3,13 @@ import calls { Edit }
 import test_tabs { BrowserTab, css }
 import server/scenarios { TestClient, stored_rows, wait }
 import ../share/fingers { Finger }
-import ./account { artist, signed_in }
+import ./account { artist }
 import ./days
 import ./earnings
-import ./entries { RepairDetails, SetDetails, SetEntry }
+import ./entries { RepairDetails, SetDetails }
 import ./helpers {
-  accept, accept_all, asked, close_month, dated_set, earned, go_back_to_january_8, hand_in_on,
-  month_of, on, redo_on, send_back, set_usual_rate, take_back,
+  accept, accept_all, asked, close_month, correct, dated_set, earned, hand_in_on, month_of,
+  new_salon, on, redo_on, send_back, set_on, set_usual_rate, take_back,
 }
 import ./main { play }
 import ./payroll
@@ -24,12 +24,6 @@ with scenarios
 
 const december = "2026-12"
 const january = "2027-01"
-
-// Returns the owner, Aoi and Mio.
-fn new_salon() -> (TestClient, TestClient, TestClient) {
-  go_back_to_january_8()
-  (signed_in("owner"), artist("aoi"), artist("mio"))
-}
 
 // Each has Sets, From sets, Gained, Lost and To pay.
 fn payroll_rows(owner: TestClient, month: Str) -> List<Text> {
@@ -120,14 +114,6 @@ test "a repair can be corrected, accepted and taken back again and again" {
 }
 
 // ## Sets
-
-fn set_on(user: TestClient, day: Str) -> SetEntry { user.send(Server.days.sheet(on(day))).sets[0] }
-
-// Corrects the artist's set that's on this day now.
-fn correct(user: TestClient, day: Str, details: SetDetails) {
-  entry = set_on(user, day)
-  _ = user.send(Server.sets.correct(entry.id, Edit.of(entry.details, details)))
-}
 
 test "case 1: a set that was accepted at the wrong price is paid again at its own rate" {
   play(() => {
