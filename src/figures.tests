@@ -59,13 +59,34 @@ fn without_reasons(statement: Statement) -> Statement {
 fn compare_lines(viewer: Int, shown: [StatementLine], all: [Pay]) {
   lines = shown.map(line => {
     other = names.find_where(name => line.description.contains(name))
-    (line.day, Text(line.source.name), line.ticket, other else -1, line.yen, line.is_taken_back, Text(line.reason else ""))
+    (
+      line.day,
+      Text(line.source.name),
+      line.ticket,
+      other else -1,
+      line.yen,
+      line.is_taken_back,
+      Text(line.reason else ""),
+    )
   })
 
   expected = all.map(pay => {
     ticket = pay.ticket.map(number => "{number}")
-    reason: Text = if pay.why is some(why) and [why.artist, owner].has(viewer) { why.words } else { "" }
-    (pay.day, Text(pay.source.name), ticket else "", pay.other else -1, pay.yen, pay.is_taken_back, reason)
+    reason: Text = if pay.why is some(why) and [why.artist, owner].has(viewer) {
+      why.words
+    } else {
+      ""
+    }
+
+    (
+      pay.day,
+      Text(pay.source.name),
+      ticket else "",
+      pay.other else -1,
+      pay.yen,
+      pay.is_taken_back,
+      reason,
+    )
   })
 
   expect lines.sorted() == expected.sorted()
@@ -123,6 +144,7 @@ pub fn Twins.compare_queue(self) {
   shown = @users[owner].send(Server.review.queue())
   waiting = @model.waiting().sorted_by(entry => entry.day)
   @compare_entries(owner, shown.sets, shown.repairs, waiting)
+  expect shown.waiting_on_set == @waiting_on_set(waiting)
   for at, user in @users {
     if @model.disabled == at { continue }
     expect user.send(Server.account.me()).to_review == if at == owner { waiting.size } else { 0 }
@@ -130,6 +152,12 @@ pub fn Twins.compare_queue(self) {
 
   left = @users[owner].send(Server.review.left_behind())
   @compare_entries(owner, left.sets, left.repairs, @model.left_behind().sorted_by(it => it.day))
+  expect left.waiting_on_set == @waiting_on_set(@model.left_behind())
+}
+
+fn Twins.waiting_on_set(self, entries: [Entry]) -> Set<Text> {
+  early = entries.filter(it => it.work is :repair(_) and @model.original(it).stage is not :accepted)
+  Set.of(early.map(it => @entry_ids[it.number]))
 }
 
 // What each person sees of this entry's ticket, and on their own sheet for its day.

@@ -54,7 +54,9 @@ pub fn hand_in_on(artist: TestClient, ticket: TicketNumber, day: Str) -> Text {
   artist.send(Server.sets.hand_in(dated_set(ticket, day)))
 }
 
-pub fn set_on(artist: TestClient, day: Str) -> SetEntry { artist.send(Server.days.sheet(on(day))).sets[0] }
+pub fn set_on(artist: TestClient, day: Str) -> SetEntry {
+  artist.send(Server.days.sheet(on(day))).sets[0]
+}
 
 // Corrects the artist's set that's on this day now.
 pub fn correct(artist: TestClient, day: Str, details: SetDetails) {

@@ -183,8 +183,11 @@ test "Review lists a leaver's returned entries apart from what's waiting" with t
     expect tab.texts(css("section:last-of-type .figures strong")) == ["¥4,000", "¥4,000", "¥400"]
     expect tab.is_visible("Done on Jan 4, 2027") and tab.texts(css("nav .count")) == ["3"]
 
+    rins_repair = css("section:last-of-type li:last-child .controls > *")
+    expect tab.texts(rins_repair) == ["Withdraw", "Its set has to be accepted first."]
     tab.click("Accept all from Jan 5")
     tab.click("Accept them")
+    expect tab.texts(rins_repair) == ["Withdraw", "Accept"]
     expect january_pay(owner) == [("mio", 4_000), ("rin", 4_000)]
 
     tab.click("Withdraw set 5")

@@ -11,13 +11,26 @@ import ./state { State, database }
 import ./tokyo
 import ./work { NailSet, Reason, Repair, Status }
 
-pub data Queue { sets: List<SetEntry>, repairs: List<RepairEntry>, today: time.Date }
+pub data Queue {
+  sets: List<SetEntry>,
+  repairs: List<RepairEntry>,
+
+  // The ids of the repairs whose sets aren't accepted. This is no part of an entry, so that
+  // accepting a set doesn't make a return or a withdrawal of its repair out of date.
+  waiting_on_set: Set<Text>,
+  today: time.Date,
+}
 
 export query queue(staff: Staff, db: State, now: Now) -> Queue {
   owner = User.of_staff(staff)
   sets = access.waiting_sets(db, staff).map(((id, set)) => set_entry(db, owner, id, set))
   repairs = access.waiting_repairs(db, staff).map(((id, it)) => repair_entry(db, owner, id, it))
-  Queue { sets, repairs, today: tokyo.date(now) }
+  Queue {
+    sets,
+    waiting_on_set: waiting_on_set(db, owner, repairs),
+    repairs,
+    today: tokyo.date(now),
+  }
 }
 
 // What was returned to people whose accounts are disabled. None of it counts as waiting.
@@ -27,7 +40,12 @@ export query left_behind(staff: Staff, now: Now) -> Queue {
     access.sets_left_behind(db, accounts, staff).map(((id, set)) => set_entry(db, owner, id, set))
   repairs = access.repairs_left_behind(db, accounts, staff)
     .map(((id, it)) => repair_entry(db, owner, id, it))
-  Queue { sets, repairs, today: tokyo.date(now) }
+  Queue {
+    sets,
+    waiting_on_set: waiting_on_set(db, owner, repairs),
+    repairs,
+    today: tokyo.date(now),
+  }
 }
 
 export mutation accept_set(staff: Staff, edit db: State, edit tx: Tx, seen: Seen<SetEntry>) {
@@ -72,6 +90,11 @@ export mutation return_repair(
   check_waiting(repair.status)
   seen.check_unchanged(repair_entry(db, owner, id, repair))
   db.repairs.put(id, Repair { ..repair, status: :returned(reason) })
+}
+
+fn waiting_on_set(db: State, owner: User, repairs: [RepairEntry]) -> Set<Text> {
+  early = repairs.filter(it => access.set(db, owner, it.set_id).status is not :accepted)
+  Set.of(early.map(it => it.id))
 }
 
 fn check_may_accept(accounts: Members, artist_id: Str, status: Status) {

@@ -3,7 +3,8 @@ import test_tabs { css }
 import server/scenarios { move_clock, stored_rows, wait }
 import ./account { artist, signed_in }
 import ./helpers {
-  accept, earned, go_back_to_january_8, hand_in, hand_in_on, redo, set_details, set_usual_rate,
+  accept, earned, go_back_to_january_8, hand_in, hand_in_on, new_salon, redo, redo_on, set_details,
+  set_usual_rate, take_back,
 }
 import ./main { play }
 import ./sets
@@ -86,6 +87,27 @@ test "the owner returns one set, accepts the rest, and then a repair" with scena
     tab.click("Accept mio's repair on 101")
     expect tab.is_visible("You're all caught up. Nothing is waiting.")
     expect stored_rows("ledger").size == 3
+  })
+}
+
+test "case 7: a repair only has Accept while its set is accepted" with scenarios, test_tabs {
+  play(() => {
+    (owner, aoi, mio) = new_salon()
+    set_id = hand_in_on(aoi, "1", "2027-01-05")
+    _ = redo_on(mio, set_id, [:left_ring], "2027-01-06")
+    tab = owner.open_tab("/review")
+    controls = css("section:last-of-type .controls > *")
+    expect tab.texts(controls) == ["Return", "Its set has to be accepted first."]
+    tab.click("Accept set 1")
+    expect tab.texts(controls) == ["Return", "Accept"]
+    take_back(owner, set_id)
+    wait(2s)
+    expect tab.texts(controls) == ["Return", "Its set has to be accepted first."]
+
+    tab.click("Return mio's repair on 1")
+    tab.type("What should be put right?", "Which hand?")
+    tab.click("Return it")
+    expect tab.is_visible("You're all caught up. Nothing is waiting.")
   })
 }
 

@@ -27,13 +27,14 @@ pub view WaitingSet(entry: SetEntry) {
   </li>
 }
 
-pub view WaitingRepair(entry: RepairEntry) {
+pub view WaitingRepair(entry: RepairEntry, waits_on_set: Bool) {
   live decision = calls.deciding_on(entry)
 
   <li>
     <RepairWithDates entry={entry}/>
     <Decision
       name="{entry.artist}'s repair on {entry.ticket}"
+      waits_on_set={waits_on_set}
       on.accept={await Server.review.accept_repair(@decision.seen)}
       on.send_back={await Server.review.return_repair(@decision.seen, value)}
     />
@@ -58,7 +59,7 @@ pub view LeaversSet(entry: SetEntry) {
   </li>
 }
 
-pub view LeaversRepair(entry: RepairEntry) {
+pub view LeaversRepair(entry: RepairEntry, waits_on_set: Bool) {
   live decision = calls.deciding_on(entry)
   live name = "{entry.artist}'s repair on {entry.ticket}"
 
@@ -66,6 +67,7 @@ pub view LeaversRepair(entry: RepairEntry) {
     <RepairWithDates entry={entry}/>
     <LeaversButtons
       name={@name}
+      waits_on_set={waits_on_set}
       on.accept={await Server.review.accept_repair(@decision.seen)}
       on.withdraw={
         if await confirm_withdrawal(@name) { await Server.repairs.withdraw(@decision.seen) }
@@ -121,7 +123,7 @@ view LateNote(done_on: time.Date, handed_in_at: Moment) {
   }
 }
 
-view Decision(name: Str, on.accept, on.send_back: Reason) {
+view Decision(name: Str, waits_on_set: Bool = false, on.accept, on.send_back: Reason) {
   var is_returning = false
 
   fn send_back(reason: Reason) { await on.send_back(reason) }
@@ -130,9 +132,13 @@ view Decision(name: Str, on.accept, on.send_back: Reason) {
     <button class="small ghost" aria-label="Return {name}" on.click={@is_returning = true}>
       "Return"
     </button>
-    <button class="small primary" aria-label="Accept {name}" on.click={await on.accept()}>
-      "Accept"
-    </button>
+    if waits_on_set {
+      <SetFirstNote/>
+    } else {
+      <button class="small primary" aria-label="Accept {name}" on.click={await on.accept()}>
+        "Accept"
+      </button>
+    }
   </div>
   if @is_returning {
     <dialog.Dialog aria-label="Return an entry" on.close={@is_returning = false}>
@@ -154,11 +160,21 @@ view Decision(name: Str, on.accept, on.send_back: Reason) {
   }
 }
 
-view LeaversButtons(name: Str, on.accept, on.withdraw) {
+view LeaversButtons(name: Str, waits_on_set: Bool = false, on.accept, on.withdraw) {
   <div class="row controls">
     <button class="small ghost" aria-label="Withdraw {name}" on.click={await on.withdraw()}>
       "Withdraw"
     </button>
-    <button class="small" aria-label="Accept {name}" on.click={await on.accept()}>"Accept"</button>
+    if waits_on_set {
+      <SetFirstNote/>
+    } else {
+      <button class="small" aria-label="Accept {name}" on.click={await on.accept()}>
+        "Accept"
+      </button>
+    }
   </div>
+}
+
+view SetFirstNote() {
+  <small class="set-first">"Its set has to be accepted first."</small>
 }

@@ -35,7 +35,9 @@ view ReviewScreen() at "/review" in Shell {
     <section>
       <h2>"Repairs"</h2>
       <ul class="entries">
-        for entry in @queue.repairs { <WaitingRepair entry={entry}/> }
+        for entry in @queue.repairs {
+          <WaitingRepair entry={entry} waits_on_set={@queue.waiting_on_set.has(entry.id)}/>
+        }
       </ul>
     </section>
   }
@@ -49,7 +51,9 @@ view ReviewScreen() at "/review" in Shell {
       </header>
       <ul class="entries">
         for entry in @left_behind.sets { <LeaversSet entry={entry}/> }
-        for entry in @left_behind.repairs { <LeaversRepair entry={entry}/> }
+        for entry in @left_behind.repairs {
+          <LeaversRepair entry={entry} waits_on_set={@left_behind.waiting_on_set.has(entry.id)}/>
+        }
       </ul>
     </section>
   }
