@@ -5,6 +5,7 @@ import time
 import server/backend { Staff, User }
 import server/members { Members }
 import server/private_rows { Private }
+import ./ledger { Line }
 import ./roles
 import ./state { State }
 import ./work { Fee, NailSet, Percent, Repair, Status }
@@ -15,6 +16,15 @@ pub fn visible<T>(user: User, stored: Private<T>) -> read T? {
   claim (result is not none) == (stored.owner == user.id or user.role >= roles.Role.owner.rank)
 
   stored.read(private_rows.read_as(if roles.is_owner(user.role) { stored.owner } else { user.id }))
+}
+
+// Anyone may know who worked on each finger, so this much of a line isn't private.
+pub fn finger_count(stored: Private<Line>) -> Int {
+  claim stored.read(private_rows.read_as(stored.owner)) is some(line)
+    and result == line.fingers.size
+
+  line = stored.read(private_rows.read_as(stored.owner)) else panic("its owner can read it")
+  line.fingers.size
 }
 
 // Why work was returned or taken back is between its artist and the owners.

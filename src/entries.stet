@@ -65,7 +65,7 @@ fn set_details(user: User, set: NailSet) -> SetDetails {
 pub data RepairDetails { fingers: List<Finger>, done_on: time.Date, note: Note }
 
 // What a repair takes from one artist. `yen` is none if it would give away a colleague's earnings.
-pub data Move { from: Text, yen: Int? }
+pub data Move { from: Text, finger_count: Int, yen: Int? }
 
 pub data RepairEntry {
   key id: Text,
@@ -115,6 +115,7 @@ fn coming_moves(db: State, user: User, id: Str, repair: Repair) -> List<Move> {
   set = access.set(db, user, repair.set_id)
   db.losses_from(id, repair).map(loss => Move {
     from: db.name_of(loss.artist_id),
+    finger_count: loss.fingers.size,
     yen: access.visible(user, set.fee).map(fee => shares.worth(fee.commission(), loss.fingers)),
   })
 }
@@ -132,6 +133,6 @@ fn past_moves(db: State, user: User, id: Str, repair: Repair) -> List<Move> {
       access.visible(user, loss).map(line => -line.yen)
     }
 
-    Move { from: db.name_of(loss.owner), yen }
+    Move { from: db.name_of(loss.owner), finger_count: access.finger_count(loss), yen }
   })
 }

@@ -48,7 +48,9 @@ fn Twins.compare_statement(self, artist: Int, month: YearMonth) {
     sets: sets.size,
     commission: sets.sum(it => commission(@model.set_of(it))),
     repairs_by_them: repairs.count(it => it.artist == artist),
-    repairs_to_their_work: repairs.count(it => @model.would_take(it).any(loss => loss.0 == artist)),
+    repairs_to_their_work: repairs.count(
+      it => @model.would_take(it).any(loss => loss.from == artist)
+    ),
   }
 }
 
@@ -243,7 +245,7 @@ fn Twins.compare_repair(self, viewer: Int, shown: RepairEntry, entry: Entry) {
   expect shown.may_change == @model.may_change(viewer, entry.number)
   expect (shown.reason is not none)
     == (entry.stage is :returned and [entry.artist, owner].has(viewer))
-  expect shown.moves.map(it => (it.from, it.yen)).sorted_by(it => it.0)
+  expect shown.moves.map(it => (it.from, it.finger_count, it.yen)).sorted_by(it => it.0)
     == @moves(viewer, entry).sorted_by(it => it.0)
   if entry.stage is :accepted { return }
   was = @model.last_accepted.get(entry.number)
@@ -255,15 +257,15 @@ fn Twins.compare_repair(self, viewer: Int, shown: RepairEntry, entry: Entry) {
 }
 
 // What would move is shown to the set's artist, and what has moved to the artists on both sides.
-fn Twins.moves(self, viewer: Int, repair: Entry) -> List<(Text, Int?)> {
+fn Twins.moves(self, viewer: Int, repair: Entry) -> List<(Text, Int, Int?)> {
   if repair.stage is not :accepted {
     first_artist = @model.original(repair).artist
     return @model.would_take(repair)
-      .map(((from, yen)) => (names[from], seen_by(viewer, [first_artist], yen)))
+      .map(it => (names[it.from], it.fingers, seen_by(viewer, [first_artist], it.yen)))
   }
 
   @model.last_took[repair.number].map(
-    ((from, yen)) => (names[from], seen_by(viewer, [from, repair.artist], yen))
+    it => (names[it.from], it.fingers, seen_by(viewer, [it.from, repair.artist], it.yen))
   )
 }
 

@@ -21,6 +21,7 @@ import ./state { database }
 // Only these can look inside a private row. This doesn't cover a copy of what's in one.
 claim never uses private_rows.read_as except [
   access.visible,
+  access.finger_count,
   state.State.rules,
   state.State.invariants,
 ]

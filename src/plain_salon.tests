@@ -33,12 +33,15 @@ pub data Pay {
   is_spent: Bool = false,  // It has been cancelled along with its set, or is such a cancellation.
 }
 
+// What a repair takes from one artist.
+pub data Taken { from: Int, fingers: Int = 0, yen: Int = 0 }
+
 pub data Salon {
   today: Date,
   entries: List<Entry> = [],
   pay: List<Pay> = [],
-  last_accepted: Map<Int, Entry> = Map(),         // by number
-  last_took: Map<Int, List<(Int, Int)>> = Map(),  // what each repair took when it was last accepted
+  last_accepted: Map<Int, Entry> = Map(),    // by number
+  last_took: Map<Int, List<Taken>> = Map(),  // what each repair took when it was last accepted
   usual_rate: Int = 40,
   own_rates: List<Int?> = [none, none, none, none],
   guarantee_days: Int = 7,
@@ -107,7 +110,8 @@ pub fn Salon.accept(edit self, number: Int) -> Bool {
   } else {
     if @original(entry).stage is not :accepted or not @is_in_time(entry) { return false }
     @last_took[number] = @would_take(entry)
-    for (other, yen) in @would_take(entry) {
+    for taken in @would_take(entry) {
+      (other, yen) = (taken.from, taken.yen)
       @pay.push(Pay {
         artist: other,
         day,
@@ -258,16 +262,19 @@ pub fn Salon.holders(self, set: Int, also: Int? = none) -> List<Int> {
   holders
 }
 
-// Each artist who would lose a finger if this repair were accepted now, and how many yen.
-pub fn Salon.would_take(self, repair: Entry) -> List<(Int, Int)> {
+// Each artist who would lose a finger if this repair were accepted now.
+pub fn Salon.would_take(self, repair: Entry) -> List<Taken> {
   set = @original(repair).number
   (before, after) = (@holders(set), @holders(set, also: repair.number))
-  var taken = Map<Int, Int>()
+  var taken = Map<Int, Taken>()
   for finger, yen in shares(@set_of(repair)) {
-    if before[finger] != after[finger] { taken.get_or_insert(before[finger], 0) += yen }
+    if before[finger] == after[finger] { continue }
+    edit loss = taken.get_or_insert(before[finger], Taken { from: before[finger] })
+    loss.fingers += 1
+    loss.yen += yen
   }
 
-  taken.keys().map(artist => (artist, taken[artist]))
+  taken.values()
 }
 
 pub fn commission(set: PlainSet) -> Int { set.price * set.rate / 100 }

@@ -207,7 +207,7 @@ test "an artist can't tell what moved between two others, even in a repair that 
     // Nor does it help to hand in a repair of that finger, and guess what it would move.
     _ = redo(mio, set_id, [:left_little])
     var guess = copy mio.send(Server.days.sheet(none)).repairs[1]
-    guess.moves = [Move { from: "emi", yen: 400 }]
+    guess.moves = [Move { from: "emi", finger_count: 1, yen: 400 }]
     _ = mio.post_call(Server.repairs.withdraw(Seen.of(guess)))
     for outsider in [mio, yui] { redo_and_withdraw(outsider, set_id) }
   })

@@ -13,7 +13,7 @@ test "a repair moves nothing until an owner accepts it, after its set" with scen
     set_id = hand_in(artist("aoi"), "101", price: 8_809)
     _ = redo(mio, set_id, [:right_ring, :left_little, :right_ring])
     waiting = owner.send(Server.review.queue()).repairs
-    expect waiting[0].moves == [Move { from: "aoi", yen: 353 + 352 }]
+    expect waiting[0].moves == [Move { from: "aoi", finger_count: 2, yen: 353 + 352 }]
 
     accepting = Server.review.accept_repair(Seen.of(waiting[0]))
     expect owner.send(accepting) fails e

@@ -1,7 +1,7 @@
 import test_tabs { css }
 import server/scenarios { move_clock }
 import ./account { artist, signed_in }
-import ./helpers { accept_all, hand_in, redo, send_back }
+import ./helpers { accept_all, hand_in, hand_in_on, new_salon, redo, redo_on, send_back, take_back }
 import ./main { play }
 
 with scenarios, test_tabs
@@ -27,7 +27,27 @@ test "a ticket shows who holds each finger, and amounts only to those they conce
     mios = mio.open_tab("/tickets/{id}")
     expect mios.count(css(".shares strong")) == 0
     expect mios.texts(css(".move"))
-      == ["¥1,058 from aoi", "¥353 from mio", "Shares from aoi", "Shares from aoi"]
+      == ["¥1,058 from aoi", "¥353 from mio", "1 finger from aoi", "1 finger from aoi"]
+  })
+}
+
+test "case 8: whoever can't see what a repair moves is told how many fingers" {
+  play(() => {
+    ((owner, aoi, mio), rin) = (new_salon(), artist("rin"))
+    id = hand_in_on(aoi, "1", "2027-01-02")
+    mios = redo_on(mio, id, [:left_ring, :right_thumb], "2027-01-03")
+    accept_all(owner)
+    _ = redo_on(rin, id, [:left_little, :left_ring, :left_middle], "2027-01-04")
+    expect owner.open_tab("/review").texts(css(".move")) == ["¥800 from aoi", "¥400 from mio"]
+    tab = rin.open_tab("/tickets/{id}")
+    expect tab.texts(css(".move"))
+      == ["2 fingers from aoi", "2 fingers from aoi", "1 finger from mio"]
+
+    // A repair that stays accepted goes on showing what it took at the time.
+    accept_all(owner)
+    take_back(owner, mios)
+    expect artist("yui").open_tab("/tickets/{id}").texts(css(".move"))
+      == ["1 finger from aoi", "2 fingers from aoi", "1 finger from mio"]
   })
 }
 

@@ -61,7 +61,11 @@ pub view RepairSummary(entry: RepairEntry, children: view()) {
 
 view MoveFigure(move: Move) {
   <div class="move">
-    if move.yen is some(amount) { <strong>{yen(amount)}</strong> } else { "Shares" }
+    if move.yen is some(amount) {
+      <strong>{yen(amount)}</strong>
+    } else {
+      {move.finger_count.with_noun("finger", "fingers")}
+    }
     <span class="muted">" from {move.from}"</span>
   </div>
 }
