@@ -2,7 +2,7 @@
 import fields
 import time
 import server/backend { Now, User }
-import server/private_rows { Private }
+import server/private_rows { Private, read_as }
 import ./access
 import ./ledger { Adjustment, Line, Posting, paid_to }
 import ./roles
@@ -165,6 +165,15 @@ fn adjustment_lines(
 }
 
 fn describe(db: State, user: User, id: Str, posting: Posting, line: Line) -> StatementLine {
+  // The saved reason is given as it is, to just its entry's artist and the owners.
+  claim if posting.reason is some(saved) and (saved.owner == user.id or roles.is_owner(user.role)) {
+    result.reason is some(words)
+      and saved.read(read_as(saved.owner)) is some(typed)
+      and words == typed
+  } else {
+    result.reason is none
+  }
+
   set = db.set_in((posting.set_id, posting.set_turn)) else panic("a set is kept as it was accepted")
   fingers = line.fingers.size.with_noun("finger", "fingers")
   gives_back = posting.is_reversed != (posting.cancels is not none)

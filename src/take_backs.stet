@@ -2,6 +2,7 @@
 import calls { Seen }
 import time
 import server/backend { Staff, User }
+import server/private_rows { read_as }
 import ./access
 import ./ledger { Posting, Turn }
 import ./settling
@@ -19,6 +20,15 @@ export query preview(staff: Staff, db: State, id: Text) -> TakeBack? {
 }
 
 export mutation confirm(staff: Staff, edit db: State, seen: Seen<TakeBack>, reason: Reason) {
+  // Whatever this adds to the ledger has just the reason that was typed.
+  claim if succeeds {
+    every key: Text {
+      if (old db).ledger.row(key) is none and db.ledger.row(key) is some(added) {
+        added.reason is some(stored) and stored.read(read_as(stored.owner)) == reason
+      }
+    }
+  }
+
   (owner, id) = (User.of_staff(staff), seen.value.turn.0)
   current = take_back_of(db, owner, id)
     else fail calls.invalid("That isn't accepted, so there's nothing to take back.")
