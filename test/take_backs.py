@@ -6,6 +6,7 @@ from support.built_server import TODAY, call, signed_in
 
 COUNT = 1000
 MONTH = f"{TODAY:%Y-%m}"
+REASON = "誤" * 200
 DETAILS = {"ticket": "1", "customer": "佐" * 60, "design": "桜" * 200, "price": 1_000_000, "done_on": str(TODAY)}
 
 
@@ -25,13 +26,14 @@ def accept_all():
 
 
 def take_back(entry_id):
-    quickly("take_backs/confirm", seen=quickly("take_backs/preview", id=entry_id), reason="誤" * 200)
+    quickly("take_backs/confirm", seen=quickly("take_backs/preview", id=entry_id), reason=REASON)
 
 
 def check_pay(set_count, line_count):
     statement = quickly("earnings/statement", artist_id=None, chosen=MONTH)
     [row] = quickly("payroll/for_month", chosen=MONTH)["rows"]
     assert len(statement["lines"]) == line_count
+    assert all(line.get("reason") == (REASON if line["yen"] < 0 else None) for line in statement["lines"])
     for totals in [statement["totals"], row["totals"]]:
         assert (totals["set_count"], totals["total"]) == (set_count, set_count * 400_000), totals
 
