@@ -34,3 +34,36 @@ All of these were seen. README.md or NOTES.md allows most of them, but each coul
 - If two waiting repairs are on one finger, accepting the first makes the first press of Accept on the second fail with "this has changed since you opened it".
 - If a finger is ticked and unticked, and the ticket is left open overnight, Done on stays at yesterday. On a form that wasn't touched, it moves on.
 - On a phone, a ticket's page scrolls sideways if its customer, design or reason is one very long word.
+
+## January 8, 2027, second review, at 2d50f1b
+This looked where the first didn't, on the built server and in Chromium. The first review's bugs haven't been fixed yet, and aren't repeated here.
+- **Saved data:** upgrading from three earlier releases and then taking back their entries, each of the store's files cut short, damaged or missing, two servers on one folder, and a kill with 20,000 sets and 4,000 repairs, which restarted in 0.4 s.
+- **Accounts:** a shared tablet, two owners demoting each other at once, a password changed or an account disabled while in use, and a mail relay that was down or refused an address.
+- **The page:** Japanese input, double taps, Back and reloads in mid-entry, a slow or lost connection, other time zones, plain HTTP on a local network, names that look like formulas in the download, and "Accept all" while a set changed or 1,800 were waiting.
+- **Not tried:** backups and `stet deploy docker`, whose tools aren't on the machine that was used.
+
+No share was wrong, no secret got out, and damaged data either lost nothing or stopped the server with a clear message. Both bugs are in Adjust pay. Each case starts from a new salon at 40% and 7 days, on January 9, 2027 in Tokyo.
+
+### Bugs, worst first
+1. **An adjustment of 1万 pays ¥1.** This is the same field as the first review's bug 1, but mending only the minus sign would leave it.
+   - Input: in Chromium, the owner chooses Adjust pay on an artist's earnings. With Japanese input, they type 1まん and convert it to `1万`, give a reason, and press Add it. Or they enter `3千`, or `▲500`, which is how Japanese accounts write −500.
+   - Right answer: ¥10,000, ¥3,000 and −¥500, or the amount is refused, as `1万2000` is. No other amount should be saved.
+   - What it did: the field dropped the character with no message, and the artist was given +¥1, +¥3 and +¥500. A `‐` (U+2010) or `–` (U+2013) before 500 was dropped too. An adjustment can't be removed.
+2. **After Back, an adjustment that was typed for one month is saved in another.**
+   - Input: the owner opens Aoi's earnings from Salon, presses Previous month to reach December, and chooses Adjust pay. They type 5000 and "December bonus", press the browser's Back, and then press Add it.
+   - Right answer: the ¥5,000 goes into December, or the dialog closes, as "Close December for good?" does after Back.
+   - What it did: the dialog stayed open with what was typed, and put the ¥5,000 into January, so December's payroll lacked it. The dialog names no month, and the only sign was the dimmed page behind it. Forward put a January adjustment into December in the same way.
+
+### For the owner to decide
+All of these were seen. NOTES.md allows most of them, but each could cost someone pay or mislead you.
+- **"Total to pay" can be less than you have to pay one artist.** Aoi's ¥88,000 set was paid in a closed December, and then taken back and corrected to ¥8,800. With one more ¥10,000 set, her January was −¥27,680. Mio's was ¥40,000, and the payroll said "Total to pay ¥12,320". Aoi's February starts at ¥0, although she hasn't left. Should a debt be shown apart, or carried forward?
+- **A repair that's taken back can stay on an open month's payroll.** Yui's repair of December 30 and Rin's of January 2, on the same finger of Kei's set, were accepted and then taken back in that order. December was open, and still paid Yui ¥400 of Kei's, with the opposite in January. Yui has no "Taken back" line, so her statement gives no reason.
+- **Correcting a customer's name can change the pay.** Aoi's ¥10,000 set of December 28 was waiting at ¥4,000 when the rate went to 30%. She corrected the name, and it became ¥3,000. The dialog doesn't mention the rate.
+- **A set that's handed in late gets today's guarantee.** After the guarantee went to 3 days, Aoi handed in a set of January 2, when it had been 7. Mio's repair of January 7 was refused.
+- **A returned repair blocks a colleague's ticket number.** Aoi typed 124 for 142, and Mio entered a repair on it, which you returned. Until Mio withdraws that, Aoi can't correct the number, and the real 124 can't be handed in. You can't withdraw it while Mio's account is enabled.
+- **On one day, whoever hands in last gets the finger.** If Mio redoes it in the morning and Rin in the afternoon, but Mio hands hers in after Rin, Mio has the ¥400 and Rin has nothing.
+
+### Smaller things
+- A half-typed set follows the day sheet to another day. After following "Work from Dec 28 has been returned to you", Hand in saved today's set under December 28.
+- Searching for さとう doesn't find サトウ, nor 高橋 髙橋, nor 山崎 山﨑.
+- If the mail relay refuses an invitation's address, only the server's log says so.
