@@ -1,7 +1,8 @@
 import calls { Seen }
-import test_tabs { css }
-import server/scenarios { move_clock }
+import test_tabs { BrowserTab, css }
+import server/scenarios { TestClient, move_clock }
 import ./account { signed_in }
+import ./earnings
 import ./helpers { accept_all, earned, go_back_to_january_8, hand_in, march }
 import ./main { play }
 import ./payroll
@@ -78,5 +79,59 @@ test "withdrawing an invitation can't take someone's pay out of a closed month" 
 
     owner.send(Server.people.withdraw(id_of(owner, "cy")))
     expect owner.send(Server.people.list()).map(person => person.name).sorted() == ["Bo", "Owner"]
+  })
+}
+
+// ## Entering an amount
+
+const amount_field = "Amount (¥)"
+const reason_field = "Reason, which the artist will see"
+
+fn open_dialog(tab: BrowserTab, amount: Str, is_pasted: Bool = false) {
+  tab.click("Adjust pay")
+  if is_pasted { tab.paste(amount_field, amount) } else { tab.type(amount_field, amount) }
+  tab.type(reason_field, "Agreed")
+}
+
+fn saved_amounts(artist: TestClient) -> List<Int> {
+  artist.send(Server.earnings.statement(none, none)).lines.map(line => line.yen)
+}
+
+test "an amount is saved as it was typed or pasted" with scenarios, test_tabs {
+  set_time_limit(3m)
+  is_pasted = each(false, true)
+  play(() => {
+    go_back_to_january_8()
+    (aoi, aoi_id) = invited("aoi")
+    tab = signed_in("owner").open_tab("/payroll/{aoi_id}")
+    amounts: List<(Text, Int)> = [
+      ("-500", -500), ("−500", -500), ("\u{2010}500", -500), ("\u{2013}500", -500),
+      ("－５００", -500), ("ー500", -500), ("−¥1,200", -1_200), ("1200", 1_200), ("1,200", 1_200),
+      ("+¥1,200", 1_200), ("￥1200", 1_200), ("１２００円", 1_200),
+    ]
+    for at, (entered, _) in amounts {
+      open_dialog(tab, entered, is_pasted)
+      tab.click("Add it")
+      expect saved_amounts(aoi) == amounts[..at + 1].map(it => it.1)
+    }
+  })
+}
+
+test "any other amount is refused, and stays in its field" with scenarios, test_tabs {
+  set_time_limit(3m)
+  is_pasted = each(false, true)
+  play(() => {
+    go_back_to_january_8()
+    (aoi, aoi_id) = invited("aoi")
+    tab = signed_in("owner").open_tab("/payroll/{aoi_id}")
+    for entered in [
+      "1万", "3千", "1万2000", "▲500", "(500)", "500-", "1,2", "1.5", "0", "1,000,001",
+    ] {
+      open_dialog(tab, entered, is_pasted)
+      tab.click("Add it")
+      expect saved_amounts(aoi) == []
+      expect tab.value(amount_field) == entered and tab.count(css(".field-error")) == 1
+      tab.click("Cancel")
+    }
   })
 }
