@@ -1,8 +1,10 @@
 import calls { Seen }
+import random
 import test_tabs { BrowserTab, css }
 import server/scenarios { TestClient, move_clock }
 import ./account { signed_in }
 import ./earnings
+import ./entered_amounts { some_entry }
 import ./helpers { accept_all, earned, go_back_to_january_8, hand_in, march }
 import ./main { play }
 import ./payroll
@@ -132,6 +134,27 @@ test "any other amount is refused, and stays in its field" with scenarios, test_
       expect saved_amounts(aoi) == []
       expect tab.value(amount_field) == entered and tab.count(css(".field-error")) == 1
       tab.click("Cancel")
+    }
+  })
+}
+
+test "whatever is entered, just that amount is saved, or it's refused and left as it was"
+    with scenarios, test_tabs {
+  set_time_limit(5m)
+  play(() => {
+    (aoi, aoi_id) = invited("aoi")
+    tab = signed_in("owner").open_tab("/payroll/{aoi_id}")
+    var rng = random.new(1), meant = List<Int>()
+    for _ in 0..60 {
+      entry = some_entry(edit rng)
+      open_dialog(tab, entry.text, is_pasted: rng.chance(0.5))
+      tab.click("Add it")
+      if entry.yen is some(yen) { meant.push(yen) }
+      expect saved_amounts(aoi) == meant
+      if entry.yen is none {
+        expect tab.value(amount_field) == entry.text and tab.count(css(".field-error")) == 1
+        tab.click("Cancel")
+      }
     }
   })
 }
