@@ -1,17 +1,50 @@
 // Amounts are written out from their parts here, so what each means is known without reading it.
 import random { Rng }
+import ../share/amounts
 
 // `yen` is none if the text isn't an amount.
 pub data Entered { text: Text, yen: Int? }
 
 const minus_signs: List<Text> = [
-  "-", "−", "－", "ー", "ｰ", "\u{2010}", "\u{2011}", "\u{2012}", "–", "—", "―", "﹣", "⁻", "➖",
+  "-",
+  "−",
+  "－",
+  "ー",
+  "ｰ",
+  "\u{2010}",
+  "\u{2011}",
+  "\u{2012}",
+  "–",
+  "—",
+  "―",
+  "﹣",
+  "⁻",
+  "➖",
 ]
 
 // No amount has any of these, anywhere in it.
 const strays: List<Text> = [
-  "万", "千", "一", "▲", "△", "(", ".", "．", "、", "e", "k", "$", "%", "±", "〜", "²", "①", "٥", " ",
-  "_", "\u{200b}",
+  "万",
+  "千",
+  "一",
+  "▲",
+  "△",
+  "(",
+  ".",
+  "．",
+  "、",
+  "e",
+  "k",
+  "$",
+  "%",
+  "±",
+  "〜",
+  "²",
+  "①",
+  "٥",
+  " ",
+  "_",
+  "\u{200b}",
 ]
 
 // About half are amounts, and the rest are one slip away from being one.
@@ -46,4 +79,12 @@ fn widened(plain: Str) -> Text {
 
 fn one_of(edit rng: Rng, choices: [Text]) -> Text {
   rng.choice(choices) else panic("there's a choice")
+}
+
+test "an entry is read as just the amount that it was written from" (seed: u32) {
+  var rng = random.new(seed)
+  for _ in 0..100 {
+    entry = some_entry(edit rng)
+    expect (entry.text, amounts.parse(entry.text)) == (entry.text, entry.yen)
+  }
 }
