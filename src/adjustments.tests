@@ -158,3 +158,25 @@ test "whatever is entered, just that amount is saved, or it's refused and left a
     }
   })
 }
+
+// ## Whose pay it goes into, and for which month
+
+test "going back closes the dialog, and December's bonus goes into December"
+    with scenarios, test_tabs {
+  play(() => {
+    go_back_to_january_8()
+    (aoi, aoi_id) = invited("aoi")
+    tab = signed_in("owner").open_tab("/payroll/{aoi_id}")
+    tab.click("Previous month")
+    open_dialog(tab, "5000")
+    tab.back()
+    expect tab.count(css("dialog")) == 0
+    expect earned([aoi], "2026-12") + earned([aoi], "2027-01") == [0, 0]
+
+    tab.click("Previous month")
+    open_dialog(tab, "5000")
+    expect tab.texts(css("dialog hgroup > *")) == ["Adjust aoi's pay", "December 2026"]
+    tab.click("Add it")
+    expect earned([aoi], "2026-12") + earned([aoi], "2027-01") == [5_000, 0]
+  })
+}
