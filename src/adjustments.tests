@@ -1,8 +1,8 @@
 import calls { Seen }
 import random
 import test_tabs { BrowserTab, css }
-import server/scenarios { TestClient, move_clock }
-import ./account { signed_in }
+import server/scenarios { TestClient, move_clock, wait }
+import ./account { artist, signed_in }
 import ./earnings
 import ./entered_amounts { some_entry }
 import ./helpers { accept_all, earned, go_back_to_january_8, hand_in, march }
@@ -178,5 +178,49 @@ test "going back closes the dialog, and December's bonus goes into December"
     expect tab.texts(css("dialog hgroup > *")) == ["Adjust aoi's pay", "December 2026"]
     tab.click("Add it")
     expect earned([aoi], "2026-12") + earned([aoi], "2027-01") == [5_000, 0]
+  })
+}
+
+// What can happen to the page while a dialog covers it.
+type Move = back | forward | back_to_a_colleague | new_month | others_change
+
+test "however the page moves, an adjustment is saved where it was entered, or not at all"
+    with scenarios, test_tabs {
+  set_time_limit(3m)
+  move = each(Move.all)
+  play(() => {
+    // It's then 23:00 on March 31 in Tokyo.
+    move_clock(24h * 30 + 5h)
+    (owner, aoi, mio) = (signed_in("owner"), artist("aoi"), artist("mio"))
+    tab = owner.open_tab("/salon")
+    for name in ["mio", "aoi"] {
+      tab.click("Salon")
+      tab.click("Manage {name}")
+      tab.click("See their earnings")
+    }
+
+    if move is :back | :forward { tab.click("Previous month") }
+    if move is :forward { tab.back() }
+    open_dialog(tab, "5000")
+    match move {
+      :back => tab.back()
+      :forward => tab.forward()
+      :back_to_a_colleague => for _ in 0..2 { tab.back() }
+      :new_month | :others_change => {
+        if move is :new_month { move_clock(2h) }
+        _ = hand_in(mio, "101")
+        wait(2s)
+      }
+    }
+
+    stays = move is :others_change
+    if tab.is_visible("Add it") { tab.click("Add it") }
+    for month in ["2027-02", "2027-03", "2027-04"] {
+      expect earned([aoi, mio], month) == [if stays and month == "2027-03" { 5_000 } else { 0 }, 0]
+    }
+
+    // Nor is what was entered waiting in the next dialog.
+    tab.click("Adjust pay")
+    expect [tab.value(amount_field), tab.value(reason_field)] == ["", ""]
   })
 }
