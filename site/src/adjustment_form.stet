@@ -1,5 +1,6 @@
 // The owner adds to an artist's pay, or takes from it.
 import calls
+import locale
 import time
 import widgets/dialog
 import ../../share/amounts
@@ -8,7 +9,8 @@ import ../../src/ledger { AdjustmentAmount }
 import ../../src/work { Reason }
 import ./layout { Field }
 
-pub view AdjustButton(artist_id: Text, month: time.YearMonth) {
+// Give this a key of the artist and the month, so that its dialog closes if either changes.
+pub view AdjustButton(artist_id: Text, artist: Str, month: time.YearMonth) {
   var is_open = false
 
   fn add(yen: Text, reason: Reason) {
@@ -20,7 +22,10 @@ pub view AdjustButton(artist_id: Text, month: time.YearMonth) {
   if @is_open {
     <dialog.Dialog aria-label="Add an adjustment" on.close={@is_open = false}>
       <form on.submit={await add(form)}>
-        <h2>"Add an adjustment"</h2>
+        <hgroup>
+          <h2>"Adjust {artist}'s pay"</h2>
+          <p>{locale.date(month.first_day(), :month_and_year)}</p>
+        </hgroup>
         <p class="muted">
           "This changes only this artist's pay. If you accepted an entry by mistake, take it back on its ticket's page instead. To take an amount off, begin it with a minus sign."
         </p>
