@@ -6,13 +6,17 @@ import ../share/fingers { Finger }
 import ./account { artist, signed_in }
 import ./adjustments
 import ./entries { RepairDetails }
-import ./helpers { accept_all, close_month, hand_in, march, redo, send_back, take_back }
+import ./helpers {
+  accept, accept_all, close_month, correct, dated_set, hand_in, hand_in_on, march, new_salon, redo,
+  send_back, take_back,
+}
 import ./main { play }
 import ./payroll
 import ./people { id_of, invited }
 import ./repairs
 import ./terms { OwnRate }
 import ./review
+import ./sets
 
 with scenarios, test_tabs
 
@@ -169,6 +173,28 @@ test "the payroll, which can be adjusted until it's closed" {
     )
     tab.reload()
     expect stats(tab)[0] == "Total: −¥1,197" and not tab.is_visible("Adjust pay")
+  })
+}
+
+test "what one artist owes doesn't come off the total to pay" {
+  play(() => {
+    (owner, aoi, mio) = new_salon()
+    id = aoi.send(Server.sets.hand_in(dated_set("1", "2026-12-10", 88_000)))
+    accept(owner, id)
+    close_month(owner, "2026-12")
+    take_back(owner, id)
+    correct(aoi, "2026-12-10", dated_set("1", "2026-12-10", 8_800))
+    _ = hand_in_on(aoi, "2", "2027-01-05")
+    _ = mio.send(Server.sets.hand_in(dated_set("3", "2027-01-05", 100_000)))
+    accept_all(owner)
+
+    tab = owner.open_tab("/payroll")
+    expect stats(tab)[..2] == ["Total to pay: ¥40,000", "Owed to the salon: ¥27,680"]
+    expect tab.texts(css("tbody .card-top")) == ["−¥27,680", "¥40,000"]
+    expect owner.get("/downloads/payroll/2027-01").body.lines()[1..]
+      == [`"aoi","1","-27680","0","0","0","-27680"`, "mio,1,40000,0,0,0,40000"]
+    tab.click("Previous month")
+    expect stats(tab)[0] == "Total to pay: ¥35,200" and not tab.is_visible("Owed to the salon")
   })
 }
 
