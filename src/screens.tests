@@ -10,6 +10,7 @@ import ./helpers {
   accept, accept_all, close_month, correct, dated_set, hand_in, hand_in_on, march, new_salon, redo,
   send_back, take_back,
 }
+import ./ledger { AdjustmentAmount }
 import ./main { play }
 import ./payroll
 import ./people { id_of, invited }
@@ -195,6 +196,44 @@ test "what one artist owes doesn't come off the total to pay" {
       == [`"aoi","1","-27680","0","0","0","-27680"`, "mio,1,40000,0,0,0,40000"]
     tab.click("Previous month")
     expect stats(tab)[0] == "Total to pay: ¥35,200" and not tab.is_visible("Owed to the salon")
+  })
+}
+
+test "the payroll gives what's paid out and what's owed, whoever is above, at or below ¥0" {
+  set_time_limit(3m)
+  is_closed = each(false, true)
+  play(() => {
+    (owner, ids) = (signed_in("owner"), ["aoi", "mio", "rin"].map(name => invited(name).1))
+
+    // Each of 27 past months has its own mix, and no two groups of artists have the same sum.
+    var expected = List<List<Text>>()
+    for mix in 0..27 {
+      month = march(1).year_month().plus_months(mix - 27) else panic("it's near 2027")
+      var paid_out = 0, owed = 0
+      for at, id in ids {
+        yen = AdjustmentAmount.of(1_000 << at) else panic("it's small")
+        off = AdjustmentAmount.of(-yen) else panic("it's small")
+        side = mix / 3.pow(at) % 3
+        if side != 0 { owner.send(Server.adjustments.add(id, month, yen, "Bonus")) }
+        if side != 2 {
+          owner.send(Server.adjustments.add(id, month, off, "Advance"))
+        }
+
+        if side == 0 { owed += yen } else if side == 2 { paid_out += yen }
+      }
+
+      if is_closed { close_month(owner, "{month}") }
+      var figures: List<Text> = ["Total to pay: ¥{paid_out.with_commas()}"]
+      if owed > 0 { figures.push("Owed to the salon: ¥{owed.with_commas()}") }
+      expected.push(figures)
+    }
+
+    tab = owner.open_tab("/payroll")
+    for figures in expected.reversed() {
+      tab.click("Previous month")
+      expect stats(tab)
+        == figures + ["Sets accepted: 0", "Moved by repairs: ¥0", "Still to review: 0"]
+    }
   })
 }
 
