@@ -150,7 +150,8 @@ test "the payroll, which can be adjusted until it's closed" {
     expect tab.is_visible("April 2027")
     tab.click("Previous month")
     expect stats(tab) == [
-      "Total to pay: ¥5,262",
+      "Total to pay: ¥6,459",
+      "Owed to the salon: ¥1,197",
       "Sets accepted: 2",
       "Moved by repairs: ¥2,409",
       "Still to review: 4",
@@ -283,8 +284,12 @@ test "figures that taking back has given the opposite sign" {
     expect tab.count(css(".reversed, .reversal-note")) == 0
 
     owners = owner.open_tab("/payroll")
-    expect stats(owners)[..3]
-      == ["Total to pay: −¥4,000", "Sets accepted: −1", "Moved by repairs: −¥1,600"]
+    expect stats(owners)[..4] == [
+      "Total to pay: ¥0",
+      "Owed to the salon: ¥4,000",
+      "Sets accepted: −1",
+      "Moved by repairs: −¥1,600",
+    ]
     expect rows(owners) == [
       "Artist | Sets | From sets | Gained | Lost | Adjusted | To pay",
       "a aoi | −1 | −¥4,000 | −¥400 | +¥1,200 | ¥0 | −¥3,200",

@@ -31,7 +31,7 @@ view PayrollScreen(month: time.YearMonth? = none) at "/payroll" in Shell {
     </p>
   }
   <dl class="stats">
-    <Stat label="Total to pay">{yen(@sheet.rows.sum(row => row.totals.total))}</Stat>
+    <PayTotals amounts={@sheet.rows.map(row => row.totals.total)}/>
     <Stat label="Sets accepted">
       <SetCount count={@sheet.rows.sum(row => row.totals.set_count)}/>
     </Stat>
@@ -50,6 +50,14 @@ view PayrollScreen(month: time.YearMonth? = none) at "/payroll" in Shell {
       <CloseButton sheet={@sheet} key={"{@sheet.month}"}/>
     }
   </div>
+}
+
+// What one artist owes doesn't lessen what the others are paid.
+view PayTotals(amounts: List<Int>) {
+  owed = -amounts.filter(it => it < 0).sum()
+
+  <Stat label="Total to pay">{yen(amounts.filter(it => it > 0).sum())}</Stat>
+  if owed > 0 { <Stat label="Owed to the salon">{yen(owed)}</Stat> }
 }
 
 view PayTable(rows: List<PayRow>, month: time.YearMonth) {
