@@ -1,6 +1,7 @@
 // A long statement is in pages, and keeps its page and its size of page from month to month.
 import test_tabs { BrowserTab, css }
 import server/scenarios { TestClient }
+import ./account { artist, signed_in }
 import ./helpers { accept_all, hand_in_on, new_salon }
 import ./main { play }
 import ./people { id_of }
@@ -9,10 +10,10 @@ import ./work { TicketNumber }
 with scenarios, test_tabs
 
 // Each line is ¥4,000, and has a ticket of its own.
-fn earn_lines(owner: TestClient, artist: TestClient, month: Str, count: Int) {
+fn earn_lines(owner: TestClient, earner: TestClient, month: Str, count: Int) {
   for number in 0..count {
     ticket = TicketNumber.of("{month}-{number}") else panic("it's short")
-    _ = hand_in_on(artist, ticket, "{month}-01")
+    _ = hand_in_on(earner, ticket, "{month}-01")
   }
 
   accept_all(owner)
@@ -58,5 +59,30 @@ test "all of December's lines can be reached, after choosing short pages in Janu
     if turns_page { tab.click("Next page") }
     tab.click("Previous month")
     expect_to_reach(tab, "2026-12", 12)
+  })
+}
+
+test "every line can be reached, whatever size and page the last month was left on" {
+  set_time_limit(5m)
+  play(() => {
+    (owner, aoi) = (signed_in("owner"), artist("aoi"))
+    months: List<(Text, Int)> = [
+      ("2027-03", 51), ("2027-02", 11), ("2027-01", 26), ("2026-12", 10), ("2026-11", 0),
+    ]
+    for (month, count) in months { earn_lines(owner, aoi, month, count) }
+
+    tab = aoi.open_tab("/earnings")
+    for size in ["10", "25", "50", "100"] {
+      tab.type("Rows per page", size)
+      for at, (month, count) in months {
+        if at > 0 { tab.click("Previous month") }
+        expect_to_reach(tab, month, count)
+      }
+
+      for (month, count) in months.reversed()[1..] {
+        tab.click("Next month")
+        expect_to_reach(tab, month, count)
+      }
+    }
   })
 }
