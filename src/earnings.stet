@@ -57,6 +57,8 @@ export query statement(
     result.totals.total == pay(db, user, artist_id else user.id, result.month)
   }
 
+  claim if succeeds { result.lines.sum(line => line.yen) == result.totals.total }
+
   id = access.artist_to_report_on(db, user, artist_id else user.id)
   this_month = tokyo.date(now).year_month()
   month = chosen else this_month

@@ -125,6 +125,8 @@ view LinesTable(lines: List<StatementLine>) {
         }
       }
     </data_table.Table>
-    if lines.size > 25 { <data_table.Footer table={@table}/> }
+
+    // A long statement keeps this on one page too, so that shorter pages can be chosen again.
+    if @table.page_count > 1 or lines.size > 25 { <data_table.Footer table={@table}/> }
   </div>
 }
