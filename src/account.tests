@@ -83,6 +83,24 @@ test "nor a name that only looks like a colleague's, or like none" with scenario
   })
 }
 
+test "nor one that passes for a colleague's by a blank, or by running backwards" with scenarios {
+  play(() => {
+    (owner, _, mio) = (signed_in("owner"), artist("aoi"), artist("mio"))
+    lookalikes: List<UserName> = ["Aoi\u{2800}", "\u{202e}ioA", "\u{2800}"]
+    for name in lookalikes {
+      expect mio.send(Server.account.rename(Edit<UserName>.of("mio", name))) fails e
+        and e.kind is :invalid
+      expect owner.send(Server.people.invite(name, "new@example.com", :artist)) fails e
+        and e.kind is :invalid
+    }
+
+    _ = mio.send(Server.account.rename(Edit<UserName>.of("mio", "Aoi K")))
+    owner.send(Server.people.invite("あおい", "new@example.com", :artist))
+    expect owner.send(Server.people.list()).map(person => person.name).sorted()
+      == ["Aoi K", "Owner", "aoi", "あおい"]
+  })
+}
+
 test "each owner whom the settings add has a name of their own" with scenarios {
   play(() => {
     start(["ADMIN_EMAIL=second@example.com"])

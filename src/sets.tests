@@ -42,6 +42,17 @@ test "nor can one that has a prefix, with fewer zeros or another dash" with scen
   })
 }
 
+test "a character that's drawn as a blank makes no new ticket" with scenarios {
+  play(() => {
+    aoi = artist("aoi")
+    _ = helpers.hand_in(aoi, "142")
+    expect helpers.hand_in(aoi, "142\u{2800}") fails e
+      and e.message == "Ticket 142 has already been handed in."
+    expect helpers.hand_in(aoi, "\u{2800}") fails e
+      and e.message == "Enter the number that's on the ticket."
+  })
+}
+
 test "a dash only tells tickets apart when it's between digits" with scenarios {
   play(() => {
     go_back_to_january_8()

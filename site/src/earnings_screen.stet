@@ -25,7 +25,12 @@ view ArtistScreen(
 
   <StatementPage title="{@statement.artist}'s earnings" statement={@statement}>
     if @me.is_owner and not @statement.is_closed {
-      <AdjustButton artist_id={artist_id} artist={@statement.artist} month={@statement.month} key={"{artist_id} {@statement.month}"}/>
+      <AdjustButton
+        artist_id={artist_id}
+        artist={@statement.artist}
+        month={@statement.month}
+        key={"{artist_id} {@statement.month}"}
+      />
     }
   </StatementPage>
 }
