@@ -97,8 +97,15 @@ test "nobody is added or renamed so that they can't be told from a colleague" {
   id = each("mio", "newcomer")
   expect broken_from(before, "owner", db => db.names.put(id, "田中 アオ")) == ""
 
-  name: UserName =
-    each("田中 アオイ", "田中アオイ", "田中\u{3000}ｱｵｲ", "田中 アオイ\u{ad}", "\u{200e}")
+  name: UserName = each(
+    "田中 アオイ",
+    "田中アオイ",
+    "田中\u{3000}ｱｵｲ",
+    "田中 アオイ\u{ad}",
+    "\u{200e}",
+    "田中\u{2800}アオイ",
+    "\u{202e}イオア 中田",
+  )
   expect broken_from(before, "owner", db => db.names.put(id, name)).contains("name of their own")
 }
 
