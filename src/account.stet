@@ -31,6 +31,12 @@ export mutation rename(user: User, edit db: State, name: Edit<UserName>) -> User
 // The owner reviews and pays people by name, so no two may share one.
 pub fn set_name(edit db: State, id: Str, name: UserName) {
   if spelling.name_key(name).is_empty() { fail calls.invalid("Enter a name that can be read.") }
+  if spelling.changes_direction(name) {
+    fail calls.invalid(
+      "That has an unseen character that changes the direction of text. Type the name afresh."
+    )
+  }
+
   if is_anothers_name(db, id, name) {
     fail calls.invalid("Someone here already has that name. Add an initial or a family name.")
   }

@@ -14,7 +14,9 @@ import ./work { NailSet, Repair, Status }
 // The owner reviews and pays people by name.
 pub fn names_tell_people_apart(before: State, after: State) -> Bool {
   after.names.all_changes(before.names, (_, _, saved) => {
-    key = spelling.name_key(saved else return true)
+    name = saved else return true
+    if spelling.changes_direction(name) { return false }
+    key = spelling.name_key(name)
     not key.is_empty() and after.names.all().values().count(it => spelling.name_key(it) == key) == 1
   })
 }

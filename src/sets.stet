@@ -6,6 +6,7 @@ import server/backend { Now, Tx, User }
 import server/private_rows { Private }
 import ./access
 import ./entries { SetDetails, SetEntry, set_entry }
+import ./spelling
 import ./state { State }
 import ./ticket_numbers
 import ./tokyo
@@ -79,7 +80,7 @@ fn checked_set(db: State, user: User, now: Moment, id: Str, details: SetDetails)
   NailSet {
     artist_id: user.id,
     ticket: free_ticket(db, id, details.ticket),
-    customer: CustomerName.of(Text(unicode.trim(details.customer)))
+    customer: readable_name(details.customer)
       else fail calls.invalid("Enter the customer's name.", field: "customer"),
     design: details.design,
     done_on: details.done_on,
@@ -87,6 +88,11 @@ fn checked_set(db: State, user: User, now: Moment, id: Str, details: SetDetails)
     fee: Private(user.id, Fee { price: details.price, rate }),
     handed_in_at: now,
   }
+}
+
+fn readable_name(typed: Str) -> CustomerName? {
+  if spelling.plain(typed).is_empty() { return none }
+  CustomerName.of(Text(unicode.trim(typed)))
 }
 
 fn free_ticket(db: State, set_id: Str, typed: Str) -> TicketNumber {

@@ -1,4 +1,4 @@
-"""Runs the built server on an empty salon, and calls it as its owner."""
+"""Runs the built server on an empty salon or a saved one, and calls it as its owner."""
 import contextlib
 import datetime
 import http.cookiejar
@@ -8,6 +8,7 @@ import subprocess
 import tempfile
 import urllib.request
 import uuid
+import zipfile
 
 PASSWORD = "a-long-password"
 TODAY = datetime.datetime.now(datetime.timezone(datetime.timedelta(hours=9))).date()  # in Tokyo
@@ -20,7 +21,7 @@ browser = urllib.request.build_opener(
 )
 
 
-def call(name, **arguments):
+def call(name, /, **arguments):
     url = os.environ["URL"].rstrip("/")
     headers = {"content-type": "application/json", "origin": url, "idempotency-key": uuid.uuid4().hex}
     request = urllib.request.Request(f"{url}/_calls/{name}", json.dumps(arguments).encode(), headers)
@@ -28,9 +29,16 @@ def call(name, **arguments):
         return json.load(reply)
 
 
+def sign_in(name):
+    call("account/sign_in", email=f"{name}@example.com", password=PASSWORD)
+
+
 @contextlib.contextmanager
-def signed_in():
+def signed_in(zipped_data=None):
     with tempfile.TemporaryDirectory() as folder:
+        if zipped_data:
+            with zipfile.ZipFile(zipped_data) as files:
+                files.extractall(f"{folder}/data")
         settings = {"DATA": f"{folder}/data", "ADMIN_EMAIL": "owner@example.com", "ADMIN_PASSWORD": PASSWORD}
         server = subprocess.Popen(
             [os.environ["PROGRAM"]],
@@ -40,7 +48,7 @@ def signed_in():
         )
         try:
             assert server.stdout.readline().startswith(b"ready"), "the server didn't start"
-            call("account/sign_in", email="owner@example.com", password=PASSWORD)
+            sign_in("owner")
             yield
         finally:
             server.terminate()
