@@ -3,8 +3,8 @@ import test_tabs { css }
 import server/scenarios { move_clock, stored_rows, wait }
 import ./account { artist, signed_in }
 import ./helpers {
-  accept, earned, go_back_to_january_8, hand_in, hand_in_on, new_salon, redo, redo_on, set_details,
-  set_usual_rate, take_back,
+  accept, correct, dated_set, earned, go_back_to_january_8, hand_in, hand_in_on, new_salon, redo,
+  redo_on, set_details, set_usual_rate, take_back,
 }
 import ./main { play }
 import ./sets
@@ -106,6 +106,41 @@ test "case 7: a repair only has Accept while its set is accepted" with scenarios
 
     tab.click("Return mio's repair on 1")
     tab.type("What should be put right?", "Which hand?")
+    tab.click("Return it")
+    expect tab.is_visible("You're all caught up. Nothing is waiting.")
+  })
+}
+
+const repair_controls = "section:last-of-type li:last-child .controls > *"
+
+test "a set and its repair both say when a correction has shut the repair out"
+    with scenarios, test_tabs {
+  play(() => {
+    (owner, aoi, mio) = new_salon()
+    _ = redo_on(mio, hand_in_on(aoi, "1", "2027-01-02"), [:left_ring], "2027-01-03")
+    tab = owner.open_tab("/review")
+    var day = "2027-01-02"
+    for (corrected, is_outside) in [
+      ("2027-01-04", true), ("2026-12-27", false), ("2026-12-26", true),
+    ] {
+      correct(aoi, day, dated_set("1", corrected))
+      day = corrected
+      wait(2s)
+      if is_outside {
+        expect tab.texts(css(repair_controls)) == ["Return", "It's outside the guarantee."]
+        expect tab.texts(css("section:first-of-type .shut-out"))
+          == ["mio's repair of January 3, 2027 falls outside its guarantee."]
+      } else {
+        expect tab.texts(css(repair_controls)) == ["Return", "Its set has to be accepted first."]
+        expect tab.count(css(".shut-out")) == 0
+      }
+    }
+
+    tab.click("Accept set 1")
+    expect tab.texts(css(repair_controls)) == ["Return", "It's outside the guarantee."]
+    expect earned([aoi, mio], "2026-12") == [4_000, 0]
+    tab.click("Return mio's repair on 1")
+    tab.type("What should be put right?", "Too late.")
     tab.click("Return it")
     expect tab.is_visible("You're all caught up. Nothing is waiting.")
   })
