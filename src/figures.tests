@@ -7,7 +7,7 @@ import ./earnings { Statement, StatementLine, Totals, Waiting }
 import ./entries { RepairEntry, SetEntry }
 import ./payroll
 import ./plain_salon { Entry, Pay, Salon, Source, commission, later, names, owner }
-import ./review
+import ./review { Queue }
 import ./tickets
 
 // The model, and the server's people and ids in the same order as the model has them.
@@ -147,6 +147,7 @@ pub fn Twins.compare_queue(self) {
   waiting = @model.waiting().sorted_by(entry => entry.day)
   @compare_entries(owner, shown.sets, shown.repairs, waiting)
   expect shown.waiting_on_set == @waiting_on_set(waiting)
+  @compare_offers(shown, waiting)
   for at, user in @users {
     if @model.disabled == at { continue }
     expect user.send(Server.account.me()).to_review == if at == owner { waiting.size } else { 0 }
@@ -155,6 +156,15 @@ pub fn Twins.compare_queue(self) {
   left = @users[owner].send(Server.review.left_behind())
   @compare_entries(owner, left.sets, left.repairs, @model.left_behind().sorted_by(it => it.day))
   expect left.waiting_on_set == @waiting_on_set(@model.left_behind())
+  @compare_offers(left, @model.left_behind())
+}
+
+// Accept is offered on just the repairs that would be accepted.
+fn Twins.compare_offers(self, shown: Queue, entries: [Entry]) {
+  for entry in entries.filter(it => it.work is :repair(_)) {
+    var trial = copy @model
+    expect trial.accept(entry.number) != shown.waiting_on_set.has(@entry_ids[entry.number])
+  }
 }
 
 fn Twins.waiting_on_set(self, entries: [Entry]) -> Set<Text> {

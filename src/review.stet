@@ -93,8 +93,19 @@ export mutation return_repair(
 }
 
 fn waiting_on_set(db: State, owner: User, repairs: [RepairEntry]) -> Set<Text> {
+  // Review offers Accept on the rest.
+  claim if succeeds {
+    every repair in repairs { result.has(repair.id) or is_under_guarantee(db, repair) }
+  }
+
   early = repairs.filter(it => access.set(db, owner, it.set_id).status is not :accepted)
   Set.of(early.map(it => it.id))
+}
+
+spec fn is_under_guarantee(db: State, repair: RepairEntry) -> Bool {
+  set = db.sets.row(repair.set_id) else return false
+  first = set.done_on.day_number()
+  set.status is :accepted and first <= repair.details.done_on.day_number() <= first + set.guarantee_days
 }
 
 fn check_may_accept(accounts: Members, artist_id: Str, status: Status) {
