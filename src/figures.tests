@@ -7,7 +7,7 @@ import ./earnings { Statement, StatementLine, Totals, Waiting }
 import ./entries { RepairEntry, SetEntry }
 import ./payroll
 import ./plain_salon { Entry, Pay, Salon, Source, commission, later, names, owner }
-import ./review { Queue }
+import ./review { Obstacle, Queue }
 import ./tickets
 
 // The model, and the server's people and ids in the same order as the model has them.
@@ -146,8 +146,7 @@ pub fn Twins.compare_queue(self) {
   shown = @users[owner].send(Server.review.queue())
   waiting = @model.waiting().sorted_by(entry => entry.day)
   @compare_entries(owner, shown.sets, shown.repairs, waiting)
-  expect shown.waiting_on_set == @waiting_on_set(waiting)
-  @compare_offers(shown, waiting)
+  @compare_obstacles(shown, waiting)
   for at, user in @users {
     if @model.disabled == at { continue }
     expect user.send(Server.account.me()).to_review == if at == owner { waiting.size } else { 0 }
@@ -155,21 +154,20 @@ pub fn Twins.compare_queue(self) {
 
   left = @users[owner].send(Server.review.left_behind())
   @compare_entries(owner, left.sets, left.repairs, @model.left_behind().sorted_by(it => it.day))
-  expect left.waiting_on_set == @waiting_on_set(@model.left_behind())
-  @compare_offers(left, @model.left_behind())
+  @compare_obstacles(left, @model.left_behind())
 }
 
-// Accept is offered on just the repairs that would be accepted.
-fn Twins.compare_offers(self, shown: Queue, entries: [Entry]) {
+// Accept is offered on just the repairs that would be accepted, and each of the others says why not.
+fn Twins.compare_obstacles(self, shown: Queue, entries: [Entry]) {
+  var expected = Map<Text, Obstacle>()
   for entry in entries.filter(it => it.work is :repair(_)) {
     var trial = copy @model
-    expect trial.accept(entry.number) != shown.waiting_on_set.has(@entry_ids[entry.number])
+    if trial.accept(entry.number) { continue }
+    expected[@entry_ids[entry.number]] =
+      if @model.is_in_time(entry) { :set_not_accepted } else { :outside_guarantee }
   }
-}
 
-fn Twins.waiting_on_set(self, entries: [Entry]) -> Set<Text> {
-  early = entries.filter(it => it.work is :repair(_) and @model.original(it).stage is not :accepted)
-  Set.of(early.map(it => @entry_ids[it.number]))
+  expect shown.obstacles == expected
 }
 
 // What each person sees of this entry's ticket, and on their own sheet for its day.

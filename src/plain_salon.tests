@@ -246,7 +246,7 @@ pub fn Salon.guaranteed_through(self, entry: Entry) -> Date {
   later(@original(entry).day, @set_of(entry).guarantee_days)
 }
 
-fn Salon.is_in_time(self, repair: Entry) -> Bool {
+pub fn Salon.is_in_time(self, repair: Entry) -> Bool {
   @original(repair).day <= repair.day <= @guaranteed_through(repair)
 }
 

@@ -11,13 +11,16 @@ import ./state { State, database }
 import ./tokyo
 import ./work { NailSet, Reason, Repair, Status }
 
+// Why a repair can't be accepted. If both are so, it's outside the guarantee.
+pub type Obstacle = outside_guarantee | set_not_accepted
+
 pub data Queue {
   sets: List<SetEntry>,
   repairs: List<RepairEntry>,
 
-  // The ids of the repairs whose sets aren't accepted. This is no part of an entry, so that
-  // accepting a set doesn't make a return or a withdrawal of its repair out of date.
-  waiting_on_set: Set<Text>,
+  // By the repair's id. This is no part of an entry, so that accepting a set doesn't make a return
+  // or a withdrawal of its repair out of date.
+  obstacles: Map<Text, Obstacle>,
   today: time.Date,
 }
 
@@ -25,12 +28,7 @@ export query queue(staff: Staff, db: State, now: Now) -> Queue {
   owner = User.of_staff(staff)
   sets = access.waiting_sets(db, staff).map(((id, set)) => set_entry(db, owner, id, set))
   repairs = access.waiting_repairs(db, staff).map(((id, it)) => repair_entry(db, owner, id, it))
-  Queue {
-    sets,
-    waiting_on_set: waiting_on_set(db, owner, repairs),
-    repairs,
-    today: tokyo.date(now),
-  }
+  Queue { sets, obstacles: obstacles(db, owner, repairs), repairs, today: tokyo.date(now) }
 }
 
 // What was returned to people whose accounts are disabled. None of it counts as waiting.
@@ -40,12 +38,7 @@ export query left_behind(staff: Staff, now: Now) -> Queue {
     access.sets_left_behind(db, accounts, staff).map(((id, set)) => set_entry(db, owner, id, set))
   repairs = access.repairs_left_behind(db, accounts, staff)
     .map(((id, it)) => repair_entry(db, owner, id, it))
-  Queue {
-    sets,
-    waiting_on_set: waiting_on_set(db, owner, repairs),
-    repairs,
-    today: tokyo.date(now),
-  }
+  Queue { sets, obstacles: obstacles(db, owner, repairs), repairs, today: tokyo.date(now) }
 }
 
 export mutation accept_set(staff: Staff, edit db: State, edit tx: Tx, seen: Seen<SetEntry>) {
@@ -92,20 +85,36 @@ export mutation return_repair(
   db.repairs.put(id, Repair { ..repair, status: :returned(reason) })
 }
 
-fn waiting_on_set(db: State, owner: User, repairs: [RepairEntry]) -> Set<Text> {
-  // Review offers Accept on the rest.
+fn obstacles(db: State, owner: User, repairs: [RepairEntry]) -> Map<Text, Obstacle> {
+  // Review offers Accept on just the rest.
   claim if succeeds {
     every repair in repairs { result.has(repair.id) or is_under_guarantee(db, repair) }
   }
 
-  early = repairs.filter(it => access.set(db, owner, it.set_id).status is not :accepted)
-  Set.of(early.map(it => it.id))
+  claim if succeeds {
+    every id, _ in result {
+      any repair in repairs { repair.id == id and not is_under_guarantee(db, repair) }
+    }
+  }
+
+  var found = Map<Text, Obstacle>()
+  for repair in repairs {
+    set = access.set(db, owner, repair.set_id)
+    if not guarantee.covers(set, repair.details.done_on) {
+      found[repair.id] = :outside_guarantee
+    } else if set.status is not :accepted {
+      found[repair.id] = :set_not_accepted
+    }
+  }
+
+  found
 }
 
 spec fn is_under_guarantee(db: State, repair: RepairEntry) -> Bool {
   set = db.sets.row(repair.set_id) else return false
   first = set.done_on.day_number()
-  set.status is :accepted and first <= repair.details.done_on.day_number() <= first + set.guarantee_days
+  set.status is :accepted
+    and first <= repair.details.done_on.day_number() <= first + set.guarantee_days
 }
 
 fn check_may_accept(accounts: Members, artist_id: Str, status: Status) {

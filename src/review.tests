@@ -4,9 +4,10 @@ import server/scenarios { move_clock, stored_rows, wait }
 import ./account { artist, signed_in }
 import ./helpers {
   accept, correct, dated_set, earned, go_back_to_january_8, hand_in, hand_in_on, new_salon, redo,
-  redo_on, set_details, set_usual_rate, take_back,
+  redo_on, send_back, set_details, set_usual_rate, take_back,
 }
 import ./main { play }
+import ./people { id_of, invited }
 import ./sets
 
 test "a set is paid once, and only when an owner accepts it" with scenarios {
@@ -139,10 +140,66 @@ test "a set and its repair both say when a correction has shut the repair out"
     tab.click("Accept set 1")
     expect tab.texts(css(repair_controls)) == ["Return", "It's outside the guarantee."]
     expect earned([aoi, mio], "2026-12") == [4_000, 0]
+
+    // The guarantee changed under this page, which would stop the first press to say so.
+    tab.reload()
     tab.click("Return mio's repair on 1")
     tab.type("What should be put right?", "Too late.")
     tab.click("Return it")
     expect tab.is_visible("You're all caught up. Nothing is waiting.")
+  })
+}
+
+test "a set names just its own repairs that are shut out, and Accept all still takes it"
+    with scenarios, test_tabs {
+  play(() => {
+    (owner, aoi, mio) = new_salon()
+    (rin, rin_id) = invited("rin")
+    id = hand_in_on(aoi, "1", "2027-01-02")
+    _ = redo_on(mio, id, [:left_ring], "2027-01-02")
+    _ = redo_on(rin, id, [:left_thumb], "2027-01-03")
+    _ = redo_on(mio, id, [:right_thumb], "2027-01-04")
+    send_back(owner, redo_on(mio, id, [:right_ring], "2027-01-03"))
+    send_back(owner, redo_on(rin, id, [:right_little], "2027-01-02"))
+    owner.send(Server.people.set_disabled(rin_id, true))
+    correct(aoi, "2027-01-02", dated_set("1", "2027-01-04"))
+    _ = hand_in_on(aoi, "2", "2027-01-04")
+
+    // Mio's returned repair is with her, but Rin has left, so hers is for the owner to decide.
+    tab = owner.open_tab("/review")
+    expect tab.texts(css("section:first-of-type li:first-child .shut-out")) == [
+      "mio's repair of January 2, 2027 falls outside its guarantee.",
+      "rin's repair of January 3, 2027 falls outside its guarantee.",
+      "rin's repair of January 2, 2027 falls outside its guarantee.",
+    ]
+    expect tab.count(css(".shut-out")) == 3
+    expect tab.texts(css(repair_controls)) == ["Withdraw", "It's outside the guarantee."]
+
+    tab.click("Accept all from Jan 4")
+    tab.click("Accept them")
+    expect earned([aoi], "2027-01") == [8_000]
+    expect tab.texts(css(".controls > *")).chunks(2).map(pair => pair.join(" | ")) == [
+      "Return | It's outside the guarantee.",
+      "Return | It's outside the guarantee.",
+      "Return | Accept",
+      "Withdraw | It's outside the guarantee.",
+    ]
+    tab.click("Withdraw rin's repair on 1")
+    tab.click("Withdraw it")
+    expect tab.texts(css("section h2")) == ["Repairs"]
+  })
+}
+
+test "a leaver's returned set names a repair that it shuts out" with scenarios, test_tabs {
+  play(() => {
+    (owner, aoi, mio) = new_salon()
+    id = hand_in_on(aoi, "1", "2027-01-02")
+    _ = redo_on(mio, id, [:left_ring], "2027-01-03")
+    correct(aoi, "2027-01-02", dated_set("1", "2027-01-04"))
+    send_back(owner, id)
+    owner.send(Server.people.set_disabled(id_of(owner, "aoi"), true))
+    expect owner.open_tab("/review").texts(css("section:last-of-type .shut-out"))
+      == ["mio's repair of January 3, 2027 falls outside its guarantee."]
   })
 }
 

@@ -5,7 +5,7 @@ import time
 import widgets/dialog
 import ../../src/entries { RepairEntry, SetEntry }
 import ../../src/repairs
-import ../../src/review
+import ../../src/review { Obstacle }
 import ../../src/sets
 import ../../src/work { Reason }
 import ./corrections { RepairCorrections, SetCorrections }
@@ -14,11 +14,11 @@ import ./money { yen }
 import ./parts { ReturnReason, TicketLink }
 import ./repair_rows { RepairSummary }
 
-pub view WaitingSet(entry: SetEntry) {
+pub view WaitingSet(entry: SetEntry, shut_out: List<RepairEntry>) {
   live decision = calls.deciding_on(entry)
 
   <li>
-    <SetSummary entry={entry}/>
+    <SetSummary entry={entry} shut_out={shut_out}/>
     <Decision
       name="set {entry.details.ticket}"
       on.accept={await Server.review.accept_set(@decision.seen)}
@@ -27,26 +27,26 @@ pub view WaitingSet(entry: SetEntry) {
   </li>
 }
 
-pub view WaitingRepair(entry: RepairEntry, waits_on_set: Bool) {
+pub view WaitingRepair(entry: RepairEntry, obstacle: Obstacle?) {
   live decision = calls.deciding_on(entry)
 
   <li>
     <RepairWithDates entry={entry}/>
     <Decision
       name="{entry.artist}'s repair on {entry.ticket}"
-      waits_on_set={waits_on_set}
+      obstacle={obstacle}
       on.accept={await Server.review.accept_repair(@decision.seen)}
       on.send_back={await Server.review.return_repair(@decision.seen, value)}
     />
   </li>
 }
 
-pub view LeaversSet(entry: SetEntry) {
+pub view LeaversSet(entry: SetEntry, shut_out: List<RepairEntry>) {
   live decision = calls.deciding_on(entry)
   live name = "set {entry.details.ticket}"
 
   <li>
-    <SetSummary entry={entry}>
+    <SetSummary entry={entry} shut_out={shut_out}>
       <small>"Done on {locale.date(entry.details.done_on)}"</small>
     </SetSummary>
     <LeaversButtons
@@ -59,7 +59,7 @@ pub view LeaversSet(entry: SetEntry) {
   </li>
 }
 
-pub view LeaversRepair(entry: RepairEntry, waits_on_set: Bool) {
+pub view LeaversRepair(entry: RepairEntry, obstacle: Obstacle?) {
   live decision = calls.deciding_on(entry)
   live name = "{entry.artist}'s repair on {entry.ticket}"
 
@@ -67,7 +67,7 @@ pub view LeaversRepair(entry: RepairEntry, waits_on_set: Bool) {
     <RepairWithDates entry={entry}/>
     <LeaversButtons
       name={@name}
-      waits_on_set={waits_on_set}
+      obstacle={obstacle}
       on.accept={await Server.review.accept_repair(@decision.seen)}
       on.withdraw={
         if await confirm_withdrawal(@name) { await Server.repairs.withdraw(@decision.seen) }
@@ -85,7 +85,8 @@ fn confirm_withdrawal(take name: Text) -> Bool {
   )
 }
 
-view SetSummary(entry: SetEntry, children: view()) {
+// `shut_out` are its repairs that fall outside its guarantee.
+view SetSummary(entry: SetEntry, shut_out: List<RepairEntry>, children: view()) {
   details = entry.details
 
   <TicketLink set_id={entry.id} number={details.ticket}/>
@@ -98,6 +99,11 @@ view SetSummary(entry: SetEntry, children: view()) {
     <ReturnReason reason={entry.reason}/>
     <LateNote done_on={details.done_on} handed_in_at={entry.handed_in_at}/>
     if entry.accepted_as is some(was) { <SetCorrections was={was} now={details}/> }
+    for repair in shut_out {
+      <p class="shut-out">
+        "{repair.artist}'s repair of {locale.date(repair.details.done_on, :long)} falls outside its guarantee."
+      </p>
+    }
   </div>
   <div class="figures">
     <strong>{yen(entry.commission)}</strong>
@@ -123,7 +129,7 @@ view LateNote(done_on: time.Date, handed_in_at: Moment) {
   }
 }
 
-view Decision(name: Str, waits_on_set: Bool = false, on.accept, on.send_back: Reason) {
+view Decision(name: Str, obstacle: Obstacle? = none, on.accept, on.send_back: Reason) {
   var is_returning = false
 
   fn send_back(reason: Reason) { await on.send_back(reason) }
@@ -132,8 +138,8 @@ view Decision(name: Str, waits_on_set: Bool = false, on.accept, on.send_back: Re
     <button class="small ghost" aria-label="Return {name}" on.click={@is_returning = true}>
       "Return"
     </button>
-    if waits_on_set {
-      <SetFirstNote/>
+    if obstacle is some(why) {
+      <ObstacleNote obstacle={why}/>
     } else {
       <button class="small primary" aria-label="Accept {name}" on.click={await on.accept()}>
         "Accept"
@@ -160,13 +166,13 @@ view Decision(name: Str, waits_on_set: Bool = false, on.accept, on.send_back: Re
   }
 }
 
-view LeaversButtons(name: Str, waits_on_set: Bool = false, on.accept, on.withdraw) {
+view LeaversButtons(name: Str, obstacle: Obstacle? = none, on.accept, on.withdraw) {
   <div class="row controls">
     <button class="small ghost" aria-label="Withdraw {name}" on.click={await on.withdraw()}>
       "Withdraw"
     </button>
-    if waits_on_set {
-      <SetFirstNote/>
+    if obstacle is some(why) {
+      <ObstacleNote obstacle={why}/>
     } else {
       <button class="small" aria-label="Accept {name}" on.click={await on.accept()}>
         "Accept"
@@ -175,6 +181,11 @@ view LeaversButtons(name: Str, waits_on_set: Bool = false, on.accept, on.withdra
   </div>
 }
 
-view SetFirstNote() {
-  <small class="set-first">"Its set has to be accepted first."</small>
+view ObstacleNote(obstacle: Obstacle) {
+  <small class="obstacle">
+    match obstacle {
+      :outside_guarantee => "It's outside the guarantee."
+      :set_not_accepted => "Its set has to be accepted first."
+    }
+  </small>
 }

@@ -3,8 +3,8 @@ import calls { Seen }
 import locale
 import time
 import widgets/dialog
-import ../../src/entries { SetEntry }
-import ../../src/review
+import ../../src/entries { RepairEntry, SetEntry }
+import ../../src/review { Queue }
 import ./layout { Shell }
 import ./money { yen }
 import ./review_rows { LeaversRepair, LeaversSet, WaitingRepair, WaitingSet }
@@ -13,6 +13,7 @@ view ReviewScreen() at "/review" in Shell {
   live queue = await Server.review.queue()
   live left_behind = await Server.review.left_behind()
   live days = Set.of(@queue.sets.map(set => set.details.done_on)).into_list()
+  live shut_out = shut_out_by_set([@queue, @left_behind])
 
   <title>"Review"</title>
   <header>
@@ -29,6 +30,7 @@ view ReviewScreen() at "/review" in Shell {
       day={day}
       today={@queue.today}
       sets={@queue.sets.filter(set => set.details.done_on == day)}
+      shut_out={@shut_out}
     />
   }
   if not @queue.repairs.is_empty() {
@@ -36,7 +38,7 @@ view ReviewScreen() at "/review" in Shell {
       <h2>"Repairs"</h2>
       <ul class="entries">
         for entry in @queue.repairs {
-          <WaitingRepair entry={entry} waits_on_set={@queue.waiting_on_set.has(entry.id)}/>
+          <WaitingRepair entry={entry} obstacle={@queue.obstacles.get(entry.id)}/>
         }
       </ul>
     </section>
@@ -50,16 +52,30 @@ view ReviewScreen() at "/review" in Shell {
         </hgroup>
       </header>
       <ul class="entries">
-        for entry in @left_behind.sets { <LeaversSet entry={entry}/> }
+        for entry in @left_behind.sets { <LeaversSet entry={entry} shut_out={@shut_out.get(entry.id) else []}/> }
         for entry in @left_behind.repairs {
-          <LeaversRepair entry={entry} waits_on_set={@left_behind.waiting_on_set.has(entry.id)}/>
+          <LeaversRepair entry={entry} obstacle={@left_behind.obstacles.get(entry.id)}/>
         }
       </ul>
     </section>
   }
 }
 
-view DaysSets(day: time.Date, today: time.Date, sets: List<SetEntry>) {
+// The repairs that fall outside their guarantees. A set and its repair may be in different queues.
+fn shut_out_by_set(queues: [Queue]) -> Map<Text, List<RepairEntry>> {
+  var found = Map<Text, List<RepairEntry>>()
+  for queue in queues {
+    for repair in queue.repairs {
+      if queue.obstacles.get(repair.id) == :outside_guarantee {
+        found.get_or_insert(repair.set_id, []).push(repair)
+      }
+    }
+  }
+
+  found
+}
+
+view DaysSets(day: time.Date, today: time.Date, sets: List<SetEntry>, shut_out: Map<Text, List<RepairEntry>>) {
   live date = locale.date(day, if day.year == today.year { :month_and_day } else { :medium })
 
   <section>
@@ -75,7 +91,7 @@ view DaysSets(day: time.Date, today: time.Date, sets: List<SetEntry>) {
       }
     </header>
     <ul class="entries">
-      for entry in sets { <WaitingSet entry={entry}/> }
+      for entry in sets { <WaitingSet entry={entry} shut_out={shut_out.get(entry.id) else []}/> }
     </ul>
   </section>
 }
