@@ -157,14 +157,18 @@ pub fn Twins.compare_queue(self) {
   @compare_obstacles(left, @model.left_behind())
 }
 
-// Accept is offered on just the repairs that would be accepted, and each of the others says why not.
+// Accept is offered on just the repairs that would be accepted, and each of the others says why
+// not.
 fn Twins.compare_obstacles(self, shown: Queue, entries: [Entry]) {
   var expected = Map<Text, Obstacle>()
   for entry in entries.filter(it => it.work is :repair(_)) {
     var trial = copy @model
     if trial.accept(entry.number) { continue }
-    expected[@entry_ids[entry.number]] =
-      if @model.is_in_time(entry) { :set_not_accepted } else { :outside_guarantee }
+    expected[@entry_ids[entry.number]] = if @model.is_in_time(entry) {
+      :set_not_accepted
+    } else {
+      :outside_guarantee
+    }
   }
 
   expect shown.obstacles == expected

@@ -1,5 +1,6 @@
 #!/usr/bin/env python3
 """Checks that one person's cheap requests can't make the built server's answers slow."""
+import datetime
 import time
 import urllib.error
 
@@ -81,3 +82,10 @@ with signed_in():
     on_one_ticket = time_screens(set_id)
     check_no_slower(on_one_ticket, spread_out)
     assert on_one_ticket["review/queue"] < 3, on_one_ticket
+
+    # Nor when a correction shuts them all out.
+    [entry] = call("review/queue")["sets"]
+    long_ago = entry["details"] | {"done_on": str(TODAY - datetime.timedelta(90))}
+    call("sets/correct", id=set_id, change={"was": entry["details"], "now": long_ago})
+    check_no_slower(time_screens(set_id), spread_out)
+    assert list(call("review/queue")["obstacles"].values()) == ["outside_guarantee"] * COUNT

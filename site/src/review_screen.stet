@@ -52,7 +52,9 @@ view ReviewScreen() at "/review" in Shell {
         </hgroup>
       </header>
       <ul class="entries">
-        for entry in @left_behind.sets { <LeaversSet entry={entry} shut_out={@shut_out.get(entry.id) else []}/> }
+        for entry in @left_behind.sets {
+          <LeaversSet entry={entry} shut_out={@shut_out.get(entry.id) else []}/>
+        }
         for entry in @left_behind.repairs {
           <LeaversRepair entry={entry} obstacle={@left_behind.obstacles.get(entry.id)}/>
         }
@@ -75,7 +77,12 @@ fn shut_out_by_set(queues: [Queue]) -> Map<Text, List<RepairEntry>> {
   found
 }
 
-view DaysSets(day: time.Date, today: time.Date, sets: List<SetEntry>, shut_out: Map<Text, List<RepairEntry>>) {
+view DaysSets(
+  day: time.Date,
+  today: time.Date,
+  sets: List<SetEntry>,
+  shut_out: Map<Text, List<RepairEntry>>,
+) {
   live date = locale.date(day, if day.year == today.year { :month_and_day } else { :medium })
 
   <section>
@@ -91,7 +98,9 @@ view DaysSets(day: time.Date, today: time.Date, sets: List<SetEntry>, shut_out: 
       }
     </header>
     <ul class="entries">
-      for entry in sets { <WaitingSet entry={entry} shut_out={shut_out.get(entry.id) else []}/> }
+      for entry in sets {
+        <WaitingSet entry={entry} shut_out={shut_out.get(entry.id) else []}/>
+      }
     </ul>
   </section>
 }
