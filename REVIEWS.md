@@ -1,4 +1,5 @@
 # Reviews
+Each describes the app as it was then. The five bugs have since been fixed, as have the points about "Total to pay" and a repair that's shut out, and the open question has been answered.
 
 ## January 8, 2027, at f4c0edc
 Tried on the built server: a visitor and an artist on an owner's routes, a repeated request, eight callers handing in, accepting or taking back the same set at once, and a restart after a kill. Six people also repaired, accepted, corrected and took back at random, before and after a close, and the 2,561 lines that this made matched a separate calculation to the yen. With 30,000 sets, searches, statements and the payroll each took under 0.2 s. Tried on the page: odd prices, names, numbers, searches and addresses, the longest text on a phone, screens that were out of date or left open overnight, and a payroll of 70 people.
