@@ -19,6 +19,7 @@ main > :is(form, .alert) { max-width: none }
 main > section { border-top: 1px solid var(--border) }
 main > .stats { margin-block-end: 1.75rem }
 form { align-content: start }
+dialog h2 { overflow-wrap: anywhere }
 .person small { display: block; color: var(--muted-foreground); font-weight: normal }
 .person { display: inline-flex; align-items: center; gap: .5rem }
 
