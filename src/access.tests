@@ -3,14 +3,13 @@ import server/access_test { Customer }
 import server/scenarios { TestClient, anonymous }
 import server/two_worlds
 import ../share/fingers { Finger }
-import ./account { artist, signed_in }
 import ./days
 import ./earnings
 import ./entries { RepairDetails, SetDetails }
-import ./helpers { accept, march, redo, set_details, take_back }
+import ./helpers { accept, artist, invited, march, redo, set_details, signed_in, take_back }
 import ./main { play }
 import ./payroll
-import ./people { invited }
+import ./people
 import ./repairs
 import ./sets
 import ./take_backs { TakeBack }

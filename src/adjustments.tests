@@ -2,13 +2,15 @@ import calls { Seen }
 import random
 import test_tabs { BrowserTab, css }
 import server/scenarios { TestClient, move_clock, wait }
-import ./account { artist, signed_in }
 import ./earnings
 import ./entered_amounts { some_entry }
-import ./helpers { accept_all, earned, go_back_to_january_8, hand_in, march }
+import ./helpers {
+  accept_all, artist, close_month, earned, go_back_to_january_8, hand_in, id_of, invited, march,
+  signed_in,
+}
 import ./main { play }
 import ./payroll
-import ./people { id_of, invited }
+import ./people
 
 test "an adjustment changes an artist's pay, and leaves the set's shares alone"
     with scenarios, test_tabs {
@@ -57,7 +59,7 @@ test "only an owner adjusts pay, and only in a month that's open" with scenarios
     move_clock(24h * 31)
     owner = signed_in("owner")
     owner.send(adjusting)
-    owner.send(Server.payroll.close(Seen.of(owner.send(Server.payroll.for_month(month)))))
+    close_month(owner, "2027-03")
     expect owner.send(adjusting) fails e and e.message.contains("has been closed")
     expect earned([signed_in("aoi")]) == [500]
   })
@@ -71,7 +73,7 @@ test "withdrawing an invitation can't take someone's pay out of a closed month" 
     owner.send(Server.people.invite("Cy", "cy@example.com", :artist))
     (bo_id, reading) = (id_of(owner, "bo"), Server.payroll.for_month(month))
     owner.send(Server.adjustments.add(bo_id, month, 5_000, "Trial day"))
-    owner.send(Server.payroll.close(Seen.of(owner.send(reading))))
+    close_month(owner, "2027-03")
 
     refusal = owner.post_call(Server.people.withdraw(bo_id))
     expect owner.send(reading).rows.map(row => row.totals.total) == [5_000]

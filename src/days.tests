@@ -1,7 +1,6 @@
 import test_tabs { BrowserTab, css }
 import server/scenarios { move_clock, wait }
-import ./account { artist, signed_in }
-import ./helpers { accept, go_back_to_january_8, hand_in, march, send_back }
+import ./helpers { accept, artist, go_back_to_january_8, hand_in, march, send_back, signed_in }
 import ./main { play }
 
 with scenarios, test_tabs

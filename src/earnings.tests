@@ -1,9 +1,9 @@
 import test_tabs { css }
 import server/scenarios { move_clock }
-import ./account { artist, signed_in }
-import ./helpers { accept, accept_all, earned, hand_in, redo, send_back }
+import ./helpers {
+  accept, accept_all, artist, earned, hand_in, invited, redo, send_back, signed_in,
+}
 import ./main { play }
-import ./people { invited }
 
 test "a finger's share follows it from artist to artist, and back" with scenarios {
   play(() => {

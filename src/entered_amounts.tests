@@ -1,6 +1,7 @@
 // Amounts are written out from their parts here, so what each means is known without reading it.
 import random { Rng }
 import ../share/amounts
+import ./helpers { one_of }
 
 // `yen` is none if the text isn't an amount.
 pub data Entered { text: Text, yen: Int? }
@@ -75,10 +76,6 @@ fn widened(plain: Str) -> Text {
   var wide = ""
   for letter in plain.chars { wide.push_char(Char(Int(letter) + 0xfee0)) }
   wide
-}
-
-fn one_of(edit rng: Rng, choices: [Text]) -> Text {
-  rng.choice(choices) else panic("there's a choice")
 }
 
 test "an entry is read as just the amount that it was written from" (seed: u32) {

@@ -6,15 +6,15 @@ import random { Rng }
 import time { Date, YearMonth }
 import server/scenarios { Call, Reply, TestClient, kill, move_clock, start }
 import ../share/fingers { Finger }
-import ./account { signed_in }
+import ./account
 import ./adjustments
 import ./days
 import ./entries { RepairDetails, RepairEntry, SetDetails, SetEntry }
 import ./figures { Twins }
-import ./helpers { april, set_details }
+import ./helpers { april, id_of, invited, one_of, set_details, signed_in }
 import ./main { play }
 import ./payroll
-import ./people { id_of, invited }
+import ./people
 import ./plain_salon { Entry, Pay, PlainRepair, PlainSet, Salon, later, names, owner }
 import ./repairs
 import ./review
@@ -397,8 +397,4 @@ fn some_month(model: Salon, edit rng: Rng) -> YearMonth {
 
 fn recent(edit rng: Rng, entries: [Entry]) -> Entry? {
   rng.choice(entries[max(0, entries.size - 5)..])
-}
-
-fn one_of<T: Copy>(edit rng: Rng, choices: [T]) -> T {
-  rng.choice(choices) else panic("there's a choice")
 }

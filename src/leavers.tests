@@ -3,26 +3,21 @@ import calls { Edit, Seen }
 import tasks
 import test_tabs { css }
 import server/scenarios { TestClient, wait }
-import ./account { artist, signed_in }
 import ./days
-import ./entries { RepairEntry, SetEntry }
+import ./entries { RepairEntry }
 import ./helpers {
-  accept, dated_set, earned, go_back_to_january_8, hand_in_on, month_of, on, redo_on, send_back,
-  set_usual_rate,
+  accept, artist, dated_set, go_back_to_january_8, hand_in_on, invited, month_of, on, redo_on,
+  send_back, set_on, set_usual_rate, signed_in,
 }
 import ./main { play }
 import ./payroll
-import ./people { invited }
+import ./people
 import ./repairs
 import ./review
 import ./sets
 import ./tickets
 
 with scenarios
-
-fn set_on(user: TestClient, day: Str) -> Seen<SetEntry> {
-  Seen.of(user.send(Server.days.sheet(on(day))).sets[0])
-}
 
 fn repair_of(viewer: TestClient, set_id: Str) -> Seen<RepairEntry> {
   Seen.of(viewer.send(Server.tickets.one(set_id)).repairs[0])
@@ -40,7 +35,7 @@ test "a leaver's returned set is accepted at its own rate, and then a colleague'
     set_id = hand_in_on(rin, "5", "2027-01-05")
     send_back(owner, set_id)
     repair_id = redo_on(mio, set_id, [:left_ring, :left_thumb, :right_ring], "2027-01-07")
-    seen = set_on(rin, "2027-01-05")
+    seen = Seen.of(set_on(rin, "2027-01-05"))
     owner.send(Server.people.set_disabled(rin_id, true))
     set_usual_rate(owner, 50)
 
@@ -61,7 +56,7 @@ test "only an owner withdraws a leaver's returned entries, which frees their tic
     send_back(owner, hand_in_on(rin, "6", "2027-01-08"))
     aois_id = hand_in_on(aoi, "7", "2027-01-08")
     send_back(owner, redo_on(rin, aois_id, [:left_ring], "2027-01-08"))
-    (set, repair) = (set_on(rin, "2027-01-08"), repair_of(owner, aois_id))
+    (set, repair) = (Seen.of(set_on(rin, "2027-01-08")), repair_of(owner, aois_id))
     owner.send(Server.people.set_disabled(rin_id, true))
 
     withdrawals = [Server.sets.withdraw(set), Server.repairs.withdraw(repair)]
@@ -84,7 +79,7 @@ test "once their account is enabled again, a returned set is its artist's alone"
       (signed_in("owner"), invited("rin"), invited("ann", :owner))
     id = hand_in_on(rin, "5", "2027-01-08")
     send_back(owner, id)
-    seen = set_on(rin, "2027-01-08")
+    seen = Seen.of(set_on(rin, "2027-01-08"))
     owner.send(Server.people.set_disabled(rin_id, true))
     other_owner.send(Server.people.set_disabled(rin_id, false))
 
@@ -107,7 +102,7 @@ test "an owner still can't edit a leaver's entry, return it again, or withdraw o
       send_back(owner, repair_id)
     }
 
-    (set, repair) = (set_on(rin, "2027-03-01"), repair_of(owner, id))
+    (set, repair) = (Seen.of(set_on(rin, "2027-03-01")), repair_of(owner, id))
     owner.send(Server.people.set_disabled(rin_id, true))
     expect owner.send(
       Server.sets.correct(id, Edit.of(set.value.details, set.value.details))
@@ -135,7 +130,7 @@ test "a leaver's set that's accepted, withdrawn and given back at once goes just
   play(() => {
     (owner, (rin, rin_id)) = (signed_in("owner"), invited("rin"))
     send_back(owner, hand_in_on(rin, "5", "2027-01-05"))
-    seen = set_on(rin, "2027-01-05")
+    seen = Seen.of(set_on(rin, "2027-01-05"))
     owner.send(Server.people.set_disabled(rin_id, true))
     requests = [
       Server.review.accept_set(seen),
@@ -228,6 +223,6 @@ test "Review stops listing an entry once its artist's account is enabled" with t
     other_owner.send(Server.people.set_disabled(rin_id, false))
     wait(2s)
     expect tab.count(css(".ticket")) == 0 and not tab.is_visible("Withdraw it")
-    expect set_on(signed_in("rin"), "2027-01-08").value.stage is :returned
+    expect set_on(signed_in("rin"), "2027-01-08").stage is :returned
   })
 }

@@ -1,13 +1,11 @@
 import test_tabs { css }
 import server/scenarios { TestClient, move_clock }
-import ./account { artist, signed_in }
 import ./adjustments
 import ./helpers {
-  accept, accept_all, dated_set, redo_on, earned, go_back_to_january_8, hand_in, hand_in_on, march,
-  month_of, on, redo,
+  accept, accept_all, artist, close_month, dated_set, earned, go_back_to_january_8, hand_in,
+  hand_in_on, invited, march, month_of, on, redo, redo_on, signed_in,
 }
 import ./main { play }
-import ./people { invited }
 import ./sets
 
 test "the owner reads the payroll, closes it, and opens an artist's statement"
@@ -45,9 +43,7 @@ test "work that's accepted after its month was closed counts in the next" with s
     move_clock(24h * 31)
 
     owner = signed_in("owner")
-    owner.send(
-      Server.payroll.close(Seen.of(owner.send(Server.payroll.for_month(march(1).year_month()))))
-    )
+    close_month(owner, "2027-03")
     expect owner.send(Server.payroll.for_month(none)).waiting_count == 2
     accept_all(owner)
     expect earned([signed_in("aoi"), signed_in("mio")]) == [4_000, 0]
@@ -77,10 +73,6 @@ test "a month is only closed by an owner, once, when it has ended, and as they s
     owner.send(closing)
     expect owner.send(closing) fails e and e.message.contains("already been closed")
   })
-}
-
-fn close_month(owner: TestClient, month: Str) {
-  owner.send(Server.payroll.close(Seen.of(owner.send(Server.payroll.for_month(month_of(month))))))
 }
 
 fn are_closed(owner: TestClient, months: [Str]) -> List<Bool> {

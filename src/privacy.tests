@@ -3,14 +3,15 @@
 import calls { Edit, Seen }
 import server/scenarios { TestClient, anonymous }
 import server/two_worlds
-import ./account { artist, signed_in }
 import ./adjustments
 import ./days
 import ./earnings
 import ./entries { Move, SetEntry }
-import ./helpers { accept, accept_all, asked, hand_in, march, redo, set_details, take_back }
+import ./helpers {
+  accept, accept_all, artist, asked, hand_in, invited, march, redo, set_details, signed_in,
+  take_back,
+}
 import ./main { play }
-import ./people { invited }
 import ./repairs
 import ./review
 import ./sets

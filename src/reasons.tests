@@ -4,15 +4,13 @@ import test_tabs { BrowserTab, css }
 import server/backend { fake_user }
 import server/private_rows { Private }
 import server/scenarios { TestClient, kill, start }
-import ./account { artist, signed_in }
 import ./days
 import ./earnings { StatementLine }
 import ./helpers {
-  accept, accept_all, close_month, correct, dated_set, earned, hand_in_on, month_of, new_salon, on,
-  redo_on, send_back, set_on, take_back,
+  accept, accept_all, close_month, correct, dated_set, hand_in_on, id_of, lines, month_of,
+  new_salon, on, redo_on, send_back, set_on, signed_in, take_back,
 }
 import ./main { play }
-import ./people { id_of }
 import ./repairs
 import ./sets
 import ./settling
@@ -24,13 +22,12 @@ with scenarios
 const january = "2027-01"
 
 // An artist's January, as this reader gets it.
-fn lines(reader: TestClient, name: Str) -> List<Text> {
-  id = id_of(signed_in("owner"), name)
-  in_short(reader.send(Server.earnings.statement(id, month_of(january))).lines)
+fn reasons_for(reader: TestClient, name: Str) -> List<Text> {
+  in_short(lines(reader, january, id_of(signed_in("owner"), name)))
 }
 
 fn in_short(all: [StatementLine]) -> List<Text> {
-  all.sorted_by(it => it.day).map(it => "{it.day} | {it.yen} | {it.reason else "-"}")
+  all.map(it => "{it.day} | {it.yen} | {it.reason else "-"}")
 }
 
 fn work_and_amounts(tab: BrowserTab) -> List<Text> {
@@ -50,7 +47,7 @@ test "case 1: a line keeps its reason once the set is corrected and accepted" wi
       "2027-01-05 | 35200 | -",
       "2027-01-05 | -35200 | The price was ¥8,800",
     ]
-    expect lines(aoi, "aoi") == taken_back and lines(owner, "aoi") == taken_back
+    expect reasons_for(aoi, "aoi") == taken_back and reasons_for(owner, "aoi") == taken_back
 
     correct(aoi, "2027-01-05", dated_set("1", "2027-01-05", 8_800))
     accept(owner, id)
@@ -73,7 +70,7 @@ test "case 2: each taking back has its own reason, and a return's is on no line"
     take_back(owner, id, "Wrong day")
     correct(aoi, "2027-01-05", dated_set("1", "2027-01-04"))
     send_back(owner, id, "Check the design")
-    expect lines(aoi, "aoi") == ["2027-01-05 | 4000 | -", "2027-01-05 | -4000 | Wrong day"]
+    expect reasons_for(aoi, "aoi") == ["2027-01-05 | 4000 | -", "2027-01-05 | -4000 | Wrong day"]
     correct(aoi, "2027-01-04", dated_set("1", "2027-01-04"))
     accept(owner, id)
     take_back(owner, id, "Entered twice")
@@ -85,10 +82,10 @@ test "case 2: each taking back has its own reason, and a return's is on no line"
       "2027-01-05 | 4000 | -",
       "2027-01-05 | -4000 | Wrong day",
     ]
-    expect lines(aoi, "aoi") == expected
+    expect reasons_for(aoi, "aoi") == expected
     kill()
     start([])
-    expect lines(aoi, "aoi") == expected
+    expect reasons_for(aoi, "aoi") == expected
   })
 }
 
@@ -105,13 +102,13 @@ test "case 3: a withdrawn repair's reason is on the first open day, for its arti
     mio.send(
       Server.repairs.withdraw(Seen.of(mio.send(Server.days.sheet(on("2026-12-12"))).repairs[0]))
     )
-    expect lines(mio, "mio") == ["2027-01-01 | -400 | That was another ticket"]
+    expect reasons_for(mio, "mio") == ["2027-01-01 | -400 | That was another ticket"]
     expect mio.send(Server.earnings.statement(none, none)).lines[0].description
       == "Taken back: 1 finger returned to aoi (done on December 12)"
     expect (mio.send(december), owner.get("/downloads/payroll/2026-12").body) == closed
 
-    expect lines(aoi, "aoi") == ["2027-01-01 | 400 | -"]
-    expect lines(owner, "aoi") == ["2027-01-01 | 400 | That was another ticket"]
+    expect reasons_for(aoi, "aoi") == ["2027-01-01 | 400 | -"]
+    expect reasons_for(owner, "aoi") == ["2027-01-01 | 400 | That was another ticket"]
   })
 }
 

@@ -1,8 +1,7 @@
 import test_tabs { css }
 import server/scenarios { move_clock, stored_rows }
-import ./account { artist, signed_in }
 import ./entries { Move }
-import ./helpers { accept_all, hand_in, redo, send_back }
+import ./helpers { accept, accept_all, artist, hand_in, march, redo, send_back, signed_in }
 import ./main { play }
 import ./review
 import ./tickets
@@ -59,10 +58,10 @@ test "a repair can only be changed by its artist, within the guarantee, until it
     with scenarios {
   play(() => {
     (owner, aoi, mio) = (signed_in("owner"), artist("aoi"), artist("mio"))
-    id = redo(mio, helpers.hand_in(aoi, "101"), [:left_ring])
+    id = redo(mio, hand_in(aoi, "101"), [:left_ring])
     entry = copy owner.send(Server.review.queue()).repairs[0]
     move_clock(24h * 8)
-    later = RepairDetails { ..entry.details, done_on: helpers.march(9) }
+    later = RepairDetails { ..entry.details, done_on: march(9) }
     correcting = Server.repairs.correct(id, Edit.of(entry.details, later))
     withdrawing = Server.repairs.withdraw(Seen.of(entry))
     expect aoi.send(correcting) fails e and e.kind is :forbidden
@@ -79,7 +78,7 @@ test "nobody decides on a repair that has changed since they saw it" with scenar
   is_corrected = each(true, false)
   play(() => {
     (owner, mio, rin) = (signed_in("owner"), artist("mio"), artist("rin"))
-    set_id = helpers.hand_in(artist("aoi"), "101")
+    set_id = hand_in(artist("aoi"), "101")
     accept_all(owner)
     (earlier_id, id) = (redo(rin, set_id, [:left_ring]), redo(mio, set_id, [:left_ring]))
     entry = copy mio.send(Server.tickets.one(set_id)).repairs[1]
@@ -90,7 +89,7 @@ test "nobody decides on a repair that has changed since they saw it" with scenar
       more = RepairDetails { ..entry.details, fingers: Finger.all }
       _ = mio.send(Server.repairs.correct(id, Edit.of(entry.details, more)))
     } else {
-      helpers.accept(owner, earlier_id)
+      accept(owner, earlier_id)
     }
 
     replies = [

@@ -1,13 +1,12 @@
 import calls { Edit }
 import test_tabs { css }
 import server/scenarios { move_clock, stored_rows, wait }
-import ./account { artist, signed_in }
 import ./helpers {
-  accept, correct, dated_set, earned, go_back_to_january_8, hand_in, hand_in_on, new_salon, redo,
-  redo_on, send_back, set_details, set_usual_rate, take_back,
+  accept, artist, correct, dated_set, earned, go_back_to_january_8, hand_in, hand_in_on, id_of,
+  invited, new_salon, redo, redo_on, send_back, set_details, set_usual_rate, signed_in, take_back,
 }
 import ./main { play }
-import ./people { id_of, invited }
+import ./people
 import ./sets
 
 test "a set is paid once, and only when an owner accepts it" with scenarios {

@@ -3,17 +3,14 @@ import calls { Edit, Seen }
 import test_tabs { BrowserTab, css }
 import server/scenarios { move_clock }
 import ../share/fingers { Finger }
-import ./account { artist, signed_in }
 import ./adjustments
 import ./entries { RepairDetails }
 import ./helpers {
-  accept, accept_all, close_month, correct, dated_set, hand_in, hand_in_on, march, new_salon, redo,
-  send_back, take_back,
+  accept, accept_all, artist, close_month, correct, dated_set, hand_in, hand_in_on, id_of, invited,
+  march, new_salon, redo, send_back, signed_in, take_back,
 }
 import ./ledger { AdjustmentAmount }
 import ./main { play }
-import ./payroll
-import ./people { id_of, invited }
 import ./repairs
 import ./terms { OwnRate }
 import ./review
@@ -170,9 +167,7 @@ test "the payroll, which can be adjusted until it's closed" {
 
     tab.click("rin")
     expect stats(tab)[0] == "Total: −¥1,197" and tab.is_visible("Adjust pay")
-    owner.send(
-      Server.payroll.close(Seen.of(owner.send(Server.payroll.for_month(march(1).year_month()))))
-    )
+    close_month(owner, "2027-03")
     tab.reload()
     expect stats(tab)[0] == "Total: −¥1,197" and not tab.is_visible("Adjust pay")
   })

@@ -1,8 +1,7 @@
 import test_tabs { css }
 import server/scenarios { move_clock, wait }
-import ./account { artist }
 import ./entries { SetDetails }
-import ./helpers { hand_in, set_details }
+import ./helpers { artist, hand_in, set_details }
 import ./main { play }
 import ./sets
 import ./work { Note }

@@ -1,9 +1,8 @@
 import server/scenarios { kill, move_clock, start }
-import ./account { artist, signed_in }
 import ./days
 import ./helpers {
-  accept, accept_all, dated_set, earned, go_back_to_january_8, hand_in_on, redo, redo_on, send_back,
-  set_details,
+  accept, accept_all, artist, dated_set, earned, go_back_to_january_8, hand_in, hand_in_on, redo,
+  redo_on, send_back, set_details, signed_in,
 }
 import ./main { play }
 import ./repairs
@@ -36,8 +35,8 @@ test "a ticket can't be handed in twice, however it's typed" with scenarios {
 test "nor can one that has a prefix, with fewer zeros or another dash" with scenarios {
   typed: TicketNumber = each("B-142", "B―0142", "B—0142")
   play(() => {
-    _ = helpers.hand_in(artist("aoi"), "B-0142")
-    expect helpers.hand_in(artist("mio"), typed) fails e
+    _ = hand_in(artist("aoi"), "B-0142")
+    expect hand_in(artist("mio"), typed) fails e
       and e.message == "Ticket B-0142 has already been handed in."
   })
 }
@@ -45,10 +44,10 @@ test "nor can one that has a prefix, with fewer zeros or another dash" with scen
 test "a character that's drawn as a blank makes no new ticket" with scenarios {
   play(() => {
     aoi = artist("aoi")
-    _ = helpers.hand_in(aoi, "142")
-    expect helpers.hand_in(aoi, "142\u{2800}") fails e
+    _ = hand_in(aoi, "142")
+    expect hand_in(aoi, "142\u{2800}") fails e
       and e.message == "Ticket 142 has already been handed in."
-    expect helpers.hand_in(aoi, "\u{2800}") fails e
+    expect hand_in(aoi, "\u{2800}") fails e
       and e.message == "Enter the number that's on the ticket."
   })
 }
@@ -119,7 +118,7 @@ test "an old set can keep its day, and is still accepted and repaired" with scen
 test "an owner can't accept a price that they haven't seen" with scenarios {
   play(() => {
     (owner, aoi) = (signed_in("owner"), artist("aoi"))
-    id = helpers.hand_in(aoi, "101")
+    id = hand_in(aoi, "101")
     waiting = owner.send(Server.review.queue()).sets
     _ = aoi.send(
       Server.sets.correct(id, Edit.of(set_details("101"), set_details("101", price: 99_000)))
@@ -138,7 +137,7 @@ test "an owner can't accept a price that they haven't seen" with scenarios {
 test "a set can only be changed by its artist, and until it's accepted" with scenarios {
   play(() => {
     (owner, aoi) = (signed_in("owner"), artist("aoi"))
-    id = helpers.hand_in(aoi, "101")
+    id = hand_in(aoi, "101")
     correcting = Server.sets.correct(id, Edit.of(set_details("101"), set_details("102")))
     withdrawing = Server.sets.withdraw(Seen.of(owner.send(Server.review.queue()).sets[0]))
     for other in [artist("mio"), copy owner] {
@@ -155,21 +154,21 @@ test "a set can only be changed by its artist, and until it's accepted" with sce
 test "a set can be withdrawn once it has no repairs, which frees its ticket" with scenarios {
   play(() => {
     (owner, aoi, mio) = (signed_in("owner"), artist("aoi"), artist("mio"))
-    _ = redo(mio, helpers.hand_in(aoi, "101"), [:left_ring])
+    _ = redo(mio, hand_in(aoi, "101"), [:left_ring])
     queue = owner.send(Server.review.queue())
     withdrawing = Server.sets.withdraw(Seen.of(queue.sets[0]))
     expect aoi.send(withdrawing) fails e and e.message.contains("A repair has been entered")
 
     mio.send(Server.repairs.withdraw(Seen.of(mio.send(Server.days.sheet(none)).repairs[0])))
     aoi.send(withdrawing)
-    _ = helpers.hand_in(mio, "101")
+    _ = hand_in(mio, "101")
   })
 }
 
 test "a correction can't move a colleague's repair to another ticket" with scenarios {
   play(() => {
     (aoi, mio) = (artist("aoi"), artist("mio"))
-    id = helpers.hand_in(aoi, "101", price: 20_000)
+    id = hand_in(aoi, "101", price: 20_000)
     _ = redo(mio, id, [:left_ring, :left_thumb])
     (dear, cheap) = (set_details("101", price: 20_000), set_details("102", price: 2_000))
     expect aoi.send(Server.sets.correct(id, Edit.of(dear, cheap))) fails e

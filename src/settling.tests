@@ -2,11 +2,10 @@
 import calls { Edit, Seen }
 import tasks
 import server/scenarios { move_clock }
-import ./account { artist, signed_in }
 import ./days
 import ./helpers {
-  accept, accept_all, asked, earned, hand_in, hand_in_on, march, month_of, redo, send_back,
-  set_details, take_back,
+  accept, accept_all, artist, asked, earned, hand_in, hand_in_on, march, month_of, redo, send_back,
+  set_details, signed_in, take_back,
 }
 import ./main { play }
 import ./payroll

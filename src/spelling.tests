@@ -1,9 +1,9 @@
 // Tries every character that can't be seen, in each place where a number or a name is compared.
 import calls { Edit }
 import server/scenarios
-import ./account { UserName, artist, signed_in }
+import ./account { UserName }
 import ./entries { SetDetails }
-import ./helpers { hand_in, set_details }
+import ./helpers { artist, hand_in, set_details, signed_in }
 import ./main { play }
 import ./sets
 import ./ticket_numbers

@@ -1,10 +1,8 @@
 // A long statement is in pages, and keeps its page and its size of page from month to month.
 import test_tabs { BrowserTab, css }
 import server/scenarios { TestClient }
-import ./account { artist, signed_in }
-import ./helpers { accept_all, hand_in_on, new_salon }
+import ./helpers { accept_all, artist, hand_in_on, id_of, new_salon, signed_in }
 import ./main { play }
-import ./people { id_of }
 import ./work { TicketNumber }
 
 with scenarios, test_tabs

@@ -3,18 +3,17 @@ import calls { Edit }
 import test_tabs { BrowserTab, css }
 import server/scenarios { TestClient, stored_rows, wait }
 import ../share/fingers { Finger }
-import ./account { artist }
 import ./days
 import ./earnings
 import ./entries { RepairDetails, SetDetails }
 import ./helpers {
-  accept, accept_all, asked, close_month, correct, dated_set, earned, hand_in_on, month_of,
-  new_salon, on, redo_on, send_back, set_on, set_usual_rate, take_back,
+  accept, accept_all, artist, asked, close_month, correct, dated_set, earned, hand_in_on, invited,
+  lines, month_of, new_salon, on, redo_on, send_back, set_on, set_usual_rate, take_back,
 }
 import ./main { play }
 import ./payroll
 import ./repairs
-import ./people { invited }
+import ./people
 import ./review
 import ./sets
 import ./terms { UsualTerms }
@@ -35,9 +34,8 @@ fn payroll_rows(owner: TestClient, month: Str) -> List<Text> {
     .sorted()
 }
 
-fn lines(user: TestClient, month: Str) -> List<Text> {
-  user.send(Server.earnings.statement(none, month_of(month))).lines
-    .sorted_by(it => it.day)
+fn described(user: TestClient, month: Str) -> List<Text> {
+  lines(user, month)
     .map(it => "{it.day} | {it.ticket} | {it.customer} | {it.description} | {it.yen}")
 }
 
@@ -82,7 +80,7 @@ test "case 4: a repair from a closed month is taken back on the first open day" 
 
     expect earned([aoi, mio], december) == [3_600, 400]
     expect payroll_rows(owner, january) == ["aoi 0 0 0 400 400", "mio 0 0 -400 0 -400"]
-    expect lines(aoi, january) + lines(mio, january) == [
+    expect described(aoi, january) + described(mio, january) == [
       "2027-01-01 | 1 | Sato Yui | Taken back: 1 finger returned by mio (done on December 12) | 400",
       "2027-01-01 | 1 | Sato Yui | Taken back: 1 finger returned to aoi (done on December 12) | -400",
     ]
@@ -147,7 +145,7 @@ test "case 3: a set from a closed month is cancelled in the open one, as often a
     closed = decembers(owner, aoi)
 
     take_back(owner, set_id)
-    expect lines(aoi, january) + lines(mio, january) == [
+    expect described(aoi, january) + described(mio, january) == [
       "2027-01-01 | 1 | Sato Yui | Taken back: Full set (done on December 30) | -4000",
       "2027-01-02 | 1 | Sato Yui | 3 fingers redone by mio | -1200",
       "2027-01-02 | 1 | Sato Yui | Taken back with the set: 3 fingers redone by mio | 1200",
@@ -186,14 +184,14 @@ test "case 5: lines keep their ticket and customer once the set is corrected or 
       "2027-01-01 | 5 | Sato Yui | Taken back: Full set (done on December 20) | -4000",
     ]
     expect hand_in_on(mio, "5", "2027-01-08") fails e and e.message.contains("already been handed")
-    expect lines(aoi, december) + lines(aoi, january) == expected
+    expect described(aoi, december) + described(aoi, january) == expected
 
     correct(aoi, "2026-12-20", SetDetails { ..dated_set("55", "2026-12-20"), customer: "Kato" })
-    expect lines(aoi, december) + lines(aoi, january) == expected
+    expect described(aoi, december) + described(aoi, january) == expected
     aoi.send(Server.sets.withdraw(Seen.of(set_on(aoi, "2026-12-20"))))
-    expect lines(aoi, december) + lines(aoi, january) == expected
+    expect described(aoi, december) + described(aoi, january) == expected
     accept(owner, hand_in_on(mio, "5", "2027-01-08"))
-    expect lines(aoi, december) + lines(aoi, january) == expected
+    expect described(aoi, december) + described(aoi, january) == expected
   })
 }
 

@@ -1,7 +1,6 @@
 import test_tabs
 import server/scenarios
-import ./account { artist, signed_in }
-import ./helpers { accept_all, earned, hand_in, march, send_back, set_details }
+import ./helpers { accept_all, artist, earned, hand_in, march, send_back, set_details, signed_in }
 import ./main { play }
 import ./sets
 import ./tickets

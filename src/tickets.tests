@@ -1,7 +1,9 @@
 import test_tabs { css }
 import server/scenarios { move_clock }
-import ./account { artist, signed_in }
-import ./helpers { accept_all, hand_in, hand_in_on, new_salon, redo, redo_on, send_back, take_back }
+import ./helpers {
+  accept_all, artist, hand_in, hand_in_on, new_salon, redo, redo_on, send_back, signed_in,
+  take_back,
+}
 import ./main { play }
 
 with scenarios, test_tabs
