@@ -6,7 +6,7 @@ import ../share/fingers { Finger }
 import ./days
 import ./earnings
 import ./entries { RepairDetails, SetDetails }
-import ./helpers { accept, artist, invited, march, redo, set_details, signed_in, take_back }
+import ./helpers { accept, artist, invited, month_of, redo, set_details, signed_in, take_back }
 import ./main { play }
 import ./payroll
 import ./people
@@ -82,8 +82,8 @@ fn set_up_users(name: Str) -> Customer {
   }
 
   change_own_work(user)
-  _ = user.send(Server.earnings.statement(user_id, march(1).year_month()))
-  _ = owner.send(Server.payroll.for_month(march(1).year_month()))
+  _ = user.send(Server.earnings.statement(user_id, month_of("2027-03")))
+  _ = owner.send(Server.payroll.for_month(month_of("2027-03")))
 
   // Each of these works only once, so it comes last, when everyone is there to try it first.
   accept(owner, paid_id)

@@ -5,7 +5,7 @@ import server/scenarios { TestClient, move_clock, wait }
 import ./earnings
 import ./entered_amounts { some_entry }
 import ./helpers {
-  accept_all, artist, close_month, earned, go_back_to_january_8, hand_in, id_of, invited, march,
+  accept_all, artist, close_month, earned, go_back_to_january_8, hand_in, id_of, invited, month_of,
   signed_in,
 }
 import ./main { play }
@@ -49,7 +49,7 @@ test "only an owner is offered Adjust pay" with scenarios, test_tabs {
 
 test "only an owner adjusts pay, and only in a month that's open" with scenarios {
   play(() => {
-    ((aoi, aoi_id), month) = (invited("aoi"), march(1).year_month())
+    ((aoi, aoi_id), month) = (invited("aoi"), month_of("2027-03"))
     adjusting = Server.adjustments.add(aoi_id, month, 500, "Thanks")
     expect aoi.send(adjusting) fails e and e.kind is :forbidden
     too_soon =
@@ -61,14 +61,14 @@ test "only an owner adjusts pay, and only in a month that's open" with scenarios
     owner.send(adjusting)
     close_month(owner, "2027-03")
     expect owner.send(adjusting) fails e and e.message.contains("has been closed")
-    expect earned([signed_in("aoi")]) == [500]
+    expect earned([signed_in("aoi")], "2027-03") == [500]
   })
 }
 
 test "withdrawing an invitation can't take someone's pay out of a closed month" with scenarios {
   play(() => {
     move_clock(24h * 31)
-    (owner, month) = (signed_in("owner"), march(1).year_month())
+    (owner, month) = (signed_in("owner"), month_of("2027-03"))
     owner.send(Server.people.invite("Bo", "bo@example.com", :artist))
     owner.send(Server.people.invite("Cy", "cy@example.com", :artist))
     (bo_id, reading) = (id_of(owner, "bo"), Server.payroll.for_month(month))
@@ -210,7 +210,7 @@ test "however the page moves, an adjustment is saved where it was entered, or no
       :back_to_a_colleague => for _ in 0..2 { tab.back() }
       :new_month | :others_change => {
         if move is :new_month { move_clock(2h) }
-        _ = hand_in(mio, "101")
+        _ = hand_in(mio, "101", "2027-03-01")
         wait(2s)
       }
     }

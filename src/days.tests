@@ -1,6 +1,6 @@
 import test_tabs { BrowserTab, css }
 import server/scenarios { move_clock, wait }
-import ./helpers { accept, artist, go_back_to_january_8, hand_in, march, send_back, signed_in }
+import ./helpers { accept, artist, go_back_to_january_8, hand_in, on, send_back, signed_in }
 import ./main { play }
 
 with scenarios, test_tabs
@@ -39,7 +39,7 @@ test "a set goes on the day that's shown, and only once if its reply is lost" {
     enter_set(tab, "101", "8000")
     wait(10s)
     enter_set(tab, "102", "8000")
-    expect aoi.send(Server.days.sheet(march(1))).sets.size == 2
+    expect aoi.send(Server.days.sheet(on("2027-03-01"))).sets.size == 2
     tab.click("Next day")
     expect tab.count(css(".entries li")) == 0 and tab.is_disabled("Next day")
   })
@@ -84,7 +84,7 @@ test "a sheet that's left open overnight moves on to the new day" {
     wait(5s)
     enter_set(tab, "101", "８８００")
     expect tab.is_visible("Tuesday, March 2, 2027")
-    expect aoi.send(Server.days.sheet(march(2))).sets.map(set => set.commission) == [3_520]
+    expect aoi.send(Server.days.sheet(on("2027-03-02"))).sets.map(set => set.commission) == [3_520]
   })
 }
 

@@ -31,8 +31,8 @@ test "accepting an older repair doesn't take a finger from a newer one" with sce
     id = hand_in(aoi, "101")
     accept(owner, id)
     move_clock(24h * 4)
-    accept(owner, redo(rin, id, [:left_ring], day: 5))
-    accept(owner, redo(mio, id, [:left_ring, :left_thumb, :right_thumb], day: 3))
+    accept(owner, redo(rin, id, [:left_ring], "2027-03-05"))
+    accept(owner, redo(mio, id, [:left_ring, :left_thumb, :right_thumb], "2027-03-03"))
     expect earned([aoi, mio, rin]) == [2_800, 800, 400]
   })
 }
@@ -52,10 +52,11 @@ test "an artist sees what they gained and lost, and what's still waiting"
     (owner, aoi, mio) = (signed_in("owner"), artist("aoi"), artist("mio"))
     (aois, mios) = (hand_in(aoi, "101", price: 10_000), hand_in(mio, "102", price: 5_000))
     move_clock(48h)
-    _ = redo(mio, aois, [:left_ring, :left_index, :left_thumb, :right_thumb], day: 2)
-    _ = redo(aoi, mios, [:left_ring], day: 3)
+    _ = redo(mio, aois, [:left_ring, :left_index, :left_thumb, :right_thumb], "2027-03-02")
+    _ = redo(aoi, mios, [:left_ring], "2027-03-03")
     accept_all(owner)
-    _ = (hand_in(aoi, "103", price: 7_000), hand_in(mio, "104"), redo(mio, aois, [:right_ring]))
+    _ = (hand_in(aoi, "103", "2027-03-01", price: 7_000), hand_in(mio, "104", "2027-03-01"))
+    _ = redo(mio, aois, [:right_ring], "2027-03-01")
 
     tab = aoi.open_tab("/earnings")
     expect tab.texts(css(".stats dd")) == ["¥2,600", "¥4,000", "+¥200", "−¥1,600"]

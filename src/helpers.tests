@@ -23,18 +23,18 @@ import ./terms { UsualTerms }
 import ./work { Percent, Price, Reason, TicketNumber }
 
 // ## Days
-
-// A scene begins on March 1, 2027, at 18:00 in Tokyo.
-pub fn march(day: Int) -> time.Date { time.Date.of(2027, 3, day) else panic("no such day") }
-pub fn april(day: Int) -> time.Date { time.Date.of(2027, 4, day) else panic("no such day") }
+// A day is written as "2027-01-08", and a month as "2027-01". A step that isn't given one takes the
+// scene's own. Stet begins each scene on March 1, 2027, at 18:00 in Tokyo.
 
 pub fn on(day: Str) -> time.Date { time.Date.parse(day) else panic("no such day") }
 
 pub fn month_of(month: Str) -> time.YearMonth { on("{month}-01").year_month() }
 
+fn today() -> time.Date { time.date(Moment.epoch() + Duration.from_ms(checkpoint().at) + 9h) }
+
 // For a scene that has just begun.
 pub fn go_back_to_january_8() {
-  move_clock(24h * time.days_between(march(1), on("2027-01-08")))
+  move_clock(24h * time.days_between(on("2027-03-01"), on("2027-01-08")))
 }
 
 // ## People
@@ -82,30 +82,24 @@ pub fn sign_in_by_form(tab: BrowserTab, name: Str, password: Str) {
 
 // ## Handing in
 
-pub fn set_details(ticket: TicketNumber, price: Price = 10_000, day: Int = 1) -> SetDetails {
-  SetDetails { ticket, customer: "Sato Yui", design: "French", price, done_on: march(day) }
+pub fn set_details(ticket: TicketNumber, day: Str? = none, price: Price = 10_000) -> SetDetails {
+  SetDetails {
+    ticket,
+    customer: "Sato Yui",
+    design: "French",
+    price,
+    done_on: on(day else "{today()}"),
+  }
 }
 
 // Returns the set's id.
 pub fn hand_in(
   artist: TestClient,
   ticket: TicketNumber,
+  day: Str? = none,
   price: Price = 10_000,
-  day: Int = 1,
 ) -> Text {
-  artist.send(Server.sets.hand_in(set_details(ticket, price, day)))
-}
-
-pub fn dated_set(ticket: TicketNumber, day: Str, price: Price = 10_000) -> SetDetails {
-  SetDetails { ..set_details(ticket, price), done_on: on(day) }
-}
-
-pub fn hand_in_on(artist: TestClient, ticket: TicketNumber, day: Str) -> Text {
-  artist.send(Server.sets.hand_in(dated_set(ticket, day)))
-}
-
-pub fn set_on(artist: TestClient, day: Str) -> SetEntry {
-  artist.send(Server.days.sheet(on(day))).sets[0]
+  artist.send(Server.sets.hand_in(set_details(ticket, day, price)))
 }
 
 // Corrects the artist's set that's on this day now.
@@ -114,18 +108,10 @@ pub fn correct(artist: TestClient, day: Str, details: SetDetails) {
   _ = artist.send(Server.sets.correct(entry.id, Edit.of(entry.details, details)))
 }
 
-pub fn redo_on(artist: TestClient, set_id: Str, fingers: List<Finger>, day: Str) -> Text {
-  details = RepairDetails { fingers, done_on: on(day), note: "" }
-  artist.send(Server.repairs.hand_in(set_id, details))
-}
-
 // Returns the repair's id.
-pub fn redo(artist: TestClient, set_id: Str, fingers: List<Finger>, day: Int = 1) -> Text {
-  artist.send(Server.repairs.hand_in(set_id, RepairDetails {
-    fingers,
-    done_on: march(day),
-    note: "",
-  }))
+pub fn redo(artist: TestClient, set_id: Str, fingers: List<Finger>, day: Str? = none) -> Text {
+  details = RepairDetails { fingers, done_on: on(day else "{today()}"), note: "" }
+  artist.send(Server.repairs.hand_in(set_id, details))
 }
 
 // ## What an owner does
@@ -178,9 +164,14 @@ pub fn set_usual_rate(owner: TestClient, rate: Percent) {
 
 // ## Reading back
 
+pub fn set_on(artist: TestClient, day: Str) -> SetEntry {
+  artist.send(Server.days.sheet(on(day))).sets[0]
+}
+
 // Each one's total for the month.
-pub fn earned(artists: [TestClient], month: Str = "2027-03") -> List<Int> {
-  artists.map(it => it.send(Server.earnings.statement(none, month_of(month))).totals.total)
+pub fn earned(artists: [TestClient], month: Str? = none) -> List<Int> {
+  reading = Server.earnings.statement(none, month_of(month else "{today().year_month()}"))
+  artists.map(it => it.send(reading).totals.total)
 }
 
 // In order of day. They're the reader's own, unless an artist's id is given.

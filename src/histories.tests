@@ -11,7 +11,7 @@ import ./adjustments
 import ./days
 import ./entries { RepairDetails, RepairEntry, SetDetails, SetEntry }
 import ./figures { Twins }
-import ./helpers { april, id_of, invited, one_of, set_details, signed_in }
+import ./helpers { id_of, invited, on, one_of, set_details, signed_in }
 import ./main { play }
 import ./payroll
 import ./people
@@ -83,7 +83,7 @@ fn play_history(seed: u32, length: Int) -> (Salon, Set<(Step, Bool)>) {
   move_clock(24h * 30 + 7h)
   var rng = random.new(seed), outcomes = Set<(Step, Bool)>()
   var twins = Twins {
-    model: Salon { today: april(1) },
+    model: Salon { today: on("2027-04-01") },
     users: sign_in_all(),
     user_ids: names.map(name => id_of(signed_in("owner"), name.lower_ascii())),
   }
@@ -347,7 +347,7 @@ fn shown_repair(twins: Twins, user: TestClient, entry: Entry) -> RepairEntry {
 
 fn typed_set(set: PlainSet, done_on: Date) -> SetDetails {
   ticket = TicketNumber.of("{set.ticket}") else panic("the numbers are short")
-  SetDetails { ..set_details(ticket, set.price), done_on }
+  set_details(ticket, "{done_on}", set.price)
 }
 
 fn typed_repair(repair: PlainRepair, done_on: Date) -> RepairDetails {

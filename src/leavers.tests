@@ -6,8 +6,8 @@ import server/scenarios { TestClient, wait }
 import ./days
 import ./entries { RepairEntry }
 import ./helpers {
-  accept, artist, dated_set, go_back_to_january_8, hand_in_on, invited, month_of, on, redo_on,
-  send_back, set_on, set_usual_rate, signed_in,
+  accept, artist, go_back_to_january_8, hand_in, invited, month_of, on, redo, send_back,
+  set_details, set_on, set_usual_rate, signed_in,
 }
 import ./main { play }
 import ./payroll
@@ -32,9 +32,9 @@ test "a leaver's returned set is accepted at its own rate, and then a colleague'
   play(() => {
     go_back_to_january_8()
     (owner, (rin, rin_id), mio) = (signed_in("owner"), invited("rin"), artist("mio"))
-    set_id = hand_in_on(rin, "5", "2027-01-05")
+    set_id = hand_in(rin, "5", "2027-01-05")
     send_back(owner, set_id)
-    repair_id = redo_on(mio, set_id, [:left_ring, :left_thumb, :right_ring], "2027-01-07")
+    repair_id = redo(mio, set_id, [:left_ring, :left_thumb, :right_ring], "2027-01-07")
     seen = Seen.of(set_on(rin, "2027-01-05"))
     owner.send(Server.people.set_disabled(rin_id, true))
     set_usual_rate(owner, 50)
@@ -52,10 +52,10 @@ test "only an owner withdraws a leaver's returned entries, which frees their tic
     go_back_to_january_8()
     (owner, (rin, rin_id), aoi, mio) =
       (signed_in("owner"), invited("rin"), artist("aoi"), artist("mio"))
-    accept(owner, hand_in_on(rin, "1", "2027-01-04"))
-    send_back(owner, hand_in_on(rin, "6", "2027-01-08"))
-    aois_id = hand_in_on(aoi, "7", "2027-01-08")
-    send_back(owner, redo_on(rin, aois_id, [:left_ring], "2027-01-08"))
+    accept(owner, hand_in(rin, "1", "2027-01-04"))
+    send_back(owner, hand_in(rin, "6", "2027-01-08"))
+    aois_id = hand_in(aoi, "7", "2027-01-08")
+    send_back(owner, redo(rin, aois_id, [:left_ring], "2027-01-08"))
     (set, repair) = (Seen.of(set_on(rin, "2027-01-08")), repair_of(owner, aois_id))
     owner.send(Server.people.set_disabled(rin_id, true))
 
@@ -67,7 +67,7 @@ test "only an owner withdraws a leaver's returned entries, which frees their tic
 
     for call in withdrawals { owner.send(call) }
     expect january_pay(owner) == [("rin", 4_000)]
-    renumbering = Edit.of(dated_set("7", "2027-01-08"), dated_set("6", "2027-01-08"))
+    renumbering = Edit.of(set_details("7", "2027-01-08"), set_details("6", "2027-01-08"))
     expect aoi.send(Server.sets.correct(aois_id, renumbering)).ticket == "6"
   })
 }
@@ -77,7 +77,7 @@ test "once their account is enabled again, a returned set is its artist's alone"
     go_back_to_january_8()
     (owner, (rin, rin_id), (other_owner, _)) =
       (signed_in("owner"), invited("rin"), invited("ann", :owner))
-    id = hand_in_on(rin, "5", "2027-01-08")
+    id = hand_in(rin, "5", "2027-01-08")
     send_back(owner, id)
     seen = Seen.of(set_on(rin, "2027-01-08"))
     owner.send(Server.people.set_disabled(rin_id, true))
@@ -86,7 +86,7 @@ test "once their account is enabled again, a returned set is its artist's alone"
     expect owner.send(Server.review.accept_set(seen)) fails e
       and e.message.contains("with its artist")
     expect owner.send(Server.sets.withdraw(seen)) fails e and e.kind is :forbidden
-    change = Edit.of(seen.value.details, dated_set("5", "2027-01-08", 9_000))
+    change = Edit.of(seen.value.details, set_details("5", "2027-01-08", price: 9_000))
     expect signed_in("rin").send(Server.sets.correct(id, change)).price == 9_000
   })
 }
@@ -94,8 +94,8 @@ test "once their account is enabled again, a returned set is its artist's alone"
 test "an owner still can't edit a leaver's entry, return it again, or withdraw one that's waiting" {
   play(() => {
     (owner, (rin, rin_id)) = (signed_in("owner"), invited("rin"))
-    id = hand_in_on(rin, "5", "2027-03-01")
-    repair_id = redo_on(rin, id, [:left_ring], "2027-03-01")
+    id = hand_in(rin, "5", "2027-03-01")
+    repair_id = redo(rin, id, [:left_ring], "2027-03-01")
     is_returned = each(true, false)
     if is_returned {
       send_back(owner, id)
@@ -129,7 +129,7 @@ test "an owner still can't edit a leaver's entry, return it again, or withdraw o
 test "a leaver's set that's accepted, withdrawn and given back at once goes just one way" {
   play(() => {
     (owner, (rin, rin_id)) = (signed_in("owner"), invited("rin"))
-    send_back(owner, hand_in_on(rin, "5", "2027-01-05"))
+    send_back(owner, hand_in(rin, "5", "2027-01-05"))
     seen = Seen.of(set_on(rin, "2027-01-05"))
     owner.send(Server.people.set_disabled(rin_id, true))
     requests = [
@@ -157,14 +157,14 @@ test "Review lists a leaver's returned entries apart from what's waiting" with t
   play(() => {
     go_back_to_january_8()
     (owner, (rin, rin_id), mio) = (signed_in("owner"), invited("rin"), artist("mio"))
-    set_id = hand_in_on(rin, "5", "2027-01-05")
+    set_id = hand_in(rin, "5", "2027-01-05")
     send_back(owner, set_id, "Not in the till.")
-    send_back(owner, hand_in_on(rin, "6", "2027-01-04"), "A repeat.")
-    send_back(owner, hand_in_on(mio, "9", "2027-01-05"), "Mio is still here.")
-    mios_id = hand_in_on(mio, "7", "2027-01-05")
-    send_back(owner, redo_on(rin, mios_id, [:left_ring], "2027-01-06"), "Which hand?")
-    _ = hand_in_on(rin, "8", "2027-01-05")
-    _ = redo_on(mio, set_id, [:left_ring, :left_thumb, :right_ring], "2027-01-07")
+    send_back(owner, hand_in(rin, "6", "2027-01-04"), "A repeat.")
+    send_back(owner, hand_in(mio, "9", "2027-01-05"), "Mio is still here.")
+    mios_id = hand_in(mio, "7", "2027-01-05")
+    send_back(owner, redo(rin, mios_id, [:left_ring], "2027-01-06"), "Which hand?")
+    _ = hand_in(rin, "8", "2027-01-05")
+    _ = redo(mio, set_id, [:left_ring, :left_thumb, :right_ring], "2027-01-07")
     tab = owner.open_tab("/review")
     expect tab.texts(css("section h2")) == ["Sets from Jan 5", "Repairs"]
 
@@ -216,7 +216,7 @@ test "Review stops listing an entry once its artist's account is enabled" with t
     go_back_to_january_8()
     (owner, (rin, rin_id), (other_owner, _)) =
       (signed_in("owner"), invited("rin"), invited("ann", :owner))
-    send_back(owner, hand_in_on(rin, "5", "2027-01-08"))
+    send_back(owner, hand_in(rin, "5", "2027-01-08"))
     owner.send(Server.people.set_disabled(rin_id, true))
     tab = owner.open_tab("/review")
     tab.click("Withdraw set 5")

@@ -2,11 +2,10 @@ import test_tabs { css }
 import server/scenarios { TestClient, move_clock }
 import ./adjustments
 import ./helpers {
-  accept, accept_all, artist, close_month, dated_set, earned, go_back_to_january_8, hand_in,
-  hand_in_on, invited, march, month_of, on, redo, redo_on, signed_in,
+  accept, accept_all, artist, close_month, earned, go_back_to_january_8, hand_in, invited, month_of,
+  on, redo, signed_in,
 }
 import ./main { play }
-import ./sets
 
 test "the owner reads the payroll, closes it, and opens an artist's statement"
     with scenarios, test_tabs {
@@ -46,7 +45,7 @@ test "work that's accepted after its month was closed counts in the next" with s
     close_month(owner, "2027-03")
     expect owner.send(Server.payroll.for_month(none)).waiting_count == 2
     accept_all(owner)
-    expect earned([signed_in("aoi"), signed_in("mio")]) == [4_000, 0]
+    expect earned([signed_in("aoi"), signed_in("mio")], "2027-03") == [4_000, 0]
     expect owner.send(Server.payroll.for_month(none)).rows.map(row => row.totals.total)
       == [1_600, 400]
     expect signed_in("mio").send(Server.earnings.statement(none, none)).lines[0].description
@@ -59,7 +58,7 @@ test "a month is only closed by an owner, once, when it has ended, and as they s
   play(() => {
     _ = hand_in(artist("aoi"), "101")
     move_clock(24h * 30)
-    (owner, reading) = (signed_in("owner"), Server.payroll.for_month(march(1).year_month()))
+    (owner, reading) = (signed_in("owner"), Server.payroll.for_month(month_of("2027-03")))
     expect owner.send(Server.payroll.close(Seen.of(owner.send(reading)))) fails e
       and e.message.contains("until it has ended")
 
@@ -86,8 +85,8 @@ test "a month isn't closed while an earlier open one has a row, even of ¥0"
     (owner, (aoi, aoi_id), mio) = (signed_in("owner"), invited("aoi"), artist("mio"))
     owner.send(Server.adjustments.add(aoi_id, month_of("2026-10"), 500, "Thanks"))
     owner.send(Server.adjustments.add(aoi_id, month_of("2026-10"), -500, "A mistake"))
-    waiting_id = hand_in_on(aoi, "1", "2026-11-15")
-    accept(owner, hand_in_on(mio, "2", "2026-12-15"))
+    waiting_id = hand_in(aoi, "1", "2026-11-15")
+    accept(owner, hand_in(mio, "2", "2026-12-15"))
 
     expect close_month(owner, "2026-12") fails e and e.message.contains("October 2026")
     expect are_closed(owner, ["2026-09", "2026-10", "2026-11", "2026-12"]) == [false; 4]
@@ -117,13 +116,13 @@ test "a month isn't closed while an earlier open one has a row, even of ¥0"
 test "a set that earns ¥0 has a row, and a repair that moves no money has none" with scenarios {
   play(() => {
     (owner, aoi) = (signed_in("owner"), artist("aoi"))
-    set_id = hand_in_on(aoi, "1", "2026-12-31")
-    _ = redo_on(aoi, set_id, [:left_ring], "2027-01-01")
+    set_id = hand_in(aoi, "1", "2026-12-31")
+    _ = redo(aoi, set_id, [:left_ring], "2027-01-01")
     accept_all(owner)
     close_month(owner, "2026-12")
     expect owner.send(Server.payroll.for_month(none)).to_close_first is none
 
-    accept(owner, aoi.send(Server.sets.hand_in(dated_set("2", "2027-01-31", price: 1))))
+    accept(owner, hand_in(aoi, "2", "2027-01-31", price: 1))
     expect close_month(owner, "2027-02") fails e and e.message.contains("January 2027")
   })
 }

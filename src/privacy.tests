@@ -8,7 +8,7 @@ import ./days
 import ./earnings
 import ./entries { Move, SetEntry }
 import ./helpers {
-  accept, accept_all, artist, asked, hand_in, invited, march, redo, set_details, signed_in,
+  accept, accept_all, artist, asked, hand_in, invited, month_of, redo, set_details, signed_in,
   take_back,
 }
 import ./main { play }
@@ -70,7 +70,7 @@ test "a colleague can't tell that an artist's pay was adjusted" {
   set_time_limit(5m)
   two_worlds.run(play, worlds => {
     (owner, (aoi, aoi_id), (mio, mio_id)) = (signed_in("owner"), invited("aoi"), invited("mio"))
-    month = march(1).year_month()
+    month = month_of("2027-03")
     _ = redo(mio, hand_in(aoi, "101"), [:left_ring])
     accept_all(owner)
     owner.send(Server.adjustments.add(mio_id, month, 300, "Thanks"))

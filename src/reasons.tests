@@ -7,8 +7,8 @@ import server/scenarios { TestClient, kill, start }
 import ./days
 import ./earnings { StatementLine }
 import ./helpers {
-  accept, accept_all, close_month, correct, dated_set, hand_in_on, id_of, lines, month_of,
-  new_salon, on, redo_on, send_back, set_on, signed_in, take_back,
+  accept, accept_all, close_month, correct, hand_in, id_of, lines, month_of, new_salon, on, redo,
+  send_back, set_details, set_on, signed_in, take_back,
 }
 import ./main { play }
 import ./repairs
@@ -40,7 +40,7 @@ fn work_and_amounts(tab: BrowserTab) -> List<Text> {
 test "case 1: a line keeps its reason once the set is corrected and accepted" with test_tabs {
   play(() => {
     (owner, aoi, _) = new_salon()
-    id = aoi.send(Server.sets.hand_in(dated_set("1", "2027-01-05", 88_000)))
+    id = hand_in(aoi, "1", "2027-01-05", price: 88_000)
     accept(owner, id)
     take_back(owner, id, "The price was ¥8,800")
     taken_back: List<Text> = [
@@ -49,7 +49,7 @@ test "case 1: a line keeps its reason once the set is corrected and accepted" wi
     ]
     expect reasons_for(aoi, "aoi") == taken_back and reasons_for(owner, "aoi") == taken_back
 
-    correct(aoi, "2027-01-05", dated_set("1", "2027-01-05", 8_800))
+    correct(aoi, "2027-01-05", set_details("1", "2027-01-05", price: 8_800))
     accept(owner, id)
     for tab in [aoi.open_tab("/earnings"), owner.open_tab("/payroll/{id_of(owner, "aoi")}")] {
       expect work_and_amounts(tab) == [
@@ -65,13 +65,13 @@ test "case 1: a line keeps its reason once the set is corrected and accepted" wi
 test "case 2: each taking back has its own reason, and a return's is on no line" {
   play(() => {
     (owner, aoi, _) = new_salon()
-    id = hand_in_on(aoi, "1", "2027-01-05")
+    id = hand_in(aoi, "1", "2027-01-05")
     accept(owner, id)
     take_back(owner, id, "Wrong day")
-    correct(aoi, "2027-01-05", dated_set("1", "2027-01-04"))
+    correct(aoi, "2027-01-05", set_details("1", "2027-01-04"))
     send_back(owner, id, "Check the design")
     expect reasons_for(aoi, "aoi") == ["2027-01-05 | 4000 | -", "2027-01-05 | -4000 | Wrong day"]
-    correct(aoi, "2027-01-04", dated_set("1", "2027-01-04"))
+    correct(aoi, "2027-01-04", set_details("1", "2027-01-04"))
     accept(owner, id)
     take_back(owner, id, "Entered twice")
     aoi.send(Server.sets.withdraw(Seen.of(set_on(aoi, "2027-01-04"))))
@@ -92,7 +92,7 @@ test "case 2: each taking back has its own reason, and a return's is on no line"
 test "case 3: a withdrawn repair's reason is on the first open day, for its artist alone" {
   play(() => {
     (owner, aoi, mio) = new_salon()
-    id = redo_on(mio, hand_in_on(aoi, "1", "2026-12-10"), [:left_ring], "2026-12-12")
+    id = redo(mio, hand_in(aoi, "1", "2026-12-10"), [:left_ring], "2026-12-12")
     accept_all(owner)
     close_month(owner, "2026-12")
     december = Server.earnings.statement(none, month_of("2026-12"))
@@ -116,8 +116,8 @@ test "case 4: what's taken back with a set has the set's reason, unless a repair
     with test_tabs {
   play(() => {
     (owner, aoi, mio) = new_salon()
-    set_id = hand_in_on(aoi, "1", "2027-01-02")
-    repair_id = redo_on(mio, set_id, [:left_ring, :left_thumb], "2027-01-03")
+    set_id = hand_in(aoi, "1", "2027-01-02")
+    repair_id = redo(mio, set_id, [:left_ring, :left_thumb], "2027-01-03")
     accept_all(owner)
     take_back(owner, repair_id, "Wrong hand")
     take_back(owner, set_id, "Wrong price")
@@ -174,7 +174,7 @@ test "case 6: the longest reason is shown whole, as it was typed, beside its amo
     with test_tabs {
   play(() => {
     (owner, aoi, _) = new_salon()
-    id = hand_in_on(aoi, "1", "2027-01-05")
+    id = hand_in(aoi, "1", "2027-01-05")
     accept(owner, id)
     reason = Reason.of("<b>{"W".repeat(197)}") else panic("it has 200 characters")
     take_back(owner, id, reason)

@@ -1,7 +1,7 @@
 import test_tabs { css }
 import server/scenarios { move_clock, stored_rows }
 import ./entries { Move }
-import ./helpers { accept, accept_all, artist, hand_in, march, redo, send_back, signed_in }
+import ./helpers { accept, accept_all, artist, hand_in, on, redo, send_back, signed_in }
 import ./main { play }
 import ./review
 import ./tickets
@@ -32,10 +32,10 @@ test "a repair on the guarantee's last day counts, and doesn't extend it" with s
     (owner, mio) = (signed_in("owner"), artist("mio"))
     set_id = hand_in(artist("aoi"), "101")
     move_clock(24h * 8)
-    _ = redo(mio, set_id, [:left_ring], day: 8)
+    _ = redo(mio, set_id, [:left_ring], "2027-03-08")
     accept_all(owner)
     expect stored_rows("ledger").size == 2
-    expect redo(mio, set_id, [:left_ring], day: 9) fails e
+    expect redo(mio, set_id, [:left_ring], "2027-03-09") fails e
       and e.message == "The guarantee on ticket 101 ended on March 8."
   })
 }
@@ -44,12 +44,13 @@ test "a repair needs a ticket, a finger and a possible day" with scenarios {
   play(() => {
     mio = artist("mio")
     move_clock(24h)
-    set_id = hand_in(mio, "101", day: 2)
-    expect redo(mio, "unknown", [:left_ring]) fails e and e.kind is :not_found
-    expect redo(mio, set_id, [], day: 2) fails e and e.message == "Tick the fingers that you redid."
-    expect redo(mio, set_id, [:left_ring], day: 3) fails e
+    set_id = hand_in(mio, "101", "2027-03-02")
+    expect redo(mio, "unknown", [:left_ring], "2027-03-01") fails e and e.kind is :not_found
+    expect redo(mio, set_id, [], "2027-03-02") fails e
+      and e.message == "Tick the fingers that you redid."
+    expect redo(mio, set_id, [:left_ring], "2027-03-03") fails e
       and e.message == "That day hasn't come yet."
-    expect redo(mio, set_id, [:left_ring], day: 1) fails e
+    expect redo(mio, set_id, [:left_ring], "2027-03-01") fails e
       and e.message == "A repair can't come before its set, which was done on March 2."
   })
 }
@@ -61,7 +62,7 @@ test "a repair can only be changed by its artist, within the guarantee, until it
     id = redo(mio, hand_in(aoi, "101"), [:left_ring])
     entry = copy owner.send(Server.review.queue()).repairs[0]
     move_clock(24h * 8)
-    later = RepairDetails { ..entry.details, done_on: march(9) }
+    later = RepairDetails { ..entry.details, done_on: on("2027-03-09") }
     correcting = Server.repairs.correct(id, Edit.of(entry.details, later))
     withdrawing = Server.repairs.withdraw(Seen.of(entry))
     expect aoi.send(correcting) fails e and e.kind is :forbidden

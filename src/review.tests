@@ -2,8 +2,8 @@ import calls { Edit }
 import test_tabs { css }
 import server/scenarios { move_clock, stored_rows, wait }
 import ./helpers {
-  accept, artist, correct, dated_set, earned, go_back_to_january_8, hand_in, hand_in_on, id_of,
-  invited, new_salon, redo, redo_on, send_back, set_details, set_usual_rate, signed_in, take_back,
+  accept, artist, correct, earned, go_back_to_january_8, hand_in, id_of, invited, new_salon, redo,
+  send_back, set_details, set_usual_rate, signed_in, take_back,
 }
 import ./main { play }
 import ./people
@@ -30,7 +30,7 @@ test "an owner's own set is paid at the rate that it was handed in with" with sc
   play(() => {
     go_back_to_january_8()
     owner = signed_in("owner")
-    id = hand_in_on(owner, "1", "2027-01-08")
+    id = hand_in(owner, "1", "2027-01-08")
     set_usual_rate(owner, 100)
     accept(owner, id)
     expect earned([owner], "2027-01") == [4_000]
@@ -53,10 +53,13 @@ test "a repair isn't accepted if a correction has put it outside the guarantee" 
   play(() => {
     (owner, aoi) = (signed_in("owner"), artist("aoi"))
     move_clock(24h * 8)
-    set_id = hand_in(aoi, "101", day: 5)
-    repair_id = redo(aoi, set_id, [:left_ring], day: 9)
+    set_id = hand_in(aoi, "101", "2027-03-05")
+    repair_id = redo(aoi, set_id, [:left_ring], "2027-03-09")
     _ = aoi.send(
-      Server.sets.correct(set_id, Edit.of(set_details("101", day: 5), set_details("101")))
+      Server.sets.correct(
+        set_id,
+        Edit.of(set_details("101", "2027-03-05"), set_details("101", "2027-03-01")),
+      )
     )
     accept(owner, set_id)
     expect accept(owner, repair_id) fails e and e.message.contains("ended on March 8")
@@ -71,7 +74,7 @@ test "the owner returns one set, accepts the rest, and then a repair" with scena
     set_id = hand_in(aoi, "101")
     _ = (hand_in(aoi, "102", price: 7_000), hand_in(mio, "103", price: 5_500))
     move_clock(48h)
-    _ = redo(mio, set_id, [:left_ring, :left_thumb], day: 2)
+    _ = redo(mio, set_id, [:left_ring, :left_thumb], "2027-03-02")
     tab = signed_in("owner").open_tab("/review")
     expect tab.texts(css("nav .count")) == ["4"]
     expect tab.is_visible("¥22,500 in sales, ¥9,000 in commission")
@@ -93,8 +96,8 @@ test "the owner returns one set, accepts the rest, and then a repair" with scena
 test "case 7: a repair only has Accept while its set is accepted" with scenarios, test_tabs {
   play(() => {
     (owner, aoi, mio) = new_salon()
-    set_id = hand_in_on(aoi, "1", "2027-01-05")
-    _ = redo_on(mio, set_id, [:left_ring], "2027-01-06")
+    set_id = hand_in(aoi, "1", "2027-01-05")
+    _ = redo(mio, set_id, [:left_ring], "2027-01-06")
     tab = owner.open_tab("/review")
     controls = css("section:last-of-type .controls > *")
     expect tab.texts(controls) == ["Return", "Its set has to be accepted first."]
@@ -117,13 +120,13 @@ test "a set and its repair both say when a correction has shut the repair out"
     with scenarios, test_tabs {
   play(() => {
     (owner, aoi, mio) = new_salon()
-    _ = redo_on(mio, hand_in_on(aoi, "1", "2027-01-02"), [:left_ring], "2027-01-03")
+    _ = redo(mio, hand_in(aoi, "1", "2027-01-02"), [:left_ring], "2027-01-03")
     tab = owner.open_tab("/review")
     var day = "2027-01-02"
     for (corrected, is_outside) in [
       ("2027-01-04", true), ("2026-12-27", false), ("2026-12-26", true),
     ] {
-      correct(aoi, day, dated_set("1", corrected))
+      correct(aoi, day, set_details("1", corrected))
       day = corrected
       wait(2s)
       if is_outside {
@@ -154,15 +157,15 @@ test "a set names just its own repairs that are shut out, and Accept all still t
   play(() => {
     (owner, aoi, mio) = new_salon()
     (rin, rin_id) = invited("rin")
-    id = hand_in_on(aoi, "1", "2027-01-02")
-    _ = redo_on(mio, id, [:left_ring], "2027-01-02")
-    _ = redo_on(rin, id, [:left_thumb], "2027-01-03")
-    _ = redo_on(mio, id, [:right_thumb], "2027-01-04")
-    send_back(owner, redo_on(mio, id, [:right_ring], "2027-01-03"))
-    send_back(owner, redo_on(rin, id, [:right_little], "2027-01-02"))
+    id = hand_in(aoi, "1", "2027-01-02")
+    _ = redo(mio, id, [:left_ring], "2027-01-02")
+    _ = redo(rin, id, [:left_thumb], "2027-01-03")
+    _ = redo(mio, id, [:right_thumb], "2027-01-04")
+    send_back(owner, redo(mio, id, [:right_ring], "2027-01-03"))
+    send_back(owner, redo(rin, id, [:right_little], "2027-01-02"))
     owner.send(Server.people.set_disabled(rin_id, true))
-    correct(aoi, "2027-01-02", dated_set("1", "2027-01-04"))
-    _ = hand_in_on(aoi, "2", "2027-01-04")
+    correct(aoi, "2027-01-02", set_details("1", "2027-01-04"))
+    _ = hand_in(aoi, "2", "2027-01-04")
 
     // Mio's returned repair is with her, but Rin has left, so hers is for the owner to decide.
     tab = owner.open_tab("/review")
@@ -192,9 +195,9 @@ test "a set names just its own repairs that are shut out, and Accept all still t
 test "a leaver's returned set names a repair that it shuts out" with scenarios, test_tabs {
   play(() => {
     (owner, aoi, mio) = new_salon()
-    id = hand_in_on(aoi, "1", "2027-01-02")
-    _ = redo_on(mio, id, [:left_ring], "2027-01-03")
-    correct(aoi, "2027-01-02", dated_set("1", "2027-01-04"))
+    id = hand_in(aoi, "1", "2027-01-02")
+    _ = redo(mio, id, [:left_ring], "2027-01-03")
+    correct(aoi, "2027-01-02", set_details("1", "2027-01-04"))
     send_back(owner, id)
     owner.send(Server.people.set_disabled(id_of(owner, "aoi"), true))
     expect owner.open_tab("/review").texts(css("section:last-of-type .shut-out"))
@@ -224,7 +227,7 @@ test "sets are listed under their own day, oldest first" with scenarios, test_ta
   play(() => {
     aoi = artist("aoi")
     move_clock(24h)
-    _ = (hand_in(aoi, "102", price: 5_000, day: 2), hand_in(aoi, "101"))
+    _ = (hand_in(aoi, "102", "2027-03-02", price: 5_000), hand_in(aoi, "101", "2027-03-01"))
     tab = signed_in("owner").open_tab("/review")
     expect tab.texts(css("section h2")) == ["Sets from Mar 1", "Sets from Mar 2"]
     expect tab.texts(css(".ticket")) == ["101", "102"]
@@ -235,7 +238,7 @@ test "a heading gives the year of a day that isn't in this year" with scenarios,
   play(() => {
     go_back_to_january_8()
     aoi = artist("aoi")
-    _ = (hand_in_on(aoi, "1", "2027-01-01"), hand_in_on(aoi, "2", "2026-12-31"))
+    _ = (hand_in(aoi, "1", "2027-01-01"), hand_in(aoi, "2", "2026-12-31"))
     tab = signed_in("owner").open_tab("/review")
     expect tab.texts(css("section h2")) == ["Sets from Dec 31, 2026", "Sets from Jan 1"]
 

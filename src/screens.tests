@@ -6,15 +6,14 @@ import ../share/fingers { Finger }
 import ./adjustments
 import ./entries { RepairDetails }
 import ./helpers {
-  accept, accept_all, artist, close_month, correct, dated_set, hand_in, hand_in_on, id_of, invited,
-  march, new_salon, redo, send_back, signed_in, take_back,
+  accept, accept_all, artist, close_month, correct, hand_in, id_of, invited, month_of, new_salon,
+  on, redo, send_back, set_details, signed_in, take_back,
 }
 import ./ledger { AdjustmentAmount }
 import ./main { play }
 import ./repairs
 import ./terms { OwnRate }
 import ./review
-import ./sets
 
 with scenarios, test_tabs
 
@@ -28,24 +27,26 @@ fn work_through_march() {
   )
 
   // Aoi's commission is ¥4,012, so its first two fingers are worth ¥402, and the others ¥401.
-  (aois, mios) =
-    (hand_in(aoi, "101", price: 10_030, day: 25), hand_in(mio, "102", price: 6_000, day: 31))
-  _ = redo(mio, aois, [:left_little, :left_ring, :left_middle], day: 29)
-  _ = redo(rin, aois, [:left_little, :right_ring], day: 30)
-  _ = redo(mio, aois, [:left_thumb], day: 31)
-  _ = redo(mio, mios, [:right_thumb], day: 31)
+  (aois, mios) = (
+    hand_in(aoi, "101", "2027-03-25", price: 10_030),
+    hand_in(mio, "102", "2027-03-31", price: 6_000),
+  )
+  _ = redo(mio, aois, [:left_little, :left_ring, :left_middle], "2027-03-29")
+  _ = redo(rin, aois, [:left_little, :right_ring], "2027-03-30")
+  _ = redo(mio, aois, [:left_thumb], "2027-03-31")
+  _ = redo(mio, mios, [:right_thumb], "2027-03-31")
   accept_all(owner)
-  owner.send(Server.adjustments.add(mio_id, march(1).year_month(), 250, "Stayed late"))
-  owner.send(Server.adjustments.add(rin_id, march(1).year_month(), -2_000, "Advance"))
+  owner.send(Server.adjustments.add(mio_id, month_of("2027-03"), 250, "Stayed late"))
+  owner.send(Server.adjustments.add(rin_id, month_of("2027-03"), -2_000, "Advance"))
 
   // None of these counts yet.
-  send_back(owner, hand_in(mio, "103", price: 900, day: 31))
-  _ = hand_in(mio, "104", price: 7_000, day: 31)
-  _ = redo(mio, aois, Finger.all[1..], day: 26)
-  _ = redo(mio, mios, Finger.all, day: 31)
+  send_back(owner, hand_in(mio, "103", "2027-03-31", price: 900))
+  _ = hand_in(mio, "104", "2027-03-31", price: 7_000)
+  _ = redo(mio, aois, Finger.all[1..], "2027-03-26")
+  _ = redo(mio, mios, Finger.all, "2027-03-31")
   _ = aoi.send(Server.repairs.hand_in(mios, RepairDetails {
     fingers: [:left_ring],
-    done_on: march(31),
+    done_on: on("2027-03-31"),
     note: "Lifting",
   }))
 }
@@ -176,13 +177,13 @@ test "the payroll, which can be adjusted until it's closed" {
 test "what one artist owes doesn't come off the total to pay" {
   play(() => {
     (owner, aoi, mio) = new_salon()
-    id = aoi.send(Server.sets.hand_in(dated_set("1", "2026-12-10", 88_000)))
+    id = hand_in(aoi, "1", "2026-12-10", price: 88_000)
     accept(owner, id)
     close_month(owner, "2026-12")
     take_back(owner, id)
-    correct(aoi, "2026-12-10", dated_set("1", "2026-12-10", 8_800))
-    _ = hand_in_on(aoi, "2", "2027-01-05")
-    _ = mio.send(Server.sets.hand_in(dated_set("3", "2027-01-05", 100_000)))
+    correct(aoi, "2026-12-10", set_details("1", "2026-12-10", price: 8_800))
+    _ = hand_in(aoi, "2", "2027-01-05")
+    _ = hand_in(mio, "3", "2027-01-05", price: 100_000)
     accept_all(owner)
 
     tab = owner.open_tab("/payroll")
@@ -204,7 +205,7 @@ test "the payroll gives what's paid out and what's owed, whoever is above, at or
     // Each of 27 past months has its own mix, and no two groups of artists have the same sum.
     var expected = List<List<Text>>()
     for mix in 0..27 {
-      month = march(1).year_month().plus_months(mix - 27) else panic("it's near 2027")
+      month = month_of("2027-03").plus_months(mix - 27) else panic("it's near 2027")
       var paid_out = 0, owed = 0
       for at, id in ids {
         yen = AdjustmentAmount.of(1_000 << at) else panic("it's small")

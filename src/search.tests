@@ -13,9 +13,9 @@ test "a ticket is found by its number or its customer, however they're typed"
     tab = mio.open_tab("/tickets")
     expect tab.is_visible("No sets have been handed in yet.")
     move_clock(24h * 8)
-    _ = (hand_in(aoi, "112", day: 9), hand_in(aoi, "12"))
+    _ = (hand_in(aoi, "112", "2027-03-09"), hand_in(aoi, "12", "2027-03-01"))
     _ = mio.send(Server.sets.hand_in(SetDetails {
-      ..set_details("B-007", day: 3),
+      ..set_details("B-007", "2027-03-03"),
       customer: "田中　花",
       design: "Sakura",
     }))

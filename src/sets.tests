@@ -1,8 +1,8 @@
 import server/scenarios { kill, move_clock, start }
 import ./days
 import ./helpers {
-  accept, accept_all, artist, dated_set, earned, go_back_to_january_8, hand_in, hand_in_on, redo,
-  redo_on, send_back, set_details, signed_in,
+  accept, accept_all, artist, earned, go_back_to_january_8, hand_in, redo, send_back, set_details,
+  signed_in,
 }
 import ./main { play }
 import ./repairs
@@ -23,11 +23,10 @@ test "a set is handed in once, even if it's sent again after a restart" with sce
 test "a ticket can't be handed in twice, however it's typed" with scenarios {
   play(() => {
     (aoi, mio) = (artist("aoi"), artist("mio"))
-    _ = aoi.send(Server.sets.hand_in(set_details("0101")))
+    _ = hand_in(aoi, "0101")
     spellings: List<TicketNumber> = ["0101", "101", "#１０１ "]
     for typed in spellings {
-      expect mio.send(Server.sets.hand_in(set_details(typed))) fails e
-        and e.message == "Ticket 0101 has already been handed in."
+      expect hand_in(mio, typed) fails e and e.message == "Ticket 0101 has already been handed in."
     }
   })
 }
@@ -57,13 +56,13 @@ test "a dash only tells tickets apart when it's between digits" with scenarios {
     go_back_to_january_8()
     aoi = artist("aoi")
     taken: List<TicketNumber> = ["B-0142", "7-A", "1-42", "C0142", "142"]
-    for number in taken { _ = hand_in_on(aoi, number, "2027-01-08") }
+    for number in taken { _ = hand_in(aoi, number, "2027-01-08") }
 
     repeats: List<(TicketNumber, Text)> = [
       ("B0142", "B-0142"), ("b 142", "B-0142"), ("Ｂー１４２", "B-0142"), ("7A", "7-A"),
     ]
     for (typed, first) in repeats {
-      expect hand_in_on(aoi, typed, "2027-01-08") fails e
+      expect hand_in(aoi, typed, "2027-01-08") fails e
         and e.message == "Ticket {first} has already been handed in."
     }
 
@@ -73,7 +72,7 @@ test "a dash only tells tickets apart when it's between digits" with scenarios {
 
 test "a set can't be handed in before its day" with scenarios {
   play(() => {
-    expect artist("aoi").send(Server.sets.hand_in(set_details("101", day: 2))) fails e
+    expect hand_in(artist("aoi"), "101", "2027-03-02") fails e
       and e.message == "That day hasn't come yet."
   })
 }
@@ -82,15 +81,15 @@ test "a set can be dated 90 days back, and no further" with scenarios {
   play(() => {
     go_back_to_january_8()
     mio = artist("mio")
-    _ = hand_in_on(mio, "1", "2026-10-10")
+    _ = hand_in(mio, "1", "2026-10-10")
     for day in ["2026-10-09", "2026-01-08", "0001-01-01"] {
-      expect hand_in_on(mio, "2", day) fails e
+      expect hand_in(mio, "2", day) fails e
         and e.message == "A set can't be dated before October 10, 2026."
     }
 
     // It's then January 9 in Tokyo, and still the 8th in UTC.
     move_clock(6h)
-    expect hand_in_on(mio, "2", "2026-10-10") fails e and e.message.contains("October 11, 2026")
+    expect hand_in(mio, "2", "2026-10-10") fails e and e.message.contains("October 11, 2026")
   })
 }
 
@@ -98,19 +97,21 @@ test "an old set can keep its day, and is still accepted and repaired" with scen
   play(() => {
     go_back_to_january_8()
     _ = artist("aoi")
-    id = hand_in_on(artist("mio"), "1", "2026-10-10")
+    id = hand_in(artist("mio"), "1", "2026-10-10")
     send_back(signed_in("owner"), id)
     move_clock(24h * 12)
 
     (owner, aoi, mio) = (signed_in("owner"), signed_in("aoi"), signed_in("mio"))
-    saved = dated_set("1", "2026-10-10")
-    expect mio.send(Server.sets.correct(id, Edit.of(saved, dated_set("1", "2026-10-21")))) fails e
+    saved = set_details("1", "2026-10-10")
+    expect mio.send(Server.sets.correct(id, Edit.of(saved, set_details("1", "2026-10-21")))) fails e
       and e.message == "A set can't be dated before October 22, 2026."
-    _ = mio.send(Server.sets.correct(id, Edit.of(saved, dated_set("1", "2026-10-10", 9_000))))
+    _ = mio.send(
+      Server.sets.correct(id, Edit.of(saved, set_details("1", "2026-10-10", price: 9_000)))
+    )
     accept(owner, id)
     expect earned([mio, aoi], "2026-10") == [3_600, 0]
 
-    accept(owner, redo_on(aoi, id, [:left_ring], "2026-10-12"))
+    accept(owner, redo(aoi, id, [:left_ring], "2026-10-12"))
     expect earned([mio, aoi], "2026-10") == [3_240, 360]
   })
 }

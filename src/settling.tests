@@ -4,8 +4,8 @@ import tasks
 import server/scenarios { move_clock }
 import ./days
 import ./helpers {
-  accept, accept_all, artist, asked, earned, hand_in, hand_in_on, march, month_of, redo, send_back,
-  set_details, signed_in, take_back,
+  accept, accept_all, artist, asked, earned, hand_in, month_of, redo, send_back, set_details,
+  signed_in, take_back,
 }
 import ./main { play }
 import ./payroll
@@ -48,19 +48,19 @@ test "earnings match a plain model, whatever order repairs are decided in" (
   play(() => {
     move_clock(24h * 8)
     (owner, team) = (signed_in("owner"), [artist("aoi"), artist("mio"), artist("rin")])
-    set_id = hand_in(team[0], "101", price)
+    set_id = hand_in(team[0], "101", "2027-03-01", price)
     accept(owner, set_id)
 
     var waiting = List<Job>(), accepted = List<Job>()
     for number, step in steps {
       match step {
         :redo(who, 9, finger, _) => {
-          expect redo(team[who], set_id, [finger], day: 9) fails e and e.kind is :invalid
+          expect redo(team[who], set_id, [finger], "2027-03-09") fails e and e.kind is :invalid
         }
         :redo(who, day, finger, more) => {
           fingers = more + [finger]
           waiting.push(Job {
-            id: redo(team[who], set_id, fingers, day),
+            id: redo(team[who], set_id, fingers, "2027-03-0{day}"),
             who,
             day,
             step: number,
@@ -79,7 +79,7 @@ test "earnings match a plain model, whatever order repairs are decided in" (
         :take_back_set => {
           take_back(owner, set_id)
           expect earned(team) == [0, 0, 0]
-          details = set_details("101", price)
+          details = set_details("101", "2027-03-01", price)
           _ = team[0].send(Server.sets.correct(set_id, Edit.of(details, details)))
           accept(owner, set_id)
           waiting.append(replace(edit accepted, []))
@@ -162,7 +162,7 @@ test "a set that's accepted while its month is being closed never changes a clos
   play(() => {
     _ = hand_in(artist("aoi"), "101")
     move_clock(24h * 31)
-    (owner, reading) = (signed_in("owner"), Server.payroll.for_month(march(1).year_month()))
+    (owner, reading) = (signed_in("owner"), Server.payroll.for_month(month_of("2027-03")))
     requests = [
       Server.payroll.close(Seen.of(owner.send(reading))),
       Server.review.accept_set(Seen.of(owner.send(Server.review.queue()).sets[0])),
@@ -179,7 +179,7 @@ test "a set that's accepted while its month is being closed never changes a clos
 
 test "a set that's accepted while a later month is being closed is never closed unseen" {
   play(() => {
-    _ = hand_in_on(artist("aoi"), "101", "2027-01-15")
+    _ = hand_in(artist("aoi"), "101", "2027-01-15")
     (owner, reading) = (signed_in("owner"), Server.payroll.for_month(month_of("2027-02")))
     requests = [
       Server.payroll.close(Seen.of(owner.send(reading))),
@@ -213,7 +213,7 @@ test "a set that's taken back twice while its repair is accepted moves only what
 
 test "a set that's taken back while its month is being closed never changes a closed month" {
   play(() => {
-    set_id = hand_in_on(artist("aoi"), "101", "2027-02-15")
+    set_id = hand_in(artist("aoi"), "101", "2027-02-15")
     (owner, aoi) = (signed_in("owner"), signed_in("aoi"))
     accept(owner, set_id)
     requests = [

@@ -1,7 +1,7 @@
-import ./helpers { march }
+import ./helpers { on }
 
 fn rework(artist_id: Str, day: Int, fingers: List<Finger>) -> Rework {
-  Rework { artist_id, done_on: march(day), fingers }
+  Rework { artist_id, done_on: on("2027-03-0{day}"), fingers }
 }
 
 fn aois_set(reworks: List<Rework>) -> History { History { first_artist_id: "aoi", reworks } }

@@ -1,9 +1,12 @@
 // These tests break each rule on purpose. The mutations never do, so nothing else would notice if a
 // rule were weakened or removed.
 import server/private_rows { Private }
-import ./helpers { april, march, on }
+import ./helpers { on }
 import ./ledger { Cause, Line }
 import ./work { Fee, Reason, Status, TicketNumber }
+
+// The sample's work is all in one month.
+fn march(day: Int) -> time.Date { on("2027-03-01").with_day(day) }
 
 fn aois_set(status: Status) -> NailSet {
   NailSet {
@@ -276,7 +279,7 @@ test "nobody who has earnings or an adjustment is removed" {
 }
 
 test "a month isn't closed in part, or before it has ended" {
-  day = each(march(2), april(1))
+  day = each(march(2), on("2027-04-01"))
   expect broken_by("owner", db => { db.open_from = day }).contains("closed whole")
 }
 
@@ -320,9 +323,9 @@ fn accept_with(edit db: State, id: Str, spoil: fn(edit Posting)) {
 
 test "money counts on the day of its work, unless that month has been closed" {
   (id, done_on) = each(("new", march(1)), ("in time", march(8)))
-  (open_from, right_day) = each((march(1), done_on), (april(1), april(1)))
+  (open_from, right_day) = each((march(1), done_on), (on("2027-04-01"), on("2027-04-01")))
   before = State { ..sample(), open_from }
-  for day in [right_day, right_day.with_day(9), april(30)] {
+  for day in [right_day, right_day.with_day(9), on("2027-04-30")] {
     rule =
       broken_from(before, "owner", db => accept_with(edit db, id, it => { it.counts_on = day }))
     expect if day == right_day { rule == "" } else { rule.contains("counts on the day") }
@@ -332,7 +335,9 @@ test "money counts on the day of its work, unless that month has been closed" {
 test "a posting has the day of its own entry" {
   id = each("new", "in time")
   expect broken_by("owner", db => {
-    accept_with(edit db, id, it => { (it.done_on, it.counts_on) = (april(2), april(2)) })
+    accept_with(edit db, id, it => {
+      (it.done_on, it.counts_on) = (on("2027-04-02"), on("2027-04-02"))
+    })
   }).contains("its own set and day")
 }
 

@@ -1,7 +1,7 @@
 // A long statement is in pages, and keeps its page and its size of page from month to month.
 import test_tabs { BrowserTab, css }
 import server/scenarios { TestClient }
-import ./helpers { accept_all, artist, hand_in_on, id_of, new_salon, signed_in }
+import ./helpers { accept_all, artist, hand_in, id_of, new_salon, signed_in }
 import ./main { play }
 import ./work { TicketNumber }
 
@@ -11,7 +11,7 @@ with scenarios, test_tabs
 fn earn_lines(owner: TestClient, earner: TestClient, month: Str, count: Int) {
   for number in 0..count {
     ticket = TicketNumber.of("{month}-{number}") else panic("it's short")
-    _ = hand_in_on(earner, ticket, "{month}-01")
+    _ = hand_in(earner, ticket, "{month}-01")
   }
 
   accept_all(owner)

@@ -7,8 +7,8 @@ import ./days
 import ./earnings
 import ./entries { RepairDetails, SetDetails }
 import ./helpers {
-  accept, accept_all, artist, asked, close_month, correct, dated_set, earned, hand_in_on, invited,
-  lines, month_of, new_salon, on, redo_on, send_back, set_on, set_usual_rate, take_back,
+  accept, accept_all, artist, asked, close_month, correct, earned, hand_in, invited, lines,
+  month_of, new_salon, on, redo, send_back, set_details, set_on, set_usual_rate, take_back,
 }
 import ./main { play }
 import ./payroll
@@ -48,9 +48,9 @@ fn changes(owner: TestClient, id: Str) -> List<Text> {
 test "case 2: a taken-back repair's fingers go to whoever last worked on them" {
   play(() => {
     ((owner, aoi, mio), rin) = (new_salon(), artist("rin"))
-    set_id = aoi.send(Server.sets.hand_in(dated_set("1", "2027-01-02", 8_809)))
-    mios = redo_on(mio, set_id, [:left_little, :right_thumb], "2027-01-03")
-    rins = redo_on(rin, set_id, [:left_little], "2027-01-04")
+    set_id = hand_in(aoi, "1", "2027-01-02", price: 8_809)
+    mios = redo(mio, set_id, [:left_little, :right_thumb], "2027-01-03")
+    rins = redo(rin, set_id, [:left_little], "2027-01-04")
     accept_all(owner)
     expect earned([aoi, mio, rin], january) == [2_818, 352, 353]
 
@@ -70,7 +70,7 @@ test "case 2: a taken-back repair's fingers go to whoever last worked on them" {
 test "case 4: a repair from a closed month is taken back on the first open day" {
   play(() => {
     (owner, aoi, mio) = new_salon()
-    repair_id = redo_on(mio, hand_in_on(aoi, "1", "2026-12-10"), [:left_ring], "2026-12-12")
+    repair_id = redo(mio, hand_in(aoi, "1", "2026-12-10"), [:left_ring], "2026-12-12")
     accept_all(owner)
     close_month(owner, december)
     take_back(owner, repair_id)
@@ -90,8 +90,8 @@ test "case 4: a repair from a closed month is taken back on the first open day" 
 test "a repair can be corrected, accepted and taken back again and again" {
   play(() => {
     (owner, aoi, mio) = new_salon()
-    set_id = hand_in_on(aoi, "1", "2027-01-02")
-    id = redo_on(mio, set_id, [:left_ring], "2027-01-03")
+    set_id = hand_in(aoi, "1", "2027-01-02")
+    id = redo(mio, set_id, [:left_ring], "2027-01-03")
     accept_all(owner)
     first = Server.take_backs.confirm(Seen.of(asked(owner, id)), "Which hand?")
 
@@ -116,8 +116,8 @@ test "a repair can be corrected, accepted and taken back again and again" {
 test "case 1: a set that was accepted at the wrong price is paid again at its own rate" {
   play(() => {
     (owner, aoi, mio) = new_salon()
-    set_id = aoi.send(Server.sets.hand_in(dated_set("1", "2027-01-05", 88_000)))
-    repair_id = redo_on(mio, set_id, [:left_ring, :left_thumb], "2027-01-07")
+    set_id = hand_in(aoi, "1", "2027-01-05", price: 88_000)
+    repair_id = redo(mio, set_id, [:left_ring, :left_thumb], "2027-01-07")
     handed_in = copy mio.send(Server.tickets.one(set_id)).repairs[0]
     accept_all(owner)
     expect changes(owner, set_id) == ["2027-01 aoi -28160", "2027-01 mio -7040"]
@@ -129,7 +129,7 @@ test "case 1: a set that was accepted at the wrong price is paid again at its ow
     expect accept(owner, repair_id) fails e and e.message.contains("Accept the set")
 
     set_usual_rate(owner, 50)
-    correct(aoi, "2027-01-05", dated_set("1", "2027-01-05", 8_800))
+    correct(aoi, "2027-01-05", set_details("1", "2027-01-05", price: 8_800))
     accept_all(owner)
     expect payroll_rows(owner, january) == ["aoi 1 3520 0 -704 2816", "mio 0 0 704 0 704"]
   })
@@ -138,8 +138,8 @@ test "case 1: a set that was accepted at the wrong price is paid again at its ow
 test "case 3: a set from a closed month is cancelled in the open one, as often as need be" {
   play(() => {
     (owner, aoi, mio) = new_salon()
-    set_id = hand_in_on(aoi, "1", "2026-12-30")
-    _ = redo_on(mio, set_id, [:left_ring, :left_thumb, :right_ring], "2027-01-02")
+    set_id = hand_in(aoi, "1", "2026-12-30")
+    _ = redo(mio, set_id, [:left_ring, :left_thumb, :right_ring], "2027-01-02")
     accept_all(owner)
     close_month(owner, december)
     closed = decembers(owner, aoi)
@@ -156,7 +156,7 @@ test "case 3: a set from a closed month is cancelled in the open one, as often a
     expect cancelled == ["aoi -1 -4000 0 0 -4000", "mio 0 0 0 0 0"]
     expect decembers(owner, aoi) == closed
 
-    correct(aoi, "2026-12-30", dated_set("1", "2026-12-30", 12_000))
+    correct(aoi, "2026-12-30", set_details("1", "2026-12-30", price: 12_000))
     accept_all(owner)
     expect payroll_rows(owner, january) == ["aoi 0 800 0 -1440 -640", "mio 0 0 1440 0 1440"]
     expect decembers(owner, aoi) == closed
@@ -175,7 +175,7 @@ fn decembers(owner: TestClient, user: TestClient) -> (earnings.Statement, Text) 
 test "case 5: lines keep their ticket and customer once the set is corrected or withdrawn" {
   play(() => {
     (owner, aoi, mio) = new_salon()
-    id = hand_in_on(aoi, "5", "2026-12-20")
+    id = hand_in(aoi, "5", "2026-12-20")
     accept(owner, id)
     close_month(owner, december)
     take_back(owner, id)
@@ -183,14 +183,14 @@ test "case 5: lines keep their ticket and customer once the set is corrected or 
       "2026-12-20 | 5 | Sato Yui | Full set | 4000",
       "2027-01-01 | 5 | Sato Yui | Taken back: Full set (done on December 20) | -4000",
     ]
-    expect hand_in_on(mio, "5", "2027-01-08") fails e and e.message.contains("already been handed")
+    expect hand_in(mio, "5", "2027-01-08") fails e and e.message.contains("already been handed")
     expect described(aoi, december) + described(aoi, january) == expected
 
-    correct(aoi, "2026-12-20", SetDetails { ..dated_set("55", "2026-12-20"), customer: "Kato" })
+    correct(aoi, "2026-12-20", SetDetails { ..set_details("55", "2026-12-20"), customer: "Kato" })
     expect described(aoi, december) + described(aoi, january) == expected
     aoi.send(Server.sets.withdraw(Seen.of(set_on(aoi, "2026-12-20"))))
     expect described(aoi, december) + described(aoi, january) == expected
-    accept(owner, hand_in_on(mio, "5", "2027-01-08"))
+    accept(owner, hand_in(mio, "5", "2027-01-08"))
     expect described(aoi, december) + described(aoi, january) == expected
   })
 }
@@ -198,11 +198,11 @@ test "case 5: lines keep their ticket and customer once the set is corrected or 
 test "case 6: a set that's corrected to another day takes its pay and its guarantee with it" {
   play(() => {
     (owner, aoi, mio) = new_salon()
-    set_id = hand_in_on(aoi, "1", "2027-01-02")
-    repair_id = redo_on(mio, set_id, [:left_ring], "2027-01-07")
+    set_id = hand_in(aoi, "1", "2027-01-02")
+    repair_id = redo(mio, set_id, [:left_ring], "2027-01-07")
     accept_all(owner)
     take_back(owner, set_id)
-    correct(aoi, "2027-01-02", dated_set("1", "2026-12-28"))
+    correct(aoi, "2027-01-02", set_details("1", "2026-12-28"))
     accept(owner, set_id)
     expect earned([aoi, mio], december) == [4_000, 0] and earned([aoi, mio], january) == [0, 0]
     expect accept(owner, repair_id) fails e and e.message.contains("ended on January 4")
@@ -212,7 +212,7 @@ test "case 6: a set that's corrected to another day takes its pay and its guaran
 test "case 8: a leaver's set is taken back, and accepted again as it stands" {
   play(() => {
     ((owner, _, _), (rin, rin_id)) = (new_salon(), invited("rin"))
-    id = hand_in_on(rin, "1", "2027-01-05")
+    id = hand_in(rin, "1", "2027-01-05")
     accept(owner, id)
     owner.send(Server.people.set_disabled(rin_id, true))
     confirming = Server.take_backs.confirm(Seen.of(asked(owner, id)), "Not in the till.")
@@ -230,13 +230,13 @@ test "case 8: a leaver's set is taken back, and accepted again as it stands" {
 test "a set keeps its rate and its guarantee however often it's handed in again" {
   play(() => {
     (owner, aoi, _) = new_salon()
-    id = hand_in_on(aoi, "1", "2027-01-05")
+    id = hand_in(aoi, "1", "2027-01-05")
     accept(owner, id)
     take_back(owner, id)
     terms = owner.send(Server.terms.current())
     _ = owner.send(Server.terms.change(Edit.of(terms, UsualTerms { rate: 50, guarantee_days: 1 })))
     for _ in 0..2 {
-      correct(aoi, "2027-01-05", dated_set("1", "2027-01-05"))
+      correct(aoi, "2027-01-05", set_details("1", "2027-01-05"))
       expect set_on(aoi, "2027-01-05").rate == 40
       expect aoi.send(Server.tickets.one(id)).guaranteed_through == on("2027-01-12")
       send_back(owner, id)
@@ -247,9 +247,9 @@ test "a set keeps its rate and its guarantee however often it's handed in again"
 test "taking back a set also cancels what taking back its repairs moved" {
   play(() => {
     ((owner, aoi, mio), rin) = (new_salon(), artist("rin"))
-    set_id = hand_in_on(aoi, "1", "2026-12-30")
-    mios = redo_on(mio, set_id, [:left_little, :right_thumb], "2026-12-31")
-    _ = redo_on(rin, set_id, [:left_little], "2027-01-04")
+    set_id = hand_in(aoi, "1", "2026-12-30")
+    mios = redo(mio, set_id, [:left_little, :right_thumb], "2026-12-31")
+    _ = redo(rin, set_id, [:left_little], "2027-01-04")
     accept_all(owner)
     take_back(owner, mios)
     expect changes(owner, set_id)
@@ -268,12 +268,12 @@ test "taking back a set also cancels what taking back its repairs moved" {
 test "Review says what was accepted before, and what has been corrected since" with test_tabs {
   play(() => {
     (owner, aoi, mio) = new_salon()
-    set_id = aoi.send(Server.sets.hand_in(dated_set("5", "2027-01-05", 88_000)))
-    repair_id = redo_on(mio, set_id, [:left_ring], "2027-01-07")
+    set_id = hand_in(aoi, "5", "2027-01-05", price: 88_000)
+    repair_id = redo(mio, set_id, [:left_ring], "2027-01-07")
     accept_all(owner)
     take_back(owner, set_id)
-    correct(aoi, "2027-01-05", dated_set("5", "2027-01-05", 8_800))
-    _ = hand_in_on(mio, "6", "2027-01-08")
+    correct(aoi, "2027-01-05", set_details("5", "2027-01-05", price: 8_800))
+    _ = hand_in(mio, "6", "2027-01-08")
     tab = owner.open_tab("/review")
     expect tab.texts(css(".corrections .badge")) == ["Accepted before", "Accepted before"]
     expect tab.texts(css(".corrections small"))
@@ -285,9 +285,9 @@ test "Review says what was accepted before, and what has been corrected since" w
     was = copy mio.send(Server.tickets.one(set_id)).repairs[0].details
     now = RepairDetails { fingers: [:right_ring], done_on: on("2027-01-06"), note: "Lifting" }
     _ = mio.send(Server.repairs.correct(repair_id, Edit.of(was, now)))
-    correct(aoi, "2027-01-05", dated_set("5", "2027-01-05", 1))
+    correct(aoi, "2027-01-05", set_details("5", "2027-01-05", price: 1))
     correct(aoi, "2027-01-05", SetDetails {
-      ..dated_set("05", "2026-12-31", 8_000),
+      ..set_details("05", "2026-12-31", price: 8_000),
       customer: "Kato",
       design: "",
     })
@@ -318,9 +318,9 @@ test "case 7: only an owner takes back, with a reason, what they've seen the fig
   set_time_limit(2m)
   play(() => {
     ((owner, aoi, mio), (other_owner, _)) = (new_salon(), invited("ann", :owner))
-    set_id = hand_in_on(aoi, "5", "2027-01-05")
+    set_id = hand_in(aoi, "5", "2027-01-05")
     accept(owner, set_id)
-    repair_id = redo_on(mio, set_id, [:left_ring], "2027-01-07")
+    repair_id = redo(mio, set_id, [:left_ring], "2027-01-07")
     stale = Server.take_backs.confirm(Seen.of(asked(owner, set_id)), "Overcharged.")
     for user in [aoi, mio] {
       expect not user.open_tab("/tickets/{set_id}").screen().contains("Take back")
@@ -379,9 +379,9 @@ test "case 7: only an owner takes back, with a reason, what they've seen the fig
 test "the owner takes back one repair and then another, on their ticket's page" with test_tabs {
   play(() => {
     (owner, aoi, mio) = new_salon()
-    set_id = hand_in_on(aoi, "5", "2026-12-30")
-    _ = redo_on(mio, set_id, [:left_ring], "2026-12-31")
-    _ = redo_on(mio, set_id, [:left_ring], "2027-01-02")
+    set_id = hand_in(aoi, "5", "2026-12-30")
+    _ = redo(mio, set_id, [:left_ring], "2026-12-31")
+    _ = redo(mio, set_id, [:left_ring], "2027-01-02")
     accept_all(owner)
     tab = owner.open_tab("/tickets/{set_id}")
     tab.click("Take back mio's repair of Dec 31")

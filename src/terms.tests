@@ -1,6 +1,6 @@
 import test_tabs
 import server/scenarios
-import ./helpers { accept_all, artist, earned, hand_in, march, send_back, set_details, signed_in }
+import ./helpers { accept_all, artist, earned, hand_in, on, send_back, set_details, signed_in }
 import ./main { play }
 import ./sets
 import ./tickets
@@ -22,8 +22,8 @@ test "new terms and an artist's own rate apply only to later sets" with scenario
     (later, _) = (hand_in(aoi, "102"), hand_in(mio, "103"))
     accept_all(owner)
     expect earned([aoi, mio]) == [4_000 + 4_500, 5_200]
-    expect aoi.send(Server.tickets.one(earlier)).guaranteed_through == march(8)
-    expect aoi.send(Server.tickets.one(later)).guaranteed_through == march(15)
+    expect aoi.send(Server.tickets.one(earlier)).guaranteed_through == on("2027-03-08")
+    expect aoi.send(Server.tickets.one(later)).guaranteed_through == on("2027-03-15")
 
     tab.click("Manage mio")
     tab.click("Set their rate")
@@ -48,6 +48,6 @@ test "a set that's handed in again takes the new rate, but keeps its guarantee" 
     send_back(owner, id)
     _ = aoi.send(Server.sets.correct(id, Edit.of(set_details("101"), set_details("101"))))
     ticket = aoi.send(Server.tickets.one(id))
-    expect ticket.commission == 5_000 and ticket.guaranteed_through == march(8)
+    expect ticket.commission == 5_000 and ticket.guaranteed_through == on("2027-03-08")
   })
 }

@@ -1,9 +1,6 @@
 import test_tabs { css }
 import server/scenarios { move_clock }
-import ./helpers {
-  accept_all, artist, hand_in, hand_in_on, new_salon, redo, redo_on, send_back, signed_in,
-  take_back,
-}
+import ./helpers { accept_all, artist, hand_in, new_salon, redo, send_back, signed_in, take_back }
 import ./main { play }
 
 with scenarios, test_tabs
@@ -36,10 +33,10 @@ test "a ticket shows who holds each finger, and amounts only to those they conce
 test "case 8: whoever can't see what a repair moves is told how many fingers" {
   play(() => {
     ((owner, aoi, mio), rin) = (new_salon(), artist("rin"))
-    id = hand_in_on(aoi, "1", "2027-01-02")
-    mios = redo_on(mio, id, [:left_ring, :right_thumb], "2027-01-03")
+    id = hand_in(aoi, "1", "2027-01-02")
+    mios = redo(mio, id, [:left_ring, :right_thumb], "2027-01-03")
     accept_all(owner)
-    _ = redo_on(rin, id, [:left_little, :left_ring, :left_middle], "2027-01-04")
+    _ = redo(rin, id, [:left_little, :left_ring, :left_middle], "2027-01-04")
     expect owner.open_tab("/review").texts(css(".move")) == ["¥800 from aoi", "¥400 from mio"]
     tab = rin.open_tab("/tickets/{id}")
     expect tab.texts(css(".move"))
