@@ -4,6 +4,7 @@ import collections
 import datetime
 
 from support.built_server import TODAY, call, signed_in
+from support.steps import LARGEST, hand_in, search_for
 
 SETS_A_PAD = 20
 
@@ -13,14 +14,7 @@ DAYS = [TODAY - datetime.timedelta(pad // 5) for pad in reversed(range(365))]
 
 def use_one_pad(pad, day):
     for number in range(SETS_A_PAD):
-        details = {
-            "ticket": f"P{pad:03}-{number}",
-            "customer": "佐" * 60,
-            "design": "桜" * 200,
-            "price": 1_000_000,
-            "done_on": str(day),
-        }
-        call("sets/hand_in", details=details)
+        hand_in(f"P{pad:03}-{number}", day=day, **LARGEST)
     for entry in call("review/queue")["sets"]:
         call("review/accept_set", seen=entry)
 
@@ -33,8 +27,7 @@ def check_a_year():
         [row] = call("payroll/for_month", chosen=month)["rows"]
         assert row["totals"]["total"] == pads * SETS_A_PAD * 400_000, row
 
-    query = {"search": "p067-1", "filter": "", "sort": "", "page": 1, "page_size": 25}
-    page = call("search/tickets", query=query)["page"]
+    page = call("search/tickets", query=search_for("p067-1"))["page"]
     assert (page["total"], page["rows"][0]["number"]) == (11, "P067-1"), page
 
 

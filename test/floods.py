@@ -1,44 +1,31 @@
 #!/usr/bin/env python3
 """Checks that one person's cheap requests can't make the built server's answers slow."""
 import datetime
-import time
 import urllib.error
 
-from support.built_server import TODAY, call, signed_in
+from support.built_server import MONTH, TODAY, Timer, call, signed_in
+from support.steps import hand_in, redo, search_for
 
 COUNT = 4000
-MONTH = f"{TODAY:%Y-%m}"
-DAY = str(TODAY)
-SEARCH = {"search": "", "filter": "", "sort": "", "page": 1, "page_size": 25}
-
-
-def seconds(name, **arguments):
-    began = time.monotonic()
-    call(name, **arguments)
-    return time.monotonic() - began
-
-
-def hand_in_set(number):
-    details = {"ticket": str(number), "customer": "Yui", "design": "", "price": 10_000, "done_on": DAY}
-    return call("sets/hand_in", details=details)
-
-
-def hand_in_repair(set_id):
-    details = {"fingers": ["left_ring"], "done_on": DAY, "note": ""}
-    call("repairs/hand_in", set_id=set_id, details=details)
+SEARCH = search_for("")
 
 
 def time_screens(set_id):
     queries = {
         "account/me": {},
-        "days/sheet": {"chosen": DAY},
+        "days/sheet": {"chosen": str(TODAY)},
         "earnings/statement": {"artist_id": None, "chosen": MONTH},
         "payroll/for_month": {"chosen": MONTH},
         "review/queue": {},
         "search/tickets": {"query": SEARCH},
         "tickets/one": {"id": set_id},
     }
-    return {name: seconds(name, **arguments) for name, arguments in queries.items()}
+    seconds = {}
+    for name, arguments in queries.items():
+        with Timer(name) as timer:
+            call(name, **arguments)
+        seconds[name] = timer.seconds
+    return seconds
 
 
 def check_long_text(text):
@@ -49,13 +36,11 @@ def check_long_text(text):
         *[("search/tickets", {"query": SEARCH | {part: text}}) for part in ("search", "filter", "sort")],
     ]
     for name, arguments in queries:
-        began = time.monotonic()
         try:
-            call(name, **arguments)
+            with Timer(f"{name} on {text[:12]!r}…", limit=3):
+                call(name, **arguments)
         except urllib.error.HTTPError as refusal:
             assert refusal.code == (400 if name == "search/tickets" else 404), (name, refusal)
-        taken = time.monotonic() - began
-        assert taken < 3, f"{name} took {taken:.1f} s on {text[:12]!r}…"
 
 
 def check_no_slower(flooded, usual):
@@ -66,8 +51,8 @@ def check_no_slower(flooded, usual):
 
 with signed_in():
     for number in range(COUNT):
-        set_id = hand_in_set(number)
-        hand_in_repair(set_id)
+        set_id = hand_in(number)
+        redo(set_id)
     spread_out = time_screens(set_id)
 
     # Each is nearly as long as a request may be.
@@ -76,14 +61,14 @@ with signed_in():
 
 # The same repairs cost no more when they're all on one ticket.
 with signed_in():
-    set_id = hand_in_set(1)
+    set_id = hand_in(1)
     for _ in range(COUNT):
-        hand_in_repair(set_id)
+        redo(set_id)
     on_one_ticket = time_screens(set_id)
     check_no_slower(on_one_ticket, spread_out)
     assert on_one_ticket["review/queue"] < 3, on_one_ticket
 
-    # Nor when a correction shuts them all out.
+    # Nor when a correction leaves them all outside the guarantee.
     [entry] = call("review/queue")["sets"]
     long_ago = entry["details"] | {"done_on": str(TODAY - datetime.timedelta(90))}
     call("sets/correct", id=set_id, change={"was": entry["details"], "now": long_ago})

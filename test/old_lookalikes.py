@@ -7,14 +7,10 @@ went by Aoi with U+2800, and Mio by U+202E and ioA.
 import pathlib
 import urllib.error
 
-from support.built_server import TODAY, call, sign_in, signed_in
+from support.built_server import MONTH, call, sign_in, signed_in
+from support.steps import hand_in
 
 DATA = pathlib.Path(__file__).parent / "support" / "lookalikes.zip"
-
-
-def hand_in(ticket):
-    details = {"ticket": ticket, "customer": "Yui", "design": "", "price": 10_000, "done_on": str(TODAY)}
-    call("sets/hand_in", details=details)
 
 
 def check_aois_january():
@@ -34,7 +30,7 @@ with signed_in(DATA):
         call("review/accept_set", seen=entry)
 
         sign_in(name.lower())
-        assert call("earnings/statement", artist_id=None, chosen=f"{TODAY:%Y-%m}")["totals"]["total"] == 4_000
+        assert call("earnings/statement", artist_id=None, chosen=MONTH)["totals"]["total"] == 4_000
         assert call("account/rename", name={"was": lookalike, "now": name}) == name
 
     try:

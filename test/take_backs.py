@@ -1,21 +1,16 @@
 #!/usr/bin/env python3
 """Takes back a set that has many repairs, and one set many times, through the built server."""
-import time
-
-from support.built_server import TODAY, call, signed_in
+from support.built_server import MONTH, Timer, call, signed_in
+from support.steps import LARGEST, hand_in, redo, set_details
 
 COUNT = 1000
-MONTH = f"{TODAY:%Y-%m}"
 REASON = "誤" * 200
-DETAILS = {"ticket": "1", "customer": "佐" * 60, "design": "桜" * 200, "price": 1_000_000, "done_on": str(TODAY)}
+DETAILS = set_details(1, **LARGEST)
 
 
 def quickly(name, **arguments):
-    began = time.monotonic()
-    reply = call(name, **arguments)
-    taken = time.monotonic() - began
-    assert taken < 3, f"{name} took {taken:.1f} s"
-    return reply
+    with Timer(name, limit=3):
+        return call(name, **arguments)
 
 
 def accept_all():
@@ -39,10 +34,9 @@ def check_pay(set_count, line_count):
 
 
 with signed_in():
-    set_id = call("sets/hand_in", details=DETAILS)
+    set_id = hand_in(1, **LARGEST)
     for _ in range(COUNT):
-        repair = {"fingers": ["left_ring"], "done_on": str(TODAY), "note": ""}
-        repair_id = call("repairs/hand_in", set_id=set_id, details=repair)
+        repair_id = redo(set_id)
     accept_all()
     take_back(repair_id)
     take_back(set_id)
@@ -50,7 +44,7 @@ with signed_in():
     check_pay(set_count=0, line_count=2)
 
 with signed_in():
-    set_id = call("sets/hand_in", details=DETAILS)
+    set_id = hand_in(1, **LARGEST)
     for _ in range(COUNT):
         accept_all()
         take_back(set_id)

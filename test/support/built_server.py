@@ -3,15 +3,18 @@ import contextlib
 import datetime
 import http.cookiejar
 import json
+import math
 import os
 import subprocess
 import tempfile
+import time
 import urllib.request
 import uuid
 import zipfile
 
 PASSWORD = "a-long-password"
 TODAY = datetime.datetime.now(datetime.timezone(datetime.timedelta(hours=9))).date()  # in Tokyo
+MONTH = f"{TODAY:%Y-%m}"
 browser = urllib.request.build_opener(
     urllib.request.ProxyHandler({}),
     urllib.request.HTTPCookieProcessor(
@@ -27,6 +30,21 @@ def call(name, /, **arguments):
     request = urllib.request.Request(f"{url}/_calls/{name}", json.dumps(arguments).encode(), headers)
     with browser.open(request, timeout=60) as reply:
         return json.load(reply)
+
+
+class Timer:
+    """Times the body of a `with`, which fails if that takes `limit` seconds or more."""
+
+    def __init__(self, name, limit=math.inf):
+        self.name, self.limit = name, limit
+
+    def __enter__(self):
+        self.began = time.monotonic()
+        return self
+
+    def __exit__(self, *_):
+        self.seconds = time.monotonic() - self.began
+        assert self.seconds < self.limit, f"{self.name} took {self.seconds:.1f} s"
 
 
 def sign_in(name):
