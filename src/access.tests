@@ -1,7 +1,6 @@
 import calls { Edit, Seen }
 import server/access_test { Customer }
-import server/scenarios { TestClient, anonymous }
-import server/two_worlds
+import server/scenarios { TestClient }
 import ../share/fingers { Finger }
 import ./days
 import ./earnings
@@ -12,7 +11,6 @@ import ./payroll
 import ./people
 import ./repairs
 import ./sets
-import ./take_backs { TakeBack }
 import ./work { CustomerName, TicketNumber }
 
 // This finds each export by itself, and fails if an artist can use one to see or change what's
@@ -25,48 +23,6 @@ test "each route keeps users apart" with scenarios {
     :shared("/_calls/tickets/*"),
     :shared_input("/_calls/repairs/hand_in", "set_id"),
   ])
-}
-
-// This plays a scene twice, changing only a secret, and fails if any route then sends an outsider
-// something different.
-test "only an owner can tell what someone's email address is" with scenarios {
-  set_time_limit(5m)
-  two_worlds.run(play, worlds => {
-    (owner, (bo, _)) = (signed_in("owner"), invited("bo"))
-    _ = worlds.secretly_either(
-      owner: owner,
-      outsiders: [copy bo, anonymous()],
-      () => owner.post_call(Server.people.invite("Ann", "ann@example.com", :artist)),
-      () => owner.post_call(Server.people.invite("Ann", "amy@example.com", :artist)),
-    )
-
-    _ = bo.post_call(Server.payroll.close(Seen.of(owner.send(Server.payroll.for_month(none)))))
-    _ = bo.post_call(
-      Server.take_backs.confirm(Seen.of(TakeBack { turn: ("1", 0), changes: [] }), "No.")
-    )
-  })
-}
-
-test "a colleague can't tell what a set cost, even by entering a repair on it" with scenarios {
-  set_time_limit(5m)
-  two_worlds.run(play, worlds => {
-    (owner, aoi, mio) = (signed_in("owner"), artist("aoi"), artist("mio"))
-    _ = worlds.secretly_either(
-      owner: aoi,
-      outsiders: [copy mio, anonymous()],
-      () => aoi.post_call(Server.sets.hand_in(set_details("101", price: 8_000))),
-      () => aoi.post_call(Server.sets.hand_in(set_details("101", price: 9_000))),
-    )
-
-    var guess = copy aoi.send(Server.days.sheet(none)).sets[0]
-    accept(owner, guess.id)
-    _ = redo(mio, guess.id, [:left_ring])
-
-    // A right guess at the price gets the same refusal as a wrong one.
-    (guess.details.price, guess.commission) = (8_000, 3_200)
-    _ = mio.post_call(Server.sets.correct(guess.id, Edit.of(guess.details, guess.details)))
-    _ = mio.post_call(Server.sets.withdraw(Seen.of(guess)))
-  })
 }
 
 // This is called for each of two artists, on one server.

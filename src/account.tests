@@ -48,7 +48,7 @@ test "nobody can take a colleague's name" with scenarios {
   })
 }
 
-test "nor a name that only looks like a colleague's, or like none" with scenarios {
+test "nobody can take a name that only looks like a colleague's, or like none" with scenarios {
   play(() => {
     (_, mio) = (artist("aoi"), artist("mio"))
     lookalikes: List<UserName> = ["ａｏｉ", "a\u{200b}oi", "aoi\u{ad}", "a\u{3000}oi", "\u{3164}"]
@@ -59,7 +59,7 @@ test "nor a name that only looks like a colleague's, or like none" with scenario
   })
 }
 
-test "nor one that passes for a colleague's by a blank, or by running backwards" with scenarios {
+test "no name passes for a colleague's by a blank, or by running backwards" with scenarios {
   play(() => {
     (owner, _, mio) = (signed_in("owner"), artist("aoi"), artist("mio"))
     lookalikes: List<UserName> = ["Aoi\u{2800}", "\u{202e}ioA", "\u{2800}"]

@@ -1,7 +1,7 @@
 // Steps that many scenes take.
 import calls { Edit, Seen }
 import random { Rng }
-import test_tabs { BrowserTab }
+import test_tabs { BrowserTab, css }
 import time
 import server/scenarios {
   Checkpoint, TestClient, anonymous, as_user, becomes_true, checkpoint, last_as_reply, move_clock,
@@ -30,7 +30,9 @@ pub fn on(day: Str) -> time.Date { time.Date.parse(day) else panic("no such day"
 
 pub fn month_of(month: Str) -> time.YearMonth { on("{month}-01").year_month() }
 
-fn today() -> time.Date { time.date(Moment.epoch() + Duration.from_ms(checkpoint().at) + 9h) }
+fn today() -> time.Date {
+  time.date(Moment.epoch() + Duration.from_ms(checkpoint().at) + 9h)
+}
 
 // For a scene that has just begun.
 pub fn go_back_to_january_8() {
@@ -177,6 +179,19 @@ pub fn earned(artists: [TestClient], month: Str? = none) -> List<Int> {
 // In order of day. They're the reader's own, unless an artist's id is given.
 pub fn lines(reader: TestClient, month: Str, artist_id: Text? = none) -> List<StatementLine> {
   reader.send(Server.earnings.statement(artist_id, month_of(month))).lines.sorted_by(it => it.day)
+}
+
+// The figures at the top of a screen, each after its label.
+pub fn stats(tab: BrowserTab) -> List<Text> {
+  (labels, figures) = (tab.texts(css(".stats dt")), tab.texts(css(".stats dd")))
+  List.filled_by(labels.size, at => "{labels[at]}: {figures[at]}")
+}
+
+// A table's headings, and then its rows.
+pub fn table_rows(tab: BrowserTab) -> List<Text> {
+  headings = tab.texts(css("thead th"))
+  cells = headings + tab.texts(css("tbody td"))
+  cells.chunks(headings.size).map(row => row.join(" | "))
 }
 
 // ## Generated input

@@ -2,9 +2,10 @@ import test_tabs { css }
 import server/scenarios { TestClient, move_clock }
 import ./adjustments
 import ./helpers {
-  accept, accept_all, artist, close_month, earned, go_back_to_january_8, hand_in, invited, month_of,
-  on, redo, signed_in,
+  accept, accept_all, artist, close_month, correct, earned, go_back_to_january_8, hand_in, invited,
+  month_of, new_salon, on, redo, set_details, signed_in, stats, take_back,
 }
+import ./ledger { AdjustmentAmount }
 import ./main { play }
 
 test "the owner reads the payroll, closes it, and opens an artist's statement"
@@ -138,5 +139,68 @@ test "only an owner can download the payroll" with scenarios, test_tabs {
     expect owner.get(link).body.lines()[1..]
       == [`"aoi","1","4000","0","-400","0","3600"`, "mio,0,0,400,0,0,400"]
     expect aoi.get(link).status() == 403
+  })
+}
+
+// ## Pay that is below ¥0
+
+test "what one artist owes doesn't come off the total to pay" with scenarios, test_tabs {
+  play(() => {
+    (owner, aoi, mio) = new_salon()
+    id = hand_in(aoi, "1", "2026-12-10", price: 88_000)
+    accept(owner, id)
+    close_month(owner, "2026-12")
+    take_back(owner, id)
+    correct(aoi, "2026-12-10", set_details("1", "2026-12-10", price: 8_800))
+    _ = hand_in(aoi, "2", "2027-01-05")
+    _ = hand_in(mio, "3", "2027-01-05", price: 100_000)
+    accept_all(owner)
+
+    tab = owner.open_tab("/payroll")
+    expect stats(tab)[..2] == ["Total to pay: ¥40,000", "Owed to the salon: ¥27,680"]
+    expect tab.texts(css("tbody .card-top")) == ["−¥27,680", "¥40,000"]
+    expect owner.get("/downloads/payroll/2027-01").body.lines()[1..]
+      == [`"aoi","1","-27680","0","0","0","-27680"`, "mio,1,40000,0,0,0,40000"]
+    tab.click("Previous month")
+    expect stats(tab)[0] == "Total to pay: ¥35,200" and not tab.is_visible("Owed to the salon")
+  })
+}
+
+test "the payroll gives what's paid out and what's owed, whoever is above, at or below ¥0"
+    with scenarios, test_tabs {
+  set_time_limit(3m)
+  is_closed = each(false, true)
+  play(() => {
+    (owner, ids) = (signed_in("owner"), ["aoi", "mio", "rin"].map(name => invited(name).1))
+
+    // Each of 27 past months has its own mix, and no two groups of artists have the same sum.
+    var expected = List<List<Text>>()
+    for mix in 0..27 {
+      month = month_of("2027-03").plus_months(mix - 27) else panic("it's near 2027")
+      var paid_out = 0, owed = 0
+      for at, id in ids {
+        yen = AdjustmentAmount.of(1_000 << at) else panic("it's small")
+        off = AdjustmentAmount.of(-yen) else panic("it's small")
+        side = mix / 3.pow(at) % 3
+        if side != 0 { owner.send(Server.adjustments.add(id, month, yen, "Bonus")) }
+        if side != 2 {
+          owner.send(Server.adjustments.add(id, month, off, "Advance"))
+        }
+
+        if side == 0 { owed += yen } else if side == 2 { paid_out += yen }
+      }
+
+      if is_closed { close_month(owner, "{month}") }
+      var figures: List<Text> = ["Total to pay: ¥{paid_out.with_commas()}"]
+      if owed > 0 { figures.push("Owed to the salon: ¥{owed.with_commas()}") }
+      expected.push(figures)
+    }
+
+    tab = owner.open_tab("/payroll")
+    for figures in expected.reversed() {
+      tab.click("Previous month")
+      expect stats(tab)
+        == figures + ["Sets accepted: 0", "Moved by repairs: ¥0", "Still to review: 0"]
+    }
   })
 }

@@ -1,5 +1,5 @@
 // Each test plays a scene twice, changing only a secret, and fails if any route then sends an
-// outsider something different. access.tests does the same for a price and an email address.
+// outsider something different.
 import calls { Edit, Seen }
 import server/scenarios { TestClient, anonymous }
 import server/two_worlds
@@ -12,10 +12,12 @@ import ./helpers {
   take_back,
 }
 import ./main { play }
+import ./payroll
+import ./people
 import ./repairs
 import ./review
 import ./sets
-import ./take_backs
+import ./take_backs { TakeBack }
 import ./terms { OwnRate }
 import ./tickets
 
@@ -38,6 +40,44 @@ fn redo_and_withdraw(outsider: TestClient, set_id: Str) {
   _ = redo(outsider, set_id, [:left_little])
   newest = outsider.send(Server.days.sheet(none)).repairs.last() else panic("it was just handed in")
   outsider.send(Server.repairs.withdraw(Seen.of(newest)))
+}
+
+test "only an owner can tell what someone's email address is" {
+  set_time_limit(5m)
+  two_worlds.run(play, worlds => {
+    (owner, (bo, _)) = (signed_in("owner"), invited("bo"))
+    _ = worlds.secretly_either(
+      owner: owner,
+      outsiders: [copy bo, anonymous()],
+      () => owner.post_call(Server.people.invite("Ann", "ann@example.com", :artist)),
+      () => owner.post_call(Server.people.invite("Ann", "amy@example.com", :artist)),
+    )
+
+    _ = bo.post_call(Server.payroll.close(Seen.of(owner.send(Server.payroll.for_month(none)))))
+    _ = bo.post_call(
+      Server.take_backs.confirm(Seen.of(TakeBack { turn: ("1", 0), changes: [] }), "No.")
+    )
+  })
+}
+
+test "a colleague can't tell what a set cost, even by entering a repair on it" {
+  set_time_limit(5m)
+  two_worlds.run(play, worlds => {
+    (owner, aoi, mio) = (signed_in("owner"), artist("aoi"), artist("mio"))
+    _ = worlds.secretly_either(
+      owner: aoi,
+      outsiders: [copy mio, anonymous()],
+      () => aoi.post_call(Server.sets.hand_in(set_details("101", price: 8_000))),
+      () => aoi.post_call(Server.sets.hand_in(set_details("101", price: 9_000))),
+    )
+
+    var guess = copy aoi.send(Server.days.sheet(none)).sets[0]
+    accept(owner, guess.id)
+    _ = redo(mio, guess.id, [:left_ring])
+
+    (guess.details.price, guess.commission) = (8_000, 3_200)
+    try_changing(mio, guess)
+  })
 }
 
 test "a colleague can't tell that an artist has a rate of their own" {

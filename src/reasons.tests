@@ -1,4 +1,4 @@
-// The reason on a statement's "Taken back" lines. The numbered cases are the owner's own.
+// The reason on a statement's "Taken back" lines.
 import calls { Edit, Seen }
 import test_tabs { BrowserTab, css }
 import server/backend { fake_user }
@@ -37,7 +37,7 @@ fn work_and_amounts(tab: BrowserTab) -> List<Text> {
     .sorted()
 }
 
-test "case 1: a line keeps its reason once the set is corrected and accepted" with test_tabs {
+test "a line keeps its reason once the set is corrected and accepted" with test_tabs {
   play(() => {
     (owner, aoi, _) = new_salon()
     id = hand_in(aoi, "1", "2027-01-05", price: 88_000)
@@ -62,7 +62,7 @@ test "case 1: a line keeps its reason once the set is corrected and accepted" wi
   })
 }
 
-test "case 2: each taking back has its own reason, and a return's is on no line" {
+test "each taking back has its own reason, and a return's is on no line" {
   play(() => {
     (owner, aoi, _) = new_salon()
     id = hand_in(aoi, "1", "2027-01-05")
@@ -89,7 +89,7 @@ test "case 2: each taking back has its own reason, and a return's is on no line"
   })
 }
 
-test "case 3: a withdrawn repair's reason is on the first open day, for its artist alone" {
+test "a withdrawn repair's reason is on the first open day, for its artist alone" {
   play(() => {
     (owner, aoi, mio) = new_salon()
     id = redo(mio, hand_in(aoi, "1", "2026-12-10"), [:left_ring], "2026-12-12")
@@ -112,7 +112,7 @@ test "case 3: a withdrawn repair's reason is on the first open day, for its arti
   })
 }
 
-test "case 4: what's taken back with a set has the set's reason, unless a repairer is reading"
+test "what's taken back with a set has the set's reason, unless a repairer is reading"
     with test_tabs {
   play(() => {
     (owner, aoi, mio) = new_salon()
@@ -138,7 +138,7 @@ test "case 4: what's taken back with a set has the set's reason, unless a repair
 }
 
 // A scene can only make rows as this release does, so this calls the server's code directly.
-test "case 5: a line from before reasons were kept never gains one" {
+test "a line from before reasons were kept never gains one" {
   set = NailSet {
     artist_id: "aoi",
     ticket: "1",
@@ -170,8 +170,7 @@ fn accept_and_take_back(edit db: State, set: NailSet, reason: Reason) {
   settling.take_back_set(edit db, "set", NailSet { ..set, status: :accepted }, reason)
 }
 
-test "case 6: the longest reason is shown whole, as it was typed, beside its amount"
-    with test_tabs {
+test "the longest reason is shown whole, as it was typed, beside its amount" with test_tabs {
   play(() => {
     (owner, aoi, _) = new_salon()
     id = hand_in(aoi, "1", "2027-01-05")

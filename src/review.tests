@@ -1,13 +1,16 @@
 import calls { Edit }
 import test_tabs { css }
 import server/scenarios { move_clock, stored_rows, wait }
+import ./entries { RepairDetails, SetDetails }
 import ./helpers {
-  accept, artist, correct, earned, go_back_to_january_8, hand_in, id_of, invited, new_salon, redo,
-  send_back, set_details, set_usual_rate, signed_in, take_back,
+  accept, accept_all, artist, correct, earned, go_back_to_january_8, hand_in, id_of, invited,
+  new_salon, on, redo, send_back, set_details, set_usual_rate, signed_in, take_back,
 }
 import ./main { play }
 import ./people
+import ./repairs
 import ./sets
+import ./tickets
 
 test "a set is paid once, and only when an owner accepts it" with scenarios {
   play(() => {
@@ -49,23 +52,6 @@ test "a returned set leaves the queue, and can't be accepted" with scenarios {
   })
 }
 
-test "a repair isn't accepted if a correction has put it outside the guarantee" with scenarios {
-  play(() => {
-    (owner, aoi) = (signed_in("owner"), artist("aoi"))
-    move_clock(24h * 8)
-    set_id = hand_in(aoi, "101", "2027-03-05")
-    repair_id = redo(aoi, set_id, [:left_ring], "2027-03-09")
-    _ = aoi.send(
-      Server.sets.correct(
-        set_id,
-        Edit.of(set_details("101", "2027-03-05"), set_details("101", "2027-03-01")),
-      )
-    )
-    accept(owner, set_id)
-    expect accept(owner, repair_id) fails e and e.message.contains("ended on March 8")
-  })
-}
-
 // ## Through the page
 
 test "the owner returns one set, accepts the rest, and then a repair" with scenarios, test_tabs {
@@ -93,7 +79,113 @@ test "the owner returns one set, accepts the rest, and then a repair" with scena
   })
 }
 
-test "case 7: a repair only has Accept while its set is accepted" with scenarios, test_tabs {
+test "Accept all leaves out what arrives or changes while it asks" with scenarios, test_tabs {
+  play(() => {
+    aoi = artist("aoi")
+    (_, id) = (hand_in(aoi, "101"), hand_in(aoi, "102"))
+    tab = signed_in("owner").open_tab("/review")
+    tab.click("Accept all from Mar 1")
+    _ = hand_in(aoi, "103")
+    _ = aoi.send(
+      Server.sets.correct(id, Edit.of(set_details("102"), set_details("102", price: 90_000)))
+    )
+    wait(2s)
+    tab.click("Accept them")
+    wait(2s)
+    expect tab.has_text(css("body"), "changed since you saw it")
+    expect tab.texts(css(".ticket")) == ["102", "103"]
+  })
+}
+
+test "sets are listed under their own day, oldest first" with scenarios, test_tabs {
+  play(() => {
+    aoi = artist("aoi")
+    move_clock(24h)
+    _ = (hand_in(aoi, "102", "2027-03-02", price: 5_000), hand_in(aoi, "101", "2027-03-01"))
+    tab = signed_in("owner").open_tab("/review")
+    expect tab.texts(css("section h2")) == ["Sets from Mar 1", "Sets from Mar 2"]
+    expect tab.texts(css(".ticket")) == ["101", "102"]
+  })
+}
+
+test "a heading gives the year of a day that isn't in this year" with scenarios, test_tabs {
+  play(() => {
+    go_back_to_january_8()
+    aoi = artist("aoi")
+    _ = (hand_in(aoi, "1", "2027-01-01"), hand_in(aoi, "2", "2026-12-31"))
+    tab = signed_in("owner").open_tab("/review")
+    expect tab.texts(css("section h2")) == ["Sets from Dec 31, 2026", "Sets from Jan 1"]
+
+    // It's then 2028 in Tokyo, and still 2027 in UTC.
+    move_clock(24h * 357 + 7h)
+    expect signed_in("owner").open_tab("/review").texts(css("section h2"))
+      == ["Sets from Dec 31, 2026", "Sets from Jan 1, 2027"]
+  })
+}
+
+test "Review says what was accepted before, and what has been corrected since"
+    with scenarios, test_tabs {
+  play(() => {
+    (owner, aoi, mio) = new_salon()
+    set_id = hand_in(aoi, "5", "2027-01-05", price: 88_000)
+    repair_id = redo(mio, set_id, [:left_ring], "2027-01-07")
+    accept_all(owner)
+    take_back(owner, set_id)
+    correct(aoi, "2027-01-05", set_details("5", "2027-01-05", price: 8_800))
+    _ = hand_in(mio, "6", "2027-01-08")
+    tab = owner.open_tab("/review")
+    expect tab.texts(css(".corrections .badge")) == ["Accepted before", "Accepted before"]
+    expect tab.texts(css(".corrections small"))
+      == ["Price: ¥88,000 → ¥8,800", "Nothing has been corrected since."]
+
+    // The old values are those of the latest acceptance, however many corrections there have been.
+    accept(owner, set_id)
+    take_back(owner, set_id)
+    was = copy mio.send(Server.tickets.one(set_id)).repairs[0].details
+    now = RepairDetails { fingers: [:right_ring], done_on: on("2027-01-06"), note: "Lifting" }
+    _ = mio.send(Server.repairs.correct(repair_id, Edit.of(was, now)))
+    correct(aoi, "2027-01-05", set_details("5", "2027-01-05", price: 1))
+    correct(aoi, "2027-01-05", SetDetails {
+      ..set_details("05", "2026-12-31", price: 8_000),
+      customer: "Kato",
+      design: "",
+    })
+
+    tab.reload()
+    expect tab.texts(css("section h2"))[0] == "Sets from Dec 31, 2026"
+    expect tab.texts(css(".corrections small")) == [
+      "Ticket: 5 → 05",
+      "Customer: Sato Yui → Kato",
+      "Design: French → (none)",
+      "Price: ¥8,800 → ¥8,000",
+      "Day: Jan 5, 2027 → Dec 31, 2026",
+      "Fingers: Left ring → Right ring",
+      "Day: Jan 7, 2027 → Jan 6, 2027",
+      "Note: (none) → Lifting",
+    ]
+  })
+}
+
+// ## Repairs that have an obstacle
+
+test "a repair isn't accepted if a correction has put it outside the guarantee" with scenarios {
+  play(() => {
+    (owner, aoi) = (signed_in("owner"), artist("aoi"))
+    move_clock(24h * 8)
+    set_id = hand_in(aoi, "101", "2027-03-05")
+    repair_id = redo(aoi, set_id, [:left_ring], "2027-03-09")
+    _ = aoi.send(
+      Server.sets.correct(
+        set_id,
+        Edit.of(set_details("101", "2027-03-05"), set_details("101", "2027-03-01")),
+      )
+    )
+    accept(owner, set_id)
+    expect accept(owner, repair_id) fails e and e.message.contains("ended on March 8")
+  })
+}
+
+test "a repair only has Accept while its set is accepted" with scenarios, test_tabs {
   play(() => {
     (owner, aoi, mio) = new_salon()
     set_id = hand_in(aoi, "1", "2027-01-05")
@@ -202,49 +294,5 @@ test "a leaver's returned set names a repair that it shuts out" with scenarios, 
     owner.send(Server.people.set_disabled(id_of(owner, "aoi"), true))
     expect owner.open_tab("/review").texts(css("section:last-of-type .shut-out"))
       == ["mio's repair of January 3, 2027 falls outside its guarantee."]
-  })
-}
-
-test "Accept all leaves out what arrives or changes while it asks" with scenarios, test_tabs {
-  play(() => {
-    aoi = artist("aoi")
-    (_, id) = (hand_in(aoi, "101"), hand_in(aoi, "102"))
-    tab = signed_in("owner").open_tab("/review")
-    tab.click("Accept all from Mar 1")
-    _ = hand_in(aoi, "103")
-    _ = aoi.send(
-      Server.sets.correct(id, Edit.of(set_details("102"), set_details("102", price: 90_000)))
-    )
-    wait(2s)
-    tab.click("Accept them")
-    wait(2s)
-    expect tab.has_text(css("body"), "changed since you saw it")
-    expect tab.texts(css(".ticket")) == ["102", "103"]
-  })
-}
-
-test "sets are listed under their own day, oldest first" with scenarios, test_tabs {
-  play(() => {
-    aoi = artist("aoi")
-    move_clock(24h)
-    _ = (hand_in(aoi, "102", "2027-03-02", price: 5_000), hand_in(aoi, "101", "2027-03-01"))
-    tab = signed_in("owner").open_tab("/review")
-    expect tab.texts(css("section h2")) == ["Sets from Mar 1", "Sets from Mar 2"]
-    expect tab.texts(css(".ticket")) == ["101", "102"]
-  })
-}
-
-test "a heading gives the year of a day that isn't in this year" with scenarios, test_tabs {
-  play(() => {
-    go_back_to_january_8()
-    aoi = artist("aoi")
-    _ = (hand_in(aoi, "1", "2027-01-01"), hand_in(aoi, "2", "2026-12-31"))
-    tab = signed_in("owner").open_tab("/review")
-    expect tab.texts(css("section h2")) == ["Sets from Dec 31, 2026", "Sets from Jan 1"]
-
-    // It's then 2028 in Tokyo, and still 2027 in UTC.
-    move_clock(24h * 357 + 7h)
-    expect signed_in("owner").open_tab("/review").texts(css("section h2"))
-      == ["Sets from Dec 31, 2026", "Sets from Jan 1, 2027"]
   })
 }

@@ -6,10 +6,9 @@ import ../share/fingers { Finger }
 import ./adjustments
 import ./entries { RepairDetails }
 import ./helpers {
-  accept, accept_all, artist, close_month, correct, hand_in, id_of, invited, month_of, new_salon,
-  on, redo, send_back, set_details, signed_in, take_back,
+  accept_all, artist, close_month, hand_in, id_of, invited, month_of, on, redo, send_back,
+  signed_in, stats, table_rows,
 }
-import ./ledger { AdjustmentAmount }
 import ./main { play }
 import ./repairs
 import ./terms { OwnRate }
@@ -51,18 +50,6 @@ fn work_through_march() {
   }))
 }
 
-fn stats(tab: BrowserTab) -> List<Text> {
-  (labels, figures) = (tab.texts(css(".stats dt")), tab.texts(css(".stats dd")))
-  List.filled_by(labels.size, at => "{labels[at]}: {figures[at]}")
-}
-
-// A table's headings, and then its rows.
-fn rows(tab: BrowserTab) -> List<Text> {
-  headings = tab.texts(css("thead th"))
-  cells = headings + tab.texts(css("tbody td"))
-  cells.chunks(headings.size).map(row => row.join(" | "))
-}
-
 test "an artist's earnings" {
   play(() => {
     work_through_march()
@@ -76,7 +63,7 @@ test "an artist's earnings" {
       "Lost to repairs: −¥402",
       "Adjustments: +¥250",
     ]
-    expect rows(tab) == [
+    expect table_rows(tab) == [
       "Work | Day | Ticket | Customer | Amount",
       "Full set | Mar 31 | 102 | Sato Yui | ¥3,000",
       "Redid 1 finger for aoi | Mar 31 | 101 | Sato Yui | +¥401",
@@ -110,33 +97,10 @@ test "the chart of an artist's days" {
 test "a repair that takes from two artists has a line for each" {
   play(() => {
     work_through_march()
-    expect rows(signed_in("rin").open_tab("/earnings?month=2027-03"))[2..] == [
+    expect table_rows(signed_in("rin").open_tab("/earnings?month=2027-03"))[2..] == [
       "Redid 1 finger for mio | Mar 30 | 101 | Sato Yui | +¥402",
       "Redid 1 finger for aoi | Mar 30 | 101 | Sato Yui | +¥401",
     ]
-  })
-}
-
-test "a long statement's last line is on its second page" {
-  play(() => {
-    aoi = artist("aoi")
-    set_id = hand_in(aoi, "101")
-    mio = artist("mio")
-    for number in 0..25 {
-      _ = redo(if number % 2 == 0 { mio } else { aoi }, set_id, [:left_ring])
-    }
-
-    accept_all(signed_in("owner"))
-    tab = aoi.open_tab("/earnings")
-    expect stats(tab) == [
-      "Total: ¥3,600",
-      "From 1 set: ¥4,000",
-      "Gained by repairs: +¥4,800",
-      "Lost to repairs: −¥5,200",
-    ]
-    expect tab.count(css("tbody tr")) == 25
-    tab.click("Next page")
-    expect tab.count(css("tbody tr")) == 1
   })
 }
 
@@ -156,7 +120,7 @@ test "the payroll, which can be adjusted until it's closed" {
     ]
 
     // Each name comes after its avatar's letter.
-    expect rows(tab) == [
+    expect table_rows(tab) == [
       "Artist | Sets | From sets | Gained | Lost | Adjusted | To pay",
       "a aoi | 1 | ¥4,012 | ¥0 | −¥2,007 | ¥0 | ¥2,005",
       "m mio | 1 | ¥3,000 | +¥1,606 | −¥402 | +¥250 | ¥4,454",
@@ -171,127 +135,6 @@ test "the payroll, which can be adjusted until it's closed" {
     close_month(owner, "2027-03")
     tab.reload()
     expect stats(tab)[0] == "Total: −¥1,197" and not tab.is_visible("Adjust pay")
-  })
-}
-
-test "what one artist owes doesn't come off the total to pay" {
-  play(() => {
-    (owner, aoi, mio) = new_salon()
-    id = hand_in(aoi, "1", "2026-12-10", price: 88_000)
-    accept(owner, id)
-    close_month(owner, "2026-12")
-    take_back(owner, id)
-    correct(aoi, "2026-12-10", set_details("1", "2026-12-10", price: 8_800))
-    _ = hand_in(aoi, "2", "2027-01-05")
-    _ = hand_in(mio, "3", "2027-01-05", price: 100_000)
-    accept_all(owner)
-
-    tab = owner.open_tab("/payroll")
-    expect stats(tab)[..2] == ["Total to pay: ¥40,000", "Owed to the salon: ¥27,680"]
-    expect tab.texts(css("tbody .card-top")) == ["−¥27,680", "¥40,000"]
-    expect owner.get("/downloads/payroll/2027-01").body.lines()[1..]
-      == [`"aoi","1","-27680","0","0","0","-27680"`, "mio,1,40000,0,0,0,40000"]
-    tab.click("Previous month")
-    expect stats(tab)[0] == "Total to pay: ¥35,200" and not tab.is_visible("Owed to the salon")
-  })
-}
-
-test "the payroll gives what's paid out and what's owed, whoever is above, at or below ¥0" {
-  set_time_limit(3m)
-  is_closed = each(false, true)
-  play(() => {
-    (owner, ids) = (signed_in("owner"), ["aoi", "mio", "rin"].map(name => invited(name).1))
-
-    // Each of 27 past months has its own mix, and no two groups of artists have the same sum.
-    var expected = List<List<Text>>()
-    for mix in 0..27 {
-      month = month_of("2027-03").plus_months(mix - 27) else panic("it's near 2027")
-      var paid_out = 0, owed = 0
-      for at, id in ids {
-        yen = AdjustmentAmount.of(1_000 << at) else panic("it's small")
-        off = AdjustmentAmount.of(-yen) else panic("it's small")
-        side = mix / 3.pow(at) % 3
-        if side != 0 { owner.send(Server.adjustments.add(id, month, yen, "Bonus")) }
-        if side != 2 {
-          owner.send(Server.adjustments.add(id, month, off, "Advance"))
-        }
-
-        if side == 0 { owed += yen } else if side == 2 { paid_out += yen }
-      }
-
-      if is_closed { close_month(owner, "{month}") }
-      var figures: List<Text> = ["Total to pay: ¥{paid_out.with_commas()}"]
-      if owed > 0 { figures.push("Owed to the salon: ¥{owed.with_commas()}") }
-      expected.push(figures)
-    }
-
-    tab = owner.open_tab("/payroll")
-    for figures in expected.reversed() {
-      tab.click("Previous month")
-      expect stats(tab)
-        == figures + ["Sets accepted: 0", "Moved by repairs: ¥0", "Still to review: 0"]
-    }
-  })
-}
-
-test "figures that taking back has given the opposite sign" {
-  set_time_limit(2m)
-  play(() => {
-    (aoi, mio) = (artist("aoi"), artist("mio"))
-    (aois, mios) = (hand_in(aoi, "101"), hand_in(mio, "102", price: 5_000))
-    _ = redo(mio, aois, [:left_ring, :left_thumb, :right_ring])
-    aois_repair = redo(aoi, mios, [:left_ring, :left_thumb])
-    accept_all(signed_in("owner"))
-    move_clock(24h * 31)
-    owner = signed_in("owner")
-    close_month(owner, "2027-03")
-    take_back(owner, aois)
-    take_back(owner, aois_repair)
-
-    tab = signed_in("aoi").open_tab("/earnings")
-    expect stats(tab) == [
-      "Total: −¥3,200",
-      "From 0 sets, less 1 taken back: −¥4,000",
-      "Gained by repairs: −¥400",
-      "Lost to repairs: +¥1,200",
-    ]
-    expect rows(tab)[1..] == [
-      "Taken back: Full set (done on March 1) “My mistake.” | Apr 1 | 101 | Sato Yui | −¥4,000",
-      "Taken back with the set: 3 fingers redone by mio (done on March 1) “My mistake.” | Apr 1 | 101 | Sato Yui | +¥1,200",
-      "Taken back: 2 fingers returned to mio (done on March 1) “My mistake.” | Apr 1 | 102 | Sato Yui | −¥400",
-    ]
-    expect tab.count(css(".reversal-note")) == 1
-
-    // The chart's 140 pixels span ¥5,600, of which ¥1,200 is above the line.
-    expect tab.attribute(css(".day:first-child"), "data-tip")
-      == "Apr 1: −¥4,000 from sets, −¥400 gained, ¥1,200 of losses given back"
-    expect tab.count(css(".day i")) == 3
-    for (part, pixels) in [
-      (".above .lost", 30),
-      (".above + div .sets", 100),
-      (".above + div .gained", 10),
-    ] {
-      expect tab.attribute(css("{part}.reversed"), "style") == "height: {pixels}px;"
-    }
-
-    expect tab.texts(css("figcaption span"))[3..]
-      == ["Sets taken back", "Gains taken back", "Losses given back"]
-    tab.click("Previous month")
-    expect tab.count(css(".reversed, .reversal-note")) == 0
-
-    owners = owner.open_tab("/payroll")
-    expect stats(owners)[..4] == [
-      "Total to pay: ¥0",
-      "Owed to the salon: ¥4,000",
-      "Sets accepted: −1",
-      "Moved by repairs: −¥1,600",
-    ]
-    expect rows(owners) == [
-      "Artist | Sets | From sets | Gained | Lost | Adjusted | To pay",
-      "a aoi | −1 | −¥4,000 | −¥400 | +¥1,200 | ¥0 | −¥3,200",
-      "m mio | 0 | ¥0 | −¥1,200 | +¥400 | ¥0 | −¥800",
-    ]
-    expect owners.count(css(".reversal-note")) == 1
   })
 }
 

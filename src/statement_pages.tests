@@ -1,7 +1,7 @@
 // A long statement is in pages, and keeps its page and its size of page from month to month.
 import test_tabs { BrowserTab, css }
 import server/scenarios { TestClient }
-import ./helpers { accept_all, artist, hand_in, id_of, new_salon, signed_in }
+import ./helpers { accept_all, artist, hand_in, id_of, new_salon, redo, signed_in, stats }
 import ./main { play }
 import ./work { TicketNumber }
 
@@ -38,6 +38,29 @@ fn expect_to_reach(tab: BrowserTab, month: Str, count: Int) {
   expect tickets.sorted() == List.filled_by(count, number => "{month}-{number}").sorted()
   expect amounts == List.filled(count, Text("¥4,000"))
   expect tab.texts(css(".stats dd"))[0] == "¥{(4_000 * count).with_commas()}"
+}
+
+test "a long statement's last line is on its second page" {
+  play(() => {
+    aoi = artist("aoi")
+    set_id = hand_in(aoi, "101")
+    mio = artist("mio")
+    for number in 0..25 {
+      _ = redo(if number % 2 == 0 { mio } else { aoi }, set_id, [:left_ring])
+    }
+
+    accept_all(signed_in("owner"))
+    tab = aoi.open_tab("/earnings")
+    expect stats(tab) == [
+      "Total: ¥3,600",
+      "From 1 set: ¥4,000",
+      "Gained by repairs: +¥4,800",
+      "Lost to repairs: −¥5,200",
+    ]
+    expect tab.count(css("tbody tr")) == 25
+    tab.click("Next page")
+    expect tab.count(css("tbody tr")) == 1
+  })
 }
 
 test "all of December's lines can be reached, after choosing short pages in January" {

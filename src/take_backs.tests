@@ -1,14 +1,15 @@
-// Each scene starts from a new salon on January 8, 2027. The numbered cases are the owner's own.
+// Taking back an accepted set or repair. reasons.tests has the reasons that its lines then give.
 import calls { Edit }
 import test_tabs { BrowserTab, css }
-import server/scenarios { TestClient, stored_rows, wait }
+import server/scenarios { TestClient, move_clock, stored_rows, wait }
 import ../share/fingers { Finger }
 import ./days
 import ./earnings
 import ./entries { RepairDetails, SetDetails }
 import ./helpers {
   accept, accept_all, artist, asked, close_month, correct, earned, hand_in, invited, lines,
-  month_of, new_salon, on, redo, send_back, set_details, set_on, set_usual_rate, take_back,
+  month_of, new_salon, on, redo, send_back, set_details, set_on, set_usual_rate, signed_in, stats,
+  table_rows, take_back,
 }
 import ./main { play }
 import ./payroll
@@ -45,7 +46,7 @@ fn changes(owner: TestClient, id: Str) -> List<Text> {
 
 // ## Repairs
 
-test "case 2: a taken-back repair's fingers go to whoever last worked on them" {
+test "a taken-back repair's fingers go to whoever last worked on them" {
   play(() => {
     ((owner, aoi, mio), rin) = (new_salon(), artist("rin"))
     set_id = hand_in(aoi, "1", "2027-01-02", price: 8_809)
@@ -67,7 +68,7 @@ test "case 2: a taken-back repair's fingers go to whoever last worked on them" {
   })
 }
 
-test "case 4: a repair from a closed month is taken back on the first open day" {
+test "a repair from a closed month is taken back on the first open day" {
   play(() => {
     (owner, aoi, mio) = new_salon()
     repair_id = redo(mio, hand_in(aoi, "1", "2026-12-10"), [:left_ring], "2026-12-12")
@@ -113,7 +114,7 @@ test "a repair can be corrected, accepted and taken back again and again" {
 
 // ## Sets
 
-test "case 1: a set that was accepted at the wrong price is paid again at its own rate" {
+test "a set that was accepted at the wrong price is paid again at its own rate" {
   play(() => {
     (owner, aoi, mio) = new_salon()
     set_id = hand_in(aoi, "1", "2027-01-05", price: 88_000)
@@ -135,7 +136,7 @@ test "case 1: a set that was accepted at the wrong price is paid again at its ow
   })
 }
 
-test "case 3: a set from a closed month is cancelled in the open one, as often as need be" {
+test "a set from a closed month is cancelled in the open one, as often as need be" {
   play(() => {
     (owner, aoi, mio) = new_salon()
     set_id = hand_in(aoi, "1", "2026-12-30")
@@ -172,7 +173,7 @@ fn decembers(owner: TestClient, user: TestClient) -> (earnings.Statement, Text) 
   (statement, owner.get("/downloads/payroll/{december}").body)
 }
 
-test "case 5: lines keep their ticket and customer once the set is corrected or withdrawn" {
+test "lines keep their ticket and customer once the set is corrected or withdrawn" {
   play(() => {
     (owner, aoi, mio) = new_salon()
     id = hand_in(aoi, "5", "2026-12-20")
@@ -195,7 +196,7 @@ test "case 5: lines keep their ticket and customer once the set is corrected or 
   })
 }
 
-test "case 6: a set that's corrected to another day takes its pay and its guarantee with it" {
+test "a set that's corrected to another day takes its pay and its guarantee with it" {
   play(() => {
     (owner, aoi, mio) = new_salon()
     set_id = hand_in(aoi, "1", "2027-01-02")
@@ -209,7 +210,7 @@ test "case 6: a set that's corrected to another day takes its pay and its guaran
   })
 }
 
-test "case 8: a leaver's set is taken back, and accepted again as it stands" {
+test "a leaver's set is taken back, and accepted again as it stands" {
   play(() => {
     ((owner, _, _), (rin, rin_id)) = (new_salon(), invited("rin"))
     id = hand_in(rin, "1", "2027-01-05")
@@ -265,56 +266,13 @@ test "taking back a set also cancels what taking back its repairs moved" {
 
 // ## Through the page
 
-test "Review says what was accepted before, and what has been corrected since" with test_tabs {
-  play(() => {
-    (owner, aoi, mio) = new_salon()
-    set_id = hand_in(aoi, "5", "2027-01-05", price: 88_000)
-    repair_id = redo(mio, set_id, [:left_ring], "2027-01-07")
-    accept_all(owner)
-    take_back(owner, set_id)
-    correct(aoi, "2027-01-05", set_details("5", "2027-01-05", price: 8_800))
-    _ = hand_in(mio, "6", "2027-01-08")
-    tab = owner.open_tab("/review")
-    expect tab.texts(css(".corrections .badge")) == ["Accepted before", "Accepted before"]
-    expect tab.texts(css(".corrections small"))
-      == ["Price: ¥88,000 → ¥8,800", "Nothing has been corrected since."]
-
-    // The old values are those of the latest acceptance, however many corrections there have been.
-    accept(owner, set_id)
-    take_back(owner, set_id)
-    was = copy mio.send(Server.tickets.one(set_id)).repairs[0].details
-    now = RepairDetails { fingers: [:right_ring], done_on: on("2027-01-06"), note: "Lifting" }
-    _ = mio.send(Server.repairs.correct(repair_id, Edit.of(was, now)))
-    correct(aoi, "2027-01-05", set_details("5", "2027-01-05", price: 1))
-    correct(aoi, "2027-01-05", SetDetails {
-      ..set_details("05", "2026-12-31", price: 8_000),
-      customer: "Kato",
-      design: "",
-    })
-
-    tab.reload()
-    expect tab.texts(css("section h2"))[0] == "Sets from Dec 31, 2026"
-    expect tab.texts(css(".corrections small")) == [
-      "Ticket: 5 → 05",
-      "Customer: Sato Yui → Kato",
-      "Design: French → (none)",
-      "Price: ¥8,800 → ¥8,000",
-      "Day: Jan 5, 2027 → Dec 31, 2026",
-      "Fingers: Left ring → Right ring",
-      "Day: Jan 7, 2027 → Jan 6, 2027",
-      "Note: (none) → Lifting",
-    ]
-  })
-}
-
 fn changes_on(tab: BrowserTab) -> List<Text> {
   tab.texts(css(".pay-changes :is(span, small):not(strong *), .pay-changes strong"))
     .chunks(3)
     .map(it => it.join(", "))
 }
 
-test "case 7: only an owner takes back, with a reason, what they've seen the figures for"
-    with test_tabs {
+test "only an owner takes back, with a reason, what they've seen the figures for" with test_tabs {
   set_time_limit(2m)
   play(() => {
     ((owner, aoi, mio), (other_owner, _)) = (new_salon(), invited("ann", :owner))
@@ -395,5 +353,66 @@ test "the owner takes back one repair and then another, on their ticket's page" 
     tab.click("Take it back")
     expect tab.texts(css(".reason")) == ["“A repeat.”", "“Wrong ticket.”"]
     expect tab.texts(css(".shares div span")) == ["aoi, 10 of 10"]
+  })
+}
+
+test "figures that taking back has given the opposite sign" with test_tabs {
+  set_time_limit(2m)
+  play(() => {
+    (aoi, mio) = (artist("aoi"), artist("mio"))
+    (aois, mios) = (hand_in(aoi, "101"), hand_in(mio, "102", price: 5_000))
+    _ = redo(mio, aois, [:left_ring, :left_thumb, :right_ring])
+    aois_repair = redo(aoi, mios, [:left_ring, :left_thumb])
+    accept_all(signed_in("owner"))
+    move_clock(24h * 31)
+    owner = signed_in("owner")
+    close_month(owner, "2027-03")
+    take_back(owner, aois)
+    take_back(owner, aois_repair)
+
+    tab = signed_in("aoi").open_tab("/earnings")
+    expect stats(tab) == [
+      "Total: −¥3,200",
+      "From 0 sets, less 1 taken back: −¥4,000",
+      "Gained by repairs: −¥400",
+      "Lost to repairs: +¥1,200",
+    ]
+    expect table_rows(tab)[1..] == [
+      "Taken back: Full set (done on March 1) “My mistake.” | Apr 1 | 101 | Sato Yui | −¥4,000",
+      "Taken back with the set: 3 fingers redone by mio (done on March 1) “My mistake.” | Apr 1 | 101 | Sato Yui | +¥1,200",
+      "Taken back: 2 fingers returned to mio (done on March 1) “My mistake.” | Apr 1 | 102 | Sato Yui | −¥400",
+    ]
+    expect tab.count(css(".reversal-note")) == 1
+
+    // The chart's 140 pixels span ¥5,600, of which ¥1,200 is above the line.
+    expect tab.attribute(css(".day:first-child"), "data-tip")
+      == "Apr 1: −¥4,000 from sets, −¥400 gained, ¥1,200 of losses given back"
+    expect tab.count(css(".day i")) == 3
+    for (part, pixels) in [
+      (".above .lost", 30),
+      (".above + div .sets", 100),
+      (".above + div .gained", 10),
+    ] {
+      expect tab.attribute(css("{part}.reversed"), "style") == "height: {pixels}px;"
+    }
+
+    expect tab.texts(css("figcaption span"))[3..]
+      == ["Sets taken back", "Gains taken back", "Losses given back"]
+    tab.click("Previous month")
+    expect tab.count(css(".reversed, .reversal-note")) == 0
+
+    owners = owner.open_tab("/payroll")
+    expect stats(owners)[..4] == [
+      "Total to pay: ¥0",
+      "Owed to the salon: ¥4,000",
+      "Sets accepted: −1",
+      "Moved by repairs: −¥1,600",
+    ]
+    expect table_rows(owners) == [
+      "Artist | Sets | From sets | Gained | Lost | Adjusted | To pay",
+      "a aoi | −1 | −¥4,000 | −¥400 | +¥1,200 | ¥0 | −¥3,200",
+      "m mio | 0 | ¥0 | −¥1,200 | +¥400 | ¥0 | −¥800",
+    ]
+    expect owners.count(css(".reversal-note")) == 1
   })
 }

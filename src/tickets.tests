@@ -30,7 +30,7 @@ test "a ticket shows who holds each finger, and amounts only to those they conce
   })
 }
 
-test "case 8: whoever can't see what a repair moves is told how many fingers" {
+test "whoever can't see what a repair moves is told how many fingers" {
   play(() => {
     ((owner, aoi, mio), rin) = (new_salon(), artist("rin"))
     id = hand_in(aoi, "1", "2027-01-02")
