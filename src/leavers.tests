@@ -6,7 +6,7 @@ import server/scenarios { TestClient, wait }
 import ./days
 import ./entries { RepairEntry }
 import ./helpers {
-  accept, artist, go_back_to_january_8, hand_in, invited, month_of, on, redo, send_back,
+  accept, artist, go_back_to_january_8, hand_in, invited, month_of, new_salon, on, redo, send_back,
   set_details, set_on, set_usual_rate, signed_in,
 }
 import ./main { play }
@@ -208,6 +208,28 @@ test "Review lists a leaver's returned entries apart from what's waiting" with t
     }
 
     expect tab.count(css("section")) == 0
+  })
+}
+
+test "an owner is warned before withdrawing a leaver's set, and its Accept is plain"
+    with test_tabs {
+  play(() => {
+    ((owner, aoi, _), (rin, rin_id)) = (new_salon(), invited("rin"))
+    send_back(owner, hand_in(rin, "5"))
+    _ = hand_in(aoi, "6")
+    question = css("dialog :is(h2, p)")
+    rins = rin.open_tab("/")
+    rins.click("Withdraw set 5")
+    expect rins.texts(question) == ["Withdraw ticket 5?"]
+    rins.click("Cancel")
+
+    owner.send(Server.people.set_disabled(rin_id, true))
+    tab = owner.open_tab("/review")
+    expect tab.attribute("Accept set 5", "class") == "small"
+    expect tab.attribute("Accept set 6", "class") == "small primary"
+    tab.click("Withdraw set 5")
+    expect tab.texts(question)
+      == ["Withdraw set 5?", "It won't be paid, and can't be brought back."]
   })
 }
 

@@ -1,5 +1,7 @@
+import calls { Edit }
 import test_tabs { css }
 import server/scenarios { TestClient, move_clock }
+import ./account { UserName }
 import ./adjustments
 import ./helpers {
   accept, accept_all, artist, close_month, correct, earned, go_back_to_january_8, hand_in, invited,
@@ -139,6 +141,18 @@ test "only an owner can download the payroll" with scenarios, test_tabs {
     expect owner.get(link).body.lines()[1..]
       == [`"aoi","1","4000","0","-400","0","3600"`, "mio,0,0,400,0,0,400"]
     expect aoi.get(link).status() == 403
+  })
+}
+
+test "a name in the download isn't taken for a formula, or for two cells" with scenarios {
+  play(() => {
+    (owner, aoi, mio) = new_salon()
+    _ = aoi.send(Server.account.rename(Edit<UserName>.of("aoi", "=1+1")))
+    _ = mio.send(Server.account.rename(Edit<UserName>.of("mio", `Mio, "M"`)))
+    _ = (hand_in(aoi, "1", "2027-01-05"), hand_in(mio, "2", "2027-01-05"))
+    accept_all(owner)
+    expect owner.get("/downloads/payroll/2027-01").body.lines()[1..]
+      == [`"'=1+1","1","4000","0","0","0","4000"`, `"Mio, ""M""",1,4000,0,0,0,4000`]
   })
 }
 

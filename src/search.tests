@@ -1,7 +1,7 @@
 import test_tabs { css }
 import server/scenarios { move_clock, wait }
 import ./entries { SetDetails }
-import ./helpers { artist, hand_in, set_details }
+import ./helpers { artist, hand_in, new_salon, set_details }
 import ./main { play }
 import ./sets
 import ./work { Note }
@@ -36,6 +36,22 @@ test "a ticket is found by its number or its customer, however they're typed"
 
     tab.click("112")
     expect tab.is_visible("Which fingers did you redo?")
+  })
+}
+
+test "tickets are sorted by their day either way, after one that has just the number searched for"
+    with scenarios, test_tabs {
+  play(() => {
+    (_, aoi, _) = new_salon()
+    _ = (hand_in(aoi, "120", "2027-01-02"), hand_in(aoi, "12", "2027-01-03"))
+    _ = (hand_in(aoi, "7", "2027-01-04"), hand_in(aoi, "112", "2027-01-05"))
+    tab = aoi.open_tab("/tickets")
+    expect tab.texts(css(".ticket")) == ["112", "7", "12", "120"]
+    tab.click("Done on")
+    expect tab.texts(css(".ticket")) == ["120", "12", "7", "112"]
+    tab.type("Ticket number or name", "12")
+    wait(2s)
+    expect tab.texts(css(".ticket")) == ["12", "120", "112"]
   })
 }
 

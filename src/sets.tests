@@ -1,8 +1,8 @@
 import server/scenarios { kill, move_clock, start }
 import ./days
 import ./helpers {
-  accept, accept_all, artist, earned, go_back_to_january_8, hand_in, redo, send_back, set_details,
-  signed_in,
+  accept, accept_all, artist, earned, go_back_to_january_8, hand_in, new_salon, redo, send_back,
+  set_details, set_on, signed_in,
 }
 import ./main { play }
 import ./repairs
@@ -31,7 +31,8 @@ test "a ticket can't be handed in twice, however it's typed" with scenarios {
   })
 }
 
-test "nor can one that has a prefix, with fewer zeros or another dash" with scenarios {
+test "a ticket that has a prefix can't be handed in again with fewer zeros or another dash"
+    with scenarios {
   typed: TicketNumber = each("B-142", "B―0142", "B—0142")
   play(() => {
     _ = hand_in(artist("aoi"), "B-0142")
@@ -67,6 +68,17 @@ test "a dash only tells tickets apart when it's between digits" with scenarios {
     }
 
     expect aoi.send(Server.days.sheet(none)).sets.map(it => it.details.ticket) == taken
+  })
+}
+
+test "a wave between digits is saved as a dash, and circled digits are digits" with scenarios {
+  play(() => {
+    (_, aoi, mio) = new_salon()
+    _ = hand_in(aoi, "1〜42")
+    expect set_on(aoi, "2027-01-08").details.ticket == "1-42"
+    expect hand_in(mio, "1-42") fails e and e.message == "Ticket 1-42 has already been handed in."
+    _ = hand_in(mio, "142")
+    expect hand_in(mio, "①④②") fails e and e.message == "Ticket 142 has already been handed in."
   })
 }
 

@@ -264,6 +264,33 @@ test "taking back a set also cancels what taking back its repairs moved" {
   })
 }
 
+test "each line says what was accepted, taken back, or taken back with the set" {
+  play(() => {
+    (owner, aoi, mio) = new_salon()
+    set_id = hand_in(aoi, "1", "2027-01-02")
+    id = redo(mio, set_id, [:left_ring, :left_thumb], "2027-01-03")
+    accept_all(owner)
+    take_back(owner, id, "Not the thumb")
+    was = copy mio.send(Server.tickets.one(set_id)).repairs[0].details
+    ring_alone = RepairDetails { ..was, fingers: [:left_ring] }
+    _ = mio.send(Server.repairs.correct(id, Edit.of(was, ring_alone)))
+    accept(owner, id)
+    take_back(owner, set_id, "Wrong price")
+
+    expect earned([aoi, mio]) == [0, 0]
+    mios = lines(mio, january)
+    expect mios.all(line => line.day == on("2027-01-03"))
+    expect mios.map(it => "{it.description} | {it.yen} | {it.reason else "-"}").sorted() == [
+      "Redid 1 finger for aoi | 400 | -",
+      "Redid 2 fingers for aoi | 800 | -",
+      "Taken back with the set: 2 fingers returned to aoi | 800 | -",
+      "Taken back with the set: Redid 1 finger for aoi | -400 | -",
+      "Taken back with the set: Redid 2 fingers for aoi | -800 | -",
+      "Taken back: 2 fingers returned to aoi | -800 | Not the thumb",
+    ]
+  })
+}
+
 // ## Through the page
 
 fn changes_on(tab: BrowserTab) -> List<Text> {
