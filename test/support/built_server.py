@@ -32,6 +32,11 @@ def call(name, /, **arguments):
         return json.load(reply)
 
 
+def download(path):
+    with browser.open(os.environ["URL"].rstrip("/") + path, timeout=60) as reply:
+        return reply.read().decode()
+
+
 class Timer:
     """Times the body of a `with`, which fails if that takes `limit` seconds or more."""
 
