@@ -4,7 +4,7 @@ import time
 import server/backend { Now, User }
 import server/private_rows { Private, read_as }
 import ./access
-import ./ledger { Adjustment, Line, Posting, paid_to }
+import ./ledger { Adjustment, Cause, Line, Posting, Purpose, paid_to }
 import ./roles
 import ./state { State }
 import ./tokyo
@@ -176,31 +176,14 @@ fn describe(db: State, user: User, id: Str, posting: Posting, line: Line) -> Sta
     result.reason is none
   }
 
-  set = db.set_in((posting.set_id, posting.set_turn)) else panic("a set is kept as it was accepted")
-  fingers = line.fingers.size.with_noun("finger", "fingers")
-  gives_back = posting.is_reversed != (posting.cancels is not none)
-  (source, work) = match line.cause {
-    :own_set => (Source.set, Text("Full set"))
-    :gained_from(other) if gives_back =>
-      (Source.gained, "{fingers} returned to {db.name_of(other)}")
-    :gained_from(other) => (Source.gained, "Redid {fingers} for {db.name_of(other)}")
-    :lost_to(other) if gives_back => (Source.lost, "{fingers} returned by {db.name_of(other)}")
-    :lost_to(other) => (Source.lost, "{fingers} redone by {db.name_of(other)}")
-  }
-
-  description = if posting.kind is :repair and posting.cancels is not none {
-    "Taken back with the set: {work}"
-  } else if posting.is_taking_back() {
-    "Taken back: {work}"
-  } else {
-    work
-  }
-
+  set = db.set_in(posting.turn_of_set()) else panic("a set is kept as it was accepted")
+  purpose = posting.purpose()
+  description = "{prefix_for(purpose)}{work_in_words(db, purpose, line)}"
   is_carried_over = posting.counts_on != posting.done_on
   StatementLine {
     id,
     day: posting.counts_on,
-    source,
+    source: source_of(line.cause),
     set_id: posting.set_id,
     ticket: set.ticket,
     customer: set.customer,
@@ -210,12 +193,38 @@ fn describe(db: State, user: User, id: Str, posting: Posting, line: Line) -> Sta
       description
     },
     yen: posting.signed(line.yen),
-    is_taken_back: posting.is_taking_back(),
+    is_taken_back: purpose is not :records(:set_accepted | :repair_accepted),
     reason: if posting.reason is some(stored) {
       access.visible(user, stored).map(it => Text(it))
     } else {
       none
     },
+  }
+}
+
+table source_of(cause: Cause) -> Source {
+  :own_set        => :set
+  :gained_from(_) => :gained
+  :lost_to(_)     => :lost
+}
+
+table prefix_for(purpose: Purpose) -> Str {
+  :records(:set_accepted | :repair_accepted)      => ""
+  :records(:repair_taken_back)                    => "Taken back: "
+  :cancels(:set_accepted)                         => "Taken back: "
+  :cancels(:repair_accepted | :repair_taken_back) => "Taken back with the set: "
+}
+
+// A cancellation repeats the words of the line that it cancels.
+fn work_in_words(db: State, purpose: Purpose, line: Line) -> Text {
+  fingers = line.fingers.size.with_noun("finger", "fingers")
+  are_returned = purpose is :records(:repair_taken_back) | :cancels(:repair_taken_back)
+  match line.cause {
+    :own_set => "Full set"
+    :gained_from(other) if are_returned => "{fingers} returned to {db.name_of(other)}"
+    :gained_from(other) => "Redid {fingers} for {db.name_of(other)}"
+    :lost_to(other) if are_returned => "{fingers} returned by {db.name_of(other)}"
+    :lost_to(other) => "{fingers} redone by {db.name_of(other)}"
   }
 }
 

@@ -5,7 +5,7 @@ import server/members { Members }
 import server/private_rows { Private, read_as }
 import ../share/fingers { Finger }
 import ./guarantee
-import ./ledger { Line, Posting, Turn, acceptance_id }
+import ./ledger { Line, Posting, acceptance_id, cancellation_id }
 import ./spelling
 import ./state { State }
 import ./ticket_numbers
@@ -276,24 +276,26 @@ pub fn repairs_are_covered(before: State, after: State) -> Bool {
 pub fn moves_are_decided(before: State, after: State, accounts: Members) -> Bool {
   after.ledger.all_changes(before.ledger, (id, _, saved) => {
     posting = saved else return false
-    if posting.set_turn != before.set_turn(posting.set_id).1 { return false }
-    if posting.cancels is not none { return takes_back_set(before, after, posting.set_id) }
-    if posting.kind is :set {
-      return before.sets.get(posting.set_id) is some(set)
+    if posting.turn_of_set() != before.set_turn(posting.set_id) { return false }
+    match posting.purpose() {
+      :records(:set_accepted) => before.sets.get(posting.set_id) is some(set)
         and is_with_the_owner(accounts, set.artist_id, set.status)
         and after.sets.get(posting.set_id)?.status == :accepted
+      :records(:repair_accepted) => {
+        turn = posting.turn_of_repair(id)
+        turn == before.repair_turn(turn.0)
+          and before.repairs.get(turn.0) is some(repair)
+          and is_with_the_owner(accounts, repair.artist_id, repair.status)
+          and after.repairs.get(turn.0)?.status == :accepted
+      }
+      :records(:repair_taken_back) => {
+        turn = posting.turn_of_repair(id)
+        turn == before.repair_turn(turn.0) and takes_back_repair(before, after, turn.0)
+      }
+      :cancels(_) => takes_back_set(before, after, posting.set_id)
     }
-
-    turn = repair_turn_of(id, posting)
-    if turn != before.repair_turn(turn.0) { return false }
-    if posting.is_reversed { return takes_back_repair(before, after, turn.0) }
-    before.repairs.get(turn.0) is some(repair)
-      and is_with_the_owner(accounts, repair.artist_id, repair.status)
-      and after.repairs.get(turn.0)?.status == :accepted
   })
 }
-
-fn repair_turn_of(id: Str, posting: Posting) -> Turn { posting.repair_turn else (Text(id), 0) }
 
 fn is_with_the_owner(accounts: Members, artist_id: Str, status: Status) -> Bool {
   status is :waiting or is_returned_to_a_leaver(accounts, artist_id, status)
@@ -309,25 +311,27 @@ pub fn work_is_booked(before: State, after: State) -> Bool {
 
   repairs_are_posted and after.ledger.all_changes(before.ledger, (id, _, saved) => {
     posting = saved else return false
-    if posting.cancels is not none { return is_a_cancellation(after, id, posting) }
-    if posting.kind is :set {
-      set_turn = (posting.set_id, posting.set_turn)
-      return id == acceptance_id(set_turn) and after.set_in(set_turn)?.done_on == posting.done_on
+    match posting.purpose() {
+      :records(:set_accepted) => id == acceptance_id(posting.turn_of_set())
+        and after.set_in(posting.turn_of_set())?.done_on == posting.done_on
+      :records(:repair_accepted) =>
+        id == acceptance_id(posting.turn_of_repair(id)) and matches_its_repair(after, id, posting)
+      :records(:repair_taken_back) => matches_its_repair(after, id, posting)
+      :cancels(_) => is_a_cancellation(after, id, posting)
     }
-
-    turn = repair_turn_of(id, posting)
-    repair = after.repair_in(turn) else return false
-    (posting.is_reversed or id == acceptance_id(turn))
-      and posting.set_id == repair.set_id
-      and posting.done_on == repair.done_on
   })
+}
+
+fn matches_its_repair(db: State, id: Str, posting: Posting) -> Bool {
+  repair = db.repair_in(posting.turn_of_repair(id)) else return false
+  posting.set_id == repair.set_id and posting.done_on == repair.done_on
 }
 
 // Its id is made from its original's, so nothing is cancelled twice. Its reason is the set's.
 pub fn is_a_cancellation(db: State, id: Str, posting: Posting) -> Bool {
   original_id = posting.cancels else return false
   original = db.ledger.get(original_id) else return false
-  id == "{original_id}-cancelled"
+  id == cancellation_id(original_id)
     and posting == Posting {
       ..original,
       counts_on: posting.counts_on,
@@ -342,14 +346,14 @@ pub fn is_a_cancellation(db: State, id: Str, posting: Posting) -> Bool {
 pub fn reasons_are_recorded(before: State, after: State) -> Bool {
   after.ledger.all_changes(before.ledger, (id, _, saved) => {
     posting = saved else return false
-    if posting.cancels is not none {
-      set = after.sets.get(posting.set_id) else return false
-      return has_reason_of(posting, set.artist_id, set.status)
+    match posting.purpose() {
+      :records(:set_accepted | :repair_accepted) => posting.reason is none
+      :records(:repair_taken_back) => after.repairs.get(posting.turn_of_repair(id).0)
+          is some(repair)
+        and has_reason_of(posting, repair.artist_id, repair.status)
+      :cancels(_) => after.sets.get(posting.set_id) is some(set)
+        and has_reason_of(posting, set.artist_id, set.status)
     }
-
-    if not posting.is_reversed { return posting.reason is none }
-    repair = after.repairs.get(repair_turn_of(id, posting).0) else return false
-    has_reason_of(posting, repair.artist_id, repair.status)
   })
 }
 
@@ -367,13 +371,20 @@ pub fn shares_add_up(before: State, after: State) -> Bool {
 
   sets_are_posted and after.ledger.all_changes(before.ledger, (_, _, saved) => {
     posting = saved else return false
-    if posting.cancels is not none { return true }
-    total = posting.lines.sum(line => line.read(read_as(line.owner))?.yen else 0)
-    if posting.kind is :repair { return total == 0 }
-    set = after.set_in((posting.set_id, posting.set_turn)) else return false
-    fee = set.fee.read(read_as(set.fee.owner)) else return false
-    not posting.is_reversed and total == fee.commission()
+    match posting.purpose() {
+      :records(:set_accepted) => {
+        set = after.set_in(posting.turn_of_set()) else return false
+        fee = set.fee.read(read_as(set.fee.owner)) else return false
+        not posting.is_reversed and total_of(posting) == fee.commission()
+      }
+      :records(:repair_accepted | :repair_taken_back) => total_of(posting) == 0
+      :cancels(_) => true
+    }
   })
+}
+
+fn total_of(posting: Posting) -> Int {
+  posting.lines.sum(line => line.read(read_as(line.owner))?.yen else 0)
 }
 
 // This works out who should have what from the start, and not a repair at a time as settling does.
@@ -433,13 +444,14 @@ fn is_settled(db: State, set_id: Str) -> Bool {
 pub fn lines_say_what_happened(before: State, after: State) -> Bool {
   after.ledger.all_changes(before.ledger, (id, _, saved) => {
     posting = saved else return false
-    if posting.cancels is not none { return true }
-    if posting.kind is :set {
-      return posting.lines.all(line => line.read(read_as(line.owner))?.cause == :own_set)
+    match posting.purpose() {
+      :records(:set_accepted) =>
+        posting.lines.all(line => line.read(read_as(line.owner))?.cause == :own_set)
+      :records(:repair_accepted | :repair_taken_back) => after.repair_in(posting.turn_of_repair(id))
+          is some(repair)
+        and posting.lines.all(line => is_gain_or_loss(line, repair.artist_id))
+      :cancels(_) => true
     }
-
-    repair = after.repair_in(repair_turn_of(id, posting)) else return false
-    posting.lines.all(line => is_gain_or_loss(line, repair.artist_id))
   })
 }
 

@@ -2,7 +2,10 @@
 import server/private_rows { Private, read_as }
 import ../share/fingers { Finger }
 import ./dues
-import ./ledger { Ledger, Line, Posting, Turn, acceptance_id, paid_to }
+import ./ledger {
+  Ledger, Line, Posting, Turn, acceptance_id, cancellation_id, paid_to, take_back_id,
+  turn_unless_first,
+}
 import ./rules
 import ./shares { Handover, History, Loss }
 import ./state { State }
@@ -56,7 +59,7 @@ pub fn accept_repair(edit db: State, id: Str, repair: Repair, set: NailSet, comm
     counts_on: db.day_to_count(repair.done_on),
     lines: repair_lines(repair.artist_id, before, after, commission),
     set_turn: db.set_turn(repair.set_id).1,
-    repair_turn: if turn.1 > 0 { turn } else { none },
+    repair_turn: turn_unless_first(turn),
   }
 
   spec posted = posting
@@ -124,7 +127,7 @@ pub fn cancellations(db: State, set_id: Str, reason: Private<Reason>?) -> List<(
       reason,
     }
 
-    rows.push(("{id}-cancelled", cancellation))
+    rows.push((cancellation_id(id), cancellation))
   }
 
   proof same_members_sorted(
@@ -225,7 +228,7 @@ pub fn take_back_repair(
   spec was = db.history(repair.set_id, set)
   spec now = db.history_without(id, repair.set_id, set)
   turn = db.repair_turn(id)
-  posting_id = "{acceptance_id(turn)}-back"
+  posting_id = take_back_id(turn)
   posting = Posting {
     ..reversal(db, id, repair, set, commission),
     reason: Private(repair.artist_id, reason),

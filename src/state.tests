@@ -166,6 +166,11 @@ test "a set pays exactly its commission, and nothing while it waits" {
     .contains("money only moves")
 }
 
+test "the posting that accepts a set isn't reversed" {
+  rule = broken_by("owner", db => accept_with(edit db, "new", it => { it.is_reversed = true }))
+  expect rule.contains("add up")
+}
+
 fn accept(edit db: State, repair_id: Str) {
   _ = db.repairs.update(repair_id, repair => { repair.status = :accepted })
 }
