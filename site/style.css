@@ -37,7 +37,7 @@ dialog h2 { overflow-wrap: anywhere }
 .entries .figures { text-align: end; font-variant-numeric: tabular-nums }
 .entries .controls { justify-content: end; --gap: .5rem }
 .obstacle { max-width: 7.5rem }
-.reason, .shut-out { margin: .25rem 0 0; color: var(--destructive); font-size: .9em }
+.reason, .outside-guarantee { margin: .25rem 0 0; color: var(--destructive); font-size: .9em }
 td .reason { white-space: pre-wrap; overflow-wrap: anywhere; font-weight: normal }
 .corrections { margin-top: .35rem }
 .corrections ins { color: var(--foreground); font-weight: 600; text-decoration: none }

@@ -25,19 +25,26 @@ pub data Queue {
 }
 
 export query queue(staff: Staff, db: State, now: Now) -> Queue {
-  owner = User.of_staff(staff)
-  sets = access.waiting_sets(db, staff).map(((id, set)) => set_entry(db, owner, id, set))
-  repairs = access.waiting_repairs(db, staff).map(((id, it)) => repair_entry(db, owner, id, it))
-  Queue { sets, obstacles: obstacles(db, owner, repairs), repairs, today: tokyo.date(now) }
+  queue_of(db, staff, now, access.waiting_sets(db, staff), access.waiting_repairs(db, staff))
 }
 
 // What was returned to people whose accounts are disabled. None of it counts as waiting.
 export query left_behind(staff: Staff, now: Now) -> Queue {
-  (db, accounts, owner) = (database.state(), database.members(), User.of_staff(staff))
-  sets =
-    access.sets_left_behind(db, accounts, staff).map(((id, set)) => set_entry(db, owner, id, set))
-  repairs = access.repairs_left_behind(db, accounts, staff)
-    .map(((id, it)) => repair_entry(db, owner, id, it))
+  (db, accounts) = (database.state(), database.members())
+  sets = access.sets_left_behind(db, accounts, staff)
+  queue_of(db, staff, now, sets, access.repairs_left_behind(db, accounts, staff))
+}
+
+fn queue_of(
+  db: State,
+  staff: Staff,
+  now: Moment,
+  saved_sets: [(Text, NailSet)],
+  saved_repairs: [(Text, Repair)],
+) -> Queue {
+  owner = User.of_staff(staff)
+  sets = saved_sets.map(((id, set)) => set_entry(db, owner, id, set))
+  repairs = saved_repairs.map(((id, repair)) => repair_entry(db, owner, id, repair))
   Queue { sets, obstacles: obstacles(db, owner, repairs), repairs, today: tokyo.date(now) }
 }
 
@@ -88,12 +95,16 @@ export mutation return_repair(
 fn obstacles(db: State, owner: User, repairs: [RepairEntry]) -> Map<Text, Obstacle> {
   // Review offers Accept on just the rest.
   claim if succeeds {
-    every repair in repairs { result.has(repair.id) or is_under_guarantee(db, repair) }
+    every repair in repairs {
+      result.has(repair.id) or is_covered_by_accepted_set(db, repair)
+    }
   }
 
   claim if succeeds {
     every id, _ in result {
-      any repair in repairs { repair.id == id and not is_under_guarantee(db, repair) }
+      any repair in repairs {
+        repair.id == id and not is_covered_by_accepted_set(db, repair)
+      }
     }
   }
 
@@ -110,7 +121,7 @@ fn obstacles(db: State, owner: User, repairs: [RepairEntry]) -> Map<Text, Obstac
   found
 }
 
-spec fn is_under_guarantee(db: State, repair: RepairEntry) -> Bool {
+spec fn is_covered_by_accepted_set(db: State, repair: RepairEntry) -> Bool {
   set = db.sets.row(repair.set_id) else return false
   first = set.done_on.day_number()
   set.status is :accepted

@@ -208,7 +208,7 @@ test "a repair only has Accept while its set is accepted" with scenarios, test_t
 
 const repair_controls = "section:last-of-type li:last-child .controls > *"
 
-test "a set and its repair both say when a correction has shut the repair out"
+test "a set and its repair both say when a correction leaves the repair outside the guarantee"
     with scenarios, test_tabs {
   play(() => {
     (owner, aoi, mio) = new_salon()
@@ -223,11 +223,11 @@ test "a set and its repair both say when a correction has shut the repair out"
       wait(2s)
       if is_outside {
         expect tab.texts(css(repair_controls)) == ["Return", "It's outside the guarantee."]
-        expect tab.texts(css("section:first-of-type .shut-out"))
+        expect tab.texts(css("section:first-of-type .outside-guarantee"))
           == ["mio's repair of January 3, 2027 falls outside its guarantee."]
       } else {
         expect tab.texts(css(repair_controls)) == ["Return", "Its set has to be accepted first."]
-        expect tab.count(css(".shut-out")) == 0
+        expect tab.count(css(".outside-guarantee")) == 0
       }
     }
 
@@ -244,7 +244,7 @@ test "a set and its repair both say when a correction has shut the repair out"
   })
 }
 
-test "a set names just its own repairs that are shut out, and Accept all still takes it"
+test "a set names just its own repairs outside the guarantee, and Accept all still takes it"
     with scenarios, test_tabs {
   play(() => {
     (owner, aoi, mio) = new_salon()
@@ -261,12 +261,12 @@ test "a set names just its own repairs that are shut out, and Accept all still t
 
     // Mio's returned repair is with her, but Rin has left, so hers is for the owner to decide.
     tab = owner.open_tab("/review")
-    expect tab.texts(css("section:first-of-type li:first-child .shut-out")) == [
+    expect tab.texts(css("section:first-of-type li:first-child .outside-guarantee")) == [
       "mio's repair of January 2, 2027 falls outside its guarantee.",
       "rin's repair of January 3, 2027 falls outside its guarantee.",
       "rin's repair of January 2, 2027 falls outside its guarantee.",
     ]
-    expect tab.count(css(".shut-out")) == 3
+    expect tab.count(css(".outside-guarantee")) == 3
     expect tab.texts(css(repair_controls)) == ["Withdraw", "It's outside the guarantee."]
 
     tab.click("Accept all from Jan 4")
@@ -284,7 +284,7 @@ test "a set names just its own repairs that are shut out, and Accept all still t
   })
 }
 
-test "a leaver's returned set names a repair that it shuts out" with scenarios, test_tabs {
+test "a leaver's returned set names a repair outside its guarantee" with scenarios, test_tabs {
   play(() => {
     (owner, aoi, mio) = new_salon()
     id = hand_in(aoi, "1", "2027-01-02")
@@ -292,7 +292,7 @@ test "a leaver's returned set names a repair that it shuts out" with scenarios, 
     correct(aoi, "2027-01-02", set_details("1", "2027-01-04"))
     send_back(owner, id)
     owner.send(Server.people.set_disabled(id_of(owner, "aoi"), true))
-    expect owner.open_tab("/review").texts(css("section:last-of-type .shut-out"))
+    expect owner.open_tab("/review").texts(css("section:last-of-type .outside-guarantee"))
       == ["mio's repair of January 3, 2027 falls outside its guarantee."]
   })
 }

@@ -1,9 +1,10 @@
 // One entry that's waiting or that a leaver has left behind, and the owner's buttons for it.
+// Review only lists a returned entry if it's a leaver's, so its stage says which it is.
 import calls
 import locale
 import time
 import widgets/dialog
-import ../../src/entries { RepairEntry, SetEntry }
+import ../../src/entries { RepairEntry, SetEntry, Stage }
 import ../../src/repairs
 import ../../src/review { Obstacle }
 import ../../src/sets
@@ -14,44 +15,18 @@ import ./money { yen }
 import ./parts { ReturnReason, TicketLink }
 import ./repair_rows { RepairSummary }
 
-pub view WaitingSet(entry: SetEntry, shut_out: List<RepairEntry>) {
-  live decision = calls.deciding_on(entry)
-
-  <li>
-    <SetSummary entry={entry} shut_out={shut_out}/>
-    <Decision
-      name="set {entry.details.ticket}"
-      on.accept={await Server.review.accept_set(@decision.seen)}
-      on.send_back={await Server.review.return_set(@decision.seen, value)}
-    />
-  </li>
-}
-
-pub view WaitingRepair(entry: RepairEntry, obstacle: Obstacle?) {
-  live decision = calls.deciding_on(entry)
-
-  <li>
-    <RepairWithDates entry={entry}/>
-    <Decision
-      name="{entry.artist}'s repair on {entry.ticket}"
-      obstacle={obstacle}
-      on.accept={await Server.review.accept_repair(@decision.seen)}
-      on.send_back={await Server.review.return_repair(@decision.seen, value)}
-    />
-  </li>
-}
-
-pub view LeaversSet(entry: SetEntry, shut_out: List<RepairEntry>) {
+// `outside_guarantee` are those of its repairs that have that obstacle.
+pub view SetToReview(entry: SetEntry, outside_guarantee: List<RepairEntry>) {
   live decision = calls.deciding_on(entry)
   live name = "set {entry.details.ticket}"
 
   <li>
-    <SetSummary entry={entry} shut_out={shut_out}>
-      <small>"Done on {locale.date(entry.details.done_on)}"</small>
-    </SetSummary>
-    <LeaversButtons
+    <SetSummary entry={entry} outside_guarantee={outside_guarantee}/>
+    <Buttons
       name={@name}
+      stage={entry.stage}
       on.accept={await Server.review.accept_set(@decision.seen)}
+      on.send_back={await Server.review.return_set(@decision.seen, value)}
       on.withdraw={
         if await confirm_withdrawal(@name) { await Server.sets.withdraw(@decision.seen) }
       }
@@ -59,16 +34,22 @@ pub view LeaversSet(entry: SetEntry, shut_out: List<RepairEntry>) {
   </li>
 }
 
-pub view LeaversRepair(entry: RepairEntry, obstacle: Obstacle?) {
+pub view RepairToReview(entry: RepairEntry, obstacle: Obstacle?) {
   live decision = calls.deciding_on(entry)
   live name = "{entry.artist}'s repair on {entry.ticket}"
 
   <li>
-    <RepairWithDates entry={entry}/>
-    <LeaversButtons
+    <RepairSummary entry={entry}>
+      <small>"Guaranteed through {locale.date(entry.guaranteed_through, :month_and_day)}"</small>
+      <LateNote done_on={entry.details.done_on} handed_in_at={entry.handed_in_at}/>
+      if entry.accepted_as is some(was) { <RepairCorrections was={was} now={entry.details}/> }
+    </RepairSummary>
+    <Buttons
       name={@name}
+      stage={entry.stage}
       obstacle={obstacle}
       on.accept={await Server.review.accept_repair(@decision.seen)}
+      on.send_back={await Server.review.return_repair(@decision.seen, value)}
       on.withdraw={
         if await confirm_withdrawal(@name) { await Server.repairs.withdraw(@decision.seen) }
       }
@@ -85,8 +66,7 @@ fn confirm_withdrawal(take name: Text) -> Bool {
   )
 }
 
-// `shut_out` are its repairs that fall outside its guarantee.
-view SetSummary(entry: SetEntry, shut_out: List<RepairEntry>, children: view()) {
+view SetSummary(entry: SetEntry, outside_guarantee: List<RepairEntry>) {
   details = entry.details
 
   <TicketLink set_id={entry.id} number={details.ticket}/>
@@ -95,12 +75,14 @@ view SetSummary(entry: SetEntry, shut_out: List<RepairEntry>, children: view()) 
     <small>
       {details.customer} if not details.design.is_blank() { " · {details.design}" }
     </small>
-    children()
+
+    // A waiting set has its day in the heading above it.
+    if entry.stage is :returned { <small>"Done on {locale.date(details.done_on)}"</small> }
     <ReturnReason reason={entry.reason}/>
     <LateNote done_on={details.done_on} handed_in_at={entry.handed_in_at}/>
     if entry.accepted_as is some(was) { <SetCorrections was={was} now={details}/> }
-    for repair in shut_out {
-      <p class="shut-out">
+    for repair in outside_guarantee {
+      <p class="outside-guarantee">
         "{repair.artist}'s repair of {locale.date(repair.details.done_on, :long)} falls outside its guarantee."
       </p>
     }
@@ -109,14 +91,6 @@ view SetSummary(entry: SetEntry, shut_out: List<RepairEntry>, children: view()) 
     <strong>{yen(entry.commission)}</strong>
     <small>"{entry.rate}% of {yen(details.price)}"</small>
   </div>
-}
-
-view RepairWithDates(entry: RepairEntry) {
-  <RepairSummary entry={entry}>
-    <small>"Guaranteed through {locale.date(entry.guaranteed_through, :month_and_day)}"</small>
-    <LateNote done_on={entry.details.done_on} handed_in_at={entry.handed_in_at}/>
-    if entry.accepted_as is some(was) { <RepairCorrections was={was} now={entry.details}/> }
-  </RepairSummary>
 }
 
 // An artist chooses the day of their work, so the owner should know when that's in the past.
@@ -129,19 +103,37 @@ view LateNote(done_on: time.Date, handed_in_at: Moment) {
   }
 }
 
-view Decision(name: Str, obstacle: Obstacle? = none, on.accept, on.send_back: Reason) {
+view Buttons(
+  name: Str,
+  stage: Stage,
+  obstacle: Obstacle? = none,
+  on.accept,
+  on.send_back: Reason,
+  on.withdraw,
+) {
   var is_returning = false
 
   fn send_back(reason: Reason) { await on.send_back(reason) }
 
   <div class="row controls">
-    <button class="small ghost" aria-label="Return {name}" on.click={@is_returning = true}>
-      "Return"
-    </button>
-    if obstacle is some(why) {
-      <ObstacleNote obstacle={why}/>
+    if stage is :waiting {
+      <button class="small ghost" aria-label="Return {name}" on.click={@is_returning = true}>
+        "Return"
+      </button>
     } else {
-      <button class="small primary" aria-label="Accept {name}" on.click={await on.accept()}>
+      <button class="small ghost" aria-label="Withdraw {name}" on.click={await on.withdraw()}>
+        "Withdraw"
+      </button>
+    }
+    match obstacle {
+      some(:outside_guarantee) => <small class="obstacle">"It's outside the guarantee."</small>
+      some(:set_not_accepted) => <small class="obstacle">"Its set has to be accepted first."</small>
+      none => <button
+        class="small"
+        class.primary={stage is :waiting}
+        aria-label="Accept {name}"
+        on.click={await on.accept()}
+      >
         "Accept"
       </button>
     }
@@ -164,28 +156,4 @@ view Decision(name: Str, obstacle: Obstacle? = none, on.accept, on.send_back: Re
       </form>
     </dialog.Dialog>
   }
-}
-
-view LeaversButtons(name: Str, obstacle: Obstacle? = none, on.accept, on.withdraw) {
-  <div class="row controls">
-    <button class="small ghost" aria-label="Withdraw {name}" on.click={await on.withdraw()}>
-      "Withdraw"
-    </button>
-    if obstacle is some(why) {
-      <ObstacleNote obstacle={why}/>
-    } else {
-      <button class="small" aria-label="Accept {name}" on.click={await on.accept()}>
-        "Accept"
-      </button>
-    }
-  </div>
-}
-
-view ObstacleNote(obstacle: Obstacle) {
-  <small class="obstacle">
-    match obstacle {
-      :outside_guarantee => "It's outside the guarantee."
-      :set_not_accepted => "Its set has to be accepted first."
-    }
-  </small>
 }

@@ -7,13 +7,13 @@ import ../../src/entries { RepairEntry, SetEntry }
 import ../../src/review { Queue }
 import ./layout { Shell }
 import ./money { yen }
-import ./review_rows { LeaversRepair, LeaversSet, WaitingRepair, WaitingSet }
+import ./review_rows { RepairToReview, SetToReview }
 
 view ReviewScreen() at "/review" in Shell {
   live queue = await Server.review.queue()
   live left_behind = await Server.review.left_behind()
   live days = Set.of(@queue.sets.map(set => set.details.done_on)).into_list()
-  live shut_out = shut_out_by_set([@queue, @left_behind])
+  live outside_guarantee = outside_guarantee_by_set([@queue, @left_behind])
 
   <title>"Review"</title>
   <header>
@@ -30,7 +30,7 @@ view ReviewScreen() at "/review" in Shell {
       day={day}
       today={@queue.today}
       sets={@queue.sets.filter(set => set.details.done_on == day)}
-      shut_out={@shut_out}
+      outside_guarantee={@outside_guarantee}
     />
   }
   if not @queue.repairs.is_empty() {
@@ -38,7 +38,7 @@ view ReviewScreen() at "/review" in Shell {
       <h2>"Repairs"</h2>
       <ul class="entries">
         for entry in @queue.repairs {
-          <WaitingRepair entry={entry} obstacle={@queue.obstacles.get(entry.id)}/>
+          <RepairToReview entry={entry} obstacle={@queue.obstacles.get(entry.id)}/>
         }
       </ul>
     </section>
@@ -53,18 +53,19 @@ view ReviewScreen() at "/review" in Shell {
       </header>
       <ul class="entries">
         for entry in @left_behind.sets {
-          <LeaversSet entry={entry} shut_out={@shut_out.get(entry.id) else []}/>
+          <SetToReview entry={entry} outside_guarantee={@outside_guarantee.get(entry.id) else []}/>
         }
         for entry in @left_behind.repairs {
-          <LeaversRepair entry={entry} obstacle={@left_behind.obstacles.get(entry.id)}/>
+          <RepairToReview entry={entry} obstacle={@left_behind.obstacles.get(entry.id)}/>
         }
       </ul>
     </section>
   }
 }
 
-// The repairs that fall outside their guarantees. A set and its repair may be in different queues.
-fn shut_out_by_set(queues: [Queue]) -> Map<Text, List<RepairEntry>> {
+// A set names its repairs that have this obstacle. They may be in the other queue, so they're
+// gathered here, once for the whole page.
+fn outside_guarantee_by_set(queues: [Queue]) -> Map<Text, List<RepairEntry>> {
   var found = Map<Text, List<RepairEntry>>()
   for queue in queues {
     for repair in queue.repairs {
@@ -81,7 +82,7 @@ view DaysSets(
   day: time.Date,
   today: time.Date,
   sets: List<SetEntry>,
-  shut_out: Map<Text, List<RepairEntry>>,
+  outside_guarantee: Map<Text, List<RepairEntry>>,
 ) {
   live date = locale.date(day, if day.year == today.year { :month_and_day } else { :medium })
 
@@ -99,7 +100,7 @@ view DaysSets(
     </header>
     <ul class="entries">
       for entry in sets {
-        <WaitingSet entry={entry} shut_out={shut_out.get(entry.id) else []}/>
+        <SetToReview entry={entry} outside_guarantee={outside_guarantee.get(entry.id) else []}/>
       }
     </ul>
   </section>
