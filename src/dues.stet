@@ -1,6 +1,6 @@
 // The brief's main rule, stated on the saved rows: each finger's share is with whoever last worked
-// on it. None of this runs. It doesn't use an index or `State.history`, so that a slip in finding a
-// set's repairs fails the proof.
+// on it. None of this runs. It doesn't use an index or set_history.stet, so that a slip in finding
+// a set's repairs fails the proof.
 part dues_proofs
 
 import server/private_rows { read_as }

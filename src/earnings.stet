@@ -5,7 +5,9 @@ import server/backend { Now, User }
 import server/private_rows { Private, read_as }
 import ./access
 import ./ledger { Adjustment, Cause, Line, Posting, Purpose, paid_to }
+import ./months
 import ./roles
+import ./set_history
 import ./state { State }
 import ./tokyo
 
@@ -67,7 +69,7 @@ export query statement(
     artist: db.name_of(id),
     month,
     has_ended: month < this_month,
-    is_closed: db.is_closed(month),
+    is_closed: months.is_closed(db, month),
     totals: add_up(lines),
     lines,
     waiting: waiting_for(db, user, id, month),
@@ -229,14 +231,14 @@ fn work_in_words(db: State, purpose: Purpose, line: Line) -> Text {
 }
 
 fn waiting_for(db: State, user: User, artist_id: Str, month: time.YearMonth) -> Waiting {
-  sets = db.sets_waiting_for(month).filter(set => set.artist_id == artist_id)
-  repairs = db.repairs_waiting_for(month)
+  sets = months.sets_waiting_for(db, month).filter(set => set.artist_id == artist_id)
+  repairs = months.repairs_waiting_for(db, month)
   Waiting {
     sets: sets.size,
     commission: sets.sum(set => access.fee(user, set).commission()),
     repairs_by_them: repairs.count(((_, repair)) => repair.artist_id == artist_id),
     repairs_to_their_work: repairs.count(((id, repair)) => {
-      db.losses_from(id, repair).any(loss => loss.artist_id == artist_id)
+      set_history.losses_from(db, id, repair).any(loss => loss.artist_id == artist_id)
     }),
   }
 }

@@ -6,6 +6,7 @@ import ../share/fingers { Finger }
 import ./access
 import ./guarantee
 import ./ledger { acceptance_id }
+import ./set_history
 import ./shares
 import ./state { State }
 import ./work { CustomerName, NailSet, Note, Price, Repair, Status, TicketNumber }
@@ -113,7 +114,7 @@ fn repair_details(repair: Repair) -> RepairDetails {
 
 fn coming_moves(db: State, user: User, id: Str, repair: Repair) -> List<Move> {
   set = access.set(db, user, repair.set_id)
-  db.losses_from(id, repair).map(loss => Move {
+  set_history.losses_from(db, id, repair).map(loss => Move {
     from: db.name_of(loss.artist_id),
     finger_count: loss.fingers.size,
     yen: access.visible(user, set.fee).map(fee => shares.worth(fee.commission(), loss.fingers)),

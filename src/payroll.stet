@@ -4,6 +4,7 @@ import fields
 import time
 import server/backend { Now, Staff, User }
 import ./earnings { Totals }
+import ./months
 import ./roles
 import ./state { State }
 import ./tokyo
@@ -48,9 +49,10 @@ fn payroll(db: State, staff: Staff, now: Moment, month: time.YearMonth) -> Payro
   Payroll {
     month,
     has_ended: month.last_day() < tokyo.date(now),
-    is_closed: db.is_closed(month),
-    to_close_first: db.to_close_before(month),
-    waiting_count: db.sets_waiting_for(month).size + db.repairs_waiting_for(month).size,
+    is_closed: months.is_closed(db, month),
+    to_close_first: months.to_close_before(db, month),
+    waiting_count: months.sets_waiting_for(db, month).size
+      + months.repairs_waiting_for(db, month).size,
     rows: rows_for(db, staff, month),
   }
 }

@@ -388,7 +388,7 @@ fn total_of(posting: Posting) -> Int {
 }
 
 // This works out who should have what from the start, and not a repair at a time as settling does.
-// It mustn't use `State.history` or shares.stet, or one slip there would fool both.
+// It mustn't use set_history.stet or shares.stet, or one slip there would fool both.
 pub fn shares_follow_fingers(before: State, after: State) -> Bool {
   // Taking back a set may change many of its rows, so each set is noted and then checked once.
   var set_ids = Set<Text>()

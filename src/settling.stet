@@ -6,7 +6,9 @@ import ./ledger {
   Ledger, Line, Posting, Turn, acceptance_id, cancellation_id, paid_to, take_back_id,
   turn_unless_first,
 }
+import ./months
 import ./rules
+import ./set_history
 import ./shares { Handover, History, Loss }
 import ./state { State }
 import ./work { NailSet, Reason, Repair }
@@ -23,7 +25,7 @@ pub fn accept_set(edit db: State, id: Str, set: NailSet, commission: Size) {
     kind: :set,
     set_id: id,
     done_on: set.done_on,
-    counts_on: db.day_to_count(set.done_on),
+    counts_on: months.day_to_count(db, set.done_on),
     lines: [line],
     set_turn: turn.1,
   }
@@ -49,14 +51,14 @@ pub fn accept_repair(edit db: State, id: Str, repair: Repair, set: NailSet, comm
   claim db.repairs.row(id)?.status == :accepted
 
   turn = db.repair_turn(id)
-  before = db.history(repair.set_id, set)
+  before = set_history.current(db, repair.set_id, set)
   db.repairs.put(id, Repair { ..repair, status: :accepted })
-  after = db.history(repair.set_id, set)
+  after = set_history.current(db, repair.set_id, set)
   posting = Posting {
     kind: :repair,
     set_id: repair.set_id,
     done_on: repair.done_on,
-    counts_on: db.day_to_count(repair.done_on),
+    counts_on: months.day_to_count(db, repair.done_on),
     lines: repair_lines(repair.artist_id, before, after, commission),
     set_turn: db.set_turn(repair.set_id).1,
     repair_turn: turn_unless_first(turn),
@@ -101,7 +103,7 @@ pub fn cancellations(db: State, set_id: Str, reason: Private<Reason>?) -> List<(
   claim every (id, posting) in result {
     posting.set_id == set_id
       and posting.set_turn == this_turn
-      and posting.counts_on == db.day_to_count(posting.done_on)
+      and posting.counts_on == months.day_to_count(db, posting.done_on)
       and identical(posting.reason, reason)
       and rules.is_a_cancellation(db, id, posting)
   }
@@ -121,7 +123,7 @@ pub fn cancellations(db: State, set_id: Str, reason: Private<Reason>?) -> List<(
     if posting.set_turn != turn { continue }
     cancellation = Posting {
       ..posting,
-      counts_on: db.day_to_count(posting.done_on),
+      counts_on: months.day_to_count(db, posting.done_on),
       is_reversed: not posting.is_reversed,
       cancels: id,
       reason,
@@ -225,8 +227,8 @@ pub fn take_back_repair(
   proved require commission == dues.commission(set)
   claim if dues.are_paid(old db) { dues.are_paid(db) }
 
-  spec was = db.history(repair.set_id, set)
-  spec now = db.history_without(id, repair.set_id, set)
+  spec was = set_history.current(db, repair.set_id, set)
+  spec now = set_history.without(db, id, repair.set_id, set)
   turn = db.repair_turn(id)
   posting_id = take_back_id(turn)
   posting = Posting {
@@ -244,13 +246,14 @@ pub fn take_back_repair(
 // A repair gives up just what it would gain if it were the last of the set's to be accepted. That
 // may not be what it did gain, since others may have been accepted or taken back since.
 pub fn reversal(db: State, id: Str, repair: Repair, set: NailSet, commission: Size) -> Posting {
-  without = db.history_without(id, repair.set_id, set)
+  without_it = set_history.without(db, id, repair.set_id, set)
+  with_it = set_history.current(db, repair.set_id, set)
   Posting {
     kind: :repair,
     set_id: repair.set_id,
     done_on: repair.done_on,
-    counts_on: db.day_to_count(repair.done_on),
-    lines: repair_lines(repair.artist_id, without, db.history(repair.set_id, set), commission),
+    counts_on: months.day_to_count(db, repair.done_on),
+    lines: repair_lines(repair.artist_id, without_it, with_it, commission),
     set_turn: db.set_turn(repair.set_id).1,
     repair_turn: db.repair_turn(id),
     is_reversed: true,

@@ -9,7 +9,6 @@ import ./dues
 import ./ledger { Adjustment, Posting, PostingIndexes, Turn }
 import ./roles { Role }
 import ./rules
-import ./shares { History, Loss, Rework }
 import ./ticket_numbers
 import ./tokyo
 import ./work { GuaranteeDays, NailSet, Percent, Repair, RepairIndexes, SetIndexes }
@@ -93,111 +92,6 @@ pub fn State.accepted_repairs_of(self, set_id: Str) -> List<(Text, Repair)> {
   claim dues.are_accepted_repairs(result, @repairs, set_id)
 
   @repairs.all_with_key(it => it.accepted_on_set, set_id).to_list()
-}
-
-// The accepted work on a set.
-pub fn State.history(self, set_id: Str, set: NailSet) -> History {
-  claim dues.agrees(result, @repairs, set_id, set)
-
-  found = @accepted_repairs_of(set_id)
-  history = history_of(set, found)
-  proof dues.history_agrees(history, found, @repairs, set_id, set)
-  history
-}
-
-// What a set's history would be if this repair were taken back.
-pub fn State.history_without(self, repair_id: Str, set_id: Str, set: NailSet) -> History {
-  claim every rest: dues.Repairs {
-    if dues.lacks_only(rest, @repairs, repair_id) { dues.agrees(result, rest, set_id, set) }
-  }
-
-  found = @accepted_repairs_of(set_id)
-  others = found.filter(row => row.0 != repair_id)
-  history = history_of(set, others)
-  prove every rest: dues.Repairs {
-    if dues.lacks_only(rest, @repairs, repair_id) { dues.agrees(history, rest, set_id, set) }
-  } by {
-    dues.others_are_still_accepted(rest, @repairs, repair_id, set_id, found)
-    dues.history_agrees(history, others, rest, set_id, set)
-  }
-
-  history
-}
-
-fn history_of(set: NailSet, repairs: [(Text, Repair)]) -> History {
-  claim result.first_artist_id == set.artist_id and dues.are_reworks(result.reworks, repairs)
-
-  reworks = repairs.map(((_, it)) => Rework {
-    artist_id: it.artist_id,
-    done_on: it.done_on,
-    fingers: it.fingers,
-  })
-
-  History { first_artist_id: set.artist_id, reworks }
-}
-
-// What other artists would give up if this repair were accepted now.
-pub fn State.losses_from(self, repair_id: Str, repair: Repair) -> List<Loss> {
-  set = @sets.get(repair.set_id) else panic("a repair's set exists")
-  accepted = @accepted_repairs_of(repair.set_id)
-  with_this_one = (accepted + [(Text(repair_id), repair)]).sorted_by(((id, _)) => id)
-  shares.losses(history_of(set, accepted), history_of(set, with_this_one))
-}
-
-pub fn State.is_closed(self, month: time.YearMonth) -> Bool { month.last_day() < @open_from }
-
-// The earliest open month before this one that has a row on its payroll.
-pub fn State.to_close_before(self, month: time.YearMonth) -> time.YearMonth? {
-  days = [
-    @first_posted(@open_from, month.first_day()),
-    @first_adjusted(@open_from, month.first_day()),
-  ]
-  days.filter_map(day => day).min().map(day => day.year_month())
-}
-
-fn State.first_posted(self, start: time.Date, end: time.Date) -> time.Date? {
-  claim if result is none {
-    every id: Text {
-      if @ledger.row(id) is some(posting) and start <= posting.counts_on < end {
-        posting.lines.is_empty()
-      }
-    }
-  }
-
-  postings = @ledger.all_by(it => it.paid_on).from(start.day_number()).before(end.day_number())
-  postings.limit(1).values().first()?.counts_on
-}
-
-// The payroll only has rows for people who have a name.
-fn State.first_adjusted(self, start: time.Date, end: time.Date) -> time.Date? {
-  claim if result is none {
-    every key: (Text, time.Date, Text) {
-      if @adjustments.row(key) is not none and start <= key.1 < end { @names.row(key.0) is none }
-    }
-  }
-
-  keys = @adjustments.all().keys().filter(((id, day, _)) => start <= day < end and @names.has(id))
-  keys.map(((_, day, _)) => day).min()
-}
-
-// Work counts on the day that it was done, unless that month has been closed.
-pub fn State.day_to_count(self, done_on: time.Date) -> time.Date {
-  if done_on < @open_from { @open_from } else { done_on }
-}
-
-// The sets that would count in this month if they were accepted now.
-pub fn State.sets_waiting_for(self, month: time.YearMonth) -> List<NailSet> {
-  @sets
-    .all_by(it => it.waiting)
-    .values()
-    .filter(set => @day_to_count(set.done_on).year_month() == month)
-}
-
-pub fn State.repairs_waiting_for(self, month: time.YearMonth) -> List<(Text, Repair)> {
-  @repairs
-    .all_by(it => it.waiting)
-    .to_list()
-    .filter(((_, repair)) => @day_to_count(repair.done_on).year_month() == month)
 }
 
 pub const database = saved_state.Database<State>.new()

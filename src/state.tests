@@ -3,6 +3,7 @@
 import server/private_rows { Private }
 import ./helpers { on }
 import ./ledger { Cause, Line }
+import ./months
 import ./work { Fee, Reason, Status, TicketNumber }
 
 // The sample's work is all in one month.
@@ -310,7 +311,7 @@ test "an adjustment that's on no payroll doesn't stop a close" {
   var before = State { ..sample(), open_from: on("2026-12-01") }
   left_over = Private("withdrawn", Adjustment { yen: 500, reason: "Welcome" })
   before.adjustments.insert(("withdrawn", on("2026-12-15"), "early"), left_over)
-  expect before.to_close_before(on("2027-02-01").year_month()) is none
+  expect months.to_close_before(before, on("2027-02-01").year_month()) is none
   expect broken_from(before, "owner", db => { db.open_from = march(1) }) == ""
 }
 

@@ -5,6 +5,7 @@ import ../share/fingers { Finger }
 import ./access
 import ./entries { RepairEntry, Stage, repair_entry, stage_of }
 import ./guarantee
+import ./set_history
 import ./shares
 import ./state { State }
 import ./tokyo
@@ -56,7 +57,7 @@ export query one(user: User, db: State, now: Now, id: Text) -> Ticket {
 
 // The set's own artist comes first, even once they hold nothing.
 fn holders_of(db: State, user: User, set_id: Str, set: NailSet) -> List<Holder> {
-  history = db.history(set_id, set)
+  history = set_history.current(db, set_id, set)
   var ids = history.holders().filter(id => id != set.artist_id)
   ids.insert(0, set.artist_id)
   ids.map(id => {
