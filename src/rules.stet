@@ -3,13 +3,33 @@
 import time
 import server/members { Members }
 import server/private_rows { Private, read_as }
+import server/store
 import ../share/fingers { Finger }
 import ./guarantee
-import ./ledger { Line, Posting, acceptance_id, cancellation_id }
+import ./ledger { Line, Posting, Turn, acceptance_id, cancellation_id }
 import ./spelling
 import ./state { State }
 import ./ticket_numbers
 import ./work { NailSet, Repair, Status }
+
+// A set or a repair, for the rules that are the same for both.
+trait Entry {
+  artist_id(self) -> Text
+  status(self) -> Status
+  with_status(self, status: Status) -> Self
+}
+
+NailSet is Entry {
+  fn artist_id(self) -> Text { @artist_id }
+  fn status(self) -> Status { @status }
+  fn with_status(self, status: Status) -> NailSet { NailSet { ..self, status } }
+}
+
+Repair is Entry {
+  fn artist_id(self) -> Text { @artist_id }
+  fn status(self) -> Status { @status }
+  fn with_status(self, status: Status) -> Repair { Repair { ..self, status } }
+}
 
 // The owner reviews and pays people by name.
 pub fn names_tell_people_apart(before: State, after: State) -> Bool {
@@ -21,8 +41,6 @@ pub fn names_tell_people_apart(before: State, after: State) -> Bool {
   })
 }
 
-// All that anyone else may change is the status of work that's waiting. An owner may also take back
-// what's accepted, and accept or withdraw what has been returned to a leaver.
 pub fn only_own_work_is_written(
   before: State,
   after: State,
@@ -30,46 +48,54 @@ pub fn only_own_work_is_written(
   is_owner: Bool,
   accounts: Members,
 ) -> Bool {
-  own_sets = after.sets.all_changes(before.sets, (_, was, now) => {
-    (now is some(decided) and was == NailSet { ..decided, status: :waiting })
-      or ((was is none or was?.artist_id == user_id) and (now is none or now?.artist_id == user_id))
-      or (is_owner and now is some(undone) and was == NailSet { ..undone, status: :accepted })
-      or (is_owner
-        and was is some(set)
-        and is_returned_to_a_leaver(accounts, set.artist_id, set.status)
-        and (now is none or now == NailSet { ..set, status: :accepted }))
+  after.sets.all_changes(before.sets, (_, was, now) => {
+    may_write(user_id, is_owner, accounts, was, now)
   })
-
-  own_repairs = after.repairs.all_changes(before.repairs, (_, was, now) => {
-    (now is some(decided) and was == Repair { ..decided, status: :waiting })
-      or ((was is none or was?.artist_id == user_id) and (now is none or now?.artist_id == user_id))
-      or (is_owner and now is some(undone) and was == Repair { ..undone, status: :accepted })
-      or (is_owner
-        and was is some(repair)
-        and is_returned_to_a_leaver(accounts, repair.artist_id, repair.status)
-        and (now is none or now == Repair { ..repair, status: :accepted }))
-  })
-
-  own_sets and own_repairs
+    and after.repairs.all_changes(before.repairs, (_, was, now) => {
+      may_write(user_id, is_owner, accounts, was, now)
+    })
 }
 
-fn is_returned_to_a_leaver(accounts: Members, artist_id: Str, status: Status) -> Bool {
-  status is :returned(_) and accounts.get(artist_id) is some(artist) and artist.disabled
+// All that anyone else may change is the status of work that's waiting. An owner may also take back
+// what's accepted, and accept or withdraw what has been returned to a leaver.
+fn may_write<T: Entry + Equal + Copy>(
+  user_id: Str,
+  is_owner: Bool,
+  accounts: Members,
+  was: T?,
+  now: T?,
+) -> Bool {
+  (now is some(decided) and was == decided.with_status(:waiting))
+    or (is_none_or_by(user_id, was) and is_none_or_by(user_id, now))
+    or (is_owner and now is some(undone) and was == undone.with_status(:accepted))
+    or (is_owner
+      and was is some(entry)
+      and is_returned_to_a_leaver(accounts, entry)
+      and (now is none or now == entry.with_status(:accepted)))
+}
+
+fn is_none_or_by<T: Entry>(user_id: Str, entry: T?) -> Bool {
+  entry is none or entry?.artist_id() == user_id
+}
+
+fn is_returned_to_a_leaver<T: Entry>(accounts: Members, entry: T) -> Bool {
+  entry.status() is :returned(_)
+    and accounts.get(entry.artist_id()) is some(artist)
+    and artist.disabled
+}
+
+pub fn decisions_only_change_status(before: State, after: State) -> Bool {
+  after.sets.all_changes(before.sets, (_, was, now) => is_handed_in_or_unedited(was, now))
+    and after.repairs.all_changes(before.repairs, (_, was, now) => {
+      is_handed_in_or_unedited(was, now)
+    })
 }
 
 // An entry that changes has just been handed in if it's then waiting, unless it had been accepted.
-pub fn decisions_only_change_status(before: State, after: State) -> Bool {
-  same_sets = after.sets.all_changes(before.sets, (_, was, now) => {
-    set = now else return true
-    (set.status is :waiting and was?.status != :accepted)
-      or (was is some(earlier) and set == NailSet { ..earlier, status: set.status })
-  })
-
-  same_sets and after.repairs.all_changes(before.repairs, (_, was, now) => {
-    repair = now else return true
-    (repair.status is :waiting and was?.status != :accepted)
-      or (was is some(earlier) and repair == Repair { ..earlier, status: repair.status })
-  })
+fn is_handed_in_or_unedited<T: Entry + Equal + Copy>(was: T?, now: T?) -> Bool {
+  entry = now else return true
+  (entry.status() is :waiting and was?.status() != :accepted)
+    or (was is some(earlier) and entry == earlier.with_status(entry.status()))
 }
 
 // A set that shares its number can only be returned, withdrawn or given another.
@@ -128,55 +154,67 @@ pub fn nothing_is_decided(before: State, after: State) -> Bool {
 }
 
 pub fn accepted_work_is_kept(before: State, after: State) -> Bool {
-  accepted_sets_are_kept(before, after)
-    and accepted_repairs_are_kept(before, after)
+  sets_are_kept = accepted_entries_are_kept(
+    before.sets,
+    after.sets,
+    before.former_sets,
+    after.former_sets,
+    id => is_taken_back(before.sets.get(id), after.sets.get(id)),
+  )
+
+  repairs_are_kept = accepted_entries_are_kept(
+    before.repairs,
+    after.repairs,
+    before.former_repairs,
+    after.former_repairs,
+    id => is_taken_back(before.repairs.get(id), after.repairs.get(id))
+      or reopens_repair(before, after, id),
+  )
+
+  sets_are_kept
+    and repairs_are_kept
     and after.ledger.all_old_rows(before.ledger, _ => false)
     and after.adjustments.all_old_rows(before.adjustments, _ => false)
 }
 
-// A set joins the former ones just when it's taken back, and stays there. Its lines have their
-// ticket and customer from there.
-fn accepted_sets_are_kept(before: State, after: State) -> Bool {
-  are_recorded = after.sets.all_changes(before.sets, (id, was, _) => {
-    was?.status != :accepted or after.former_sets.get(before.set_turn(id)) == was
+// An accepted entry that changes joins the former ones, which it may only do as it's undone. It
+// stays there for good, since its lines have their ticket and customer from there.
+fn accepted_entries_are_kept<T: Entry + Equal + Copy + Owned, I: store.Indexes<Text, T>>(
+  before: store.Table<Text, T, store.InMemory, I>,
+  after: store.Table<Text, T, store.InMemory, I>,
+  former_before: store.Table<Turn, T>,
+  former_after: store.Table<Turn, T>,
+  is_undone: fn(Str) -> Bool,
+) -> Bool {
+  are_recorded = after.all_changes(before, (id, was, _) => {
+    was?.status() != :accepted or former_after.get((id, former_before.count_under(id))) == was
   })
 
-  are_recorded and after.former_sets.all_changes(before.former_sets, (turn, was, kept) => {
+  are_recorded and former_after.all_changes(former_before, ((id, earlier_turns), was, kept) => {
     was is none
-      and turn == before.set_turn(turn.0)
-      and kept == before.sets.get(turn.0)
-      and takes_back_set(before, after, turn.0)
+      and earlier_turns == former_before.count_under(id)
+      and kept == before.get(id)
+      and is_undone(id)
   })
 }
 
-fn takes_back_set(before: State, after: State, id: Str) -> Bool {
-  before.sets.get(id)?.status == :accepted and after.sets.get(id)?.status is some(:returned(_))
+fn is_taken_back<T: Entry>(was: T?, now: T?) -> Bool {
+  was?.status() == :accepted and now?.status() is some(:returned(_))
 }
 
-// So does a repair, and also when its set is taken back.
-fn accepted_repairs_are_kept(before: State, after: State) -> Bool {
-  are_recorded = after.repairs.all_changes(before.repairs, (id, was, _) => {
-    was?.status != :accepted or after.former_repairs.get(before.repair_turn(id)) == was
-  })
-
-  are_recorded and after.former_repairs.all_changes(before.former_repairs, (turn, was, kept) => {
-    was is none
-      and turn == before.repair_turn(turn.0)
-      and kept == before.repairs.get(turn.0)
-      and (takes_back_repair(before, after, turn.0) or reopens_repair(before, after, turn.0))
-  })
+// Only an entry that's waiting, or that a leaver has left behind, is an owner's to accept.
+fn is_newly_accepted<T: Entry>(accounts: Members, was: T?, now: T?) -> Bool {
+  entry = was else return false
+  (entry.status() is :waiting or is_returned_to_a_leaver(accounts, entry))
+    and now?.status() == :accepted
 }
 
+// An accepted repair waits again when its set is taken back.
 fn reopens_repair(before: State, after: State, id: Str) -> Bool {
   repair = before.repairs.get(id) else return false
   repair.status is :accepted
     and after.repairs.get(id)?.status == :waiting
-    and takes_back_set(before, after, repair.set_id)
-}
-
-fn takes_back_repair(before: State, after: State, id: Str) -> Bool {
-  before.repairs.get(id)?.status == :accepted
-    and after.repairs.get(id)?.status is some(:returned(_))
+    and is_taken_back(before.sets.get(repair.set_id), after.sets.get(repair.set_id))
 }
 
 // `accepted_work_is_kept` covers the rows that are already there.
@@ -276,29 +314,24 @@ pub fn repairs_are_covered(before: State, after: State) -> Bool {
 pub fn moves_are_decided(before: State, after: State, accounts: Members) -> Bool {
   after.ledger.all_changes(before.ledger, (id, _, saved) => {
     posting = saved else return false
-    if posting.turn_of_set() != before.set_turn(posting.set_id) { return false }
+    set_id = posting.set_id
+    if posting.turn_of_set() != before.set_turn(set_id) { return false }
     match posting.purpose() {
-      :records(:set_accepted) => before.sets.get(posting.set_id) is some(set)
-        and is_with_the_owner(accounts, set.artist_id, set.status)
-        and after.sets.get(posting.set_id)?.status == :accepted
+      :records(:set_accepted) =>
+        is_newly_accepted(accounts, before.sets.get(set_id), after.sets.get(set_id))
       :records(:repair_accepted) => {
         turn = posting.turn_of_repair(id)
         turn == before.repair_turn(turn.0)
-          and before.repairs.get(turn.0) is some(repair)
-          and is_with_the_owner(accounts, repair.artist_id, repair.status)
-          and after.repairs.get(turn.0)?.status == :accepted
+          and is_newly_accepted(accounts, before.repairs.get(turn.0), after.repairs.get(turn.0))
       }
       :records(:repair_taken_back) => {
         turn = posting.turn_of_repair(id)
-        turn == before.repair_turn(turn.0) and takes_back_repair(before, after, turn.0)
+        turn == before.repair_turn(turn.0)
+          and is_taken_back(before.repairs.get(turn.0), after.repairs.get(turn.0))
       }
-      :cancels(_) => takes_back_set(before, after, posting.set_id)
+      :cancels(_) => is_taken_back(before.sets.get(set_id), after.sets.get(set_id))
     }
   })
-}
-
-fn is_with_the_owner(accounts: Members, artist_id: Str, status: Status) -> Bool {
-  status is :waiting or is_returned_to_a_leaver(accounts, artist_id, status)
 }
 
 // Each accepted repair has a posting, and each posting has its entry's kind, set and day. A
@@ -348,19 +381,18 @@ pub fn reasons_are_recorded(before: State, after: State) -> Bool {
     posting = saved else return false
     match posting.purpose() {
       :records(:set_accepted | :repair_accepted) => posting.reason is none
-      :records(:repair_taken_back) => after.repairs.get(posting.turn_of_repair(id).0)
-          is some(repair)
-        and has_reason_of(posting, repair.artist_id, repair.status)
-      :cancels(_) => after.sets.get(posting.set_id) is some(set)
-        and has_reason_of(posting, set.artist_id, set.status)
+      :records(:repair_taken_back) =>
+        has_reason_of(posting, after.repairs.get(posting.turn_of_repair(id).0))
+      :cancels(_) => has_reason_of(posting, after.sets.get(posting.set_id))
     }
   })
 }
 
-fn has_reason_of(posting: Posting, artist_id: Str, status: Status) -> Bool {
-  :returned(reason) = status else return false
+fn has_reason_of<T: Entry>(posting: Posting, saved: T?) -> Bool {
+  entry = saved else return false
+  :returned(reason) = entry.status() else return false
   stored = posting.reason else return false
-  stored.read(read_as(artist_id)) == reason
+  stored.read(read_as(entry.artist_id())) == reason
 }
 
 // An accepted set's own posting comes to its commission, and each of its others comes to nothing.
