@@ -113,7 +113,7 @@ pub State is saved_state.Stored {
   // This runs after every change, and if a rule is broken, nothing is saved. Each `proved require`
   // shows that no mutation can break its rule.
   fn rules(before: State, after: State, edit tx: saved_state.Tx) {
-    // A new table won't compile until it's listed here. Give it a rule in rules.stet.
+    // A new table won't compile until it's listed here. Give it a rule in src/rules.
     State {
       names,
       terms,
@@ -128,15 +128,22 @@ pub State is saved_state.Stored {
     } = after
 
     is_owner = roles.is_owner(tx.role)
+    today = tokyo.date(tx.now)
+
+    // ## People and terms
 
     only_own_name = names.all_changes(before.names, (id, _, _) => id == tx.user_id)
     tx.guard_rule("only an owner can set someone else's name", only_own_name or is_owner)
 
     tx.guard_rule("everyone has a name of their own", rules.names_tell_people_apart(before, after))
 
+    tx.guard_rule("whoever has pay stays on the payroll", rules.paid_people_are_kept(before, after))
+
     same_terms = terms == before.terms and rates.all_changes(before.rates, (_, _, _) => false)
     owners_terms = tx.keeps_rule("only an owner can set the terms", same_terms or is_owner)
     proved require owners_terms
+
+    // ## Months
 
     stays_closed = tx.keeps_rule(
       "only an owner closes a month, and its figures then never change",
@@ -144,13 +151,19 @@ pub State is saved_state.Stored {
     )
     proved require stays_closed
 
-    tx.guard_rule("whoever has pay stays on the payroll", rules.paid_people_are_kept(before, after))
-
-    tx.guard_rule(
-      "no ticket is paid twice",
-      rules.tickets_are_used_once(before, after),
-      message: "Another set has the same ticket number, so one of them has to be corrected first.",
+    has_ended = tx.keeps_rule(
+      "a month is closed whole, once it has ended",
+      rules.only_past_months_are_closed(before, after, today),
     )
+    proved require has_ended
+
+    was_seen = tx.keeps_rule(
+      "no month that has pay is closed along with a later one",
+      rules.no_pay_is_closed_unseen(before, after),
+    )
+    proved require was_seen
+
+    // ## Decisions
 
     own_work = tx.keeps_rule(
       "only its artist can hand in, correct or withdraw work, unless it's returned and they've left",
@@ -176,6 +189,20 @@ pub State is saved_state.Stored {
     )
     proved require as_handed_in
 
+    // ## Entries
+
+    tx.guard_rule(
+      "no ticket is paid twice",
+      rules.tickets_are_used_once(before, after),
+      message: "Another set has the same ticket number, so one of them has to be corrected first.",
+    )
+
+    same_ticket = tx.keeps_rule(
+      "a repair stays on the ticket that it was entered on",
+      rules.repairs_keep_their_tickets(before, after),
+    )
+    proved require same_ticket
+
     same_guarantee = tx.keeps_rule(
       "a set keeps the guarantee that the salon gave when it was first handed in",
       rules.guarantees_are_kept(before, after),
@@ -188,17 +215,23 @@ pub State is saved_state.Stored {
     )
     proved require right_rate
 
-    same_ticket = tx.keeps_rule(
-      "a repair stays on the ticket that it was entered on",
-      rules.repairs_keep_their_tickets(before, after),
-    )
-    proved require same_ticket
-
     in_time = tx.keeps_rule(
       "a repair is only accepted within an accepted set's guarantee",
       rules.repairs_are_covered(before, after),
     )
     proved require in_time
+
+    has_come =
+      tx.keeps_rule("no work is dated in the future", rules.work_is_done_by(before, after, today))
+    proved require has_come
+
+    is_recent = tx.keeps_rule(
+      "no set is given a day more than 90 days ago",
+      rules.sets_are_dated_lately(before, after, today),
+    )
+    proved require is_recent
+
+    // ## The ledger
 
     only_decided = tx.keeps_rule(
       "money only moves as work is accepted or taken back",
@@ -218,29 +251,6 @@ pub State is saved_state.Stored {
     )
     proved require right_day
 
-    today = tokyo.date(tx.now)
-    has_come =
-      tx.keeps_rule("no work is dated in the future", rules.work_is_done_by(before, after, today))
-    proved require has_come
-
-    is_recent = tx.keeps_rule(
-      "no set is given a day more than 90 days ago",
-      rules.sets_are_dated_lately(before, after, today),
-    )
-    proved require is_recent
-
-    has_ended = tx.keeps_rule(
-      "a month is closed whole, once it has ended",
-      rules.only_past_months_are_closed(before, after, today),
-    )
-    proved require has_ended
-
-    was_seen = tx.keeps_rule(
-      "no month that has pay is closed along with a later one",
-      rules.no_pay_is_closed_unseen(before, after),
-    )
-    proved require was_seen
-
     // Each share stays with whoever last worked on its finger. `invariants` also checks that.
     if not tx.skips_proof {
       proof dues.kept_if_nothing_is_accepted(before, after)
@@ -250,6 +260,15 @@ pub State is saved_state.Stored {
 
   // A release also tests these on all the rows that it starts with.
   fn invariants(before: State, after: State, edit checks: saved_state.Checks) {
+    is_theirs = checks.keeps_rule(
+      "a price, a rate or an adjustment is private to its own artist",
+      rules.secrets_are_their_artists(before, after),
+    )
+    proved require is_theirs
+
+    has_set = checks.keeps_rule("a repair's set exists", rules.repairs_have_sets(before, after))
+    proved require has_set
+
     adds_up = checks.keeps_rule(
       "a set's shares add up to its commission",
       rules.shares_add_up(before, after),
@@ -272,14 +291,5 @@ pub State is saved_state.Stored {
       rules.lines_say_what_happened(before, after),
     )
     proved require says_why
-
-    has_set = checks.keeps_rule("a repair's set exists", rules.repairs_have_sets(before, after))
-    proved require has_set
-
-    is_theirs = checks.keeps_rule(
-      "a price, a rate or an adjustment is private to its own artist",
-      rules.secrets_are_their_artists(before, after),
-    )
-    proved require is_theirs
   }
 }
