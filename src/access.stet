@@ -28,7 +28,7 @@ pub fn finger_count(stored: Private<Line>) -> Int {
 }
 
 // Why work was returned or taken back is between its artist and the owners.
-pub fn return_reason(user: User, artist_id: Str, status: Status) -> Text? {
+pub fn owners_reason(user: User, artist_id: Str, status: Status) -> Text? {
   :returned(reason) = status else return none
   if artist_id == user.id or roles.is_owner(user.role) { reason } else { none }
 }
@@ -72,7 +72,9 @@ pub fn count_to_review(db: State, user: User) -> Int {
   db.sets.all_by(it => it.waiting).count() + db.repairs.all_by(it => it.waiting).count()
 }
 
-pub fn artist_to_report_on(db: State, user: User, id: Str) -> Text {
+// Someone whose pay the user is asking about: themselves, or anyone for an owner. The mutations
+// that adjust pay or set a rate also take `Staff`.
+pub fn payee(db: State, user: User, id: Str) -> Text {
   claim if succeeds { result == user.id or user.role >= roles.Role.owner.rank }
 
   if id != user.id and not roles.is_owner(user.role) {

@@ -18,7 +18,7 @@ export mutation add(
   yen: AdjustmentAmount,
   reason: Reason,
 ) {
-  id = access.artist_to_report_on(db, User.of_staff(staff), artist_id)
+  id = access.payee(db, User.of_staff(staff), artist_id)
   today = tokyo.date(tx.now)
   if today < month.first_day() { fail calls.invalid("That month hasn't come yet.") }
 

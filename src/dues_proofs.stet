@@ -88,7 +88,7 @@ proof fn due_by_history(db: State, history: History, set_id: Text, set: NailSet,
   )
 }
 
-// ## Changes that accept nothing
+// ## Changes that neither accept nor take back anything
 
 spec fn has_same_work(before: State, after: State, set_id: Text) -> Bool {
   identical(accepted_set(before, set_id), accepted_set(after, set_id)) and every id: Text {
@@ -111,7 +111,7 @@ proof fn due_is_kept(before: State, after: State, set_id: Text, id: Text) {
   }
 }
 
-pub spec fn accepts_nothing(before: State, after: State) -> Bool {
+pub spec fn leaves_accepted_work_alone(before: State, after: State) -> Bool {
   identical(before.ledger, after.ledger)
     and identical(before.former_sets, after.former_sets)
     and (every id: Text { identical(accepted_set(before, id), accepted_set(after, id)) })
@@ -120,10 +120,10 @@ pub spec fn accepts_nothing(before: State, after: State) -> Bool {
     }
 }
 
-pub proof fn kept_if_nothing_is_accepted(before: State, after: State) {
-  claim if are_paid(before) and accepts_nothing(before, after) { are_paid(after) }
+pub proof fn kept_by_other_changes(before: State, after: State) {
+  claim if are_paid(before) and leaves_accepted_work_alone(before, after) { are_paid(after) }
 
-  if are_paid(before) and accepts_nothing(before, after) {
+  if are_paid(before) and leaves_accepted_work_alone(before, after) {
     prove every set_id: Text { is_paid(after, set_id) } by {
       other_set_is_paid(before, after, set_id)
     }

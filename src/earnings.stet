@@ -61,7 +61,7 @@ export query statement(
 
   claim if succeeds { result.lines.sum(line => line.yen) == result.totals.total }
 
-  id = access.artist_to_report_on(db, user, artist_id else user.id)
+  id = access.payee(db, user, artist_id else user.id)
   this_month = tokyo.date(now).year_month()
   month = chosen else this_month
   lines = lines_of(db, user, id, month)

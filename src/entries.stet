@@ -52,7 +52,7 @@ pub fn set_entry(db: State, user: User, id: Str, set: NailSet) -> SetEntry {
     rate: fee.rate,
     commission: fee.commission(),
     stage: stage_of(status),
-    reason: access.return_reason(user, set.artist_id, status),
+    reason: access.owners_reason(user, set.artist_id, status),
     handed_in_at,
   }
 }
@@ -103,7 +103,7 @@ pub fn repair_entry(db: State, user: User, id: Str, repair: Repair) -> RepairEnt
     },
     may_change: access.may_change(user, repair.artist_id, status),
     stage: stage_of(status),
-    reason: access.return_reason(user, repair.artist_id, status),
+    reason: access.owners_reason(user, repair.artist_id, status),
     handed_in_at,
   }
 }

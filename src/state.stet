@@ -253,7 +253,7 @@ pub State is saved_state.Stored {
 
     // Each share stays with whoever last worked on its finger. `invariants` also checks that.
     if not tx.skips_proof {
-      proof dues.kept_if_nothing_is_accepted(before, after)
+      proof dues.kept_by_other_changes(before, after)
       proved require if dues.are_paid(before) { dues.are_paid(after) }
     }
   }

@@ -6,6 +6,8 @@ import ./access
 import ./state { State, Terms }
 import ./work { GuaranteeDays, Percent }
 
+// This is apart from the saved `Terms`, whose defaults are a new salon's. With those, a call that
+// left out a field would reset it, where this has it refused.
 pub data UsualTerms { rate: Percent, guarantee_days: GuaranteeDays }
 
 export query current(_: Staff, db: State) -> UsualTerms { shown(db.terms) }
@@ -30,7 +32,7 @@ export mutation set_own_rate(
   own: Edit<OwnRate>,
 ) -> OwnRate {
   owner = User.of_staff(staff)
-  artist_id = access.artist_to_report_on(db, owner, id)
+  artist_id = access.payee(db, owner, id)
   chosen = own.over(OwnRate { rate: access.own_rate(db, owner, artist_id) })
   match chosen.rate {
     some(rate) => db.rates.put(artist_id, Private(artist_id, rate))

@@ -51,3 +51,12 @@ test "a set that's handed in again takes the new rate, but keeps its guarantee" 
     expect ticket.commission == 5_000 and ticket.guaranteed_through == on("2027-03-08")
   })
 }
+
+test "a change that leaves out one of the terms is refused" with scenarios {
+  play(() => {
+    owner = signed_in("owner")
+    change = `{"terms": {"was": {"rate": 40, "guarantee_days": 7}, "now": {"rate": 45}}}`
+    reply = owner.post("/_calls/terms/change", change)
+    expect reply.status() == 400 and reply.contains("guarantee_days: is needed")
+  })
+}

@@ -44,7 +44,7 @@ export query one(user: User, db: State, now: Now, id: Text) -> Ticket {
     guaranteed_through: guarantee.last_day(set),
     today: tokyo.date(now),
     stage: stage_of(set.status),
-    reason: access.return_reason(user, set.artist_id, set.status),
+    reason: access.owners_reason(user, set.artist_id, set.status),
     may_take_back: access.may_take_back(user),
     price: fee.map(it => Int(it.price)),
     commission: fee.map(it => Int(it.commission())),

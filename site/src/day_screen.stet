@@ -9,7 +9,7 @@ import ../../src/entries { SetEntry }
 import ../../src/sets
 import ./layout { Shell }
 import ./money { yen }
-import ./parts { ChangeButtons, ReturnReason, Stat, StageBadge, Stepper, TicketLink }
+import ./parts { ChangeButtons, OwnersReason, StageBadge, Stat, Stepper, TicketLink }
 import ./repair_rows { RepairRow }
 import ./set_forms { NewSetForm, SetEditor }
 
@@ -82,7 +82,7 @@ view SetRow(entry: SetEntry) {
     <div class="about">
       <strong>{@details.customer}</strong>
       <small>{@details.design}</small>
-      <ReturnReason reason={entry.reason}/>
+      <OwnersReason reason={entry.reason}/>
     </div>
     <div class="figures">
       <strong>{yen(entry.commission)}</strong>

@@ -8,7 +8,7 @@ import ./adjustment_form { AdjustButton }
 import ./daily_chart { DailyChart }
 import ./layout { Shell }
 import ./money { Change, Earned, yen }
-import ./parts { MonthName, MonthStepper, ReturnReason, ReversalNote, Stat, TicketLink }
+import ./parts { MonthName, MonthStepper, OwnersReason, ReversalNote, Stat, TicketLink }
 
 view EarningsScreen(month: time.YearMonth? = none) at "/earnings" in Shell {
   live statement = await Server.earnings.statement(none, month)
@@ -117,7 +117,7 @@ view LinesTable(lines: List<StatementLine>) {
         match field {
           "description" => {
             {line.description}
-            <ReturnReason reason={line.reason}/>
+            <OwnersReason reason={line.reason}/>
           }
           "day" => "{locale.date(line.day, :month_and_day)}"
           "ticket" => if line.set_id is some(id) { <TicketLink set_id={id} number={line.ticket}/> }

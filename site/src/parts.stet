@@ -25,7 +25,8 @@ pub view GuaranteeBadge(through: time.Date, today: time.Date) {
   }
 }
 
-pub view ReturnReason(reason: Text?) {
+// Why work was returned or taken back.
+pub view OwnersReason(reason: Text?) {
   if reason is some(words) { <p class="reason">"“{words}”"</p> }
 }
 

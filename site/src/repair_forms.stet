@@ -8,7 +8,7 @@ import ../../src/repairs
 import ../../src/tickets { Holder, Ticket }
 import ./hands { Hands, finger_names }
 import ./layout { Field }
-import ./parts { ReturnReason }
+import ./parts { OwnersReason }
 
 pub view NewRepairForm(set_id: Text, ticket: Ticket) {
   var draft = Draft<RepairDetails>.blank().preset((edit new) => new.done_on.set(ticket.today))
@@ -45,7 +45,7 @@ pub view RepairEditor(entry: RepairEntry, on.close) {
       }
     >
       <h2>"Correct a repair"</h2>
-      <ReturnReason reason={entry.reason}/>
+      <OwnersReason reason={entry.reason}/>
       if @ticket is some(ticket) {
         <RepairFields repair={edit @draft} holders={ticket.holders}/>
       }

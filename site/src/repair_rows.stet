@@ -6,7 +6,7 @@ import ../../src/entries { Move, RepairEntry }
 import ../../src/repairs
 import ./hands { finger_names }
 import ./money { yen }
-import ./parts { ChangeButtons, ReturnReason, StageBadge, TicketLink }
+import ./parts { ChangeButtons, OwnersReason, StageBadge, TicketLink }
 import ./repair_forms { RepairEditor }
 
 // `children` are more buttons.
@@ -50,7 +50,7 @@ pub view RepairSummary(entry: RepairEntry, children: view()) {
     <small>"{entry.customer} · {locale.date(details.done_on, :month_and_day)}"</small>
     <small>{finger_names(details.fingers)}</small>
     if not details.note.is_blank() { <small><i>{details.note}</i></small> }
-    <ReturnReason reason={entry.reason}/>
+    <OwnersReason reason={entry.reason}/>
     children()
   </div>
   <div class="figures">

@@ -12,7 +12,7 @@ import ../../src/work { Reason }
 import ./corrections { RepairCorrections, SetCorrections }
 import ./layout { Field }
 import ./money { yen }
-import ./parts { ReturnReason, TicketLink }
+import ./parts { OwnersReason, TicketLink }
 import ./repair_rows { RepairSummary }
 
 // `outside_guarantee` are those of its repairs that have that obstacle.
@@ -78,7 +78,7 @@ view SetSummary(entry: SetEntry, outside_guarantee: List<RepairEntry>) {
 
     // A waiting set has its day in the heading above it.
     if entry.stage is :returned { <small>"Done on {locale.date(details.done_on)}"</small> }
-    <ReturnReason reason={entry.reason}/>
+    <OwnersReason reason={entry.reason}/>
     <LateNote done_on={details.done_on} handed_in_at={entry.handed_in_at}/>
     if entry.accepted_as is some(was) { <SetCorrections was={was} now={details}/> }
     for repair in outside_guarantee {

@@ -6,7 +6,7 @@ import widgets/toasts
 import ../../src/entries { SetEntry }
 import ../../src/sets
 import ./layout { Field }
-import ./parts { ReturnReason }
+import ./parts { OwnersReason }
 
 pub view NewSetForm(day: time.Date, rate: Int, guarantee_days: Int) {
   <form
@@ -47,7 +47,7 @@ pub view SetEditor(entry: SetEntry, on.close) {
       }
     >
       <h2>"Correct a set"</h2>
-      <ReturnReason reason={entry.reason}/>
+      <OwnersReason reason={entry.reason}/>
       <Field label="Ticket" value={edit @draft.ticket} required/>
       <Field label="Customer" value={edit @draft.customer} required/>
       <Field label="Price (¥)" value={edit @draft.price} inputmode="numeric" required/>

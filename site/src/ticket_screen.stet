@@ -4,7 +4,7 @@ import ../../src/tickets { Ticket }
 import ./hands { Hands, Swatch, finger_names }
 import ./layout { Shell }
 import ./money { yen }
-import ./parts { GuaranteeBadge, ReturnReason, StageBadge }
+import ./parts { GuaranteeBadge, OwnersReason, StageBadge }
 import ./repair_forms { NewRepairForm }
 import ./repair_rows { RepairRow }
 import ./take_back_form { TakeBackButton }
@@ -97,7 +97,7 @@ view SharesCard(set_id: Text, ticket: Ticket) {
         <li><div>"Commission on {yen(price)}"</div><strong>{yen(commission)}</strong></li>
       }
     </ul>
-    <ReturnReason reason={ticket.reason}/>
+    <OwnersReason reason={ticket.reason}/>
     if ticket.may_take_back and ticket.stage is :accepted {
       <TakeBackButton id={set_id} name="set {ticket.number}" artist={ticket.artist}/>
     }
