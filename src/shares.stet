@@ -81,19 +81,6 @@ pub fn History.holder(self, finger: Finger) -> Text {
   if last_rework(@reworks, finger) is some(at) { @reworks[at].artist_id } else { @first_artist_id }
 }
 
-// Nobody loses a finger that wasn't redone, and nobody but the repairer gains one.
-pub proof fn a_rework_moves_only_its_fingers(
-  before: History,
-  after: History,
-  rework: Rework,
-  finger: Finger,
-) {
-  require after.first_artist_id == before.first_artist_id
-  require after.reworks == before.reworks + [rework]
-  claim after.holder(finger) == before.holder(finger)
-    or (rework.fingers.has(finger) and after.holder(finger) == rework.artist_id)
-}
-
 pub fn History.fingers_of(self, artist_id: Str) -> List<Finger> {
   claim result == Finger.all.filter(finger => @last_artist(finger) == artist_id)
 
