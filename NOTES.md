@@ -10,13 +10,13 @@ An *entry* is a set or a repair. A *line* is one amount on an artist's monthly s
 - The shares of a set add up to its original commission, in whole yen, however often a finger is redone.
 - Over all months, each artist's lines on a ticket add up to the shares of the fingers that they last worked on, counting only what's accepted now. While the set isn't accepted, everyone's lines on it come to ¥0.
 - A ticket's money moves only when an owner accepts or takes back an entry.
-- A repair never extends the guarantee, and is never accepted for a day outside it.
+- A repair never extends the guarantee, and is never accepted, or offered for acceptance, for a day outside it.
 - No ticket is paid twice, and a repair stays on the ticket that it was entered on.
 - Accepting, returning or taking back an entry changes nothing that was handed in. An accepted entry can't be corrected or withdrawn until it has been taken back.
 - An adjustment is saved with exactly the amount, the artist and the month that were entered, or not at all.
 - Every line of a statement can be reached, and the lines add up to its total.
 - No line ever changes. Whatever happens to its entry, it keeps its ticket number, its customer, and the exact reason for the taking back that added it.
-- A closed month's figures never change, and a month that has pay in it is only closed by closing that very month.
+- A closed month never reopens, its figures never change, and a month that has pay in it is only closed by closing that very month.
 
 ### People
 - Only people whom an owner has invited can sign in. A visitor sees nothing.
@@ -29,7 +29,7 @@ An *entry* is a set or a repair. A *line* is one amount on an artist's monthly s
 ## Other rules
 ### Sets and repairs
 - A price is from ¥1 to ¥1,000,000, and commission is on the price as it's typed, with or without tax. The yen that don't divide by ten go one each to the fingers from the left little finger on.
-- Days are Tokyo's. A 7-day guarantee from March 1 covers March 1 to March 8. A repair that was done in time can be handed in or accepted at any age, and so can a corrected set that keeps its day.
+- Days are Tokyo's. A 7-day guarantee from March 1 covers March 1 to March 8. A repair for any other day is refused, but one that was done in time can be handed in or accepted at any age, and so can a corrected set that keeps its day.
 - A finger was last worked on by whoever redid it on the latest day. Of two repairs on one day, the one that was first handed in later counts. Redoing a finger that you hold moves no money.
 - Whoever may not see what a repair moves is told how many fingers it takes, as in "2 fingers from Aoi". An accepted repair goes on showing what it took when it was accepted.
 - A ticket's page shows why its set was returned or taken back, until that's handed in again. On a phone, the guarantee is above the hands. A search for a ticket can have up to 200 characters.
@@ -41,7 +41,7 @@ An *entry* is a set or a repair. A *line* is one amount on an artist's monthly s
 
 ### Review
 - An owner may do nails too, and accepts their own entries.
-- A repair can be handed in before its set is accepted, and correcting the set's day can leave it outside the guarantee. In either case Review says why in place of Accept, for a leaver's repair too, and gives the guarantee as the reason if both apply. The set names each repair on Review that's outside its guarantee, by artist and day, and can still be accepted.
+- A repair can be handed in before its set is accepted, and correcting the set's day can leave it outside the guarantee. Review then says why in place of Accept, for a leaver's repair too, and gives the guarantee as the reason if both apply. The set names each repair on Review that's outside its guarantee, by artist and day, and can still be accepted, by "Accept all" too.
 - Review lists the returned entries of anyone whose account is disabled, with the reasons. An owner can accept each as it stands, or withdraw it after confirming, if the account is still disabled then. They don't count as waiting, and "Accept all" leaves them out.
 - Review marks an entry that has been accepted before, with the old and new value of whatever has been corrected since. Its headings give the year of a day that isn't in this year.
 
