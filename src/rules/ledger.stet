@@ -189,9 +189,10 @@ pub fn lines_say_what_happened(before: State, after: State) -> Bool {
     match posting.purpose() {
       :records(:set_accepted) =>
         posting.lines.all(line => line.read(read_as(line.owner))?.cause == :own_set)
-      :records(:repair_accepted | :repair_taken_back) => after.repair_in(posting.turn_of_repair(id))
-          is some(repair)
-        and posting.lines.all(line => is_gain_or_loss(line, repair.artist_id))
+      :records(:repair_accepted | :repair_taken_back) => {
+        repair = after.repair_in(posting.turn_of_repair(id)) else return false
+        posting.lines.all(line => is_gain_or_loss(line, repair.artist_id))
+      }
       :cancels(_) => true
     }
   })
